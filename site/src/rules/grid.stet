@@ -7,8 +7,12 @@ pub const cells_per_cm = 3
 // The row where the sky meets the ground, give or take a few bumps.
 pub const surface_row = 100
 
+// A number of cells. The range is far wider than the grid, and just keeps the sums from
+// overflowing.
+pub type Cells = Int where -10_000 <= it <= 10_000
+
 // A cell's place. Rows are counted down from the top of the sky.
-pub data Spot { x: Int, y: Int }
+pub data Spot { x: Cells, y: Cells }
 
 pub const egg = Spot { x: width / 2, y: surface_row + 150 * cells_per_cm }
 
@@ -33,5 +37,8 @@ pub fn Spot.distance_squared(self, other: Spot) -> Int {
 }
 
 pub fn Spot.is_within(self, radius: Int, other: Spot) -> Bool {
-  @distance_squared(other) <= radius * radius
+  // Nearly every spot is ruled out by its row or its column, which is quicker to test.
+  -radius <= @y - other.y <= radius
+    and -radius <= @x - other.x <= radius
+    and @distance_squared(other) <= radius * radius
 }

@@ -1,11 +1,34 @@
+import ./burrow { Burrow }
+import ./course { Course, Lump, Obstacle }
 import ./grid { Spot }
 import ./ground { Grain, Ground }
 
-// A ground in which each grain's shade is the column that it started in.
-pub fn ground_of(grain_at: fn(Spot) -> Grain) -> Ground {
-  cells = grid.width * grid.height
-  Ground(
-    List.filled_by(cells, i => grain_at(Spot { x: i % grid.width, y: i / grid.width })),
-    List.filled_by(cells, i => u8.wrap(i % grid.width)),
-  )
+const cells = grid.width * grid.height
+
+fn grains_of(grain_at: fn(Spot) -> Grain) -> List<Grain> {
+  List.filled_by(cells, i => grain_at(Spot { x: i % grid.width, y: i / grid.width }))
+}
+
+// Each grain's shade is the column that it started in.
+fn shades() -> List<u8> { List.filled_by(cells, i => u8.wrap(i % grid.width)) }
+
+pub fn ground_of(grain_at: fn(Spot) -> Grain) -> Ground { Ground(grains_of(grain_at), shades()) }
+
+pub fn burrow_of(obstacles: [Obstacle], grain_at: fn(Spot) -> Grain) -> Burrow {
+  Burrow(Course([], obstacles), grains_of(grain_at), shades())
+}
+
+pub fn pumice_at(x: Int, y: Int, radius: Int) -> Obstacle {
+  Obstacle { kind: :pumice, lumps: [Lump { center: Spot { x, y }, radius }] }
+}
+
+pub fn is_uncrushed(burrow: Burrow) -> Bool {
+  for down in -18..=18 {
+    for right in -18..=18 {
+      is_inside = right * right + down * down <= 18 * 18
+      if is_inside and burrow.ground.at(burrow.chick.moved(right, down)) != :air { return false }
+    }
+  }
+
+  true
 }

@@ -1,0 +1,74 @@
+// The roots and the pumice, which never move, and the lane that they must leave open.
+import ./grid { Cells, Spot }
+
+// The chick fills the cells within this distance of its middle.
+pub const chick_radius = 18
+
+// The chick's head is in the open once its middle has reached this row.
+pub const daylight_row = grid.surface_row
+
+const margin = 30
+
+pub data Lump { center: Spot, radius: Cells }
+pub type Kind = root | pumice
+pub data Obstacle { kind: Kind, lumps: List<Lump> }
+
+pub fn Obstacle.blocks(self, chick: Spot) -> Bool {
+  @lumps.any(lump => chick.is_within(chick_radius + lump.radius, lump.center))
+}
+
+pub fn is_in_bounds(chick: Spot) -> Bool {
+  margin <= chick.x <= grid.width - margin and margin <= chick.y <= grid.egg.y
+}
+
+// The lane runs down from daylight to the egg, and the chick fits all the way along it.
+pub type Course { pub readonly obstacles: List<Obstacle>, pub readonly lane: List<Spot> }
+  claim is_way_up(@obstacles, @lane, grid.egg)
+
+pub fn has_room(obstacles: [Obstacle], chick: Spot) -> Bool {
+  is_in_bounds(chick) and not obstacles.any(obstacle => obstacle.blocks(chick))
+}
+
+// Read backward, `way` takes a chick from `start` to daylight one cell at a time.
+pub spec fn is_way_up(obstacles: [Obstacle], way: [Spot], start: Spot) -> Bool {
+  way.size > 0
+    and way[0].y <= daylight_row
+    and way[way.size - 1] == start
+    and (every i in 1..way.size { way[i - 1].touches(way[i]) })
+    and (every spot in way { has_room(obstacles, spot) })
+}
+
+// Anything at all may be proposed. The lane keeps as near as it can to the column that `bends`
+// gives for each row above the egg, and an obstacle that would narrow it is left out.
+pub fn Course.new(bends: [Int], proposed: [Obstacle]) -> Course {
+  claim result.obstacles == proposed.filter(obstacle => is_beside(obstacle, result.lane))
+
+  lane = lane_along(bends)
+  Course { obstacles: proposed.filter(obstacle => is_beside(obstacle, lane)), lane }
+}
+
+fn is_beside(obstacle: Obstacle, lane: [Spot]) -> Bool {
+  not lane.any(spot => obstacle.blocks(spot))
+}
+
+fn lane_along(bends: [Int]) -> List<Spot> {
+  claim is_way_up([], result, grid.egg)
+
+  var lane: List<Spot> = [grid.egg]
+  for risen in 1..=grid.egg.y - daylight_row {
+    invariant lane.size == risen and lane[0].y == grid.egg.y - risen + 1
+    invariant lane[lane.size - 1] == grid.egg
+    invariant every i in 1..lane.size { lane[i - 1].touches(lane[i]) }
+    invariant every spot in lane { is_in_bounds(spot) }
+
+    below = lane[0]
+    wish = (bends.get(risen) else below.x).clamp(margin, grid.width - margin)
+    lane.insert(0, below.moved((wish - below.x).clamp(-1, 1), -1))
+  }
+
+  lane
+}
+
+pub fn Course.obstacle_at(self, chick: Spot) -> Kind? {
+  @obstacles.first_where(obstacle => obstacle.blocks(chick))?.kind
+}
