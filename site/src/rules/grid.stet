@@ -42,3 +42,5 @@ pub fn Spot.is_within(self, radius: Int, other: Spot) -> Bool {
     and -radius <= @x - other.x <= radius
     and @distance_squared(other) <= radius * radius
 }
+
+pub fn rounded(cells: F64) -> Cells { cells.round().to_int_clamped(-10_000, 10_000) }

@@ -1,0 +1,112 @@
+// Lays down a ground, layer by layer. This is the only place where grains come from.
+import ./burrow { Burrow }
+import ./chance { Dice }
+import ./course { Course, chick_radius }
+import ./grid { Spot }
+import ./ground { Grain }
+import ./layout
+import ./venue { Venue }
+
+const climb_rows = grid.egg.y - grid.surface_row
+
+// The layers all rise and dip together, by `folds[x]` rows in each column.
+type Plot { grains: List<Grain>, folds: List<Int>, dice: Dice }
+
+pub fn burrow_for(venue: Venue, seed: Int) -> Burrow {
+  var plot = bare_plot(seed)
+  laid_out = layout.course_for(venue, edit plot.dice)
+  for i in 0..venue.damp_layers { plot.lay_damp(row_for(i, venue.damp_layers) - 62) }
+  for i in 0..venue.seams {
+    row = row_for(i, venue.seams)
+    plot.lay_seam(laid_out.lane[row - course.daylight_row])
+  }
+
+  plot.fill_oval(grid.egg.moved(0, -3), chick_radius + 3, chick_radius + 3, :air)
+  plot.embed(laid_out)
+  shades = shades_for(plot.folds, seed)
+  Burrow(laid_out, take plot.grains, shades)
+}
+
+// Spreads `count` layers up the climb, with the first near enough to the egg to be met early on.
+fn row_for(i: Int, count: Int) -> Int { grid.egg.y - 85 - (climb_rows - 70) * i / count }
+
+fn bare_plot(seed: Int) -> Plot {
+  folds = List.filled_by(grid.width, x => {
+    grid.rounded(
+      7.0 * chance.wobble(seed, F64(x) / 80.0) + 1.5 * chance.wobble(seed + 1, F64(x) / 17.0)
+    )
+  })
+
+  var grains = List.filled(grid.width * grid.height, Grain.ash)
+  for x, fold in folds {
+    for y in 0..grid.surface_row + fold / 3 { grains[y * grid.width + x] = :air }
+  }
+
+  Plot { grains, folds, dice: Dice { seed } }
+}
+
+// Each old eruption left a band of its own shade, and no two grains in a band are quite alike.
+fn shades_for(folds: [Int], seed: Int) -> List<u8> {
+  bands = List.filled_by(grid.height + 20, y => {
+    grid.rounded(
+      100.0
+        + 58.0 * chance.wobble(seed + 2, F64(y) / 15.0)
+        + 34.0 * chance.wobble(seed + 3, F64(y) / 3.0)
+    )
+  })
+
+  List.filled_by(grid.width * grid.height, i => {
+    u8(bands[i / grid.width - folds[i % grid.width] + 10] + chance.below(60, seed, i))
+  })
+}
+
+fn Plot.fill_column(edit self, x: Int, top: Int, bottom: Int, grain: Grain) {
+  if not (0 <= x < grid.width) { return }
+  for y in max(top, 0)..min(bottom, grid.height) { @grains[y * grid.width + x] = grain }
+}
+
+fn Plot.fill_oval(edit self, center: Spot, half_width: Int, half_height: Int, grain: Grain) {
+  for right in -half_width..=half_width {
+    rise = F64(half_height) * F64(half_width * half_width - right * right).sqrt() / F64(half_width)
+    rows = grid.rounded(rise.floor())
+    @fill_column(center.x + right, center.y - rows, center.y + rows + 1, grain)
+  }
+}
+
+fn Plot.lay_damp(edit self, row: Int) {
+  thickness = @dice.between(14, 22)
+  for x in 0..grid.width {
+    top = row + @folds[x]
+    @fill_column(x, top - @dice.between(0, 1), top + thickness + @dice.between(0, 3), :damp)
+  }
+}
+
+// A seam is a long lens of sand across the lane. Steam has left hollows under it, and each has a
+// crack in its roof for the sand to run through.
+fn Plot.lay_seam(edit self, middle: Spot) {
+  half_length = 120
+  for x in max(middle.x - half_length, 0)..min(middle.x + half_length, grid.width) {
+    thickness = 15 - 15 * (x - middle.x).pow(2) / half_length.pow(2)
+    floor = middle.y + @folds[x]
+    @fill_column(x, floor - thickness, floor, :seam)
+  }
+
+  for across in [-74, -40, 40, 74] {
+    x = middle.x + across + @dice.between(-4, 4)
+    floor = middle.y + @folds[x]
+    drop = @dice.between(14, 24)
+    @dig_hollow(Spot { x, y: floor + drop })
+    for crack in x..=x + 1 { @fill_column(crack, floor - 1, floor + drop, :air) }
+  }
+}
+
+fn Plot.dig_hollow(edit self, center: Spot) {
+  @fill_oval(center, @dice.between(6, 8), @dice.between(7, 9), :air)
+  @fill_oval(center.moved(@dice.between(-3, 3), 4), @dice.between(10, 12), 5, :air)
+}
+
+fn Plot.embed(edit self, laid_out: Course) {
+  for obstacle in laid_out.obstacles {
+    for lump in obstacle.lumps { @fill_oval(lump.center, lump.radius, lump.radius, :solid) }
+  }
+}
