@@ -1,0 +1,19 @@
+import ./helpers { burrow_of }
+
+test "each ground has its own number of showers, and they all pass" {
+  venue = each(Venue.all)
+  ticks = List.filled_by(20_000, tick => tick)
+  expect ticks.count(tick => is_falling(venue, tick) and not is_falling(venue, tick + 1))
+    == venue.showers
+  expect not is_falling(venue, 0) and not is_falling(venue, 1_000_000)
+}
+
+test "a drop dampens one grain in each row that it passes, and washes none away" {
+  var burrow = burrow_of([], _ => :ash), rain = Rain()
+  ash = burrow.ground.amount_of(:ash)
+  rain.sprinkle(1, 0)
+  while not rain.drips.is_empty() { rain.seep(edit burrow) }
+  row = List.filled_by(grid.width, x => burrow.ground.at(Spot { x, y: grid.surface_row + 15 }))
+  expect row.count(grain => grain == :damp) == 1
+  expect burrow.ground.amount_of(:ash) == ash
+}

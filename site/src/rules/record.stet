@@ -1,0 +1,77 @@
+// All that has happened on a climb. Every statistic is worked out from this list each time it's
+// asked for, so there's no second copy to drift from it.
+import ./course
+
+pub const ticks_per_second = 30
+
+pub type Foot = left | right
+pub data Kick { foot: Foot, grains: Int }
+pub data Yawn { degrees: Int, ticks: Int }
+
+pub type Happening =
+  | hatched
+  | kicked(Kick)
+  | yawned(Yawn)
+  | dozed_off
+  | woke(slept: Int)
+  | tired
+  | bumped(course.Kind)
+  | got_stuck
+  | opened_seam
+  | met_damp
+  | rain_began
+  | rain_ended
+  | passed(cm: Int)
+  | surfaced
+
+pub data Event { tick: Int, what: Happening }
+
+pub type Record { pub readonly events: List<Event> = [] }
+
+pub fn Record.new() -> Record { Record {} }
+
+// This is the only way to change a record, so the past is never rewritten.
+pub fn Record.add(edit self, tick: Int, what: Happening) {
+  claim @events == old @events + [Event { tick, what }]
+
+  @events.push(Event { tick, what })
+}
+
+pub fn Record.count(self, what: Happening) -> Int { @events.count(event => event.what == what) }
+
+pub fn Record.tick_of(self, what: Happening) -> Int? {
+  @events.first_where(event => event.what == what)?.tick
+}
+
+pub fn Record.kicks(self) -> List<Kick> {
+  @events.filter_map(event => if event.what is :kicked(kick) { kick } else { none })
+}
+
+pub fn Record.yawns(self) -> List<Yawn> {
+  @events.filter_map(event => if event.what is :yawned(yawn) { yawn } else { none })
+}
+
+pub fn Record.grains_moved(self) -> Int { @kicks().sum(kick => kick.grains) }
+
+pub fn Record.grains_by(self, foot: Foot) -> Int {
+  @kicks().filter(kick => kick.foot == foot).sum(kick => kick.grains)
+}
+
+pub fn Record.best_kick(self) -> Kick? { @kicks().max_by(kick => kick.grains) }
+
+// This includes a nap that's still going on at the tick `now`.
+pub fn Record.ticks_asleep(self, now: Int) -> Int {
+  var total = 0
+  for event in @events {
+    if event.what == :dozed_off { total += now - event.tick }
+    if event.what is :woke(_) { total -= now - event.tick }
+  }
+
+  total
+}
+
+// A number of ticks as a stopwatch shows it, such as 2:05.
+pub fn clock(ticks: Int) -> Text {
+  seconds = ticks / ticks_per_second
+  "{seconds / 60}:{(seconds % 60).zero_pad(2)}"
+}
