@@ -1,0 +1,243 @@
+// One chick's climb, a tick at a time. What happens next depends only on the climb and on the lure,
+// which is what lets a replay be the real thing.
+import ./burrow { Burrow, Toss }
+import ./chance
+import ./course { chick_radius }
+import ./grid { Spot }
+import ./ground { Grain, holds_the_same }
+import ./rain { Rain }
+import ./record { Foot, Happening, Kick, Record, Yawn }
+import ./scratching
+import ./steering
+import ./terrain
+import ./trickle { Trickle }
+import ./venue { Venue }
+
+pub const hatching_ticks = 80
+pub const kick_ticks = 15
+pub const toss_ticks = 12
+pub const full_energy = 1000
+pub const course_cm = (grid.egg.y - course.daylight_row) / grid.cells_per_cm
+pub const splits_cm: List<Int> = [50, 100]
+
+const tired_energy = 250
+const ticks_before_a_yawn = 60
+
+// From this row the chick can see the sky, and needs no more coaxing.
+const breakthrough_row = course.daylight_row + chick_radius
+
+pub type Activity = hatching | resting | kicking(Kick) | yawning(Yawn) | dozing | out(perch: Spot)
+
+// The grains of one step, which are kept for a moment so that they can be drawn on their way down.
+pub data Spray { tick: Int, tosses: List<Toss> }
+
+pub type Climb {
+  pub readonly venue: Venue,
+  pub readonly seed: Int,
+  pub readonly burrow: Burrow,
+  pub readonly record: Record = Record(),
+  pub readonly rain: Rain = Rain(),
+  pub readonly sprays: List<Spray> = [],
+  pub readonly tick: Int = 0,
+  pub readonly activity: Activity = :hatching,
+  pub readonly activity_began: Int = 0,
+  pub readonly energy: Int = full_energy,
+  pub readonly heading: Spot = Spot { x: 1, y: -2 },
+  pub readonly is_stuck: Bool = false,
+  trickle: Trickle = Trickle(),
+  last_foot: Foot = :right,
+  last_bump: Int? = none,
+  last_damp: Int? = none,
+  steps_taken: Int = 0,
+  effort: Int = 0,
+}
+
+pub fn Climb.new(venue: Venue, seed: Int) -> Climb {
+  Climb { venue, seed, burrow: terrain.burrow_for(venue, seed) }
+}
+
+pub fn Climb.risen_cm(self) -> Int {
+  min((grid.egg.y - @burrow.chick.y) / grid.cells_per_cm, course_cm)
+}
+
+pub fn Climb.is_out(self) -> Bool { @activity is :out(_) }
+
+pub fn Climb.is_raining(self) -> Bool { rain.is_falling(@venue, @tick) }
+
+pub fn Climb.activity_ticks(self) -> Int { @tick - @activity_began }
+
+// The stopwatch stops at the surface.
+pub fn Climb.time(self) -> Int {
+  if @is_out() { @activity_began } else { @tick }
+}
+
+pub fn Climb.advance(edit self, lure: Spot?) {
+  // No ash is ever created or lost, and nor is any sand, rock or air.
+  claim holds_the_same(old @burrow.ground, @burrow.ground)
+
+  @tick += 1
+  now = @tick
+  @sprays.retain(spray => now - spray.tick < toss_ticks)
+  @behave(lure)
+  @trickle.advance(edit @burrow, @tick)
+  @run_weather()
+}
+
+fn Climb.note(edit self, what: Happening) { @record.add(@tick, what) }
+
+fn Climb.begin(edit self, activity: Activity) {
+  @activity = activity
+  @activity_began = @tick
+}
+
+fn Climb.run_weather(edit self) {
+  if @is_raining() != rain.is_falling(@venue, @tick - 1) {
+    @note(if @is_raining() { :rain_began } else { :rain_ended })
+  }
+
+  if @is_raining() { @rain.sprinkle(@seed, @tick) }
+  @rain.seep(edit @burrow)
+}
+
+fn Climb.behave(edit self, lure: Spot?) {
+  match copy @activity {
+    :hatching => if @activity_ticks() >= hatching_ticks {
+      @note(:hatched)
+      @begin(:resting)
+    }
+    :resting => if @follow(lure) is not none {
+      @begin_kick()
+    } else if @activity_ticks() >= ticks_before_a_yawn {
+      @begin_yawn()
+    }
+    :kicking(kick) => @go_on_kicking(kick, lure)
+    :yawning(yawn) => if @activity_ticks() >= yawn.ticks { @end_yawn(yawn, lure) }
+    :dozing => @doze(lure)
+    :out(perch) => @hop_toward(perch)
+  }
+}
+
+// Turns the chick toward the lure, and returns the step that it would take.
+fn Climb.follow(edit self, offered: Spot?) -> Spot? {
+  chick = @burrow.chick
+  lure = if chick.y <= breakthrough_row { chick.moved(0, -50) } else { try offered }
+  if steering.has_arrived(chick, lure) { return none }
+  @heading = lure.moved(-chick.x, -chick.y)
+  step = steering.next_step(@burrow.course, chick, lure, @steps_taken)
+  if @burrow.course.obstacle_at(steering.wished_step(chick, lure, @steps_taken)) is some(kind) {
+    if is_new_encounter(edit @last_bump, @steps_taken) { @note(:bumped(kind)) }
+    if step is none and not @is_stuck { @note(:got_stuck) }
+    @is_stuck = step is none
+  } else if step is not none {
+    @is_stuck = false
+  }
+
+  step
+}
+
+// Scraping along one root is a single bump, and digging through one layer is a single meeting.
+fn is_new_encounter(edit last_step: Int?, step: Int) -> Bool {
+  last = replace(edit last_step, step) else return true
+  step - last > 20
+}
+
+fn Climb.begin_kick(edit self) {
+  @last_foot = if @last_foot == :left { :right } else { :left }
+  @begin(:kicking(Kick { foot: @last_foot, grains: 0 }))
+}
+
+fn Climb.go_on_kicking(edit self, so_far: Kick, lure: Spot?) {
+  var kick = so_far
+  if @follow(lure) is some(step) { kick.grains += @work_toward(step) }
+  @activity = :kicking(kick)
+  if @burrow.chick.y <= course.daylight_row {
+    @note(:kicked(kick))
+    @note(:surfaced)
+    @begin(:out(perch_beside(@burrow)))
+  } else if @activity_ticks() >= kick_ticks {
+    @end_kick(kick, lure)
+  }
+}
+
+fn Climb.end_kick(edit self, kick: Kick, lure: Spot?) {
+  @note(:kicked(kick))
+  was_tired = @energy < tired_energy
+  @energy = max(@energy - 8, 0)
+  if @energy < tired_energy and not was_tired {
+    @note(:tired)
+    @begin_yawn()
+  } else if @follow(lure) is not none {
+    @begin_kick()
+  } else {
+    @begin(:resting)
+  }
+}
+
+// A tired chick is slow, but it never stops. Now and then, a kick comes off perfectly.
+fn Climb.vigor(self) -> Int {
+  usual = if @energy < tired_energy { 34 } else { 42 + @energy / 30 }
+  luck = chance.below(100, @seed, @activity_began)
+  if luck >= 92 { usual * luck / 40 } else { usual + luck / 6 }
+}
+
+// Takes the step once enough effort has gone into it. Returns how many grains were moved.
+fn Climb.work_toward(edit self, step: Spot) -> Int {
+  ceiling = @ceiling_toward(step)
+  cost = 9 * ceiling.sum(grain => grain.toughness)
+  @effort += @vigor()
+  if @effort < cost { return 0 }
+  @effort -= cost
+  @steps_taken += 1
+  if ceiling.all(grain => grain == :damp) and is_new_encounter(edit @last_damp, @steps_taken) {
+    @note(:met_damp)
+  }
+
+  tosses = scratching.dig(edit @burrow, step)
+  if @trickle.disturb(edit @burrow, tosses) { @note(:opened_seam) }
+  risen = @risen_cm()
+  if splits_cm.has(risen) and @record.count(:passed(risen)) == 0 { @note(:passed(risen)) }
+  @sprays.push(Spray { tick: @tick, tosses })
+  tosses.size
+}
+
+// Five of the grains just beyond the pocket, in the direction of the step.
+fn Climb.ceiling_toward(self, step: Spot) -> List<Grain> {
+  (right, down) = (step.x - @burrow.chick.x, step.y - @burrow.chick.y)
+  distance = if right != 0 and down != 0 { 19 } else { 26 }
+  ahead = @burrow.chick.moved(right * distance, down * distance)
+  [-8, -4, 0, 4, 8].map(aside => @burrow.ground.at(ahead.moved(down * aside, -right * aside)))
+}
+
+fn Climb.begin_yawn(edit self) {
+  size = chance.below(32, @tick, @seed)
+  @begin(:yawning(Yawn { degrees: 48 + size, ticks: 42 + size / 2 }))
+}
+
+fn Climb.end_yawn(edit self, yawn: Yawn, lure: Spot?) {
+  @note(:yawned(yawn))
+  if @follow(lure) is not none { return @begin_kick() }
+  @note(:dozed_off)
+  @begin(:dozing)
+}
+
+fn Climb.doze(edit self, lure: Spot?) {
+  @energy = min(@energy + 5, full_energy)
+  if @follow(lure) is none { return }
+  @note(:woke(@activity_ticks()))
+  @begin_kick()
+}
+
+// Where the chick will stand to shake itself, which is on the firm ground beside its hole.
+fn perch_beside(burrow: Burrow) -> Spot {
+  var feet = Spot { x: burrow.chick.x + if burrow.chick.x < grid.egg.x { 40 } else { -40 }, y: 0 }
+  while burrow.ground.at(feet) == :air { feet.y += 1 }
+  feet.moved(0, -chick_radius - 1)
+}
+
+fn Climb.hop_toward(edit self, perch: Spot) {
+  chick = @burrow.chick
+  if chick == perch { return }
+  step = chick.moved((perch.x - chick.x).clamp(-1, 1), (perch.y - chick.y).clamp(-1, 1))
+  tosses = @burrow.wriggle(step) else return
+  _ = @trickle.disturb(edit @burrow, tosses)
+}

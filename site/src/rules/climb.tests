@@ -1,0 +1,90 @@
+import ./course { Obstacle }
+import ./helpers { burrow_of, is_uncrushed, pumice_at }
+
+const overhead = Spot { x: grid.egg.x, y: 0 }
+
+fn hatched_in(grain: Grain, obstacles: [Obstacle] = []) -> Climb {
+  burrow = burrow_of(obstacles, spot => if spot.y < grid.surface_row { :air } else { grain })
+  var climb = Climb { venue: :black_beach, seed: 1, burrow }
+  climb.run(hatching_ticks, none)
+  climb
+}
+
+fn Climb.run(edit self, ticks: Int, lure: Spot?) {
+  for _ in 0..ticks { @advance(lure) }
+}
+
+test "left alone, the chick yawns once and sleeps for as long as you like" {
+  var climb = hatched_in(:ash)
+  climb.run(200_000, none)
+  expect climb.activity == :dozing and climb.burrow.chick == grid.egg
+  expect climb.record.yawns().size == 1 and climb.record.count(:dozed_off) == 1
+  climb.run(60, overhead)
+  expect climb.risen_cm() > 0
+}
+
+test "straight up through plain ash, each of the first rows is 37 grains, and the feet take turns" {
+  var climb = hatched_in(:ash)
+  climb.run(1000, grid.egg.moved(0, -76))
+  expect climb.risen_cm() == 20 and climb.record.grains_moved() == 60 * 37
+  for i, kick in climb.record.kicks() { expect (kick.foot == :left) == (i % 2 == 0) }
+}
+
+test "damp ash is slow going, and sand is quick" {
+  risen = [Grain.damp, :ash, :sand].map(grain => {
+    var climb = hatched_in(grain)
+    climb.run(300, overhead)
+    climb.risen_cm()
+  })
+
+  expect 0 < risen[0] < risen[1] < risen[2]
+}
+
+test "a chick that never naps gets tired, and still gets out" {
+  var climb = hatched_in(:damp)
+  climb.run(10_000, overhead)
+  expect climb.is_out() and climb.risen_cm() == 150
+  expect climb.record.count(:tired) == 1 and climb.record.count(:met_damp) == 1
+  expect climb.time() == climb.record.tick_of(:surfaced)
+}
+
+test "a nap restores its legs" {
+  var climb = hatched_in(:ash)
+  climb.run(900, overhead)
+  expect climb.energy < 600
+  climb.run(300, none)
+  expect climb.energy == full_energy
+}
+
+test "a split is timed when it's first reached, and only then" {
+  var climb = hatched_in(:sand)
+  while climb.burrow.chick.y > grid.egg.y - 150 { climb.advance(overhead) }
+  reached = climb.tick
+  climb.run(100, grid.egg)
+  climb.run(200, overhead)
+  expect climb.record.count(:passed(50)) == 1 and climb.record.tick_of(:passed(50)) == reached
+}
+
+test "pushing at one stone is one bump, and the chick is stuck only until it's led away" {
+  var climb = hatched_in(:ash, obstacles: [pumice_at(grid.egg.x + 40, grid.egg.y, 10)])
+  climb.run(600, grid.egg.moved(100, 0))
+  expect climb.is_stuck
+  expect climb.record.count(:bumped(:pumice)) == 1 and climb.record.count(:got_stuck) == 1
+  climb.run(30, overhead)
+  expect not climb.is_stuck
+}
+
+test "however it's coaxed, the ground keeps its grains and the chick its room" (
+  venue: Venue,
+  seed: u16,
+  lures: [(i8, i8)],
+) {
+  var climb = Climb(venue, seed)
+  before = ground.Stuff.all.map(stuff => climb.burrow.ground.amount_of(stuff))
+  for (right, down) in lures {
+    climb.run(90, climb.burrow.chick.moved(Int(right) * 9, Int(down) * 9 - 30))
+    expect is_uncrushed(climb.burrow)
+  }
+
+  expect ground.Stuff.all.map(stuff => climb.burrow.ground.amount_of(stuff)) == before
+}
