@@ -27,7 +27,7 @@ pub fn course_for(venue: Venue, edit dice: Dice) -> Course {
       y: dice.between(top_row, grid.egg.y + 30),
     }
 
-    proposed.push(pumice(center, edit dice))
+    if not proposed.any(other => other.blocks(center)) { proposed.push(pumice(center, edit dice)) }
   }
 
   Course(bends, proposed)

@@ -48,15 +48,13 @@ fn bare_plot(seed: Int) -> Plot {
 // Each old eruption left a band of its own shade, and no two grains in a band are quite alike.
 fn shades_for(folds: [Int], seed: Int) -> List<u8> {
   bands = List.filled_by(grid.height + 20, y => {
-    grid.rounded(
-      100.0
-        + 58.0 * chance.wobble(seed + 2, F64(y) / 15.0)
-        + 34.0 * chance.wobble(seed + 3, F64(y) / 3.0)
-    )
+    broad = 50.0 * chance.wobble(seed + 2, F64(y) / 13.0)
+    fine = 32.0 * chance.wobble(seed + 3, F64(y) / 2.0)
+    grid.rounded(84.0 + broad + fine)
   })
 
   List.filled_by(grid.width * grid.height, i => {
-    u8(bands[i / grid.width - folds[i % grid.width] + 10] + chance.below(60, seed, i))
+    u8(bands[i / grid.width - folds[i % grid.width] + 10] + chance.below(88, seed, i))
   })
 }
 
@@ -96,13 +94,23 @@ fn Plot.lay_seam(edit self, middle: Spot) {
     floor = middle.y + @folds[x]
     drop = @dice.between(14, 24)
     @dig_hollow(Spot { x, y: floor + drop })
-    for crack in x..=x + 1 { @fill_column(crack, floor - 1, floor + drop, :air) }
+    @dig_crack(Spot { x, y: floor - 1 }, drop)
+  }
+}
+
+fn Plot.dig_crack(edit self, top: Spot, length: Int) {
+  var x = top.x
+  for y in top.y..top.y + length by 2 {
+    for column in x..=x + 1 { @fill_column(column, y, y + 2, :air) }
+    x += @dice.between(-1, 1)
   }
 }
 
 fn Plot.dig_hollow(edit self, center: Spot) {
-  @fill_oval(center, @dice.between(6, 8), @dice.between(7, 9), :air)
-  @fill_oval(center.moved(@dice.between(-3, 3), 4), @dice.between(10, 12), 5, :air)
+  @fill_oval(center, @dice.between(8, 10), @dice.between(7, 9), :air)
+  for side in [-1, 1] {
+    @fill_oval(center.moved(side * 6, @dice.between(-3, 4)), @dice.between(6, 9), 5, :air)
+  }
 }
 
 fn Plot.embed(edit self, laid_out: Course) {

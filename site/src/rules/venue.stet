@@ -2,9 +2,9 @@
 
 pub table Venue | title: Str | roots: Int | stones: Int | seams: Int | damp_layers: Int
     | showers: Int {
-  warm_slope  | "The Warm Slope" | 5 | 22 | 2 | 1 | 1
-  black_beach | "Black Beach"    | 2 | 34 | 4 | 0 | 0
-  fern_gully  | "Fern Gully"     | 9 | 12 | 1 | 4 | 3
+  warm_slope  | "The Warm Slope" | 5 | 40 | 2 | 1 | 1
+  black_beach | "Black Beach"    | 2 | 70 | 4 | 0 | 0
+  fern_gully  | "Fern Gully"     | 9 | 26 | 1 | 4 | 3
 }
 
 pub table blurb(venue: Venue) -> Str {

@@ -1,0 +1,93 @@
+// Paints the ground, with a square for each real grain.
+import browser
+import ../rules/chance
+import ../rules/climb { Climb, toss_ticks }
+import ../rules/grid { Spot }
+import ../rules/ground { Grain }
+import ../rules/venue { Venue }
+import ./brush { Pen }
+import ./camera { Camera }
+import ./geometry { at, point_of, spot_of }
+
+// The colors of the darkest grain of a kind, and of the lightest.
+table tones(grain: Grain, venue: Venue) -> (u32, u32) {
+  :sand    | _            => (0xd9ae66, 0xfff0bd)
+  :seam    | _            => (0xa8834e, 0xe0c184)
+  :damp    | _            => (0x222e3b, 0x52687a)
+  :trodden | :warm_slope  => (0x5d4a48, 0x9c8378)
+  :trodden | :black_beach => (0x45424f, 0x837d8b)
+  :trodden | :fern_gully  => (0x544f42, 0x928a70)
+  _        | :warm_slope  => (0x44343a, 0x856b66)
+  _        | :black_beach => (0x2c2a36, 0x686373)
+  _        | :fern_gully  => (0x3d3a33, 0x7a735c)
+}
+
+fn channel(dark: u32, light: u32, shade: u8, shift: Int) -> u8 {
+  (low, high) = ((dark >> shift) & 255, (light >> shift) & 255)
+  u8.wrap(low + (((high - low) * u32(shade)) >> 8))
+}
+
+// Four bytes for each cell of a window on the ground, with the air left clear.
+fn pixels_of(climb: Climb, corner: Spot, columns: Int, rows: Int) -> List<u8> {
+  var pixels = List.filled(columns * rows * 4, u8(0))
+  for row in 0..rows {
+    for column in 0..columns {
+      spot = corner.moved(column, row)
+      grain = climb.burrow.ground.at(spot)
+      if grain == :air or spot.y < 0 { continue }
+      (dark, light) = tones(grain, climb.venue)
+      (shade, first) = (climb.burrow.ground.shade_at(spot), (row * columns + column) * 4)
+      pixels[first] = channel(dark, light, shade, 16)
+      pixels[first + 1] = channel(dark, light, shade, 8)
+      pixels[first + 2] = channel(dark, light, shade, 0)
+      pixels[first + 3] = 255
+    }
+  }
+
+  pixels
+}
+
+// `sheet` is a spare canvas the size of the grid, from which the cells are enlarged.
+pub fn draw(pen: Pen, sheet: OffscreenCanvas, climb: Climb, camera: Camera) {
+  corner = spot_of(camera.top_left())
+  far = spot_of(camera.bottom_right())
+  (columns, rows) = (far.x - corner.x + 1, far.y - corner.y + 1)
+  sheet_pen = sheet.get_context("2d") else return
+  sheet_pen.put_image_data(ImageData(pixels_of(climb, corner, columns, rows), columns), 0, 0)
+  pen.image_smoothing_enabled = false
+  pen.draw_image(
+    sheet,
+    0,
+    0,
+    columns,
+    rows,
+    F64(corner.x) - 0.5,
+    F64(corner.y) - 0.5,
+    columns,
+    rows,
+  )
+}
+
+// The rules move a grain in one go. This traces the way that each one went, from ceiling to floor.
+pub fn draw_sprays(pen: Pen, climb: Climb, part_of_tick: F64) {
+  for spray in climb.sprays {
+    age = (F64(climb.tick - spray.tick) + part_of_tick) / F64(toss_ticks)
+    for i, toss in spray.tosses {
+      part = age * (1.0 + 2.0 * chance.fraction(spray.tick, i))
+      if part >= 1.0 { continue }
+      (from, to) = (point_of(toss.from), point_of(toss.to))
+      place =
+        at(geometry.mix(from.x, to.x, part * part * part), geometry.mix(from.y, to.y, part * part))
+      (dark, _) = tones(climb.burrow.ground.at(toss.to), climb.venue)
+      pen.fill_style = "#{Int(dark).hex(6)}"
+      pen.fill_rect(place.x - 0.3, place.y - 0.3, 0.6, 0.6)
+    }
+  }
+}
+
+pub fn draw_drips(pen: Pen, climb: Climb) {
+  for drip in climb.rain.drips {
+    brush.oval(pen, point_of(drip.spot), 1.3, 1.9, 0.0, "rgb(140 200 255 / 0.2)")
+    brush.oval(pen, point_of(drip.spot), 0.5, 0.9, 0.0, "#b5dcff")
+  }
+}
