@@ -3,13 +3,15 @@ import ./picture/camera { Camera }
 import ./picture/easel
 import ./picture/geometry { point_of }
 import ./picture/scene
+import ./picture/shot { Shot }
 import ./rules/climb { Climb }
 import ./rules/grid
 
 fn paint(canvas: HTMLCanvasElement) {
   view_of_egg = Camera(point_of(grid.egg.moved(0, -60)), easel.size_of(canvas), 190.0)
   pen = easel.pen_for(canvas, view_of_egg) else return
-  scene.draw(pen, easel.new_sheet(), Climb(:warm_slope, 1), view_of_egg)
+  unhatched = Climb(:warm_slope, 1)
+  scene.draw(pen, easel.new_sheet(), unhatched, Shot(unhatched, :wide), view_of_egg)
 }
 
 view Page() {

@@ -4,21 +4,41 @@ import ../rules/climb { Climb, course_cm, splits_cm }
 import ../rules/grid
 import ./brush { Pen }
 import ./camera { Camera }
+import ./chick
+import ./egg
 import ./geometry { Point, at, point_of }
 import ./obstacles
+import ./puppet { Puppet, shell_bursts }
+import ./shot { Shot }
 import ./sky
 import ./soil
 
-pub fn draw(pen: Pen, sheet: OffscreenCanvas, climb: Climb, camera: Camera) {
-  chick = point_of(climb.burrow.chick)
-  draw_back_wall(pen, chick, camera)
-  if camera.sees_row(grid.surface_row, 60.0) { sky.draw(pen, climb.venue, 0.0, 0.0) }
-  soil.draw_sprays(pen, climb, 0.0)
+pub fn draw(pen: Pen, sheet: OffscreenCanvas, climb: Climb, shot: Shot, camera: Camera) {
+  draw_back_wall(pen, shot.puppet.place, camera)
+  if camera.sees_row(grid.surface_row, 60.0) {
+    sky.draw(pen, climb.venue, shot.puppet.seconds, shot.gloom)
+  }
+
+  soil.draw_sprays(pen, climb, shot.part_of_tick)
   soil.draw(pen, sheet, climb, camera)
   soil.draw_drips(pen, climb)
   obstacles.draw(pen, climb.burrow.course, camera)
-  draw_lamplight(pen, chick, camera)
+  draw_lamplight(pen, shot.puppet.place, camera)
   draw_markings(pen, camera)
+  draw_bird(pen, F64(climb.tick) + shot.part_of_tick, shot.puppet)
+}
+
+fn draw_bird(pen: Pen, ticks: F64, bird: Puppet) {
+  if ticks < shell_bursts {
+    return bird.in_place(
+      pen,
+      () => egg.draw_whole(pen, bird.pose, bird.seconds, ticks / shell_bursts),
+    )
+  }
+
+  fallen = geometry.progress(ticks, shell_bursts, shell_bursts + 16.0)
+  brush.placed(pen, point_of(grid.egg), 0.0, () => egg.draw_pieces(pen, fallen))
+  bird.in_place(pen, () => chick.draw(pen, bird.pose))
 }
 
 fn cover(pen: Pen, camera: Camera, paint: CanvasGradient) {
@@ -28,8 +48,8 @@ fn cover(pen: Pen, camera: Camera, paint: CanvasGradient) {
 }
 
 // This shows wherever there's air underground, so the pocket glows and far hollows are dark.
-fn draw_back_wall(pen: Pen, chick: Point, camera: Camera) {
-  glow = pen.create_radial_gradient(chick.x, chick.y - 3.0, 0, chick.x, chick.y - 3.0, 44)
+fn draw_back_wall(pen: Pen, pocket: Point, camera: Camera) {
+  glow = pen.create_radial_gradient(pocket.x, pocket.y - 3.0, 0, pocket.x, pocket.y - 3.0, 44)
   glow.add_color_stop(0, "#fff0cf")
   glow.add_color_stop(0.36, "#f8d7a4")
   glow.add_color_stop(0.52, "#d9985e")
@@ -39,9 +59,9 @@ fn draw_back_wall(pen: Pen, chick: Point, camera: Camera) {
 }
 
 // The ground is lit from the pocket, until the daylight takes over.
-fn draw_lamplight(pen: Pen, chick: Point, camera: Camera) {
-  depth = geometry.progress(chick.y - F64(grid.surface_row), 20.0, 110.0)
-  light = pen.create_radial_gradient(chick.x, chick.y, 18, chick.x, chick.y, 135)
+fn draw_lamplight(pen: Pen, pocket: Point, camera: Camera) {
+  depth = geometry.progress(pocket.y - F64(grid.surface_row), 20.0, 110.0)
+  light = pen.create_radial_gradient(pocket.x, pocket.y, 18, pocket.x, pocket.y, 135)
   light.add_color_stop(0, "rgb(255 160 80 / {0.26 * depth})")
   light.add_color_stop(0.3, "rgb(150 70 40 / {0.08 * depth})")
   light.add_color_stop(1, "rgb(14 8 14 / {0.55 * depth})")
