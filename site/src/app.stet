@@ -1,19 +1,73 @@
-import browser
-import ./picture/camera { Camera }
-import ./picture/easel
-import ./picture/geometry { point_of }
-import ./picture/scene
-import ./picture/shot { Shot }
-import ./rules/climb { Climb }
-import ./rules/grid
-
-fn paint(canvas: HTMLCanvasElement) {
-  view_of_egg = Camera(point_of(grid.egg.moved(0, -60)), easel.size_of(canvas), 190.0)
-  pen = easel.pen_for(canvas, view_of_egg) else return
-  unhatched = Climb(:warm_slope, 1)
-  scene.draw(pen, easel.new_sheet(), unhatched, Shot(unhatched, :wide), view_of_egg)
-}
+// Live from Under the Ash: a megapode chick's climb to daylight, covered as a major sporting event.
+import icons { Icon }
+import ./broadcast
+import ./rules/climb { course_cm }
+import ./rules/record { clock }
+import ./views/lobby { Lobby }
+import ./views/screens { MainScreen }
 
 view Page() {
-  <canvas role="img" aria-label="A cutaway of the ash" on.mount={paint(element)}></canvas>
+  <main
+    class="studio dark"
+    on.keydown={broadcast.press_key(event)}
+    on.keyup={broadcast.release_key(event)}
+  >
+    <header>
+      <h1>"Live from " <em>"Under the Ash"</em></h1>
+      <Controls/>
+    </header>
+    <div class="stage">
+      <MainScreen/>
+      match broadcast.segment {
+        :lobby => <Lobby/>
+        :climbing => <LiveBadge/>
+      }
+    </div>
+  </main>
+}
+
+view Controls() {
+  <div class="controls">
+    <label>
+      <input
+        type="checkbox"
+        role="switch"
+        checked={broadcast.is_just_watching}
+        on.change={broadcast.set_just_watching(checked)}
+      />
+      "Just watch"
+    </label>
+    <button
+      class="ghost small"
+      disabled={broadcast.segment == :lobby}
+      on.click={broadcast.toggle_pause()}
+    >
+      if broadcast.is_paused {
+        <Icon name={icons.play}/>"Resume"
+      } else {
+        <Icon name={icons.pause}/>"Pause"
+      }
+    </button>
+  </div>
+}
+
+view LiveBadge() {
+  live time = clock(broadcast.on_air.tape.live.time())
+  live to_go = course_cm - broadcast.on_air.tape.live.risen_cm()
+
+  <p class="bug">
+    <b>
+      if broadcast.is_paused { "Paused" } else { "Live" }
+    </b>
+    <span id="clock">{@time}</span>
+    <span id="to-go">
+      if @to_go == 0 { "Daylight!" } else { "{@to_go} cm to daylight" }
+    </span>
+  </p>
+  if broadcast.can_coax and @to_go > course_cm - 10 {
+    <p class="tip">
+      "Point above the chick and it will dig that way. Press and hold to keep it going, or use the "
+      "arrow keys. Hold still, and it dozes."
+    </p>
+  }
 }

@@ -1,0 +1,78 @@
+// The page's state, and all the ways in which someone can change it.
+import ./picture/geometry { Point, at }
+import ./rules/venue { Venue }
+import ./show/coverage { Coverage }
+import ./show/hand { Hand, arrow_for }
+
+pub var on_air = Coverage(:warm_slope, new_seed())
+pub var coaxing = Hand()
+pub var is_paused = false
+pub var is_just_watching = false
+
+pub live segment = @on_air.segment
+pub live can_coax = @segment == :climbing and not @is_just_watching and not @is_paused
+
+fn new_seed() -> Int { Random.below(1_000_000) }
+
+pub fn go_to(venue: Venue) {
+  @on_air = Coverage(venue, new_seed())
+  @is_paused = false
+}
+
+pub fn begin() {
+  drop_lure()
+  @on_air.begin()
+}
+
+pub fn toggle_pause() {
+  drop_lure()
+  @is_paused = not @is_paused
+}
+
+pub fn set_just_watching(is_on: Bool) {
+  drop_lure()
+  @is_just_watching = is_on
+}
+
+// `size` is that of the main picture, in pixels.
+pub fn advance(seconds: F64, size: Point) {
+  if @is_paused { return }
+  @coaxing.aim(@on_air.shot.camera(size), @on_air.tape.live.burrow.chick)
+  @on_air.advance(seconds, if @is_just_watching { :by_instinct } else { :coaxed(@coaxing.lure) })
+}
+
+pub fn drop_lure() { @coaxing = Hand() }
+
+pub fn move_pointer(event: PointerEvent) {
+  if @can_coax { @coaxing.point_at(at(event.x, event.y)) }
+}
+
+pub fn press_pointer(event: PointerEvent) {
+  if @can_coax and event.button == 0 { @coaxing.press(at(event.x, event.y)) }
+}
+
+pub fn release_pointer() { @coaxing.release() }
+
+// A finger leaves the picture whenever it's lifted, and a tap should still leave its lure behind.
+pub fn lose_pointer(event: PointerEvent) {
+  if not event.touch and not event.pen { drop_lure() }
+}
+
+pub fn press_key(event: KeyEvent) {
+  arrow = arrow_for(event.key) else return
+  if not @can_coax { return }
+  event.prevent_default()
+  @coaxing.hold(arrow)
+}
+
+pub fn release_key(event: KeyEvent) {
+  if arrow_for(event.key) is some(arrow) { @coaxing.let_go(arrow) }
+}
+
+// A key or a button that's let go in another window is never reported.
+task let_go_on_blur {
+  loop {
+    await Window.wait_for(["blur"])
+    drop_lure()
+  }
+}

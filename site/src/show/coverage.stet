@@ -1,0 +1,68 @@
+// The coverage of one climb: our chick, its neighbors and the camera on it.
+import ../picture/shot { Lens, Shot }
+import ../rules/climb { Climb }
+import ../rules/grid { Spot }
+import ../rules/guide { Guide }
+import ../rules/neighbors { Nest }
+import ../rules/record { ticks_per_second }
+import ../rules/steering
+import ../rules/tape { Tape }
+import ../rules/venue { Venue }
+
+pub type Segment = lobby | climbing
+
+// The chick either follows a lure, if there is one, or finds its own way.
+pub type Lead = coaxed(Spot?) | by_instinct
+
+pub type Coverage {
+  pub readonly segment: Segment = :lobby,
+  pub readonly tape: Tape,
+  pub readonly nests: List<Nest>,
+  pub readonly guide: Guide,
+  pub readonly shot: Shot,
+  part_of_tick: F64 = 0.0,
+}
+
+pub fn Coverage.new(venue: Venue, seed: Int) -> Coverage {
+  ours = Climb(venue, seed)
+  Coverage {
+    nests: neighbors.nests_around(venue, seed),
+    guide: Guide(ours.burrow.course),
+    shot: Shot(ours, :medium),
+    tape: Tape(ours),
+  }
+}
+
+pub fn Coverage.begin(edit self) {
+  if @segment == :lobby { @segment = :climbing }
+}
+
+// The rules run at a fixed rate, however fast the frames come.
+pub fn Coverage.advance(edit self, seconds: F64, lead: Lead) {
+  if @segment != :lobby { @part_of_tick += seconds * F64(ticks_per_second) }
+  while @part_of_tick >= 1.0 {
+    @part_of_tick -= 1.0
+    @tick(lead)
+  }
+
+  @shot.follow(@tape.live, @lens(), @part_of_tick, seconds)
+}
+
+fn Coverage.lens(self) -> Lens {
+  if @tape.live.activity == :hatching { :medium } else { :wide }
+}
+
+fn Coverage.tick(edit self, lead: Lead) {
+  @tape.advance(match lead {
+    :coaxed(lure) => lure
+    :by_instinct => @instinct()
+  })
+
+  for edit nest in @nests { nest.advance() }
+}
+
+fn Coverage.instinct(self) -> Spot? {
+  if neighbors.is_sleepy(@tape.live, 520, 14) { return none }
+  chick = @tape.live.burrow.chick
+  steering.lure_toward(chick, try @guide.next_step(chick))
+}

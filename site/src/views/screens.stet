@@ -1,0 +1,46 @@
+// The canvases, and the loops that paint them.
+import browser
+import ../broadcast
+import ../picture/cues
+import ../picture/easel
+import ../picture/scene
+
+// A hidden tab gets no frames, so a long gap counts as a short one.
+const longest_frame_ms = 250.0
+
+pub view MainScreen() {
+  <canvas
+    id="picture"
+    role="img"
+    aria-label="A cutaway of the ash, with the chick in its pocket of air"
+    on.mount={await run_main_screen(element)}
+    on.pointermove={broadcast.move_pointer(event)}
+    on.pointerdown={broadcast.press_pointer(event)}
+    on.pointerup={broadcast.release_pointer()}
+    on.pointercancel={broadcast.drop_lure()}
+    on.pointerleave={broadcast.lose_pointer(event)}
+  ></canvas>
+}
+
+fn run_main_screen(canvas: HTMLCanvasElement) {
+  sheet = easel.new_sheet()
+  var last_frame = await Window.next_frame()
+  loop {
+    paint_live(canvas, sheet)
+    now = await Window.next_frame()
+    broadcast.advance(min(now - last_frame, longest_frame_ms) / 1000.0, easel.size_of(canvas))
+    last_frame = now
+  }
+}
+
+fn paint_live(canvas: HTMLCanvasElement, sheet: OffscreenCanvas) {
+  on_air = broadcast.on_air
+  camera = on_air.shot.camera(easel.size_of(canvas))
+  pen = easel.pen_for(canvas, camera) else return
+  ours = on_air.tape.live
+  scene.draw(pen, sheet, ours, on_air.shot, camera)
+  if ours.activity == :dozing { cues.draw_snores(pen, on_air.shot.puppet) }
+  if broadcast.coaxing.lure is some(lure) and not ours.is_out() {
+    cues.draw_lure(pen, lure, on_air.shot.puppet)
+  }
+}
