@@ -63,7 +63,7 @@ fn draw_lamplight(pen: Pen, pocket: Point, camera: Camera) {
   depth = geometry.progress(pocket.y - F64(grid.surface_row), 20.0, 110.0)
   light = pen.create_radial_gradient(pocket.x, pocket.y, 18, pocket.x, pocket.y, 135)
   light.add_color_stop(0, "rgb(255 160 80 / {0.26 * depth})")
-  light.add_color_stop(0.3, "rgb(150 70 40 / {0.08 * depth})")
+  light.add_color_stop(0.3, "rgb(50 24 20 / {0.06 * depth})")
   light.add_color_stop(1, "rgb(14 8 14 / {0.55 * depth})")
   cover(pen, camera, light)
 }

@@ -1,9 +1,9 @@
-// Paints the ground, with a square for each real grain.
+// Paints the ground, grain by grain.
 import browser
 import ../rules/chance
 import ../rules/climb { Climb, toss_ticks }
 import ../rules/grid { Spot }
-import ../rules/ground { Grain }
+import ../rules/ground { Grain, Ground }
 import ../rules/venue { Venue }
 import ./brush { Pen }
 import ./camera { Camera }
@@ -27,14 +27,33 @@ fn channel(dark: u32, light: u32, shade: u8, shift: Int) -> u8 {
   u8.wrap(low + (((high - low) * u32(shade)) >> 8))
 }
 
-// Four bytes for each cell of a window on the ground, with the air left clear.
-fn pixels_of(climb: Climb, corner: Spot, columns: Int, rows: Int) -> List<u8> {
-  var pixels = List.filled(columns * rows * 4, u8(0))
-  for row in 0..rows {
+fn color_at(climb: Climb, spot: Spot) -> Text {
+  (dark, light) = tones(climb.burrow.ground.at(spot), climb.venue)
+  shade = climb.burrow.ground.shade_at(spot)
+  (red, green) = (channel(dark, light, shade, 16), channel(dark, light, shade, 8))
+  "rgb({red},{green},{channel(dark, light, shade, 0)})"
+}
+
+fn is_exposed(laid: Ground, spot: Spot) -> Bool {
+  laid.at(spot.moved(0, 1)) == :air
+    or laid.at(spot.moved(0, -1)) == :air
+    or laid.at(spot.moved(1, 0)) == :air
+    or laid.at(spot.moved(-1, 0)) == :air
+}
+
+// Returns a pixel for each buried grain in a window on the ground, and the places of the others.
+fn sort_grains(climb: Climb, corner: Spot, columns: Int, rows: Int) -> (List<u8>, List<Spot>) {
+  var pixels = List.filled(columns * rows * 4, u8(0)), exposed = List<Spot>()
+  for row in max(-corner.y, 0)..rows {
     for column in 0..columns {
       spot = corner.moved(column, row)
       grain = climb.burrow.ground.at(spot)
-      if grain == :air or spot.y < 0 { continue }
+      if grain == :air { continue }
+      if is_exposed(climb.burrow.ground, spot) {
+        exposed.push(spot)
+        continue
+      }
+
       (dark, light) = tones(grain, climb.venue)
       (shade, first) = (climb.burrow.ground.shade_at(spot), (row * columns + column) * 4)
       pixels[first] = channel(dark, light, shade, 16)
@@ -44,28 +63,24 @@ fn pixels_of(climb: Climb, corner: Spot, columns: Int, rows: Int) -> List<u8> {
     }
   }
 
-  pixels
+  (pixels, exposed)
 }
 
-// `sheet` is a spare canvas the size of the grid, from which the cells are enlarged.
+// Buried grains are enlarged from `sheet`, which is a spare canvas the size of the grid. Those that
+// touch the air are drawn one by one, so that every edge is crumbly.
 pub fn draw(pen: Pen, sheet: OffscreenCanvas, climb: Climb, camera: Camera) {
-  corner = spot_of(camera.top_left())
-  far = spot_of(camera.bottom_right())
+  (corner, far) = (spot_of(camera.top_left()), spot_of(camera.bottom_right()))
   (columns, rows) = (far.x - corner.x + 1, far.y - corner.y + 1)
+  (pixels, exposed) = sort_grains(climb, corner, columns, rows)
   sheet_pen = sheet.get_context("2d") else return
-  sheet_pen.put_image_data(ImageData(pixels_of(climb, corner, columns, rows), columns), 0, 0)
+  sheet_pen.put_image_data(ImageData(pixels, columns), 0, 0)
+  origin = point_of(corner) - at(0.5, 0.5)
   pen.image_smoothing_enabled = false
-  pen.draw_image(
-    sheet,
-    0,
-    0,
-    columns,
-    rows,
-    F64(corner.x) - 0.5,
-    F64(corner.y) - 0.5,
-    columns,
-    rows,
-  )
+  pen.draw_image(sheet, 0, 0, columns, rows, origin.x, origin.y, columns, rows)
+  for spot in exposed {
+    radius = 0.7 + F64(climb.burrow.ground.shade_at(spot) % 4) / 14.0
+    brush.dot(pen, point_of(spot), radius, color_at(climb, spot))
+  }
 }
 
 // The rules move a grain in one go. This traces the way that each one went, from ceiling to floor.
@@ -73,14 +88,11 @@ pub fn draw_sprays(pen: Pen, climb: Climb, part_of_tick: F64) {
   for spray in climb.sprays {
     age = (F64(climb.tick - spray.tick) + part_of_tick) / F64(toss_ticks)
     for i, toss in spray.tosses {
-      part = age * (1.0 + 2.0 * chance.fraction(spray.tick, i))
+      part = age * (1.0 + 1.5 * chance.fraction(spray.tick, i))
       if part >= 1.0 { continue }
-      (from, to) = (point_of(toss.from), point_of(toss.to))
-      place =
-        at(geometry.mix(from.x, to.x, part * part * part), geometry.mix(from.y, to.y, part * part))
-      (dark, _) = tones(climb.burrow.ground.at(toss.to), climb.venue)
-      pen.fill_style = "#{Int(dark).hex(6)}"
-      pen.fill_rect(place.x - 0.3, place.y - 0.3, 0.6, 0.6)
+      way = point_of(toss.to) - point_of(toss.from)
+      place = point_of(toss.from) + at(way.x * part, way.y) * (part * part)
+      brush.dot(pen, place, 0.36, color_at(climb, toss.to))
     }
   }
 }

@@ -15,7 +15,7 @@ import ./venue { Venue }
 
 pub const hatching_ticks = 80
 pub const kick_ticks = 15
-pub const toss_ticks = 12
+pub const toss_ticks = 18
 pub const full_energy = 1000
 pub const course_cm = (grid.egg.y - course.daylight_row) / grid.cells_per_cm
 pub const splits_cm: List<Int> = [50, 100]
