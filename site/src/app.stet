@@ -4,6 +4,7 @@ import ./broadcast
 import ./rules/climb { course_cm }
 import ./rules/record { clock }
 import ./views/lobby { Lobby }
+import ./views/scoreboard { Scoreboard }
 import ./views/screens { MainScreen }
 
 view Page() {
@@ -23,6 +24,7 @@ view Page() {
         :climbing => <LiveBadge/>
       }
     </div>
+    <Scoreboard/>
   </main>
 }
 

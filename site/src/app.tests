@@ -4,8 +4,11 @@ with test_tabs
 
 const picture = css("#picture")
 
+// A small window with few frames keeps these tests quick. The rules run at the same rate
+// regardless.
 fn open_page() -> BrowserTab {
   tab = open_tab("/")
+  tab.resize(920, 600)
   tab.set_frame_rate(4)
   wait(500ms)
   tab
@@ -18,6 +21,11 @@ fn hatched() -> BrowserTab {
   tab
 }
 
+fn point_above_chick(tab: BrowserTab) {
+  box = tab.bounding_box(picture)
+  tab.point_at(picture, box.width / 2.0, box.height * 0.28)
+}
+
 fn number_in(tab: BrowserTab, selector: Str) -> Int {
   (digits, _) = tab.texts(css(selector))[0].cut(' ')
   digits.replace(",", "").to_int() else panic("there's no number there")
@@ -28,7 +36,7 @@ fn to_go(tab: BrowserTab) -> Int { number_in(tab, "#to-go") }
 test "the chick digs to where the pointer was left, and stops there" {
   tab = hatched()
   expect to_go(tab) == 150
-  tab.point_at(picture, 466.0, 200.0)
+  point_above_chick(tab)
   wait(12s)
   stopped_at = to_go(tab)
   expect stopped_at < 148
@@ -38,7 +46,7 @@ test "the chick digs to where the pointer was left, and stops there" {
 
 test "a pointer that's held down keeps the chick going, until it leaves the picture" {
   tab = hatched()
-  tab.point_at(picture, 466.0, 200.0)
+  point_above_chick(tab)
   tab.pointer_down()
   wait(8s)
   expect to_go(tab) < 140
@@ -78,4 +86,47 @@ test "for someone who's just watching, the chick finds its own way" {
   tab.key_down("down")
   wait(5s)
   expect to_go(tab) < 147
+}
+
+fn figure(tab: BrowserTab, label: Str) -> Text {
+  place = tab.texts(css("aside dt")).find(label) else panic("there's no such figure")
+  tab.texts(css("aside dd"))[place]
+}
+
+test "the scoreboard starts empty, and then counts two kicks a second and one nap" {
+  tab = hatched()
+  expect tab.texts(css("aside dd")) == ["0", "0", "–", "0", "0:00", "–", "0", "0", "0"]
+  tab.key_down("up")
+  wait(3s)
+  tab.key_up("up")
+  wait(14250ms)
+  expect figure(tab, "Kicks") == "6" and figure(tab, "Naps") == "1"
+
+  // It waits for two seconds before it yawns, and a yawn takes from 1.4 to 1.9.
+  expect figure(tab, "Time asleep") == "0:10"
+  expect tab.texts(css(".nests small"))[0] == "{150 - to_go(tab)} cm"
+}
+
+test "a neighbor's split is posted as it passes the mark" {
+  tab = hatched()
+  cinder = css("tbody tr:nth-child(2) td")
+  var a_frame_ago = List<Text>()
+  while tab.texts(cinder)[..2] == ["Cinder", "–"] {
+    a_frame_ago = tab.texts(css("#clock"))
+    wait(250ms)
+  }
+
+  // The mark was passed between two frames, and the clock may have turned over between them too.
+  expect (a_frame_ago + tab.texts(css("#clock"))).has(tab.texts(cinder)[1])
+  expect tab.texts(css(".nests small"))[..2] == ["0 cm", "50 cm"]
+}
+
+test "rain passes over Fern Gully" {
+  tab = open_page()
+  tab.click("Fern Gully")
+  tab.click("Begin coverage")
+  wait(20s)
+  expect tab.texts(css("#weather")) == ["Raining"]
+  wait(22s)
+  expect tab.texts(css("#weather")) == ["Fine"]
 }
