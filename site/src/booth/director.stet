@@ -1,0 +1,89 @@
+// Decides what the commentators take up next. They finish one exchange before they begin another,
+// and let a thing go by if its moment has passed.
+import ../rules/climb { Climb, course_cm }
+import ../rules/neighbors { Neighbor, Nest }
+import ../rules/record { Happening, ticks_per_second }
+import ./analysis
+import ./calls
+import ./captions { Exchange }
+import ./friendship
+
+pub type News = ours(Happening) | neighbor_out(Neighbor)
+
+data Item { news: News, tick: Int }
+
+// How much a piece of news matters, and for how many seconds it's still worth a mention.
+table worth(news: News) -> (Int, Int) {
+  :ours(:got_stuck)                     => (5, 20)
+  :ours(:opened_seam)                   => (5, 6)
+  :ours(:passed(_))                     => (4, 25)
+  :ours(:tired) or :ours(:rain_began)   => (3, 15)
+  :ours(:dozed_off) or :neighbor_out(_) => (2, 30)
+  _                                     => (1, 4)
+}
+
+// They'll let lesser news go by, if they haven't had a proper talk for this long.
+const ticks_between_chapters = 50 * ticks_per_second
+
+pub type Director {
+  pub readonly chapters_told: Int,
+  waiting: List<Item> = [],
+  turns: Map<Happening, Int> = Map(),
+  remarks: Int = 0,
+  last_chapter_tick: Int = -25 * ticks_per_second,
+}
+
+pub fn Director.new(chapters_told: Int) -> Director { Director { chapters_told } }
+
+pub fn Director.hear(edit self, news: News, tick: Int) {
+  if news is not :ours(:kicked(_)) { @waiting.push(Item { news, tick }) }
+}
+
+// `silence` is how many seconds it has been since anyone spoke.
+pub fn Director.next(edit self, ours: Climb, nests: [Nest], silence: F64) -> Exchange? {
+  is_due = @is_chapter_due(ours)
+  if @take_news(ours, nests, if is_due { 2 } else { 1 }) is some(exchange) { return exchange }
+  if silence < 1.5 { return none }
+  if is_due {
+    @last_chapter_tick = ours.tick
+    @chapters_told += 1
+    return friendship.chapter(@chapters_told - 1)
+  }
+
+  if silence < 4.0 { return none }
+  @remarks += 1
+  analysis.remark(ours, nests, ours.seed + @remarks)
+}
+
+// A chapter isn't begun so near the surface that the finish would cut it short.
+fn Director.is_chapter_due(self, ours: Climb) -> Bool {
+  waited = ours.tick - @last_chapter_tick
+  if ours.activity == :dozing { return waited > ticks_between_chapters * 2 / 3 }
+  waited > ticks_between_chapters and ours.risen_cm() < course_cm - 35
+}
+
+// Takes up the news that matters most, so long as it matters by at least `least`.
+pub fn Director.take_news(edit self, ours: Climb, nests: [Nest], least: Int) -> Exchange? {
+  @waiting.retain(item => ours.tick - item.tick <= worth(item.news).1 * ticks_per_second)
+  @waiting.sort_by(item => worth(item.news).0)
+  while @waiting.any(item => worth(item.news).0 >= least) {
+    if @exchange_for(try @waiting.pop(), ours, nests) is some(exchange) { return exchange }
+  }
+
+  none
+}
+
+fn Director.exchange_for(edit self, item: Item, ours: Climb, nests: [Nest]) -> Exchange? {
+  match item.news {
+    :neighbor_out(who) => analysis.neighbor_out(who, item.tick)
+    :ours(:passed(cm)) => analysis.split(cm, item.tick, nests)
+    :ours(what) => {
+      kind: Happening = if what is :woke(_) { :woke(0) } else { what }
+      turn = @turns.get(kind) else ours.seed
+      exchange = try calls.call(what, ours, turn)
+      @turns[kind] = turn + 1
+      @waiting.retain(other => other.news != item.news)
+      exchange
+    }
+  }
+}

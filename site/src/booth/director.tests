@@ -1,0 +1,49 @@
+import ../rules/neighbors
+import ../rules/record { clock }
+
+fn dozing() -> Climb {
+  var ours = Climb(:warm_slope, 0)
+  for _ in 0..900 { ours.advance(none) }
+  ours
+}
+
+fn opening_of(exchange: Exchange?) -> Text { exchange.map(lines => lines[0].text) else "" }
+
+test "the bigger news comes first, and stale news is let go" {
+  var director = Director(0)
+  director.hear(:ours(:opened_seam), 600)
+  director.hear(:ours(:dozed_off), 890)
+  director.hear(:ours(:rain_began), 880)
+  expect opening_of(director.next(dozing(), [], 0.5)).starts_with("Rain on the roof")
+  expect opening_of(director.next(dozing(), [], 0.5)) == "Nap number 1 is under way."
+  expect director.next(dozing(), [], 0.5) is none
+}
+
+test "nobody says that a chick is stuck once it's free" {
+  var director = Director(0)
+  director.hear(:ours(:got_stuck), 899)
+  expect director.next(dozing(), [], 0.5) is none
+}
+
+test "a nap is time for the next chapter of the friendship" {
+  var director = Director(1)
+  expect opening_of(director.next(dozing(), [], 2.0)) == "Tea? It’s the ginger one."
+  expect director.chapters_told == 2
+}
+
+test "a split is compared with the quickest neighbor's real one" {
+  var nests = neighbors.nests_around(:warm_slope, 0)
+  for _ in 0..3000 {
+    for edit nest in nests { nest.advance() }
+  }
+
+  best = nests[0].climb.record.tick_of(:passed(50)) else panic("Cinder is past 50 cm by now")
+  (later_by, verdict) = each(
+    (-1, ", ahead of every nest on the hill."),
+    (0, ". That’s level with Cinder."),
+    (30, ". That’s 1 second behind Cinder."),
+    (1800, ". That’s 60 seconds behind Cinder."),
+  )
+  said = analysis.split(50, best + later_by, nests)[0].text
+  expect said == "Through 50 centimeters in {clock(best + later_by)}{verdict}"
+}
