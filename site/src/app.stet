@@ -3,6 +3,7 @@ import icons { Icon }
 import ./broadcast
 import ./rules/climb { course_cm }
 import ./rules/record { clock }
+import ./views/commentators { Booth, Transcript }
 import ./views/lobby { Lobby }
 import ./views/scoreboard { Scoreboard }
 import ./views/screens { MainScreen }
@@ -24,6 +25,7 @@ view Page() {
         :climbing => <LiveBadge/>
       }
     </div>
+    <Booth/>
     <Scoreboard/>
   </main>
 }
@@ -39,6 +41,7 @@ view Controls() {
       />
       "Just watch"
     </label>
+    <Transcript/>
     <button
       class="ghost small"
       disabled={broadcast.segment == :lobby}

@@ -108,7 +108,9 @@ test "the scoreboard starts empty, and then counts two kicks a second and one na
 }
 
 test "a neighbor's split is posted as it passes the mark" {
+  set_time_limit(120s)
   tab = hatched()
+  while number_in(tab, ".nests li:nth-child(2) small") < 45 { wait(2s) }
   cinder = css("tbody tr:nth-child(2) td")
   var a_frame_ago = List<Text>()
   while tab.texts(cinder)[..2] == ["Cinder", "–"] {
@@ -129,4 +131,25 @@ test "rain passes over Fern Gully" {
   expect tab.texts(css("#weather")) == ["Raining"]
   wait(22s)
   expect tab.texts(css("#weather")) == ["Fine"]
+}
+
+fn transcript(tab: BrowserTab) -> List<Text> {
+  tab.click("Transcript")
+  lines = tab.texts(css(".transcript span"))
+  tab.click("Close")
+  lines
+}
+
+test "the commentators talk through a nap, and take up where they left off on the next visit" {
+  set_time_limit(120s)
+  tab = hatched()
+  wait(28s)
+  expect transcript(tab)[0].starts_with("Good morning, very quietly, from The Warm Slope.")
+  expect transcript(tab).has("Forty-one seasons we’ve shared this hide, Win.")
+
+  tab.reload()
+  tab.set_frame_rate(4)
+  tab.click("Begin coverage")
+  wait(31s)
+  expect transcript(tab).has("Tea? It’s the ginger one.")
 }

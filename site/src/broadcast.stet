@@ -1,10 +1,15 @@
 // The page's state, and all the ways in which someone can change it.
+import storage
+import ./booth/captions { Line }
 import ./picture/geometry { Point, at }
 import ./rules/venue { Venue }
 import ./show/coverage { Coverage }
 import ./show/hand { Hand, arrow_for }
 
-pub var on_air = Coverage(:warm_slope, new_seed())
+// The commentators pick up their conversation where they left it, even on another day.
+live chapters_told = storage.slot("chapters-told", u16(0))
+
+pub var on_air = new_coverage(:warm_slope)
 pub var coaxing = Hand()
 pub var is_paused = false
 pub var is_just_watching = false
@@ -12,10 +17,12 @@ pub var is_just_watching = false
 pub live segment = @on_air.segment
 pub live can_coax = @segment == :climbing and not @is_just_watching and not @is_paused
 
-fn new_seed() -> Int { Random.below(1_000_000) }
+fn new_coverage(venue: Venue) -> Coverage {
+  Coverage(venue, Random.below(1_000_000), @chapters_told.value)
+}
 
 pub fn go_to(venue: Venue) {
-  @on_air = Coverage(venue, new_seed())
+  @on_air = new_coverage(venue)
   @is_paused = false
 }
 
@@ -38,7 +45,15 @@ pub fn set_just_watching(is_on: Bool) {
 pub fn advance(seconds: F64, size: Point) {
   if @is_paused { return }
   @coaxing.aim(@on_air.shot.camera(size), @on_air.tape.live.burrow.chick)
+  told = @on_air.director.chapters_told
   @on_air.advance(seconds, if @is_just_watching { :by_instinct } else { :coaxed(@coaxing.lure) })
+  if @on_air.director.chapters_told != told { @chapters_told.set(u16.wrap(told + 1)) }
+}
+
+// The dialog will take the keys and the pointer, so the chick mustn't be left following them.
+pub fn open_transcript() -> List<Line> {
+  drop_lure()
+  @on_air.captions.said
 }
 
 pub fn drop_lure() { @coaxing = Hand() }

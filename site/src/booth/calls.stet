@@ -20,7 +20,6 @@ pub fn welcome(venue: Venue) -> Exchange {
 // `turn` counts the times that this kind of thing has been called.
 pub fn call(what: Happening, ours: Climb, turn: Int) -> Exchange? {
   in_turn(turn, match what {
-    :hatched => hatchings()
     :dozed_off if ours.activity == :dozing => naps(ours)
     :woke(slept) if ours.activity != :dozing and slept >= ticks_per_second => wakings(slept)
     :got_stuck if ours.is_stuck => dead_ends
@@ -34,6 +33,8 @@ pub fn call(what: Happening, ours: Climb, turn: Int) -> Exchange? {
     else => return none
   })
 }
+
+pub fn start(ours: Climb) -> Exchange { in_turn(ours.seed, hatchings()) }
 
 fn hatchings() -> List<Exchange> {
   [

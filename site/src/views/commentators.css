@@ -1,0 +1,36 @@
+.booth {
+  grid-area: booth;
+  display: grid;
+  grid-template-columns: 5.5rem minmax(0, 1fr) 5.5rem;
+  align-items: center;
+  gap: 1.25rem;
+  height: 8rem;
+  padding: 0 1rem;
+  border-radius: 0.75rem;
+  background: var(--panel);
+}
+
+.captions { display: flex; flex-direction: column; justify-content: flex-end; gap: 0.4rem; max-height: 7.5rem; overflow: hidden }
+
+.caption { display: grid; grid-template-columns: 3.5rem 1fr; align-items: baseline; margin: 0; font: 1rem / 1.25 var(--serif) }
+.caption b { font: 700 0.6875rem var(--font-sans); letter-spacing: 0.08em; text-transform: uppercase }
+.by-win b { color: #b9d8c2 }
+.by-sione b { color: #ffab8c }
+
+.captions .caption:not(:last-child) { opacity: 0.65 }
+.captions .caption:last-child { font-size: 1.35rem; animation: murmur 0.35s }
+
+@keyframes murmur { from { opacity: 0.3 } }
+
+.transcript { display: grid; gap: 0.6rem; max-height: 60dvh; overflow-y: auto }
+
+@media (max-width: 66rem) {
+  .captions .caption:last-child { font-size: 1.1rem }
+}
+
+@media (max-width: 40rem) {
+  .booth { grid-template-columns: 3rem minmax(0, 1fr) 3rem; gap: 0.5rem; height: 9.5rem; padding: 0 0.5rem }
+  .captions { max-height: 9rem }
+  .captions .caption { display: block; font-size: 0.8125rem }
+  .captions .caption:last-child { font-size: 1rem }
+}
