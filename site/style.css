@@ -90,6 +90,8 @@ h1 em { color: var(--gold) }
   pointer-events: none;
 }
 
+.stage:has(.inset) .tip { inset: 3.25rem 1rem auto }
+
 @media (max-width: 56rem) {
   .studio {
     grid-template: "header" auto "stage" max(24rem, 100dvh - 16.5rem) "booth" auto "scores" auto / minmax(0, 1fr);

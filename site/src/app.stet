@@ -5,6 +5,7 @@ import ./rules/climb { course_cm }
 import ./rules/record { clock }
 import ./views/commentators { Booth, Transcript }
 import ./views/lobby { Lobby }
+import ./views/replays { Inset }
 import ./views/scoreboard { Scoreboard }
 import ./views/screens { MainScreen }
 
@@ -22,7 +23,10 @@ view Page() {
       <MainScreen/>
       match broadcast.segment {
         :lobby => <Lobby/>
-        :climbing => <LiveBadge/>
+        :climbing => {
+          <LiveBadge/>
+          <Inset/>
+        }
       }
     </div>
     <Booth/>

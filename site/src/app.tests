@@ -1,4 +1,4 @@
-import test_tabs { BrowserTab, css, open_tab, wait }
+import test_tabs { BrowserTab, becomes_true, css, open_tab, wait }
 
 with test_tabs
 
@@ -152,4 +152,14 @@ test "the commentators talk through a nap, and take up where they left off on th
   tab.click("Begin coverage")
   wait(31s)
   expect transcript(tab).has("Tea? It’s the ginger one.")
+}
+
+test "a yawn is replayed in a corner while the clock runs on" {
+  set_time_limit(120s)
+  tab = hatched()
+  expect becomes_true(60s, () => tab.count(css(".inset")) == 1)
+  expect tab.texts(css(".inset span")) == ["Widest yawn", "0:06"]
+  tab.key_down("up")
+  wait(3s)
+  expect to_go(tab) < 148 and tab.count(css(".inset")) == 1
 }

@@ -3,12 +3,15 @@
 import ../rules/climb { Climb, course_cm }
 import ../rules/neighbors { Neighbor, Nest }
 import ../rules/record { Happening, ticks_per_second }
+import ../rules/reel { Category }
 import ./analysis
 import ./calls
 import ./captions { Exchange }
 import ./friendship
 
-pub type News = ours(Happening) | neighbor_out(Neighbor)
+pub type News = ours(Happening) | neighbor_out(Neighbor) | new_best(Category)
+
+pub type Cue = say(Exchange) | replay(Category)
 
 data Item { news: News, tick: Int }
 
@@ -17,6 +20,7 @@ table worth(news: News) -> (Int, Int) {
   :ours(:got_stuck)                     => (5, 20)
   :ours(:opened_seam)                   => (5, 6)
   :ours(:passed(_))                     => (4, 25)
+  :new_best(_)                          => (3, 90)
   :ours(:tired) or :ours(:rain_began)   => (3, 15)
   :ours(:dozed_off) or :neighbor_out(_) => (2, 30)
   _                                     => (1, 4)
@@ -24,13 +28,15 @@ table worth(news: News) -> (Int, Int) {
 
 // They'll let lesser news go by, if they haven't had a proper talk for this long.
 const ticks_between_chapters = 50 * ticks_per_second
+const ticks_between_replays = 24 * ticks_per_second
 
 pub type Director {
   pub readonly chapters_told: Int,
   waiting: List<Item> = [],
   turns: Map<Happening, Int> = Map(),
   remarks: Int = 0,
-  last_chapter_tick: Int = -25 * ticks_per_second,
+  last_chapter_tick: Int = -ticks_between_chapters / 2,
+  last_replay_tick: Int = -ticks_between_replays / 2,
 }
 
 pub fn Director.new(chapters_told: Int) -> Director { Director { chapters_told } }
@@ -40,19 +46,19 @@ pub fn Director.hear(edit self, news: News, tick: Int) {
 }
 
 // `silence` is how many seconds it has been since anyone spoke.
-pub fn Director.next(edit self, ours: Climb, nests: [Nest], silence: F64) -> Exchange? {
+pub fn Director.next(edit self, ours: Climb, nests: [Nest], silence: F64) -> Cue? {
   is_due = @is_chapter_due(ours)
-  if @take_news(ours, nests, if is_due { 2 } else { 1 }) is some(exchange) { return exchange }
+  if @take_news(ours, nests, if is_due { 2 } else { 1 }) is some(cue) { return cue }
   if silence < 1.5 { return none }
   if is_due {
     @last_chapter_tick = ours.tick
     @chapters_told += 1
-    return friendship.chapter(@chapters_told - 1)
+    return :say(friendship.chapter(@chapters_told - 1))
   }
 
   if silence < 4.0 { return none }
   @remarks += 1
-  analysis.remark(ours, nests, ours.seed + @remarks)
+  :say(analysis.remark(ours, nests, ours.seed + @remarks))
 }
 
 // A chapter isn't begun so near the surface that the finish would cut it short.
@@ -63,27 +69,36 @@ fn Director.is_chapter_due(self, ours: Climb) -> Bool {
 }
 
 // Takes up the news that matters most, so long as it matters by at least `least`.
-pub fn Director.take_news(edit self, ours: Climb, nests: [Nest], least: Int) -> Exchange? {
+pub fn Director.take_news(edit self, ours: Climb, nests: [Nest], least: Int) -> Cue? {
   @waiting.retain(item => ours.tick - item.tick <= worth(item.news).1 * ticks_per_second)
-  @waiting.sort_by(item => worth(item.news).0)
-  while @waiting.any(item => worth(item.news).0 >= least) {
-    if @exchange_for(try @waiting.pop(), ours, nests) is some(exchange) { return exchange }
+  for item in @waiting.sorted_by(item => -worth(item.news).0) {
+    if worth(item.news).0 < least { break }
+    cue = @cue_for(item, ours, nests) else continue
+    @waiting.retain(other => other.news != item.news)
+    return cue
   }
 
   none
 }
 
-fn Director.exchange_for(edit self, item: Item, ours: Climb, nests: [Nest]) -> Exchange? {
+fn Director.cue_for(edit self, item: Item, ours: Climb, nests: [Nest]) -> Cue? {
   match item.news {
-    :neighbor_out(who) => analysis.neighbor_out(who, item.tick)
-    :ours(:passed(cm)) => analysis.split(cm, item.tick, nests)
-    :ours(what) => {
-      kind: Happening = if what is :woke(_) { :woke(0) } else { what }
-      turn = @turns.get(kind) else ours.seed
-      exchange = try calls.call(what, ours, turn)
-      @turns[kind] = turn + 1
-      @waiting.retain(other => other.news != item.news)
-      exchange
+    :neighbor_out(who) => :say(analysis.neighbor_out(who, item.tick))
+    :ours(:passed(cm)) => :say(analysis.split(cm, item.tick, nests))
+    :ours(what) => :say(try @call(what, ours))
+    :new_best(category) => {
+      if ours.tick - @last_replay_tick < ticks_between_replays { return none }
+      @last_replay_tick = ours.tick
+      :replay(category)
     }
   }
+}
+
+fn Director.call(edit self, what: Happening, ours: Climb) -> Exchange? {
+  // Naps of all lengths share one run of remarks.
+  kind: Happening = if what is :woke(_) { :woke(0) } else { what }
+  turn = @turns.get(kind) else ours.seed
+  exchange = try calls.call(what, ours, turn)
+  @turns[kind] = turn + 1
+  exchange
 }

@@ -7,7 +7,9 @@ fn dozing() -> Climb {
   ours
 }
 
-fn opening_of(exchange: Exchange?) -> Text { exchange.map(lines => lines[0].text) else "" }
+fn opening_of(cue: Cue?) -> Text {
+  if cue is some(:say(lines)) { lines[0].text } else { "" }
+}
 
 test "the bigger news comes first, and stale news is let go" {
   var director = Director(0)

@@ -5,10 +5,10 @@ import ./geometry { Point, at }
 // `size` is in pixels, and `scale` is how many of those there are to a cell.
 pub data Camera { center: Point, size: Point, scale: F64 }
 
-// Shows about `cells` cells along the canvas's shorter side, and nothing beside or below the grid.
-pub fn Camera.new(subject: Point, size: Point, cells: F64) -> Camera {
+// Shows at least the `field`, in cells, so long as that takes in nothing beside or below the grid.
+pub fn Camera.new(subject: Point, size: Point, field: Point) -> Camera {
   (right, bottom) = (F64(grid.width - 1), F64(grid.height - 1))
-  scale = max(min(size.x, size.y) / cells, size.x / right)
+  scale = max(min(size.x / field.x, size.y / field.y), size.x / right)
   half = size / (2.0 * scale)
   center = at(subject.x.clamp(half.x, right - half.x), min(subject.y, bottom - half.y))
   Camera { center, size, scale }
@@ -25,8 +25,8 @@ pub fn Camera.sees_row(self, row: Int, margin: F64) -> Bool {
 }
 
 test "the camera follows its subject until it meets the edge of the ground" {
-  size = at(800.0, 400.0)
-  expect Camera(at(150.0, 300.0), size, 100.0).to_ground(at(440.0, 0.0)) == at(160.0, 250.0)
-  expect Camera(at(30.0, 300.0), size, 100.0).top_left().x == 0.0
-  expect Camera(at(150.0, 600.0), size, 100.0).bottom_right().y == 619.0
+  (size, field) = (at(800.0, 400.0), at(100.0, 100.0))
+  expect Camera(at(150.0, 300.0), size, field).to_ground(at(440.0, 0.0)) == at(160.0, 250.0)
+  expect Camera(at(30.0, 300.0), size, field).top_left().x == 0.0
+  expect Camera(at(150.0, 600.0), size, field).bottom_right().y == 619.0
 }

@@ -55,7 +55,7 @@ fn reach_at(part_of_cycle: F64) -> Reach {
 // dig sideways, and stands to dig down.
 fn feet_first(aim: F64, left: Reach, right: Reach) -> Pose {
   (lying, standing) = (progress(aim, 0.0, -pi / 2.0), progress(aim, 0.0, pi / 2.0))
-  body = at(-5.5, 4.8) + at(5.5, 2.4) * lying + at(3.5, -9.8) * standing
+  body = at(-5.5, 6.0) + at(5.5, 2.2) * lying + at(3.5, -11.0) * standing
   Pose {
     body,
     recline: -1.6 - 0.9 * lying + 1.5 * standing,

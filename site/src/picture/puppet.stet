@@ -25,7 +25,6 @@ pub type Puppet {
 
   // This is 1 to face right and -1 to face left, and passes between them as the chick rolls over.
   facing: F64 = 1.0,
-  wants_to_face: F64 = 1.0,
 }
 
 pub fn Puppet.new(climb: Climb) -> Puppet {
@@ -44,24 +43,16 @@ pub fn Puppet.follow(edit self, climb: Climb, part_of_tick: F64, seconds: F64) {
     0.0
   }
 
-  flight = at(@wants_to_face * (14.0 + 7.0 * flown), -15.0) * flown
+  flight = at(@facing * (14.0 + 7.0 * flown), -15.0) * flown
   @place = @place.mix(point_of(climb.burrow.chick) + flight, easing(9.0, seconds))
   @pose += (@wanted_pose(climb, ticks) - @pose) * easing(32.0, seconds)
 }
 
 fn Puppet.turn(edit self, climb: Climb, seconds: F64) {
   heading = point_of(climb.heading)
-  if climb.activity is :out(perch) {
-    if perch.x != climb.burrow.chick.x {
-      @wants_to_face = F64(perch.x - climb.burrow.chick.x).sign()
-    }
-  } else if heading.x.abs() > 0.3 * heading.y.abs() {
-    @wants_to_face = heading.x.sign()
-  }
-
   aim = if climb.activity is :kicking(_) { aim_for(heading) } else { reclining }
   @aim = mix(@aim, aim, easing(5.0, seconds))
-  @facing = mix(@facing, @wants_to_face, easing(14.0, seconds))
+  @facing = mix(@facing, if climb.faces_left { -1.0 } else { 1.0 }, easing(14.0, seconds))
 }
 
 // A kick rakes downward, so going sideways it has to be aimed a little high.

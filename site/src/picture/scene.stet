@@ -13,7 +13,14 @@ import ./shot { Shot }
 import ./sky
 import ./soil
 
-pub fn draw(pen: Pen, sheet: OffscreenCanvas, climb: Climb, shot: Shot, camera: Camera) {
+pub fn draw(
+  pen: Pen,
+  sheet: OffscreenCanvas,
+  climb: Climb,
+  shot: Shot,
+  camera: Camera,
+  has_ruler: Bool = false,
+) {
   draw_back_wall(pen, shot.puppet.place, camera)
   if camera.sees_row(grid.surface_row, 60.0) {
     sky.draw(pen, climb.venue, shot.puppet.seconds, shot.gloom)
@@ -24,7 +31,7 @@ pub fn draw(pen: Pen, sheet: OffscreenCanvas, climb: Climb, shot: Shot, camera: 
   soil.draw_drips(pen, climb)
   obstacles.draw(pen, climb.burrow.course, camera)
   draw_lamplight(pen, shot.puppet.place, camera)
-  draw_markings(pen, camera)
+  if has_ruler { draw_markings(pen, camera) }
   draw_bird(pen, F64(climb.tick) + shot.part_of_tick, shot.puppet)
 }
 

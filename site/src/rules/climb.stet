@@ -43,6 +43,7 @@ pub type Climb {
   pub readonly activity_began: Int = 0,
   pub readonly energy: Int = full_energy,
   pub readonly heading: Spot = Spot { x: 1, y: -2 },
+  pub readonly faces_left: Bool = false,
   pub readonly is_stuck: Bool = false,
   trickle: Trickle = Trickle(),
   last_foot: Foot = :right,
@@ -123,6 +124,7 @@ fn Climb.follow(edit self, offered: Spot?) -> Spot? {
   lure = if chick.y <= breakthrough_row { chick.moved(0, -50) } else { try offered }
   if steering.has_arrived(chick, lure) { return none }
   @heading = lure.moved(-chick.x, -chick.y)
+  if 3 * @heading.x.abs() > @heading.y.abs() { @faces_left = @heading.x < 0 }
   step = steering.next_step(@burrow.course, chick, lure, @steps_taken)
   if @burrow.course.obstacle_at(steering.wished_step(chick, lure, @steps_taken)) is some(kind) {
     if is_new_encounter(edit @last_bump, @steps_taken) { @note(:bumped(kind)) }
@@ -237,6 +239,7 @@ fn perch_beside(burrow: Burrow) -> Spot {
 fn Climb.hop_toward(edit self, perch: Spot) {
   chick = @burrow.chick
   if chick == perch { return }
+  if perch.x != chick.x { @faces_left = perch.x < chick.x }
   step = chick.moved((perch.x - chick.x).clamp(-1, 1), (perch.y - chick.y).clamp(-1, 1))
   tosses = @burrow.wriggle(step) else return
   _ = @trickle.disturb(edit @burrow, tosses)

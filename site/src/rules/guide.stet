@@ -58,8 +58,13 @@ pub fn Guide.next_step(self, chick: Spot) -> Spot? {
   around.first_where(step => @steps_left[step.index()] < here)
 }
 
-pub fn Guide.route(self, chick: Spot, most_steps: Int) -> List<Spot> {
-  var route = List<Spot>()
-  while route.size < most_steps { route.push(@next_step(route.last() else chick) else break) }
+// The way from the chick to a place that's `rows` higher, or to daylight if that comes first.
+pub fn Guide.route(self, chick: Spot, rows: Int) -> List<Spot> {
+  var route = List<Spot>(), here = chick
+  while chick.y - here.y < rows {
+    here = @next_step(here) else break
+    route.push(here)
+  }
+
   route
 }

@@ -1,21 +1,30 @@
 // The coverage of one climb: our chick, its neighbors, the camera and the commentary.
 import ../booth/calls
 import ../booth/captions { Captions }
-import ../booth/director { Director }
+import ../booth/director { Cue, Director }
+import ../booth/reviews
 import ../picture/shot { Lens, Shot }
 import ../rules/climb { Climb }
 import ../rules/grid { Spot }
 import ../rules/guide { Guide }
 import ../rules/neighbors { Nest }
 import ../rules/record { Event, ticks_per_second }
+import ../rules/reel { Category, Reel }
 import ../rules/steering
 import ../rules/tape { Tape }
 import ../rules/venue { Venue }
+import ./replay { Replay }
 
 pub type Segment = lobby | climbing
 
 // The chick either follows a lure, if there is one, or finds its own way.
 pub type Lead = coaxed(Spot?) | by_instinct
+
+// A way around an obstacle, which Win chalks up when the chick gets stuck.
+pub data Hint { route: List<Spot>, tick: Int }
+
+const hint_rows = 64
+const hint_ticks = 15 * ticks_per_second
 
 pub type Coverage {
   pub readonly segment: Segment = :lobby,
@@ -25,6 +34,10 @@ pub type Coverage {
   pub readonly shot: Shot,
   pub readonly captions: Captions,
   pub readonly director: Director,
+  pub readonly reel: Reel = Reel(),
+  pub readonly replay: Replay? = none,
+  pub readonly hint: Hint? = none,
+  times_shown: Map<Category, Int> = Map(),
   part_of_tick: F64 = 0.0,
 }
 
@@ -56,13 +69,32 @@ pub fn Coverage.advance(edit self, seconds: F64, lead: Lead) {
 
   @shot.follow(@tape.live, @lens(), @part_of_tick, seconds)
   @captions.advance(seconds)
+  if edit @replay is some(playing) { playing.advance(seconds) }
   @fill_silence()
 }
 
 fn Coverage.fill_silence(edit self) {
   silence = @captions.seconds_of_silence()
-  if silence == 0.0 or @tape.live.activity is :hatching | :out(_) { return }
-  if @director.next(@tape.live, @nests, silence) is some(exchange) { @captions.say(exchange) }
+  if silence == 0.0 or @replay?.is_over() == false { return }
+  @replay = none
+  if @tape.live.activity is :hatching | :out(_) { return }
+  if @director.next(@tape.live, @nests, silence) is some(cue) { @take_up(cue) }
+}
+
+fn Coverage.take_up(edit self, cue: Cue) {
+  match cue {
+    :say(exchange) => @captions.say(exchange)
+    :replay(category) => @roll(category)
+  }
+}
+
+fn Coverage.roll(edit self, category: Category) {
+  playing = Replay(@reel.best(category) else return)
+  @times_shown.get_or_insert(category, 0) += 1
+  @captions.say(
+    reviews.review(playing.highlight, @tape.live.seed + (@times_shown.get(category) else 0))
+  )
+  @replay = playing
 }
 
 fn Coverage.lens(self) -> Lens {
@@ -76,23 +108,41 @@ fn Coverage.tick(edit self, lead: Lead) {
     :by_instinct => @instinct()
   })
 
+  @tick_neighbors()
+  fresh: List<Event> = @tape.live.record.events[already_heard..]
+  for event in fresh { @cover(event) }
+  for category in @reel.watch(@tape) {
+    if category is :kick | :yawn { @director.hear(:new_best(category), @tape.live.tick) }
+  }
+
+  if @hint is some(hint) and @tape.live.tick - hint.tick > hint_ticks and not @tape.live.is_stuck {
+    @hint = none
+  }
+}
+
+fn Coverage.tick_neighbors(edit self) {
   for edit nest in @nests {
     nest.advance()
     if nest.climb.is_out() and nest.climb.activity_ticks() == 0 {
       @director.hear(:neighbor_out(nest.who), nest.climb.tick)
     }
   }
-
-  fresh: List<Event> = @tape.live.record.events[already_heard..]
-  for event in fresh { @cover(event) }
 }
 
 // Only the start and the finish are worth interrupting someone for.
 fn Coverage.cover(edit self, event: Event) {
   match event.what {
     :hatched => @captions.say(calls.start(@tape.live))
-    :surfaced => @captions.say(calls.finish(@tape.live))
+    :surfaced => {
+      @replay = none
+      @hint = none
+      @captions.say(calls.finish(@tape.live))
+    }
     else => @director.hear(:ours(event.what), event.tick)
+  }
+
+  if event.what == :got_stuck {
+    @hint = Hint { route: @guide.route(@tape.live.burrow.chick, hint_rows), tick: event.tick }
   }
 }
 

@@ -1,6 +1,7 @@
 // The canvases, and the loops that paint them.
 import browser
 import ../broadcast
+import ../picture/chalk
 import ../picture/cues
 import ../picture/easel
 import ../picture/scene
@@ -22,6 +23,22 @@ pub view MainScreen() {
   ></canvas>
 }
 
+pub view ReplayScreen() {
+  <canvas
+    role="img"
+    aria-label="A slow-motion replay"
+    on.mount={await run_replay_screen(element)}
+  ></canvas>
+}
+
+fn run_replay_screen(canvas: HTMLCanvasElement) {
+  sheet = easel.new_sheet()
+  loop {
+    paint_replay(canvas, sheet)
+    _ = await Window.next_frame()
+  }
+}
+
 fn run_main_screen(canvas: HTMLCanvasElement) {
   sheet = easel.new_sheet()
   var last_frame = await Window.next_frame()
@@ -38,9 +55,21 @@ fn paint_live(canvas: HTMLCanvasElement, sheet: OffscreenCanvas) {
   camera = on_air.shot.camera(easel.size_of(canvas))
   pen = easel.pen_for(canvas, camera) else return
   ours = on_air.tape.live
-  scene.draw(pen, sheet, ours, on_air.shot, camera)
+  scene.draw(pen, sheet, ours, on_air.shot, camera, has_ruler: on_air.segment == :climbing)
   if ours.activity == :dozing { cues.draw_snores(pen, on_air.shot.puppet) }
+  if on_air.hint is some(hint) {
+    chalk.draw_route(pen, hint.route, F64(ours.tick - hint.tick) / 30.0)
+  }
+
   if broadcast.coaxing.lure is some(lure) and not ours.is_out() {
     cues.draw_lure(pen, lure, on_air.shot.puppet)
   }
+}
+
+fn paint_replay(canvas: HTMLCanvasElement, sheet: OffscreenCanvas) {
+  playing = broadcast.on_air.replay else return
+  camera = playing.shot.camera(easel.size_of(canvas))
+  pen = easel.pen_for(canvas, camera) else return
+  scene.draw(pen, sheet, playing.highlight.clip.frame, playing.shot, camera)
+  chalk.draw_diagram(pen, playing.highlight.feat, playing.shot.puppet, playing.chalked())
 }

@@ -1,0 +1,125 @@
+// Win's chalk. Each diagram is a list of marks, placed on the chick as it really is in that frame.
+import math { pi, tau }
+import ../rules/chance
+import ../rules/grid { Spot }
+import ../rules/reel { Feat }
+import ./brush { Pen }
+import ./chick
+import ./feet
+import ./geometry { Point, angle_of, at, point_of, toward }
+import ./pose { Leg, Pose }
+import ./puppet { Puppet }
+
+type Mark = stroke(List<Point>) | label(Text, Point)
+
+const chalk_color = "#8ff7ff"
+const chalk_shadow = "rgb(10 40 56 / 0.8)"
+
+// `part` is how much of the diagram she has drawn so far.
+pub fn draw_diagram(pen: Pen, feat: Feat, bird: Puppet, part: F64) {
+  marks = marks_for(feat, bird.pose)
+  for i, mark in marks {
+    done = geometry.progress(part * F64(marks.size), F64(i), F64(i + 1))
+    match mark {
+      :stroke(points) => draw_stroke(pen, points.map(point => bird.locate(point)), done, 0.5)
+      :label(text, place) => if done > 0.3 { draw_label(pen, text, bird.locate(place)) }
+    }
+  }
+}
+
+pub fn draw_route(pen: Pen, route: [Spot], part: F64) {
+  if route.size < 30 { return }
+
+  // Averaging takes the corners off the route, and leaves out the part that's under the chick.
+  points = List.filled_by(route.size - 24, i => {
+    point_of(route[i + 12]).mix(point_of(route[i + 24]), 0.5).mix(point_of(route[i + 18]), 0.4)
+  })
+
+  draw_stroke(pen, with_arrowhead(points), part, 0.8)
+}
+
+fn marks_for(feat: Feat, held: Pose) -> List<Mark> {
+  measure = feat.measure() else ""
+  match feat {
+    :kick(kick) => kick_marks(held.leg(kick.foot), measure)
+    :yawn(_) => yawn_marks(held, measure)
+    :hatch => note("foot", at(-21.0, -30.0), sole_of(held.right))
+      + note("also foot", at(26.0, -30.0), sole_of(held.left))
+      + note("the rest", at(-29.0, 19.0), held.head)
+    :nap(_) => [Mark.stroke(ring(held.head, 9.0))]
+      + note(measure, at(-22.0, -29.0), held.head - at(0.0, 5.0))
+      + note("no notes", at(28.0, 20.0), held.body + at(6.0, 0.0))
+    :seam => note("it began here", at(-44.0, -48.0), at(-4.0, -22.0))
+      + [Mark.stroke(ring(at(0.0, -18.0), 11.0))]
+    :shake => [
+      :stroke(with_arrowhead(arc(held.body, 19.0, -0.5, 0.5))),
+      :stroke(with_arrowhead(arc(held.body, 19.0, pi - 0.5, pi + 0.5))),
+      :label("10 out of 10", at(0.0, -25.0)),
+    ]
+  }
+}
+
+fn kick_marks(leg: Leg, measure: Str) -> List<Mark> {
+  var marks = feet.toe_tips(leg).map(tip => Mark.stroke(ring(tip, 2.7)))
+  marks.push(:stroke(with_arrowhead(arc(leg.ankle, 17.5, leg.pitch - 0.3, leg.pitch + 1.3))))
+  marks + note(measure, at(25.0, 20.0), leg.ankle)
+}
+
+fn yawn_marks(held: Pose, measure: Str) -> List<Mark> {
+  hinge = chick.beak_hinge(held)
+  (upper, lower) = (held.head_tilt - held.gape / 2.0, held.head_tilt + held.gape / 2.0)
+  angle: List<Mark> = [
+    :stroke(straight(hinge, hinge + toward(upper, 17.0))),
+    :stroke(straight(hinge, hinge + toward(lower, 17.0))),
+    :stroke(arc(hinge, 10.0, upper, lower)),
+  ]
+  angle
+    + note("{measure}!", at(-25.0, -27.0), hinge + toward(upper, 11.0))
+    + note("toes agree", at(24.0, -32.0), feet.toe_tips(held.left)[1])
+}
+
+fn sole_of(leg: Leg) -> Point { leg.ankle + toward(leg.pitch, 7.0) }
+
+// Some words, and an arrow from them that stops just short of its subject.
+fn note(text: Str, place: Point, subject: Point) -> List<Mark> {
+  way = (subject - place).normalize_or_zero()
+  [:label(text, place), :stroke(with_arrowhead(straight(place + way * 5.0, subject - way * 4.0)))]
+}
+
+fn straight(from: Point, to: Point) -> List<Point> {
+  List.filled_by(11, i => from.mix(to, F64(i) / 10.0))
+}
+
+fn arc(center: Point, radius: F64, from: F64, to: F64) -> List<Point> {
+  List.filled_by(21, i => center + toward(geometry.mix(from, to, F64(i) / 20.0), radius))
+}
+
+// A ring that's drawn by hand overshoots, and doesn't quite meet itself.
+fn ring(center: Point, radius: F64) -> List<Point> {
+  List.filled_by(24, i => center + toward(tau * F64(i) / 20.0, radius * (0.9 + F64(i) / 100.0)))
+}
+
+fn with_arrowhead(shaft: [Point]) -> List<Point> {
+  tip = shaft[shaft.size - 1]
+  back = angle_of(shaft[shaft.size - 4] - tip)
+  shaft + [tip + toward(back + 0.5, 2.6), tip, tip + toward(back - 0.5, 2.6)]
+}
+
+fn draw_stroke(pen: Pen, points: [Point], part: F64, width: F64) {
+  shaky = List.filled_by((F64(points.size) * part).to_int_clamped(0, points.size), i => {
+    points[i] + at(chance.wobble(1, F64(i) / 3.0), chance.wobble(2, F64(i) / 3.0)) * 0.22
+  })
+
+  brush.line(pen, shaky, width + 0.45, chalk_shadow)
+  brush.line(pen, shaky, width, chalk_color)
+}
+
+fn draw_label(pen: Pen, text: Str, place: Point) {
+  brush.placed(pen, place, -0.07, () => {
+    for i in 0..8 {
+      brush.write(pen, text, toward(tau * F64(i) / 8.0, 0.28), 4.4, brush.hand_font, chalk_shadow)
+    }
+
+    brush.write(pen, text, at(0.0, 0.0), 4.4, brush.hand_font, chalk_color)
+  })
+}
