@@ -99,3 +99,9 @@ h1 em { color: var(--gold) }
     padding: 0.5rem;
   }
 }
+
+@media (max-width: 30rem) {
+  .controls { justify-content: space-between; gap: 0; width: 100% }
+  .controls > button { padding-inline: 0.3rem }
+  .controls > button svg { display: none }
+}

@@ -1,11 +1,13 @@
 // Live from Under the Ash: a megapode chick's climb to daylight, covered as a major sporting event.
 import icons { Icon }
+import widgets/dialog
 import ./broadcast
 import ./rules/climb { course_cm }
 import ./rules/record { clock }
 import ./views/commentators { Booth, Transcript }
 import ./views/lobby { Lobby }
-import ./views/replays { Inset }
+import ./views/replays { Highlights, Inset }
+import ./views/results { Results }
 import ./views/scoreboard { Scoreboard }
 import ./views/screens { MainScreen }
 
@@ -27,10 +29,13 @@ view Page() {
           <LiveBadge/>
           <Inset/>
         }
+        :highlights => <Highlights/>
+        :results => <Results/>
       }
     </div>
     <Booth/>
     <Scoreboard/>
+    <dialog.ConfirmDialog/>
   </main>
 }
 
@@ -56,6 +61,13 @@ view Controls() {
       } else {
         <Icon name={icons.pause}/>"Pause"
       }
+    </button>
+    <button
+      class="ghost small"
+      disabled={broadcast.segment == :lobby}
+      on.click={broadcast.new_egg()}
+    >
+      <Icon name={icons.egg}/>"New egg"
     </button>
   </div>
 }

@@ -163,3 +163,35 @@ test "a yawn is replayed in a corner while the clock runs on" {
   wait(3s)
   expect to_go(tab) < 148 and tab.count(css(".inset")) == 1
 }
+
+test "the highlights roll, match the scoreboard, can be seen again, and lead on to a fresh egg" {
+  set_time_limit(300s)
+  tab = open_page()
+  tab.click("Black Beach")
+  tab.click("Just watch")
+  tab.click("Begin coverage")
+  while not tab.is_visible("Skip to the result") { wait(5s) }
+  expect tab.texts(css(".replay span")) == ["The hatch", "0:02"]
+  tab.click("Pause")
+  tab.click("Skip to the result")
+  finish = tab.texts(css("tbody tr:first-child td"))[3]
+  expect tab.is_visible("Out and away in {finish}") and tab.is_visible("Pause")
+  expect tab.texts(css(".results small")).has("{figure(tab, "Best kick")} grains")
+  expect tab.texts(css(".results small")).has(figure(tab, "Widest yawn"))
+
+  tab.click("The shake")
+  expect tab.texts(css(".replay span")) == ["The shake", finish]
+  tab.click("Next")
+  tab.click("On to Fern Gully")
+  expect tab.is_visible("Begin coverage") and figure(tab, "Kicks") == "0"
+}
+
+test "leaving a climb has to be confirmed" {
+  tab = hatched()
+  tab.click("New egg")
+  tab.click("Stay")
+  expect not tab.is_visible("Begin coverage")
+  tab.click("New egg")
+  tab.click("Leave")
+  expect tab.is_visible("Begin coverage")
+}

@@ -1,7 +1,9 @@
 // The page's state, and all the ways in which someone can change it.
 import storage
+import widgets/dialog
 import ./booth/captions { Line }
 import ./picture/geometry { Point, at }
+import ./rules/reel { Category }
 import ./rules/venue { Venue }
 import ./show/coverage { Coverage }
 import ./show/hand { Hand, arrow_for }
@@ -29,6 +31,39 @@ pub fn go_to(venue: Venue) {
 pub fn begin() {
   drop_lure()
   @on_air.begin()
+}
+
+// A climb that's under way can't be had back, so this asks first.
+pub action new_egg() {
+  skip if running
+
+  drop_lure()
+  if @segment == :climbing {
+    is_sure = await dialog.confirm(
+      "Leave this nest?",
+      detail: "You won’t see this chick’s highlights.",
+      accept: "Leave",
+      decline: "Stay",
+    )
+    if not is_sure { return }
+  }
+
+  go_to(@on_air.tape.live.venue)
+}
+
+pub fn play(playlist: [Category]) {
+  @is_paused = false
+  @on_air.play(playlist)
+}
+
+pub fn next_highlight() {
+  @is_paused = false
+  @on_air.next_highlight()
+}
+
+pub fn skip_highlights() {
+  @is_paused = false
+  @on_air.show_results()
 }
 
 pub fn toggle_pause() {

@@ -61,6 +61,15 @@ pub fn Director.next(edit self, ours: Climb, nests: [Nest], silence: F64) -> Cue
   :say(analysis.remark(ours, nests, ours.seed + @remarks))
 }
 
+// Once our chick has flown, they stay on to see the neighbors out.
+pub fn Director.news_from_next_door(edit self) -> Cue? {
+  while @waiting.pop() is some(item) {
+    if item.news is :neighbor_out(who) { return :say(analysis.neighbor_out(who, item.tick)) }
+  }
+
+  none
+}
+
 // A chapter isn't begun so near the surface that the finish would cut it short.
 fn Director.is_chapter_due(self, ours: Climb) -> Bool {
   waited = ours.tick - @last_chapter_tick
@@ -69,7 +78,7 @@ fn Director.is_chapter_due(self, ours: Climb) -> Bool {
 }
 
 // Takes up the news that matters most, so long as it matters by at least `least`.
-pub fn Director.take_news(edit self, ours: Climb, nests: [Nest], least: Int) -> Cue? {
+fn Director.take_news(edit self, ours: Climb, nests: [Nest], least: Int) -> Cue? {
   @waiting.retain(item => ours.tick - item.tick <= worth(item.news).1 * ticks_per_second)
   for item in @waiting.sorted_by(item => -worth(item.news).0) {
     if worth(item.news).0 < least { break }

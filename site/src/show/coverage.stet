@@ -9,13 +9,13 @@ import ../rules/grid { Spot }
 import ../rules/guide { Guide }
 import ../rules/neighbors { Nest }
 import ../rules/record { Event, ticks_per_second }
-import ../rules/reel { Category, Reel }
+import ../rules/reel { Category, Reel, category_of }
 import ../rules/steering
 import ../rules/tape { Tape }
 import ../rules/venue { Venue }
 import ./replay { Replay }
 
-pub type Segment = lobby | climbing
+pub type Segment = lobby | climbing | highlights | results
 
 // The chick either follows a lure, if there is one, or finds its own way.
 pub type Lead = coaxed(Spot?) | by_instinct
@@ -37,6 +37,8 @@ pub type Coverage {
   pub readonly reel: Reel = Reel(),
   pub readonly replay: Replay? = none,
   pub readonly hint: Hint? = none,
+  playlist: List<Category> = [],
+  has_signed_off: Bool = false,
   times_shown: Map<Category, Int> = Map(),
   part_of_tick: F64 = 0.0,
 }
@@ -77,8 +79,33 @@ fn Coverage.fill_silence(edit self) {
   silence = @captions.seconds_of_silence()
   if silence == 0.0 or @replay?.is_over() == false { return }
   @replay = none
-  if @tape.live.activity is :hatching | :out(_) { return }
-  if @director.next(@tape.live, @nests, silence) is some(cue) { @take_up(cue) }
+  match (@segment, @tape.live.activity) {
+    (:highlights, _) => @next_highlight()
+    (:results, _) => if @director.news_from_next_door() is some(cue) { @take_up(cue) }
+    (_, :hatching) => return
+    (_, :out(_)) => @play(@reel.highlights.map(highlight => category_of(highlight.feat)))
+    else => if @director.next(@tape.live, @nests, silence) is some(cue) { @take_up(cue) }
+  }
+}
+
+pub fn Coverage.play(edit self, take playlist: List<Category>) {
+  if not @tape.live.is_out() { return }
+  @segment = :highlights
+  @playlist = playlist
+  @next_highlight()
+}
+
+pub fn Coverage.next_highlight(edit self) {
+  if @playlist.is_empty() { return @show_results() }
+  @roll(@playlist.remove(0))
+}
+
+pub fn Coverage.show_results(edit self) {
+  if @segment != :highlights { return }
+  @segment = :results
+  @replay = none
+  @captions.say(if @has_signed_off { [] } else { reviews.sign_off(@tape.live) })
+  @has_signed_off = true
 }
 
 fn Coverage.take_up(edit self, cue: Cue) {

@@ -18,6 +18,9 @@
 .inset .bug { inset: auto auto 0 0; border-radius: 0 0.375rem 0 0; font-size: 0.6875rem }
 .inset .bug > * { padding: 0.05rem 0.4rem }
 
+.skip { position: absolute; right: 0.75rem; bottom: 0.75rem; display: flex; gap: 0.5rem }
+.skip button { background: var(--panel) }
+
 @media (prefers-reduced-motion: no-preference) {
   .inset { animation: slide-in 0.4s ease-out }
 }

@@ -17,6 +17,14 @@ pub view Inset() {
   }
 }
 
+pub view Highlights() {
+  <Title badge="Highlights"/>
+  <div class="skip">
+    <button class="small" on.click={broadcast.next_highlight()}>"Next"</button>
+    <button class="small" on.click={broadcast.skip_highlights()}>"Skip to the result"</button>
+  </div>
+}
+
 view Title(badge: Str) {
   live title = broadcast.on_air.replay.map(it => category_of(it.highlight.feat).title) else ""
   live time = broadcast.on_air.replay.map(it => clock(it.highlight.tick)) else ""

@@ -43,7 +43,12 @@ fn run_main_screen(canvas: HTMLCanvasElement) {
   sheet = easel.new_sheet()
   var last_frame = await Window.next_frame()
   loop {
-    paint_live(canvas, sheet)
+    if broadcast.segment == :highlights {
+      paint_replay(canvas, sheet)
+    } else {
+      paint_live(canvas, sheet)
+    }
+
     now = await Window.next_frame()
     broadcast.advance(min(now - last_frame, longest_frame_ms) / 1000.0, easel.size_of(canvas))
     last_frame = now

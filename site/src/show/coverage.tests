@@ -1,0 +1,69 @@
+import ../rules/grid
+import ../rules/record { clock }
+
+fn begun(venue: Venue, seed: Int) -> Coverage {
+  var coverage = Coverage(venue, seed, 0)
+  coverage.begin()
+  coverage
+}
+
+fn Coverage.run(edit self, seconds: Int, lead: Lead) {
+  for _ in 0..seconds * 4 { @advance(0.25, lead) }
+}
+
+fn Coverage.has_said(self, words: Str) -> Bool {
+  @captions.said.any(line => line.text.contains(words))
+}
+
+test "a broadcast runs from the egg through each highlight to the sign-off, with true figures" {
+  var coverage = begun(each(Venue.all), each(0..3)), shown = List<Category>()
+  for _ in 0..600 {
+    coverage.run(1, :by_instinct)
+    category = category_of(coverage.replay?.highlight.feat else continue)
+    if coverage.segment == :highlights and shown.last() != category { shown.push(category) }
+  }
+
+  expect coverage.segment == :results
+  expect shown.size == 6 and shown.first() == :hatch and shown.last() == :shake
+  log = coverage.tape.live.record
+  expect coverage.has_said("In {clock(log.tick_of(:surfaced) else 0)}.")
+  expect coverage.has_said("{log.kicks().size} kicks, {log.count(:dozed_off)} naps, one bird.")
+  expect coverage.has_said("{log.best_kick()?.grains else 0} grains")
+  for nest in coverage.nests {
+    expect coverage.has_said("{nest.who.title} has surfaced, in {clock(nest.climb.time())}.")
+  }
+}
+
+test "there's no time limit, and an hour's nap gets through the whole friendship" {
+  var coverage = begun(:fern_gully, 1)
+  coverage.run(3600, :coaxed(none))
+  expect coverage.segment == :climbing and coverage.director.chapters_told > 15
+  expect coverage.captions.said.size == 300
+  coverage.run(600, :by_instinct)
+  expect coverage.segment == :results
+}
+
+test "a stuck chick is shown a way that it fits through, until it has moved on" {
+  var coverage = begun(:fern_gully, each(0..4))
+  coverage.run(90, :coaxed(grid.egg.moved(0, -500)))
+  route: List<Spot> = coverage.hint?.route else panic("straight up is never open in the gully")
+  expect route[0].touches(coverage.tape.live.burrow.chick)
+  expect route.all(spot => coverage.tape.live.burrow.course.obstacle_at(spot) is none)
+  coverage.run(20, :by_instinct)
+  expect coverage.hint is none
+}
+
+test "the highlights can't be rolled before the chick is out" {
+  var coverage = begun(:warm_slope, 1)
+  coverage.run(10, :by_instinct)
+  coverage.play([:hatch])
+  coverage.next_highlight()
+  expect coverage.segment == :climbing
+}
+
+test "the frame rate makes no difference to the climb" {
+  var slow = begun(:black_beach, 1), quick = begun(:black_beach, 1)
+  slow.run(20, :by_instinct)
+  for _ in 0..20 * 128 { quick.advance(1.0 / 128.0, :by_instinct) }
+  expect slow.tape.live.record == quick.tape.live.record
+}
