@@ -190,6 +190,8 @@ const clearings: List<Exchange> = [
   ],
 ]
 
+pub const breakthrough: Exchange = [win("Sione. Put down the tea. There’s a toe above ground.")]
+
 pub fn finish(ours: Climb) -> Exchange {
   [
     sione("Daylight! Win, it’s out!"),

@@ -47,6 +47,8 @@ pub fn Director.hear(edit self, news: News, tick: Int) {
 
 // `silence` is how many seconds it has been since anyone spoke.
 pub fn Director.next(edit self, ours: Climb, nests: [Nest], silence: F64) -> Cue? {
+  // They hold their breath for the last few centimeters.
+  if ours.risen_cm() > course_cm - 16 and ours.activity is :kicking(_) { return none }
   is_due = @is_chapter_due(ours)
   if @take_news(ours, nests, if is_due { 2 } else { 1 }) is some(cue) { return cue }
   if silence < 1.5 { return none }

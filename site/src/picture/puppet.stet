@@ -11,9 +11,9 @@ import ./pose { Pose }
 pub const shell_bursts = F64(hatching_ticks) * 0.6
 
 // The seconds after surfacing at which the chick starts to shake itself, stops, and takes off.
-const shake_begins = 1.9
-const shake_ends = 3.9
-const takes_off = 5.2
+const shake_begins = 2.3
+const shake_ends = 4.3
+const takes_off = 5.4
 
 const reclining = -1.38
 
@@ -75,7 +75,7 @@ fn Puppet.wanted_pose(self, climb: Climb, ticks: F64) -> Pose {
 }
 
 fn leaving(seconds: F64) -> Pose {
-  if seconds < 1.2 or seconds > takes_off { return pose.flying(seconds) }
+  if seconds < 1.6 or seconds > takes_off { return pose.flying(seconds) }
   vigor = (pi * progress(seconds, shake_begins, shake_ends)).sin()
   pose.standing(vigor * (seconds * 30.0).sin(), 1.4 * vigor)
 }

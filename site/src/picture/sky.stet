@@ -61,7 +61,13 @@ fn draw_distance(pen: Pen, venue: Venue) {
     }
   }
 
-  brush.line(pen, [at(0.0, horizon + 2.5), at(sky_width, horizon + 2.5)], 9.0, "#a08f86")
+  // This is the far side of the hole that the chick will leave, with the sun on it.
+  bank = pen.create_linear_gradient(0, horizon, 0, horizon + 40.0)
+  bank.add_color_stop(0, "#c9b09a")
+  bank.add_color_stop(0.5, "rgb(232 196 150 / 0.7)")
+  bank.add_color_stop(1, "rgb(232 196 150 / 0)")
+  pen.fill_style = bank
+  pen.fill_rect(-1, horizon - 2.0, sky_width + 2.0, 42)
 }
 
 fn draw_palm(pen: Pen, x: F64, seconds: F64) {

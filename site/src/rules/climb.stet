@@ -23,8 +23,10 @@ pub const splits_cm: List<Int> = [50, 100]
 const tired_energy = 250
 const ticks_before_a_yawn = 60
 
-// From this row the chick can see the sky, and needs no more coaxing.
-const breakthrough_row = course.daylight_row + chick_radius
+// From this row the chick has its toes in the open air, and needs no more coaxing.
+const breakthrough_row = course.daylight_row + chick_radius + 2
+
+const crater_radius = 34
 
 pub type Activity = hatching | resting | kicking(Kick) | yawning(Yawn) | dozing | out(perch: Spot)
 
@@ -85,6 +87,10 @@ pub fn Climb.advance(edit self, lure: Spot?) {
 }
 
 fn Climb.note(edit self, what: Happening) { @record.add(@tick, what) }
+
+fn Climb.note_once(edit self, what: Happening) {
+  if @record.count(what) == 0 { @note(what) }
+}
 
 fn Climb.begin(edit self, activity: Activity) {
   @activity = activity
@@ -154,8 +160,7 @@ fn Climb.go_on_kicking(edit self, so_far: Kick, lure: Spot?) {
   @activity = :kicking(kick)
   if @burrow.chick.y <= course.daylight_row {
     @note(:kicked(kick))
-    @note(:surfaced)
-    @begin(:out(perch_beside(@burrow)))
+    @surface()
   } else if @activity_ticks() >= kick_ticks {
     @end_kick(kick, lure)
   }
@@ -196,8 +201,8 @@ fn Climb.work_toward(edit self, step: Spot) -> Int {
 
   tosses = scratching.dig(edit @burrow, step)
   if @trickle.disturb(edit @burrow, tosses) { @note(:opened_seam) }
-  risen = @risen_cm()
-  if splits_cm.has(risen) and @record.count(:passed(risen)) == 0 { @note(:passed(risen)) }
+  if splits_cm.has(@risen_cm()) { @note_once(:passed(@risen_cm())) }
+  if step.y <= breakthrough_row { @note_once(:broke_through) }
   @sprays.push(Spray { tick: @tick, tosses })
   tosses.size
 }
@@ -229,9 +234,17 @@ fn Climb.doze(edit self, lure: Spot?) {
   @begin_kick()
 }
 
+// The sides of the hole give way behind the chick, and leave a shallow crater.
+fn Climb.surface(edit self) {
+  @note(:surfaced)
+  @begin(:out(perch_beside(@burrow)))
+  @trickle.cave_in(edit @burrow, crater_radius)
+}
+
 // Where the chick will stand to shake itself, which is on the firm ground beside its hole.
 fn perch_beside(burrow: Burrow) -> Spot {
-  var feet = Spot { x: burrow.chick.x + if burrow.chick.x < grid.egg.x { 40 } else { -40 }, y: 0 }
+  inland = if burrow.chick.x < grid.egg.x { 1 } else { -1 }
+  var feet = Spot { x: burrow.chick.x + inland * (crater_radius + 12), y: 0 }
   while burrow.ground.at(feet) == :air { feet.y += 1 }
   feet.moved(0, -chick_radius - 1)
 }

@@ -19,13 +19,14 @@ pub table Grain | stuff: Stuff | is_loose: Bool | toughness: Int {
 pub fn Grain.can_move(self) -> Bool { self != :air and self != :solid }
 
 // What can happen to a grain where it lies.
-pub type Change = loosen | dampen
+pub type Change = loosen | crumble | dampen
 
 table changed(grain: Grain, change: Change) -> Grain {
-  :ash             | :loosen => :trodden
-  :seam            | :loosen => :sand
-  :ash or :trodden | :dampen => :damp
-  _                | _       => grain
+  :ash             | :loosen  => :trodden
+  :ash or :damp    | :crumble => :trodden
+  :seam            | :loosen  => :sand
+  :ash or :trodden | :dampen  => :damp
+  _                | _        => grain
 }
 
 // Each grain has a shade of its own, which it takes wherever it goes.

@@ -22,6 +22,7 @@ pub type Happening =
   | rain_began
   | rain_ended
   | passed(cm: Int)
+  | broke_through
   | surfaced
 
 pub data Event { tick: Int, what: Happening }

@@ -45,7 +45,7 @@ pub data Highlight { feat: Feat, tick: Int, clip: Clip }
 
 // A seam and the shake both come after their events, so they're cut this many ticks later.
 const seam_delay = 85
-const shake_delay = 120
+const shake_delay = 132
 
 // The highlights are in the order that they happened.
 pub type Reel { pub readonly highlights: List<Highlight> = [] }

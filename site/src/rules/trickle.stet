@@ -26,6 +26,20 @@ pub fn Trickle.disturb(edit self, edit burrow: Burrow, tosses: [Toss]) -> Bool {
   not was_cracking and not @cracking.is_empty()
 }
 
+// Sets loose all the ash within `radius` of the chick.
+pub fn Trickle.cave_in(edit self, edit burrow: Burrow, radius: Int) {
+  claim holds_the_same(old burrow.ground, burrow.ground)
+
+  for down in reverse -radius..=radius {
+    for right in -radius..=radius {
+      spot = burrow.chick.moved(right, down)
+      if not spot.is_within(radius, burrow.chick) { continue }
+      burrow.apply(:crumble, spot)
+      @falling.push(spot)
+    }
+  }
+}
+
 pub fn Trickle.advance(edit self, edit burrow: Burrow, tick: Int) {
   claim holds_the_same(old burrow.ground, burrow.ground)
 

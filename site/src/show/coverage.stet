@@ -160,11 +160,12 @@ fn Coverage.tick_neighbors(edit self) {
 fn Coverage.cover(edit self, event: Event) {
   match event.what {
     :hatched => @captions.say(calls.start(@tape.live))
-    :surfaced => {
+    :broke_through => {
       @replay = none
       @hint = none
-      @captions.say(calls.finish(@tape.live))
+      @captions.say(calls.breakthrough)
     }
+    :surfaced => @captions.say(calls.finish(@tape.live))
     else => @director.hear(:ours(event.what), event.tick)
   }
 
