@@ -49,12 +49,14 @@ pub fn neighbor_out(who: Neighbor, tick: Int) -> Exchange {
 
 // Something to fill a quiet spell.
 pub fn remark(ours: Climb, nests: [Nest], turn: Int) -> Exchange {
-  match turn % 3 {
-    0 => in_turn(turn / 3, feet)
-    1 => check_on(nests[(turn / 3 + 2) % nests.size])
-    else => in_turn(turn / 3, figures(ours))
+  if turn % 2 == 0 {
+    check_on(nests[turn / 2 % nests.size])
+  } else {
+    in_turn(turn / 2, figures(ours))
   }
 }
+
+pub fn on_the_feet(turn: Int) -> Exchange { in_turn(turn, feet) }
 
 fn check_on(nest: Nest) -> Exchange {
   (name, cm) = (nest.who.title, nest.climb.risen_cm())

@@ -9,7 +9,7 @@ import ./calls
 import ./captions { Exchange }
 import ./friendship
 
-pub type News = ours(Happening) | neighbor_out(Neighbor) | new_best(Category)
+pub type News = ours(Happening) | neighbor_out(Neighbor) | new_best(Category) | the_feet
 
 pub type Cue = say(Exchange) | replay(Category)
 
@@ -20,7 +20,7 @@ table worth(news: News) -> (Int, Int) {
   :ours(:got_stuck)                     => (5, 20)
   :ours(:opened_seam)                   => (5, 6)
   :ours(:passed(_))                     => (4, 25)
-  :new_best(_)                          => (3, 90)
+  :new_best(_) or :the_feet             => (3, 90)
   :ours(:tired) or :ours(:rain_began)   => (3, 15)
   :ours(:dozed_off) or :neighbor_out(_) => (2, 30)
   _                                     => (1, 4)
@@ -28,6 +28,7 @@ table worth(news: News) -> (Int, Int) {
 
 // They'll let lesser news go by, if they haven't had a proper talk for this long.
 const ticks_between_chapters = 50 * ticks_per_second
+const kicks_between_tributes = 100
 const ticks_between_replays = 24 * ticks_per_second
 
 pub type Director {
@@ -35,6 +36,8 @@ pub type Director {
   waiting: List<Item> = [],
   turns: Map<Happening, Int> = Map(),
   remarks: Int = 0,
+  tributes: Int = 0,
+  kicks_seen: Int = 0,
   last_chapter_tick: Int = -ticks_between_chapters / 2,
   last_replay_tick: Int = -ticks_between_replays / 2,
 }
@@ -42,7 +45,11 @@ pub type Director {
 pub fn Director.new(chapters_told: Int) -> Director { Director { chapters_told } }
 
 pub fn Director.hear(edit self, news: News, tick: Int) {
-  if news is not :ours(:kicked(_)) { @waiting.push(Item { news, tick }) }
+  if news is not :ours(:kicked(_)) { return @waiting.push(Item { news, tick }) }
+
+  // A single kick isn't news, but every so often they have to say something about the feet.
+  if @kicks_seen % kicks_between_tributes == 0 { @waiting.push(Item { news: :the_feet, tick }) }
+  @kicks_seen += 1
 }
 
 // `silence` is how many seconds it has been since anyone spoke.
@@ -97,6 +104,10 @@ fn Director.cue_for(edit self, item: Item, ours: Climb, nests: [Nest]) -> Cue? {
     :neighbor_out(who) => :say(analysis.neighbor_out(who, item.tick))
     :ours(:passed(cm)) => :say(analysis.split(cm, item.tick, nests))
     :ours(what) => :say(try @call(what, ours))
+    :the_feet => {
+      @tributes += 1
+      :say(analysis.on_the_feet(ours.seed + @tributes))
+    }
     :new_best(category) => {
       if ours.tick - @last_replay_tick < ticks_between_replays { return none }
       @last_replay_tick = ours.tick

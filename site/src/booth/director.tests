@@ -39,12 +39,13 @@ test "a split is compared with the quickest neighbor's real one" {
     for edit nest in nests { nest.advance() }
   }
 
-  best = nests[0].climb.record.tick_of(:passed(50)) else panic("Cinder is past 50 cm by now")
+  // On these grounds, Tephra is the first to 50 cm.
+  best = nests[1].climb.record.tick_of(:passed(50)) else panic("Tephra is past 50 cm by now")
   (later_by, verdict) = each(
     (-1, ", ahead of every nest on the hill."),
-    (0, ". That’s level with Cinder."),
-    (30, ". That’s 1 second behind Cinder."),
-    (1800, ". That’s 60 seconds behind Cinder."),
+    (0, ". That’s level with Tephra."),
+    (30, ". That’s 1 second behind Tephra."),
+    (1800, ". That’s 60 seconds behind Tephra."),
   )
   said = analysis.split(50, best + later_by, nests)[0].text
   expect said == "Through 50 centimeters in {clock(best + later_by)}{verdict}"

@@ -43,14 +43,14 @@ fn marks_for(feat: Feat, held: Pose) -> List<Mark> {
   match feat {
     :kick(kick) => kick_marks(held.leg(kick.foot), measure)
     :yawn(_) => yawn_marks(held, measure)
-    :hatch => note("foot", at(-21.0, -30.0), sole_of(held.right))
-      + note("also foot", at(26.0, -30.0), sole_of(held.left))
+    :hatch => note("foot", at(-24.0, -27.0), sole_of(held.right))
+      + note("also foot", at(28.0, -27.0), sole_of(held.left))
       + note("the rest", at(-29.0, 19.0), held.head)
     :nap(_) => [Mark.stroke(ring(held.head, 9.0))]
-      + note(measure, at(-22.0, -29.0), held.head - at(0.0, 5.0))
+      + note(measure, at(-24.0, -26.0), held.head - at(0.0, 5.0))
       + note("no notes", at(28.0, 20.0), held.body + at(6.0, 0.0))
-    :seam => note("it began here", at(-44.0, -48.0), at(-4.0, -22.0))
-      + [Mark.stroke(ring(at(0.0, -18.0), 11.0))]
+    :seam => [Mark.stroke(ring(sole_of(held.left).mix(sole_of(held.right), 0.5), 13.0))]
+      + note("the culprits", at(-32.0, -46.0), sole_of(held.right) - at(4.0, 6.0))
     :shake => [
       :stroke(with_arrowhead(arc(held.body, 19.0, -0.5, 0.5))),
       :stroke(with_arrowhead(arc(held.body, 19.0, pi - 0.5, pi + 0.5))),
@@ -62,7 +62,7 @@ fn marks_for(feat: Feat, held: Pose) -> List<Mark> {
 fn kick_marks(leg: Leg, measure: Str) -> List<Mark> {
   var marks = feet.toe_tips(leg).map(tip => Mark.stroke(ring(tip, 2.7)))
   marks.push(:stroke(with_arrowhead(arc(leg.ankle, 17.5, leg.pitch - 0.3, leg.pitch + 1.3))))
-  marks + note(measure, at(25.0, 20.0), leg.ankle)
+  marks + note(measure, leg.ankle + toward(leg.pitch - 0.8, 26.0), leg.ankle)
 }
 
 fn yawn_marks(held: Pose, measure: Str) -> List<Mark> {
@@ -74,8 +74,8 @@ fn yawn_marks(held: Pose, measure: Str) -> List<Mark> {
     :stroke(arc(hinge, 10.0, upper, lower)),
   ]
   angle
-    + note("{measure}!", at(-25.0, -27.0), hinge + toward(upper, 11.0))
-    + note("toes agree", at(24.0, -32.0), feet.toe_tips(held.left)[1])
+    + note("{measure}!", at(-25.0, -24.0), hinge + toward(upper, 11.0))
+    + note("toes agree", at(27.0, -27.5), feet.toe_tips(held.left)[1])
 }
 
 fn sole_of(leg: Leg) -> Point { leg.ankle + toward(leg.pitch, 7.0) }

@@ -190,7 +190,7 @@ fn Climb.vigor(self) -> Int {
 // Takes the step once enough effort has gone into it. Returns how many grains were moved.
 fn Climb.work_toward(edit self, step: Spot) -> Int {
   ceiling = @ceiling_toward(step)
-  cost = 9 * ceiling.sum(grain => grain.toughness)
+  cost = 11 * ceiling.sum(grain => grain.toughness)
   @effort += @vigor()
   if @effort < cost { return 0 }
   @effort -= cost
