@@ -34,18 +34,20 @@ test "a nap is time for the next chapter of the friendship" {
 }
 
 test "a split is compared with the quickest neighbor's real one" {
-  var nests = neighbors.nests_around(:warm_slope, 0)
-  for _ in 0..3000 {
-    for edit nest in nests { nest.advance() }
+  var nests = neighbors.nests_around(:warm_slope, 0).reversed(), first: (Int, Text)? = none
+  for tick in 1..=4000 {
+    for edit nest in nests {
+      nest.advance()
+      if first is none and nest.climb.risen_cm() == 50 { first = (tick, nest.who.title) }
+    }
   }
 
-  // On these grounds, Tephra is the first to 50 cm.
-  best = nests[1].climb.record.tick_of(:passed(50)) else panic("Tephra is past 50 cm by now")
+  (best, leader) = first else panic("someone is past 50 cm by now")
   (later_by, verdict) = each(
     (-1, ", ahead of every nest on the hill."),
-    (0, ". That’s level with Tephra."),
-    (30, ". That’s 1 second behind Tephra."),
-    (1800, ". That’s 60 seconds behind Tephra."),
+    (0, ". That’s level with {leader}."),
+    (30, ". That’s 1 second behind {leader}."),
+    (1800, ". That’s 60 seconds behind {leader}."),
   )
   said = analysis.split(50, best + later_by, nests)[0].text
   expect said == "Through 50 centimeters in {clock(best + later_by)}{verdict}"

@@ -202,7 +202,7 @@ fn Climb.work_toward(edit self, step: Spot) -> Int {
   tosses = scratching.dig(edit @burrow, step)
   if @trickle.disturb(edit @burrow, tosses) { @note(:opened_seam) }
   if splits_cm.has(@risen_cm()) { @note_once(:passed(@risen_cm())) }
-  if step.y <= breakthrough_row { @note_once(:broke_through) }
+  if step.y == breakthrough_row { @break_through() }
   @sprays.push(Spray { tick: @tick, tosses })
   tosses.size
 }
@@ -232,6 +232,12 @@ fn Climb.doze(edit self, lure: Spot?) {
   if @follow(lure) is none { return }
   @note(:woke(@activity_ticks()))
   @begin_kick()
+}
+
+// The rim falls in, which gives the chick something to tread on for its last few steps.
+fn Climb.break_through(edit self) {
+  @note_once(:broke_through)
+  @trickle.cave_in(edit @burrow, crater_radius)
 }
 
 // The sides of the hole give way behind the chick, and leave a shallow crater.

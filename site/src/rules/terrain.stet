@@ -16,11 +16,7 @@ pub fn burrow_for(venue: Venue, seed: Int) -> Burrow {
   var plot = bare_plot(seed)
   laid_out = layout.course_for(venue, edit plot.dice)
   for i in 0..venue.damp_layers { plot.lay_damp(row_for(i, venue.damp_layers) - 62) }
-  for i in 0..venue.seams {
-    row = row_for(i, venue.seams)
-    plot.lay_seam(laid_out.lane[row - course.daylight_row])
-  }
-
+  for i in 0..venue.seams { plot.lay_seam(row_for(i, venue.seams)) }
   plot.fill_oval(grid.egg.moved(0, -3), chick_radius + 3, chick_radius + 3, :air)
   plot.embed(laid_out)
   shades = shades_for(plot.folds, seed)
@@ -79,20 +75,18 @@ fn Plot.lay_damp(edit self, row: Int) {
   }
 }
 
-// A seam is a long lens of sand across the lane. Steam has left hollows under it, and each has a
-// crack in its roof for the sand to run through.
-fn Plot.lay_seam(edit self, middle: Spot) {
-  half_length = 120
-  for x in max(middle.x - half_length, 0)..min(middle.x + half_length, grid.width) {
-    thickness = 15 - 15 * (x - middle.x).pow(2) / half_length.pow(2)
-    floor = middle.y + @folds[x]
-    @fill_column(x, floor - thickness, floor, :seam)
+// A seam is a long lens of sand. Steam has left hollows under it, and each has a crack in its roof
+// for the sand to run through, so there's a trickle in sight wherever the chick opens it.
+fn Plot.lay_seam(edit self, row: Int) {
+  middle = grid.width / 2
+  for x, fold in copy @folds {
+    thickness = 16 - 14 * (x - middle).pow(2) / middle.pow(2)
+    @fill_column(x, row + fold - thickness, row + fold, :seam)
   }
 
-  for across in [-74, -40, 40, 74] {
-    x = middle.x + across + @dice.between(-4, 4)
-    floor = middle.y + @folds[x]
-    drop = @dice.between(14, 24)
+  for column in 30..grid.width by 40 {
+    x = column + @dice.between(-5, 5)
+    (floor, drop) = (row + @folds[x], @dice.between(14, 26))
     @dig_hollow(Spot { x, y: floor + drop })
     @dig_crack(Spot { x, y: floor - 1 }, drop)
   }
