@@ -82,8 +82,10 @@ pub fn Director.news_from_next_door(edit self) -> Cue? {
 // A chapter isn't begun so near the surface that the finish would cut it short.
 fn Director.is_chapter_due(self, ours: Climb) -> Bool {
   waited = ours.tick - @last_chapter_tick
-  if ours.activity == :dozing { return waited > ticks_between_chapters * 2 / 3 }
-  waited > ticks_between_chapters and ours.risen_cm() < course_cm - 35
+  is_deep = ours.risen_cm() < course_cm - 40
+  if ours.activity != :dozing { return is_deep and waited > ticks_between_chapters }
+  is_sound_asleep = ours.activity_ticks() > 20 * ticks_per_second
+  (is_deep or is_sound_asleep) and waited > ticks_between_chapters * 2 / 3
 }
 
 // Takes up the news that matters most, so long as it matters by at least `least`.

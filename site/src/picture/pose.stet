@@ -158,6 +158,14 @@ pub fn flying(seconds: F64) -> Pose {
   }
 }
 
+pub fn Pose.fluttering(self, amount: F64, seconds: F64) -> Pose {
+  Pose {
+    ..self,
+    wing_span: 0.7 * amount,
+    wing_lift: @wing_lift + 0.7 * amount * flying(seconds).wing_lift,
+  }
+}
+
 test "a yawn is drawn as wide as it's measured" {
   widest = yawning(-1.0, Yawn { degrees: 60, ticks: 50 }, 0.5)
   expect widest.gape.to_degrees().is_near(60.0, 0.001) and widest.eye_open == 0.0

@@ -3,6 +3,7 @@
 import browser
 import math { pi }
 import ../rules/climb { Climb, hatching_ticks, kick_ticks }
+import ../rules/course { daylight_row }
 import ../rules/record { ticks_per_second }
 import ./brush { Pen }
 import ./geometry { Point, at, easing, mix, point_of, progress }
@@ -64,7 +65,11 @@ fn aim_for(heading: Point) -> F64 {
 fn Puppet.wanted_pose(self, climb: Climb, ticks: F64) -> Pose {
   wanted = match climb.activity {
     :hatching | :resting => pose.resting(@aim, @seconds)
-    :kicking(kick) => pose.kicking(@aim, kick.foot, ticks / F64(kick_ticks))
+    :kicking(kick) => {
+      // There's little left to tread on in the last few rows, so the wings help.
+      exposure = progress(F64(climb.burrow.chick.y - daylight_row), 16.0, 10.0)
+      pose.kicking(@aim, kick.foot, ticks / F64(kick_ticks)).fluttering(exposure, @seconds)
+    }
     :yawning(yawn) => pose.yawning(@aim, yawn, ticks / F64(yawn.ticks))
     :dozing => pose.dozing(@aim, @seconds)
     :out(_) => leaving(ticks / F64(ticks_per_second))

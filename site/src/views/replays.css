@@ -2,7 +2,7 @@
   position: absolute;
   right: 0.75rem;
   bottom: 0.75rem;
-  width: max(37cqw, 12.5rem);
+  width: max(37cqw, 11.5rem);
   max-height: 60cqh;
   aspect-ratio: 5 / 4;
   overflow: hidden;
