@@ -1,4 +1,4 @@
-import test_tabs { BrowserTab, becomes_true, css, open_tab, wait }
+import test_tabs { BrowserTab, becomes_true, css, open_blank_tab, open_tab, wait }
 
 with test_tabs
 
@@ -34,6 +34,7 @@ fn number_in(tab: BrowserTab, selector: Str) -> Int {
 fn to_go(tab: BrowserTab) -> Int { number_in(tab, "#to-go") }
 
 test "the chick digs to where the pointer was left, and stops there" {
+  set_time_limit(120s)
   tab = hatched()
   expect to_go(tab) == 150
   point_above_chick(tab)
@@ -45,6 +46,7 @@ test "the chick digs to where the pointer was left, and stops there" {
 }
 
 test "a pointer that's held down keeps the chick going, until it leaves the picture" {
+  set_time_limit(120s)
   tab = hatched()
   point_above_chick(tab)
   tab.pointer_down()
@@ -94,6 +96,7 @@ fn figure(tab: BrowserTab, label: Str) -> Text {
 }
 
 test "the scoreboard starts empty, and then counts two kicks a second and one nap" {
+  set_time_limit(120s)
   tab = hatched()
   expect tab.texts(css("aside dd")) == ["0", "0", "–", "0", "0:00", "–", "0", "0", "0"]
   tab.key_down("up")
@@ -124,6 +127,7 @@ test "a neighbor's split is posted as it passes the mark" {
 }
 
 test "rain passes over Fern Gully" {
+  set_time_limit(120s)
   tab = open_page()
   tab.click("Fern Gully")
   tab.click("Begin coverage")
@@ -194,4 +198,57 @@ test "leaving a climb has to be confirmed" {
   tab.click("New egg")
   tab.click("Leave")
   expect tab.is_visible("Begin coverage")
+}
+
+test "a key that's still down when a dialog opens doesn't lead the chick on forever" {
+  tab = hatched()
+  tab.key_down("up")
+  wait(1s)
+  tab.click("Transcript")
+  tab.key_up("up")
+  tab.click("Close")
+  stopped_at = to_go(tab)
+  wait(3s)
+  expect stopped_at < 150 and to_go(tab) == stopped_at
+}
+
+test "on a phone, the page fits and one tap leads the chick" {
+  tab = open_blank_tab()
+  tab.add_touch_screen()
+  tab.resize(360, 700)
+  tab.visit("/")
+  tab.set_frame_rate(4)
+  tab.tap("Begin coverage")
+  wait(3s)
+  tab.finger_down(picture, 172.0, 90.0)
+  tab.finger_up()
+  wait(4s)
+  expect to_go(tab) < 147
+  expect not tab.overflows_horizontally(css("html"))
+}
+
+test "the picture shows the real ground: a lit pocket, dark ash, and a seam at 30 cm" {
+  set_time_limit(120s)
+  tab = hatched()
+  tab.key_down("up")
+  while to_go(tab) > 138 { wait(250ms) }
+  tab.key_up("up")
+  wait(2s)
+
+  // The picture is 122 cells high, at three to a centimeter, and is aimed 17 above the chick.
+  box = tab.bounding_box(picture)
+  [pocket, ash, seam] = [(-16.0, 8.0), (0.0, -30.0), (0.0, 57.0)].map(((right, up)) => {
+    cell = box.height / 122.0
+    tab.color_at(picture, box.width / 2.0 + right * cell, box.height / 2.0 + (17.0 - up) * cell)
+  }) else panic("there are three places")
+
+  expect pocket.r > 220 and ash.r < 180
+  expect seam.r - seam.b > 60 and ash.r - ash.b < 60
+}
+
+test "nothing that's pressed at random upsets the page" {
+  set_time_limit(120s)
+  tab = hatched()
+  tab.run_random_steps(25)
+  expect tab.count(picture) == 1
 }

@@ -110,7 +110,7 @@ pub fn lose_pointer(event: PointerEvent) {
 
 pub fn press_key(event: KeyEvent) {
   arrow = arrow_for(event.key) else return
-  if not @can_coax { return }
+  if not @can_coax or event.alt or event.ctrl or event.meta { return }
   event.prevent_default()
   @coaxing.hold(arrow)
 }

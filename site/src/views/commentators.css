@@ -22,7 +22,9 @@
 
 @keyframes murmur { from { opacity: 0.3 } }
 
-.transcript { display: grid; gap: 0.6rem; max-height: 60dvh; overflow-y: auto }
+/* A reversed column opens scrolled to its end, where the latest lines are. */
+.transcript { display: flex; flex-direction: column-reverse; max-height: 60dvh; overflow-y: auto }
+.transcript > div { display: grid; gap: 0.6rem }
 
 @media (max-width: 66rem) {
   .captions .caption:last-child { font-size: 1.1rem }

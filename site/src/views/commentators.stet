@@ -37,7 +37,9 @@ pub view Transcript() {
     <dialog.Dialog aria-label="Transcript" on.close={@lines = none}>
       <h2>"From the hide"</h2>
       <div class="transcript" tabindex="0">
-        for i, line in lines key i { <Caption line={line}/> }
+        <div>
+          for i, line in lines key i { <Caption line={line}/> }
+        </div>
       </div>
       <footer><button on.click={@lines = none}>"Close"</button></footer>
     </dialog.Dialog>
