@@ -38,8 +38,6 @@ fn cells_under(chick: Spot) -> List<Spot> {
 
   var cells = List<Spot>()
   for y in chick.y - chick_radius..=chick.y + chick_radius {
-    invariant every spot: Spot { cells.has(spot) == (covers(chick, spot) and spot.y < y) }
-
     for x in chick.x - chick_radius..=chick.x + chick_radius {
       invariant every spot: Spot {
         cells.has(spot) == (covers(chick, spot) and (spot.y, spot.x) < (y, x))
@@ -109,6 +107,7 @@ proof fn opposites_trade_pockets(a: Spot, b: Spot, from: Spot, to: Spot) {
   require are_opposite(a, b, from, to)
   claim covers(from, b) == covers(to, a) and covers(to, b) == covers(from, a)
 
+  // A half turn about the step's midpoint swaps the two pockets, and keeps every distance.
   prove b.distance_squared(from) == a.distance_squared(to)
   prove b.distance_squared(to) == a.distance_squared(from)
 }

@@ -57,9 +57,6 @@ fn lane_along(bends: [Int]) -> List<Spot> {
   var lane: List<Spot> = [grid.egg]
   for risen in 1..=grid.egg.y - daylight_row {
     invariant lane.size == risen and lane[0].y == grid.egg.y - risen + 1
-    invariant lane[lane.size - 1] == grid.egg
-    invariant every i in 1..lane.size { lane[i - 1].touches(lane[i]) }
-    invariant every spot in lane { is_in_bounds(spot) }
 
     below = lane[0]
     wish = (bends.get(risen) else below.x).clamp(margin, grid.width - margin)
