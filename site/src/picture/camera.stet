@@ -24,6 +24,11 @@ pub fn Camera.sees_row(self, row: Int, margin: F64) -> Bool {
   @top_left().y - margin < F64(row) < @bottom_right().y + margin
 }
 
+pub fn Camera.sees(self, point: Point, margin: F64) -> Bool {
+  beyond = (point - @center).abs() - @size / (2.0 * @scale)
+  max(beyond.x, beyond.y) < margin
+}
+
 test "the camera follows its subject until it meets the edge of the ground" {
   (size, field) = (at(800.0, 400.0), at(100.0, 100.0))
   expect Camera(at(150.0, 300.0), size, field).to_ground(at(440.0, 0.0)) == at(160.0, 250.0)

@@ -9,7 +9,7 @@ import ./geometry { Point, at, point_of, toward }
 
 pub fn draw(pen: Pen, laid_out: Course, camera: Camera) {
   for obstacle in laid_out.obstacles {
-    if not obstacle.lumps.any(lump => camera.sees_row(lump.center.y, 20.0)) { continue }
+    if not obstacle.lumps.any(lump => camera.sees(point_of(lump.center), 16.0)) { continue }
     match obstacle.kind {
       :root => draw_root(pen, obstacle.lumps)
       :pumice => draw_pumice(pen, obstacle.lumps)

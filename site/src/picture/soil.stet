@@ -3,7 +3,7 @@ import browser
 import ../rules/chance
 import ../rules/climb { Climb, toss_ticks }
 import ../rules/grid { Spot }
-import ../rules/ground { Grain, Ground }
+import ../rules/ground { Grain }
 import ../rules/venue { Venue }
 import ./brush { Pen }
 import ./camera { Camera }
@@ -34,13 +34,6 @@ fn color_at(climb: Climb, spot: Spot) -> Text {
   "rgb({red},{green},{channel(dark, light, shade, 0)})"
 }
 
-fn is_exposed(laid: Ground, spot: Spot) -> Bool {
-  laid.at(spot.moved(0, 1)) == :air
-    or laid.at(spot.moved(0, -1)) == :air
-    or laid.at(spot.moved(1, 0)) == :air
-    or laid.at(spot.moved(-1, 0)) == :air
-}
-
 // Returns a pixel for each buried grain in a window on the ground, and the places of the others.
 fn sort_grains(climb: Climb, corner: Spot, columns: Int, rows: Int) -> (List<u8>, List<Spot>) {
   var pixels = List.filled(columns * rows * 4, u8(0)), exposed = List<Spot>()
@@ -49,7 +42,7 @@ fn sort_grains(climb: Climb, corner: Spot, columns: Int, rows: Int) -> (List<u8>
       spot = corner.moved(column, row)
       grain = climb.burrow.ground.at(spot)
       if grain == :air { continue }
-      if is_exposed(climb.burrow.ground, spot) {
+      if climb.burrow.ground.is_exposed(spot) {
         exposed.push(spot)
         continue
       }

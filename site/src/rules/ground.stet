@@ -48,6 +48,16 @@ pub fn Ground.shade_at(self, spot: Spot) -> u8 {
   if spot.is_on_grid() { @shades[spot.index()] } else { 0 }
 }
 
+// Whether there's air on any side of a cell. This is asked of every cell in every frame.
+pub fn Ground.is_exposed(self, spot: Spot) -> Bool {
+  if not (0 < spot.x < grid.width - 1 and 0 < spot.y < grid.height - 1) { return false }
+  here = spot.index()
+  @grains[here - 1] == :air
+    or @grains[here + 1] == :air
+    or @grains[here - grid.width] == :air
+    or @grains[here + grid.width] == :air
+}
+
 pub fn Ground.amount_of(self, stuff: Stuff) -> Int { @grains.count(grain => grain.stuff == stuff) }
 
 pub spec fn holds_the_same(before: Ground, after: Ground) -> Bool {
