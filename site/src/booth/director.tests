@@ -52,3 +52,15 @@ test "a split is compared with the quickest neighbor's real one" {
   said = analysis.split(50, best + later_by, nests)[0].text
   expect said == "Through 50 centimeters in {clock(best + later_by)}{verdict}"
 }
+
+test "a nap's length is given in seconds, and each foot is credited with its own grains" {
+  var ours = dozing()
+  while ours.record.kicks().is_empty() { ours.advance(ours.burrow.chick.moved(0, -50)) }
+  waking = calls.call(:woke(95), ours, each(0..3)) else panic("the chick is awake")
+  expect waking.any(line => line.text.contains("3 seconds"))
+
+  // The first kick is always the left foot's.
+  grains = ours.record.grains_moved()
+  expect grains > 0
+  expect analysis.remark(ours, [], 1)[0].text == "Grains so far: left foot {grains}, right foot 0."
+}

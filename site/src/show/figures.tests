@@ -47,3 +47,17 @@ test "the scoreboard agrees with a scorer who only watches" {
   expect ours == Standing { nest: "Our chick", first_split: "–", second_split: "–", finish: "–" }
   expect [theirs.first_split, theirs.second_split, theirs.finish] == scorer.times
 }
+
+test "a bump is put down to what the chick really ran into" {
+  var ours = Climb(each(Venue.all), each(0..3))
+  while ours.burrow.course.obstacle_at(ours.burrow.chick.moved(0, -1)) is none
+      and not ours.is_out() {
+    ours.advance(ours.burrow.chick.moved(0, -50))
+  }
+
+  met = ours.burrow.course.obstacle_at(ours.burrow.chick.moved(0, -1))
+  ours.advance(ours.burrow.chick.moved(0, -50))
+  shown = Map.of(statistics(ours), figure => (figure.label, figure.value))
+  expect shown.get("Root bumps") == if met == :root { "1" } else { "0" }
+  expect shown.get("Pumice bumps") == if met == :pumice { "1" } else { "0" }
+}
