@@ -18,7 +18,12 @@ pub type Burrow {
   // There's always a way up, and `wriggle` never refuses a step of it.
   claim is_way_up(@course.obstacles, @way_up, @chick)
 
-pub fn covers(chick: Spot, spot: Spot) -> Bool { spot.is_within(chick_radius, chick) }
+pub fn covers(chick: Spot, spot: Spot) -> Bool {
+  // The chick needs 6 cm all around, which is 18 cells.
+  claim result == (spot.distance_squared(chick) <= 18 * 18)
+
+  spot.is_within(chick_radius, chick)
+}
 
 // The ground is laid around the egg, so whatever `grains` has there is left out.
 pub fn Burrow.new(take course: Course, take grains: List<Grain>, take shades: List<u8>) -> Burrow {

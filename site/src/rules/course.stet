@@ -26,6 +26,17 @@ pub type Course { pub readonly obstacles: List<Obstacle>, pub readonly lane: Lis
   claim is_way_up(@obstacles, @lane, grid.egg)
 
 pub fn has_room(obstacles: [Obstacle], chick: Spot) -> Bool {
+  // The chick is never let into a root or a stone.
+  claim if result {
+    every obstacle in obstacles {
+      every lump in obstacle.lumps {
+        lump.radius < 0
+          or chick.distance_squared(lump.center)
+            > (chick_radius + lump.radius) * (chick_radius + lump.radius)
+      }
+    }
+  }
+
   is_in_bounds(chick) and not obstacles.any(obstacle => obstacle.blocks(chick))
 }
 
