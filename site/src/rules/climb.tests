@@ -1,5 +1,6 @@
 import ./course { Obstacle }
-import ./helpers { burrow_of, is_uncrushed, pumice_at }
+import ./guide { Guide }
+import ./helpers { burrow_of, in_the_sky, is_uncrushed, pumice_at }
 
 const overhead = Spot { x: grid.egg.x, y: 0 }
 
@@ -87,4 +88,21 @@ test "however it's coaxed, the ground keeps its grains and the chick its room" (
   }
 
   expect ground.Stuff.all.map(stuff => climb.burrow.ground.amount_of(stuff)) == before
+}
+
+fn Climb.lead_up_to(edit self, row: Int) {
+  way = Guide(@burrow.course)
+  while @burrow.chick.y > row {
+    step = way.next_step(@burrow.chick) else panic("there's always a way up")
+    @advance(steering.lure_toward(@burrow.chick, step))
+  }
+}
+
+test "damp ash that's kicked into the sky has come down before the chick flies" {
+  var climb = Climb(:fern_gully, 0)
+  climb.lead_up_to(124)
+  for x in [40, 260, 150] { climb.run(900, Spot { x, y: 124 }) }
+  climb.lead_up_to(course.daylight_row)
+  climb.run(120, none)
+  expect in_the_sky(climb.burrow.ground).map(spot => climb.burrow.ground.at(spot)) == []
 }

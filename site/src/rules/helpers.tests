@@ -32,3 +32,18 @@ pub fn is_uncrushed(burrow: Burrow) -> Bool {
 
   true
 }
+
+// Every grain that has air right under it.
+fn over_air(ground: Ground) -> List<Spot> {
+  List.filled_by(cells, i => Spot { x: i % grid.width, y: i / grid.width })
+    .filter(spot => ground.at(spot.moved(0, 1)) == :air and ground.at(spot) != :air)
+}
+
+pub fn loose_over_air(ground: Ground) -> List<Spot> {
+  over_air(ground).filter(spot => ground.at(spot).is_loose)
+}
+
+// No ground is laid as high as this, so even a packed grain up here is the roof of nothing.
+pub fn in_the_sky(ground: Ground) -> List<Spot> {
+  over_air(ground).filter(spot => spot.y < grid.surface_row - 3)
+}

@@ -1,3 +1,4 @@
+import ./ground { Grain }
 import ./helpers { burrow_of }
 
 test "each ground has its own number of showers, and they all pass" {
@@ -16,4 +17,13 @@ test "a drop dampens one grain in each row that it passes, and washes none away"
   row = List.filled_by(grid.width, x => burrow.ground.at(Spot { x, y: grid.surface_row + 15 }))
   expect row.count(grain => grain == :damp) == 1
   expect burrow.ground.amount_of(:ash) == ash
+}
+
+test "rain doesn't fix loose ash in mid-air, but sets it once it lies on something" {
+  (beneath, wanted) = each((Grain.air, Grain.trodden), (:ash, :damp))
+  var burrow = burrow_of([], spot => if spot.y < 106 { :trodden } else { beneath }), rain = Rain()
+  rain.sprinkle(1, 0)
+  struck = rain.drips[0].spot
+  rain.seep(edit burrow)
+  expect burrow.ground.at(struck) == wanted
 }

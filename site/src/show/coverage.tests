@@ -1,4 +1,5 @@
 import ../rules/grid
+import ../rules/helpers { in_the_sky, loose_over_air }
 import ../rules/record { clock }
 
 fn begun(venue: Venue, seed: Int) -> Coverage {
@@ -66,4 +67,14 @@ test "the frame rate makes no difference to the climb" {
   slow.run(20, :by_instinct)
   for _ in 0..20 * 128 { quick.advance(1.0 / 128.0, :by_instinct) }
   expect slow.tape.live.record == quick.tape.live.record
+}
+
+test "no ash hangs in the sky behind the result, and there's as much as at the egg" {
+  (venue, seed) = each((Venue.black_beach, 2006), (:warm_slope, 31_003), (:fern_gully, 31_002))
+  var coverage = begun(venue, seed)
+  ash = coverage.tape.live.burrow.ground.amount_of(:ash)
+  while coverage.segment != :results { coverage.run(1, :by_instinct) }
+  ground = coverage.tape.live.burrow.ground
+  expect in_the_sky(ground).size == 0
+  expect loose_over_air(ground).size == 0 and ground.amount_of(:ash) == ash
 }
