@@ -54,6 +54,8 @@ pub type Climb {
   steps_taken: Int = 0,
   effort: Int = 0,
 }
+  // Once the ground has come to rest, no loose grain hangs over empty air.
+  claim @trickle.overlooks_nothing(@burrow)
 
 pub fn Climb.new(venue: Venue, seed: Int) -> Climb {
   Climb { venue, seed, burrow: terrain.burrow_for(venue, seed) }

@@ -1,6 +1,6 @@
 import ./course { Obstacle }
 import ./guide { Guide }
-import ./helpers { burrow_of, in_the_sky, is_uncrushed, pumice_at }
+import ./helpers { burrow_of, in_the_sky, is_uncrushed, loose_over_air, pumice_at }
 
 const overhead = Spot { x: grid.egg.x, y: 0 }
 
@@ -105,4 +105,43 @@ test "damp ash that's kicked into the sky has come down before the chick flies" 
   climb.lead_up_to(course.daylight_row)
   climb.run(120, none)
   expect in_the_sky(climb.burrow.ground).map(spot => climb.burrow.ground.at(spot)) == []
+}
+
+fn Climb.settle(edit self) {
+  for _ in 0..3000 {
+    if @trickle.is_at_rest() { return }
+    @advance(none)
+    expect is_uncrushed(@burrow)
+  }
+
+  panic("the ground never comes to rest")
+}
+
+type Detours = List<(u8, u8)> where it.size <= 4
+
+test "however the chick is led, the ground comes to rest with nothing hanging" (
+  venue: Venue,
+  seed: u16,
+  detours: Detours,
+) {
+  set_time_limit(120s)
+  var climb = Climb(venue, seed)
+
+  // The last of these rows is so shallow that the chick plows up the surface.
+  for row in [450, 300, breakthrough_row + 1] {
+    climb.lead_up_to(row)
+    for (x, dip) in detours {
+      climb.run(600, Spot { x: 20 + Int(x), y: row + dip % 8 })
+      climb.settle()
+      chick = climb.burrow.chick
+      expect loose_over_air(climb.burrow.ground).all(it => it.moved(0, 1).is_within(18, chick))
+    }
+  }
+
+  // In the open there's no pocket to hold anything up, and the sky is clear before the shake.
+  climb.lead_up_to(course.daylight_row)
+  climb.run(100, none)
+  expect in_the_sky(climb.burrow.ground) == []
+  climb.settle()
+  expect loose_over_air(climb.burrow.ground) == []
 }

@@ -11,6 +11,16 @@ pub fn Trickle.new() -> Trickle { Trickle {} }
 
 pub fn Trickle.is_at_rest(self) -> Bool { @falling.is_empty() and @cracking.is_empty() }
 
+// Whether there's a loose grain here with nothing under it, not even the chick's pocket.
+pub spec fn hangs(burrow: Burrow, spot: Spot) -> Bool {
+  burrow.ground.at(spot).is_loose and burrow.is_vacant(spot.moved(0, 1))
+}
+
+// A trickle that has every such grain on its list can't come to rest while one is left.
+pub spec fn Trickle.overlooks_nothing(self, burrow: Burrow) -> Bool {
+  every spot: Spot { not hangs(burrow, spot) or @falling.has(spot) }
+}
+
 // Loosens the grains that the chick has just moved. Returns true if that opened a new seam.
 pub fn Trickle.disturb(edit self, edit burrow: Burrow, tosses: [Toss]) -> Bool {
   claim holds_the_same(old burrow.ground, burrow.ground)
