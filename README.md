@@ -38,6 +38,13 @@ eggshell is only paint.
 **The pocket never crushes the chick.** It's proved that no grain is ever within 6 cm of the chick's
 middle (`Burrow`). The drawing isn't covered, and the feet reach past that circle to scratch.
 
+**A loose grain falls until it rests.** It's proved that once the ground has come to rest, no loose
+grain has air right under it, unless that air is within the chick's 6 cm (`Climb` and
+`nothing_hangs_at_rest`). That the ground does come to rest is only tested. So is the clear sky at
+the finish: whatever the chick scratches out is loose, even if it's damp, rain sets a grain only once
+it has landed, and in the open air grains roll off the chick. Packed ash stays where it is, so it can
+roof a hollow, and a scrap of a roof can be left with nothing around it.
+
 **There is always a way up, with no time limit.** It's proved that, wherever the chick has got to,
 a path of single steps leads to daylight clear of every root and stone (`Burrow`), that the ground
 never refuses such a step (`Burrow.wriggle`), and that there's a place to point that steers just that

@@ -11,15 +11,15 @@ import ./geometry { at, point_of, spot_of }
 
 // The colors of the darkest grain of a kind, and of the lightest.
 table tones(grain: Grain, venue: Venue) -> (u32, u32) {
-  :sand    | _            => (0xd9ae66, 0xfff0bd)
-  :seam    | _            => (0xa8834e, 0xe0c184)
-  :damp    | _            => (0x222e3b, 0x52687a)
-  :trodden | :warm_slope  => (0x5d4a48, 0x9c8378)
-  :trodden | :black_beach => (0x45424f, 0x837d8b)
-  :trodden | :fern_gully  => (0x544f42, 0x928a70)
-  _        | :warm_slope  => (0x44343a, 0x856b66)
-  _        | :black_beach => (0x2c2a36, 0x686373)
-  _        | :fern_gully  => (0x3d3a33, 0x7a735c)
+  :sand          | _            => (0xd9ae66, 0xfff0bd)
+  :seam          | _            => (0xa8834e, 0xe0c184)
+  :damp or :clod | _            => (0x222e3b, 0x52687a)
+  :trodden       | :warm_slope  => (0x5d4a48, 0x9c8378)
+  :trodden       | :black_beach => (0x45424f, 0x837d8b)
+  :trodden       | :fern_gully  => (0x544f42, 0x928a70)
+  _              | :warm_slope  => (0x44343a, 0x856b66)
+  _              | :black_beach => (0x2c2a36, 0x686373)
+  _              | :fern_gully  => (0x3d3a33, 0x7a735c)
 }
 
 fn channel(dark: u32, light: u32, shade: u8, shift: Int) -> u8 {

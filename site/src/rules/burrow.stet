@@ -7,6 +7,15 @@ import ./ground { Change, Grain, Ground, holds_the_same }
 // A grain that the chick has moved.
 pub data Toss { from: Spot, to: Spot }
 
+// Each cell that has changed is one that a grain was tossed from, or to.
+pub spec fn accounts_for(tosses: [Toss], before: Ground, after: Ground) -> Bool {
+  every spot: Spot {
+    after.at(spot) == before.at(spot) or any toss in tosses {
+      spot == if after.at(spot) == :air { toss.from } else { toss.to }
+    }
+  }
+}
+
 pub type Burrow {
   pub readonly ground: Ground,
   pub readonly course: Course,
@@ -28,6 +37,9 @@ pub fn covers(chick: Spot, spot: Spot) -> Bool {
 // The ground is laid around the egg, so whatever `grains` has there is left out.
 pub fn Burrow.new(take course: Course, take grains: List<Grain>, take shades: List<u8>) -> Burrow {
   require grains.size == grid.width * grid.height and shades.size == grains.size
+  claim if every grain in grains { not grain.is_loose } {
+    every spot: Spot { not result.ground.at(spot).is_loose }
+  }
 
   for spot in cells_under(grid.egg) { grains[spot.index()] = :air }
   Burrow {
@@ -62,6 +74,7 @@ pub fn Burrow.wriggle(edit self, to: Spot) -> List<Toss>? {
   claim @chick == if result is none { old @chick } else { to }
   claim identical(@course, old @course)
   claim holds_the_same(old @ground, @ground)
+  claim accounts_for(result else [], old @ground, @ground)
 
   if not @chick.touches(to) or not has_room(@course.obstacles, to) { return none }
   tosses = trade_places(edit @ground, @chick, to)
@@ -75,11 +88,13 @@ fn trade_places(edit ground: Ground, from: Spot, to: Spot) -> List<Toss> {
   proved require every spot: Spot { not covers(from, spot) or ground.at(spot) == :air }
   claim every spot: Spot { not covers(to, spot) or ground.at(spot) == :air }
   claim holds_the_same(old ground, ground)
+  claim accounts_for(result, old ground, ground)
 
   spec before = ground
   var tosses = List<Toss>()
   cells = cells_under(to)
   for done, ahead in cells {
+    invariant accounts_for(tosses, before, ground)
     invariant every i in 0..done { ground.at(cells[i]) == :air }
     invariant every spot: Spot {
       if covers(to, spot) and before.at(spot) == :air { ground.at(spot) == :air }

@@ -27,6 +27,7 @@ const ticks_before_a_yawn = 60
 const breakthrough_row = course.daylight_row + chick_radius + 2
 
 const crater_radius = 34
+const lowest_perch_row = course.daylight_row - 12
 
 pub type Activity = hatching | resting | kicking(Kick) | yawning(Yawn) | dozing | out(perch: Spot)
 
@@ -197,7 +198,7 @@ fn Climb.work_toward(edit self, step: Spot) -> Int {
   if @effort < cost { return 0 }
   @effort -= cost
   @steps_taken += 1
-  if ceiling.all(grain => grain == :damp) and is_new_encounter(edit @last_damp, @steps_taken) {
+  if ceiling.all(grain => grain.is_damp()) and is_new_encounter(edit @last_damp, @steps_taken) {
     @note(:met_damp)
   }
 
@@ -249,10 +250,17 @@ fn Climb.surface(edit self) {
   @trickle.cave_in(edit @burrow, crater_radius)
 }
 
-// Where the chick will stand to shake itself, which is on the firm ground beside its hole.
+// Where the chick will stand to shake itself, which is on the firm ground beside its hole. If the
+// ground has sunk there it hops further, since ash can't roll off a chick that's down a pit.
 fn perch_beside(burrow: Burrow) -> Spot {
   inland = if burrow.chick.x < grid.egg.x { 1 } else { -1 }
-  var feet = Spot { x: burrow.chick.x + inland * (crater_radius + 12), y: 0 }
+  nearest = burrow.chick.x + inland * (crater_radius + 12)
+  perches = List.filled_by(2 * crater_radius, i => perch_at(burrow, nearest + inland * i))
+  perches.min_by(perch => max(perch.y, lowest_perch_row)) else panic("the list isn't empty")
+}
+
+fn perch_at(burrow: Burrow, x: Int) -> Spot {
+  var feet = Spot { x, y: 0 }
   while burrow.ground.at(feet) == :air { feet.y += 1 }
   feet.moved(0, -chick_radius - 1)
 }

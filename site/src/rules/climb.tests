@@ -145,3 +145,15 @@ test "however the chick is led, the ground comes to rest with nothing hanging" (
   climb.settle()
   expect loose_over_air(climb.burrow.ground) == []
 }
+
+test "the chick doesn't perch down a pit, where ash would be left lying on its back" {
+  burrow = burrow_of([], spot => {
+    is_pit = 100 <= spot.x <= 108 and spot.y < grid.surface_row + 40
+    if is_pit or spot.y < grid.surface_row { :air } else { :ash }
+  })
+
+  var climb = Climb { venue: :black_beach, seed: 1, burrow }
+  climb.run(6000, overhead)
+  expect climb.activity == :out(climb.burrow.chick) and climb.burrow.chick.y == 81
+  expect loose_over_air(climb.burrow.ground) == []
+}

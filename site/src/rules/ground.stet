@@ -6,11 +6,13 @@ pub type Stuff = air | ash | sand | rock
 
 // A loose grain falls when it can, and `toughness` is how much work it is to scratch one away.
 // A seam is fine sand that's still packed tight, and a root or a piece of pumice is a `solid`.
+// A clod is damp ash that has been scratched out.
 pub table Grain | stuff: Stuff | is_loose: Bool | toughness: Int {
   air           | :air         | false          | 4
   ash           | :ash         | false          | 10
   trodden       | :ash         | true           | 7
   damp          | :ash         | false          | 18
+  clod          | :ash         | true           | 18
   seam          | :sand        | false          | 7
   sand          | :sand        | true           | 4
   solid         | :rock        | false          | 10
@@ -18,15 +20,18 @@ pub table Grain | stuff: Stuff | is_loose: Bool | toughness: Int {
 
 pub fn Grain.can_move(self) -> Bool { self != :air and self != :solid }
 
+pub fn Grain.is_damp(self) -> Bool { self is :damp | :clod }
+
 // What can happen to a grain where it lies.
 pub type Change = loosen | crumble | dampen
 
 table changed(grain: Grain, change: Change) -> Grain {
-  :ash             | :loosen  => :trodden
-  :ash or :damp    | :crumble => :trodden
-  :seam            | :loosen  => :sand
-  :ash or :trodden | :dampen  => :damp
-  _                | _        => grain
+  :ash                   | :loosen  => :trodden
+  :damp                  | :loosen  => :clod
+  :ash or :damp or :clod | :crumble => :trodden
+  :seam                  | :loosen  => :sand
+  :ash or :trodden       | :dampen  => :damp
+  _                      | _        => grain
 }
 
 // Each grain has a shade of its own, which it takes wherever it goes.

@@ -33,17 +33,22 @@ pub fn is_uncrushed(burrow: Burrow) -> Bool {
   true
 }
 
-// Every grain that has air right under it.
-fn over_air(ground: Ground) -> List<Spot> {
-  List.filled_by(cells, i => Spot { x: i % grid.width, y: i / grid.width })
-    .filter(spot => ground.at(spot.moved(0, 1)) == :air and ground.at(spot) != :air)
+// Every grain in the top `rows` that has air right under it.
+fn over_air(ground: Ground, rows: Int) -> List<Spot> {
+  var found = List<Spot>()
+  for y in 0..rows {
+    for x in 0..grid.width {
+      spot = Spot { x, y }
+      if ground.at(spot.moved(0, 1)) == :air and ground.at(spot) != :air { found.push(spot) }
+    }
+  }
+
+  found
 }
 
 pub fn loose_over_air(ground: Ground) -> List<Spot> {
-  over_air(ground).filter(spot => ground.at(spot).is_loose)
+  over_air(ground, grid.height).filter(spot => ground.at(spot).is_loose)
 }
 
 // No ground is laid as high as this, so even a packed grain up here is the roof of nothing.
-pub fn in_the_sky(ground: Ground) -> List<Spot> {
-  over_air(ground).filter(spot => spot.y < grid.surface_row - 3)
-}
+pub fn in_the_sky(ground: Ground) -> List<Spot> { over_air(ground, grid.surface_row - 3) }

@@ -2,8 +2,9 @@
 import ./burrow { Burrow }
 import ./chance
 import ./grid { Spot }
-import ./ground { holds_the_same }
+import ./ground { Ground, holds_the_same }
 import ./record { ticks_per_second }
+import ./trickle { hangs }
 import ./venue { Venue }
 
 const shower_ticks = 22 * ticks_per_second
@@ -30,9 +31,10 @@ pub fn Rain.sprinkle(edit self, seed: Int, tick: Int) {
 
 pub fn Rain.seep(edit self, edit burrow: Burrow) {
   claim holds_the_same(old burrow.ground, burrow.ground)
+  claim every spot: Spot { not hangs(burrow, spot) or hangs(old burrow, spot) }
 
   for edit drip in @drips {
-    burrow.apply(:dampen, drip.spot)
+    if not is_airborne(burrow.ground, drip.spot) { burrow.apply(:dampen, drip.spot) }
 
     // The turn depends only on the place, so drips that meet go on together, as rivulets do.
     turn = [-1, 0, 0, 0, 1][chance.below(5, drip.spot.x, drip.spot.y)]
@@ -40,4 +42,11 @@ pub fn Rain.seep(edit self, edit burrow: Burrow) {
   }
 
   @drips.retain(drip => drip.rows_left > 0 and burrow.ground.at(drip.spot).can_move())
+}
+
+// Damp ash stays where it is, so a drip has to let a grain land before it wets it.
+fn is_airborne(soil: Ground, spot: Spot) -> Bool {
+  var under = spot
+  while soil.at(under).is_loose { under.y += 1 }
+  soil.at(under) == :air
 }

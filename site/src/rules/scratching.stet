@@ -1,6 +1,6 @@
 // The pocket is a little larger than the chick. At each step the chick scratches at the ceiling and
 // treads the grains in behind it, so that this spare air comes along too.
-import ./burrow { Burrow, Toss }
+import ./burrow { Burrow, Toss, accounts_for }
 import ./chance
 import ./course { chick_radius }
 import ./grid { Spot }
@@ -25,10 +25,14 @@ fn rim_offsets() -> List<Spot> {
 // Takes one step, and returns every grain that was moved. That's none if the step was refused.
 pub fn dig(edit burrow: Burrow, to: Spot) -> List<Toss> {
   claim holds_the_same(old burrow.ground, burrow.ground)
+  claim accounts_for(result, old burrow.ground, burrow.ground)
+  claim burrow.chick.touches(old burrow.chick)
 
   step = to.moved(-burrow.chick.x, -burrow.chick.y)
   var tosses = burrow.wriggle(to) else return []
   for toss in scratches(burrow, step, tosses) {
+    invariant accounts_for(tosses, old burrow.ground, burrow.ground) and burrow.chick == to
+
     if burrow.shift(toss.from, toss.to) { tosses.push(toss) }
   }
 

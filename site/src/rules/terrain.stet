@@ -11,8 +11,11 @@ const climb_rows = grid.egg.y - grid.surface_row
 
 // The layers all rise and dip together, by `folds[x]` rows in each column.
 type Plot { grains: List<Grain>, folds: List<Int>, dice: Dice }
+  claim every grain in @grains { not grain.is_loose }
 
 pub fn burrow_for(venue: Venue, seed: Int) -> Burrow {
+  claim every spot: Spot { not result.ground.at(spot).is_loose }
+
   var plot = bare_plot(seed)
   laid_out = layout.course_for(venue, edit plot.dice)
   for i in 0..venue.damp_layers { plot.lay_damp(row_for(i, venue.damp_layers) - 62) }
@@ -55,11 +58,15 @@ fn shades_for(folds: [Int], seed: Int) -> List<u8> {
 }
 
 fn Plot.fill_column(edit self, x: Int, top: Int, bottom: Int, grain: Grain) {
+  proved require not grain.is_loose
+
   if not (0 <= x < grid.width) { return }
   for y in max(top, 0)..min(bottom, grid.height) { @grains[y * grid.width + x] = grain }
 }
 
 fn Plot.fill_oval(edit self, center: Spot, half_width: Int, half_height: Int, grain: Grain) {
+  proved require not grain.is_loose
+
   for right in -half_width..=half_width {
     rise = F64(half_height) * F64(half_width * half_width - right * right).sqrt() / F64(half_width)
     rows = grid.rounded(rise.floor())

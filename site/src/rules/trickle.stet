@@ -1,9 +1,13 @@
 // Loose grains fall, and a seam that has been scratched comes loose from end to end. Only the cells
 // near a change are looked at, so ground that's at rest costs nothing.
-import ./burrow { Burrow, Toss }
+import ./burrow { Burrow, Toss, covers }
 import ./chance
+import ./course { chick_radius, daylight_row }
 import ./grid { Spot }
 import ./ground { holds_the_same }
+
+// The pocket moves a cell at a time, and sand will roll two more to find the room that it leaves.
+const pocket_reach = chick_radius + 3
 
 pub type Trickle { falling: List<Spot> = [], cracking: List<Spot> = [] }
 
@@ -21,24 +25,70 @@ pub spec fn Trickle.overlooks_nothing(self, burrow: Burrow) -> Bool {
   every spot: Spot { not hangs(burrow, spot) or @falling.has(spot) }
 }
 
+pub proof fn nothing_hangs_at_rest(trickle: Trickle, burrow: Burrow, spot: Spot) {
+  require trickle.overlooks_nothing(burrow) and trickle.is_at_rest()
+  claim if burrow.ground.at(spot).is_loose and burrow.ground.at(spot.moved(0, 1)) == :air {
+    spot.moved(0, 1).distance_squared(burrow.chick) <= 18 * 18
+  }
+}
+
+// The places where a step can leave a grain hanging.
+spec fn is_stirred(spot: Spot, chick: Spot, tosses: [Toss]) -> Bool {
+  is_by_pocket(spot, chick)
+    or any toss in tosses { spot == toss.to or is_at_or_over(spot, toss.from) }
+}
+
+spec fn is_by_pocket(spot: Spot, chick: Spot) -> Bool {
+  -pocket_reach <= spot.x - chick.x <= pocket_reach
+    and -pocket_reach <= spot.y - chick.y <= pocket_reach
+}
+
+spec fn is_at_or_over(spot: Spot, gap: Spot) -> Bool {
+  spot.x == gap.x and gap.y - 1 <= spot.y <= gap.y
+}
+
 // Loosens the grains that the chick has just moved. Returns true if that opened a new seam.
 pub fn Trickle.disturb(edit self, edit burrow: Burrow, tosses: [Toss]) -> Bool {
   claim holds_the_same(old burrow.ground, burrow.ground)
+  claim every spot: Spot {
+    if hangs(burrow, spot) and not @falling.has(spot) {
+      hangs(old burrow, spot)
+        and not old @falling.has(spot)
+        and not is_stirred(spot, old burrow.chick, tosses)
+    }
+  }
 
   was_cracking = not @cracking.is_empty()
-  for toss in tosses {
+  for done, toss in tosses {
+    invariant burrow.chick == old burrow.chick
+    invariant every spot: Spot {
+      not hangs(burrow, spot) or hangs(old burrow, spot) or @falling.has(spot)
+    }
+
+    invariant every spot: Spot {
+      if old @falling.has(spot) { @falling.has(spot) }
+    }
+
+    invariant every i in 0..done {
+      every spot: Spot {
+        if spot == tosses[i].to or is_at_or_over(spot, tosses[i].from) { @falling.has(spot) }
+      }
+    }
+
     if burrow.ground.at(toss.to) == :seam { @crack_around(toss.from) }
     burrow.apply(:loosen, toss.to)
     @falling.push(toss.to)
     @wake_above(toss.from)
   }
 
+  @wake_around_pocket(burrow)
   not was_cracking and not @cracking.is_empty()
 }
 
 // Sets loose all the ash within `radius` of the chick.
 pub fn Trickle.cave_in(edit self, edit burrow: Burrow, radius: Int) {
   claim holds_the_same(old burrow.ground, burrow.ground)
+  claim if (old self).overlooks_nothing(old burrow) { @overlooks_nothing(burrow) }
 
   for down in reverse -radius..=radius {
     for right in -radius..=radius {
@@ -52,8 +102,11 @@ pub fn Trickle.cave_in(edit self, edit burrow: Burrow, radius: Int) {
 
 pub fn Trickle.advance(edit self, edit burrow: Burrow, tick: Int) {
   claim holds_the_same(old burrow.ground, burrow.ground)
+  claim if (old self).overlooks_nothing(old burrow) { @overlooks_nothing(burrow) }
 
   for spot in replace(edit @cracking, []) {
+    invariant if (old self).overlooks_nothing(old burrow) { @overlooks_nothing(burrow) }
+
     if burrow.ground.at(spot) != :seam { continue }
     burrow.apply(:loosen, spot)
     @falling.push(spot)
@@ -62,7 +115,18 @@ pub fn Trickle.advance(edit self, edit burrow: Burrow, tick: Int) {
 
   // A grain may be on the list more than once, but it falls only one cell in a tick.
   var landed = Set<Int>()
-  for spot in replace(edit @falling, []) {
+  due = replace(edit @falling, [])
+  for done, spot in due {
+    invariant every other: Spot {
+      if other.is_on_grid() and landed.has(other.index()) { @falling.has(other) }
+    }
+
+    invariant if (old self).overlooks_nothing(old burrow) {
+      every other: Spot {
+        not hangs(burrow, other) or @falling.has(other) or due[done..].has(other)
+      }
+    }
+
     if not burrow.ground.at(spot).is_loose or landed.has(spot.index()) { continue }
     below = way_down(burrow, spot, tick) else continue
     _ = burrow.shift(spot, below)
@@ -74,6 +138,8 @@ pub fn Trickle.advance(edit self, edit burrow: Burrow, tick: Int) {
 
 // Ash heaps up steeply. Fine sand will roll a cell further to find a drop, so it lies flatter.
 fn way_down(burrow: Burrow, spot: Spot, tick: Int) -> Spot? {
+  claim if result is some(to) { burrow.is_vacant(to) } else { not hangs(burrow, spot) }
+
   if burrow.is_vacant(spot.moved(0, 1)) { return spot.moved(0, 1) }
   reach = if burrow.ground.at(spot) == :sand { 2 } else { 1 }
   first_side = chance.below(2, spot.index(), tick) * 2 - 1
@@ -84,7 +150,14 @@ fn way_down(burrow: Burrow, spot: Spot, tick: Int) -> Spot? {
     }
   }
 
-  none
+  roll_off_chick(burrow, spot)
+}
+
+// In the open air there's no pocket to hold a grain up, so it rolls off the chick's back.
+fn roll_off_chick(burrow: Burrow, spot: Spot) -> Spot? {
+  if burrow.chick.y > daylight_row or not covers(burrow.chick, spot.moved(0, 1)) { return none }
+  outward = spot.moved(if spot.x < burrow.chick.x { -1 } else { 1 }, 0)
+  if burrow.is_vacant(outward) { outward } else { none }
 }
 
 fn Trickle.crack_around(edit self, spot: Spot) {
@@ -92,7 +165,38 @@ fn Trickle.crack_around(edit self, spot: Spot) {
 }
 
 fn Trickle.wake_above(edit self, gap: Spot) {
+  claim every spot: Spot {
+    if old @falling.has(spot) or is_at_or_over(spot, gap) { @falling.has(spot) }
+  }
+
   for down in -1..=0 {
     for right in [0, -1, 1, -2, 2] { @falling.push(gap.moved(right, down)) }
+  }
+}
+
+// A grain that lay on the pocket loses its support as soon as the chick moves on.
+fn Trickle.wake_around_pocket(edit self, burrow: Burrow) {
+  claim every spot: Spot {
+    if old @falling.has(spot)
+        or (is_by_pocket(spot, burrow.chick) and burrow.ground.at(spot).is_loose) {
+      @falling.has(spot)
+    }
+  }
+
+  chick = burrow.chick
+  for rise in -pocket_reach..=pocket_reach {
+    for x in chick.x - pocket_reach..=chick.x + pocket_reach {
+      invariant every spot: Spot {
+        if old @falling.has(spot)
+            or (is_by_pocket(spot, chick)
+              and burrow.ground.at(spot).is_loose
+              and (chick.y - spot.y, spot.x) < (rise, x)) {
+          @falling.has(spot)
+        }
+      }
+
+      here = Spot { x, y: chick.y - rise }
+      if burrow.ground.at(here).is_loose { @falling.push(here) }
+    }
   }
 }
