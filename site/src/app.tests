@@ -1,8 +1,9 @@
-import test_tabs { BrowserTab, becomes_true, css, open_blank_tab, open_tab, wait }
+import test_tabs { BoundingBox, BrowserTab, becomes_true, css, open_blank_tab, open_tab, wait }
 
 with test_tabs
 
 const picture = css("#picture")
+const inset = css(".inset")
 
 // A small window with few frames keeps these tests quick. The rules run at the same rate
 // regardless.
@@ -251,4 +252,66 @@ test "nothing that's pressed at random upsets the page" {
   tab = hatched()
   tab.run_random_steps(25)
   expect tab.count(picture) == 1
+}
+
+fn holding_up(width: Int, height: Int) -> BrowserTab {
+  tab = open_page()
+  tab.resize(width, height)
+  tab.press("enter")
+  tab.key_down("up")
+  tab
+}
+
+fn is_inside(part: BoundingBox, whole: BoundingBox) -> Bool {
+  part.width > 0.0
+    and part.height > 0.0
+    and whole.x <= part.x
+    and part.x + part.width <= whole.x + whole.width
+    and whole.y <= part.y
+    and part.y + part.height <= whole.y + whole.height
+}
+
+fn window_of(width: Int, height: Int) -> BoundingBox {
+  BoundingBox { x: 0.0, y: 0.0, width: F64(width), height: F64(height) }
+}
+
+// The part of the picture that has the chick and its feet, and reaches `right` and `up` so many
+// cells from its middle.
+fn around_chick(tab: BrowserTab, right: F64 = 30.0, up: F64 = 30.0) -> BoundingBox {
+  box = tab.bounding_box(picture)
+  cell = min(box.width / 118.0, box.height / 122.0)
+  BoundingBox {
+    x: box.x + box.width / 2.0 - 30.0 * cell,
+    y: box.y + box.height / 2.0 + (17.0 - up) * cell,
+    width: (30.0 + right) * cell,
+    height: (20.0 + up) * cell,
+  }
+}
+
+test "on a phone, all of the live chick is in view, and so is all of a replay" {
+  set_time_limit(120s)
+  tab = holding_up(360, 640)
+  expect becomes_true(60s, () => tab.texts(css(".inset span")).has("Best kick"))
+  wait(1s)
+  expect is_inside(around_chick(tab), tab.bounding_box(picture))
+  expect not tab.bounding_box(inset).overlaps(around_chick(tab))
+  expect is_inside(tab.bounding_box(inset), window_of(360, 640))
+}
+
+test "a stuck chick's kick and yawn are replayed clear of the chalked route" {
+  set_time_limit(180s)
+  tab = holding_up(1280, 800)
+  var replayed = Set<Text>()
+  for _ in 0..85 {
+    wait(1s)
+    replayed.add(tab.texts(css(".inset span")).first() else continue)
+    expect not tab.bounding_box(inset).overlaps(around_chick(tab, right: 42.0, up: 64.0))
+  }
+
+  expect replayed == Set.of<Text>(["Best kick", "Widest yawn"])
+
+  // The route is still showing, where it rises past the root's tip, 37 cells to the chick's right.
+  box = tab.bounding_box(picture)
+  chalk = tab.color_at(picture, box.width / 2.0 + 37.0 * box.height / 122.0, box.height / 4.0)
+  expect chalk.r < 160 and chalk.g > 220 and chalk.b > 220
 }
