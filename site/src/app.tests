@@ -315,3 +315,47 @@ test "a stuck chick's kick and yawn are replayed clear of the chalked route" {
   chalk = tab.color_at(picture, box.width / 2.0 + 37.0 * box.height / 122.0, box.height / 4.0)
   expect chalk.r < 160 and chalk.g > 220 and chalk.b > 220
 }
+
+// These go from the smallest window up, and fall on both sides of each change of layout.
+const windows: List<(Int, Int)> = [
+  (360, 360), (360, 512), (360, 513), (360, 640), (420, 450), (481, 360), (481, 513), (543, 360),
+  (544, 360), (544, 512), (640, 360), (641, 513), (768, 1024), (844, 390), (896, 513), (897, 512),
+  (897, 513), (1057, 360), (1057, 513), (1280, 800), (2560, 360), (1920, 1080),
+]
+
+fn in_each_window(tab: BrowserTab, look: fn(BoundingBox)) {
+  for (width, height) in windows {
+    tab.resize(width, height)
+    look(window_of(width, height))
+  }
+}
+
+test "in any window, a dozing chick's yawn is replayed legibly, over no part of the live picture" {
+  set_time_limit(180s)
+  tab = hatched()
+  expect becomes_true(60s, () => tab.texts(css(".inset span")).has("Widest yawn"))
+  tab.click("Pause")
+  wait(1s)
+  in_each_window(tab, _ => {
+    replay = tab.bounding_box(inset)
+    for other in ["#picture", "header", ".booth", "aside"] {
+      expect not replay.overlaps(tab.bounding_box(css(other)))
+    }
+
+    // At this size, Win's writing is 9 pixels high.
+    screen = tab.bounding_box(css(".inset canvas"))
+    expect screen.width >= 168.0 and screen.height >= 127.0
+    expect tab.bounding_boxes(css(".inset .bug > *")).count(part => is_inside(part, replay)) == 3
+  })
+}
+
+test "in any window, the picture stays put under the pointer when a replay comes" {
+  set_time_limit(180s)
+  tab = hatched()
+  var before = List<BoundingBox>(), during = List<BoundingBox>()
+  in_each_window(tab, _ => before.push(tab.bounding_box(picture)))
+  tab.resize(360, 360)
+  expect tab.count(inset) == 0 and becomes_true(60s, () => tab.count(inset) == 1)
+  in_each_window(tab, _ => during.push(tab.bounding_box(picture)))
+  expect tab.count(inset) == 1 and during == before
+}
