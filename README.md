@@ -22,9 +22,10 @@ Choose one of three grounds, and begin the coverage.
   a seam of fine sand runs as soon as it's scratched.
 - **Just watch** lets the chick find its own way, and **Transcript** has the last 300 lines.
 
-A best kick or a widest yawn is replayed in a corner while play goes on. At the surface the chick
-shakes itself and flies, and the highlights roll. The commentators' friendship has fifteen chapters,
-and the browser remembers which comes next. Nothing else is saved, so a reload starts a new egg.
+A best kick or a widest yawn is replayed beside the picture while play goes on. At the surface the
+chick shakes itself and flies, and the highlights roll. The commentators' friendship has fifteen
+chapters, and the browser remembers which comes next. Nothing else is saved, so a reload starts a new
+egg.
 
 ## The rules that it keeps
 
@@ -58,6 +59,10 @@ and `Tape`). Choosing the right clip for a highlight, and the pose that's drawn 
 tested. So are the statistics, which are worked out from the climb's record of events. The kicks,
 grains, naps, yawns and splits are checked against a second scorer that only watches the chick. The
 three neighbors dig through grounds of their own by the same rules, so their splits are real too.
+
+**A replay never hides the live chick or the way that Win has chalked.** It plays outside the live
+picture, which doesn't move for it: above the scoreboard in a wide window, and next to the captions in
+a small one. This is only tested, in windows from 360 by 360 up.
 
 ## The code
 

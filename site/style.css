@@ -15,12 +15,15 @@
 
 body { background: var(--night); color: var(--cream) }
 
+/* A replay has a place of its own, so it never covers the picture or moves it. Between replays,
+   a neighbor spreads into that place. */
 .studio {
   display: grid;
   grid-template:
     "header header" auto
-    "stage  scores" minmax(24rem, 1fr)
-    "booth  scores" auto / minmax(0, 1fr) 20rem;
+    "stage  replay" clamp(9.5rem, 29dvh, 15rem)
+    "stage  scores" minmax(12.5rem, 1fr)
+    "booth  scores" 8rem / minmax(0, 1fr) 20rem;
   gap: 0.625rem;
   height: 100dvh;
   max-width: 120rem;
@@ -55,7 +58,7 @@ h1 em { color: var(--gold) }
   container-type: size;
 }
 
-.stage canvas { position: absolute; inset: 0; width: 100%; height: 100% }
+:is(.stage, .inset) canvas { position: absolute; inset: 0; width: 100%; height: 100% }
 #picture { touch-action: none; cursor: crosshair; user-select: none }
 
 .bug {
@@ -90,14 +93,22 @@ h1 em { color: var(--gold) }
   pointer-events: none;
 }
 
-.stage:has(.inset) .tip { inset: 3.25rem 1rem auto }
+@media (width > 56rem) {
+  .studio:not(:has(.inset)) > aside { grid-row-start: replay }
+}
 
 @media (max-width: 56rem) {
   .studio {
-    grid-template: "header" auto "stage" max(24rem, 100dvh - 16.5rem) "booth" auto "scores" auto / minmax(0, 1fr);
+    grid-template:
+      "header header" auto
+      "stage  stage" max(24rem, 100dvh - 16.5rem)
+      "booth  replay" 9.5rem
+      "scores scores" auto / minmax(0, 1fr) 11.5rem;
     height: auto;
     padding: 0.5rem;
   }
+
+  .studio:not(:has(.inset)) > .booth { grid-column-end: replay }
 }
 
 @media (max-width: 30rem) {

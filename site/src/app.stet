@@ -25,15 +25,13 @@ view Page() {
       <MainScreen/>
       match broadcast.segment {
         :lobby => <Lobby/>
-        :climbing => {
-          <LiveBadge/>
-          <Inset/>
-        }
+        :climbing => <LiveBadge/>
         :highlights => <Highlights/>
         :results => <Results/>
       }
     </div>
     <Booth/>
+    <Inset/>
     <Scoreboard/>
     <dialog.ConfirmDialog/>
   </main>

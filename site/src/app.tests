@@ -159,7 +159,7 @@ test "the commentators talk through a nap, and take up where they left off on th
   expect transcript(tab).has("Tea? It’s the ginger one.")
 }
 
-test "a yawn is replayed in a corner while the clock runs on" {
+test "a yawn is replayed while the clock runs on" {
   set_time_limit(120s)
   tab = hatched()
   expect becomes_true(60s, () => tab.count(css(".inset")) == 1)

@@ -1,16 +1,17 @@
 .booth {
   grid-area: booth;
-  display: grid;
-  grid-template-columns: 5.5rem minmax(0, 1fr) 5.5rem;
+  display: flex;
   align-items: center;
   gap: 1.25rem;
-  height: 8rem;
   padding: 0 1rem;
   border-radius: 0.75rem;
   background: var(--panel);
+  container-type: size;
 }
 
-.captions { display: flex; flex-direction: column; justify-content: flex-end; gap: 0.4rem; max-height: 7.5rem; overflow: hidden }
+.booth > :global(figure) { width: 5.5rem }
+
+.captions { display: flex; flex: 1; flex-direction: column; justify-content: flex-end; gap: 0.4rem; max-height: 7.5rem; overflow: hidden }
 
 .caption { display: grid; grid-template-columns: 3.5rem 1fr; align-items: baseline; margin: 0; font: 1rem / 1.25 var(--serif) }
 .caption b { font: 700 0.6875rem var(--font-sans); letter-spacing: 0.08em; text-transform: uppercase }
@@ -31,8 +32,14 @@
 }
 
 @media (max-width: 40rem) {
-  .booth { grid-template-columns: 3rem minmax(0, 1fr) 3rem; gap: 0.5rem; height: 9.5rem; padding: 0 0.5rem }
+  .booth { gap: 0.5rem; padding: 0 0.5rem }
+  .booth > :global(figure) { width: 3rem }
   .captions { max-height: 9rem }
   .captions .caption { display: block; font-size: 0.8125rem }
   .captions .caption:last-child { font-size: 1rem }
+}
+
+/* Beside a replay, a phone has room for just the line that's being spoken. */
+@container (max-width: 19rem) {
+  .booth > :global(figure), .captions .caption:not(:last-child) { display: none }
 }

@@ -1,19 +1,15 @@
 // The frames and the titles around a replay.
 import ../broadcast
-import ../rules/grid
 import ../rules/record { clock }
 import ../rules/reel { category_of }
 import ./screens { ReplayScreen }
 
-// During the climb, a replay goes in a corner, so that the chick can still be steered.
+// During the climb, a replay goes beside the live picture, so that the chick can still be steered.
 pub view Inset() {
-  live is_showing = broadcast.on_air.replay is not none
-
-  // The camera stops at the edge of the ground, and there the chick can get into the right corner.
-  live is_on_left = broadcast.on_air.tape.live.burrow.chick.x > grid.width * 2 / 3
+  live is_showing = broadcast.segment == :climbing and broadcast.on_air.replay is not none
 
   if @is_showing {
-    <div class="inset" class.left={@is_on_left}><ReplayScreen/><Title badge="Replay"/></div>
+    <div class="inset"><ReplayScreen/><Title badge="Replay"/></div>
   }
 }
 
