@@ -359,3 +359,36 @@ test "in any window, the picture stays put under the pointer when a replay comes
   in_each_window(tab, _ => during.push(tab.bounding_box(picture)))
   expect tab.count(inset) == 1 and during == before
 }
+
+// Whether all of `target` is in the window, and in each of the boxes that would cut it off.
+fn is_in_view(tab: BrowserTab, window: BoundingBox, target: Str, frames: [Text] = []) -> Bool {
+  box = tab.bounding_box(target)
+  is_inside(box, window) and frames.all(frame => is_inside(box, tab.bounding_box(css(frame))))
+}
+
+fn expect_broadcast_in_view(tab: BrowserTab, window: BoundingBox) {
+  expect is_in_view(tab, window, picture) and is_in_view(tab, window, css(".controls"))
+  for part in [css(".captions .caption:last-child b"), css(".captions .caption:last-child span")] {
+    expect is_in_view(tab, window, part, frames: [".captions", ".booth"])
+  }
+}
+
+test "a phone that's held sideways shows the picture and the captions from the egg to the result" {
+  set_time_limit(300s)
+  (tab, window) = (open_page(), window_of(844, 390))
+  tab.resize(844, 390)
+  tab.click("Just watch")
+  expect is_in_view(tab, window, "Begin coverage", frames: [".stage"])
+  tab.click("Begin coverage")
+  while not tab.is_visible("Skip to the result") {
+    expect_broadcast_in_view(tab, window)
+    expect tab.bounding_boxes(inset).all(replay => is_inside(replay, window))
+    wait(1500ms)
+  }
+
+  expect_broadcast_in_view(tab, window)
+  expect is_in_view(tab, window, "Skip to the result", frames: [".stage"])
+  tab.click("Skip to the result")
+  expect_broadcast_in_view(tab, window)
+  expect is_in_view(tab, window, "On to Black Beach", frames: [".stage", ".results"])
+}
