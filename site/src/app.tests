@@ -392,3 +392,32 @@ test "a phone that's held sideways shows the picture and the captions from the e
   expect_broadcast_in_view(tab, window)
   expect is_in_view(tab, window, "On to Black Beach", frames: [".stage", ".results"])
 }
+
+fn expect_in_each_window(tab: BrowserTab, target: Str, frames: [Text] = []) {
+  in_each_window(tab, window => {
+    expect_broadcast_in_view(tab, window)
+    expect is_in_view(tab, window, target, frames: frames)
+    expect not tab.overflows_horizontally(css("html"))
+  })
+
+  tab.resize(360, 360)
+}
+
+test "in any window, the picture, the caption and the next button are in view together" {
+  set_time_limit(300s)
+  tab = open_page()
+
+  // No line is much longer than this one.
+  while not tab.has_text(css(".captions"), "where the feet are already out") { wait(250ms) }
+  expect_in_each_window(tab, "Begin coverage", frames: [".stage"])
+  tab.click("Black Beach")
+  tab.click("Just watch")
+  tab.click("Begin coverage")
+  while tab.count(inset) == 0 { wait(1s) }
+  wait(3s)
+  expect_in_each_window(tab, inset)
+  while not tab.is_visible("Skip to the result") { wait(5s) }
+  expect_in_each_window(tab, "Skip to the result", frames: [".stage"])
+  tab.click("Skip to the result")
+  expect_in_each_window(tab, "On to Fern Gully", frames: [".stage", ".results"])
+}
