@@ -27,7 +27,9 @@ const ticks_before_a_yawn = 60
 const breakthrough_row = course.daylight_row + chick_radius + 2
 
 const crater_radius = 34
-const lowest_perch_row = course.daylight_row - 12
+
+// Ash can't roll off a chick that's down a pit, so it never perches lower than this.
+const lowest_perch_row = course.daylight_row - 7
 
 pub type Activity = hatching | resting | kicking(Kick) | yawning(Yawn) | dozing | out(perch: Spot)
 
@@ -251,12 +253,12 @@ fn Climb.surface(edit self) {
 }
 
 // Where the chick will stand to shake itself, which is on the firm ground beside its hole. If the
-// ground has sunk there it hops further, since ash can't roll off a chick that's down a pit.
+// ground has sunk there it hops a little further, as far as it can get before the shake.
 fn perch_beside(burrow: Burrow) -> Spot {
   inland = if burrow.chick.x < grid.egg.x { 1 } else { -1 }
   nearest = burrow.chick.x + inland * (crater_radius + 12)
-  perches = List.filled_by(2 * crater_radius, i => perch_at(burrow, nearest + inland * i))
-  perches.min_by(perch => max(perch.y, lowest_perch_row)) else panic("the list isn't empty")
+  perches = List.filled_by(20, i => perch_at(burrow, nearest + inland * i))
+  perches.first_where(it => it.y <= lowest_perch_row) else Spot { x: nearest, y: lowest_perch_row }
 }
 
 fn perch_at(burrow: Burrow, x: Int) -> Spot {

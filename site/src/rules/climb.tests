@@ -157,3 +157,20 @@ test "the chick doesn't perch down a pit, where ash would be left lying on its b
   expect climb.activity == :out(climb.burrow.chick) and climb.burrow.chick.y == 81
   expect loose_over_air(climb.burrow.ground) == []
 }
+
+test "beside a long trench, the chick has landed before it shakes, and the ash soon after" {
+  var climb = Climb(:black_beach, 20)
+  for row in [450, 300, breakthrough_row + 1] {
+    climb.lead_up_to(row)
+    for x in [212, 20, 46] {
+      climb.run(600, Spot { x, y: row })
+      climb.settle()
+    }
+  }
+
+  climb.lead_up_to(course.daylight_row)
+  climb.run(69, none)
+  expect climb.activity == :out(climb.burrow.chick)
+  climb.run(31, none)
+  expect in_the_sky(climb.burrow.ground) == []
+}
