@@ -61,8 +61,13 @@ grains, naps, yawns and splits are checked against a second scorer that only wat
 three neighbors dig through grounds of their own by the same rules, so their splits are real too.
 
 **A replay never hides the live chick or the way that Win has chalked.** It plays outside the live
-picture, which doesn't move for it: above the scoreboard in a wide window, and next to the captions in
-a small one. This is only tested, in windows from 360 by 360 up.
+picture, which doesn't move for it: above the scoreboard in a large window, and next to the captions
+in a small one. This is only tested, in 22 windows from 360 by 360 up.
+
+**The picture and the current caption are in view together,** whole and without scrolling, and so
+are the replay and the buttons that begin, skip and go on. That's tested in the same windows. In a
+small one the scoreboard is below, and the page's title, the lobby's headline, the portraits and the
+line before may be left out.
 
 ## The code
 

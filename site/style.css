@@ -22,11 +22,12 @@ body { background: var(--night); color: var(--cream) }
   grid-template:
     "header header" auto
     "stage  replay" clamp(9.5rem, 29dvh, 15rem)
-    "stage  scores" minmax(12.5rem, 1fr)
+    "stage  scores" minmax(0, 1fr)
     "booth  scores" 8rem / minmax(0, 1fr) 20rem;
   gap: 0.625rem;
   height: 100dvh;
-  max-width: 120rem;
+  /* A picture that was any wider for its height would crop the chick. */
+  max-width: min(120rem, 300dvh);
   margin: 0 auto;
   padding: 0.625rem 0.875rem 0.875rem;
   background: none;
@@ -93,22 +94,50 @@ h1 em { color: var(--gold) }
   pointer-events: none;
 }
 
-@media (width > 56rem) {
+@container (max-height: 22rem) {
+  .tip { inset: auto 0.375rem 0.375rem; padding: 0.25rem; font-size: 0.75rem; line-height: 1.2 }
+}
+
+@container (max-height: 15rem) {
+  .stage .bug { top: 0.375rem; left: 0.375rem; font-size: 0.6875rem }
+  .stage .bug > * { padding: 0.05rem 0.4rem }
+  .tip { left: 64cqw }
+}
+
+@media (width > 56rem) and (height > 32rem) {
   .studio:not(:has(.inset)) > aside { grid-row-start: replay }
 }
 
-@media (max-width: 56rem) {
+/* In a small window the scoreboard's row has no height, so it hangs below the rest. */
+@media (max-width: 56rem), (max-height: 32rem) {
   .studio {
     grid-template:
       "header header" auto
-      "stage  stage" max(24rem, 100dvh - 16.5rem)
-      "booth  replay" 9.5rem
-      "scores scores" auto / minmax(0, 1fr) 11.5rem;
-    height: auto;
-    padding: 0.5rem;
+      "stage  stage" minmax(0, 1fr)
+      "booth  replay" clamp(8.75rem, 29dvh, 9.5rem)
+      "scores scores" 0 / minmax(0, 1fr) 11.5rem;
+    gap: 0.5rem;
+    padding: 0.5rem 0.5rem 0;
   }
 
-  .studio:not(:has(.inset)) > .booth { grid-column-end: replay }
+  .studio > aside { height: max-content }
+  .studio:not(:has(.inset)) > .booth { grid-row-start: replay; grid-column-end: replay }
+}
+
+/* A phone that's held sideways has the commentators next to the picture. */
+@media (min-width: 34rem) and (max-height: 32rem) {
+  .studio {
+    grid-template:
+      "header header" auto
+      "stage  replay" minmax(0, 5fr)
+      "stage  booth" minmax(0, 4fr)
+      "scores scores" 0 / minmax(0, 1fr) clamp(11.5rem, 32vw, 20rem);
+  }
+}
+
+/* The title would need a row of its own here, so it's left to screen readers. */
+@media (max-width: 44rem) and (max-height: 32rem) {
+  h1 { position: absolute; clip-path: inset(50%) }
 }
 
 @media (max-width: 30rem) {

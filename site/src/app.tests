@@ -342,9 +342,9 @@ test "in any window, a dozing chick's yawn is replayed legibly, over no part of 
       expect not replay.overlaps(tab.bounding_box(css(other)))
     }
 
-    // At this size, Win's writing is 9 pixels high.
+    // At this size, Win's writing is nearly 10 pixels high.
     screen = tab.bounding_box(css(".inset canvas"))
-    expect screen.width >= 168.0 and screen.height >= 127.0
+    expect screen.width >= 180.0 and screen.height >= 136.0
     expect tab.bounding_boxes(css(".inset .bug > *")).count(part => is_inside(part, replay)) == 3
   })
 }
@@ -382,7 +382,7 @@ test "a phone that's held sideways shows the picture and the captions from the e
   tab.click("Begin coverage")
   while not tab.is_visible("Skip to the result") {
     expect_broadcast_in_view(tab, window)
-    expect tab.bounding_boxes(inset).all(replay => is_inside(replay, window))
+    expect tab.count(inset) == 0 or is_in_view(tab, window, inset)
     wait(1500ms)
   }
 

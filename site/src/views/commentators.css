@@ -11,7 +11,7 @@
 
 .booth > :global(figure) { width: 5.5rem }
 
-.captions { display: flex; flex: 1; flex-direction: column; justify-content: flex-end; gap: 0.4rem; max-height: 7.5rem; overflow: hidden }
+.captions { display: flex; flex: 1; flex-direction: column; justify-content: flex-end; gap: 0.4rem; max-height: calc(100cqh - 0.5rem); overflow: hidden }
 
 .caption { display: grid; grid-template-columns: 3.5rem 1fr; align-items: baseline; margin: 0; font: 1rem / 1.25 var(--serif) }
 .caption b { font: 700 0.6875rem var(--font-sans); letter-spacing: 0.08em; text-transform: uppercase }
@@ -31,15 +31,19 @@
   .captions .caption:last-child { font-size: 1.1rem }
 }
 
-@media (max-width: 40rem) {
+@media (max-width: 40rem), (max-height: 32rem) {
   .booth { gap: 0.5rem; padding: 0 0.5rem }
   .booth > :global(figure) { width: 3rem }
-  .captions { max-height: 9rem }
   .captions .caption { display: block; font-size: 0.8125rem }
   .captions .caption:last-child { font-size: 1rem }
 }
 
+@media (min-width: 34rem) and (max-height: 32rem) {
+  .booth { display: grid; grid-template: auto minmax(0, 1fr) / 1fr 1fr; justify-items: center; padding: 0.75rem }
+  .captions { grid-area: 2 / span 2; justify-self: stretch; max-height: 100% }
+}
+
 /* Beside a replay, a phone has room for just the line that's being spoken. */
-@container (max-width: 19rem) {
+@container (max-width: 19rem) and (max-height: 14rem) {
   .booth > :global(figure), .captions .caption:not(:last-child) { display: none }
 }

@@ -18,3 +18,9 @@ p { margin: 0; color: var(--cream); font-size: 0.9rem }
 .venues [aria-pressed=true] { border-color: var(--gold); color: var(--gold) }
 
 .primary { padding-inline: 2rem; font-size: 1rem }
+
+@container (max-height: 17rem) {
+  .billing { display: none }
+  .lobby { gap: 0.3rem; padding: 0.5rem }
+  p { font-size: 0.8rem; line-height: 1.2 }
+}

@@ -1,12 +1,12 @@
 .results {
   position: absolute;
   inset: auto 0.75rem 0.75rem;
-  display: grid;
-  justify-items: center;
+  display: flex;
+  flex-direction: column;
+  align-items: center;
   gap: 0.6rem;
   max-width: 44rem;
   max-height: calc(100cqh - 1.5rem);
-  overflow-y: auto;
   margin: 0 auto;
   padding: 1rem;
   border-radius: 0.75rem;
@@ -17,7 +17,22 @@
 h2 { margin: 0; color: var(--gold); font: 400 clamp(1.5rem, 4cqw, 2.25rem) / 1.1 var(--serif) }
 p { margin: 0; color: var(--faint); font-size: 0.9rem }
 
-ul { display: grid; grid-template-columns: repeat(auto-fit, minmax(12.5rem, 1fr)); gap: 0.375rem; width: 100%; margin: 0; padding: 0; list-style: none }
+/* If the picture is too small for all of this, only the list scrolls. */
+ul { display: grid; grid-template-columns: repeat(auto-fit, minmax(12.5rem, 1fr)); gap: 0.375rem; width: 100%; overflow-y: auto; margin: 0; padding: 0.25rem; list-style: none }
 li { margin: 0 }
 li button { justify-content: start; width: 100% }
 small { margin-left: auto; color: var(--gold) }
+.primary { flex: none }
+
+@container (max-height: 22rem) {
+  .results { inset: auto 0.25rem 0.25rem; gap: 0.15rem; max-height: calc(100cqh - 0.5rem); padding: 0.375rem }
+  h2 { font-size: 1.2rem }
+  ul { grid-template-columns: repeat(auto-fit, minmax(9.5rem, 1fr)); gap: 0.25rem }
+  li button { gap: 0.25rem; padding-inline: 0.375rem; font-size: 0.75rem }
+  li :global(svg) { display: none }
+}
+
+@container (max-height: 12rem) {
+  p { display: none }
+  li button { min-height: 0; height: 1.5rem; padding-block: 0 }
+}

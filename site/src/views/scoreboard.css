@@ -29,7 +29,9 @@ h2 { margin: 0; font: 400 1.2rem var(--serif) }
 }
 
 /* The shafts give up the room that a replay takes, so that the figures stay in sight. */
-:global(.inset) + aside .nests { flex-basis: 6rem }
+@media (width > 56rem) and (height > 32rem) {
+  :global(.inset) + aside .nests { flex-basis: 6rem }
+}
 
 .nests.raining { --sky: repeating-linear-gradient(105deg, #66788f 0 9px, #b9d3ee 9px 10px) }
 .nests li { display: grid; flex: 1; grid-template-rows: 1fr auto auto; font-size: 0.75rem; line-height: 1.25; text-align: center }
