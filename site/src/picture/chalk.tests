@@ -1,0 +1,49 @@
+import ../rules/climb { Climb }
+import ../rules/reel { Category, Reel }
+import ../rules/tape { Tape }
+import ../rules/venue { Venue }
+import ../show/replay { Replay }
+
+// The smallest screen that a replay gets, whose title covers its last 18 rows.
+const smallest_screen = at(180.0, 136.0)
+
+// The whole diagram, placed in the ground.
+fn diagram_of(replay: Replay) -> List<Mark> {
+  bird = replay.shot.puppet
+  marks_for(replay.highlight.feat, bird.pose).map(mark => match mark {
+    :stroke(points) => Mark.stroke(points.map(point => bird.locate(point)))
+    :label(text, place) => Mark.label(text, bird.locate(place))
+  })
+}
+
+// The highlights of a chick that's led to the column `x`, and is filmed kicking toward `way` and
+// yawning.
+fn reel_at(venue: Venue, seed: Int, x: Int, way: (Int, Int)) -> Reel {
+  var ours = Climb(venue, seed), reel = Reel()
+  for _ in 0..900 { ours.advance(Spot { x, y: grid.egg.y - 30 }) }
+  var film = Tape(ours)
+  for tick in 0..240 {
+    film.advance(
+      if tick < 90 { film.live.burrow.chick.moved(36 * way.0, 36 * way.1) } else { none }
+    )
+    _ = reel.watch(film)
+  }
+
+  reel
+}
+
+test "wherever the chick is and whichever way it kicks, Win writes where it can be read" {
+  set_time_limit(120s)
+  reel = reel_at(:warm_slope, each(0..3), each(0, 150, 300), each(grid.steps))
+  for highlight in reel.highlights {
+    var replay = Replay(highlight)
+    while replay.chalked() < 1.0 { replay.advance(0.25) }
+    lens = replay.shot.camera(smallest_screen)
+    for mark in diagram_of(replay) {
+      :label(text, place) = mark else continue
+      middle = (place - lens.top_left()) * lens.scale
+      half = at(1.2 * F64(text.char_count()), 2.2) * lens.scale
+      expect half.x <= middle.x <= 180.0 - half.x and half.y <= middle.y <= 118.0 - half.y
+    }
+  }
+}
