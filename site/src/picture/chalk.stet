@@ -4,25 +4,33 @@ import ../rules/chance
 import ../rules/grid { Spot }
 import ../rules/reel { Feat }
 import ./brush { Pen }
+import ./camera { Camera }
 import ./chick
 import ./feet
 import ./geometry { Point, angle_of, at, point_of, toward }
-import ./pose { Leg, Pose }
+import ./pose { Leg }
 import ./puppet { Puppet }
 
+// A mark's points are in the ground.
 type Mark = stroke(List<Point>) | label(Text, Point)
+
+// The frame that she draws on. Its methods take points of the chick's pose.
+pub data Board { bird: Puppet, camera: Camera }
 
 const chalk_color = "#8ff7ff"
 const chalk_shadow = "rgb(10 40 56 / 0.8)"
 
+// A replay's title lies along the bottom of its screen.
+const title_pixels = 18.0
+
 // `part` is how much of the diagram she has drawn so far.
-pub fn draw_diagram(pen: Pen, feat: Feat, bird: Puppet, part: F64) {
-  marks = marks_for(feat, bird.pose)
+pub fn draw_diagram(pen: Pen, board: Board, feat: Feat, part: F64) {
+  marks = board.marks_for(feat)
   for i, mark in marks {
     done = geometry.progress(part * F64(marks.size), F64(i), F64(i + 1))
     match mark {
-      :stroke(points) => draw_stroke(pen, points.map(point => bird.locate(point)), done, 0.5)
-      :label(text, place) => if done > 0.3 { draw_label(pen, text, bird.locate(place)) }
+      :stroke(points) => draw_stroke(pen, points, done, 0.5)
+      :label(text, place) => if done > 0.3 { draw_label(pen, text, place) }
     }
   }
 }
@@ -38,53 +46,67 @@ pub fn draw_route(pen: Pen, route: [Spot], part: F64) {
   draw_stroke(pen, with_arrowhead(points), part, 0.8)
 }
 
-fn marks_for(feat: Feat, held: Pose) -> List<Mark> {
-  measure = feat.measure() else ""
+fn Board.marks_for(self, feat: Feat) -> List<Mark> {
+  (held, measure) = (@bird.pose, feat.measure() else "")
   match feat {
-    :kick(kick) => kick_marks(held.leg(kick.foot), measure)
-    :yawn(_) => yawn_marks(held, measure)
-    :hatch => note("foot", at(-24.0, -27.0), sole_of(held.right))
-      + note("also foot", at(28.0, -27.0), sole_of(held.left))
-      + note("the rest", at(-29.0, 19.0), held.head)
-    :nap(_) => [Mark.stroke(ring(held.head, 9.0))]
-      + note(measure, at(-24.0, -26.0), held.head - at(0.0, 5.0))
-      + note("no notes", at(28.0, 20.0), held.body + at(6.0, 0.0))
-    :seam => [Mark.stroke(ring(sole_of(held.left).mix(sole_of(held.right), 0.5), 13.0))]
-      + note("the culprits", at(-32.0, -46.0), sole_of(held.right) - at(4.0, 6.0))
+    :kick(kick) => @kick_marks(held.leg(kick.foot), measure)
+    :yawn(_) => @yawn_marks(measure)
+    :hatch => @note("foot", at(-24.0, -27.0), sole_of(held.right))
+      + @note("also foot", at(28.0, -27.0), sole_of(held.left))
+      + @note("the rest", at(-29.0, 19.0), held.head)
+    :nap(_) => [@stroke(ring(held.head, 9.0))]
+      + @note(measure, at(-24.0, -26.0), held.head - at(0.0, 5.0))
+      + @note("no notes", at(28.0, 20.0), held.body + at(6.0, 0.0))
+    :seam => [@stroke(ring(sole_of(held.left).mix(sole_of(held.right), 0.5), 13.0))]
+      + @note("the culprits", at(-32.0, -46.0), sole_of(held.right) - at(4.0, 6.0))
     :shake => [
-      :stroke(with_arrowhead(arc(held.body, 19.0, -0.5, 0.5))),
-      :stroke(with_arrowhead(arc(held.body, 19.0, pi - 0.5, pi + 0.5))),
-      :label("10 out of 10", at(0.0, -25.0)),
+      @stroke(with_arrowhead(arc(held.body, 19.0, -0.5, 0.5))),
+      @stroke(with_arrowhead(arc(held.body, 19.0, pi - 0.5, pi + 0.5))),
+      :label("10 out of 10", @bird.locate(at(0.0, -25.0))),
     ]
   }
 }
 
-fn kick_marks(leg: Leg, measure: Str) -> List<Mark> {
-  var marks = feet.toe_tips(leg).map(tip => Mark.stroke(ring(tip, 2.7)))
-  marks.push(:stroke(with_arrowhead(arc(leg.ankle, 17.5, leg.pitch - 0.3, leg.pitch + 1.3))))
-  marks + note(measure, leg.ankle + toward(leg.pitch - 0.8, 26.0), leg.ankle)
+fn Board.kick_marks(self, leg: Leg, measure: Str) -> List<Mark> {
+  var marks = feet.toe_tips(leg).map(tip => @stroke(ring(tip, 2.7)))
+  marks.push(@stroke(with_arrowhead(arc(leg.ankle, 17.5, leg.pitch - 0.3, leg.pitch + 1.3))))
+  marks + @note(measure, leg.ankle + toward(leg.pitch - 0.8, 26.0), leg.ankle)
 }
 
-fn yawn_marks(held: Pose, measure: Str) -> List<Mark> {
+fn Board.yawn_marks(self, measure: Str) -> List<Mark> {
+  held = @bird.pose
   hinge = chick.beak_hinge(held)
   (upper, lower) = (held.head_tilt - held.gape / 2.0, held.head_tilt + held.gape / 2.0)
-  angle: List<Mark> = [
-    :stroke(straight(hinge, hinge + toward(upper, 17.0))),
-    :stroke(straight(hinge, hinge + toward(lower, 17.0))),
-    :stroke(arc(hinge, 10.0, upper, lower)),
+  angle = [
+    @stroke(straight(hinge, hinge + toward(upper, 17.0))),
+    @stroke(straight(hinge, hinge + toward(lower, 17.0))),
+    @stroke(arc(hinge, 10.0, upper, lower)),
   ]
   angle
-    + note("{measure}!", at(-25.0, -24.0), hinge + toward(upper, 11.0))
-    + note("toes agree", at(27.0, -27.5), feet.toe_tips(held.left)[1])
+    + @note("{measure}!", at(-25.0, -24.0), hinge + toward(upper, 11.0))
+    + @note("toes agree", at(27.0, -27.5), feet.toe_tips(held.left)[1])
 }
 
 fn sole_of(leg: Leg) -> Point { leg.ankle + toward(leg.pitch, 7.0) }
 
+fn Board.stroke(self, points: [Point]) -> Mark { :stroke(points.map(point => @bird.locate(point))) }
+
 // Some words, and an arrow from them that stops just short of its subject.
-fn note(text: Str, place: Point, subject: Point) -> List<Mark> {
-  way = (subject - place).normalize_or_zero()
-  [:label(text, place), :stroke(with_arrowhead(straight(place + way * 5.0, subject - way * 4.0)))]
+fn Board.note(self, text: Str, wish: Point, subject: Point) -> List<Mark> {
+  (place, target) = (@place_for(text, wish), @bird.locate(subject))
+  way = (target - place).normalize_or_zero()
+  [:label(text, place), :stroke(with_arrowhead(straight(place + way * 5.0, target - way * 4.0)))]
 }
+
+// The nearest place to `wish` at which all of the words are in shot.
+fn Board.place_for(self, text: Str, wish: Point) -> Point {
+  margin = at(half_width(text) + 1.5, 4.5)
+  far_corner = @camera.to_ground(@camera.size - at(0.0, title_pixels))
+  @bird.locate(wish).max(@camera.top_left() + margin).min(far_corner - margin)
+}
+
+// This is near enough for any of the fonts that she may write in.
+fn half_width(text: Str) -> F64 { 1.1 * F64(text.char_count()) }
 
 fn straight(from: Point, to: Point) -> List<Point> {
   List.filled_by(11, i => from.mix(to, F64(i) / 10.0))

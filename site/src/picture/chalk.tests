@@ -1,5 +1,5 @@
 import ../rules/climb { Climb }
-import ../rules/reel { Category, Reel }
+import ../rules/reel { Reel }
 import ../rules/tape { Tape }
 import ../rules/venue { Venue }
 import ../show/replay { Replay }
@@ -7,21 +7,16 @@ import ../show/replay { Replay }
 // The smallest screen that a replay gets, whose title covers its last 18 rows.
 const smallest_screen = at(180.0, 136.0)
 
-// The whole diagram, placed in the ground.
 fn diagram_of(replay: Replay) -> List<Mark> {
-  bird = replay.shot.puppet
-  marks_for(replay.highlight.feat, bird.pose).map(mark => match mark {
-    :stroke(points) => Mark.stroke(points.map(point => bird.locate(point)))
-    :label(text, place) => Mark.label(text, bird.locate(place))
-  })
+  board = Board { bird: replay.shot.puppet, camera: replay.shot.camera(smallest_screen) }
+  board.marks_for(replay.highlight.feat)
 }
 
 // The highlights of a chick that's led to the column `x`, and is filmed kicking toward `way` and
 // yawning.
 fn reel_at(venue: Venue, seed: Int, x: Int, way: (Int, Int)) -> Reel {
-  var ours = Climb(venue, seed), reel = Reel()
-  for _ in 0..900 { ours.advance(Spot { x, y: grid.egg.y - 30 }) }
-  var film = Tape(ours)
+  var film = Tape(Climb(venue, seed)), reel = Reel()
+  for _ in 0..900 { film.advance(Spot { x, y: grid.egg.y - 30 }) }
   for tick in 0..240 {
     film.advance(
       if tick < 90 { film.live.burrow.chick.moved(36 * way.0, 36 * way.1) } else { none }

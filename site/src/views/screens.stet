@@ -76,5 +76,6 @@ fn paint_replay(canvas: HTMLCanvasElement, sheet: OffscreenCanvas) {
   camera = playing.shot.camera(easel.size_of(canvas))
   pen = easel.pen_for(canvas, camera) else return
   scene.draw(pen, sheet, playing.highlight.clip.frame, playing.shot, camera)
-  chalk.draw_diagram(pen, playing.highlight.feat, playing.shot.puppet, playing.chalked())
+  board = chalk.Board { bird: playing.shot.puppet, camera }
+  chalk.draw_diagram(pen, board, playing.highlight.feat, playing.chalked())
 }
