@@ -2,6 +2,7 @@ import ../rules/climb { Climb }
 import ../rules/reel { Reel }
 import ../rules/tape { Tape }
 import ../rules/venue { Venue }
+import ../show/coverage { Coverage }
 import ../show/replay { Replay }
 
 // The smallest screen that a replay gets, whose title covers its last 18 rows.
@@ -41,4 +42,43 @@ test "wherever the chick is and whichever way it kicks, Win writes where it can 
       expect half.x <= middle.x <= 180.0 - half.x and half.y <= middle.y <= 118.0 - half.y
     }
   }
+}
+
+fn says_it_is_underlined(on_air: Coverage) -> Bool {
+  on_air.captions.said.last()?.text.ends_with("I’ve underlined it.") == true
+}
+
+// Whether a level line runs just below the number of grains, for about as far as the words do.
+fn has_underline(marks: [Mark]) -> Bool {
+  for mark in marks {
+    :label(text, place) = mark else continue
+    return text.ends_with("grains") and marks.any(other => {
+      other is :stroke(line)
+        and line.all(point => 1.5 < point.y - place.y < 4.5)
+        and line.any(point => point.x < place.x - 8.0)
+        and line.any(point => point.x > place.x + 8.0)
+    })
+  }
+
+  false
+}
+
+test "a best kick that's watched again is underlined when Win says so, and only then" {
+  var on_air = Coverage(:black_beach, 2006, 0), times_said = 0
+  on_air.begin()
+  while on_air.segment != :results { on_air.advance(0.25, :by_instinct) }
+  for _ in 0..3 {
+    var is_said = false, is_drawn = false
+    on_air.play([:kick])
+    while on_air.replay is some(replay) {
+      if says_it_is_underlined(on_air) { is_said = true }
+      if replay.chalked() == 1.0 { is_drawn = has_underline(diagram_of(replay)) }
+      on_air.advance(0.25, :by_instinct)
+    }
+
+    expect is_drawn == is_said
+    if is_said { times_said += 1 }
+  }
+
+  expect times_said == 1
 }
