@@ -82,3 +82,29 @@ test "a best kick that's watched again is underlined when Win says so, and only 
 
   expect times_said == 1
 }
+
+test "whatever the kick, the underline is on the screen for as long as Win's words for it are" {
+  set_time_limit(120s)
+  (right, down) = each(grid.steps)
+  frame = each(0.25, 1.0 / 60.0)
+  var on_air = Coverage(:warm_slope, 1, 0), frames_said = 0
+  on_air.begin()
+  while on_air.tape.live.tick < 2400 {
+    ours = on_air.tape.live
+    lure = if ours.tick < 130 {
+      grid.egg.moved(0, -99)
+    } else {
+      ours.burrow.chick.moved(36 * right, 36 * down)
+    }
+
+    on_air.advance(frame, :coaxed(lure))
+    if not says_it_is_underlined(on_air) { continue }
+    frames_said += 1
+    replay = on_air.replay else panic("she says it over a replay")
+    marks = diagram_of(replay)
+    finished = (replay.chalked() * F64(marks.size)).floor().to_int() else panic("it's small")
+    expect has_underline(marks[..finished])
+  }
+
+  expect frames_said > 0
+}
