@@ -69,6 +69,9 @@ are the replay and the buttons that begin, skip and go on. That's tested in the 
 small one the scoreboard is below, and the page's title, the lobby's headline, the portraits and the
 line before may be left out.
 
+**Win's chalk bears her out.** When she says that she has underlined a figure, it's underlined, and
+her writing stays in shot wherever the chick is. Both are only tested.
+
 ## The code
 
 It's all in site/src.

@@ -1,4 +1,6 @@
-import test_tabs { BoundingBox, BrowserTab, becomes_true, css, open_blank_tab, open_tab, wait }
+import test_tabs {
+  BoundingBox, BrowserTab, TestColor, becomes_true, css, open_blank_tab, open_tab, wait,
+}
 
 with test_tabs
 
@@ -313,7 +315,20 @@ test "a stuck chick's kick and yawn are replayed clear of the chalked route" {
   // The route is still showing, where it rises past the root's tip, 37 cells to the chick's right.
   box = tab.bounding_box(picture)
   chalk = tab.color_at(picture, box.width / 2.0 + 37.0 * box.height / 122.0, box.height / 4.0)
-  expect chalk.r < 160 and chalk.g > 220 and chalk.b > 220
+  expect is_chalk(chalk)
+}
+
+fn is_chalk(color: TestColor) -> Bool { color.r < 160 and color.g > 220 and color.b > 220 }
+
+test "as Win says that she has underlined the figure, there's a chalk line under it" {
+  set_time_limit(120s)
+  tab = holding_up(1280, 800)
+  expect becomes_true(60s, () => tab.has_text(css(".captions"), "I’ve underlined it."))
+
+  // The digits end above the replay's 57th row of pixels.
+  for x in [15.0, 25.0, 35.0] {
+    expect List.filled_by(7, y => tab.color_at(css(".inset canvas"), x, F64(57 + y))).any(is_chalk)
+  }
 }
 
 // These go from the smallest window up, and fall on both sides of each change of layout.

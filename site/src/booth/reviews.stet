@@ -4,6 +4,11 @@ import ../rules/record { Kick, clock }
 import ../rules/reel { Highlight }
 import ./captions { Exchange, in_turn, sione, win }
 
+const underlining = "I’ve underlined it."
+
+// Win's chalk has to bear out what she says.
+pub fn calls_for_underline(words: Exchange) -> Bool { words.any(line => line.text.ends_with(underlining)) }
+
 pub fn review(highlight: Highlight, turn: Int) -> Exchange {
   (measure, time) = (highlight.feat.measure() else "", clock(highlight.tick))
   in_turn(turn, match highlight.feat {
@@ -57,7 +62,7 @@ fn kicks(kick: Kick, measure: Str) -> List<Exchange> {
     ],
     [
       sione("Slow it right down. Look at the reach on that {foot} foot."),
-      win("{measure}. I’ve underlined it."),
+      win("{measure}. {underlining}"),
       sione("She doesn’t underline lightly."),
     ],
   ]

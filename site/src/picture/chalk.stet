@@ -15,10 +15,11 @@ import ./puppet { Puppet }
 type Mark = stroke(List<Point>) | label(Text, Point)
 
 // The frame that she draws on. Its methods take points of the chick's pose.
-pub data Board { bird: Puppet, camera: Camera }
+pub data Board { bird: Puppet, camera: Camera, is_underlined: Bool }
 
 const chalk_color = "#8ff7ff"
 const chalk_shadow = "rgb(10 40 56 / 0.8)"
+const writing_slant = -0.07
 
 // A replay's title lies along the bottom of its screen.
 const title_pixels = 18.0
@@ -70,7 +71,11 @@ fn Board.marks_for(self, feat: Feat) -> List<Mark> {
 fn Board.kick_marks(self, leg: Leg, measure: Str) -> List<Mark> {
   var marks = feet.toe_tips(leg).map(tip => @stroke(ring(tip, 2.7)))
   marks.push(@stroke(with_arrowhead(arc(leg.ankle, 17.5, leg.pitch - 0.3, leg.pitch + 1.3))))
-  marks + @note(measure, leg.ankle + toward(leg.pitch - 0.8, 26.0), leg.ankle)
+  wish = leg.ankle + toward(leg.pitch - 0.8, 26.0)
+  if not @is_underlined { return marks + @note(measure, wish, leg.ankle) }
+
+  // She begins with the figure, so that it's underlined by the time that she says so.
+  @underlined_note(measure, wish, leg.ankle) + marks
 }
 
 fn Board.yawn_marks(self, measure: Str) -> List<Mark> {
@@ -93,9 +98,23 @@ fn Board.stroke(self, points: [Point]) -> Mark { :stroke(points.map(point => @bi
 
 // Some words, and an arrow from them that stops just short of its subject.
 fn Board.note(self, text: Str, wish: Point, subject: Point) -> List<Mark> {
-  (place, target) = (@place_for(text, wish), @bird.locate(subject))
-  way = (target - place).normalize_or_zero()
-  [:label(text, place), :stroke(with_arrowhead(straight(place + way * 5.0, target - way * 4.0)))]
+  place = @place_for(text, wish)
+  [:label(text, place), arrow(place, @bird.locate(subject))]
+}
+
+fn Board.underlined_note(self, text: Str, wish: Point, subject: Point) -> List<Mark> {
+  place = @place_for(text, wish)
+  (under, along) = (place + at(0.0, 3.0), toward(writing_slant, half_width(text)))
+  [
+    :label(text, place),
+    :stroke(straight(under - along, under + along)),
+    arrow(under, @bird.locate(subject)),
+  ]
+}
+
+fn arrow(from: Point, to: Point) -> Mark {
+  way = (to - from).normalize_or_zero()
+  :stroke(with_arrowhead(straight(from + way * 5.0, to - way * 4.0)))
 }
 
 // The nearest place to `wish` at which all of the words are in shot.
@@ -137,7 +156,7 @@ fn draw_stroke(pen: Pen, points: [Point], part: F64, width: F64) {
 }
 
 fn draw_label(pen: Pen, text: Str, place: Point) {
-  brush.placed(pen, place, -0.07, () => {
+  brush.placed(pen, place, writing_slant, () => {
     for i in 0..8 {
       brush.write(pen, text, toward(tau * F64(i) / 8.0, 0.28), 4.4, brush.hand_font, chalk_shadow)
     }

@@ -9,7 +9,12 @@ import ../show/replay { Replay }
 const smallest_screen = at(180.0, 136.0)
 
 fn diagram_of(replay: Replay) -> List<Mark> {
-  board = Board { bird: replay.shot.puppet, camera: replay.shot.camera(smallest_screen) }
+  board = Board {
+    bird: replay.shot.puppet,
+    camera: replay.shot.camera(smallest_screen),
+    is_underlined: replay.is_underlined,
+  }
+
   board.marks_for(replay.highlight.feat)
 }
 

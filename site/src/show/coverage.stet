@@ -116,12 +116,11 @@ fn Coverage.take_up(edit self, cue: Cue) {
 }
 
 fn Coverage.roll(edit self, category: Category) {
-  playing = Replay(@reel.best(category) else return)
+  highlight = @reel.best(category) else return
   @times_shown.get_or_insert(category, 0) += 1
-  @captions.say(
-    reviews.review(playing.highlight, @tape.live.seed + (@times_shown.get(category) else 0))
-  )
-  @replay = playing
+  words = reviews.review(highlight, @tape.live.seed + (@times_shown.get(category) else 0))
+  @replay = Replay(highlight, is_underlined: reviews.calls_for_underline(words))
+  @captions.say(words)
 }
 
 fn Coverage.lens(self) -> Lens {

@@ -11,12 +11,13 @@ const held_seconds = 4.6
 pub type Replay {
   pub readonly highlight: Highlight,
   pub readonly shot: Shot,
+  pub readonly is_underlined: Bool,
   part_of_tick: F64 = 0.0,
   seconds_held: F64 = 0.0,
 }
 
-pub fn Replay.new(take highlight: Highlight) -> Replay {
-  Replay { shot: Shot(highlight.clip.frame, lens_for(highlight.feat)), highlight }
+pub fn Replay.new(take highlight: Highlight, is_underlined: Bool = false) -> Replay {
+  Replay { shot: Shot(highlight.clip.frame, lens_for(highlight.feat)), highlight, is_underlined }
 }
 
 fn lens_for(feat: Feat) -> Lens {

@@ -76,6 +76,6 @@ fn paint_replay(canvas: HTMLCanvasElement, sheet: OffscreenCanvas) {
   camera = playing.shot.camera(easel.size_of(canvas))
   pen = easel.pen_for(canvas, camera) else return
   scene.draw(pen, sheet, playing.highlight.clip.frame, playing.shot, camera)
-  board = chalk.Board { bird: playing.shot.puppet, camera }
+  board = chalk.Board { bird: playing.shot.puppet, camera, is_underlined: playing.is_underlined }
   chalk.draw_diagram(pen, board, playing.highlight.feat, playing.chalked())
 }
