@@ -95,12 +95,12 @@ h1 em { color: var(--gold) }
 }
 
 @container (max-height: 22rem) {
+  .stage .bug { top: 0.375rem; left: 0.375rem; font-size: 0.6875rem }
+  .stage .bug > * { padding: 0.05rem 0.4rem }
   .tip { inset: auto 0.375rem 0.375rem; padding: 0.25rem; font-size: 0.75rem; line-height: 1.2 }
 }
 
 @container (max-height: 15rem) {
-  .stage .bug { top: 0.375rem; left: 0.375rem; font-size: 0.6875rem }
-  .stage .bug > * { padding: 0.05rem 0.4rem }
   .tip { left: 64cqw }
 }
 
