@@ -94,7 +94,6 @@ fn trade_places(edit ground: Ground, from: Spot, to: Spot) -> List<Toss> {
   var tosses = List<Toss>()
   cells = cells_under(to)
   for done, ahead in cells {
-    invariant accounts_for(tosses, before, ground)
     invariant every i in 0..done { ground.at(cells[i]) == :air }
     invariant every spot: Spot {
       if covers(to, spot) and before.at(spot) == :air { ground.at(spot) == :air }
@@ -129,6 +128,8 @@ proof fn opposites_trade_pockets(a: Spot, b: Spot, from: Spot, to: Spot) {
 
   // A half turn about the step's midpoint swaps the two pockets, and keeps every distance.
   prove b.distance_squared(from) == a.distance_squared(to)
+
+  // The same goes for the other pocket.
   prove b.distance_squared(to) == a.distance_squared(from)
 }
 

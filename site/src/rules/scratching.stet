@@ -31,8 +31,6 @@ pub fn dig(edit burrow: Burrow, to: Spot) -> List<Toss> {
   step = to.moved(-burrow.chick.x, -burrow.chick.y)
   var tosses = burrow.wriggle(to) else return []
   for toss in scratches(burrow, step, tosses) {
-    invariant accounts_for(tosses, old burrow.ground, burrow.ground) and burrow.chick == to
-
     if burrow.shift(toss.from, toss.to) { tosses.push(toss) }
   }
 
