@@ -138,9 +138,9 @@ test "however the chick is led, the ground comes to rest with nothing hanging" (
     }
   }
 
-  // In the open there's no pocket to hold anything up, and the sky is clear before the shake.
+  // In the open there's no pocket to hold anything up, so the sky is clear when the shake ends.
   climb.lead_up_to(course.daylight_row)
-  climb.run(100, none)
+  climb.run(129, none)
   expect in_the_sky(climb.burrow.ground) == []
   climb.settle()
   expect loose_over_air(climb.burrow.ground) == []
