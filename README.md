@@ -24,8 +24,8 @@ Choose one of three grounds, and begin the coverage.
 
 A best kick or a widest yawn is replayed beside the picture while play goes on. At the surface the
 chick shakes itself and flies, and the highlights roll. The commentators' friendship has fifteen
-chapters, and the browser remembers which comes next. Nothing else is saved, so a reload starts a new
-egg.
+chapters, and the browser remembers which comes next. Nothing else is saved, so a reload starts a
+new egg.
 
 ## The rules that it keeps
 
@@ -42,9 +42,9 @@ middle (`Burrow`). The drawing isn't covered, and the feet reach past that circl
 **A loose grain falls until it rests.** It's proved that once the ground has come to rest, no loose
 grain has air right under it, unless that air is within the chick's 6 cm (`Climb` and
 `nothing_hangs_at_rest`). That the ground does come to rest is only tested. So is the clear sky at
-the finish: whatever the chick scratches out is loose, even if it's damp, rain sets a grain only once
-it has landed, and in the open air grains roll off the chick. Packed ash stays where it is, so it can
-roof a hollow, and a scrap of a roof can be left with nothing around it.
+the finish, where those 6 cm stay at the chick's perch: grains roll off it in the open air, whatever
+it scratches out is loose, even if it's damp, and rain sets a grain only once it has landed. Packed
+ash stays where it is, so it can roof a hollow, and a scrap of a roof can be left on its own.
 
 **There is always a way up, with no time limit.** It's proved that, wherever the chick has got to,
 a path of single steps leads to daylight clear of every root and stone (`Burrow`), that the ground

@@ -7,7 +7,9 @@ import ./captions { Exchange, in_turn, sione, win }
 const underlining = "I’ve underlined it."
 
 // Win's chalk has to bear out what she says.
-pub fn calls_for_underline(words: Exchange) -> Bool { words.any(line => line.text.ends_with(underlining)) }
+pub fn calls_for_underline(words: Exchange) -> Bool {
+  words.any(line => line.text.ends_with(underlining))
+}
 
 pub fn review(highlight: Highlight, turn: Int) -> Exchange {
   (measure, time) = (highlight.feat.measure() else "", clock(highlight.tick))
