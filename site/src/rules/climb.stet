@@ -2,7 +2,7 @@
 // which is what lets a replay be the real thing.
 import ./burrow { Burrow, Toss }
 import ./chance
-import ./course { chick_radius }
+import ./course { breakthrough_row, chick_radius }
 import ./grid { Spot }
 import ./ground { Grain, holds_the_same }
 import ./rain { Rain }
@@ -22,9 +22,6 @@ pub const splits_cm: List<Int> = [50, 100]
 
 const tired_energy = 250
 const ticks_before_a_yawn = 60
-
-// From this row the chick has its toes in the open air, and needs no more coaxing.
-const breakthrough_row = course.daylight_row + chick_radius + 2
 
 const crater_radius = 34
 

@@ -7,6 +7,9 @@ pub const chick_radius = 18
 // The chick's head is in the open once its middle has reached this row.
 pub const daylight_row = grid.surface_row
 
+// From this row the chick has its toes in the open air, and needs no more coaxing.
+pub const breakthrough_row = daylight_row + chick_radius + 2
+
 const margin = 30
 
 pub data Lump { center: Spot, radius: Cells }
@@ -24,6 +27,15 @@ pub fn is_in_bounds(chick: Spot) -> Bool {
 // The lane runs down from daylight to the egg, and the chick fits all the way along it.
 pub type Course { pub readonly obstacles: List<Obstacle>, pub readonly lane: List<Spot> }
   claim is_way_up(@obstacles, @lane, grid.egg)
+  // The chick can't be steered in the last 7 cm, so there's no root or stone in them.
+  claim every obstacle in @obstacles {
+    every lump in obstacle.lumps { lump.center.y - max(lump.radius, 0) > breakthrough_row }
+  }
+
+pub proof fn last_stretch_is_clear(laid_out: Course, chick: Spot) {
+  require has_room(laid_out.obstacles, chick) and daylight_row < chick.y <= breakthrough_row
+  claim has_room(laid_out.obstacles, chick.moved(0, -1))
+}
 
 pub fn has_room(obstacles: [Obstacle], chick: Spot) -> Bool {
   // The chick is never let into a root or a stone.
@@ -50,16 +62,21 @@ pub spec fn is_way_up(obstacles: [Obstacle], way: [Spot], start: Spot) -> Bool {
 }
 
 // Anything at all may be proposed. The lane keeps as near as it can to the column that `bends`
-// gives for each row above the egg, and an obstacle that would narrow it is left out.
+// gives for each row above the egg, and an obstacle that would narrow it is left out. So is one
+// that reaches into the last stretch.
 pub fn Course.new(bends: [Int], proposed: [Obstacle]) -> Course {
-  claim result.obstacles == proposed.filter(obstacle => is_beside(obstacle, result.lane))
+  claim result.obstacles == proposed.filter(it => is_beside(it, result.lane) and is_deep(it))
 
   lane = lane_along(bends)
-  Course { obstacles: proposed.filter(obstacle => is_beside(obstacle, lane)), lane }
+  Course { obstacles: proposed.filter(it => is_beside(it, lane) and is_deep(it)), lane }
 }
 
 fn is_beside(obstacle: Obstacle, lane: [Spot]) -> Bool {
   not lane.any(spot => obstacle.blocks(spot))
+}
+
+fn is_deep(obstacle: Obstacle) -> Bool {
+  obstacle.lumps.all(lump => lump.center.y - max(lump.radius, 0) > breakthrough_row)
 }
 
 fn lane_along(bends: [Int]) -> List<Spot> {

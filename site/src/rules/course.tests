@@ -19,3 +19,8 @@ test "the lane bends a cell at a time, and stays off the edges" {
   expect lane[lane.size - 2] == grid.egg.moved(-1, -1)
   expect lane[0] == Spot { x: 30, y: daylight_row }
 }
+
+test "an obstacle is kept only if all of it is below the last 7 cm" {
+  (high, deep) = (pumice_at(60, 130, 10), pumice_at(60, 131, 10))
+  expect Course([], [high, deep]).obstacles == [deep]
+}
