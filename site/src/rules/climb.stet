@@ -13,6 +13,8 @@ import ./terrain
 import ./trickle { Trickle }
 import ./venue { Venue }
 
+part proofs/headway
+
 pub const hatching_ticks = 80
 pub const kick_ticks = 15
 pub const toss_ticks = 18
@@ -56,8 +58,12 @@ pub type Climb {
 }
   // Once the ground has come to rest, no loose grain hangs over empty air.
   claim @trickle.overlooks_nothing(@burrow)
+  claim @effort >= 0 and @activity_began <= @tick
+  claim if @activity is :yawning(yawn) { yawn.ticks <= longest_yawn }
 
 pub fn Climb.new(venue: Venue, seed: Int) -> Climb {
+  claim result.burrow.chick == grid.egg
+
   Climb { venue, seed, burrow: terrain.burrow_for(venue, seed) }
 }
 
@@ -79,6 +85,9 @@ pub fn Climb.time(self) -> Int {
 pub fn Climb.advance(edit self, lure: Spot?) {
   // No ash is ever created or lost, and nor is any sand, rock or air.
   claim holds_the_same(old @burrow.ground, @burrow.ground)
+  claim identical(@burrow.course, old @burrow.course)
+  claim @tick == old @tick + 1
+  claim makes_headway(old self, lure, self) and ends_at_daylight(old self, self)
 
   @tick += 1
   now = @tick
@@ -95,6 +104,8 @@ fn Climb.note_once(edit self, what: Happening) {
 }
 
 fn Climb.begin(edit self, activity: Activity) {
+  proved require if activity is :yawning(yawn) { yawn.ticks <= longest_yawn }
+
   @activity = activity
   @activity_began = @tick
 }
@@ -109,6 +120,9 @@ fn Climb.run_weather(edit self) {
 }
 
 fn Climb.behave(edit self, lure: Spot?) {
+  claim holds_the_same(old @burrow.ground, @burrow.ground)
+  claim makes_headway(old self, lure, self) and ends_at_daylight(old self, self)
+
   match copy @activity {
     :hatching => if @activity_ticks() >= hatching_ticks {
       @note(:hatched)
@@ -128,6 +142,8 @@ fn Climb.behave(edit self, lure: Spot?) {
 
 // Turns the chick toward the lure, and returns the step that it would take.
 fn Climb.follow(edit self, offered: Spot?) -> Spot? {
+  claim result == old @step_for(offered)
+
   chick = @burrow.chick
   lure = if chick.y <= breakthrough_row { chick.moved(0, -50) } else { try offered }
   if steering.has_arrived(chick, lure) { return none }
@@ -157,6 +173,10 @@ fn Climb.begin_kick(edit self) {
 }
 
 fn Climb.go_on_kicking(edit self, so_far: Kick, lure: Spot?) {
+  proved require @activity == :kicking(so_far)
+  claim holds_the_same(old @burrow.ground, @burrow.ground)
+  claim makes_headway(old self, lure, self) and ends_at_daylight(old self, self)
+
   var kick = so_far
   if @follow(lure) is some(step) { kick.grains += @work_toward(step) }
   @activity = :kicking(kick)
@@ -184,6 +204,8 @@ fn Climb.end_kick(edit self, kick: Kick, lure: Spot?) {
 
 // A tired chick is slow, but it never stops. Now and then, a kick comes off perfectly.
 fn Climb.vigor(self) -> Int {
+  claim result >= least_vigor
+
   usual = if @energy < tired_energy { 34 } else { 42 + @energy / 30 }
   luck = chance.below(100, @seed, @activity_began)
   if luck >= 92 { usual * luck / 40 } else { usual + luck / 6 }
@@ -191,6 +213,12 @@ fn Climb.vigor(self) -> Int {
 
 // Takes the step once enough effort has gone into it. Returns how many grains were moved.
 fn Climb.work_toward(edit self, step: Spot) -> Int {
+  proved require @burrow.chick.touches(step) and course.has_room(@burrow.course.obstacles, step)
+  claim holds_the_same(old @burrow.ground, @burrow.ground)
+  claim @burrow.chick == step
+    or (identical(self, Climb { ..old self, effort: @effort })
+      and old @effort + least_vigor <= @effort < hardest_step)
+
   ceiling = @ceiling_toward(step)
   cost = 11 * ceiling.sum(grain => grain.toughness)
   @effort += @vigor()
@@ -211,6 +239,8 @@ fn Climb.work_toward(edit self, step: Spot) -> Int {
 
 // Five of the grains just beyond the pocket, in the direction of the step.
 fn Climb.ceiling_toward(self, step: Spot) -> List<Grain> {
+  claim result.size == 5
+
   (right, down) = (step.x - @burrow.chick.x, step.y - @burrow.chick.y)
   distance = if right != 0 and down != 0 { 19 } else { 26 }
   ahead = @burrow.chick.moved(right * distance, down * distance)

@@ -2,7 +2,7 @@
 // treads the grains in behind it, so that this spare air comes along too.
 import ./burrow { Burrow, Toss, accounts_for }
 import ./chance
-import ./course { chick_radius }
+import ./course { chick_radius, has_room }
 import ./grid { Spot }
 import ./ground { holds_the_same }
 
@@ -27,6 +27,9 @@ pub fn dig(edit burrow: Burrow, to: Spot) -> List<Toss> {
   claim holds_the_same(old burrow.ground, burrow.ground)
   claim accounts_for(result, old burrow.ground, burrow.ground)
   claim burrow.chick.touches(old burrow.chick)
+  spec fits = old burrow.chick.touches(to) and has_room(old burrow.course.obstacles, to)
+  claim burrow.chick == if fits { to } else { old burrow.chick }
+  claim identical(burrow.course, old burrow.course)
 
   step = to.moved(-burrow.chick.x, -burrow.chick.y)
   var tosses = burrow.wriggle(to) else return []

@@ -26,6 +26,10 @@ fn part_of_step(distance: Int, threshold: Int) -> Int {
 
 // If its wish is blocked, the chick slides along the obstacle for as long as that brings it nearer.
 pub fn next_step(laid_out: Course, chick: Spot, lure: Spot, steps_taken: Int) -> Spot? {
+  claim if result is some(step) {
+    step != chick and chick.touches(step) and has_room(laid_out.obstacles, step)
+  }
+
   if has_arrived(chick, lure) { return none }
   wish = wished_step(chick, lure, steps_taken)
   if has_room(laid_out.obstacles, wish) { return wish }
