@@ -20,7 +20,7 @@ pub type Burrow {
   pub readonly ground: Ground,
   pub readonly course: Course,
   pub readonly chick: Spot,
-  way_up: ProofOnly<List<Spot>>,
+  pub readonly way_up: ProofOnly<List<Spot>>,
 }
   // The pocket never crushes the chick.
   claim every spot: Spot { not covers(@chick, spot) or @ground.at(spot) == :air }

@@ -3,8 +3,10 @@
 import ./climb { Climb }
 import ./course { breakthrough_row, daylight_row, is_way_up }
 import ./grid { Spot }
+import ./guide { Guide }
 import ./record { ticks_per_second }
 import ./steering
+import ./venue { Venue }
 
 // However tired the chick is, or long it has slept, it takes a step within six seconds.
 fn wait_for_step(edit climb: Climb, lure: Spot?) {
@@ -59,4 +61,22 @@ pub fn lead_out(edit climb: Climb, way: [Spot]) {
   }
 
   see_out(edit climb, none)
+}
+
+// On any ground, and after any coaxing at all, the guide's route gets the chick out.
+pub fn rescued_after(venue: Venue, seed: Int, lures: [Spot?]) -> Climb {
+  claim result.is_out()
+
+  var climb = Climb(venue, seed)
+  for lure in lures {
+    invariant climb.is_buried_or_out()
+
+    climb.advance(lure)
+  }
+
+  if climb.is_out() { return climb }
+  (chick, ways) = (climb.burrow.chick, Guide(climb.burrow.course))
+  proof ways.finds_any_chick(climb.burrow)
+  lead_out(edit climb, ways.route(chick, grid.height).reversed() + [chick])
+  climb
 }
