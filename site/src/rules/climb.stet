@@ -14,6 +14,7 @@ import ./trickle { Trickle }
 import ./venue { Venue }
 
 part proofs/headway
+part proofs/reporting
 
 pub const hatching_ticks = 80
 pub const kick_ticks = 15
@@ -58,11 +59,13 @@ pub type Climb {
 }
   // Once the ground has come to rest, no loose grain hangs over empty air.
   claim @trickle.overlooks_nothing(@burrow)
+  claim @record.is_in_order(@tick)
   claim @effort >= 0 and @activity_began <= @tick
   claim if @activity is :yawning(yawn) { yawn.ticks <= longest_yawn }
 
 pub fn Climb.new(venue: Venue, seed: Int) -> Climb {
-  claim result.burrow.chick == grid.egg
+  claim result.burrow.chick == grid.egg and not result.is_stuck
+  claim result.tick == 0 and result.record.events.is_empty()
 
   Climb { venue, seed, burrow: terrain.burrow_for(venue, seed) }
 }
@@ -88,6 +91,7 @@ pub fn Climb.advance(edit self, lure: Spot?) {
   claim identical(@burrow.course, old @burrow.course)
   claim @tick == old @tick + 1
   claim makes_headway(old self, lure, self) and ends_at_daylight(old self, self)
+  claim reports_truly(old self, self) and reports_if_stuck(old self, self)
 
   @tick += 1
   now = @tick
@@ -122,6 +126,7 @@ fn Climb.run_weather(edit self) {
 fn Climb.behave(edit self, lure: Spot?) {
   claim holds_the_same(old @burrow.ground, @burrow.ground)
   claim makes_headway(old self, lure, self) and ends_at_daylight(old self, self)
+  claim reports_truly(old self, self) and reports_if_stuck(old self, self)
 
   match copy @activity {
     :hatching => if @activity_ticks() >= hatching_ticks {
@@ -143,6 +148,8 @@ fn Climb.behave(edit self, lure: Spot?) {
 // Turns the chick toward the lure, and returns the step that it would take.
 fn Climb.follow(edit self, offered: Spot?) -> Spot? {
   claim result == old @step_for(offered)
+  claim reports_truly(old self, self) and reports_if_stuck(old self, self)
+  claim result is none or not @is_stuck
 
   chick = @burrow.chick
   lure = if chick.y <= breakthrough_row { chick.moved(0, -50) } else { try offered }
@@ -176,6 +183,7 @@ fn Climb.go_on_kicking(edit self, so_far: Kick, lure: Spot?) {
   proved require @activity == :kicking(so_far)
   claim holds_the_same(old @burrow.ground, @burrow.ground)
   claim makes_headway(old self, lure, self) and ends_at_daylight(old self, self)
+  claim reports_truly(old self, self) and reports_if_stuck(old self, self)
 
   var kick = so_far
   if @follow(lure) is some(step) { kick.grains += @work_toward(step) }
@@ -215,6 +223,7 @@ fn Climb.vigor(self) -> Int {
 fn Climb.work_toward(edit self, step: Spot) -> Int {
   proved require @burrow.chick.touches(step) and course.has_room(@burrow.course.obstacles, step)
   claim holds_the_same(old @burrow.ground, @burrow.ground)
+  claim reports_truly(old self, self)
   claim @burrow.chick == step
     or (identical(self, Climb { ..old self, effort: @effort })
       and old @effort + least_vigor <= @effort < hardest_step)

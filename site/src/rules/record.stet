@@ -38,6 +38,19 @@ pub fn Record.add(edit self, tick: Int, what: Happening) {
   @events.push(Event { tick, what })
 }
 
+pub spec fn Record.is_in_order(self, now: Int) -> Bool {
+  every later in 0..@events.size {
+    @events[later].tick <= now and every i in 0..later { @events[i].tick <= @events[later].tick }
+  }
+}
+
+// Nothing has changed since `before`, except that some events have been added at the tick `now`.
+pub spec fn Record.carries_on(self, before: Record, now: Int) -> Bool {
+  before.events.size <= @events.size and every i in 0..@events.size {
+    if i < before.events.size { @events[i] == before.events[i] } else { @events[i].tick == now }
+  }
+}
+
 pub fn Record.count(self, what: Happening) -> Int { @events.count(event => event.what == what) }
 
 pub fn Record.tick_of(self, what: Happening) -> Int? {
