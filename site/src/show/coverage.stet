@@ -6,7 +6,7 @@ import ../booth/reviews
 import ../picture/shot { Lens, Shot }
 import ../rules/climb { Climb }
 import ../rules/grid { Spot }
-import ../rules/guide { Guide }
+import ../rules/guide { Guide, leads_up }
 import ../rules/neighbors { Nest }
 import ../rules/record { Event, ticks_per_second }
 import ../rules/reel { Category, Reel, category_of }
@@ -41,6 +41,18 @@ pub type Coverage {
   has_signed_off: Bool = false,
   times_shown: Map<Category, Int> = Map(),
   part_of_tick: F64 = 0.0,
+}
+  claim @tape.live.is_buried_or_out() and identical(@guide.laid_out, @tape.live.burrow.course)
+  claim is_shown_the_way(@tape.live, @hint)
+
+// For as long as the chick is stuck, Win has a route from where it is to 21 cm higher, or to
+// daylight.
+spec fn is_shown_the_way(ours: Climb, hint: Hint?) -> Bool {
+  (chick, obstacles) = (ours.burrow.chick, ours.burrow.course.obstacles)
+  if ours.is_stuck and not ours.is_out() {
+    hint is some(shown)
+      and leads_up(shown.route, obstacles, chick, chick.y - 21 * grid.cells_per_cm)
+  }
 }
 
 pub fn Coverage.new(venue: Venue, seed: Int, chapters_told: Int) -> Coverage {
@@ -134,15 +146,30 @@ fn Coverage.tick(edit self, lead: Lead) {
     :by_instinct => @instinct()
   })
 
-  @tick_neighbors()
   fresh: List<Event> = @tape.live.record.events[already_heard..]
+  revise_hint(edit @hint, @guide, @tape.live, fresh)
+  @tick_neighbors()
   for event in fresh { @cover(event) }
   for category in @reel.watch(@tape) {
     if category is :kick | :yawn { @director.hear(:new_best(category), @tape.live.tick) }
   }
+}
 
-  if @hint is some(hint) and @tape.live.tick - hint.tick > hint_ticks and not @tape.live.is_stuck {
-    @hint = none
+fn revise_hint(edit hint: Hint?, ways: Guide, ours: Climb, fresh: [Event]) {
+  proved require ours.is_buried_or_out() and identical(ways.laid_out, ours.burrow.course)
+  claim if is_shown_the_way(ours, old hint) or fresh.any(event => event.what == :got_stuck) {
+    is_shown_the_way(ours, hint)
+  }
+
+  if fresh.any(event => event.what == :got_stuck) {
+    prove if not ours.is_out() { ways.knows(ours.burrow.chick) } by {
+      ways.finds_any_chick(ours.burrow)
+    }
+
+    hint = Hint { route: ways.route(ours.burrow.chick, hint_rows), tick: ours.tick }
+  } else if hint is some(shown) and not ours.is_stuck {
+    is_stale = ours.tick - shown.tick > hint_ticks
+    if is_stale or fresh.any(event => event.what == :broke_through) { hint = none }
   }
 }
 
@@ -161,15 +188,10 @@ fn Coverage.cover(edit self, event: Event) {
     :hatched => @captions.say(calls.start(@tape.live))
     :broke_through => {
       @replay = none
-      @hint = none
       @captions.say(calls.breakthrough)
     }
     :surfaced => @captions.say(calls.finish(@tape.live))
     else => @director.hear(:ours(event.what), event.tick)
-  }
-
-  if event.what == :got_stuck {
-    @hint = Hint { route: @guide.route(@tape.live.burrow.chick, hint_rows), tick: event.tick }
   }
 }
 
