@@ -37,14 +37,20 @@ pub fn draw_diagram(pen: Pen, board: Board, feat: Feat, part: F64) {
 }
 
 pub fn draw_route(pen: Pen, route: [Spot], part: F64) {
-  if route.size < 30 { return }
+  draw_stroke(pen, arrow_along(route), part, 0.8)
+}
+
+fn arrow_along(route: [Spot]) -> List<Point> {
+  // Just under the surface a route is too short for an arrow, so she carries it on into the sky.
+  end = route.last() else return []
+  way = route + List.filled_by(max(40 - route.size, 0), i => end.moved(0, -1 - i))
 
   // Averaging takes the corners off the route, and leaves out the part that's under the chick.
-  points = List.filled_by(route.size - 24, i => {
-    point_of(route[i + 12]).mix(point_of(route[i + 24]), 0.5).mix(point_of(route[i + 18]), 0.4)
+  points = List.filled_by(way.size - 24, i => {
+    point_of(way[i + 12]).mix(point_of(way[i + 24]), 0.5).mix(point_of(way[i + 18]), 0.4)
   })
 
-  draw_stroke(pen, with_arrowhead(points), part, 0.8)
+  with_arrowhead(points)
 }
 
 fn Board.marks_for(self, feat: Feat) -> List<Mark> {

@@ -1,4 +1,5 @@
 import ../rules/climb { Climb }
+import ../rules/helpers { Errands, place_of }
 import ../rules/reel { Reel }
 import ../rules/tape { Tape }
 import ../rules/venue { Venue }
@@ -112,4 +113,47 @@ test "whatever the kick, the underline is on the screen for as long as Win's wor
   }
 
   expect frames_said > 0
+}
+
+// The arrow starts 19 steps from the chick's middle, which may all be diagonal. It ends above the
+// pocket, and keeps clear of every root and stone.
+fn expect_a_way_out(on_air: Coverage) {
+  burrow = on_air.tape.live.burrow
+  line = arrow_along(on_air.hint?.route else panic("a stuck chick has a route"))
+  expect line.size >= 10
+  expect (line[0] - point_of(burrow.chick)).length() < 27.0
+  expect line[line.size - 2].y < F64(burrow.chick.y - 22)
+  for lump in burrow.course.obstacles.flat_map(obstacle => obstacle.lumps) {
+    expect line.all(point => (point - point_of(lump.center)).length() > F64(lump.radius + 12))
+  }
+}
+
+test "a chick that's stuck on a root just under the surface still has its way chalked" {
+  var on_air = Coverage(:warm_slope, 136, 0)
+  on_air.begin()
+  while on_air.tape.live.burrow.chick.y > 124 { on_air.advance(1.0 / 30.0, :by_instinct) }
+  for _ in 0..240 { on_air.advance(0.25, :coaxed(Spot { x: 174, y: 138 })) }
+  expect on_air.tape.live.is_stuck and on_air.tape.live.burrow.chick.y < 130
+  expect on_air.captions.said.any(line => line.text.contains("chalk"))
+  expect_a_way_out(on_air)
+}
+
+test "wherever the chick gets stuck, the chalk shows a way out" (
+  venue: Venue,
+  seed: u32,
+  errands: Errands,
+) {
+  set_time_limit(120s)
+  var on_air = Coverage(venue, seed, 0)
+  on_air.begin()
+  for errand in errands {
+    for _ in 0..30 {
+      on_air.advance(1.0, :coaxed(place_of(errand)))
+      if not on_air.tape.live.is_stuck { continue }
+      expect_a_way_out(on_air)
+      break
+    }
+
+    on_air.advance(8.0, :by_instinct)
+  }
 }

@@ -1,4 +1,5 @@
 import ./burrow { Burrow }
+import ./chance
 import ./course { Course, Lump, Obstacle }
 import ./grid { Spot }
 import ./ground { Grain, Ground }
@@ -52,3 +53,10 @@ pub fn loose_over_air(ground: Ground) -> List<Spot> {
 
 // No ground is laid as high as this, so even a packed grain up here is the roof of nothing.
 pub fn in_the_sky(ground: Ground) -> List<Spot> { over_air(ground, grid.surface_row - 3) }
+
+pub type Errands = List<u16> where it.size <= 6
+
+// Generated numbers are mostly small, so this scatters them all over the ground.
+pub fn place_of(errand: u16) -> Spot {
+  Spot { x: chance.below(grid.width, errand, 1), y: chance.below(grid.egg.y, errand, 2) }
+}

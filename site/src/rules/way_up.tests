@@ -1,4 +1,4 @@
-import ./venue { Venue }
+import ./helpers { Errands, place_of }
 
 test "a chick that has slept through the rain is led out along its lane, without a nap" {
   var climb = Climb(each(Venue.all), 11)
@@ -8,8 +8,6 @@ test "a chick that has slept through the rain is led out along its lane, without
   expect climb.record.count(:dozed_off) == 1 and climb.record.count(:tired) == 1
 }
 
-type Errands = List<(u8, u8)> where it.size <= 6
-
 // The claims are only about calls that return, and this shows that they do.
 test "on any ground, a chick that's led astray is rescued" (
   venue: Venue,
@@ -17,9 +15,6 @@ test "on any ground, a chick that's led astray is rescued" (
   errands: Errands,
 ) {
   set_time_limit(120s)
-  lures = errands.flat_map(((x, rise)) => {
-    List.filled(500, some(Spot { x: Int(x) * 37 % grid.width, y: 560 - Int(rise) * 53 % 500 }))
-  })
-
+  lures = errands.flat_map(errand => List.filled(500, some(place_of(errand))))
   expect rescued_after(venue, seed, lures).record.count(:surfaced) == 1
 }
