@@ -60,6 +60,9 @@ pub type Climb {
   // Once the ground has come to rest, no loose grain hangs over empty air.
   claim @trickle.overlooks_nothing(@burrow)
   claim @record.is_in_order(@tick)
+  claim every event in @record.events {
+    if event.what is :yawned(yawn) { yawn.ticks <= longest_yawn }
+  }
   claim @effort >= 0 and @activity_began <= @tick
   claim if @activity is :yawning(yawn) { yawn.ticks <= longest_yawn }
 
@@ -101,9 +104,15 @@ pub fn Climb.advance(edit self, lure: Spot?) {
   @run_weather()
 }
 
-fn Climb.note(edit self, what: Happening) { @record.add(@tick, what) }
+fn Climb.note(edit self, what: Happening) {
+  proved require if what is :yawned(yawn) { @activity == :yawning(yawn) }
+
+  @record.add(@tick, what)
+}
 
 fn Climb.note_once(edit self, what: Happening) {
+  proved require what is not :yawned(_)
+
   if @record.count(what) == 0 { @note(what) }
 }
 
@@ -262,6 +271,8 @@ fn Climb.begin_yawn(edit self) {
 }
 
 fn Climb.end_yawn(edit self, yawn: Yawn, lure: Spot?) {
+  proved require @activity == :yawning(yawn)
+
   @note(:yawned(yawn))
   if @follow(lure) is not none { return @begin_kick() }
   @note(:dozed_off)

@@ -56,6 +56,14 @@ pub fn in_the_sky(ground: Ground) -> List<Spot> { over_air(ground, grid.surface_
 
 pub type Errands = List<u16> where it.size <= 6
 
+// A viewer points at each place for up to 30 seconds, and then holds still for up to 10.
+pub fn lures_for(errands: [u16]) -> List<Spot?> {
+  errands.flat_map(errand => {
+    List.filled(chance.below(900, errand, 3), some(place_of(errand)))
+      + List<Spot?>.filled(chance.below(300, errand, 4), none)
+  })
+}
+
 // Generated numbers are mostly small, so this scatters them all over the ground.
 pub fn place_of(errand: u16) -> Spot {
   Spot { x: chance.below(grid.width, errand, 1), y: chance.below(grid.egg.y, errand, 2) }

@@ -1,5 +1,10 @@
 import ./climb { Climb }
+import ./burrow { Toss }
 import ./grid
+import ./guide { Guide }
+import ./helpers { Errands, lures_for }
+import ./steering
+import ./venue { Venue }
 
 // The chick is coaxed for six seconds at a time, and left to nap for longer on each occasion.
 fn filmed(seed: Int) -> (Tape, Reel) {
@@ -42,4 +47,72 @@ test "the reel keeps the widest yawn and the longest nap, and nothing that didn'
   expect reel.best(:nap)?.feat.score() == naps.max()
   expect reel.best(:shake) is none
   expect reel.highlights.count(it => it.feat is :kick(_)) == 1
+}
+
+fn filmed_to_the_end(venue: Venue, seed: Int, errands: [u16]) -> (Tape, Reel) {
+  var film = Tape(Climb(venue, seed)), reel = Reel()
+  (ways, lures) = (Guide(film.live.burrow.course), lures_for(errands))
+  while film.live.tick < film.live.time() + 150 {
+    chick = film.live.burrow.chick
+    way_up = ways.next_step(chick).map(step => steering.lure_toward(chick, step))
+    film.advance(if film.live.tick < lures.size { lures[film.live.tick] } else { way_up })
+    _ = reel.watch(film)
+  }
+
+  (film, reel)
+}
+
+fn frames_of(take clip: Clip) -> List<Climb> {
+  var frames: List<Climb> = [clip.frame]
+  while clip.ticks_left() > 0 {
+    clip.advance()
+    frames.push(clip.frame)
+  }
+
+  frames
+}
+
+fn tossed_in(frame: Climb) -> List<Toss> {
+  frame.sprays.filter(it => it.tick == frame.tick).flat_map(it => it.tosses)
+}
+
+// This never looks at the record.
+fn expect_to_see(highlight: Highlight) {
+  frames = frames_of(highlight.clip)
+  (first, ending, last) = (frames[0], frames[frames.size - 2], frames[frames.size - 1])
+  match highlight.feat {
+    :hatch => expect first.activity == :hatching and last.activity == :resting
+    :kick(kick) => {
+      expect ending.activity is :kicking(seen) and seen.foot == kick.foot
+      expect ending.activity_began >= first.tick
+      expect frames.sum(it => if it.tick > ending.activity_began { tossed_in(it).size } else { 0 })
+        == kick.grains
+    }
+    :yawn(yawn) => {
+      expect first.activity == :yawning(yawn) and first.activity_ticks() == 0
+      expect ending.activity == first.activity and last.activity != first.activity
+    }
+    :nap(ticks) => {
+      expect first.activity == :dozing and last.activity is :kicking(_)
+      expect last.tick - first.activity_began == ticks
+    }
+    :seam => {
+      at = highlight.tick - first.tick
+      expect tossed_in(frames[at]).any(toss => frames[at - 1].burrow.ground.at(toss.from) == :seam)
+    }
+    :shake => expect first.is_out() and first.activity_began == highlight.tick
+  }
+}
+
+test "however the chick is led, each highlight can be seen in its own clip" (
+  venue: Venue,
+  seed: u32,
+  errands: Errands,
+) {
+  set_time_limit(120s)
+  (film, reel) = filmed_to_the_end(venue, seed, errands)
+  for highlight in reel.highlights { expect_to_see(highlight) }
+  expect [Category.hatch, :kick, :seam, :shake].all(it => reel.best(it) is not none)
+  expect reel.best(:kick)?.feat.score() == film.live.record.best_kick()?.grains
+  expect reel.best(:seam)?.tick == film.live.record.tick_of(:opened_seam)
 }

@@ -32,6 +32,8 @@ fn clip_from(start: Climb) -> Clip { Clip { frame: start, filmed: proof_only([st
 
 pub fn Clip.ticks_left(self) -> Int { @lures.size - @played }
 
+pub spec fn Clip.last_frame(self) -> Climb { @filmed[@lures.size] }
+
 pub fn Clip.advance(edit self) {
   claim identical(@filmed, old @filmed)
   claim @played == min(old @played + 1, @lures.size)
@@ -50,6 +52,16 @@ pub type Tape {
 }
   claim @history.size > 0 and identical(@history[@history.size - 1], @live)
   claim is_end_of(@history, @older.filmed) and is_end_of(@history, @newer.filmed)
+  claim every i in 0..@history.size { @history[i].tick == i }
+  claim @older.played == 0 and @newer.played == 0
+  claim @older.lures.size >= min(@live.tick, longest_clip)
+
+// Each frame of the clip is the state that this climb was in at that tick.
+pub spec fn Tape.has_filmed(self, clip: Clip) -> Bool {
+  every frame in clip.filmed {
+    0 <= frame.tick < @history.size and identical(frame, @history[frame.tick])
+  }
+}
 
 spec fn is_end_of(history: [Climb], filmed: [Climb]) -> Bool {
   filmed.size <= history.size and every i in 0..filmed.size {
@@ -58,6 +70,7 @@ spec fn is_end_of(history: [Climb], filmed: [Climb]) -> Bool {
 }
 
 pub fn Tape.new(start: Climb) -> Tape {
+  proved require start.tick == 0
   claim identical(result.history, [start])
 
   Tape {
@@ -90,8 +103,16 @@ fn Clip.extend(edit self, lure: Spot?, outcome: Climb) {
 // Cuts a clip of what has just happened.
 pub fn Tape.last(self, ticks: Size) -> Clip {
   claim is_end_of(@history, result.filmed)
+  claim @has_filmed(result) and identical(result.last_frame(), @live)
+  claim if ticks <= longest_clip { result.frame.tick == max(@live.tick - ticks, 0) }
 
   var clip = @older
-  while clip.ticks_left() > ticks { clip.advance() }
+  while clip.ticks_left() > ticks {
+    invariant identical(clip.filmed, @older.filmed)
+    invariant clip.ticks_left() >= min(ticks, @older.lures.size)
+
+    clip.advance()
+  }
+
   clip
 }

@@ -1,4 +1,4 @@
-import ./helpers { Errands, place_of }
+import ./helpers { Errands, lures_for }
 
 test "a chick that has slept through the rain is led out along its lane, without a nap" {
   var climb = Climb(each(Venue.all), 11)
@@ -15,6 +15,5 @@ test "on any ground, a chick that's led astray is rescued" (
   errands: Errands,
 ) {
   set_time_limit(120s)
-  lures = errands.flat_map(errand => List.filled(500, some(place_of(errand))))
-  expect rescued_after(venue, seed, lures).record.count(:surfaced) == 1
+  expect rescued_after(venue, seed, lures_for(errands)).record.count(:surfaced) == 1
 }

@@ -44,6 +44,9 @@ pub type Coverage {
 }
   claim @tape.live.is_buried_or_out() and identical(@guide.laid_out, @tape.live.burrow.course)
   claim is_shown_the_way(@tape.live, @hint)
+  // Every highlight and replay is from this climb, and no feat in its record beats the highlight.
+  claim @reel.is_cut_from(@tape) and @reel.has_the_best(@tape.live.record.events, @tape.live.tick)
+  claim if @replay is some(playing) { @tape.has_filmed(playing.highlight.clip) }
 
 // For as long as the chick is stuck, Win has a route from where it is to 21 cm higher, or to
 // daylight.
@@ -148,9 +151,10 @@ fn Coverage.tick(edit self, lead: Lead) {
 
   fresh: List<Event> = @tape.live.record.events[already_heard..]
   revise_hint(edit @hint, @guide, @tape.live, fresh)
+  improved = @reel.watch(@tape)
   @tick_neighbors()
   for event in fresh { @cover(event) }
-  for category in @reel.watch(@tape) {
+  for category in improved {
     if category is :kick | :yawn { @director.hear(:new_best(category), @tape.live.tick) }
   }
 }
