@@ -52,7 +52,7 @@ pub type Climb {
   pub readonly is_stuck: Bool = false,
   trickle: Trickle = Trickle(),
   last_foot: Foot = :right,
-  last_bump: Int? = none,
+  last_bumps: Map<Size, Int?> = Map(),
   last_damp: Int? = none,
   steps_taken: Int = 0,
   effort: Int = 0,
@@ -166,8 +166,11 @@ fn Climb.follow(edit self, offered: Spot?) -> Spot? {
   @heading = lure.moved(-chick.x, -chick.y)
   if 3 * @heading.x.abs() > @heading.y.abs() { @faces_left = @heading.x < 0 }
   step = steering.next_step(@burrow.course, chick, lure, @steps_taken)
-  if @burrow.course.obstacle_at(steering.wished_step(chick, lure, @steps_taken)) is some(kind) {
-    if is_new_encounter(edit @last_bump, @steps_taken) { @note(:bumped(kind)) }
+  if @burrow.course.obstacle_at(steering.wished_step(chick, lure, @steps_taken)) is some(which) {
+    if is_new_encounter(edit @last_bumps.get_or_insert(which, none), @steps_taken) {
+      @note(:bumped(@burrow.course.obstacles[which].kind))
+    }
+
     if step is none and not @is_stuck { @note(:got_stuck) }
     @is_stuck = step is none
   } else if step is not none {

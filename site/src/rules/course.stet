@@ -94,6 +94,7 @@ fn lane_along(bends: [Int]) -> List<Spot> {
   lane
 }
 
-pub fn Course.obstacle_at(self, chick: Spot) -> Kind? {
-  @obstacles.first_where(obstacle => obstacle.blocks(chick))?.kind
+// Which of the obstacles keeps the chick from this spot.
+pub fn Course.obstacle_at(self, chick: Spot) -> Size? {
+  @obstacles.find_where(obstacle => obstacle.blocks(chick))
 }

@@ -1,11 +1,11 @@
-import ./helpers { pumice_at }
+import ./helpers { kind_at, pumice_at }
 
 test "an obstacle is kept only if the chick can pass it in the lane" {
   grazing = pumice_at(grid.egg.x + chick_radius + 10, 300, 10)
   beside = pumice_at(grid.egg.x + chick_radius + 11, 300, 10)
   course = Course([], [grazing, beside])
   expect course.obstacles == [beside]
-  expect course.obstacle_at(Spot { x: grid.egg.x + 1, y: 300 }) == :pumice
+  expect kind_at(course, Spot { x: grid.egg.x + 1, y: 300 }) == :pumice
   expect course.obstacle_at(Spot { x: grid.egg.x, y: 300 }) is none
 }
 

@@ -1,8 +1,11 @@
 import ./burrow { Burrow }
 import ./chance
-import ./course { Course, Lump, Obstacle }
+import ./climb { Climb }
+import ./course { Course, Kind, Lump, Obstacle }
 import ./grid { Spot }
 import ./ground { Grain, Ground }
+import ./guide { Guide }
+import ./steering
 
 const cells = grid.width * grid.height
 
@@ -21,6 +24,10 @@ pub fn burrow_of(obstacles: [Obstacle], grain_at: fn(Spot) -> Grain) -> Burrow {
 
 pub fn pumice_at(x: Int, y: Int, radius: Int) -> Obstacle {
   Obstacle { kind: :pumice, lumps: [Lump { center: Spot { x, y }, radius }] }
+}
+
+pub fn kind_at(laid_out: Course, chick: Spot) -> Kind? {
+  laid_out.obstacles[try laid_out.obstacle_at(chick)].kind
 }
 
 pub fn is_uncrushed(burrow: Burrow) -> Bool {
@@ -62,6 +69,12 @@ pub fn lures_for(errands: [u16]) -> List<Spot?> {
     List.filled(chance.below(900, errand, 3), some(place_of(errand)))
       + List<Spot?>.filled(chance.below(300, errand, 4), none)
   })
+}
+
+// Once the lures have run out, the chick follows the guide.
+pub fn coaxed_or_guided(ours: Climb, lures: [Spot?], ways: Guide) -> Spot? {
+  if ours.tick < lures.size { return lures[ours.tick] }
+  steering.lure_toward(ours.burrow.chick, try ways.next_step(ours.burrow.chick))
 }
 
 // Generated numbers are mostly small, so this scatters them all over the ground.

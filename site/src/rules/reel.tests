@@ -2,8 +2,7 @@ import ./climb { Climb }
 import ./burrow { Toss }
 import ./grid
 import ./guide { Guide }
-import ./helpers { Errands, lures_for }
-import ./steering
+import ./helpers { Errands, coaxed_or_guided, lures_for }
 import ./venue { Venue }
 
 // The chick is coaxed for six seconds at a time, and left to nap for longer on each occasion.
@@ -53,9 +52,7 @@ fn filmed_to_the_end(venue: Venue, seed: Int, errands: [u16]) -> (Tape, Reel) {
   var film = Tape(Climb(venue, seed)), reel = Reel()
   (ways, lures) = (Guide(film.live.burrow.course), lures_for(errands))
   while film.live.tick < film.live.time() + 150 {
-    chick = film.live.burrow.chick
-    way_up = ways.next_step(chick).map(step => steering.lure_toward(chick, step))
-    film.advance(if film.live.tick < lures.size { lures[film.live.tick] } else { way_up })
+    film.advance(coaxed_or_guided(film.live, lures, ways))
     _ = reel.watch(film)
   }
 

@@ -1,5 +1,10 @@
 import ../rules/climb { Activity }
+import ../rules/course { Kind }
+import ../rules/grid { Spot }
+import ../rules/guide { Guide }
+import ../rules/helpers { Errands, coaxed_or_guided, kind_at, lures_for }
 import ../rules/neighbors
+import ../rules/steering
 import ../rules/venue { Venue }
 
 // A second scorer, who never sees the record, and counts only what the chick is seen to do.
@@ -50,14 +55,74 @@ test "the scoreboard agrees with a scorer who only watches" {
 
 test "a bump is put down to what the chick really ran into" {
   var ours = Climb(each(Venue.all), each(0..3))
-  while ours.burrow.course.obstacle_at(ours.burrow.chick.moved(0, -1)) is none
-      and not ours.is_out() {
+  while kind_at(ours.burrow.course, ours.burrow.chick.moved(0, -1)) is none and not ours.is_out() {
     ours.advance(ours.burrow.chick.moved(0, -50))
   }
 
-  met = ours.burrow.course.obstacle_at(ours.burrow.chick.moved(0, -1))
+  met = kind_at(ours.burrow.course, ours.burrow.chick.moved(0, -1))
   ours.advance(ours.burrow.chick.moved(0, -50))
   shown = Map.of(statistics(ours), figure => (figure.label, figure.value))
   expect shown.get("Root bumps") == if met == :root { "1" } else { "0" }
   expect shown.get("Pumice bumps") == if met == :pumice { "1" } else { "0" }
+}
+
+// This judge watches what the chick pushes against. It's a new bump unless it pushed against the
+// same thing within its last 20 steps.
+type BumpJudge {
+  chick: Spot = grid.egg,
+  activity: Activity = :hatching,
+  steps: Int = 0,
+  last_pushed: Map<Int, Int> = Map(),
+  bumps: List<Kind> = [],
+}
+
+fn BumpJudge.watch(edit self, its: Climb, lure: Spot?) {
+  is_busy = @activity == :hatching or (@activity is :yawning(_) and its.activity == @activity)
+  if not is_busy { @see_push(its, lure) }
+  if its.burrow.chick != @chick { @steps += 1 }
+  @chick = its.burrow.chick
+
+  // As a kick ends, the chick feels ahead for the next one.
+  has_kicked = @activity is :kicking(_) and its.activity_ticks() == 0
+  if has_kicked and its.activity is not :yawning(_) { @see_push(its, lure) }
+  @activity = its.activity
+}
+
+fn BumpJudge.see_push(edit self, its: Climb, offered: Spot?) {
+  lure = offered else return
+  if @chick.y <= 120 or @chick.distance_squared(lure) <= 16 * 16 { return }
+  (ahead, obstacles) = (steering.wished_step(@chick, lure, @steps), its.burrow.course.obstacles)
+  which = obstacles.find_where(obstacle => obstacle.blocks(ahead)) else return
+  if @steps - (@last_pushed.get(which) else -99) > 20 { @bumps.push(obstacles[which].kind) }
+  @last_pushed[which] = @steps
+}
+
+fn figure(ours: Climb, label: Str) -> Text {
+  statistics(ours).first_where(it => it.label == label)?.value else panic("there's no such figure")
+}
+
+// Runs the errands, then follows the guide out, and stays for the shake.
+fn watch_climb(edit ours: Climb, errands: [u16], after_tick: fn(Climb, Spot?)) {
+  (ways, lures) = (Guide(ours.burrow.course), lures_for(errands))
+  while ours.tick < ours.time() + 150 {
+    lure = coaxed_or_guided(ours, lures, ways)
+    ours.advance(lure)
+    after_tick(ours, lure)
+  }
+}
+
+fn expect_true_bumps(venue: Venue, seed: Int, errands: [u16]) {
+  var ours = Climb(venue, seed), judge = BumpJudge {}
+  watch_climb(edit ours, errands, (now, lure) => judge.watch(now, lure))
+  expect figure(ours, "Root bumps") == "{judge.bumps.count(kind => kind == :root)}"
+  expect figure(ours, "Pumice bumps") == "{judge.bumps.count(kind => kind == :pumice)}"
+}
+
+test "however the chick is led, each bump is counted" (venue: Venue, seed: u32, errands: Errands) {
+  set_time_limit(120s)
+  expect_true_bumps(venue, seed, errands)
+}
+
+test "a chick that slides off one thing and into another has bumped them both" {
+  expect_true_bumps(:warm_slope, 4, [32, 33, 34, 35, 36, 37, 38, 39])
 }
