@@ -54,6 +54,7 @@ pub type Climb {
   last_foot: Foot = :right,
   last_bumps: Map<Size, Int?> = Map(),
   last_damp: Int? = none,
+  seams_opened: List<Int> = [],
   steps_taken: Int = 0,
   effort: Int = 0,
 }
@@ -251,11 +252,19 @@ fn Climb.work_toward(edit self, step: Spot) -> Int {
   }
 
   tosses = scratching.dig(edit @burrow, step)
-  if @trickle.disturb(edit @burrow, tosses) { @note(:opened_seam) }
+  if @trickle.disturb(edit @burrow, tosses) is some(scratched) { @note_seam(scratched) }
   if splits_cm.has(@risen_cm()) { @note_once(:passed(@risen_cm())) }
   if step.y == breakthrough_row { @break_through() }
   @sprays.push(Spray { tick: @tick, tosses })
   tosses.size
+}
+
+// Roots and stones cut a seam into pieces that run separately, but it's still one seam.
+fn Climb.note_seam(edit self, scratched: Spot) {
+  seam = terrain.seam_nearest(@venue, scratched)
+  if @seams_opened.has(seam) { return }
+  @seams_opened.push(seam)
+  @note(:opened_seam)
 }
 
 // Five of the grains just beyond the pocket, in the direction of the step.

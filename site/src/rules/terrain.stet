@@ -29,6 +29,12 @@ pub fn burrow_for(venue: Venue, seed: Int) -> Burrow {
 // Spreads `count` layers up the climb, with the first near enough to the egg to be met early on.
 fn row_for(i: Int, count: Int) -> Int { grid.egg.y - 85 - (climb_rows - 70) * i / count }
 
+// Which of a ground's seams a grain of packed sand belongs to.
+pub fn seam_nearest(venue: Venue, spot: Spot) -> Int {
+  seams = List.filled_by(venue.seams, i => Int(i))
+  seams.min_by(i => (row_for(i, venue.seams) - spot.y).abs()) else panic("every ground has a seam")
+}
+
 fn bare_plot(seed: Int) -> Plot {
   folds = List.filled_by(grid.width, x => {
     grid.rounded(

@@ -47,8 +47,8 @@ spec fn is_at_or_over(spot: Spot, gap: Spot) -> Bool {
   spot.x == gap.x and gap.y - 1 <= spot.y <= gap.y
 }
 
-// Loosens the grains that the chick has just moved. Returns true if that opened a new seam.
-pub fn Trickle.disturb(edit self, edit burrow: Burrow, tosses: [Toss]) -> Bool {
+// Loosens the grains that the chick has just moved. If it has scratched a seam, this returns where.
+pub fn Trickle.disturb(edit self, edit burrow: Burrow, tosses: [Toss]) -> Spot? {
   claim holds_the_same(old burrow.ground, burrow.ground)
   claim every spot: Spot {
     if hangs(burrow, spot) and not @falling.has(spot) {
@@ -58,7 +58,7 @@ pub fn Trickle.disturb(edit self, edit burrow: Burrow, tosses: [Toss]) -> Bool {
     }
   }
 
-  was_cracking = not @cracking.is_empty()
+  var scratched: Spot? = none
   for done, toss in tosses {
     invariant burrow.chick == old burrow.chick
     invariant every spot: Spot {
@@ -75,14 +75,18 @@ pub fn Trickle.disturb(edit self, edit burrow: Burrow, tosses: [Toss]) -> Bool {
       }
     }
 
-    if burrow.ground.at(toss.to) == :seam { @crack_around(toss.from) }
+    if burrow.ground.at(toss.to) == :seam {
+      scratched = toss.from
+      @crack_around(toss.from)
+    }
+
     burrow.apply(:loosen, toss.to)
     @falling.push(toss.to)
     @wake_above(toss.from)
   }
 
   @wake_around_pocket(burrow)
-  not was_cracking and not @cracking.is_empty()
+  scratched
 }
 
 // Sets loose all the ash within `radius` of the chick.

@@ -20,7 +20,7 @@ test "a seam holds until it's scratched, and then runs until the shaft is full" 
   expect sand_in_shaft(burrow) == 0
 
   tosses = burrow.wriggle(grid.egg.moved(0, -1)) else panic("nothing is in the way")
-  expect trickle.disturb(edit burrow, tosses)
+  expect trickle.disturb(edit burrow, tosses) == grid.egg.moved(0, -19)
   for tick in 0..400 { trickle.advance(edit burrow, tick) }
   expect sand_in_shaft(burrow) == 20
   expect trickle.is_at_rest()
@@ -30,7 +30,7 @@ test "a seam holds until it's scratched, and then runs until the shaft is full" 
 test "scratching plain ash opens no seam" {
   var burrow = burrow_of([], _ => :ash), trickle = Trickle()
   tosses = burrow.wriggle(grid.egg.moved(0, -1)) else panic("nothing is in the way")
-  expect not trickle.disturb(edit burrow, tosses)
+  expect trickle.disturb(edit burrow, tosses) is none
 }
 
 test "a chick can climb through nothing but running sand" {

@@ -1,6 +1,7 @@
 import ../rules/climb { Activity }
 import ../rules/course { Kind }
 import ../rules/grid { Spot }
+import ../rules/ground { Ground }
 import ../rules/guide { Guide }
 import ../rules/helpers { Errands, coaxed_or_guided, kind_at, lures_for }
 import ../rules/neighbors
@@ -125,4 +126,48 @@ test "however the chick is led, each bump is counted" (venue: Venue, seed: u32, 
 
 test "a chick that slides off one thing and into another has bumped them both" {
   expect_true_bumps(:warm_slope, 4, [32, 33, 34, 35, 36, 37, 38, 39])
+}
+
+// This one maps the seams before the start, and ticks each off when the chick first scratches it.
+type SeamJudge { top_rows: Map<Spot, Int> = Map(), opened: Set<Int> = Set() }
+
+fn SeamJudge.new(soil: Ground) -> SeamJudge {
+  var judge = SeamJudge {}, top_row = 0
+  for y in 0..grid.height {
+    sand = List.filled_by(grid.width, x => Spot { x, y }).filter(spot => soil.at(spot) == :seam)
+    if sand.is_empty() { top_row = y + 1 }
+    for spot in sand { judge.top_rows[spot] = top_row }
+  }
+
+  judge
+}
+
+fn SeamJudge.watch(edit self, its: Climb) {
+  if its.sprays.last() is some(spray) and spray.tick == its.tick {
+    for toss in spray.tosses { @opened.add(@top_rows.get(toss.from) else continue) }
+  }
+}
+
+fn expect_true_seams(venue: Venue, seed: Int, errands: [u16]) {
+  var ours = Climb(venue, seed), judge = SeamJudge(ours.burrow.ground)
+  watch_climb(edit ours, errands, (now, _) => {
+    judge.watch(now)
+    expect now.record.count(:opened_seam) == judge.opened.size
+  })
+
+  // Each seam runs right across the ground, so there's no way around one.
+  expect figure(ours, "Seams opened") == "{venue.seams}"
+}
+
+test "however the chick is led, each seam is counted once, as it's first scratched" (
+  venue: Venue,
+  seed: u32,
+  errands: Errands,
+) {
+  set_time_limit(120s)
+  expect_true_seams(venue, seed, errands)
+}
+
+test "a few grains that a root has cut off from their seam aren't another seam" {
+  expect_true_seams(:fern_gully, 40, [320, 321, 322, 323])
 }
