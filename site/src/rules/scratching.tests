@@ -18,3 +18,19 @@ test "on the way up, grains go from the ceiling to the floor" {
   tosses = dig(edit burrow, grid.egg.moved(0, -1))
   expect tosses.size == 37 and tosses.all(toss => toss.to.y > toss.from.y)
 }
+
+// The statistics count tosses, so each has to be one grain that really moved.
+test "a step reports just the cells that it empties and fills" (seed: u16, walk: List<u8>) {
+  var burrow =
+    burrow_of([], spot => if chance.below(4, seed, spot.index()) == 0 { :air } else { :ash })
+  for choice in walk {
+    (right, down) = grid.steps[choice % 8]
+    before = copy burrow.ground
+    tosses = dig(edit burrow, burrow.chick.moved(right, down))
+    around = List.filled_by(61 * 61, i => burrow.chick.moved(i % 61 - 30, i / 61 - 30))
+    emptied = around.filter(it => before.at(it) != :air and burrow.ground.at(it) == :air)
+    filled = around.filter(it => before.at(it) == :air and burrow.ground.at(it) != :air)
+    expect tosses.map(toss => toss.from).sorted_by(spot => spot.index()) == emptied
+    expect tosses.map(toss => toss.to).sorted_by(spot => spot.index()) == filled
+  }
+}

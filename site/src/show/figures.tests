@@ -5,12 +5,15 @@ import ../rules/ground { Ground }
 import ../rules/guide { Guide }
 import ../rules/helpers { Errands, coaxed_or_guided, kind_at, lures_for }
 import ../rules/neighbors
+import ../rules/record { Foot }
 import ../rules/steering
 import ../rules/venue { Venue }
 
 // A second scorer, who never sees the record, and counts only what the chick is seen to do.
 type Scorer {
   grains_by_kick: List<Int> = [],
+  feet: List<Foot> = [],
+  yawns: Int = 0,
   naps: Int = 0,
   ticks_asleep: Int = 0,
   widest_yawn: Int = 0,
@@ -23,7 +26,12 @@ fn Scorer.watch(edit self, its: Climb) {
     @grains_by_kick[@grains_by_kick.size - 1] += spray.tosses.size
   }
 
-  if its.activity is :kicking(_) and has_just_begun { @grains_by_kick.push(0) }
+  if its.activity is :kicking(kick) and has_just_begun {
+    @grains_by_kick.push(0)
+    @feet.push(kick.foot)
+  }
+
+  if its.activity is :yawning(_) and has_just_begun { @yawns += 1 }
   if its.activity is :yawning(yawn) { @widest_yawn = max(@widest_yawn, yawn.degrees) }
   if its.activity == :dozing { @ticks_asleep += 1 }
   if its.activity == :dozing and has_just_begun { @naps += 1 }
@@ -67,6 +75,67 @@ test "a bump is put down to what the chick really ran into" {
   expect shown.get("Pumice bumps") == if met == :pumice { "1" } else { "0" }
 }
 
+fn figure(ours: Climb, label: Str) -> Text {
+  statistics(ours).first_where(it => it.label == label)?.value else panic("there's no such figure")
+}
+
+// Runs the errands, then follows the guide out, and stays for the shake.
+fn watch_climb(edit ours: Climb, errands: [u16], after_tick: fn(Climb, Spot?)) {
+  (ways, lures) = (Guide(ours.burrow.course), lures_for(errands))
+  while ours.tick < ours.time() + 150 {
+    lure = coaxed_or_guided(ours, lures, ways)
+    ours.advance(lure)
+    after_tick(ours, lure)
+  }
+}
+
+fn Scorer.expect_to_agree(self, ours: Climb) {
+  expect figure(ours, "Kicks") == @grains_by_kick.size.with_commas()
+  expect figure(ours, "Grains moved") == @grains_by_kick.sum().with_commas()
+  expect figure(ours, "Best kick") == (@grains_by_kick.max().map(most => "{most}") else "–")
+  expect figure(ours, "Naps") == "{@naps}"
+  expect figure(ours, "Widest yawn") == if @yawns == 0 { "–" } else { "{@widest_yawn}°" }
+
+  // The scorer has counted this tick of a nap, which has only just begun.
+  is_dozing = ours.activity == :dozing
+  expect figure(ours, "Time asleep") == clock(@ticks_asleep - if is_dozing { 1 } else { 0 })
+
+  standing = standings(ours, [])[0]
+  expect [standing.first_split, standing.second_split, standing.finish]
+    == (@times + ["–", "–", "–"])[..3]
+
+  // These are only heard from the commentators.
+  by_the_left =
+    List.filled_by(@feet.size, i => if @feet[i] == :left { @grains_by_kick[i] } else { 0 }).sum()
+  expect ours.record.grains_by(:left) == by_the_left and ours.record.yawns().size == @yawns
+}
+
+test "however the chick is led or left to doze, the scorer agrees all the way up" (
+  venue: Venue,
+  seed: u32,
+  errands: Errands,
+) {
+  set_time_limit(120s)
+  var ours = Climb(venue, seed), scorer = Scorer {}
+  watch_climb(edit ours, errands, (now, _) => {
+    scorer.watch(now)
+
+    // The board posts a kick or a yawn as it ends, and the scorer as it begins.
+    if now.activity is not (:kicking(_) | :yawning(_)) { scorer.expect_to_agree(now) }
+  })
+}
+
+test "the scorer agrees about a chick that has slept for an hour since it hatched" {
+  var ours = Climb(:fern_gully, 1), scorer = Scorer {}
+  for _ in 0..3600 * 30 {
+    ours.advance(none)
+    scorer.watch(ours)
+  }
+
+  scorer.expect_to_agree(ours)
+  expect figure(ours, "Time asleep") == "59:53" and figure(ours, "Kicks") == "0"
+}
+
 // This judge watches what the chick pushes against. It's a new bump unless it pushed against the
 // same thing within its last 20 steps.
 type BumpJudge {
@@ -96,20 +165,6 @@ fn BumpJudge.see_push(edit self, its: Climb, offered: Spot?) {
   which = obstacles.find_where(obstacle => obstacle.blocks(ahead)) else return
   if @steps - (@last_pushed.get(which) else -99) > 20 { @bumps.push(obstacles[which].kind) }
   @last_pushed[which] = @steps
-}
-
-fn figure(ours: Climb, label: Str) -> Text {
-  statistics(ours).first_where(it => it.label == label)?.value else panic("there's no such figure")
-}
-
-// Runs the errands, then follows the guide out, and stays for the shake.
-fn watch_climb(edit ours: Climb, errands: [u16], after_tick: fn(Climb, Spot?)) {
-  (ways, lures) = (Guide(ours.burrow.course), lures_for(errands))
-  while ours.tick < ours.time() + 150 {
-    lure = coaxed_or_guided(ours, lures, ways)
-    ours.advance(lure)
-    after_tick(ours, lure)
-  }
 }
 
 fn expect_true_bumps(venue: Venue, seed: Int, errands: [u16]) {
