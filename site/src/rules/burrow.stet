@@ -133,6 +133,8 @@ proof fn opposites_trade_pockets(a: Spot, b: Spot, from: Spot, to: Spot) {
   prove b.distance_squared(to) == a.distance_squared(from)
 }
 
+pub spec fn Burrow.unrest(self) -> Int { @ground.unrest(@chick.x) }
+
 pub fn Burrow.is_vacant(self, spot: Spot) -> Bool {
   @ground.at(spot) == :air and not covers(@chick, spot)
 }

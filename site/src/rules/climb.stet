@@ -82,6 +82,8 @@ pub fn Climb.is_out(self) -> Bool { @activity is :out(_) }
 
 pub fn Climb.is_raining(self) -> Bool { rain.is_falling(@venue, @tick) }
 
+pub spec fn Climb.is_at_rest(self) -> Bool { @trickle.is_at_rest() }
+
 pub fn Climb.activity_ticks(self) -> Int { @tick - @activity_began }
 
 // The stopwatch stops at the surface.
@@ -96,6 +98,12 @@ pub fn Climb.advance(edit self, lure: Spot?) {
   claim @tick == old @tick + 1
   claim makes_headway(old self, lure, self) and ends_at_daylight(old self, self)
   claim reports_truly(old self, self) and reports_if_stuck(old self, self)
+  claim stays_on_its_perch(old self, self)
+
+  // While the chick keeps still, each tick brings the ground nearer to rest, and there it stays.
+  claim if old @is_buried_or_out() and @burrow.chick == old @burrow.chick and not @is_at_rest() {
+    @burrow.unrest() < old @burrow.unrest() and not old @is_at_rest()
+  }
 
   @tick += 1
   now = @tick
@@ -137,6 +145,7 @@ fn Climb.behave(edit self, lure: Spot?) {
   claim holds_the_same(old @burrow.ground, @burrow.ground)
   claim makes_headway(old self, lure, self) and ends_at_daylight(old self, self)
   claim reports_truly(old self, self) and reports_if_stuck(old self, self)
+  claim only_stirs_by_stepping(old self, self) and stays_on_its_perch(old self, self)
 
   match copy @activity {
     :hatching => if @activity_ticks() >= hatching_ticks {
@@ -197,6 +206,7 @@ fn Climb.go_on_kicking(edit self, so_far: Kick, lure: Spot?) {
   claim holds_the_same(old @burrow.ground, @burrow.ground)
   claim makes_headway(old self, lure, self) and ends_at_daylight(old self, self)
   claim reports_truly(old self, self) and reports_if_stuck(old self, self)
+  claim only_stirs_by_stepping(old self, self)
 
   var kick = so_far
   if @follow(lure) is some(step) { kick.grains += @work_toward(step) }

@@ -1,6 +1,8 @@
 // The ground, and the rule that no ash is ever created or lost.
 import ./grid { Spot }
 
+part proofs/unrest
+
 // What a grain is made of. Treading, loosening and rain never change this.
 pub type Stuff = air | ash | sand | rock
 
@@ -77,15 +79,32 @@ pub fn Ground.swap(edit self, a: Spot, b: Spot) {
     other == a or other == b or @at(other) == (old self).at(other)
   }
 
+  claim every column: Int {
+    if @at(a) == :air {
+      @unrest(column) - (old self).unrest(column)
+        == unrest_of(@at(b), b.x, b.y, column) - unrest_of(@at(b), a.x, a.y, column)
+    }
+  }
+
+  spec halfway = @grains.with_item_at(a.index(), @at(b))
+  spec swapped = halfway.with_item_at(b.index(), @at(a))
+  proof one_cell_changes(@grains, a, @at(b))
+  proof one_cell_changes(halfway, b, @at(a))
   @grains.swap(a.index(), b.index())
+  prove @grains == swapped
   @shades.swap(a.index(), b.index())
 }
 
 pub fn Ground.apply(edit self, change: Change, spot: Spot) {
   claim holds_the_same(old self, self)
   claim every other: Spot { @at(other).stuff == (old self).at(other).stuff }
+  claim every column: Int {
+    is_cracked = change == :loosen and (old self).at(spot) == :seam
+    @unrest(column) == (old self).unrest(column) - if is_cracked { 1 } else { 0 }
+  }
 
   if spot.is_on_grid() {
+    proof one_cell_changes(@grains, spot, changed(@at(spot), change))
     @grains[spot.index()] = changed(@grains[spot.index()], change)
   }
 }

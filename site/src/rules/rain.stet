@@ -32,6 +32,7 @@ pub fn Rain.sprinkle(edit self, seed: Int, tick: Int) {
 pub fn Rain.seep(edit self, edit burrow: Burrow) {
   claim holds_the_same(old burrow.ground, burrow.ground)
   claim every spot: Spot { not hangs(burrow, spot) or hangs(old burrow, spot) }
+  claim burrow.unrest() == old burrow.unrest()
 
   for edit drip in @drips {
     if not is_airborne(burrow.ground, drip.spot) { burrow.apply(:dampen, drip.spot) }

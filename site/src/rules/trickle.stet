@@ -4,7 +4,7 @@ import ./burrow { Burrow, Toss, covers }
 import ./chance
 import ./course { chick_radius, daylight_row }
 import ./grid { Spot }
-import ./ground { holds_the_same }
+import ./ground { holds_the_same, unrest_of }
 
 // The pocket moves a cell at a time, and sand will roll two more to find the room that it leaves.
 const pocket_reach = chick_radius + 3
@@ -107,8 +107,13 @@ pub fn Trickle.cave_in(edit self, edit burrow: Burrow, radius: Int) {
 pub fn Trickle.advance(edit self, edit burrow: Burrow, tick: Int) {
   claim holds_the_same(old burrow.ground, burrow.ground)
   claim if (old self).overlooks_nothing(old burrow) { @overlooks_nothing(burrow) }
+  claim @is_at_rest() or burrow.unrest() < old burrow.unrest()
+  claim if old @is_at_rest() { @is_at_rest() }
 
   for spot in replace(edit @cracking, []) {
+    invariant burrow.unrest() <= old burrow.unrest()
+    invariant @cracking.is_empty() or burrow.unrest() < old burrow.unrest()
+    invariant if old @is_at_rest() { @is_at_rest() }
     invariant if (old self).overlooks_nothing(old burrow) { @overlooks_nothing(burrow) }
 
     if burrow.ground.at(spot) != :seam { continue }
@@ -121,6 +126,9 @@ pub fn Trickle.advance(edit self, edit burrow: Burrow, tick: Int) {
   var landed = Set<Int>()
   due = replace(edit @falling, [])
   for done, spot in due {
+    invariant burrow.unrest() <= old burrow.unrest()
+    invariant @is_at_rest() or burrow.unrest() < old burrow.unrest()
+    invariant if old @is_at_rest() { @is_at_rest() }
     invariant every other: Spot {
       if other.is_on_grid() and landed.has(other.index()) { @falling.has(other) }
     }
@@ -143,6 +151,9 @@ pub fn Trickle.advance(edit self, edit burrow: Burrow, tick: Int) {
 // Ash heaps up steeply. Fine sand will roll a cell further to find a drop, so it lies flatter.
 fn way_down(burrow: Burrow, spot: Spot, tick: Int) -> Spot? {
   claim if result is some(to) { burrow.is_vacant(to) } else { not hangs(burrow, spot) }
+  claim if result is some(to) {
+    unrest_of(:sand, to.x, to.y, burrow.chick.x) < unrest_of(:sand, spot.x, spot.y, burrow.chick.x)
+  }
 
   if burrow.is_vacant(spot.moved(0, 1)) { return spot.moved(0, 1) }
   reach = if burrow.ground.at(spot) == :sand { 2 } else { 1 }

@@ -62,3 +62,16 @@ spec fn ends_at_daylight(before: Climb, after: Climb) -> Bool {
 pub spec fn Climb.is_buried_or_out(self) -> Bool {
   @burrow.chick.y > course.daylight_row or @is_out()
 }
+
+// A chick that doesn't step touches no grain.
+spec fn only_stirs_by_stepping(before: Climb, after: Climb) -> Bool {
+  if before.is_buried_or_out() and after.burrow.chick == before.burrow.chick {
+    identical(after.burrow, before.burrow) and identical(after.trickle, before.trickle)
+  }
+}
+
+spec fn stays_on_its_perch(before: Climb, after: Climb) -> Bool {
+  if before.activity == :out(before.burrow.chick) {
+    after.activity == before.activity and after.burrow.chick == before.burrow.chick
+  }
+}
