@@ -3,7 +3,7 @@ import browser
 import ../rules/chance
 import ../rules/climb { Climb, toss_ticks }
 import ../rules/grid { Spot }
-import ../rules/ground { Grain }
+import ../rules/ground { Grain, Ground }
 import ../rules/venue { Venue }
 import ./brush { Pen }
 import ./camera { Camera }
@@ -34,11 +34,43 @@ fn color_at(climb: Climb, spot: Spot) -> Text {
   "rgb({red},{green},{channel(dark, light, shade, 0)})"
 }
 
+// Each grain gets just one coat, as a solid pixel or as a dot, and air gets none.
+spec fn is_painted_truly(soil: Ground, spot: Spot, opacity: u8?, dots: [Spot]) -> Bool {
+  if soil.at(spot) == :air {
+    opacity == 0 and not dots.has(spot)
+  } else {
+    opacity == if dots.has(spot) { 0 } else { 255 }
+  }
+}
+
 // Returns a pixel for each buried grain in a window on the ground, and the places of the others.
 fn sort_grains(climb: Climb, corner: Spot, columns: Int, rows: Int) -> (List<u8>, List<Spot>) {
+  claim every it: Spot {
+    (x, y) = (it.x - corner.x, it.y - corner.y)
+    if it.is_on_grid() and 0 <= x < columns and 0 <= y < rows {
+      is_painted_truly(climb.burrow.ground, it, result.0.get((y * columns + x) * 4 + 3), result.1)
+    }
+  }
+
   var pixels = List.filled(columns * rows * 4, u8(0)), exposed = List<Spot>()
   for row in max(-corner.y, 0)..rows {
     for column in 0..columns {
+      invariant every it: Spot {
+        (x, y) = (it.x - corner.x, it.y - corner.y)
+        if it.is_on_grid() and 0 <= x < columns and 0 <= y and (y, x) < (row, column) {
+          y * columns + x < row * columns + column
+            and is_painted_truly(
+              climb.burrow.ground,
+              it,
+              pixels.get((y * columns + x) * 4 + 3),
+              exposed,
+            )
+        }
+      }
+
+      invariant every it in exposed { (it.y - corner.y, it.x - corner.x) < (row, column) }
+      invariant every i in (row * columns + column) * 4..pixels.size { pixels[i] == 0 }
+
       spot = corner.moved(column, row)
       grain = climb.burrow.ground.at(spot)
       if grain == :air { continue }
