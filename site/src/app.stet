@@ -1,7 +1,7 @@
 // Live from Under the Ash: a megapode chick's climb to daylight, covered as a major sporting event.
 import icons { Icon }
 import widgets/dialog
-import ./broadcast
+import ./broadcast { RandomSeeds, Seeds }
 import ./rules/climb { course_cm }
 import ./rules/record { clock }
 import ./views/commentators { Booth, Transcript }
@@ -10,6 +10,8 @@ import ./views/replays { Highlights, Inset }
 import ./views/results { Results }
 import ./views/scoreboard { Scoreboard }
 import ./views/screens { MainScreen }
+
+with Seeds = RandomSeeds {}
 
 view Page() {
   <main

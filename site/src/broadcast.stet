@@ -8,6 +8,17 @@ import ./rules/venue { Venue }
 import ./show/coverage { Coverage }
 import ./show/hand { Hand, arrow_for }
 
+// Each climb's seed comes through a port, so that a test can run the same climb beside the page.
+pub port Seeds {
+  pick() -> Int
+}
+
+pub data RandomSeeds {}
+
+pub RandomSeeds is Seeds {
+  fn pick(self) -> Int { Random.below(1_000_000) }
+}
+
 // The commentators pick up their conversation where they left it, even on another day.
 live chapters_told = storage.slot("chapters-told", u16(0))
 
@@ -19,9 +30,7 @@ pub var is_just_watching = false
 pub live segment = @on_air.segment
 pub live can_coax = @segment == :climbing and not @is_just_watching and not @is_paused
 
-fn new_coverage(venue: Venue) -> Coverage {
-  Coverage(venue, Random.below(1_000_000), @chapters_told.value)
-}
+fn new_coverage(venue: Venue) -> Coverage { Coverage(venue, Seeds.pick(), @chapters_told.value) }
 
 pub fn go_to(venue: Venue) {
   @on_air = new_coverage(venue)

@@ -53,7 +53,7 @@ fn sort_grains(climb: Climb, corner: Spot, columns: Int, rows: Int) -> (List<u8>
   }
 
   var pixels = List.filled(columns * rows * 4, u8(0)), exposed = List<Spot>()
-  for row in max(-corner.y, 0)..rows {
+  for row in 0..rows {
     for column in 0..columns {
       invariant every it: Spot {
         (x, y) = (it.x - corner.x, it.y - corner.y)
@@ -94,7 +94,8 @@ fn sort_grains(climb: Climb, corner: Spot, columns: Int, rows: Int) -> (List<u8>
 // Buried grains are enlarged from `sheet`, which is a spare canvas the size of the grid. Those that
 // touch the air are drawn one by one, so that every edge is crumbly.
 pub fn draw(pen: Pen, sheet: OffscreenCanvas, climb: Climb, camera: Camera) {
-  (corner, far) = (spot_of(camera.top_left()), spot_of(camera.bottom_right()))
+  // The sky above the grid is left out, or a tall picture's rows wouldn't all fit on the sheet.
+  (corner, far) = (spot_of(camera.top_left().max(at(0.0, 0.0))), spot_of(camera.bottom_right()))
   (columns, rows) = (far.x - corner.x + 1, far.y - corner.y + 1)
   (pixels, exposed) = sort_grains(climb, corner, columns, rows)
   sheet_pen = sheet.get_context("2d") else return
