@@ -61,9 +61,11 @@ pub type Climb {
   // Once the ground has come to rest, no loose grain hangs over empty air.
   claim @trickle.overlooks_nothing(@burrow)
   claim @record.is_in_order(@tick)
+  // A yawn is short enough to fit in a clip.
   claim every event in @record.events {
     if event.what is :yawned(yawn) { yawn.ticks <= longest_yawn }
   }
+  // These two put a limit on how long a step can take.
   claim @effort >= 0 and @activity_began <= @tick
   claim if @activity is :yawning(yawn) { yawn.ticks <= longest_yawn }
 

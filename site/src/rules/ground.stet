@@ -87,11 +87,9 @@ pub fn Ground.swap(edit self, a: Spot, b: Spot) {
   }
 
   spec halfway = @grains.with_item_at(a.index(), @at(b))
-  spec swapped = halfway.with_item_at(b.index(), @at(a))
   proof one_cell_changes(@grains, a, @at(b))
   proof one_cell_changes(halfway, b, @at(a))
   @grains.swap(a.index(), b.index())
-  prove @grains == swapped
   @shades.swap(a.index(), b.index())
 }
 

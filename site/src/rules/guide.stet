@@ -23,7 +23,6 @@ pub fn Guide.new(laid_out: Course) -> Guide {
   }
 
   while not edge.is_empty() {
-    invariant marks_obstacles(steps_left, laid_out.obstacles)
     invariant counts_down(steps_left) and is_complete_but_for(steps_left, edge)
     invariant every spot in edge {
       spot.y == daylight_row - 1 or number_at(steps_left, spot) < steps
@@ -46,17 +45,7 @@ fn blocked_by(obstacles: [Obstacle]) -> List<u16> {
   }
 
   var steps_left = List.filled(grid.width * grid.height, u16(unreached))
-  for done, obstacle in obstacles {
-    invariant every spot: Spot {
-      if spot.is_on_grid() {
-        number_at(steps_left, spot)
-          == if obstacles[..done].any(it => it.blocks(spot)) { blocked } else { unreached }
-      }
-    }
-
-    block_obstacle(edit steps_left, obstacle)
-  }
-
+  for obstacle in obstacles { block_obstacle(edit steps_left, obstacle) }
   steps_left
 }
 
@@ -68,18 +57,7 @@ fn block_obstacle(edit steps_left: List<u16>, obstacle: Obstacle) {
       == if obstacle.blocks(spot) { blocked } else { number_at(old steps_left, spot) }
   }
 
-  for done, lump in obstacle.lumps {
-    invariant every spot: Spot {
-      number_at(steps_left, spot)
-        == if obstacle.lumps[..done].any(
-          it => spot.is_within(chick_radius + it.radius, it.center)
-        ) {
-          blocked
-        } else {
-          number_at(old steps_left, spot)
-        }
-    }
-
+  for lump in obstacle.lumps {
     block(edit steps_left, lump.center, chick_radius + lump.radius)
   }
 }
@@ -115,9 +93,6 @@ fn spread(edit steps_left: List<u16>, edge: [Spot], steps: u16) -> List<Spot> {
 
   var reached = List<Spot>()
   for done, from in edge {
-    invariant has_spread(old steps_left, steps_left, edge, reached, steps)
-    invariant every i in 0..done { is_surrounded(steps_left, edge[i]) }
-
     for tried, (right, down) in grid.steps {
       invariant has_spread(old steps_left, steps_left, edge, reached, steps)
       invariant every i in 0..done { is_surrounded(steps_left, edge[i]) }

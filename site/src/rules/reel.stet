@@ -58,6 +58,7 @@ const shake_delay = 132
 pub type Reel { pub readonly highlights: List<Highlight> = [] }
   claim every highlight in @highlights { highlight.shows_its_feat() and highlight.feat.score() > 0 }
   claim every i in 1..@highlights.size { @highlights[i - 1].tick <= @highlights[i].tick }
+  // There's only one of each kind.
   claim every one in @highlights {
     every other in @highlights {
       if category_of(one.feat) == category_of(other.feat) { identical(one, other) }

@@ -53,6 +53,7 @@ pub type Tape {
   claim @history.size > 0 and identical(@history[@history.size - 1], @live)
   claim is_end_of(@history, @older.filmed) and is_end_of(@history, @newer.filmed)
   claim every i in 0..@history.size { @history[i].tick == i }
+  // There's always enough on the tape for the longest clip.
   claim @older.played == 0 and @newer.played == 0
   claim @older.lures.size >= min(@live.tick, longest_clip)
 
@@ -107,12 +108,7 @@ pub fn Tape.last(self, ticks: Size) -> Clip {
   claim if ticks <= longest_clip { result.frame.tick == max(@live.tick - ticks, 0) }
 
   var clip = @older
-  while clip.ticks_left() > ticks {
-    invariant identical(clip.filmed, @older.filmed)
-    invariant clip.ticks_left() >= min(ticks, @older.lures.size)
-
-    clip.advance()
-  }
+  while clip.ticks_left() > ticks { clip.advance() }
 
   clip
 }

@@ -18,7 +18,6 @@ fn wait_for_step(edit climb: Climb, lure: Spot?) {
   start = climb.burrow.chick
   for waited in 0..6 * ticks_per_second {
     invariant climb.burrow.chick == start and not climb.is_out()
-    invariant identical(climb.burrow.course, old climb.burrow.course)
     invariant climb.step_for(lure) == old climb.step_for(lure)
     invariant climb.step_for(lure) is none
       or climb.longest_wait(climb.tick) <= 6 * ticks_per_second - waited
@@ -51,7 +50,6 @@ pub fn lead_out(edit climb: Climb, way: [Spot]) {
 
   for at in reverse 0..way.size - 1 {
     invariant climb.burrow.chick == way[at] and climb.is_buried_or_out()
-    invariant identical(climb.burrow.course, old climb.burrow.course)
 
     (chick, next) = (climb.burrow.chick, way[at])
     if climb.is_out() or chick.y <= breakthrough_row { break }

@@ -17,6 +17,7 @@ pub proof fn Climb.can_be_asked_for(self, next: Spot) {
   require @burrow.chick.touches(next) and course.has_room(@burrow.course.obstacles, next)
   claim @step_for(steering.lure_toward(@burrow.chick, next)) == next
 
+  // Below the last stretch, the lure goes straight to the steering.
   steering.any_step_can_be_asked_for(@burrow.course, @burrow.chick, next, @steps_taken)
 }
 
