@@ -29,36 +29,56 @@ new egg.
 
 ## The rules that it keeps
 
-The proofs are about calls that return. That the code doesn't panic or hang is only tested.
+The proofs are about calls that return. That the code doesn't panic or hang is only tested. No proof
+covers the canvas or the commentators' words.
 
 **No ash is ever created or lost.** It's proved that each tick of a climb leaves just as much ash,
-sand, rock and air as it found (`Climb.advance`). That the picture paints each of those grains is
-only tested. The specks that fall through the pocket trace grains that have just been moved, and the
-eggshell is only paint.
+sand, rock and air as it found (`Climb.advance`). It's also proved that, in the part of the ground
+that's to be painted, each grain gets either a solid pixel or a dot, and air gets neither
+(`sort_grains`). Choosing that part and putting the paint on the canvas are only tested, by reading
+it back around the crater and down a very tall window. The specks that fall through the pocket trace
+grains that have just been moved, and the eggshell is only paint.
 
 **The pocket never crushes the chick.** It's proved that no grain is ever within 6 cm of the chick's
 middle (`Burrow`). The drawing isn't covered, and the feet reach past that circle to scratch.
 
-**A loose grain falls until it rests.** It's proved that once the ground has come to rest, no loose
-grain has air right under it, unless that air is within the chick's 6 cm (`Climb` and
-`nothing_hangs_at_rest`). That the ground does come to rest is only tested. So is the clear sky at
-the finish, where those 6 cm stay at the chick's perch: grains roll off it in the open air, whatever
+**A loose grain falls until it rests.** It's proved that the ground comes to rest if the chick is
+left alone below the last 7 cm, or has reached its perch, and that no loose grain then has air right
+under it, unless that air is within the chick's 6 cm (`hold_still`). The proof allows far longer than
+it really takes, so that it's soon is only tested. So are the hop to the perch, and the clear sky at
+the finish, where those 6 cm stay at the perch: grains roll off the chick in the open air, whatever
 it scratches out is loose, even if it's damp, and rain sets a grain only once it has landed. Packed
 ash stays where it is, so it can roof a hollow, and a scrap of a roof can be left on its own.
 
-**There is always a way up, with no time limit.** It's proved that, wherever the chick has got to,
-a path of single steps leads to daylight clear of every root and stone (`Burrow`), that the ground
-never refuses such a step (`Burrow.wriggle`), and that there's a place to point that steers just that
-step (`any_step_can_be_asked_for`). That the chick then finds the strength to take it, however tired
-it is or long it has slept, is only tested. So are the last 7 cm, which it does by itself, and Win's
-chalked route.
+**There is always a way up, with no time limit.** It's proved that on any ground, and after any
+coaxing at all, pointing along the guide's route gets the chick out (`rescued_after`). Each step
+comes within six seconds, however tired it is or long it has slept (`wait_for_step`). The last 7 cm
+have no root or stone, and it does them by itself (`see_out`). Only daylight ends a climb
+(`Climb.advance`). That the keys and the pointer can ask for those steps is only tested. So are
+following a pointer at other angles, sliding along an obstacle, and that **Just watch** and the
+neighbors wake from their naps and finish.
 
-**Every replay and statistic comes from what really happened on this climb.** It's proved that a clip
-goes through the very states that the live climb was in, in order and down to the last grain (`Clip`
-and `Tape`). Choosing the right clip for a highlight, and the pose that's drawn from it, are only
-tested. So are the statistics, which are worked out from the climb's record of events. The kicks,
-grains, naps, yawns and splits are checked against a second scorer that only watches the chick. The
-three neighbors dig through grounds of their own by the same rules, so their splits are real too.
+**A stuck chick is shown the way.** It's proved that for as long as the chick is marked as stuck,
+Win has a route that it fits through, from where it is to 21 cm higher or to daylight (`Coverage`).
+Marking it as stuck, and the arrow that she draws from that route, are only tested.
+
+**Every replay comes from what really happened on this climb.** It's proved that whatever is being
+replayed goes through the very states that the live climb was in, in order and down to the last grain
+(`Clip`, `Tape` and `Coverage`). It's proved that each highlight is a feat in the climb's record, and
+that no other of its kind there is better, with a tie going to the earlier (`Reel` and `Coverage`).
+Naps are compared in whole seconds, and a nap of under a second, or a kick that moves nothing, isn't
+a highlight. It's proved that a clip takes in its feat's ticks, such as the half second before a kick
+is recorded (`span_of` lists them), and that a hatch, kick, yawn or nap is only recorded of a chick
+that was doing it (`Climb.advance`). That the whole feat can be seen in those ticks, with as many
+grains as are said, is only tested, by playing the clips of random climbs. So are which highlight is
+rolled when, and the pose that's drawn.
+
+**So does every statistic.** They're worked out from the record, which is proved to be in order and
+never rewritten. That they're right is only tested, by scorers who never see the record and watch
+chicks that are steered at random and left to doze. A seam counts once, even if a root or a stone
+has cut it in pieces. A root or a stone is bumped again only after 20 steps without a push against
+it. The three neighbors dig through grounds of their own by the same rules, so their splits are real
+too.
 
 **A replay never hides the live chick or the way that Win has chalked.** It plays outside the live
 picture, which doesn't move for it: above the scoreboard in a large window, and next to the captions
@@ -78,7 +98,9 @@ It's all in site/src.
 
 | | |
 |-|-|
-| rules/ | The ground, the chick and the tape, with every claim. Start at burrow.stet and climb.stet |
+| rules/ | The ground, the chick and the tape, with most of the claims. Start at burrow.stet and climb.stet |
+| rules/way_up.stet, rules/settling.stet | Claims about many ticks. The page doesn't run these |
+| rules/proofs/ | What the longer claims mean, and their lemmas |
 | booth/ | What Win and Sione say, and when. Their story is in friendship.stet |
 | picture/ | The painting. The feet have a file to themselves |
 | show/ | Joins those into one broadcast, still without any vars |
