@@ -60,7 +60,8 @@ neighbors wake from their naps and finish.
 
 **A stuck chick is shown the way.** It's proved that for as long as the chick is marked as stuck,
 Win has a route that it fits through, from where it is to 21 cm higher or to daylight (`Coverage`).
-Marking it as stuck, and the arrow that she draws from that route, are only tested.
+That it's marked whenever a root or a stone stops it, and the arrow that she draws from that route,
+are only tested.
 
 **Every replay comes from what really happened on this climb.** It's proved that whatever is being
 replayed goes through the very states that the live climb was in, in order and down to the last grain

@@ -178,7 +178,7 @@ fn Climb.follow(edit self, offered: Spot?) -> Spot? {
   @heading = lure.moved(-chick.x, -chick.y)
   if 3 * @heading.x.abs() > @heading.y.abs() { @faces_left = @heading.x < 0 }
   step = steering.next_step(@burrow.course, chick, lure, @steps_taken)
-  if @burrow.course.obstacle_at(steering.wished_step(chick, lure, @steps_taken)) is some(which) {
+  if @burrow.course.obstacle_at(steering.pushed_step(chick, lure, @steps_taken)) is some(which) {
     if is_new_encounter(edit @last_bumps.get_or_insert(which, none), @steps_taken) {
       @note(:bumped(@burrow.course.obstacles[which].kind))
     }

@@ -1,6 +1,8 @@
 import ./course { Obstacle }
 import ./guide { Guide }
-import ./helpers { burrow_of, in_the_sky, is_uncrushed, loose_over_air, pumice_at }
+import ./helpers {
+  Errands, burrow_of, in_the_sky, is_uncrushed, loose_over_air, place_of, pumice_at,
+}
 
 const overhead = Spot { x: grid.egg.x, y: 0 }
 
@@ -73,6 +75,33 @@ test "pushing at one stone is one bump, and the chick is stuck only until it's l
   expect climb.record.count(:bumped(:pumice)) == 1 and climb.record.count(:got_stuck) == 1
   climb.run(30, overhead)
   expect not climb.is_stuck
+}
+
+test "a chick that's wedged between a stone and the edge of the ground is stuck" {
+  var climb = hatched_in(:sand, obstacles: [pumice_at(54, 500, 10)])
+  climb.run(1200, Spot { x: 0, y: grid.egg.y })
+  expect climb.burrow.chick.x == 30 and not climb.is_stuck
+  for _ in 0..600 { climb.advance(climb.burrow.chick.moved(-36, -36)) }
+  expect climb.activity == :dozing and climb.burrow.chick.y > 500
+  expect climb.is_stuck and climb.record.count(:got_stuck) == 1
+}
+
+test "a chick that gives up because a root or a stone is in its way is always marked as stuck" (
+  venue: Venue,
+  seed: u32,
+  errands: Errands,
+) {
+  set_time_limit(120s)
+  var climb = Climb(venue, seed)
+  bare = course.Course([], [])
+  climb.lead_up_to(450)
+  for errand in errands {
+    lure = place_of(errand)
+    climb.advance(lure)
+    while climb.activity != :dozing and not climb.is_out() { climb.advance(lure) }
+    if climb.is_out() { return }
+    expect climb.is_stuck or steering.next_step(bare, climb.burrow.chick, lure, 0) is none
+  }
 }
 
 test "however it's coaxed, the ground keeps its grains and the chick its room" (

@@ -24,6 +24,10 @@ pub fn is_in_bounds(chick: Spot) -> Bool {
   margin <= chick.x <= grid.width - margin and margin <= chick.y <= grid.egg.y
 }
 
+pub fn nearest_in_bounds(spot: Spot) -> Spot {
+  Spot { x: spot.x.clamp(margin, grid.width - margin), y: spot.y.clamp(margin, grid.egg.y) }
+}
+
 // The lane runs down from daylight to the egg, and the chick fits all the way along it.
 pub type Course { pub readonly obstacles: List<Obstacle>, pub readonly lane: List<Spot> }
   claim is_way_up(@obstacles, @lane, grid.egg)

@@ -24,6 +24,14 @@ fn part_of_step(distance: Int, threshold: Int) -> Int {
   if distance.abs() > threshold { distance.clamp(-1, 1) } else { 0 }
 }
 
+// Where the chick pushes. At the edge of the ground, it can only push along it.
+pub fn pushed_step(chick: Spot, lure: Spot, steps_taken: Int) -> Spot {
+  wish = wished_step(chick, lure, steps_taken)
+  if course.is_in_bounds(wish) { return wish }
+  (right, down) = (lure.x - chick.x, lure.y - chick.y)
+  course.nearest_in_bounds(chick.moved(right.clamp(-1, 1), down.clamp(-1, 1)))
+}
+
 // If its wish is blocked, the chick slides along the obstacle for as long as that brings it nearer.
 pub fn next_step(laid_out: Course, chick: Spot, lure: Spot, steps_taken: Int) -> Spot? {
   claim if result is some(step) {

@@ -161,7 +161,7 @@ fn BumpJudge.watch(edit self, its: Climb, lure: Spot?) {
 fn BumpJudge.see_push(edit self, its: Climb, offered: Spot?) {
   lure = offered else return
   if @chick.y <= 120 or @chick.distance_squared(lure) <= 16 * 16 { return }
-  (ahead, obstacles) = (steering.wished_step(@chick, lure, @steps), its.burrow.course.obstacles)
+  (ahead, obstacles) = (steering.pushed_step(@chick, lure, @steps), its.burrow.course.obstacles)
   which = obstacles.find_where(obstacle => obstacle.blocks(ahead)) else return
   if @steps - (@last_pushed.get(which) else -99) > 20 { @bumps.push(obstacles[which].kind) }
   @last_pushed[which] = @steps
