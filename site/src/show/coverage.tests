@@ -54,6 +54,14 @@ test "a stuck chick is shown a way that it fits through, until it has moved on" 
   expect coverage.hint is none
 }
 
+test "a chick that has napped where it got stuck still has the chalk as it sets off" {
+  var coverage = begun(:fern_gully, 0)
+  coverage.run(90, :coaxed(grid.egg.moved(0, -500)))
+  expect coverage.tape.live.is_stuck and coverage.tape.live.activity == :dozing
+  coverage.run(1, :by_instinct)
+  expect not coverage.tape.live.is_stuck and coverage.hint is not none
+}
+
 test "the highlights can't be rolled before the chick is out" {
   var coverage = begun(:warm_slope, 1)
   coverage.run(10, :by_instinct)
