@@ -5,6 +5,7 @@ import ../booth/director { Cue, Director }
 import ../booth/reviews
 import ../picture/shot { Lens, Shot }
 import ../rules/climb { Climb }
+import ../rules/course { breakthrough_row }
 import ../rules/grid { Spot }
 import ../rules/guide { Guide, leads_up }
 import ../rules/neighbors { Nest }
@@ -56,6 +57,12 @@ spec fn is_shown_the_way(ours: Climb, hint: Hint?) -> Bool {
     hint is some(shown)
       and leads_up(shown.route, obstacles, chick, chick.y - 21 * grid.cells_per_cm)
   }
+}
+
+// There's no time limit on following the chalk. It's needed for as long as it leads higher than the
+// chick is, unless the chick is in the last 7 cm.
+spec fn is_still_needed(hint: Hint?, chick: Spot) -> Bool {
+  chick.y > breakthrough_row and hint is some(shown) and any it in shown.route { it.y < chick.y }
 }
 
 pub fn Coverage.new(venue: Venue, seed: Int, chapters_told: Int) -> Coverage {
@@ -143,6 +150,8 @@ fn Coverage.lens(self) -> Lens {
 }
 
 fn Coverage.tick(edit self, lead: Lead) {
+  claim if is_still_needed(old @hint, @tape.live.burrow.chick) { @hint is not none }
+
   already_heard = @tape.live.record.events.size
   @tape.advance(match lead {
     :coaxed(lure) => lure
@@ -161,6 +170,7 @@ fn Coverage.tick(edit self, lead: Lead) {
 
 fn revise_hint(edit hint: Hint?, ways: Guide, ours: Climb, fresh: [Event]) {
   proved require ours.is_buried_or_out() and identical(ways.laid_out, ours.burrow.course)
+  claim if is_still_needed(old hint, ours.burrow.chick) { hint is not none }
   claim if is_shown_the_way(ours, old hint) or fresh.any(event => event.what == :got_stuck) {
     is_shown_the_way(ours, hint)
   }
