@@ -1,6 +1,7 @@
 // The few strokes that everything is painted with.
 import browser
 import math { tau }
+import ../rules/grid
 import ./geometry { Point }
 
 pub type Pen = CanvasRenderingContext2D
@@ -67,6 +68,17 @@ pub fn placed(pen: Pen, origin: Point, angle: F64, draw: fn()) {
   pen.save()
   pen.translate(origin.x, origin.y)
   pen.rotate(angle)
+  draw()
+  pen.restore()
+}
+
+// Draws anywhere on the grid except within `radius` of `center`.
+pub fn outside(pen: Pen, center: Point, radius: F64, draw: fn()) {
+  pen.save()
+  pen.begin_path()
+  pen.arc(center.x, center.y, radius, 0, tau)
+  pen.rect(0, 0, grid.width, grid.height)
+  pen.clip(:evenodd)
   draw()
   pen.restore()
 }

@@ -1,6 +1,7 @@
 // Win's chalk. Each diagram is a list of marks, placed on the chick as it really is in that frame.
 import math { pi, tau }
 import ../rules/chance
+import ../rules/course { chick_radius }
 import ../rules/grid { Spot }
 import ../rules/reel { Feat }
 import ./brush { Pen }
@@ -36,8 +37,10 @@ pub fn draw_diagram(pen: Pen, board: Board, feat: Feat, part: F64) {
   }
 }
 
-pub fn draw_route(pen: Pen, route: [Spot], part: F64) {
-  draw_stroke(pen, arrow_along(route), part, 0.8)
+// The chick digs along the route, so the chalk is kept out of its pocket.
+pub fn draw_route(pen: Pen, route: [Spot], part: F64, bird: Puppet) {
+  line = arrow_along(route)
+  brush.outside(pen, bird.place, F64(chick_radius), () => draw_stroke(pen, line, part, 0.8))
 }
 
 fn arrow_along(route: [Spot]) -> List<Point> {

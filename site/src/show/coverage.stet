@@ -25,7 +25,6 @@ pub type Lead = coaxed(Spot?) | by_instinct
 pub data Hint { route: List<Spot>, tick: Int }
 
 const hint_rows = 64
-const hint_ticks = 15 * ticks_per_second
 
 pub type Coverage {
   pub readonly segment: Segment = :lobby,
@@ -182,8 +181,8 @@ fn revise_hint(edit hint: Hint?, ways: Guide, ours: Climb, fresh: [Event]) {
 
     hint = Hint { route: ways.route(ours.burrow.chick, hint_rows), tick: ours.tick }
   } else if hint is some(shown) and not ours.is_stuck {
-    is_stale = ours.tick - shown.tick > hint_ticks
-    if is_stale or fresh.any(event => event.what == :broke_through) { hint = none }
+    row = ours.burrow.chick.y
+    if row <= breakthrough_row or shown.route.all(spot => row <= spot.y) { hint = none }
   }
 }
 

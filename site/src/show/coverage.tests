@@ -44,13 +44,18 @@ test "there's no time limit, and an hour's nap gets through the whole friendship
   expect coverage.segment == :results
 }
 
-test "a stuck chick is shown a way that it fits through, until it has moved on" {
+test "a stuck chick is shown a way that it fits through, until it has come to the end" {
   var coverage = begun(:fern_gully, each(0..4))
   coverage.run(90, :coaxed(grid.egg.moved(0, -500)))
   route: List<Spot> = coverage.hint?.route else panic("straight up is never open in the gully")
   expect route[0].touches(coverage.tape.live.burrow.chick)
   expect route.all(spot => coverage.tape.live.burrow.course.obstacle_at(spot) is none)
-  coverage.run(20, :by_instinct)
+  stuck_at = coverage.tape.live.risen_cm()
+  while coverage.tape.live.risen_cm() < stuck_at + 23 {
+    expect coverage.hint?.route == route or coverage.tape.live.risen_cm() >= stuck_at + 21
+    coverage.advance(0.25, :by_instinct)
+  }
+
   expect coverage.hint is none
 }
 

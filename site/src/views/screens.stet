@@ -63,7 +63,7 @@ fn paint_live(canvas: HTMLCanvasElement, sheet: OffscreenCanvas) {
   scene.draw(pen, sheet, ours, on_air.shot, camera, has_ruler: on_air.segment == :climbing)
   if ours.activity == :dozing { cues.draw_snores(pen, on_air.shot.puppet) }
   if on_air.hint is some(hint) {
-    chalk.draw_route(pen, hint.route, F64(ours.tick - hint.tick) / 30.0)
+    chalk.draw_route(pen, hint.route, F64(ours.tick - hint.tick) / 30.0, on_air.shot.puppet)
   }
 
   if broadcast.coaxing.lure is some(lure) and not ours.is_out() {
