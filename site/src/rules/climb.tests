@@ -136,6 +136,15 @@ test "damp ash that's kicked into the sky has come down before the chick flies" 
   expect in_the_sky(climb.burrow.ground).map(spot => climb.burrow.ground.at(spot)) == []
 }
 
+test "no scrap of a shallow tunnel's roof is left in the sky" {
+  var climb = Climb(:warm_slope, 2)
+  climb.lead_up_to(121)
+  for x in [60, 240] { climb.run(1200, Spot { x, y: 121 }) }
+  climb.lead_up_to(course.daylight_row)
+  climb.run(400, none)
+  expect climb.burrow.ground.at(Spot { x: 128, y: 99 }) == :air
+}
+
 fn Climb.settle(edit self) {
   for _ in 0..3000 {
     if @trickle.is_at_rest() { return }
