@@ -1,7 +1,7 @@
 import ./course { Obstacle }
 import ./guide { Guide }
 import ./helpers {
-  Errands, burrow_of, in_the_sky, is_uncrushed, loose_over_air, place_of, pumice_at,
+  Errands, adrift, burrow_of, in_the_sky, is_uncrushed, loose_over_air, place_of, pumice_at,
 }
 
 const overhead = Spot { x: grid.egg.x, y: 0 }
@@ -182,6 +182,26 @@ test "however the chick is led, the ground comes to rest with nothing hanging" (
   expect in_the_sky(climb.burrow.ground) == []
   climb.settle()
   expect loose_over_air(climb.burrow.ground) == []
+}
+
+test "however the surface is undermined, nothing is left floating over it" (
+  venue: Venue,
+  seed: u16,
+  errands: Errands,
+) {
+  set_time_limit(120s)
+  var climb = Climb(venue, seed)
+  climb.lead_up_to(breakthrough_row + 4)
+  for place in errands.map(place_of) {
+    climb.run(450, Spot { x: place.x, y: breakthrough_row + 1 + place.y % 8 })
+    climb.settle()
+    expect adrift(climb.burrow.ground) == []
+  }
+
+  climb.lead_up_to(course.daylight_row)
+  climb.run(129, none)
+  climb.settle()
+  expect adrift(climb.burrow.ground) == []
 }
 
 test "the chick doesn't perch down a pit, where ash would be left lying on its back" {

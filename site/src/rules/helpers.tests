@@ -9,8 +9,10 @@ import ./steering
 
 const cells = grid.width * grid.height
 
+fn spot_at(index: Int) -> Spot { Spot { x: index % grid.width, y: index / grid.width } }
+
 fn grains_of(grain_at: fn(Spot) -> Grain) -> List<Grain> {
-  List.filled_by(cells, i => grain_at(Spot { x: i % grid.width, y: i / grid.width }))
+  List.filled_by(cells, i => grain_at(spot_at(i)))
 }
 
 // Each grain's shade is the column that it started in.
@@ -60,6 +62,23 @@ pub fn loose_over_air(ground: Ground) -> List<Spot> {
 
 // No ground is laid as high as this, so even a packed grain up here is the roof of nothing.
 pub fn in_the_sky(ground: Ground) -> List<Spot> { over_air(ground, grid.surface_row - 3) }
+
+// The packed grains in the top 10 cm that no chain of touching grains joins to the deep ground.
+pub fn adrift(ground: Ground) -> List<Spot> {
+  deep = grid.surface_row + 50
+  var is_joined = List.filled(deep * grid.width, false)
+  var edge = List.filled_by(grid.width, x => Spot { x, y: deep })
+  while edge.pop() is some(spot) {
+    for (right, down) in grid.steps {
+      next = spot.moved(right, down)
+      if not next.is_on_grid() or next.y >= deep or ground.at(next) == :air { continue }
+      if not replace(edit is_joined[next.index()], true) { edge.push(next) }
+    }
+  }
+
+  top = List.filled_by((grid.surface_row + 30) * grid.width, spot_at)
+  top.filter(it => ground.at(it) is :ash | :damp and not is_joined[it.index()])
+}
 
 pub type Errands = List<u16> where it.size <= 6
 
