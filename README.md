@@ -48,7 +48,8 @@ under it, unless that air is within the chick's 6 cm (`hold_still`). The proof a
 it really takes, so that it's soon is only tested. So are the hop to the perch, and the clear sky at
 the finish, where those 6 cm stay at the perch: grains roll off the chick in the open air, whatever
 it scratches out is loose, even if it's damp, and rain sets a grain only once it has landed. Packed
-ash stays where it is, so it can roof a hollow, and a scrap of a roof can be left on its own.
+ash can roof a hollow. A scrap that the chick cuts off in the top 13 cm falls, which is only tested,
+and a deeper one stays where it is.
 
 **There is always a way up, with no time limit.** It's proved that on any ground, and after any
 coaxing at all, pointing along the guide's route gets the chick out (`rescued_after`). Each step

@@ -7,6 +7,7 @@ import ./grid { Spot }
 import ./ground { Grain, holds_the_same }
 import ./rain { Rain }
 import ./record { Foot, Happening, Kick, Record, Yawn }
+import ./scraps
 import ./scratching
 import ./steering
 import ./terrain
@@ -108,9 +109,10 @@ pub fn Climb.advance(edit self, lure: Spot?) {
   }
 
   @tick += 1
-  now = @tick
+  (now, start) = (@tick, @burrow.chick)
   @sprays.retain(spray => now - spray.tick < toss_ticks)
   @behave(lure)
+  if @burrow.chick != start { @drop_scraps() }
   @trickle.advance(edit @burrow, @tick)
   @run_weather()
 }
@@ -132,6 +134,13 @@ fn Climb.begin(edit self, activity: Activity) {
 
   @activity = activity
   @activity_began = @tick
+}
+
+// Nothing that the chick does to packed ash reaches further than its crater.
+fn Climb.drop_scraps(edit self) {
+  if @burrow.chick.y - crater_radius >= scraps.firm_row { return }
+  cut_off = scraps.find(@burrow.ground)
+  @trickle.set_loose(edit @burrow, cut_off)
 }
 
 fn Climb.run_weather(edit self) {

@@ -142,7 +142,7 @@ test "no scrap of a shallow tunnel's roof is left in the sky" {
   for x in [60, 240] { climb.run(1200, Spot { x, y: 121 }) }
   climb.lead_up_to(course.daylight_row)
   climb.run(400, none)
-  expect climb.burrow.ground.at(Spot { x: 128, y: 99 }) == :air
+  expect adrift(climb.burrow.ground) == []
 }
 
 fn Climb.settle(edit self) {

@@ -104,6 +104,16 @@ pub fn Trickle.cave_in(edit self, edit burrow: Burrow, radius: Int) {
   }
 }
 
+pub fn Trickle.set_loose(edit self, edit burrow: Burrow, spots: [Spot]) {
+  claim holds_the_same(old burrow.ground, burrow.ground)
+  claim if (old self).overlooks_nothing(old burrow) { @overlooks_nothing(burrow) }
+
+  for spot in spots {
+    burrow.apply(:loosen, spot)
+    @falling.push(spot)
+  }
+}
+
 pub fn Trickle.advance(edit self, edit burrow: Burrow, tick: Int) {
   claim holds_the_same(old burrow.ground, burrow.ground)
   claim if (old self).overlooks_nothing(old burrow) { @overlooks_nothing(burrow) }
