@@ -161,6 +161,20 @@ test "the commentators talk through a nap, and take up where they left off on th
   expect transcript(tab).has("Tea? It’s the ginger one.")
 }
 
+fn wait_for_line(tab: BrowserTab, words: Str) {
+  expect becomes_true(60s, () => tab.has_text(css(".captions"), words))
+}
+
+test "a chapter that a new egg has cut short is told again" {
+  set_time_limit(120s)
+  tab = hatched()
+  wait_for_line(tab, "Forty-one seasons")
+  tab.click("New egg")
+  tab.click("Leave")
+  tab.click("Begin coverage")
+  wait_for_line(tab, "Forty-one seasons")
+}
+
 test "a yawn is replayed while the clock runs on" {
   set_time_limit(120s)
   tab = hatched()
