@@ -1,3 +1,4 @@
+import ../booth/friendship
 import ../rules/grid
 import ../rules/helpers { in_the_sky, loose_over_air }
 import ../rules/record { clock }
@@ -42,6 +43,33 @@ test "there's no time limit, and an hour's nap gets through the whole friendship
   expect coverage.captions.said.size == 300
   coverage.run(600, :by_instinct)
   expect coverage.segment == :results
+}
+
+// The transcript has each chapter from `first` whole and in order, up to the one that this returns.
+fn Coverage.first_unheard(self, first: Int) -> Int {
+  var next = first
+  for at in 0..@captions.said.size {
+    if @captions.said[at..].starts_with(friendship.chapter(next)) { next += 1 }
+  }
+
+  next
+}
+
+test "whenever a viewer leaves, the chapter that comes next is the first they haven't heard out" {
+  first = each(0..15)
+  var coverage = Coverage(Venue.all[first % 3], first, first), is_woken = false
+  coverage.begin()
+
+  // The chick naps just under the surface, and is woken in time to break into a chapter.
+  while coverage.segment != :results {
+    may_nap = coverage.tape.live.risen_cm() >= 142 and not is_woken
+    coverage.advance(0.25, if may_nap { :coaxed(none) } else { :by_instinct })
+    next = coverage.first_unheard(first)
+    expect coverage.director.chapters_told == next
+    if may_nap and coverage.captions.said.last() == friendship.chapter(next)[0] { is_woken = true }
+  }
+
+  expect is_woken and coverage.director.chapters_told > first
 }
 
 test "a stuck chick is shown a way that it fits through, until it has come to the end" {
