@@ -147,22 +147,23 @@ fn transcript(tab: BrowserTab) -> List<Text> {
   lines
 }
 
+fn wait_for_line(tab: BrowserTab, words: Str) {
+  expect becomes_true(60s, () => tab.has_text(css(".captions"), words))
+}
+
 test "the commentators talk through a nap, and take up where they left off on the next visit" {
   set_time_limit(120s)
   tab = hatched()
   wait(28s)
   expect transcript(tab)[0].starts_with("Good morning, very quietly, from The Warm Slope.")
   expect transcript(tab).has("Forty-one seasons we’ve shared this hide, Win.")
+  wait_for_line(tab, "Forty-one, then.")
 
   tab.reload()
   tab.set_frame_rate(4)
   tab.click("Begin coverage")
   wait(31s)
   expect transcript(tab).has("Tea? It’s the ginger one.")
-}
-
-fn wait_for_line(tab: BrowserTab, words: Str) {
-  expect becomes_true(60s, () => tab.has_text(css(".captions"), words))
 }
 
 test "a chapter that a new egg has cut short is told again" {

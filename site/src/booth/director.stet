@@ -6,7 +6,7 @@ import ../rules/record { Happening, ticks_per_second }
 import ../rules/reel { Category }
 import ./analysis
 import ./calls
-import ./captions { Exchange }
+import ./captions { Captions, Exchange }
 import ./friendship
 
 pub type News = ours(Happening) | neighbor_out(Neighbor) | new_best(Category) | the_feet
@@ -52,6 +52,11 @@ pub fn Director.hear(edit self, news: News, tick: Int) {
   @kicks_seen += 1
 }
 
+// A chapter has been told once its last line is on the screen. One that's cut short is begun again.
+pub fn Director.listen_to(edit self, booth: Captions) {
+  if booth.said.last() == friendship.chapter(@chapters_told).last() { @chapters_told += 1 }
+}
+
 // `silence` is how many seconds it has been since anyone spoke.
 pub fn Director.next(edit self, ours: Climb, nests: [Nest], silence: F64) -> Cue? {
   // They hold their breath for the last few centimeters.
@@ -61,8 +66,7 @@ pub fn Director.next(edit self, ours: Climb, nests: [Nest], silence: F64) -> Cue
   if silence < 1.5 { return none }
   if is_due {
     @last_chapter_tick = ours.tick
-    @chapters_told += 1
-    return :say(friendship.chapter(@chapters_told - 1))
+    return :say(friendship.chapter(@chapters_told))
   }
 
   if silence < 4.0 { return none }

@@ -30,7 +30,7 @@ test "nobody says that a chick is stuck once it's free" {
 test "a nap is time for the next chapter of the friendship" {
   var director = Director(1)
   expect opening_of(director.next(dozing(), [], 2.0)) == "Tea? It’s the ginger one."
-  expect director.chapters_told == 2
+  expect director.chapters_told == 1
 }
 
 test "a split is compared with the quickest neighbor's real one" {

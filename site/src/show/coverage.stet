@@ -92,6 +92,7 @@ pub fn Coverage.advance(edit self, seconds: F64, lead: Lead) {
 
   @shot.follow(@tape.live, @lens(), @part_of_tick, seconds)
   @captions.advance(seconds)
+  @director.listen_to(@captions)
   if edit @replay is some(playing) { playing.advance(seconds) }
   @fill_silence()
 }
