@@ -176,6 +176,17 @@ test "a chapter that a new egg has cut short is told again" {
   wait_for_line(tab, "Forty-one seasons")
 }
 
+test "a tab that was left open doesn't take the friendship back to where it was" {
+  set_time_limit(120s)
+  (forgotten, tab) = (open_page(), hatched())
+  wait_for_line(tab, "Forty-one, then.")
+  wait_for_line(tab, "And now I can’t drink any other kind.")
+  tab.close()
+  forgotten.click("Begin coverage")
+  wait(50s)
+  expect forgotten.stored(:local, "chapters-told") == "3"
+}
+
 test "a yawn is replayed while the clock runs on" {
   set_time_limit(120s)
   tab = hatched()
