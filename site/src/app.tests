@@ -187,6 +187,19 @@ test "a tab that was left open doesn't take the friendship back to where it was"
   expect forgotten.stored(:local, "chapters-told") == "3"
 }
 
+fn saved_place(tab: BrowserTab) -> Int? { (try tab.stored(:local, "chapters-told")).to_int() }
+
+test "whenever another tab gets further with the friendship, this one goes on from there" {
+  set_time_limit(120s)
+  tab = hatched()
+
+  // This is before a chapter, or in the middle of one.
+  wait_for_line(tab, each("Good morning", "Forty-one seasons"))
+  tab.store(:local, "chapters-told", "6")
+  always(() => (saved_place(tab) else 0) >= 6, () => wait_for_line(tab, "Some of our best work"))
+  expect saved_place(tab) == 7
+}
+
 test "a yawn is replayed while the clock runs on" {
   set_time_limit(120s)
   tab = hatched()
