@@ -19,8 +19,8 @@ pub RandomSeeds is Seeds {
   fn pick(self) -> Int { Random.below(1_000_000) }
 }
 
-// The commentators pick up their conversation where they left it, even on another day.
-live chapters_told = storage.slot("chapters-told", u16(0))
+// The commentators pick up their conversation where they left it, on another day or in another tab.
+live chapters_told = storage.slot("chapters-told", u32(0))
 
 pub var on_air = new_coverage(:warm_slope)
 pub var coaxing = Hand()
@@ -89,9 +89,15 @@ pub fn set_just_watching(is_on: Bool) {
 pub fn advance(seconds: F64, size: Point) {
   if @is_paused { return }
   @coaxing.aim(@on_air.shot.camera(size), @on_air.tape.live.burrow.chick)
+  @on_air.skip_to_chapter(@chapters_told.value)
   told = @on_air.director.chapters_told
   @on_air.advance(seconds, if @is_just_watching { :by_instinct } else { :coaxed(@coaxing.lure) })
-  if @on_air.director.chapters_told != told { @chapters_told.set(u16.wrap(told + 1)) }
+  if @on_air.director.chapters_told != told { save_place(@on_air.director.chapters_told) }
+}
+
+// Another tab may just have got further.
+fn save_place(told: Int) {
+  @chapters_told.change(saved => saved = max(saved, u32.wrap(told)))
 }
 
 // The dialog will take the keys and the pointer, so the chick mustn't be left following them.

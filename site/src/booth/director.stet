@@ -57,6 +57,10 @@ pub fn Director.listen_to(edit self, booth: Captions) {
   if booth.said.last() == friendship.chapter(@chapters_told).last() { @chapters_told += 1 }
 }
 
+pub fn Director.skip_to_chapter(edit self, number: Int) {
+  @chapters_told = max(@chapters_told, number)
+}
+
 // `silence` is how many seconds it has been since anyone spoke.
 pub fn Director.next(edit self, ours: Climb, nests: [Nest], silence: F64) -> Cue? {
   // They hold their breath for the last few centimeters.

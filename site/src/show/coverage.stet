@@ -82,6 +82,8 @@ pub fn Coverage.begin(edit self) {
   if @segment == :lobby { @segment = :climbing }
 }
 
+pub fn Coverage.skip_to_chapter(edit self, number: Int) { @director.skip_to_chapter(number) }
+
 // The rules run at a fixed rate, however fast the frames come.
 pub fn Coverage.advance(edit self, seconds: F64, lead: Lead) {
   if @segment != :lobby { @part_of_tick += seconds * F64(ticks_per_second) }
