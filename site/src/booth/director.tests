@@ -1,3 +1,6 @@
+import ../rules/climb { full_energy }
+import ../rules/guide { Guide }
+import ../rules/helpers { coaxed_or_guided }
 import ../rules/neighbors
 import ../rules/record { clock }
 
@@ -25,6 +28,16 @@ test "nobody says that a chick is stuck once it's free" {
   var director = Director(0)
   director.hear(:ours(:got_stuck), 899)
   expect director.next(dozing(), [], 0.5) is none
+}
+
+test "nobody says that a chick is tired once it has slept that off" {
+  var ours = Climb(:warm_slope, 0), director = Director(0)
+  ways = Guide(ours.burrow.course)
+  while ours.record.count(:tired) == 0 { ours.advance(coaxed_or_guided(ours, [], ways)) }
+  director.hear(:ours(:tired), ours.tick)
+  while ours.energy < full_energy { ours.advance(none) }
+  ours.advance(coaxed_or_guided(ours, [], ways))
+  expect opening_of(director.next(ours, [], 0.5)) == ""
 }
 
 test "a nap is time for the next chapter of the friendship" {
