@@ -1,8 +1,11 @@
+import ../rules/chance
 import ../rules/climb { full_energy }
+import ../rules/grid { Spot }
 import ../rules/guide { Guide }
-import ../rules/helpers { coaxed_or_guided }
+import ../rules/helpers { Errands, coaxed_or_guided, lures_for }
 import ../rules/neighbors
 import ../rules/record { clock }
+import ../rules/venue { Venue }
 
 fn dozing() -> Climb {
   var ours = Climb(:warm_slope, 0)
@@ -38,6 +41,48 @@ test "nobody says that a chick is tired once it has slept that off" {
   while ours.energy < full_energy { ours.advance(none) }
   ours.advance(coaxed_or_guided(ours, [], ways))
   expect opening_of(director.next(ours, [], 0.5)) == ""
+}
+
+// Some calls speak of how things stand, and the rest of something that has happened.
+fn is_fair_to_call(what: Happening, ours: Climb) -> Bool {
+  match what {
+    :dozed_off => ours.activity == :dozing
+    :woke(_) => ours.activity != :dozing
+    :tired => ours.activity != :dozing and ours.energy < full_energy / 4
+    :got_stuck => ours.is_stuck
+    :rain_began => ours.is_raining()
+    :rain_ended => not ours.is_raining()
+    :bumped(_) | :opened_seam | :met_damp | :passed(_) => true
+    :hatched | :kicked(_) | :yawned(_) | :broke_through | :surfaced => true
+  }
+}
+
+fn advance_and_check_calls(edit ours: Climb, lure: Spot?) {
+  ours.advance(lure)
+  if ours.tick % 10 != 0 { return }
+  for event in ours.record.events.filter(it => not is_fair_to_call(it.what, ours)) {
+    var director = Director(0)
+    director.hear(:ours(event.what), event.tick)
+    expect opening_of(director.next(ours, [], 0.5)) == ""
+  }
+}
+
+test "however long news has had to wait, it's only called while it's still true" (
+  venue: Venue,
+  seed: u16,
+  errands: Errands,
+) {
+  set_time_limit(120s)
+  var ours = Climb(venue, seed)
+  ways = Guide(ours.burrow.course)
+
+  // Errands alone would seldom tire the chick.
+  for _ in 0..1500 {
+    advance_and_check_calls(edit ours, coaxed_or_guided(ours, [], ways))
+  }
+
+  for _ in 0..chance.below(300, seed, 0) { advance_and_check_calls(edit ours, none) }
+  for lure in lures_for(errands) { advance_and_check_calls(edit ours, lure) }
 }
 
 test "a nap is time for the next chapter of the friendship" {
