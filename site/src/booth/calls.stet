@@ -23,7 +23,7 @@ pub fn call(what: Happening, ours: Climb, turn: Int) -> Exchange? {
     :dozed_off if ours.activity == :dozing => naps(ours)
     :woke(slept) if ours.activity != :dozing and slept >= ticks_per_second => wakings(slept)
     :got_stuck if ours.is_stuck => dead_ends
-    :tired if ours.activity != :dozing => tired_legs
+    :tired if ours.is_tired() and ours.activity != :dozing => tired_legs
     :bumped(:root) => roots
     :bumped(:pumice) => pumice
     :opened_seam => seams

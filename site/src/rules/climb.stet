@@ -83,6 +83,8 @@ pub fn Climb.risen_cm(self) -> Int {
 
 pub fn Climb.is_out(self) -> Bool { @activity is :out(_) }
 
+pub fn Climb.is_tired(self) -> Bool { @energy < tired_energy }
+
 pub fn Climb.is_raining(self) -> Bool { rain.is_falling(@venue, @tick) }
 
 pub spec fn Climb.is_at_rest(self) -> Bool { @trickle.is_at_rest() }
@@ -232,9 +234,9 @@ fn Climb.go_on_kicking(edit self, so_far: Kick, lure: Spot?) {
 
 fn Climb.end_kick(edit self, kick: Kick, lure: Spot?) {
   @note(:kicked(kick))
-  was_tired = @energy < tired_energy
+  was_tired = @is_tired()
   @energy = max(@energy - 8, 0)
-  if @energy < tired_energy and not was_tired {
+  if @is_tired() and not was_tired {
     @note(:tired)
     @begin_yawn()
   } else if @follow(lure) is not none {
@@ -248,7 +250,7 @@ fn Climb.end_kick(edit self, kick: Kick, lure: Spot?) {
 fn Climb.vigor(self) -> Int {
   claim result >= least_vigor
 
-  usual = if @energy < tired_energy { 34 } else { 42 + @energy / 30 }
+  usual = if @is_tired() { 34 } else { 42 + @energy / 30 }
   luck = chance.below(100, @seed, @activity_began)
   if luck >= 92 { usual * luck / 40 } else { usual + luck / 6 }
 }
