@@ -122,3 +122,13 @@ test "a nap's length is given in seconds, and each foot is credited with its own
   expect grains > 0
   expect analysis.remark(ours, [], 1)[0].text == "Grains so far: left foot {grains}, right foot 0."
 }
+
+test "one centimeter isn't plural" {
+  var ours = Climb(:warm_slope, 0)
+  while ours.risen_cm() < 1 { ours.advance(ours.burrow.chick.moved(0, -50)) }
+  next_door = analysis.remark(ours, [Nest { who: :cinder, climb: ours }], 0)
+  expect next_door[0].text == "Around the grounds, Cinder has reached 1 centimeter."
+  while ours.activity != :dozing { ours.advance(none) }
+  nap = calls.call(:dozed_off, ours, 1) else panic("the chick is asleep")
+  expect nap[0].text == "It’s gone for the nap, Win. At 1 centimeter."
+}
