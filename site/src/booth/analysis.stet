@@ -2,7 +2,7 @@
 import ../rules/climb { Climb }
 import ../rules/neighbors { Neighbor, Nest }
 import ../rules/record { clock, ticks_per_second }
-import ./captions { Exchange, in_turn, sione, win }
+import ./captions { Exchange, centimeters, in_turn, sione, win }
 
 // Compares our chick's split with the quickest neighbor's, in the whole seconds that the board
 // shows.
@@ -59,7 +59,7 @@ pub fn remark(ours: Climb, nests: [Nest], turn: Int) -> Exchange {
 pub fn on_the_feet(turn: Int) -> Exchange { in_turn(turn, feet) }
 
 fn check_on(nest: Nest) -> Exchange {
-  (name, cm) = (nest.who.title, nest.climb.risen_cm())
+  (name, height) = (nest.who.title, centimeters(nest.climb.risen_cm()))
   if nest.climb.is_out() {
     [
       sione("{name}’s nest looks very empty now."),
@@ -67,12 +67,12 @@ fn check_on(nest: Nest) -> Exchange {
     ]
   } else if nest.climb.activity == :dozing {
     [
-      win("Next door, {name} is asleep at {cm} centimeters."),
+      win("Next door, {name} is asleep at {height}."),
       sione("The strength in depth this year is remarkable."),
     ]
   } else {
     [
-      win("Around the grounds, {name} has reached {cm} centimeters."),
+      win("Around the grounds, {name} has reached {height}."),
       sione("I want them all to win. Is that allowed?"),
     ]
   }

@@ -2,7 +2,7 @@
 import ../rules/climb { Climb, course_cm }
 import ../rules/record { Happening, clock, ticks_per_second }
 import ../rules/venue { Venue }
-import ./captions { Exchange, in_turn, sione, win }
+import ./captions { Exchange, centimeters, in_turn, sione, win }
 
 pub fn welcome(venue: Venue) -> Exchange {
   [
@@ -60,7 +60,7 @@ fn naps(ours: Climb) -> List<Exchange> {
       sione("Superb. Total commitment."),
     ],
     [
-      sione("It’s gone for the nap, Win. At {ours.risen_cm()} centimeters."),
+      sione("It’s gone for the nap, Win. At {centimeters(ours.risen_cm())}."),
       win("Bold. I’d have done the same."),
     ],
     [win("Eyes shut, toes curled. That’s textbook."), sione("Nobody move. Not even at home.")],

@@ -13,6 +13,8 @@ pub fn win(text: Str) -> Line { Line { speaker: :win, text } }
 
 pub fn sione(text: Str) -> Line { Line { speaker: :sione, text } }
 
+pub fn centimeters(count: Int) -> Text { count.with_noun("centimeter", "centimeters") }
+
 // Goes through the choices in turn, so that none is repeated until all have been heard.
 pub fn in_turn(turn: Int, choices: [Exchange]) -> Exchange { choices[turn % choices.size] }
 
