@@ -23,7 +23,7 @@ pub fn draw(
 ) {
   draw_back_wall(pen, shot.puppet.place, camera)
   if camera.sees_row(grid.surface_row, 60.0) {
-    sky.draw(pen, climb.venue, shot.puppet.seconds, shot.gloom)
+    sky.draw(pen, climb.venue, camera.top_left().y, shot.puppet.seconds, shot.gloom)
   }
 
   soil.draw_sprays(pen, climb, shot.part_of_tick)

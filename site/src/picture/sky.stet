@@ -11,14 +11,14 @@ import ./geometry { Point, at, toward }
 const horizon = F64(grid.surface_row)
 const sky_width = F64(grid.width)
 
-// `gloom` runs from 0 in sunshine to 1 in a shower.
-pub fn draw(pen: Pen, venue: Venue, seconds: F64, gloom: F64) {
+// `top` is the highest row in shot, and `gloom` runs from 0 in sunshine to 1 in a shower.
+pub fn draw(pen: Pen, venue: Venue, top: F64, seconds: F64, gloom: F64) {
   morning = pen.create_linear_gradient(0, 0, 0, horizon)
   morning.add_color_stop(0, "#6fb4dc")
   morning.add_color_stop(0.65, "#c4e3e6")
   morning.add_color_stop(1, "#ffe7bd")
   pen.fill_style = morning
-  pen.fill_rect(-1, -200, sky_width + 2.0, horizon + 203.0)
+  fill_down_to(pen, top, horizon + 3.0)
   for radius in [8.0, 12.0, 18.0, 27.0] {
     brush.dot(pen, at(196.0, 58.0), radius, "rgb(255 250 220 / {60.0 / (radius * radius)})")
   }
@@ -31,7 +31,12 @@ pub fn draw(pen: Pen, venue: Venue, seconds: F64, gloom: F64) {
     draw_fronds(pen, at(chance.fraction(i, 5) * sky_width, horizon + 2.0), 11.0, 0.36, seconds)
   }
 
-  if gloom > 0.01 { draw_shower(pen, seconds, gloom) }
+  if gloom > 0.01 { draw_shower(pen, top, seconds, gloom) }
+}
+
+fn fill_down_to(pen: Pen, top: F64, bottom: F64) {
+  start = min(top, 0.0) - 1.0
+  pen.fill_rect(-1, start, sky_width + 2.0, bottom - start)
 }
 
 fn draw_volcano(pen: Pen, seconds: F64) {
@@ -105,9 +110,9 @@ fn draw_hide(pen: Pen, base: Point) {
   })
 }
 
-fn draw_shower(pen: Pen, seconds: F64, gloom: F64) {
+fn draw_shower(pen: Pen, top: F64, seconds: F64, gloom: F64) {
   pen.fill_style = "rgb(70 86 108 / {0.5 * gloom})"
-  pen.fill_rect(-1, -200, sky_width + 2.0, horizon + 207.0)
+  fill_down_to(pen, top, horizon + 7.0)
   for i in 0..160 {
     fallen = (chance.fraction(i, 8) + seconds * 1.1).floor_mod(1.0) * horizon
     drop = at(chance.fraction(i, 9) * (sky_width + 20.0) - fallen / 5.0, fallen)
