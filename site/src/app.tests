@@ -254,12 +254,17 @@ test "a key that's still down when a dialog opens doesn't lead the chick on fore
   expect stopped_at < 150 and to_go(tab) == stopped_at
 }
 
-test "on a phone, the page fits and one tap leads the chick" {
+fn on_a_phone() -> BrowserTab {
   tab = open_blank_tab()
   tab.add_touch_screen()
   tab.resize(360, 700)
   tab.visit("/")
   tab.set_frame_rate(4)
+  tab
+}
+
+test "on a phone, the page fits and one tap leads the chick" {
+  tab = on_a_phone()
   tab.tap("Begin coverage")
   wait(3s)
   tab.finger_down(picture, 172.0, 90.0)
@@ -267,6 +272,17 @@ test "on a phone, the page fits and one tap leads the chick" {
   wait(4s)
   expect to_go(tab) < 147
   expect not tab.overflows_horizontally(css("html"))
+}
+
+test "a press too many at the end of the highlights doesn't lose the climb" {
+  set_time_limit(300s)
+  tab = on_a_phone()
+  for button in ["Black Beach", "Just watch", "Begin coverage"] { tab.tap(button) }
+  while not tab.is_visible("Next") { wait(5s) }
+  tab.focus("Next")
+  while tab.is_visible("Next") { tab.press("enter") }
+  tab.press("enter")
+  expect tab.is_visible("The shake")
 }
 
 test "the picture shows the real ground: a lit pocket, dark ash, and a seam at 30 cm" {
