@@ -283,6 +283,25 @@ test "a press too many at the end of the highlights doesn't lose the climb" {
   while tab.is_visible("Next") { tab.press("enter") }
   tab.press("enter")
   expect tab.is_visible("The shake")
+
+  // However a highlight ends, a finger may be on its way to any place, and a key may come later.
+  for way_out in [some("Next"), "Skip to the result", none] {
+    tab.tap("The shake")
+    if way_out is some(button) { tab.tap(button) }
+    while tab.is_visible("Next") { wait(250ms) }
+    (stage, leave) = (tab.bounding_box(css(".stage")), tab.bounding_box("On to Fern Gully"))
+    wait(250ms)
+    tab.finger_down(css(".stage"), leave.x - stage.x + 20.0, leave.y - stage.y + 20.0)
+    tab.finger_up()
+    expect tab.is_visible("The shake")
+    wait(3s)
+    for key in ["enter", "space"] { tab.press(key) }
+    expect tab.is_visible("The shake")
+  }
+
+  for _ in 0..=tab.count(css(".results li")) { tab.press("tab") }
+  tab.press("enter")
+  expect tab.is_visible("Begin coverage")
 }
 
 test "the picture shows the real ground: a lit pocket, dark ash, and a seam at 30 cm" {
