@@ -228,6 +228,7 @@ test "the highlights roll, match the scoreboard, can be seen again, and lead on 
   tab.click("The shake")
   expect tab.texts(css(".replay span")) == ["The shake", finish]
   tab.click("Next")
+  wait(1s)
   tab.click("On to Fern Gully")
   expect tab.is_visible("Begin coverage") and figure(tab, "Kicks") == "0"
 }
@@ -299,6 +300,10 @@ test "a press too many at the end of the highlights doesn't lose the climb" {
     expect tab.is_visible("The shake")
   }
 
+  // The keyboard can still go on.
+  for button in ["The shake", "Next"] { tab.press_in(button, "enter") }
+  wait(1s)
+  expect tab.is_focused(css(".results h2"))
   for _ in 0..=tab.count(css(".results li")) { tab.press("tab") }
   tab.press("enter")
   expect tab.is_visible("Begin coverage")

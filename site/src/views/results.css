@@ -15,6 +15,7 @@
 }
 
 h2 { margin: 0; color: var(--gold); font: 400 clamp(1.5rem, 4cqw, 2.25rem) / 1.1 var(--serif) }
+h2:focus { outline: none }
 p { margin: 0; color: var(--faint); font-size: 0.9rem }
 
 /* If the picture is too small for all of this, only the list scrolls. */

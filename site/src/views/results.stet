@@ -10,8 +10,17 @@ pub view Results() {
   live feats = broadcast.on_air.reel.highlights.map(highlight => highlight.feat)
   live next = Venue.all[(Int(broadcast.on_air.tape.live.venue) + 1) % Venue.all.size]
 
+  // Going on can't be undone, so a press that was meant for the highlights mustn't do it. That's
+  // also why the heading takes the focus.
+  var can_go_on = false
+
+  task let_the_result_be_seen {
+    await sleep(1s)
+    @can_go_on = true
+  }
+
   <div class="results">
-    <h2>"Out and away in {@time}"</h2>
+    <h2 tabindex="-1" autofocus>"Out and away in {@time}"</h2>
     <p>"A lifetime best. Watch any moment again:"</p>
     <ul>
       for i, feat in @feats key i {
@@ -24,7 +33,7 @@ pub view Results() {
         </li>
       }
     </ul>
-    <button class="primary" autofocus on.click={broadcast.go_to(@next)}>
+    <button class="primary" disabled={not @can_go_on} on.click={broadcast.go_to(@next)}>
       "On to {@next.title}"
     </button>
   </div>
