@@ -33,14 +33,12 @@ pub live can_coax = @segment == :climbing and not @is_just_watching and not @is_
 fn new_coverage(venue: Venue) -> Coverage { Coverage(venue, Seeds.pick(), @chapters_told.value) }
 
 pub fn go_to(venue: Venue) {
+  drop_lure()
   @on_air = new_coverage(venue)
   @is_paused = false
 }
 
-pub fn begin() {
-  drop_lure()
-  @on_air.begin()
-}
+pub fn begin() { @on_air.begin() }
 
 // A climb that's under way can't be had back, so this asks first.
 pub action new_egg() {
