@@ -72,6 +72,15 @@ test "the chick digs only while an arrow key is held" {
   expect stopped_at < 148 and to_go(tab) == stopped_at
 }
 
+test "a held key keeps the chick going when the mouse leaves the picture" {
+  tab = hatched()
+  point_above_chick(tab)
+  tab.key_down("up")
+  tab.hover(css("h1"))
+  wait(3s)
+  expect to_go(tab) < 148
+}
+
 test "the clock starts with the coverage, and stops for a pause" {
   tab = open_page()
   wait(5s)
