@@ -72,13 +72,25 @@ test "the chick digs only while an arrow key is held" {
   expect stopped_at < 148 and to_go(tab) == stopped_at
 }
 
-test "a held key keeps the chick going when the mouse leaves the picture" {
+type MouseAct = point | press | release | leave
+
+test "a held key keeps the chick going, whatever the mouse does" {
+  set_time_limit(120s)
   tab = hatched()
   point_above_chick(tab)
   tab.key_down("up")
-  tab.hover(css("h1"))
-  wait(3s)
-  expect to_go(tab) < 148
+  for act in [MouseAct.press, :release, :leave, :point, :press, :leave, :release] {
+    match act {
+      :point => tab.point_at(picture, 20.0, 300.0)
+      :press => tab.pointer_down()
+      :release => tab.pointer_up()
+      :leave => tab.point_at(css("h1"), 5.0, 5.0)
+    }
+
+    before = to_go(tab)
+    wait(1s)
+    expect (act, to_go(tab) < before) == (act, true)
+  }
 }
 
 test "the clock starts with the coverage, and stops for a pause" {
