@@ -104,7 +104,7 @@ pub fn open_transcript() -> List<Line> {
   @on_air.captions.said
 }
 
-pub fn drop_lure() { @coaxing = Hand() }
+fn drop_lure() { @coaxing = Hand() }
 
 pub fn move_pointer(event: PointerEvent) {
   if @can_coax { @coaxing.point_at(at(event.x, event.y)) }
@@ -118,8 +118,10 @@ pub fn release_pointer() { @coaxing.release() }
 
 // A finger leaves the picture whenever it's lifted, and a tap should still leave its lure behind.
 pub fn lose_pointer(event: PointerEvent) {
-  if not event.touch and not event.pen { drop_lure() }
+  if not event.touch and not event.pen { cancel_pointer() }
 }
+
+pub fn cancel_pointer() { @coaxing.lose_pointer() }
 
 pub fn press_key(event: KeyEvent) {
   arrow = arrow_for(event.key) else return

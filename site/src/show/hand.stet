@@ -38,6 +38,8 @@ pub fn Hand.press(edit self, pixel: Point) {
 
 pub fn Hand.release(edit self) { @is_pressed = false }
 
+pub fn Hand.lose_pointer(edit self) { self = Hand { arrows: @arrows } }
+
 pub fn Hand.hold(edit self, arrow: Arrow) {
   if not @arrows.has(arrow) { @arrows.push(arrow) }
 }

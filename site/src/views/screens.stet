@@ -18,7 +18,7 @@ pub view MainScreen() {
     on.pointermove={broadcast.move_pointer(event)}
     on.pointerdown={broadcast.press_pointer(event)}
     on.pointerup={broadcast.release_pointer()}
-    on.pointercancel={broadcast.drop_lure()}
+    on.pointercancel={broadcast.cancel_pointer()}
     on.pointerleave={broadcast.lose_pointer(event)}
   ></canvas>
 }
