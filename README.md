@@ -61,9 +61,9 @@ neighbors wake from their naps and finish.
 
 **A stuck chick is shown the way.** It's proved that for as long as the chick is marked as stuck,
 Win has a route that it fits through, from where it is to 21 cm higher or to daylight (`Coverage`).
-It's also proved that no tick leaves her without a route until the chick is as high as hers goes, or
-is in the last 7 cm, however long that takes (`Coverage.tick`). That the chick is marked whenever a
-root or a stone stops it, and the arrow that she draws from that route, are only tested.
+It's also proved that each tick leaves that route as it was, or draws it afresh, until the chick is
+as high as it goes or in the last 7 cm (`Coverage.tick`). That the chick is marked whenever a root or
+a stone stops it, the arrow that Win draws, and that it's rubbed out at the end are only tested.
 
 **Every replay comes from what really happened on this climb.** It's proved that whatever is being
 replayed goes through the very states that the live climb was in, in order and down to the last grain

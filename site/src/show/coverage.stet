@@ -58,10 +58,15 @@ spec fn is_shown_the_way(ours: Climb, hint: Hint?) -> Bool {
   }
 }
 
-// There's no time limit on following the chalk. It's needed for as long as it leads higher than the
-// chick is, unless the chick is in the last 7 cm.
-spec fn is_still_needed(hint: Hint?, chick: Spot) -> Bool {
-  chick.y > breakthrough_row and hint is some(shown) and any it in shown.route { it.y < chick.y }
+// There's no time limit on following the chalk. Below the last 7 cm, a route that leads higher than
+// the chick is either left as it was, or drawn afresh from where the chick has got to.
+spec fn keeps_the_chalk(before: Hint?, ours: Climb, after: Hint?) -> Bool {
+  (chick, obstacles) = (ours.burrow.chick, ours.burrow.course.obstacles)
+  is_buried = chick.y > breakthrough_row and not ours.is_out()
+  if is_buried and before is some(was) and (any spot in was.route { spot.y < chick.y }) {
+    after is some(now)
+      and (now == was or leads_up(now.route, obstacles, chick, chick.y - 21 * grid.cells_per_cm))
+  }
 }
 
 pub fn Coverage.new(venue: Venue, seed: Int, chapters_told: Int) -> Coverage {
@@ -152,7 +157,7 @@ fn Coverage.lens(self) -> Lens {
 }
 
 fn Coverage.tick(edit self, lead: Lead) {
-  claim if is_still_needed(old @hint, @tape.live.burrow.chick) { @hint is not none }
+  claim keeps_the_chalk(old @hint, @tape.live, @hint)
 
   already_heard = @tape.live.record.events.size
   @tape.advance(match lead {
@@ -172,7 +177,7 @@ fn Coverage.tick(edit self, lead: Lead) {
 
 fn revise_hint(edit hint: Hint?, ways: Guide, ours: Climb, fresh: [Event]) {
   proved require ours.is_buried_or_out() and identical(ways.laid_out, ours.burrow.course)
-  claim if is_still_needed(old hint, ours.burrow.chick) { hint is not none }
+  claim keeps_the_chalk(old hint, ours, hint)
   claim if is_shown_the_way(ours, old hint) or fresh.any(event => event.what == :got_stuck) {
     is_shown_the_way(ours, hint)
   }
