@@ -354,6 +354,6 @@ fn Climb.hop_toward(edit self, perch: Spot) {
   if chick == perch { return }
   if perch.x != chick.x { @faces_left = perch.x < chick.x }
   step = chick.moved((perch.x - chick.x).clamp(-1, 1), (perch.y - chick.y).clamp(-1, 1))
-  tosses = @burrow.wriggle(step) else return
+  tosses = @burrow.wriggle(step) else panic("there's no root or stone in the open air")
   _ = @trickle.disturb(edit @burrow, tosses)
 }

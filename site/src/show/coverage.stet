@@ -145,9 +145,10 @@ fn Coverage.take_up(edit self, cue: Cue) {
 }
 
 fn Coverage.roll(edit self, category: Category) {
-  highlight = @reel.best(category) else return
-  @times_shown.get_or_insert(category, 0) += 1
-  words = reviews.review(highlight, @tape.live.seed + (@times_shown.get(category) else 0))
+  highlight = @reel.best(category) else panic("only what's on the reel is asked for")
+  showing = (@times_shown.get(category) else 0) + 1
+  @times_shown[category] = showing
+  words = reviews.review(highlight, @tape.live.seed + showing)
   @replay = Replay(highlight, is_underlined: reviews.calls_for_underline(words))
   @captions.say(words)
 }
