@@ -1,6 +1,5 @@
-import test_tabs {
-  BoundingBox, BrowserTab, TestColor, becomes_true, css, open_blank_tab, open_tab, wait,
-}
+import test_tabs { BoundingBox, BrowserTab, TestColor, becomes_true, css, open_tab, wait }
+import ./helpers { on_a_phone }
 
 with test_tabs
 
@@ -274,15 +273,6 @@ test "a key that's still down when a dialog opens doesn't lead the chick on fore
   stopped_at = to_go(tab)
   wait(3s)
   expect stopped_at < 150 and to_go(tab) == stopped_at
-}
-
-fn on_a_phone() -> BrowserTab {
-  tab = open_blank_tab()
-  tab.add_touch_screen()
-  tab.resize(360, 700)
-  tab.visit("/")
-  tab.set_frame_rate(4)
-  tab
 }
 
 test "on a phone, the page fits and one tap leads the chick" {

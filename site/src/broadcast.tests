@@ -1,4 +1,5 @@
-import test_tabs { BrowserTab, TestColor, css, open_blank_tab, wait }
+import test_tabs { BrowserTab, TestColor, css, wait }
+import ./helpers { on_a_phone }
 
 type AlwaysOne {}
 
@@ -9,15 +10,6 @@ AlwaysOne is Seeds {
 with test_tabs, Seeds = AlwaysOne {}
 
 const picture = css("#picture")
-
-fn on_a_phone() -> BrowserTab {
-  tab = open_blank_tab()
-  tab.add_touch_screen()
-  tab.resize(360, 700)
-  tab.visit("/")
-  tab.set_frame_rate(4)
-  tab
-}
 
 fn risen_cm(tab: BrowserTab) -> Int {
   tab.texts(css(".nests small"))[0].cut(' ').0.to_int() else panic("there's no number there")
