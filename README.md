@@ -11,6 +11,18 @@ Chromium. It has no sound.
     stet prove          # proves the claims
     stet test           # runs the tests, some of them in Chromium
 
+## Questions for the owner
+
+- **Should a scratch loosen all of a seam that a root or a stone has cut?** Only the piece that's
+  scratched runs. On about one climb in five, a tenth or more of the first seam stays put, though Win
+  may say "from end to end" or "a whole seam". Either every piece could run, or she could say less.
+- **Should a scrap of packed ash fall deep down too?** Below the top 13 cm, one that's cut off stays
+  where it is, as if the wall behind held it.
+- **Should a root stop the claws?** They reach about 2 cm past the chick's room, and scratch grains
+  from the far side of a thin root. The chick itself never gets through.
+- **Should a climb outlast a reload?** It doesn't, and there's no warning. **New egg** asks first
+  during the climb, but not during the highlights or the result.
+
 ## How to play
 
 Choose one of three grounds, and begin the coverage.
@@ -24,8 +36,9 @@ Choose one of three grounds, and begin the coverage.
 
 A best kick or a widest yawn is replayed beside the picture while play goes on. At the surface the
 chick shakes itself and flies, and the highlights roll. The commentators' friendship has fifteen
-chapters, and the browser remembers which comes next. Nothing else is saved, so a reload starts a
-new egg.
+chapters, and the browser remembers which comes next, in every tab. One that's cut short is begun
+again. Nothing else is saved, so a reload starts a new egg. The button for the next ground waits a
+second, so that a press that was meant for the highlights doesn't lose the result.
 
 ## The rules that it keeps
 
@@ -94,6 +107,10 @@ line before may be left out.
 
 **Win's chalk bears her out.** When she says that she has underlined a figure, it's underlined, and
 her writing stays in shot wherever the chick is. Both are only tested.
+
+**No chapter is skipped, and no call is out of date.** A chapter counts once its last line has been
+shown. The chick is only called asleep, tired or stuck, and the weather wet or dry, if it still is as
+the exchange begins. Both are only tested.
 
 ## The code
 
