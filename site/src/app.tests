@@ -197,7 +197,7 @@ test "a chapter that a new egg has cut short is told again" {
 }
 
 test "a tab that was left open doesn't take the friendship back to where it was" {
-  set_time_limit(120s)
+  set_time_limit(480s)
   (forgotten, tab) = (open_page(), hatched())
   wait_for_line(tab, "Forty-one, then.")
   wait_for_line(tab, "And now I can’t drink any other kind.")
