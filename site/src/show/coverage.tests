@@ -119,3 +119,31 @@ test "no ash hangs in the sky behind the result, and there's as much as at the e
   expect in_the_sky(ground).size == 0
   expect loose_over_air(ground).size == 0 and ground.amount_of(:ash) == ash
 }
+
+fn just_watched(venue: Venue, seed: Int) -> Coverage {
+  var coverage = begun(venue, seed)
+  while coverage.segment != :results { coverage.run(1, :by_instinct) }
+  coverage
+}
+
+fn Coverage.packed_sand(self, rows: Int) -> Int {
+  ground = @tape.live.burrow.ground
+  spots = List.filled_by(grid.width * rows, i => {
+    Spot { x: i % grid.width, y: grid.egg.y - i / grid.width }
+  })
+
+  spots.count(spot => ground.at(spot) == :seam)
+}
+
+test "a seam that has been dammed is called and replayed, but nobody says that it all came loose" {
+  (venue, seed, still_packed, opened, summary) =
+    each((Venue.black_beach, 21, 1429, 4, "In 2:01."), (:fern_gully, 25, 771, 1, "In 2:49."))
+  coverage = just_watched(venue, seed)
+
+  // The first seam lies within 130 rows of the egg.
+  expect coverage.packed_sand(130) == still_packed
+  expect coverage.tape.live.record.count(:opened_seam) == opened and coverage.has_said(summary)
+  expect coverage.has_said("Fine sand") and coverage.has_said("At 0:15")
+  expect not coverage.has_said("end to end") and not coverage.has_said("whole seam")
+  if venue == :black_beach { expect coverage.has_said("168 kicks, 2 naps") }
+}
