@@ -6,6 +6,8 @@ import ../rules/helpers { Errands, coaxed_or_guided, lures_for }
 import ../rules/neighbors
 import ../rules/record { clock }
 import ../rules/venue { Venue }
+import ./helpers as booth { highlight_of, words_of }
+import ./reviews
 
 fn dozing() -> Climb {
   var ours = Climb(:warm_slope, 0)
@@ -131,4 +133,25 @@ test "one centimeter isn't plural" {
   while ours.activity != :dozing { ours.advance(none) }
   nap = calls.call(:dozed_off, ours, 1) else panic("the chick is asleep")
   expect nap[0].text == "It’s gone for the nap, Win. At 1 centimeter."
+}
+
+const words_for_all: List<Text> = [
+  "all", "whole", "every", "entire", "entirely", "completely", "end", "lot", "empty", "emptied",
+]
+
+const words_for_running: List<Text> = [
+  "run", "runs", "running", "ran", "goes", "going", "gone", "loose", "loosened", "pours", "falls",
+]
+
+// The booth isn't told how much of a seam has run, and it may only be a few grains.
+test "whatever is said of a seam, live or over its replay, is true of one that was dammed" {
+  turn = each(0..12)
+  live = calls.call(:opened_seam, Climb(:warm_slope, 0), turn) else panic("a seam is always news")
+  exchange = each(live, reviews.review(highlight_of(:seam, 450), turn))
+  expect words_of(exchange[0].text).any(word => word is "seam" | "sand")
+  for line in exchange {
+    words = words_of(line.text.replace("all day", ""))
+    expect words.filter(word => words_for_all.has(word)) == []
+    expect words.has("some") or words.filter(word => words_for_running.has(word)) == []
+  }
 }
