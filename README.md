@@ -13,9 +13,6 @@ Chromium. It has no sound.
 
 ## Questions for the owner
 
-- **Should a scratch loosen all of a seam that a root or a stone has cut?** Only the piece that's
-  scratched runs. On about one climb in five, a tenth or more of the first seam stays put, though Win
-  may say "from end to end" or "a whole seam". Either every piece could run, or she could say less.
 - **Should a scrap of packed ash fall deep down too?** Below the top 13 cm, one that's cut off stays
   where it is, as if the wall behind held it.
 - **Should a root stop the claws?** They reach about 2 cm past the chick's room, and scratch grains
@@ -31,7 +28,8 @@ Choose one of three grounds, and begin the coverage.
   and it keeps going.
 - **Hold still,** and it yawns and dozes. A nap puts the spring back in its legs.
 - Go around roots and pumice. If the chick gets stuck, Win chalks a way out. Damp ash is slow, and
-  a seam of fine sand runs as soon as it's scratched.
+  a seam of fine sand runs as soon as it's scratched. A root or a stone may dam a seam, so nobody
+  says that all of one came loose.
 - **Just watch** lets the chick find its own way, and **Transcript** has the last 300 lines.
 
 A best kick or a widest yawn is replayed beside the picture while play goes on. At the surface the

@@ -139,17 +139,18 @@ const pumice: List<Exchange> = [
   [win("It has met some pumice."), sione("And been very gracious about it, I thought.")],
 ]
 
+// A root or a stone may dam a seam, so these have to be true however little of it has run.
 const seams: List<Exchange> = [
   [
-    sione("It’s opened a seam! Oh, watch it run."),
-    win("Every grain is going somewhere. I find that restful."),
+    sione("It’s opened a seam! Oh, I do love a trickle."),
+    win("Grain by grain, and no pushing. I find that restful."),
   ],
   [
-    win("Fine sand, loosened from end to end."),
+    win("Fine sand, and it has sprung a leak."),
     sione("Like an egg timer. Sorry. Poor choice of words."),
   ],
   [
-    sione("There goes the sand. What does it sound like, Win?"),
+    sione("There goes some sand. What does it sound like, Win?"),
     win("Like someone saying “shh,” very kindly."),
   ],
   [win("A seam, and a beauty."), sione("I could watch that all day. Well, I do.")],

@@ -32,11 +32,11 @@ pub fn review(highlight: Highlight, turn: Int) -> Exchange {
     ]
     :seam => [
       [
-        win("At {time}, one claw opened a whole seam."),
+        win("At {time}, one claw struck a seam of sand."),
         sione("I gasped. I’d like to apologize for the noise."),
       ],
       [
-        sione("The seam, at {time}. Just a touch, and away it goes."),
+        sione("The seam, at {time}. Just a touch, and out comes a trickle."),
         win("And not a grain lost. I checked."),
       ],
     ]
