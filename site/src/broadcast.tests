@@ -1,4 +1,4 @@
-import test_tabs { BrowserTab, TestColor, css, wait }
+import test_tabs { BrowserTab, TestColor, becomes_true, css, role, wait }
 import ./helpers { on_a_phone }
 
 type AlwaysOne {}
@@ -34,4 +34,56 @@ test "the last tap of one climb leaves no mark over the next egg" {
   wait(1s)
   tab.tap("On to Fern Gully")
   expect over_the_egg(tab) == untouched
+}
+
+fn watching_black_beach() -> BrowserTab {
+  tab = on_a_phone()
+  for button in ["Black Beach", "Just watch", "Begin coverage"] { tab.tap(button) }
+  tab
+}
+
+fn at_the_first_highlight() -> BrowserTab {
+  tab = watching_black_beach()
+  while not tab.is_visible("Skip to the result") { wait(2s) }
+  expect tab.texts(css(".replay span"))[0] == "The hatch"
+  tab
+}
+
+fn our_finish(tab: BrowserTab) -> Text { tab.texts(css("tbody tr:first-child td"))[3] }
+
+fn expect_a_fresh_egg(tab: BrowserTab) {
+  expect tab.is_visible("Begin coverage") and tab.count(role(:dialog)) == 0
+  expect tab.texts(css("aside h2")) == ["Black Beach"]
+  expect risen_cm(tab) == 0 and our_finish(tab) == "–"
+}
+
+test "New egg asks during the highlights, and staying leads on to the result, where it doesn't" {
+  set_time_limit(300s)
+  tab = at_the_first_highlight()
+  finish = our_finish(tab)
+  tab.tap("New egg")
+  expect tab.is_visible("You won’t see this chick’s result.") and tab.count(role(:dialog)) == 1
+  tab.tap("Stay")
+  expect becomes_true(120s, () => tab.is_visible("Out and away in {finish}"))
+  tab.tap("New egg")
+  expect_a_fresh_egg(tab)
+}
+
+test "leaving during the highlights brings a fresh egg on the same ground" {
+  set_time_limit(300s)
+  tab = at_the_first_highlight()
+  for button in ["New egg", "Leave"] { tab.tap(button) }
+  expect_a_fresh_egg(tab)
+}
+
+test "New egg doesn't ask during a highlight that's watched again, but does on the next climb" {
+  set_time_limit(300s)
+  tab = at_the_first_highlight()
+  for button in ["Skip to the result", "The shake"] { tab.tap(button) }
+  wait(1s)
+  expect tab.texts(css(".replay span"))[0] == "The shake"
+  tab.tap("New egg")
+  expect_a_fresh_egg(tab)
+  for button in ["Begin coverage", "New egg"] { tab.tap(button) }
+  expect tab.is_visible("Leave this nest?")
 }
