@@ -4,6 +4,7 @@ import widgets/dialog
 import ./broadcast { RandomSeeds, Seeds }
 import ./rules/climb { course_cm }
 import ./rules/record { clock }
+import ./show/coverage { Coverage }
 import ./views/commentators { Booth, Transcript }
 import ./views/lobby { Lobby }
 import ./views/replays { Highlights, Inset }
@@ -12,6 +13,11 @@ import ./views/scoreboard { Scoreboard }
 import ./views/screens { MainScreen }
 
 with Seeds = RandomSeeds {}
+
+// No handler discards a climb without a yes, unless it hasn't begun or its result has been shown.
+claim before broadcast.go_to(_) {
+  dialog.confirm returned true or Coverage.has_result_to_come returned false
+}
 
 view Page() {
   <main

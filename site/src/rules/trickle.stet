@@ -1,5 +1,5 @@
-// Loose grains fall, and a seam that has been scratched comes loose as far as any root or stone that
-// dams it. Only the cells near a change are looked at, so ground that's at rest costs nothing.
+// Loose grains fall, and a seam that has been scratched comes loose as far as any root or stone
+// that dams it. Only the cells near a change are looked at, so ground that's at rest costs nothing.
 import ./burrow { Burrow, Toss, covers }
 import ./chance
 import ./course { chick_radius, daylight_row }

@@ -38,7 +38,7 @@ pub type Coverage {
   pub readonly replay: Replay? = none,
   pub readonly hint: Hint? = none,
   playlist: List<Category> = [],
-  has_signed_off: Bool = false,
+  has_shown_result: Bool = false,
   times_shown: Map<Category, Int> = Map(),
   part_of_tick: F64 = 0.0,
 }
@@ -47,6 +47,15 @@ pub type Coverage {
   // Every highlight and replay is from this climb, and no feat in its record beats the highlight.
   claim @reel.is_cut_from(@tape) and @reel.has_the_best(@tape.live.record.events, @tape.live.tick)
   claim if @replay is some(playing) { @tape.has_filmed(playing.highlight.clip) }
+  claim if @segment == :results { @has_shown_result }
+  claim if @segment == :lobby { not @has_shown_result }
+
+// Once a climb has begun, its result is still to come until a call leaves it on the screen.
+spec fn minds_the_result(before: Coverage, after: Coverage) -> Bool {
+  is_owed = before.has_result_to_come() or before.segment == :lobby
+  after.has_result_to_come() == (is_owed and after.segment is :climbing | :highlights)
+    and (after.segment != :lobby or before.segment == :lobby)
+}
 
 // For as long as the chick is stuck, Win has a route from where it is to 21 cm higher, or to
 // daylight.
@@ -70,6 +79,8 @@ spec fn keeps_the_chalk(before: Hint?, ours: Climb, after: Hint?) -> Bool {
 }
 
 pub fn Coverage.new(venue: Venue, seed: Int, chapters_told: Int) -> Coverage {
+  claim result.segment == :lobby
+
   ours = Climb(venue, seed)
   var welcome = Captions()
   welcome.say(calls.welcome(venue))
@@ -84,13 +95,19 @@ pub fn Coverage.new(venue: Venue, seed: Int, chapters_told: Int) -> Coverage {
 }
 
 pub fn Coverage.begin(edit self) {
+  claim minds_the_result(old self, self)
+
   if @segment == :lobby { @segment = :climbing }
 }
+
+pub fn Coverage.has_result_to_come(self) -> Bool { @segment != :lobby and not @has_shown_result }
 
 pub fn Coverage.skip_to_chapter(edit self, number: Int) { @director.skip_to_chapter(number) }
 
 // The rules run at a fixed rate, however fast the frames come.
 pub fn Coverage.advance(edit self, seconds: F64, lead: Lead) {
+  claim minds_the_result(old self, self)
+
   if @segment != :lobby { @part_of_tick += seconds * F64(ticks_per_second) }
   while @part_of_tick >= 1.0 {
     @part_of_tick -= 1.0
@@ -118,6 +135,8 @@ fn Coverage.fill_silence(edit self) {
 }
 
 pub fn Coverage.play(edit self, take playlist: List<Category>) {
+  claim minds_the_result(old self, self)
+
   if not @tape.live.is_out() { return }
   @segment = :highlights
   @playlist = playlist
@@ -125,16 +144,20 @@ pub fn Coverage.play(edit self, take playlist: List<Category>) {
 }
 
 pub fn Coverage.next_highlight(edit self) {
+  claim minds_the_result(old self, self)
+
   if @playlist.is_empty() { return @show_results() }
   @roll(@playlist.remove(0))
 }
 
 pub fn Coverage.show_results(edit self) {
+  claim minds_the_result(old self, self)
+
   if @segment != :highlights { return }
   @segment = :results
   @replay = none
-  @captions.say(if @has_signed_off { [] } else { reviews.sign_off(@tape.live) })
-  @has_signed_off = true
+  @captions.say(if @has_shown_result { [] } else { reviews.sign_off(@tape.live) })
+  @has_shown_result = true
 }
 
 fn Coverage.take_up(edit self, cue: Cue) {
