@@ -17,8 +17,7 @@ Chromium. It has no sound.
   where it is, as if the wall behind held it.
 - **Should a root stop the claws?** They reach about 2 cm past the chick's room, and scratch grains
   from the far side of a thin root. The chick itself never gets through.
-- **Should a climb outlast a reload?** It doesn't, and there's no warning. **New egg** asks first
-  during the climb, but not during the highlights or the result.
+- **Should a climb outlast a reload?** It doesn't, and there's no warning.
 
 ## How to play
 
@@ -31,6 +30,8 @@ Choose one of three grounds, and begin the coverage.
   a seam of fine sand runs as soon as it's scratched. A root or a stone may dam a seam, so nobody
   says that all of one came loose.
 - **Just watch** lets the chick find its own way, and **Transcript** has the last 300 lines.
+- **New egg** starts again on the same ground. It asks first, until the result has been shown once.
+  A climb goes on behind the question, but its highlights wait for the answer.
 
 A best kick or a widest yawn is replayed beside the picture while play goes on. At the surface the
 chick shakes itself and flies, and the highlights roll. The commentators' friendship has fifteen
@@ -93,6 +94,11 @@ chicks that are steered at random and left to doze. A seam counts once, even if 
 has cut it in pieces. A root or a stone is bumped again only after 20 steps without a push against
 it. The three neighbors dig through grounds of their own by the same rules, so their splits are real
 too.
+
+**New egg never discards an unseen result without asking.** It's proved that the page only lays a new
+egg after a yes, or after finding that there's no result still to come (app.stet). It's also proved
+that a result is to come from the start of the coverage until the broadcast first goes to it
+(`minds_the_result`). The question's words, and that the result is then drawn, are only tested.
 
 **A replay never hides the live chick or the way that Win has chalked.** It plays outside the live
 picture, which doesn't move for it: above the scoreboard in a large window, and next to the captions

@@ -71,7 +71,7 @@ view Controls() {
     <button
       class="ghost small"
       disabled={broadcast.segment == :lobby}
-      on.click={broadcast.new_egg()}
+      on.click={broadcast.new_egg(broadcast.on_air.tape.live.venue)}
     >
       <Icon name={icons.egg}/>"New egg"
     </button>

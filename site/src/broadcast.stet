@@ -32,7 +32,7 @@ pub live can_coax = @segment == :climbing and not @is_just_watching and not @is_
 
 fn new_coverage(venue: Venue) -> Coverage { Coverage(venue, Seeds.pick(), @chapters_told.value) }
 
-pub fn go_to(venue: Venue) {
+fn go_to(venue: Venue) {
   drop_lure()
   @on_air = new_coverage(venue)
   @is_paused = false
@@ -40,22 +40,23 @@ pub fn go_to(venue: Venue) {
 
 pub fn begin() { @on_air.begin() }
 
-// A climb that's under way can't be had back, so this asks first.
-pub action new_egg() {
+// A climb can't be had back, so this asks first, until its result has been shown.
+pub action new_egg(venue: Venue) {
   skip if running
 
   drop_lure()
-  if @segment == :climbing {
+  if @on_air.has_result_to_come() {
+    loss = if @segment == :climbing { "highlights" } else { "result" }
     is_sure = await dialog.confirm(
       "Leave this nest?",
-      detail: "You won’t see this chick’s highlights.",
+      detail: "You won’t see this chick’s {loss}.",
       accept: "Leave",
       decline: "Stay",
     )
     if not is_sure { return }
   }
 
-  go_to(@on_air.tape.live.venue)
+  go_to(venue)
 }
 
 pub fn play(playlist: [Category]) {
@@ -86,6 +87,9 @@ pub fn set_just_watching(is_on: Bool) {
 // `size` is that of the main picture, in pixels.
 pub fn advance(seconds: F64, size: Point) {
   if @is_paused { return }
+
+  // The highlights wait for an answer, or they'd show what the question says will be missed.
+  if new_egg.running and @segment == :highlights { return }
   @coaxing.aim(@on_air.shot.camera(size), @on_air.tape.live.burrow.chick)
   @on_air.skip_to_chapter(@chapters_told.value)
   told = @on_air.director.chapters_told

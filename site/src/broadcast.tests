@@ -87,3 +87,16 @@ test "New egg doesn't ask during a highlight that's watched again, but does on t
   for button in ["Begin coverage", "New egg"] { tab.tap(button) }
   expect tab.is_visible("Leave this nest?")
 }
+
+test "however long the question is left open, what it says would be missed hasn't been shown" {
+  set_time_limit(300s)
+  tab = watching_black_beach()
+  tab.tap("New egg")
+  while our_finish(tab) == "–" { wait(5s) }
+  for loss in ["highlights", "result"] {
+    wait(40s)
+    expect tab.is_visible("You won’t see this chick’s {loss}.")
+    expect tab.texts(css(".replay span"))[0] == "The hatch"
+    for button in ["Stay", "New egg"] { tab.tap(button) }
+  }
+}

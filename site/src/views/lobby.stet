@@ -12,7 +12,7 @@ pub view Lobby() {
   <div class="lobby">
     <div class="venues" role="group" aria-label="Today’s ground">
       for venue in Venue.all {
-        <button aria-pressed={venue == @chosen} on.click={broadcast.go_to(venue)}>
+        <button aria-pressed={venue == @chosen} on.click={broadcast.new_egg(venue)}>
           {venue.title}
         </button>
       }

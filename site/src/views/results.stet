@@ -33,7 +33,7 @@ pub view Results() {
         </li>
       }
     </ul>
-    <button class="primary" disabled={not @can_go_on} on.click={broadcast.go_to(@next)}>
+    <button class="primary" disabled={not @can_go_on} on.click={broadcast.new_egg(@next)}>
       "On to {@next.title}"
     </button>
   </div>
