@@ -526,3 +526,33 @@ test "in any window, the picture, the caption and the next button are in view to
   tab.click("Skip to the result")
   expect_in_each_window(tab, "On to Fern Gully", frames: [".stage", ".results"])
 }
+
+// The four heights are always given in figures. If there are shafts too, each marker is as far up
+// its own as the chick is, and 25 cm moves it by more than half of its size.
+fn expect_readable_nests(tab: BrowserTab) {
+  figures = tab.bounding_boxes(css(".nests small"))
+  expect figures.count(it => is_inside(it, tab.bounding_box(css(".nests")))) == 4
+  if not tab.is_visible(css(".shaft")) and not tab.is_visible(css(".bubble")) { return }
+  (shafts, markers) = (tab.bounding_boxes(css(".shaft")), tab.bounding_boxes(css(".bubble")))
+  for i in 0..4 {
+    (shaft, marker) = (shafts[i], markers[i])
+    pixels_per_cm = shaft.height / 150.0
+    expect 25.0 * pixels_per_cm > 0.6 * marker.height
+    risen = F64(number_in(tab, ".nests li:nth-child({i + 1}) small"))
+    expect (marker.y + marker.height / 2.0).is_near(shaft.y + (150.0 - risen) * pixels_per_cm, 1.0)
+  }
+}
+
+fn wait_for_a_replay_at_50_cm(tab: BrowserTab) {
+  while to_go(tab) > 100 or tab.count(inset) == 0 { wait(1s) }
+  expect to_go(tab) > 80
+}
+
+test "during a replay at 1280 by 800, the nests don't mislead" {
+  set_time_limit(180s)
+  tab = hatched()
+  tab.click("Just watch")
+  wait_for_a_replay_at_50_cm(tab)
+  tab.resize(1280, 800)
+  expect_readable_nests(tab)
+}
