@@ -556,3 +556,25 @@ test "during a replay at 1280 by 800, the nests don't mislead" {
   tab.resize(1280, 800)
   expect_readable_nests(tab)
 }
+
+test "in any window, the nests can be read, and only a replay ever takes their shafts away" {
+  set_time_limit(300s)
+  tab = hatched()
+  tab.click("Just watch")
+  wait_for_a_replay_at_50_cm(tab)
+  in_each_window(tab, _ => expect_readable_nests(tab))
+
+  // Somewhere in here, the room for the shafts runs out.
+  for height in 520..=1000 by 20 {
+    tab.resize(1280, height)
+    expect_readable_nests(tab)
+  }
+
+  expect tab.count(inset) == 1 and tab.is_visible(css(".shaft"))
+  tab.resize(360, 360)
+  while tab.count(inset) == 1 { wait(250ms) }
+  in_each_window(tab, _ => {
+    expect_readable_nests(tab)
+    expect tab.is_visible(css(".shaft"))
+  })
+}
