@@ -104,6 +104,10 @@ that a result is to come from the start of the coverage until the broadcast firs
 picture, which doesn't move for it: above the scoreboard in a large window, and next to the captions
 in a small one. This is only tested, in 22 windows from 360 by 360 up.
 
+**The nests show who leads.** Wherever there are shafts, each marker is as far up its own as the chick
+is, and 25 cm moves it by more than half of its size. Where a replay leaves no room for that, the
+heights are given in figures alone. That's tested in the same windows, and at 25 more heights.
+
 **The picture and the current caption are in view together,** whole and without scrolling, and so
 are the replay and the buttons that begin, skip and go on. That's tested in the same windows. In a
 small one the scoreboard is below, and the page's title, the lobby's headline, the portraits and the

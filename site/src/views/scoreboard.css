@@ -19,14 +19,18 @@ h2 { margin: 0; font: 400 1.2rem var(--serif) }
 
 .nests {
   --sky: linear-gradient(#8cc5e2, #ffe7bd);
+  position: relative;
   display: flex;
   flex: 1 0 11rem;
   margin: 0;
-  padding: 1.75rem 0 0.375rem;
+  padding: 0;
   border-radius: 0.5rem;
-  background: var(--sky) top / 100% 1.75rem no-repeat, linear-gradient(#655354, #3a2b2f);
+  background: linear-gradient(#655354, #3a2b2f);
   list-style: none;
+  container-type: size;
 }
+
+.nests::before { content: ""; position: absolute; inset: 0 0 auto; height: 1.75rem; border-radius: 0.5rem 0.5rem 0 0; background: var(--sky) }
 
 /* The shafts give up the room that a replay takes, so that the figures stay in sight. */
 @media (width > 56rem) and (height > 32rem) {
@@ -34,7 +38,7 @@ h2 { margin: 0; font: 400 1.2rem var(--serif) }
 }
 
 .nests.raining { --sky: repeating-linear-gradient(105deg, #66788f 0 9px, #b9d3ee 9px 10px) }
-.nests li { display: grid; flex: 1; grid-template-rows: 1fr auto auto; font-size: 0.75rem; line-height: 1.25; text-align: center }
+.nests li { display: grid; flex: 1; grid-template-rows: 1fr auto auto; padding: 1.75rem 0 0.375rem; font-size: 0.75rem; line-height: 1.25; text-align: center }
 .nests small { color: var(--faint); font-size: inherit }
 .nests li:first-child b { color: var(--gold) }
 
@@ -57,6 +61,13 @@ h2 { margin: 0; font: 400 1.2rem var(--serif) }
 }
 
 li:first-child .bubble { background: var(--gold); box-shadow: 0 0 0.75rem var(--orange) }
+
+/* A shorter shaft would put every chick near the sky, so the heights are left to the figures. */
+@container (height < 10.75rem) {
+  .nests::before, .shaft { display: none }
+  .nests li { grid-template-rows: none; align-content: center; gap: 0.25rem; padding: 0 }
+  .nests small { color: inherit; font-size: 1.1rem; font-weight: 600 }
+}
 
 .splits { flex: none; border: 0; background: none }
 .splits :global(:is(th, td)) { height: auto; padding: 0.3rem 0.4rem; background: none; font-size: 0.8125rem }
