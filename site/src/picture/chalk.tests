@@ -157,3 +157,20 @@ test "wherever the chick gets stuck, the chalk shows a way out" (
     on_air.advance(8.0, :by_instinct)
   }
 }
+
+test "Win writes the figure that was measured, and rings the toes of the foot that kicked" {
+  reel = reel_at(:warm_slope, each(0..4), 150, (0, -1))
+  for highlight in reel.highlights {
+    var replay = Replay(highlight)
+    while replay.chalked() < 1.0 { replay.advance(0.25) }
+    (marks, bird) = (diagram_of(replay), replay.shot.puppet)
+    measure = highlight.feat.measure() else continue
+    expect marks.any(mark => mark is :label(text, _) and text.trim_suffix("!") == measure)
+    :kick(kick) = highlight.feat else continue
+    for tip in feet.toe_tips(if kick.foot == :left { bird.pose.left } else { bird.pose.right }) {
+      expect marks.any(mark => {
+        mark is :stroke(line) and line.all(point => (point - bird.locate(tip)).length() < 3.2)
+      })
+    }
+  }
+}

@@ -1,4 +1,5 @@
 import ../booth/friendship
+import ../booth/helpers as booth { facts_in }
 import ../rules/grid
 import ../rules/helpers { in_the_sky, loose_over_air }
 import ../rules/record { clock }
@@ -146,4 +147,21 @@ test "a seam that has been dammed is called and replayed, but nobody says that i
   expect coverage.has_said("Fine sand") and coverage.has_said("At 0:15")
   expect not coverage.has_said("end to end") and not coverage.has_said("whole seam")
   if venue == :black_beach { expect coverage.has_said("168 kicks, 2 naps") }
+}
+
+// The feet, figures and times that are given over one showing of a highlight.
+fn Coverage.facts_over(edit self, category: Category) -> List<Text> {
+  heard = @captions.said.size
+  @play([category])
+  while @segment == :highlights { @advance(0.25, :by_instinct) }
+  @captions.said[heard..].flat_map(line => facts_in(line.text)).sorted()
+}
+
+test "however often they're watched, a left-footed kick stays left and a seam stays at 0:13" {
+  var coverage = just_watched(:warm_slope, 1)
+  coverage.run(180, :by_instinct)
+  for _ in 0..3 {
+    expect coverage.facts_over(:kick) == ["461 grains", "left foot"]
+    expect coverage.facts_over(:seam) == ["0:13"]
+  }
 }
