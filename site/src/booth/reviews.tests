@@ -1,5 +1,6 @@
 import ../rules/record { Foot, Yawn }
-import ../rules/reel { Feat }
+import ../rules/reel { Feat, Reel }
+import ../rules/tape { Tape }
 import ./helpers { facts_in, highlight_of, stopwatch, words_of }
 
 fn text_of(words: Exchange) -> Text { words.map(line => line.text).join(" ") }
@@ -30,4 +31,13 @@ test "each review gives its own highlight's foot, figure or time, and no other" 
       expect words_of(said).any(word => subjects.has(word))
     }
   }
+}
+
+// A chick yawns whenever it's left alone, and a review isn't told why.
+test "the yawn of a chick that has never kicked isn't put down to tiredness" {
+  var film = Tape(Climb(:warm_slope, 1)), reel = Reel()
+  while not reel.watch(film).has(:yawn) { film.advance(none) }
+  expect not film.live.is_tired()
+  said = text_of(review(reel.best(:yawn) else panic("it has just yawned"), each(0..12)))
+  expect ["tired", "weary", "exhaust", "heavy", "worn out"].filter(it => said.contains(it)) == []
 }
