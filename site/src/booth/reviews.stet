@@ -79,7 +79,7 @@ fn yawns(measure: Str) -> List<Exchange> {
     ],
     [
       win("If we stop the yawn just there, it’s a full {measure}."),
-      sione("And no coaching. That’s raw tiredness."),
+      sione("And no coaching. That’s raw talent."),
     ],
     [
       win("I want to go back to that yawn. I make it {measure}."),
