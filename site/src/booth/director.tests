@@ -93,24 +93,32 @@ test "a nap is time for the next chapter of the friendship" {
   expect director.chapters_told == 1
 }
 
-test "a split is compared with the quickest neighbor's real one" {
+test "at either mark, a split is compared with the quickest neighbor's real one at that mark" {
+  set_time_limit(120s)
+
+  // Cinder is nearly always the quickest, so the others get their turn without it.
   var nests = neighbors.nests_around(:warm_slope, 0).reversed(), first: (Int, Text)? = none
-  for tick in 1..=4000 {
+  nests.truncate(each(1..=3))
+  cm = each(50, 100)
+  for tick in 1..=7000 {
     for edit nest in nests {
       nest.advance()
-      if first is none and nest.climb.risen_cm() == 50 { first = (tick, nest.who.title) }
+      if first is none and nest.climb.risen_cm() == cm { first = (tick, nest.who.title) }
     }
   }
 
-  (best, leader) = first else panic("someone is past 50 cm by now")
-  (later_by, verdict) = each(
+  (best, leader) = first else panic("someone is past the mark by now")
+  verdicts: List<(Int, Text)> = [
     (-1, ", ahead of every nest on the hill."),
     (0, ". That’s level with {leader}."),
     (30, ". That’s 1 second behind {leader}."),
     (1800, ". That’s 60 seconds behind {leader}."),
-  )
-  said = analysis.split(50, best + later_by, nests)[0].text
-  expect said == "Through 50 centimeters in {clock(best + later_by)}{verdict}"
+  ]
+
+  for (later_by, verdict) in verdicts {
+    said = analysis.split(cm, best + later_by, nests)[0].text
+    expect said == "Through {cm} centimeters in {clock(best + later_by)}{verdict}"
+  }
 }
 
 test "a nap's length is given in seconds, and each foot is credited with its own grains" {

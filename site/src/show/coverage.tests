@@ -165,3 +165,9 @@ test "however often they're watched, a left-footed kick stays left and a seam st
     expect coverage.facts_over(:seam) == ["0:13"]
   }
 }
+
+test "the second split is set against Cinder's second, and not its first" {
+  coverage = just_watched(:warm_slope, 1)
+  expect coverage.nests[0].climb.record.tick_of(:passed(100)).map(clock) == "1:24"
+  expect coverage.has_said("Through 100 centimeters in 1:42. That’s 18 seconds behind Cinder.")
+}
