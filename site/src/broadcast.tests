@@ -1,13 +1,13 @@
 import test_tabs { BrowserTab, TestColor, becomes_true, css, role, wait }
 import ./helpers { on_a_phone }
 
-type AlwaysOne {}
+type Always { seed: Int }
 
-AlwaysOne is Seeds {
-  fn pick(self) -> Int { 1 }
+Always is Seeds {
+  fn pick(self) -> Int { @seed }
 }
 
-with test_tabs, Seeds = AlwaysOne {}
+with test_tabs, Seeds = Always { seed: 1 }
 
 const picture = css("#picture")
 
@@ -99,4 +99,22 @@ test "however long the question is left open, what it says would be missed hasn'
     expect tab.texts(css(".replay span"))[0] == "The hatch"
     for button in ["Stay", "New egg"] { tab.tap(button) }
   }
+}
+
+// An icon has no name on the page, so it's known by how its outline begins.
+fn icon_of(tab: BrowserTab, nest: Int) -> Text {
+  outline = tab.attribute(css(".nests li:nth-child({nest}) path"), "d") else panic("it has one")
+  if outline.starts_with("M16 7h") { return "bird" }
+  if outline.starts_with("M20.985") { "moon" } else { outline }
+}
+
+test "each marker shows the moon or the bird, as its chick is" with Seeds = Always { seed: 25 } {
+  set_time_limit(180s)
+  tab = on_a_phone()
+  for button in ["Fern Gully", "Begin coverage"] { tab.tap(button) }
+  wait(98250ms)
+  expect tab.texts(css("#clock")) == ["1:38"]
+  expect tab.texts(css(".nests b")) == ["Our chick", "Cinder", "Tephra", "Bernard"]
+  expect [1, 2, 3, 4].map(nest => icon_of(tab, nest)) == ["moon", "bird", "moon", "moon"]
+  expect tab.texts(css(".nests small"))[3] == "62 cm"
 }

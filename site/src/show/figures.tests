@@ -1,3 +1,4 @@
+import ../booth/analysis
 import ../rules/climb { Activity }
 import ../rules/course { Kind }
 import ../rules/grid { Spot }
@@ -225,4 +226,39 @@ test "however the chick is led, each seam is counted once, as it's first scratch
 
 test "a few grains that a root has cut off from their seam aren't another seam" {
   expect_true_seams(:fern_gully, 40, [320, 321, 322, 323])
+}
+
+fn remarks_on(ours: Climb, nests: [Nest]) -> List<Text> {
+  List.filled_by(6, turn => analysis.remark(ours, nests, turn)[0].text)
+}
+
+test "a chick that's asleep is marked and called asleep, though it isn't tired" {
+  var ours = Climb(:fern_gully, 25), nests = neighbors.nests_around(:fern_gully, 25)
+  for _ in 0..98 * 30 {
+    ours.advance(none)
+    for edit nest in nests { nest.advance() }
+  }
+
+  expect not ours.is_tired() and not nests.any(nest => nest.climb.is_tired())
+  expect markers(ours, nests).map(it => it.is_dozing) == [true, false, true, true]
+  remarks = remarks_on(ours, nests)
+  expect remarks.has("Next door, Bernard is asleep at 62 centimeters.")
+  expect remarks.has("There are 138,773 grains of ash here, just as there were at the egg.")
+}
+
+// A chick that's never allowed to rest yawns as it tires, and digs on.
+test "a chick that's tired isn't marked or called asleep, and its yawn is counted without a nap" {
+  var ours = Climb(:warm_slope, 1)
+  ways = Guide(ours.burrow.course)
+  while not ours.is_tired() or ours.activity is not :kicking(_) {
+    ours.advance(coaxed_or_guided(ours, [], ways))
+  }
+
+  nests: List<Nest> = [Nest { who: :tephra, climb: ours }]
+  expect markers(ours, nests).map(it => it.is_dozing) == [false, false]
+  remarks = remarks_on(ours, nests)
+  expect remarks.has("Around the grounds, Tephra has reached {ours.risen_cm()} centimeters.")
+
+  // Each kick takes 8 of its 1,000, and it's tired below 250.
+  expect remarks.has("That’s 94 kicks and 1 yawn.") and figure(ours, "Naps") == "0"
 }
