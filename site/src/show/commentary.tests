@@ -1,0 +1,153 @@
+// A fact checker, who hears each line as it's begun and looks at how things stand just then.
+import ../booth/analysis
+import ../booth/friendship
+import ../booth/helpers as booth { facts_in, stopwatch, words_of }
+import ../rules/climb { Climb }
+import ../rules/grid { Spot }
+import ../rules/helpers { lures_for }
+import ../rules/neighbors { Nest }
+import ../rules/record { Foot, Happening }
+import ../rules/reel { Highlight }
+import ../rules/venue { Venue }
+import ./coverage { Coverage }
+
+fn ash_in(ours: Climb) -> Int {
+  spots =
+    List.filled_by(grid.width * grid.height, i => Spot { x: i % grid.width, y: i / grid.width })
+  spots.count(spot => ours.burrow.ground.at(spot) is :ash | :trodden | :damp | :clod)
+}
+
+fn height_of(its: Climb) -> Text {
+  ((grid.egg.y - its.burrow.chick.y) / 3).with_noun("centimeter", "centimeters")
+}
+
+fn grains_of(ours: Climb, foot: Foot) -> Text {
+  ours.record.kicks().sum(kick => if kick.foot == foot { kick.grains } else { 0 }).with_commas()
+}
+
+fn finish_of(its: Climb) -> Text {
+  stopwatch(its.record.tick_of(:surfaced) else panic("that chick isn't out"))
+}
+
+fn last_nap(ours: Climb) -> Text {
+  naps =
+    ours.record.events.filter_map(it => if it.what is :woke(slept) { slept / 30 } else { none })
+  seconds = naps.last_where(it => it > 0) else panic("it hasn't woken from a nap")
+  seconds.with_noun("second", "seconds")
+}
+
+fn named_in(line: Str, nests: [Nest]) -> read Climb {
+  nests.first_where(nest => line.contains(nest.who.title))?.climb else panic("no nest is named")
+}
+
+fn split_facts(cm: Int, line: Str, ours: Climb, nests: [Nest]) -> List<Text> {
+  tick = ours.record.tick_of(:passed(cm)) else panic("it hasn't got that far")
+  var facts: List<Text> = ["{cm} centimeters", stopwatch(tick)]
+  quickest = nests.filter_map(nest => nest.climb.record.tick_of(:passed(cm))).min() else (tick + 1)
+  expect line.contains("ahead of every nest") == (tick < quickest)
+  if tick < quickest { return facts }
+  expect named_in(line, nests).record.tick_of(:passed(cm)) == quickest
+  gap = tick / 30 - quickest / 30
+  if gap > 0 { facts.push(gap.with_noun("second", "seconds")) }
+  facts
+}
+
+// The figures that a live line has to give. A line that isn't known here may give none.
+fn facts_for(line: Str, ours: Climb, nests: [Nest]) -> List<Text> {
+  kicks = ours.record.kicks().size.with_noun("kick", "kicks")
+  (yawns, naps) = (ours.record.yawns().size, ours.record.count(:dozed_off))
+  if line.contains("of ash to go") { return ["150 centimeters"] }
+  if line.contains("Nap number") { return ["{naps}"] }
+  if line.contains("gone for the nap") { return [height_of(ours)] }
+  if says_any(line, ["Awake, after", "of it wasted", "in the book"]) { return [last_nap(ours)] }
+  if line.contains("Through 50") { return split_facts(50, line, ours, nests) }
+  if line.contains("Through 100") { return split_facts(100, line, ours, nests) }
+  if says_any(line, ["is asleep at", "has reached"]) { return [height_of(named_in(line, nests))] }
+  if line.contains("has surfaced") { return [finish_of(named_in(line, nests))] }
+  if line.contains("A good shake") { return [finish_of(ours)] }
+  if line.contains("grains of ash") { return ["{ash_in(ours).with_commas()} grains"] }
+  if line.contains("one bird") { return [kicks, naps.with_noun("nap", "naps")] }
+  if words_of(line).last() is some("yawn" | "yawns") {
+    return [kicks, yawns.with_noun("yawn", "yawns")]
+  }
+
+  if line.contains("Grains so far") {
+    return ["left foot", grains_of(ours, :left), "right foot", grains_of(ours, :right)]
+  }
+
+  []
+}
+
+fn says_any(line: Str, phrases: [Str]) -> Bool { phrases.any(phrase => line.contains(phrase)) }
+
+// News may wait a few seconds, and then be in the second line of its exchange.
+fn has_just(ours: Climb, what: Happening) -> Bool {
+  ours.record.events.any(event => event.what == what and ours.tick - event.tick < 12 * 30)
+}
+
+fn expect_true(line: Str, ours: Climb, nests: [Nest]) {
+  expect (line, facts_in(line)) == (line, facts_for(line, ours, nests))
+  if says_any(line, ["is asleep at", "has reached", "looks very empty"]) {
+    theirs = named_in(line, nests)
+    expect line.contains("is asleep") == (theirs.activity == :dozing)
+    expect line.contains("empty") == theirs.is_out()
+  }
+
+  if says_any(line, ["Nap number", "gone for the nap", "Eyes shut", "Asleep."]) {
+    expect ours.activity == :dozing
+  }
+
+  if says_any(line, ["legs are getting heavy", "sleepy"]) { expect ours.is_tired() }
+  if says_any(line, ["No way through", "go around", "having a think"]) { expect ours.is_stuck }
+  if says_any(line, ["Rain on", "A shower", "Here’s the rain"]) { expect ours.is_raining() }
+  if says_any(line, ["rain has passed", "Sun’s out"]) { expect not ours.is_raining() }
+  if says_any(line, ["Into the damp", "Damp ash", "wet layer"]) { expect has_just(ours, :met_damp) }
+  if says_any(line, ["seam", "some sand", "Fine sand,"]) { expect has_just(ours, :opened_seam) }
+  if words_of(line).has("root") { expect has_just(ours, :bumped(:root)) }
+  if words_of(line).has("pumice") { expect has_just(ours, :bumped(:pumice)) }
+}
+
+fn facts_of(showing: Highlight) -> List<Text> {
+  match showing.feat {
+    :kick(kick) => ["{kick.foot.name} foot", kick.grains.with_noun("grain", "grains")]
+    :yawn(yawn) => ["{yawn.degrees}°"]
+    :nap(ticks) => [(ticks / 30).with_noun("second", "seconds")]
+    :seam => [stopwatch(showing.tick)]
+    :hatch | :shake => []
+  }
+}
+
+fn is_of_the_friendship(line: Str) -> Bool {
+  List.filled_by(15, i => friendship.chapter(i)).any(chapter => chapter.any(it => it.text == line))
+}
+
+test "however the chick is led, each line is true as it's begun, and so is any remark in hand" {
+  set_time_limit(120s)
+  (venue, seed) = (each(Venue.all), each(0..6))
+  lures = lures_for(List.filled_by(seed, i => u16(100 * Int(venue) + 10 * seed + i)))
+  var on_air = Coverage(venue, seed, 0), heard = 1, frames = 0
+  on_air.begin()
+  while on_air.segment != :results or on_air.captions.seconds_of_silence() < 30.0 {
+    tick = on_air.tape.live.tick
+    on_air.advance(0.25, if tick < lures.size { :coaxed(lures[tick]) } else { :by_instinct })
+    (ours, nests) = (on_air.tape.live, on_air.nests)
+    for line in on_air.captions.said[heard..] {
+      if on_air.replay is some(playing) {
+        expect facts_in(line.text).filter(it => not facts_of(playing.highlight).has(it)) == []
+      } else if not is_of_the_friendship(line.text) {
+        expect_true(line.text, ours, nests)
+      }
+    }
+
+    heard = on_air.captions.said.size
+    frames += 1
+
+    // Remarks wait for a quiet spell, so few of them would be heard.
+    if frames % 5 == 0 {
+      expect_true(analysis.remark(ours, nests, frames / 5)[0].text, ours, nests)
+    }
+  }
+
+  // The transcript was never so full that a line went by unheard.
+  expect 40 < heard < 300
+}
