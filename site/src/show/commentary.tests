@@ -151,3 +151,18 @@ test "however the chick is led, each line is true as it's begun, and so is any r
   // The transcript was never so full that a line went by unheard.
   expect 40 < heard < 300
 }
+
+test "at any frame rate, the chick is shaking and then flying by the time that they say so" {
+  frame = each(0.25, 0.1, 1.0 / 60.0, 1.0 / 144.0)
+  var on_air = Coverage(:black_beach, 21, 0)
+  on_air.begin()
+  while on_air.tape.live.risen_cm() < 145 { on_air.advance(0.25, :by_instinct) }
+  for words in ["A good shake", "It flies"] {
+    while on_air.captions.said.last()?.text.contains(words) != true {
+      on_air.advance(frame, :by_instinct)
+    }
+
+    pose = on_air.shot.puppet.pose
+    expect if words == "It flies" { pose.wing_span > 0.5 } else { pose.fluff > 0.0 }
+  }
+}
