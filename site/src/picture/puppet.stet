@@ -11,10 +11,11 @@ import ./pose { Pose }
 
 pub const shell_bursts = F64(hatching_ticks) * 0.6
 
-// The seconds after surfacing at which the chick starts to shake itself, stops, and takes off.
+// The seconds after surfacing at which the chick starts to shake itself, stops, and takes off. It
+// has to be in the air before Sione says that it flies.
 const shake_begins = 2.3
 const shake_ends = 4.3
-const takes_off = 5.4
+const takes_off = 4.7
 
 const reclining = -1.38
 
