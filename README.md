@@ -11,14 +11,6 @@ Chromium. It has no sound.
     stet prove          # proves the claims
     stet test           # runs the tests, some of them in Chromium
 
-## Questions for the owner
-
-- **Should a scrap of packed ash fall deep down too?** Below the top 13 cm, one that's cut off stays
-  where it is, as if the wall behind held it.
-- **Should a root stop the claws?** They reach about 2 cm past the chick's room, and scratch grains
-  from the far side of a thin root. The chick itself never gets through.
-- **Should a climb outlast a reload?** It doesn't, and there's no warning.
-
 ## How to play
 
 Choose one of three grounds, and begin the coverage.
@@ -26,9 +18,10 @@ Choose one of three grounds, and begin the coverage.
 - **Point** or tap, and the chick digs to that spot. **Press and hold,** or hold the **arrow keys,**
   and it keeps going.
 - **Hold still,** and it yawns and dozes. A nap puts the spring back in its legs.
-- Go around roots and pumice. If the chick gets stuck, Win chalks a way out. Damp ash is slow, and
-  a seam of fine sand runs as soon as it's scratched. A root or a stone may dam a seam, so nobody
-  says that all of one came loose.
+- Go around roots and pumice. The claws may reach around a thin root, but the chick never passes
+  through one. If it gets stuck, Win chalks a way out.
+- Damp ash is slow, and a seam of fine sand runs as soon as it's scratched. A root or a stone may dam
+  a seam, so nobody says that all of one came loose.
 - **Just watch** lets the chick find its own way, and **Transcript** has the last 300 lines.
 - **New egg** starts again on the same ground. It asks first, until the result has been shown once.
   A climb goes on behind the question, but its highlights wait for the answer.
@@ -36,8 +29,8 @@ Choose one of three grounds, and begin the coverage.
 A best kick or a widest yawn is replayed beside the picture while play goes on. At the surface the
 chick shakes itself and flies, and the highlights roll. The commentators' friendship has fifteen
 chapters, and the browser remembers which comes next, in every tab. One that's cut short is begun
-again. Nothing else is saved, so a reload starts a new egg. The button for the next ground waits a
-second, so that a press that was meant for the highlights doesn't lose the result.
+again. Nothing else is saved, so a reload starts a new egg, without a warning. The button for the next
+ground waits a second, so that a press that was meant for the highlights doesn't lose the result.
 
 ## The rules that it keeps
 
@@ -60,8 +53,8 @@ under it, unless that air is within the chick's 6 cm (`hold_still`). The proof a
 it really takes, so that it's soon is only tested. So are the hop to the perch, and the clear sky at
 the finish, where those 6 cm stay at the perch: grains roll off the chick in the open air, whatever
 it scratches out is loose, even if it's damp, and rain sets a grain only once it has landed. Packed
-ash can roof a hollow. A scrap that the chick cuts off in the top 13 cm falls, which is only tested,
-and a deeper one stays where it is.
+ash can roof a hollow. A scrap of it that the chick cuts off falls in the top 13 cm, and stays put
+below that. Both are only tested.
 
 **There is always a way up, with no time limit.** It's proved that on any ground, and after any
 coaxing at all, pointing along the guide's route gets the chick out (`rescued_after`). Each step
@@ -95,10 +88,11 @@ has cut it in pieces. A root or a stone is bumped again only after 20 steps with
 it. The three neighbors dig through grounds of their own by the same rules, so their splits are real
 too.
 
-**New egg never discards an unseen result without asking.** It's proved that the page only lays a new
+**New egg never discards an unseen result without asking.** It's proved that `go_to` only lays a new
 egg after a yes, or after finding that there's no result still to come (app.stet). It's also proved
 that a result is to come from the start of the coverage until the broadcast first goes to it
-(`minds_the_result`). The question's words, and that the result is then drawn, are only tested.
+(`minds_the_result`). That `go_to` is the only way to replace a climb isn't proved. The question's
+words, that it's not asked after the result, and that the result is really drawn are only tested.
 
 **A replay never hides the live chick or the way that Win has chalked.** It plays outside the live
 picture, which doesn't move for it: above the scoreboard in a large window, and next to the captions
@@ -116,9 +110,14 @@ line before may be left out.
 **Win's chalk bears her out.** When she says that she has underlined a figure, it's underlined, and
 her writing stays in shot wherever the chick is. Both are only tested.
 
-**No chapter is skipped, and no call is out of date.** A chapter counts once its last line has been
-shown. The chick is only called asleep, tired or stuck, and the weather wet or dry, if it still is as
-the exchange begins. Both are only tested.
+**What Win and Sione say of this climb or the neighbors is true as they begin to say it.** The chick is
+only called asleep, tired or stuck, and the weather wet or dry, if it still is. What's said over a
+replay is true of that replay, and a split is compared with the neighbors' at the same mark. This is
+only tested, by a fact checker who hears 18 broadcasts (show/commentary.tests), and by going through
+each review and each line about a seam. Every figure is checked, but other words are only checked
+against lists of phrases, so a new line needs a reader too.
+
+**No chapter is skipped.** A chapter counts once its last line has been shown. That's only tested.
 
 ## The code
 

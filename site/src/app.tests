@@ -263,6 +263,15 @@ test "leaving a climb has to be confirmed" {
   expect tab.is_visible("Begin coverage")
 }
 
+test "a reload starts a new egg" {
+  tab = hatched()
+  tab.key_down("up")
+  wait(2s)
+  expect number_in(tab, ".nests small") > 0
+  tab.reload()
+  expect tab.is_visible("Begin coverage") and number_in(tab, ".nests small") == 0
+}
+
 test "a key that's still down when a dialog opens doesn't lead the chick on forever" {
   tab = hatched()
   tab.key_down("up")

@@ -1,3 +1,4 @@
+import ./course { Lump, Obstacle }
 import ./helpers { burrow_of }
 
 fn air_around(burrow: Burrow) -> Int {
@@ -33,4 +34,17 @@ test "a step reports just the cells that it empties and fills" (seed: u16, walk:
     expect tosses.map(toss => toss.from).sorted_by(spot => spot.index()) == emptied
     expect tosses.map(toss => toss.to).sorted_by(spot => spot.index()) == filled
   }
+}
+
+test "the claws may reach around a thin root, but the chick doesn't pass through it" {
+  (start, twig) = (grid.egg.moved(40, 0), grid.egg.moved(40, -21))
+  root = Obstacle { kind: :root, lumps: [Lump { center: twig, radius: 1 }] }
+  var burrow = burrow_of([root], spot => {
+    if spot.is_within(1, twig) { :solid } else if spot.y > twig.y { :air } else { :ash }
+  })
+
+  while burrow.chick != start { _ = burrow.wriggle(burrow.chick.moved(1, 0)) }
+  tosses = dig(edit burrow, start.moved(0, -1))
+  expect tosses.any(toss => toss.from == twig.moved(0, -2))
+  expect dig(edit burrow, start.moved(0, -2)) == [] and burrow.chick == start.moved(0, -1)
 }
