@@ -29,8 +29,33 @@ Choose one of three grounds, and begin the coverage.
 A best kick or a widest yawn is replayed beside the picture while play goes on. At the surface the
 chick shakes itself and flies, and the highlights roll. The commentators' friendship has fifteen
 chapters, and the browser remembers which comes next, in every tab. One that's cut short is begun
-again. Nothing else is saved, so a reload starts a new egg, without a warning. The button for the next
+again. A climb isn't saved, so a reload starts a new egg, without a warning. The button for the next
 ground waits a second, so that a press that was meant for the highlights doesn't lose the result.
+
+## Win's notebook
+
+**Notebook** opens it at any time, and a climb goes on behind it. It has each ground's records, and
+then a page for each chick, newest first. The result has a button for its own chick's page.
+
+- **A chick is entered as it surfaces,** and never if it's left underground. Chicks are numbered from
+  1 across all grounds. Sione has 36 names, which come round with II, III and so on.
+- **A page** has the chick's figures, and Win's sketch of its route. Nests that are out in the same
+  whole second share a place, even if the neighbor is still underground as ours surfaces. A nap of
+  under a second counts among the naps, but it's no longest nap, just as it's no highlight.
+- **Each ground has four records:** quickest climb, best kick, widest yawn and longest nap. They're
+  compared in the whole figures that are shown, and a tie stays with the earlier chick. The first
+  figure of a kind sets a record, and breaks none.
+- **An earlier chick** is one that was entered before ours on the same ground, even if that was in
+  another tab during this climb. The welcome recalls the latest that has a page, the splits are set
+  against the quickest, and quiet spells bring reminiscences. A kick, yawn or nap that beats the
+  record is called live if there's a chance, and over its highlight. A record time is called at the
+  finish. What a chick broke is settled as it's entered.
+- **It keeps** the latest 50 pages, and an older one while that holds a record. It survives a reload,
+  and all tabs share it.
+- **If it can't be read,** you're told, and the next chick starts a fresh one. The old text is set
+  aside in the browser's storage, under `notebook.unread`.
+- **If it can't be saved,** you're told, and the new pages stay in that tab. They're saved with its
+  next chick if there's room by then, unless another tab has written in the notebook meanwhile.
 
 ## The rules that it keeps
 
