@@ -1,0 +1,32 @@
+import ../rules/grid { Spot }
+
+// Each stroke is within `cells` of somewhere that the chick has been, all the way along, and there's
+// a stroke within `cells` of everywhere that it has been.
+pub fn expect_a_true_sketch(strokes: [List<Spot>], been: Set<Spot>, cells: Int) {
+  var inked = Set<Spot>()
+  for stroke in strokes {
+    for i, to in stroke {
+      from = stroke[max(i - 1, 0)]
+      parts = max((to.x - from.x).abs(), (to.y - from.y).abs()) + 1
+      for part in 0..=parts {
+        inked.add(from.moved((to.x - from.x) * part / parts, (to.y - from.y) * part / parts))
+      }
+    }
+  }
+
+  for spot in inked { expect (spot, has_near(been, spot, cells)) == (spot, true) }
+  for spot in been { expect (spot, has_near(inked, spot, cells)) == (spot, true) }
+}
+
+fn has_near(spots: Set<Spot>, spot: Spot, cells: Int) -> Bool {
+  for reach in 0..=cells {
+    for down in -reach..=reach {
+      for right in -reach..=reach {
+        if right * right + down * down > cells * cells { continue }
+        if spots.has(spot.moved(right, down)) { return true }
+      }
+    }
+  }
+
+  false
+}
