@@ -1,4 +1,7 @@
 import ../rules/grid { Spot }
+import ../rules/venue { Venue }
+import ./notebook { Notebook }
+import ./page { Account }
 
 // Each stroke is within `cells` of somewhere that the chick has been, all the way along, and there's
 // a stroke within `cells` of everywhere that it has been.
@@ -29,4 +32,29 @@ fn has_near(spots: Set<Spot>, spot: Spot, cells: Int) -> Bool {
   }
 
   false
+}
+
+// A climb that's beaten at everything by any real one.
+pub fn a_plod(venue: Venue) -> Account {
+  Account {
+    venue,
+    seed: 1,
+    first_split: 200,
+    second_split: 400,
+    seconds: 600,
+    place: 4,
+    is_place_shared: false,
+    kicks: 300,
+    naps: 1,
+    best_kick: 100,
+    widest_yawn: 40,
+    longest_nap: 1,
+    route: [grid.egg.index()],
+  }
+}
+
+pub fn notebook_of(climbs: [Account]) -> Notebook {
+  var book = Notebook()
+  for climb in climbs { _ = book.enter(climb) }
+  book
 }
