@@ -2,6 +2,7 @@
 import storage
 import widgets/dialog
 import ./booth/captions { Line }
+import ./notebook/notebook { Notebook }
 import ./picture/geometry { Point, at }
 import ./rules/reel { Category }
 import ./rules/venue { Venue }
@@ -21,6 +22,9 @@ pub RandomSeeds is Seeds {
 
 // The commentators pick up their conversation where they left it, on another day or in another tab.
 live chapters_told = storage.slot("chapters-told", u32(0))
+
+live saved_book = storage.slot("notebook", Notebook())
+pub live book = @saved_book.value
 
 pub var on_air = new_coverage(:warm_slope)
 pub var coaxing = Hand()
@@ -94,7 +98,14 @@ pub fn advance(seconds: F64, size: Point) {
   @on_air.skip_to_chapter(@chapters_told.value)
   told = @on_air.director.chapters_told
   @on_air.advance(seconds, if @is_just_watching { :by_instinct } else { :coaxed(@coaxing.lure) })
+  enter_if_due()
   if @on_air.director.chapters_told != told { save_place(@on_air.director.chapters_told) }
+}
+
+// The number and the broken records come from the newest notebook, which any tab may have saved.
+fn enter_if_due() {
+  climb = @on_air.chick_to_enter() else return
+  @on_air.take_entry(@saved_book.change(newest => newest.enter(climb)))
 }
 
 // Another tab may just have got further.

@@ -3,8 +3,8 @@ import ../rules/venue { Venue }
 import ./notebook { Notebook }
 import ./page { Account }
 
-// Each stroke is within `cells` of somewhere that the chick has been, all the way along, and there's
-// a stroke within `cells` of everywhere that it has been.
+// Each stroke is within `cells` of somewhere that the chick has been, all the way along, and
+// there's a stroke within `cells` of everywhere that it has been.
 pub fn expect_a_true_sketch(strokes: [List<Spot>], been: Set<Spot>, cells: Int) {
   var inked = Set<Spot>()
   for stroke in strokes {

@@ -7,7 +7,7 @@ import ./records { Beaten, Contest }
 const latest_kept = 50
 
 // The pages are oldest first. The newest is always kept, so the numbers go on from it.
-pub type Notebook { pub readonly pages: List<Page> = [] }
+pub type Notebook { pub readonly pages: List<Page> }
   // allow(slow-guard): it never has more than 62 pages
   claim every later in 0..@pages.size {
     every i in 0..later { @pages[i].number < @pages[later].number }
@@ -15,7 +15,7 @@ pub type Notebook { pub readonly pages: List<Page> = [] }
 
 pub Notebook is Json
 
-pub fn Notebook.new() -> Notebook { Notebook {} }
+pub fn Notebook.new() -> Notebook { Notebook { pages: [] } }
 
 pub fn Notebook.pages_from(self, venue: Venue) -> List<Page> {
   @pages.filter(page => page.climb.venue == venue)

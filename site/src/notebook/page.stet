@@ -33,5 +33,9 @@ pub Page is Json
 
 pub fn Page.name(self) -> Text { names.name_of(@number) }
 
+pub fn Account.marks(self) -> List<Spot> {
+  @route.map(cell => Spot { x: cell % grid.width, y: cell / grid.width })
+}
+
 // A number of seconds as a stopwatch shows it.
 pub fn time(seconds: Size) -> Text { clock(seconds * ticks_per_second) }

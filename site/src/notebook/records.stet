@@ -1,5 +1,5 @@
-// A ground's four records. They're worked out from its pages each time they're asked for, so there's
-// no second copy to drift from those.
+// A ground's four records. They're worked out from its pages each time they're asked for, so
+// there's no second copy to drift from those.
 import ./page { Account, Page }
 
 pub table Contest | title: Str {

@@ -3,6 +3,9 @@ import ../booth/calls
 import ../booth/captions { Captions }
 import ../booth/director { Cue, Director }
 import ../booth/reviews
+import ../notebook/notebook { Entry }
+import ../notebook/page { Account }
+import ../notebook/trail { Trail }
 import ../picture/shot { Lens, Shot }
 import ../rules/climb { Climb }
 import ../rules/course { breakthrough_row }
@@ -15,6 +18,7 @@ import ../rules/steering
 import ../rules/tape { Tape }
 import ../rules/venue { Venue }
 import ./replay { Replay }
+import ./write_up
 
 pub type Segment = lobby | climbing | highlights | results
 
@@ -23,6 +27,9 @@ pub type Lead = coaxed(Spot?) | by_instinct
 
 // A way around an obstacle, which Win chalks up when the chick gets stuck.
 pub data Hint { route: List<Spot>, tick: Int }
+
+// Where our chick stands with the notebook. It's due only until the end of the frame.
+pub type Booking = buried | due(Account) | entered(Entry)
 
 const hint_rows = 64
 
@@ -37,6 +44,8 @@ pub type Coverage {
   pub readonly reel: Reel = Reel(),
   pub readonly replay: Replay? = none,
   pub readonly hint: Hint? = none,
+  pub readonly booking: Booking = :buried,
+  pencil: Trail = Trail(),
   playlist: List<Category> = [],
   has_shown_result: Bool = false,
   times_shown: Map<Category, Int> = Map(),
@@ -103,6 +112,14 @@ pub fn Coverage.begin(edit self) {
 pub fn Coverage.has_result_to_come(self) -> Bool { @segment != :lobby and not @has_shown_result }
 
 pub fn Coverage.skip_to_chapter(edit self, number: Int) { @director.skip_to_chapter(number) }
+
+pub fn Coverage.chick_to_enter(self) -> Account? {
+  if @booking is :due(climb) { climb } else { none }
+}
+
+pub fn Coverage.take_entry(edit self, take entry: Entry) {
+  if @booking is :due(_) { @booking = :entered(entry) }
+}
 
 // The rules run at a fixed rate, however fast the frames come.
 pub fn Coverage.advance(edit self, seconds: F64, lead: Lead) {
@@ -193,6 +210,7 @@ fn Coverage.tick(edit self, lead: Lead) {
   revise_hint(edit @hint, @guide, @tape.live, fresh)
   improved = @reel.watch(@tape)
   @tick_neighbors()
+  @take_notes()
   for event in fresh { @cover(event) }
   for category in improved {
     if category is :kick | :yawn { @director.hear(:new_best(category), @tape.live.tick) }
@@ -224,6 +242,15 @@ fn Coverage.tick_neighbors(edit self) {
     if nest.climb.is_out() and nest.climb.activity_ticks() == 0 {
       @director.hear(:neighbor_out(nest.who), nest.climb.tick)
     }
+  }
+}
+
+// Win's pencil stops at daylight, and leaves out the hop to the perch.
+fn Coverage.take_notes(edit self) {
+  if @booking is not :buried { return }
+  @pencil.follow(@tape.live.burrow.chick)
+  if @tape.live.is_out() {
+    @booking = :due(write_up.account_of(@tape.live, @nests, @pencil))
   }
 }
 

@@ -1,0 +1,44 @@
+// Writes a climb up for the notebook, at the tick when the chick surfaces.
+import ../notebook/page { Account, Cell }
+import ../notebook/trail { Trail }
+import ../rules/climb { Climb }
+import ../rules/neighbors { Nest }
+import ../rules/record { Happening, ticks_per_second }
+
+pub fn account_of(ours: Climb, nests: [Nest], pencil: Trail) -> Account {
+  log = ours.record
+  seconds = seconds_to(ours, :surfaced)
+  finishes = nests.filter_map(nest => finish_by(nest, seconds))
+  naps = log.events.filter_map(event => {
+    if event.what is :woke(slept) { Size(slept / ticks_per_second) } else { none }
+  })
+
+  Account {
+    venue: ours.venue,
+    seed: ours.seed,
+    first_split: seconds_to(ours, :passed(50)),
+    second_split: seconds_to(ours, :passed(100)),
+    seconds,
+    place: 1 + finishes.count(theirs => theirs < seconds),
+    is_place_shared: finishes.has(seconds),
+    kicks: log.kicks().size,
+    naps: log.count(:dozed_off),
+    best_kick: log.best_kick().map(kick => Size(kick.grains)),
+    widest_yawn: log.yawns().map(yawn => Size(yawn.degrees)).max(),
+    longest_nap: naps.filter(length => length > 0).max(),
+    route: (pencil.marks + [ours.burrow.chick]).map(spot => Cell(spot.index())),
+  }
+}
+
+fn seconds_to(its: Climb, what: Happening) -> Size {
+  (its.record.tick_of(what) else panic("a chick that's out has got that far")) / ticks_per_second
+}
+
+// A page never changes, and a neighbor may yet surface within the same second as ours. Nothing that
+// we do affects it, so a copy of its nest is run on to the end of that second.
+fn finish_by(nest: Nest, second: Size) -> Size? {
+  var ahead = copy nest
+  while ahead.climb.tick < (second + 1) * ticks_per_second - 1 { ahead.advance() }
+
+  if ahead.climb.is_out() { seconds_to(ahead.climb, :surfaced) } else { none }
+}
