@@ -140,8 +140,13 @@ h1 em { color: var(--gold) }
   h1 { position: absolute; clip-path: inset(50%) }
 }
 
-@media (max-width: 30rem) {
+@media (max-width: 36rem) {
   .controls { justify-content: space-between; gap: 0; width: 100% }
   .controls > button { padding-inline: 0.3rem }
   .controls > button svg { display: none }
+}
+
+@media (max-width: 25rem) {
+  .controls > :is(button, label) { padding-inline: 0.15rem; font-size: 0.75rem }
+  .controls > label { gap: 0.25rem; padding: 0 }
 }

@@ -7,6 +7,7 @@ import ./rules/record { clock }
 import ./show/coverage { Coverage }
 import ./views/commentators { Booth, Transcript }
 import ./views/lobby { Lobby }
+import ./views/notebook { NotebookButton, NotebookDialog }
 import ./views/replays { Highlights, Inset }
 import ./views/results { Results }
 import ./views/scoreboard { Scoreboard }
@@ -41,6 +42,7 @@ view Page() {
     <Booth/>
     <Inset/>
     <Scoreboard/>
+    <NotebookDialog/>
     <dialog.ConfirmDialog/>
   </main>
 }
@@ -57,6 +59,7 @@ view Controls() {
       "Just watch"
     </label>
     <Transcript/>
+    <NotebookButton/>
     <button
       class="ghost small"
       disabled={broadcast.segment == :lobby}

@@ -1,5 +1,5 @@
 import test_tabs { BoundingBox, BrowserTab, TestColor, becomes_true, css, open_tab, wait }
-import ./helpers { on_a_phone }
+import ./helpers { is_inside, on_a_phone, window_of, windows }
 
 with test_tabs
 
@@ -363,19 +363,6 @@ fn holding_up(width: Int, height: Int) -> BrowserTab {
   tab
 }
 
-fn is_inside(part: BoundingBox, whole: BoundingBox) -> Bool {
-  part.width > 0.0
-    and part.height > 0.0
-    and whole.x <= part.x
-    and part.x + part.width <= whole.x + whole.width
-    and whole.y <= part.y
-    and part.y + part.height <= whole.y + whole.height
-}
-
-fn window_of(width: Int, height: Int) -> BoundingBox {
-  BoundingBox { x: 0.0, y: 0.0, width: F64(width), height: F64(height) }
-}
-
 // The part of the picture that has the chick and its feet, and reaches `right` and `up` so many
 // cells from its middle.
 fn around_chick(tab: BrowserTab, right: F64 = 30.0, up: F64 = 30.0) -> BoundingBox {
@@ -429,13 +416,6 @@ test "as Win says that she has underlined the figure, there's a chalk line under
     expect List.filled_by(7, y => tab.color_at(css(".inset canvas"), x, F64(57 + y))).any(is_chalk)
   }
 }
-
-// These go from the smallest window up, and fall on both sides of each change of layout.
-const windows: List<(Int, Int)> = [
-  (360, 360), (360, 512), (360, 513), (360, 640), (420, 450), (481, 360), (481, 513), (543, 360),
-  (544, 360), (544, 512), (640, 360), (641, 513), (768, 1024), (844, 390), (896, 513), (897, 512),
-  (897, 513), (1057, 360), (1057, 513), (1280, 800), (2560, 360), (1920, 1080),
-]
 
 fn in_each_window(tab: BrowserTab, look: fn(BoundingBox)) {
   for (width, height) in windows {

@@ -119,7 +119,7 @@ pub fn open_transcript() -> List<Line> {
   @on_air.captions.said
 }
 
-fn drop_lure() { @coaxing = Hand() }
+pub fn drop_lure() { @coaxing = Hand() }
 
 pub fn move_pointer(event: PointerEvent) {
   if @can_coax { @coaxing.point_at(at(event.x, event.y)) }

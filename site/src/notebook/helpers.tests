@@ -53,6 +53,25 @@ pub fn a_plod(venue: Venue) -> Account {
   }
 }
 
+// What's written of The Warm Slope's seed 1, apart from its route.
+pub fn first_chick() -> Account {
+  Account {
+    venue: :warm_slope,
+    seed: 1,
+    first_split: 53,
+    second_split: 102,
+    seconds: 154,
+    place: 2,
+    is_place_shared: false,
+    kicks: 197,
+    naps: 3,
+    best_kick: 461,
+    widest_yawn: 79,
+    longest_nap: 14,
+    route: [grid.egg.index()],
+  }
+}
+
 pub fn notebook_of(climbs: [Account]) -> Notebook {
   var book = Notebook()
   for climb in climbs { _ = book.enter(climb) }

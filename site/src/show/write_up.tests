@@ -1,4 +1,4 @@
-import ../notebook/helpers as notes { expect_a_true_sketch }
+import ../notebook/helpers as notes { expect_a_true_sketch, first_chick }
 import ../notebook/notebook { Notebook }
 import ../rules/grid { Spot }
 import ../rules/helpers as rules { lures_for }
@@ -17,23 +17,7 @@ test "a chick is entered once, as it surfaces, and watching it again changes not
   }
 
   [first] = copy book.pages else panic("it has just been entered")
-  expect first.number == 1
-    and first.climb == Account {
-      venue: :warm_slope,
-      seed: 1,
-      first_split: 53,
-      second_split: 102,
-      seconds: 154,
-      place: 2,
-      is_place_shared: false,
-      kicks: 197,
-      naps: 3,
-      best_kick: 461,
-      widest_yawn: 79,
-      longest_nap: 14,
-      route: first.climb.route,
-    }
-
+  expect first.number == 1 and first.climb == Account { ..first_chick(), route: first.climb.route }
   for _ in 0..2 {
     while on_air.segment != :results { play_frame(edit on_air, edit book) }
     on_air.play([:shake])

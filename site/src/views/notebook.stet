@@ -1,0 +1,74 @@
+// Win's notebook: each ground's records, and then a page for each chick.
+import icons { Icon }
+import extra/data_table
+import widgets/dialog
+import ../broadcast
+import ../notebook/page { Page }
+import ../rules/venue { Venue }
+import ../show/fair_copy
+
+var is_open = false
+
+pub fn open() {
+  broadcast.drop_lure()
+  @is_open = true
+}
+
+pub view NotebookButton() {
+  <button class="ghost small" on.click={open()}>
+    <Icon name={icons.notebook_pen}/>"Notebook"
+  </button>
+}
+
+// Unlike the transcript, this keeps up with what's entered while it's open.
+pub view NotebookDialog() {
+  if @is_open {
+    <dialog.Dialog class="notebook light" aria-label="Notebook" on.close={@is_open = false}>
+      <header>
+        <h2>"Win’s notebook"</h2>
+        <button class="small" on.click={@is_open = false}>"Close"</button>
+      </header>
+      <div class="leaves" role="region" aria-label="Records and pages" tabindex="0" autofocus>
+        if broadcast.book.pages.is_empty() {
+          <p class="paper blank">
+            "The notebook is empty. The first chick to get out will have the first page. "
+            "Win has sharpened a pencil."
+          </p>
+        } else {
+          <section class="paper records" aria-label="Records">
+            for venue in Venue.all { <Records venue={venue}/> }
+          </section>
+          for its in broadcast.book.pages.reversed() { <Leaf its={its}/> }
+        }
+      </div>
+    </dialog.Dialog>
+  }
+}
+
+view Records(venue: Venue) {
+  live columns = [
+    data_table.column("contest", venue.title, sortable: false),
+    data_table.column("figure", "Record", sortable: false),
+    data_table.column("holder", "Held by", sortable: false),
+  ]
+  live rows = fair_copy.records_on(broadcast.book, venue)
+  live held = data_table.table(@rows, row => row.contest, @columns)
+
+  <data_table.Table table={@held} label="Records at {venue.title}" cards={false} class="ground"/>
+}
+
+view Leaf(its: Page) {
+  <article class="paper" aria-label="Chick {its.number}, {its.name()}">
+    <hgroup>
+      <p class="serial">"No. {its.number}"</p>
+      <h3>{its.name()}</h3>
+      <p class="venue">{its.climb.venue.title}</p>
+    </hgroup>
+    <dl>
+      for figure in fair_copy.figures_of(its.climb) {
+        <div><dt>{figure.label}</dt><dd>{figure.value}</dd></div>
+      }
+    </dl>
+    <p class="jotting">{fair_copy.jotting_on(its)}</p>
+  </article>
+}

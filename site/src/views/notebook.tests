@@ -1,0 +1,164 @@
+import json
+import test_tabs { BrowserTab, becomes_true, css, open_blank_tab, role, wait }
+import ../broadcast { Seeds }
+import ../notebook/helpers as notes { a_plod, first_chick, notebook_of }
+import ../notebook/notebook { Notebook }
+import ../notebook/page { Account }
+import ../helpers { is_inside, window_of, windows }
+
+// Each new egg, in any tab, has the next of these seeds, and then they come round again.
+type InTurn { seeds: List<Int>, picked: Int = 0 }
+
+InTurn is Seeds {
+  fn pick(edit self) -> Int {
+    @picked += 1
+    @seeds[(@picked - 1) % @seeds.size]
+  }
+}
+
+with test_tabs, Seeds = InTurn { seeds: [1] }
+
+fn opened(book: Notebook? = none) -> BrowserTab {
+  tab = open_blank_tab()
+  tab.resize(360, 700)
+  if book is some(saved) { tab.store(:local, "notebook", json.encode(saved)) }
+  tab.visit("/")
+  tab.set_frame_rate(4)
+  tab
+}
+
+fn watching(book: Notebook? = none) -> BrowserTab {
+  tab = opened(book: book)
+  for button in ["Just watch", "Begin coverage"] { tab.click(button) }
+  tab
+}
+
+fn wait_for_the_highlights(tab: BrowserTab) {
+  while not tab.is_visible("Skip to the result") { wait(2s) }
+}
+
+fn in_the_notebook(tab: BrowserTab, selector: Str) -> List<Text> {
+  tab.click("Notebook")
+  texts = tab.texts(css(selector))
+  tab.click("Close")
+  texts
+}
+
+fn headings(tab: BrowserTab) -> List<Text> { in_the_notebook(tab, "article hgroup > *") }
+
+// Each record's figure and holder.
+fn records_on(tab: BrowserTab, venue: Venue) -> List<Text> {
+  in_the_notebook(tab, ".ground:nth-child({Int(venue) + 1}) td:not(:first-child)")
+}
+
+test "an empty notebook says so, and its first chick has one page and all four records" {
+  set_time_limit(300s)
+  tab = watching()
+  expect in_the_notebook(tab, ".leaves")[0].starts_with("The notebook is empty.")
+  wait_for_the_highlights(tab)
+  expect tab.count(css(".splits tbody tr")) == 4
+  for button in ["Skip to the result", "The shake"] { tab.click(button) }
+  while tab.is_visible("Next") { wait(1s) }
+
+  for _ in 0..2 {
+    expect headings(tab) == ["No. 1", "Pickle", "The Warm Slope"]
+    expect in_the_notebook(tab, "article :is(dt, dd)") == [
+      "50 cm", "0:53", "100 cm", "1:42", "Out in", "2:34", "Place", "second", "Kicks", "197",
+      "Naps", "3", "Best kick", "461 grains", "Widest yawn", "79°", "Longest nap", "14 seconds",
+    ]
+    expect records_on(tab, :warm_slope)
+      == ["2:34", "461 grains", "79°", "14 seconds"].flat_map(it => [Text(it), "Pickle, No. 1"])
+    expect records_on(tab, :black_beach) == List<Text>.filled(8, "–")
+    expect not in_the_notebook(tab, ".leaves")[0].contains("is empty")
+    tab.reload()
+  }
+}
+
+test "pages are newest first, with a dash for a feat that there wasn't" {
+  wakeful = Account { ..a_plod(:fern_gully), naps: 0, longest_nap: none }
+  tab = opened(book: notebook_of([
+    a_plod(:black_beach),
+    Account { ..wakeful, place: 1, is_place_shared: true, kicks: 1234 },
+  ]))
+
+  expect headings(tab) == ["No. 2", "Ginger", "Fern Gully", "No. 1", "Pickle", "Black Beach"]
+  expect in_the_notebook(tab, "article dd") == [
+    "3:20", "6:40", "10:00", "equal first", "1,234", "0", "100 grains", "40°", "–",
+    "3:20", "6:40", "10:00", "fourth", "300", "1", "100 grains", "40°", "1 second",
+  ]
+  expect records_on(tab, :fern_gully)[4..] == ["40°", "Ginger, No. 2", "–", "–"]
+}
+
+test "a chick that's left underground isn't entered, and one that's out survives a reload"
+    with Seeds = InTurn { seeds: [7] } {
+  set_time_limit(300s)
+  tab = watching(book: notebook_of([first_chick()]))
+  wait(60s)
+  expect tab.texts(css("aside dd"))[2] == "545"
+  for button in ["New egg", "Leave"] { tab.click(button) }
+  expect headings(tab).size == 3 and records_on(tab, :warm_slope)[2] == "461 grains"
+
+  tab.click("Begin coverage")
+  wait_for_the_highlights(tab)
+  tab.reload()
+  expect headings(tab)[..2] == ["No. 2", "Ginger"] and headings(tab).size == 6
+  expect in_the_notebook(tab, "article dd")[2] == "2:34"
+  expect records_on(tab, :warm_slope)[..4]
+    == ["2:34", "Pickle, No. 1", "545 grains", "Ginger, No. 2"]
+}
+
+test "during a climb, the keys scroll the notebook and leave the chick alone" {
+  set_time_limit(120s)
+  tab = opened(book: notebook_of(List.filled(3, a_plod(:warm_slope))))
+  tab.click("Begin coverage")
+  wait(3s)
+  tab.key_down("up")
+  wait(1s)
+  tab.press_in("Notebook", "enter")
+  tab.key_up("up")
+  height = tab.texts(css(".nests small"))[0]
+  top = tab.bounding_box(css(".records")).y
+  for _ in 0..3 { tab.press("down") }
+  expect becomes_true(5s, () => tab.bounding_box(css(".records")).y < top)
+  tab.press("end")
+  expect becomes_true(5s, () => {
+    is_inside(tab.bounding_box(css("article:last-child .jotting")), window_of(360, 700))
+  })
+
+  tab.press("escape")
+  wait(2s)
+  expect tab.count(role(:dialog)) == 0 and tab.is_focused("Notebook")
+  expect tab.texts(css(".nests small"))[0] == height and height != "0 cm"
+}
+
+test "in any window, the notebook fits, and only scrolls up and down" {
+  set_time_limit(180s)
+  marathon = Account { ..a_plod(:warm_slope), seconds: 60_000, longest_nap: 36_000, place: 2 }
+  tab = opened(book: notebook_of(List.filled(2, Account { ..marathon, is_place_shared: true })))
+  tab.click("Notebook")
+  for (width, height) in windows {
+    tab.resize(width, height)
+    for part in ["Close", css(".leaves")] {
+      expect is_inside(tab.bounding_box(part), window_of(width, height))
+    }
+
+    expect tab.bounding_box(css(".leaves")).height > 250.0
+    for part in [".leaves", ".ground:first-child", "article:last-child dl"] {
+      expect not tab.overflows_horizontally(css(part))
+    }
+  }
+}
+
+test "in any window, every button above the picture is in view, even with the longer Resume" {
+  set_time_limit(180s)
+  tab = opened()
+  for button in ["Begin coverage", "Pause"] { tab.click(button) }
+  for (width, height) in windows {
+    tab.resize(width, height)
+    controls = tab.bounding_boxes(css(".controls > *"))
+    expect controls.count(box => is_inside(box, tab.bounding_box(css(".studio > header")))) == 5
+    expect is_inside(tab.bounding_box(css(".studio > header")), window_of(width, height))
+    expect not tab.overflows_horizontally(css(".controls > label"))
+    expect controls.all(box => controls.count(other => other.overlaps(box)) == 1)
+  }
+}
