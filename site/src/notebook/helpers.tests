@@ -21,6 +21,14 @@ pub fn expect_a_true_sketch(strokes: [List<Spot>], been: Set<Spot>, cells: Int) 
   for spot in been { expect (spot, has_near(inked, spot, cells)) == (spot, true) }
 }
 
+// Reads back an SVG path that's made of straight lines.
+pub fn strokes_in(path: Str) -> List<List<Spot>> {
+  path.split('M').list()[1..].map(stroke => stroke.split('L').list().map(pair => {
+    [x, y] = pair.words().list().filter_map(it => it.to_int()) else panic("that isn't a point")
+    Spot { x, y }
+  }))
+}
+
 fn has_near(spots: Set<Spot>, spot: Spot, cells: Int) -> Bool {
   for reach in 0..=cells {
     for down in -reach..=reach {

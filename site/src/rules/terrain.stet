@@ -26,6 +26,12 @@ pub fn burrow_for(venue: Venue, seed: Int) -> Burrow {
   Burrow(laid_out, take plot.grains, shades)
 }
 
+// The roots and stones of `burrow_for`, without the work of laying its grains.
+pub fn course_of(venue: Venue, seed: Int) -> Course {
+  var dice = Dice { seed }
+  layout.course_for(venue, edit dice)
+}
+
 // Spreads `count` layers up the climb, with the first near enough to the egg to be met early on.
 fn row_for(i: Int, count: Int) -> Int { grid.egg.y - 85 - (climb_rows - 70) * i / count }
 

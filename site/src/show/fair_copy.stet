@@ -45,7 +45,7 @@ pub fn figures_of(climb: Account) -> List<Figure> {
 // A line for the foot of the page. It comes from that page alone, so it never changes.
 pub fn jotting_on(its: Page) -> Text {
   if its.climb.naps == 0 {
-    return "Never closed an eye. S. had a lie-down on its behalf."
+    return "Not one nap. S. had a lie-down on its behalf."
   }
 
   if its.climb.place == 4 { return "Last out, and quite right. It was nice and warm." }
@@ -58,6 +58,6 @@ const jottings: List<Text> = [
   "Named by S. I was not consulted. It suits.",
   "Ten for the shake. Smudge is ash, not sentiment.",
   "S. says this one was his favorite. See also every other page.",
-  "Flew toward the trees. We stayed on a while.",
+  "Gone in a moment. We stayed on a while.",
   "Roots to scale. Feet would not fit on the page.",
 ]

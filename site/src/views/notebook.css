@@ -22,7 +22,7 @@
 header { display: flex; flex: none; align-items: center; justify-content: space-between; margin: 0; padding: 0.5rem 0.75rem }
 h2 { margin: 0; color: var(--gold); font: 400 1.35rem var(--serif) }
 
-.leaves { display: grid; gap: 0.75rem; overflow-y: auto; margin: 0; padding: 0.25rem 0.75rem 0.75rem; container-type: inline-size }
+.leaves { display: grid; gap: 0.75rem; overflow-y: auto; overscroll-behavior: contain; margin: 0; padding: 0.25rem 0.75rem 0.75rem; container-type: inline-size }
 .leaves:focus-visible { outline: 2px solid var(--gold); outline-offset: -2px }
 
 /* A leaf has a red margin, with holes for the rings. */
@@ -49,7 +49,8 @@ h2 { margin: 0; color: var(--gold); font: 400 1.35rem var(--serif) }
 .ground :global(td) { color: var(--ink); font: italic 0.95rem var(--hand) }
 .ground :global(td:first-child) { color: var(--pencil); font: 0.9rem var(--serif) }
 
-article { display: grid; gap: 0.5rem 1.5rem; align-content: start }
+article { display: grid; grid-template: auto auto 1fr / minmax(0, 2fr) minmax(0, 3fr); gap: 0.75rem 1.5rem }
+article > :global(.sketch) { grid-row: span 3 }
 
 hgroup { display: block }
 hgroup p { margin: 0; color: var(--pencil); font: 0.95rem var(--serif) }
@@ -61,7 +62,7 @@ dl > div { display: flex; align-items: baseline; justify-content: space-between;
 dt { color: var(--pencil); font: 0.9rem / var(--line) var(--serif) }
 dd { margin: 0; color: var(--ink); font: italic 1.05rem / var(--line) var(--hand) }
 
-.jotting { margin: 0; color: var(--pencil); font: italic 1rem / 1.4 var(--hand); rotate: -1.2deg }
+.jotting { align-self: end; margin: 0 0 0.5rem; color: var(--pencil); font: italic 1rem / 1.4 var(--hand); rotate: -1.2deg }
 .jotting::after { content: " W.A."; white-space: nowrap }
 
 /* Sione's cup has been on every page. */
@@ -69,6 +70,8 @@ article::after { content: ""; position: absolute; right: 1.5rem; top: 0.75rem; w
 
 @container (max-width: 30rem) {
   .paper { --line: 1.5rem; padding: 0.75rem 0.5rem 0.75rem 1.5rem; background-position: 0 0.5rem, 1.15rem 0, 0 0; background-size: 1.1rem 3.5rem, 1px 100%, auto }
-  article { column-gap: 0.5rem }
+  article { grid-template-columns: minmax(0, 1fr) minmax(min-content, 1fr); gap: 0.5rem }
+  article > :global(.sketch) { grid-row: span 2 }
+  .jotting { grid-column: span 2; margin: 0 }
   dt, dd, .jotting, .ground :global(:is(th, td, td:first-child)) { font-size: 0.8125rem }
 }

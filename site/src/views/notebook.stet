@@ -6,6 +6,7 @@ import ../broadcast
 import ../notebook/page { Page }
 import ../rules/venue { Venue }
 import ../show/fair_copy
+import ./sketch { RouteSketch }
 
 var is_open = false
 
@@ -59,6 +60,7 @@ view Records(venue: Venue) {
 
 view Leaf(its: Page) {
   <article class="paper" aria-label="Chick {its.number}, {its.name()}">
+    <RouteSketch its={its}/>
     <hgroup>
       <p class="serial">"No. {its.number}"</p>
       <h3>{its.name()}</h3>

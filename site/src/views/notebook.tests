@@ -1,9 +1,13 @@
 import json
 import test_tabs { BrowserTab, becomes_true, css, open_blank_tab, role, wait }
 import ../broadcast { Seeds }
-import ../notebook/helpers as notes { a_plod, first_chick, notebook_of }
+import ../notebook/helpers as notes {
+  a_plod, expect_a_true_sketch, first_chick, notebook_of, strokes_in,
+}
 import ../notebook/notebook { Notebook }
 import ../notebook/page { Account }
+import ../rules/grid { Spot }
+import ../show/coverage { Coverage }
 import ../helpers { is_inside, window_of, windows }
 
 // Each new egg, in any tab, has the next of these seeds, and then they come round again.
@@ -51,6 +55,18 @@ fn records_on(tab: BrowserTab, venue: Venue) -> List<Text> {
   in_the_notebook(tab, ".ground:nth-child({Int(venue) + 1}) td:not(:first-child)")
 }
 
+// Everywhere that the chick goes on The Warm Slope, by Just watch.
+fn real_route(seed: Int) -> Set<Spot> {
+  var twin = Coverage(:warm_slope, seed, 0), been = Set<Spot>()
+  twin.begin()
+  while not twin.tape.live.is_out() {
+    twin.advance(1.0 / 32.0, :by_instinct)
+    been.add(twin.tape.live.burrow.chick)
+  }
+
+  been
+}
+
 test "an empty notebook says so, and its first chick has one page and all four records" {
   set_time_limit(300s)
   tab = watching()
@@ -72,6 +88,10 @@ test "an empty notebook says so, and its first chick has one page and all four r
     expect not in_the_notebook(tab, ".leaves")[0].contains("is empty")
     tab.reload()
   }
+
+  tab.click("Notebook")
+  expect tab.is_visible(role(:img, "Win’s sketch of Pickle’s route from the egg to daylight"))
+  expect_a_true_sketch(strokes_in(tab.attribute(css(".route"), "d") else ""), real_route(1), 8)
 }
 
 test "pages are newest first, with a dash for a feat that there wasn't" {
