@@ -117,6 +117,10 @@ pub fn Coverage.chick_to_enter(self) -> Account? {
   if @booking is :due(climb) { climb } else { none }
 }
 
+pub fn Coverage.entry(self) -> read Entry? {
+  if @booking is :entered(entry) { entry } else { none }
+}
+
 pub fn Coverage.take_entry(edit self, take entry: Entry) {
   if @booking is :due(_) { @booking = :entered(entry) }
 }

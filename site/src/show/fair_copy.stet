@@ -2,7 +2,7 @@
 import fields { Fields }
 import ../notebook/notebook { Notebook }
 import ../notebook/page { Account, Page, time }
-import ../notebook/records { Contest }
+import ../notebook/records { Beaten, Contest }
 import ../rules/venue { Venue }
 import ./figures { Figure }
 
@@ -26,6 +26,12 @@ pub fn place_of(climb: Account) -> Text {
   if climb.is_place_shared { "equal {place}" } else { place }
 }
 
+pub fn describe(beaten: Beaten) -> Text {
+  (contest, was) = (beaten.contest, beaten.record)
+  "{contest.title}: {contest.measure(beaten.figure)}, beating {was.holder.name()}’s "
+    + contest.measure(was.figure)
+}
+
 pub fn figures_of(climb: Account) -> List<Figure> {
   feats = [Contest.kick, :yawn, :nap].map(contest => Figure {
     label: contest.title,
@@ -44,9 +50,7 @@ pub fn figures_of(climb: Account) -> List<Figure> {
 
 // A line for the foot of the page. It comes from that page alone, so it never changes.
 pub fn jotting_on(its: Page) -> Text {
-  if its.climb.naps == 0 {
-    return "Not one nap. S. had a lie-down on its behalf."
-  }
+  if its.climb.naps == 0 { return "Not one nap. S. had a lie-down on its behalf." }
 
   if its.climb.place == 4 { return "Last out, and quite right. It was nice and warm." }
   jottings[(its.number - 1) % jottings.size]

@@ -52,6 +52,8 @@ h2 { margin: 0; color: var(--gold); font: 400 1.35rem var(--serif) }
 article { display: grid; grid-template: auto auto 1fr / minmax(0, 2fr) minmax(0, 3fr); gap: 0.75rem 1.5rem }
 article > :global(.sketch) { grid-row: span 3 }
 
+article:focus { outline: none }
+
 hgroup { display: block }
 hgroup p { margin: 0; color: var(--pencil); font: 0.95rem var(--serif) }
 hgroup .serial { color: var(--red); font-weight: 700 }

@@ -3,20 +3,24 @@ import icons { Icon }
 import extra/data_table
 import widgets/dialog
 import ../broadcast
-import ../notebook/page { Page }
+import ../notebook/page { Number, Page }
 import ../rules/venue { Venue }
 import ../show/fair_copy
 import ./sketch { RouteSketch }
 
 var is_open = false
+var opened_at: Number? = none
 
-pub fn open() {
+// Opens it at a chick's page, or else at the records.
+pub fn open(number: Number?) {
   broadcast.drop_lure()
+  @opened_at = number
   @is_open = true
+  if number is some(chick) { Window.scroll_to("chick-{chick}") }
 }
 
 pub view NotebookButton() {
-  <button class="ghost small" on.click={open()}>
+  <button class="ghost small" on.click={open(none)}>
     <Icon name={icons.notebook_pen}/>"Notebook"
   </button>
 }
@@ -29,7 +33,13 @@ pub view NotebookDialog() {
         <h2>"Win’s notebook"</h2>
         <button class="small" on.click={@is_open = false}>"Close"</button>
       </header>
-      <div class="leaves" role="region" aria-label="Records and pages" tabindex="0" autofocus>
+      <div
+        class="leaves"
+        role="region"
+        aria-label="Records and pages"
+        tabindex="0"
+        autofocus={@opened_at is none}
+      >
         if broadcast.book.pages.is_empty() {
           <p class="paper blank">
             "The notebook is empty. The first chick to get out will have the first page. "
@@ -59,7 +69,13 @@ view Records(venue: Venue) {
 }
 
 view Leaf(its: Page) {
-  <article class="paper" aria-label="Chick {its.number}, {its.name()}">
+  <article
+    id="chick-{its.number}"
+    class="paper"
+    aria-label="Chick {its.number}, {its.name()}"
+    tabindex="-1"
+    autofocus={@opened_at == its.number}
+  >
     <RouteSketch its={its}/>
     <hgroup>
       <p class="serial">"No. {its.number}"</p>

@@ -55,6 +55,8 @@ fn records_on(tab: BrowserTab, venue: Venue) -> List<Text> {
   in_the_notebook(tab, ".ground:nth-child({Int(venue) + 1}) td:not(:first-child)")
 }
 
+fn honors(tab: BrowserTab) -> List<Text> { tab.texts(css(".results :is(.placing, .broken p)")) }
+
 // Everywhere that the chick goes on The Warm Slope, by Just watch.
 fn real_route(seed: Int) -> Set<Spot> {
   var twin = Coverage(:warm_slope, seed, 0), been = Set<Spot>()
@@ -73,7 +75,9 @@ test "an empty notebook says so, and its first chick has one page and all four r
   expect in_the_notebook(tab, ".leaves")[0].starts_with("The notebook is empty.")
   wait_for_the_highlights(tab)
   expect tab.count(css(".splits tbody tr")) == 4
-  for button in ["Skip to the result", "The shake"] { tab.click(button) }
+  tab.click("Skip to the result")
+  expect honors(tab) == ["Pickle came second of the four nests."]
+  tab.click("The shake")
   while tab.is_visible("Next") { wait(1s) }
 
   for _ in 0..2 {
@@ -181,4 +185,39 @@ test "in any window, every button above the picture is in view, even with the lo
     expect not tab.overflows_horizontally(css(".controls > label"))
     expect controls.all(box => controls.count(other => other.overlaps(box)) == 1)
   }
+}
+
+test "in any window, the result of a chick that broke every record leads to its page" {
+  set_time_limit(400s)
+  tab = watching(book: notebook_of(List.filled(12, a_plod(:warm_slope))))
+  wait_for_the_highlights(tab)
+  tab.click("Skip to the result")
+  expect honors(tab) == [
+    "Marmalade came second of the four nests.",
+    "Record Quickest climb: 2:34, beating Pickle’s 10:00",
+    "Record Best kick: 461 grains, beating Pickle’s 100 grains",
+    "Record Widest yawn: 79°, beating Pickle’s 40°",
+    "Record Longest nap: 14 seconds, beating Pickle’s 1 second",
+  ]
+
+  for (width, height) in windows {
+    tab.resize(width, height)
+    for part in [css(".placing"), "On to Black Beach", "Open its page"] {
+      expect is_inside(tab.bounding_box(part), tab.bounding_box(css(".results")))
+    }
+
+    expect is_inside(tab.bounding_box(css(".results")), tab.bounding_box(css(".stage")))
+    tab.click("Open its page")
+    heading = css("article:first-of-type hgroup")
+    expect tab.is_focused(css("#chick-13")) and tab.has_text(heading, "Marmalade")
+    for part in [heading, css("article:first-of-type dl > div:nth-child(6)")] {
+      expect is_inside(tab.bounding_box(part), tab.bounding_box(css(".leaves")))
+    }
+
+    tab.click("Close")
+  }
+
+  // The button above the picture still opens it at the records.
+  tab.click("Notebook")
+  expect is_inside(tab.bounding_box(css(".records")), tab.bounding_box(css(".leaves")))
 }
