@@ -23,7 +23,7 @@ pub RandomSeeds is Seeds {
 // The commentators pick up their conversation where they left it, on another day or in another tab.
 live chapters_told = storage.slot("chapters-told", u32(0))
 
-live saved_book = storage.slot("notebook", Notebook())
+live saved_book = storage.slot("notebook", Notebook(), on.outside_change: read_up())
 pub live book = @saved_book.value
 
 pub var on_air = new_coverage(:warm_slope)
@@ -34,7 +34,9 @@ pub var is_just_watching = false
 pub live segment = @on_air.segment
 pub live can_coax = @segment == :climbing and not @is_just_watching and not @is_paused
 
-fn new_coverage(venue: Venue) -> Coverage { Coverage(venue, Seeds.pick(), @chapters_told.value) }
+fn new_coverage(venue: Venue) -> Coverage {
+  Coverage(venue, Seeds.pick(), @chapters_told.value, book: @book)
+}
 
 fn go_to(venue: Venue) {
   drop_lure()
@@ -101,6 +103,8 @@ pub fn advance(seconds: F64, size: Point) {
   enter_if_due()
   if @on_air.director.chapters_told != told { save_place(@on_air.director.chapters_told) }
 }
+
+fn read_up() { @on_air.read_up(@book) }
 
 // The number and the broken records come from the newest notebook, which any tab may have saved.
 fn enter_if_due() {

@@ -2,18 +2,18 @@
 import ../rules/climb { Climb }
 import ../rules/neighbors { Neighbor, Nest }
 import ../rules/record { clock, ticks_per_second }
-import ./captions { Exchange, centimeters, in_turn, sione, win }
+import ./captions { Exchange, Line, centimeters, in_turn, sione, win }
 
 // Compares our chick's split with the quickest neighbor's, in the whole seconds that the board
-// shows.
-pub fn split(cm: Int, tick: Int, nests: [Nest]) -> Exchange {
+// shows. Sione gives `answer`, if he has one ready.
+pub fn split(cm: Int, tick: Int, nests: [Nest], answer: Line? = none) -> Exchange {
   opening = "Through {cm} centimeters in {clock(tick)}"
   earlier = nests
     .filter_map(nest => nest.climb.record.tick_of(:passed(cm)).map(theirs => (theirs, nest.who)))
     .filter(it => it.0 <= tick)
   (best, leader) = earlier.min_by(it => it.0) else return [
     win("{opening}, ahead of every nest on the hill."),
-    sione(
+    answer else sione(
       if cm == 50 {
         "It isn’t a race, of course. But well done."
       } else {
@@ -26,7 +26,7 @@ pub fn split(cm: Int, tick: Int, nests: [Nest]) -> Exchange {
   standing = if gap == 0 { "level with" } else { "{gap.with_noun("second", "seconds")} behind" }
   [
     win("{opening}. That’s {standing} {leader.title}."),
-    sione(
+    answer else sione(
       if cm == 50 {
         "The sky will wait. It’s very good like that."
       } else {

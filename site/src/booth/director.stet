@@ -1,5 +1,6 @@
 // Decides what the commentators take up next. They finish one exchange before they begin another,
 // and let a thing go by if its moment has passed.
+import ../notebook/page { Page }
 import ../rules/climb { Climb, course_cm }
 import ../rules/neighbors { Neighbor, Nest }
 import ../rules/record { Happening, ticks_per_second }
@@ -8,6 +9,7 @@ import ./analysis
 import ./calls
 import ./captions { Captions, Exchange }
 import ./friendship
+import ./memories
 
 pub type News = ours(Happening) | neighbor_out(Neighbor) | new_best(Category) | the_feet
 
@@ -61,12 +63,19 @@ pub fn Director.skip_to_chapter(edit self, number: Int) {
   @chapters_told = max(@chapters_told, number)
 }
 
-// `silence` is how many seconds it has been since anyone spoke.
-pub fn Director.next(edit self, ours: Climb, nests: [Nest], silence: F64) -> Cue? {
+// `silence` is how many seconds it has been since anyone spoke, and `earlier` has the pages of this
+// ground's earlier chicks.
+pub fn Director.next(
+  edit self,
+  ours: Climb,
+  nests: [Nest],
+  silence: F64,
+  earlier: [Page] = [],
+) -> Cue? {
   // They hold their breath for the last few centimeters.
   if ours.risen_cm() > course_cm - 16 and ours.activity is :kicking(_) { return none }
   is_due = @is_chapter_due(ours)
-  if @take_news(ours, nests, if is_due { 2 } else { 1 }) is some(cue) { return cue }
+  if @take_news(ours, nests, earlier, if is_due { 2 } else { 1 }) is some(cue) { return cue }
   if silence < 1.5 { return none }
   if is_due {
     @last_chapter_tick = ours.tick
@@ -97,11 +106,11 @@ fn Director.is_chapter_due(self, ours: Climb) -> Bool {
 }
 
 // Takes up the news that matters most, so long as it matters by at least `least`.
-fn Director.take_news(edit self, ours: Climb, nests: [Nest], least: Int) -> Cue? {
+fn Director.take_news(edit self, ours: Climb, nests: [Nest], earlier: [Page], least: Int) -> Cue? {
   @waiting.retain(item => ours.tick - item.tick <= worth(item.news).1 * ticks_per_second)
   for item in @waiting.sorted_by(item => -worth(item.news).0) {
     if worth(item.news).0 < least { break }
-    cue = @cue_for(item, ours, nests) else continue
+    cue = @cue_for(item, ours, nests, earlier) else continue
     @waiting.retain(other => other.news != item.news)
     return cue
   }
@@ -109,10 +118,13 @@ fn Director.take_news(edit self, ours: Climb, nests: [Nest], least: Int) -> Cue?
   none
 }
 
-fn Director.cue_for(edit self, item: Item, ours: Climb, nests: [Nest]) -> Cue? {
+fn Director.cue_for(edit self, item: Item, ours: Climb, nests: [Nest], earlier: [Page]) -> Cue? {
   match item.news {
     :neighbor_out(who) => :say(analysis.neighbor_out(who, item.tick))
-    :ours(:passed(cm)) => :say(analysis.split(cm, item.tick, nests))
+    :ours(:passed(cm)) => {
+      answer = memories.on_split(cm, item.tick, earlier, ours.seed + cm)
+      :say(analysis.split(cm, item.tick, nests, answer: answer))
+    }
     :ours(what) => :say(try @call(what, ours))
     :the_feet => {
       @tributes += 1

@@ -3,8 +3,8 @@ import ../booth/calls
 import ../booth/captions { Captions }
 import ../booth/director { Cue, Director }
 import ../booth/reviews
-import ../notebook/notebook { Entry }
-import ../notebook/page { Account }
+import ../notebook/notebook { Entry, Notebook }
+import ../notebook/page { Account, Page }
 import ../notebook/trail { Trail }
 import ../picture/shot { Lens, Shot }
 import ../rules/climb { Climb }
@@ -45,6 +45,7 @@ pub type Coverage {
   pub readonly replay: Replay? = none,
   pub readonly hint: Hint? = none,
   pub readonly booking: Booking = :buried,
+  in_the_book: List<Page>,
   pencil: Trail = Trail(),
   playlist: List<Category> = [],
   has_shown_result: Bool = false,
@@ -87,7 +88,12 @@ spec fn keeps_the_chalk(before: Hint?, ours: Climb, after: Hint?) -> Bool {
   }
 }
 
-pub fn Coverage.new(venue: Venue, seed: Int, chapters_told: Int) -> Coverage {
+pub fn Coverage.new(
+  venue: Venue,
+  seed: Int,
+  chapters_told: Int,
+  book: Notebook = Notebook(),
+) -> Coverage {
   claim result.segment == :lobby
 
   ours = Climb(venue, seed)
@@ -96,6 +102,7 @@ pub fn Coverage.new(venue: Venue, seed: Int, chapters_told: Int) -> Coverage {
   Coverage {
     captions: welcome,
     director: Director(chapters_told),
+    in_the_book: book.pages_from(venue),
     nests: neighbors.nests_around(venue, seed),
     guide: Guide(ours.burrow.course),
     shot: Shot(ours, :medium),
@@ -112,6 +119,17 @@ pub fn Coverage.begin(edit self) {
 pub fn Coverage.has_result_to_come(self) -> Bool { @segment != :lobby and not @has_shown_result }
 
 pub fn Coverage.skip_to_chapter(edit self, number: Int) { @director.skip_to_chapter(number) }
+
+// The pages of the chicks that were entered before ours, on this ground. They're settled once ours
+// has been entered, even if that has pushed one of them out of the notebook.
+pub fn Coverage.earlier(self) -> [Page] {
+  if @booking is :entered(entry) { entry.earlier } else { @in_the_book }
+}
+
+// Another tab has written in the notebook.
+pub fn Coverage.read_up(edit self, book: Notebook) {
+  @in_the_book = book.pages_from(@tape.live.venue)
+}
 
 pub fn Coverage.chick_to_enter(self) -> Account? {
   if @booking is :due(climb) { climb } else { none }
@@ -151,7 +169,9 @@ fn Coverage.fill_silence(edit self) {
     (:results, _) => if @director.news_from_next_door() is some(cue) { @take_up(cue) }
     (_, :hatching) => return
     (_, :out(_)) => @play(@reel.highlights.map(highlight => category_of(highlight.feat)))
-    else => if @director.next(@tape.live, @nests, silence) is some(cue) { @take_up(cue) }
+    else => if @director.next(@tape.live, @nests, silence, earlier: @in_the_book) is some(cue) {
+      @take_up(cue)
+    }
   }
 }
 

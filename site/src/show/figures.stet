@@ -1,5 +1,7 @@
-// The scoreboard's figures, all read from the climbs' own records.
+// The scoreboard's figures, all read from the climbs' own records or from an earlier chick's page.
 import fields { Fields }
+import ../notebook/page { Page, time }
+import ../notebook/records
 import ../rules/climb { Climb }
 import ../rules/neighbors { Nest }
 import ../rules/record { Happening, clock }
@@ -26,6 +28,19 @@ pub fn standings(ours: Climb, nests: [Nest]) -> List<Standing> {
     second_split: time_of(its, :passed(100)),
     finish: time_of(its, :surfaced),
   })
+}
+
+// The row that goes below the four nests, if there has been an earlier chick.
+pub fn quickest_of(earlier: [Page]) -> List<Standing> {
+  quickest = records.best_of(earlier, :time)?.holder else return []
+  [
+    Standing {
+      nest: quickest.name(),
+      first_split: time(quickest.climb.first_split),
+      second_split: time(quickest.climb.second_split),
+      finish: time(quickest.climb.seconds),
+    },
+  ]
 }
 
 fn time_of(its: Climb, what: Happening) -> Text { its.record.tick_of(what).map(clock) else "–" }

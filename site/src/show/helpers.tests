@@ -3,7 +3,7 @@ import ../rules/venue { Venue }
 import ./coverage { Coverage, Lead }
 
 pub fn begun_with(book: Notebook, venue: Venue, seed: Int) -> Coverage {
-  var on_air = Coverage(venue, seed, 0)
+  var on_air = Coverage(venue, seed, 0, book: book)
   on_air.begin()
   on_air
 }

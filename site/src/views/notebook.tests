@@ -57,6 +57,8 @@ fn records_on(tab: BrowserTab, venue: Venue) -> List<Text> {
 
 fn honors(tab: BrowserTab) -> List<Text> { tab.texts(css(".results :is(.placing, .broken p)")) }
 
+fn earlier_row(tab: BrowserTab) -> List<Text> { tab.texts(css(".splits tr:nth-child(5) td")) }
+
 // Everywhere that the chick goes on The Warm Slope, by Just watch.
 fn real_route(seed: Int) -> Set<Spot> {
   var twin = Coverage(:warm_slope, seed, 0), been = Set<Spot>()
@@ -220,4 +222,29 @@ test "in any window, the result of a chick that broke every record leads to its 
   // The button above the picture still opens it at the records.
   tab.click("Notebook")
   expect is_inside(tab.bounding_box(css(".records")), tab.bounding_box(css(".leaves")))
+}
+
+test "two tabs that climb at once are entered in the order that they get out"
+    with Seeds = InTurn { seeds: [1, 11] } {
+  set_time_limit(600s)
+  (slower, quicker) = (opened(), opened())
+  for button in ["Just watch", "Begin coverage"] {
+    for tab in [slower, quicker] { tab.click(button) }
+  }
+
+  wait(150s)
+  expect earlier_row(slower) == []
+  wait(3s)
+  expect earlier_row(slower) == ["Pickle", "0:51", "1:40", "2:31"]
+  for tab in [quicker, slower] {
+    wait_for_the_highlights(tab)
+    tab.click("Skip to the result")
+    expect headings(tab)
+      == ["No. 2", "Ginger", "The Warm Slope", "No. 1", "Pickle", "The Warm Slope"]
+  }
+
+  expect honors(quicker) == ["Pickle came second of the four nests."] and earlier_row(quicker) == []
+  expect honors(slower)
+    == ["Ginger came second of the four nests.", "Record Widest yawn: 79°, beating Pickle’s 69°"]
+  expect earlier_row(slower) == ["Pickle", "0:51", "1:40", "2:31"]
 }

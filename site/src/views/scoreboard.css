@@ -73,6 +73,9 @@ li:first-child .bubble { background: var(--gold); box-shadow: 0 0 0.75rem var(--
 .splits :global(:is(th, td)) { height: auto; padding: 0.3rem 0.4rem; background: none; font-size: 0.8125rem }
 .splits :global(tbody tr:first-child) { color: var(--gold) }
 
+/* The fifth row is the quickest chick from the notebook. */
+.splits :global(tbody tr:nth-child(5)) { color: #b9d8c2; font-style: italic }
+
 dl { display: grid; grid-template-columns: repeat(3, 1fr); gap: 0.5rem; margin: 0 }
 dl > div { display: block }
 dt, .energy { color: var(--faint); font-size: 0.75rem; font-weight: 400; white-space: nowrap }

@@ -1,0 +1,50 @@
+// Whole broadcasts, one after another, with the same notebook.
+import ../notebook/helpers as notes { a_plod, first_chick, notebook_of }
+import ./coverage { Coverage }
+import ./figures
+import ./helpers { watched_to_the_result }
+
+fn lines_with(on_air: Coverage, words: Str) -> List<Text> {
+  on_air.captions.said.map(line => line.text).filter(text => text.contains(words))
+}
+
+fn earlier_row(on_air: Coverage) -> List<Text> {
+  figures.quickest_of(on_air.earlier())
+    .flat_map(row => [row.nest, row.first_split, row.second_split, row.finish])
+}
+
+fn broken(on_air: Coverage) -> List<Text> {
+  (on_air.entry() else panic("it has been entered")).broken().map(it => Text(it.contest.title))
+}
+
+test "the first chick on a ground has nobody to be compared with" {
+  var book = notebook_of([first_chick()])
+  on_air = watched_to_the_result(edit book, :black_beach, 9)
+  expect earlier_row(on_air) == [] and lines_with(on_air, "Pickle") == [] and broken(on_air) == []
+}
+
+test "seed 11 is 2 seconds ahead of seed 1 at each mark, and breaks its time and its kick" {
+  var book = notebook_of([first_chick()])
+  on_air = watched_to_the_result(edit book, :warm_slope, 11)
+  expect earlier_row(on_air) == ["Pickle", "0:53", "1:42", "2:34"]
+  expect lines_with(on_air, "2 seconds ahead of Pickle").size == 2
+  expect lines_with(on_air, "Through ").map(line => line.contains("behind Cinder")) == [true, true]
+  expect broken(on_air) == ["Quickest climb", "Best kick"]
+}
+
+test "seed 13 is behind seed 11 at each mark, and a fifteenth of a second breaks no record" {
+  var book = notebook_of([first_chick()])
+  second = watched_to_the_result(edit book, :warm_slope, 11)
+  on_air = watched_to_the_result(edit book, :warm_slope, 13)
+  expect on_air.tape.live.time() == second.tape.live.time() - 2
+  expect earlier_row(on_air) == ["Ginger", "0:51", "1:40", "2:31"]
+  expect lines_with(on_air, "4 seconds behind Ginger").size == 1
+  expect lines_with(on_air, "1 second behind Ginger").size == 1
+  expect book.pages[2].climb.best_kick == 484 and broken(on_air) == []
+}
+
+test "the row is still there at the result, when ours has pushed that page out of the notebook" {
+  var book = notebook_of([a_plod(:warm_slope)] + List.filled(50, a_plod(:fern_gully)))
+  on_air = watched_to_the_result(edit book, :warm_slope, 1)
+  expect book.pages[0].number == 2 and earlier_row(on_air) == ["Pickle", "3:20", "6:40", "10:00"]
+}
