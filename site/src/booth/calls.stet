@@ -1,12 +1,21 @@
 // What's said about things as they happen. Every figure in here is read from a climb's record.
+import ../notebook/page { Page }
 import ../rules/climb { Climb, course_cm }
 import ../rules/record { Happening, clock, ticks_per_second }
 import ../rules/venue { Venue }
 import ./captions { Exchange, centimeters, in_turn, sione, win }
+import ./memories
 
-pub fn welcome(venue: Venue) -> Exchange {
-  [
-    win("Good morning, very quietly, from {venue.title}. I’m Winifred Aldous."),
+// The hatch may cut this short, so an earlier chick is recalled in the very first line.
+pub fn welcome(venue: Venue, earlier: [Page], turn: Int) -> Exchange {
+  greeting = "Good morning, very quietly, from {venue.title}"
+  opening: Exchange = if earlier.last() is some(latest) {
+    memories.recall(greeting, latest, turn) + [win("Quite. I’m Winifred Aldous.")]
+  } else {
+    [win("{greeting}. I’m Winifred Aldous.")]
+  }
+
+  opening + [
     sione("And I’m Sione Taufa. You join us at the egg, where the feet are already out."),
     win(match venue {
       :warm_slope => "The going is soft to warm. The rest of the bird is expected shortly."

@@ -33,6 +33,11 @@ pub Page is Json
 
 pub fn Page.name(self) -> Text { names.name_of(@number) }
 
+pub fn Account.placing(self) -> Text {
+  ordinal = ["first", "second", "third", "fourth"][@place - 1]
+  if @is_place_shared { "equal {ordinal}" } else { ordinal }
+}
+
 pub fn Account.marks(self) -> List<Spot> {
   @route.map(cell => Spot { x: cell % grid.width, y: cell / grid.width })
 }

@@ -2,6 +2,7 @@
 import ../booth/calls
 import ../booth/captions { Captions }
 import ../booth/director { Cue, Director }
+import ../booth/memories
 import ../booth/reviews
 import ../notebook/notebook { Entry, Notebook }
 import ../notebook/page { Account, Page }
@@ -48,6 +49,7 @@ pub type Coverage {
   in_the_book: List<Page>,
   pencil: Trail = Trail(),
   playlist: List<Category> = [],
+  has_named_it: Bool = false,
   has_shown_result: Bool = false,
   times_shown: Map<Category, Int> = Map(),
   part_of_tick: F64 = 0.0,
@@ -97,12 +99,13 @@ pub fn Coverage.new(
   claim result.segment == :lobby
 
   ours = Climb(venue, seed)
+  in_the_book = book.pages_from(venue)
   var welcome = Captions()
-  welcome.say(calls.welcome(venue))
+  welcome.say(calls.welcome(venue, in_the_book, seed))
   Coverage {
     captions: welcome,
     director: Director(chapters_told),
-    in_the_book: book.pages_from(venue),
+    in_the_book,
     nests: neighbors.nests_around(venue, seed),
     guide: Guide(ours.burrow.course),
     shot: Shot(ours, :medium),
@@ -168,11 +171,21 @@ fn Coverage.fill_silence(edit self) {
     (:highlights, _) => @next_highlight()
     (:results, _) => if @director.news_from_next_door() is some(cue) { @take_up(cue) }
     (_, :hatching) => return
-    (_, :out(_)) => @play(@reel.highlights.map(highlight => category_of(highlight.feat)))
+    (_, :out(_)) => @see_it_off()
     else => if @director.next(@tape.live, @nests, silence, earlier: @in_the_book) is some(cue) {
       @take_up(cue)
     }
   }
+}
+
+// Once the chick has flown, Sione names it, and then the highlights roll.
+fn Coverage.see_it_off(edit self) {
+  if @booking is :entered(entry) and not @has_named_it {
+    @has_named_it = true
+    return @captions.say(memories.naming(entry.page))
+  }
+
+  @play(@reel.highlights.map(highlight => category_of(highlight.feat)))
 }
 
 pub fn Coverage.play(edit self, take playlist: List<Category>) {

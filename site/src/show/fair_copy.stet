@@ -21,11 +21,6 @@ pub fn records_on(book: Notebook, venue: Venue) -> List<RecordRow> {
   })
 }
 
-pub fn place_of(climb: Account) -> Text {
-  place = ["first", "second", "third", "fourth"][climb.place - 1]
-  if climb.is_place_shared { "equal {place}" } else { place }
-}
-
 pub fn describe(beaten: Beaten) -> Text {
   (contest, was) = (beaten.contest, beaten.record)
   "{contest.title}: {contest.measure(beaten.figure)}, beating {was.holder.name()}’s "
@@ -42,7 +37,7 @@ pub fn figures_of(climb: Account) -> List<Figure> {
     Figure { label: "50 cm", value: time(climb.first_split) },
     Figure { label: "100 cm", value: time(climb.second_split) },
     Figure { label: "Out in", value: time(climb.seconds) },
-    Figure { label: "Place", value: place_of(climb) },
+    Figure { label: "Place", value: climb.placing() },
     Figure { label: "Kicks", value: climb.kicks.with_commas() },
     Figure { label: "Naps", value: climb.naps.with_commas() },
   ] + feats

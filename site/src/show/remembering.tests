@@ -1,8 +1,10 @@
 // Whole broadcasts, one after another, with the same notebook.
 import ../notebook/helpers as notes { a_plod, first_chick, notebook_of }
+import ../notebook/notebook { Notebook }
+import ../notebook/page { Account }
 import ./coverage { Coverage }
 import ./figures
-import ./helpers { watched_to_the_result }
+import ./helpers { begun_with, play_frame, watched_to_the_result }
 
 fn lines_with(on_air: Coverage, words: Str) -> List<Text> {
   on_air.captions.said.map(line => line.text).filter(text => text.contains(words))
@@ -27,6 +29,7 @@ test "seed 11 is 2 seconds ahead of seed 1 at each mark, and breaks its time and
   var book = notebook_of([first_chick()])
   on_air = watched_to_the_result(edit book, :warm_slope, 11)
   expect earlier_row(on_air) == ["Pickle", "0:53", "1:42", "2:34"]
+  expect on_air.captions.said[0].text.contains("where Pickle took 3 naps")
   expect lines_with(on_air, "2 seconds ahead of Pickle").size == 2
   expect lines_with(on_air, "Through ").map(line => line.contains("behind Cinder")) == [true, true]
   expect broken(on_air) == ["Quickest climb", "Best kick"]
@@ -47,4 +50,30 @@ test "the row is still there at the result, when ours has pushed that page out o
   var book = notebook_of([a_plod(:warm_slope)] + List.filled(50, a_plod(:fern_gully)))
   on_air = watched_to_the_result(edit book, :warm_slope, 1)
   expect book.pages[0].number == 2 and earlier_row(on_air) == ["Pickle", "3:20", "6:40", "10:00"]
+}
+
+test "the welcome recalls this ground's latest page, even if the coverage begins at once" {
+  (seed, recalled) = each(
+    (0, "where Ginger got out in 2:34."),
+    (1, "scene of Ginger’s 197 kicks."),
+    (2, "where Ginger came second."),
+    (3, "where Ginger took 3 naps."),
+  )
+
+  // Chick 3 was the last one here, but it holds no record and has lost its page.
+  oldest = Account { ..a_plod(:warm_slope), seconds: 100 }
+  book = notebook_of([oldest, first_chick(), oldest] + List.filled(50, a_plod(:fern_gully)))
+  expect begun_with(book, :warm_slope, seed).captions.said.map(line => line.text)
+    == ["Good morning, very quietly, from The Warm Slope, {recalled}"]
+}
+
+test "Sione names the chick once it has flown, and before the highlights" {
+  (before, name) = each((0, "Pickle"), (1, "Ginger"), (2, "Parcel"), (3, "Biscuit"), (40, "Yam II"))
+  var book = notebook_of(List.filled(before, a_plod(:fern_gully)))
+  var on_air = begun_with(book, :black_beach, 9)
+  while on_air.segment == :climbing { play_frame(edit on_air, edit book) }
+  said = on_air.captions.said
+  named = said.find_where(line => line.text.contains(name)) else panic("it has been named")
+  expect said[named].speaker == :sione and book.pages.last()?.name() == name
+  expect said[..named].any(line => line.text.starts_with("It flies"))
 }

@@ -248,3 +248,22 @@ test "two tabs that climb at once are entered in the order that they get out"
     == ["Ginger came second of the four nests.", "Record Widest yawn: 79°, beating Pickle’s 69°"]
   expect earlier_row(slower) == ["Pickle", "0:51", "1:40", "2:31"]
 }
+
+test "in any window, a welcome that recalls a long name is all in view" {
+  set_time_limit(180s)
+  saved = json.encode(notebook_of([a_plod(:warm_slope)])).replace(`"number":1`, `"number":985`)
+  tab = opened(book: json.decode<Notebook>(saved))
+  line = css(".captions .caption:last-child span")
+  expect tab.texts(line)[0].ends_with("The Warm Slope, scene of Marmalade XXVIII’s 300 kicks.")
+  tab.click("Begin coverage")
+  tab.click("Pause")
+  for (width, height) in windows {
+    tab.resize(width, height)
+    expect tab.has_text(line, "Marmalade")
+    for frame in [tab.bounding_box(css(".captions")), window_of(width, height)] {
+      expect is_inside(tab.bounding_box(line), frame)
+    }
+
+    expect not tab.overflows_horizontally(css("aside"))
+  }
+}

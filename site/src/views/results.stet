@@ -55,7 +55,7 @@ pub view Results() {
 
 view Honors(entry: Entry) {
   <p class="placing">
-    <b>{entry.page.name()}</b> " came {fair_copy.place_of(entry.page.climb)} of the four nests."
+    <b>{entry.page.name()}</b> " came {entry.page.climb.placing()} of the four nests."
   </p>
   <div class="broken">
     for beaten in entry.broken() {
