@@ -1,6 +1,7 @@
 // Decides what the commentators take up next. They finish one exchange before they begin another,
 // and let a thing go by if its moment has passed.
 import ../notebook/page { Page }
+import ../notebook/records { Contest }
 import ../rules/climb { Climb, course_cm }
 import ../rules/neighbors { Neighbor, Nest }
 import ../rules/record { Happening, ticks_per_second }
@@ -11,7 +12,12 @@ import ./captions { Captions, Exchange }
 import ./friendship
 import ./memories
 
-pub type News = ours(Happening) | neighbor_out(Neighbor) | new_best(Category) | the_feet
+pub type News =
+  | ours(Happening)
+  | neighbor_out(Neighbor)
+  | new_best(Category)
+  | record(Contest)
+  | the_feet
 
 pub type Cue = say(Exchange) | replay(Category)
 
@@ -22,6 +28,7 @@ table worth(news: News) -> (Int, Int) {
   :ours(:got_stuck)                     => (5, 20)
   :ours(:opened_seam)                   => (5, 6)
   :ours(:passed(_))                     => (4, 25)
+  :record(_)                            => (3, 90)
   :new_best(_) or :the_feet             => (3, 90)
   :ours(:tired) or :ours(:rain_began)   => (3, 15)
   :ours(:dozed_off) or :neighbor_out(_) => (2, 30)
@@ -39,6 +46,7 @@ pub type Director {
   turns: Map<Happening, Int> = Map(),
   remarks: Int = 0,
   tributes: Int = 0,
+  records_called: Int = 0,
   kicks_seen: Int = 0,
   last_chapter_tick: Int = -ticks_between_chapters / 2,
   last_replay_tick: Int = -ticks_between_replays / 2,
@@ -129,6 +137,11 @@ fn Director.cue_for(edit self, item: Item, ours: Climb, nests: [Nest], earlier: 
     :the_feet => {
       @tributes += 1
       :say(analysis.on_the_feet(ours.seed + @tributes))
+    }
+    :record(contest) => {
+      beaten = try records.beaten_by(try contest.feat_in(ours.record), contest, earlier)
+      @records_called += 1
+      :say(memories.record_beaten(beaten, ours.seed + @records_called))
     }
     :new_best(category) => {
       if ours.tick - @last_replay_tick < ticks_between_replays { return none }

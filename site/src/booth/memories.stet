@@ -4,7 +4,7 @@
 // Another tab may enter a chick at any moment, even between two lines. So only an exchange's first
 // line says how a record stands, and the rest are true for good.
 import ../notebook/page { Page, time }
-import ../notebook/records
+import ../notebook/records { Beaten }
 import ../rules/record { ticks_per_second }
 import ./captions { Exchange, Line, in_turn, sione, win }
 
@@ -54,6 +54,68 @@ pub fn on_split(cm: Int, tick: Int, earlier: [Page], turn: Int) -> Line? {
   ]
 
   sione(wordings[turn % wordings.size])
+}
+
+// Our figure, the holder's name and the holder's figure.
+fn particulars(beaten: Beaten) -> (Text, Text, Text) {
+  (contest, was) = (beaten.contest, beaten.record)
+  (contest.measure(beaten.figure), was.holder.name(), contest.measure(was.figure))
+}
+
+// The chick is still underground, so the record isn't ours yet.
+pub fn record_beaten(beaten: Beaten, turn: Int) -> Exchange {
+  ((ours, holder, theirs), feat) = (particulars(beaten), beaten.contest.name)
+  in_turn(turn, [
+    [
+      win("A {feat} of {ours}. That beats {holder}’s record of {theirs}."),
+      sione("It only counts if it gets out. No pressure."),
+    ],
+    [
+      sione("Win! {ours}! That {feat} beats {holder}’s record, {theirs}!"),
+      win("I had noticed. I’ve broken my pencil."),
+    ],
+    [
+      win("The record {feat} here is {holder}’s {theirs}. Ours beats it with {ours}."),
+      sione("Nobody tell {holder}."),
+    ],
+  ])
+}
+
+// This follows a highlight's review.
+pub fn record_broken(beaten: Beaten, turn: Int) -> Exchange {
+  (ours, holder, theirs) = particulars(beaten)
+  in_turn(turn, [
+    [
+      win("That {ours} beat {holder}’s record of {theirs}."),
+      sione("I was there. I shall be telling people."),
+    ],
+    [
+      sione("And {ours} broke the record, Win. {holder} had it, with {theirs}."),
+      win("And would have been very decent about it."),
+    ],
+    [
+      win("For the book: {ours} beat the old record, {holder}’s {theirs}."),
+      sione("She crossed it out so gently."),
+    ],
+  ])
+}
+
+pub fn record_time(beaten: Beaten, turn: Int) -> Exchange {
+  (ours, holder, theirs) = particulars(beaten)
+  in_turn(turn, [
+    [
+      win("And {ours} broke the record. {holder} had it, with {theirs}."),
+      sione("I thought it looked brisk. My tea’s still hot."),
+    ],
+    [
+      sione("Was it, Win? Tell me it was."),
+      win("It was a record. {ours} beat {holder}’s {theirs}, on both my watches."),
+    ],
+    [
+      sione("That was a record time! {ours}, and {holder} took {theirs}!"),
+      win("Voice down, Sione. Though I did squeak."),
+    ],
+  ])
 }
 
 pub fn naming(ours: Page) -> Exchange {

@@ -24,11 +24,11 @@ pub fn Notebook.pages_from(self, venue: Venue) -> List<Page> {
 // A chick's new page, and its ground's pages as they were just before.
 pub data Entry { page: Page, earlier: List<Page> }
 
-pub fn Entry.broken(self) -> List<Beaten> {
-  Contest.all.filter_map(contest => {
-    records.beaten_by(try contest.figure_of(@page.climb), contest, @earlier)
-  })
+pub fn Entry.broke(self, contest: Contest) -> Beaten? {
+  records.beaten_by(try contest.figure_of(@page.climb), contest, @earlier)
 }
+
+pub fn Entry.broken(self) -> List<Beaten> { Contest.all.filter_map(contest => @broke(contest)) }
 
 pub fn Notebook.enter(edit self, climb: Account) -> Entry {
   newest = Page { number: (@pages.last()?.number else 0) + 1, climb }

@@ -1,5 +1,6 @@
 // A ground's four records. They're worked out from its pages each time they're asked for, so
 // there's no second copy to drift from those.
+import ../rules/record { Record, ticks_per_second }
 import ./page { Account, Page }
 
 pub table Contest | title: Str {
@@ -16,6 +17,18 @@ pub fn Contest.figure_of(self, climb: Account) -> Size? {
     :yawn => climb.widest_yawn
     :nap => climb.longest_nap
   }
+}
+
+// A climb's best kick, yawn or nap so far. A nap of under a second is no feat.
+pub fn Contest.feat_in(self, log: Record) -> Size? {
+  figures = log.events.filter_map(event => match (self, event.what) {
+    (:kick, :kicked(kick)) => Size(kick.grains)
+    (:yawn, :yawned(yawn)) => Size(yawn.degrees)
+    (:nap, :woke(slept)) => Size(slept / ticks_per_second)
+    else => none
+  })
+
+  figures.filter(figure => figure > 0).max()
 }
 
 pub fn Contest.measure(self, figure: Size) -> Text {

@@ -1,11 +1,12 @@
 // The coverage of one climb: our chick, its neighbors, the camera and the commentary.
 import ../booth/calls
-import ../booth/captions { Captions }
+import ../booth/captions { Captions, Exchange }
 import ../booth/director { Cue, Director }
 import ../booth/memories
 import ../booth/reviews
 import ../notebook/notebook { Entry, Notebook }
 import ../notebook/page { Account, Page }
+import ../notebook/records { Contest }
 import ../notebook/trail { Trail }
 import ../picture/shot { Lens, Shot }
 import ../rules/climb { Climb }
@@ -178,11 +179,12 @@ fn Coverage.fill_silence(edit self) {
   }
 }
 
-// Once the chick has flown, Sione names it, and then the highlights roll.
+// Once the chick has flown, they call a record time and Sione names it. Then the highlights roll.
 fn Coverage.see_it_off(edit self) {
   if @booking is :entered(entry) and not @has_named_it {
     @has_named_it = true
-    return @captions.say(memories.naming(entry.page))
+    news = entry.broke(:time).map(beaten => memories.record_time(beaten, @tape.live.seed)) else []
+    return @captions.say(news + memories.naming(entry.page))
   }
 
   @play(@reel.highlights.map(highlight => category_of(highlight.feat)))
@@ -227,7 +229,20 @@ fn Coverage.roll(edit self, category: Category) {
   @times_shown[category] = showing
   words = reviews.review(highlight, @tape.live.seed + showing)
   @replay = Replay(highlight, is_underlined: reviews.calls_for_underline(words))
-  @captions.say(words)
+  @captions.say(words + (@on_its_record(category, @tape.live.seed + showing) else []))
+}
+
+// Until the chick has been entered, a record is left to the director.
+fn Coverage.on_its_record(self, category: Category, turn: Int) -> Exchange? {
+  beaten = try (try @entry()).broke(try contest_for(category))
+  memories.record_broken(beaten, turn + Int(category))
+}
+
+table contest_for(category: Category) -> Contest? {
+  :kick => :kick
+  :yawn => :yawn
+  :nap  => :nap
+  else  => none
 }
 
 fn Coverage.lens(self) -> Lens {
@@ -250,6 +265,7 @@ fn Coverage.tick(edit self, lead: Lead) {
   @take_notes()
   for event in fresh { @cover(event) }
   for category in improved {
+    if contest_for(category) is some(contest) { @director.hear(:record(contest), @tape.live.tick) }
     if category is :kick | :yawn { @director.hear(:new_best(category), @tape.live.tick) }
   }
 }

@@ -2,6 +2,7 @@
 import ../notebook/helpers as notes { a_plod, first_chick, notebook_of }
 import ../notebook/notebook { Notebook }
 import ../notebook/page { Account }
+import ../notebook/records
 import ./coverage { Coverage }
 import ./figures
 import ./helpers { begun_with, play_frame, watched_to_the_result }
@@ -33,6 +34,11 @@ test "seed 11 is 2 seconds ahead of seed 1 at each mark, and breaks its time and
   expect lines_with(on_air, "2 seconds ahead of Pickle").size == 2
   expect lines_with(on_air, "Through ").map(line => line.contains("behind Cinder")) == [true, true]
   expect broken(on_air) == ["Quickest climb", "Best kick"]
+  expect lines_with(on_air, "record") == [
+    "A kick of 564 grains. That beats Pickle’s record of 461 grains.",
+    "That was a record time! 2:31, and Pickle took 2:34!",
+    "For the book: 564 grains beat the old record, Pickle’s 461 grains.",
+  ]
 }
 
 test "seed 13 is behind seed 11 at each mark, and a fifteenth of a second breaks no record" {
@@ -44,6 +50,7 @@ test "seed 13 is behind seed 11 at each mark, and a fifteenth of a second breaks
   expect lines_with(on_air, "4 seconds behind Ginger").size == 1
   expect lines_with(on_air, "1 second behind Ginger").size == 1
   expect book.pages[2].climb.best_kick == 484 and broken(on_air) == []
+  expect lines_with(on_air, "record") == [] and lines_with(on_air, "beat") == []
 }
 
 test "the row is still there at the result, when ours has pushed that page out of the notebook" {
@@ -76,4 +83,24 @@ test "Sione names the chick once it has flown, and before the highlights" {
   named = said.find_where(line => line.text.contains(name)) else panic("it has been named")
   expect said[named].speaker == :sione and book.pages.last()?.name() == name
   expect said[..named].any(line => line.text.starts_with("It flies"))
+}
+
+test "the first nap on a ground sets the record, and isn't said to have broken it" {
+  var book = notebook_of([Account { ..first_chick(), naps: 0, longest_nap: none }])
+  on_air = watched_to_the_result(edit book, :warm_slope, 1)
+  expect lines_with(on_air, "record") == [] and broken(on_air) == []
+  expect records.best_of(book.pages, :nap)?.holder.number == 2
+}
+
+test "each record that's broken is called with its holder, whether or not there was time live" {
+  var book = notebook_of([a_plod(:black_beach)])
+  var on_air = begun_with(book, :black_beach, each(0..3))
+  while not on_air.tape.live.is_out() { play_frame(edit on_air, edit book) }
+  heard = on_air.captions.said.size
+  while on_air.segment != :results { play_frame(edit on_air, edit book) }
+  calls = on_air.captions.said[heard..].filter(line => line.text.contains("record"))
+  expect calls.size == 4 and calls.all(line => line.text.contains("Pickle"))
+  for theirs in ["10:00", "100 grains", "40°", " 1 second"] {
+    expect calls.count(line => line.text.contains(theirs)) == 1
+  }
 }

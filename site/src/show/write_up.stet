@@ -1,5 +1,6 @@
 // Writes a climb up for the notebook, at the tick when the chick surfaces.
 import ../notebook/page { Account, Cell }
+import ../notebook/records { Contest }
 import ../notebook/trail { Trail }
 import ../rules/climb { Climb }
 import ../rules/neighbors { Nest }
@@ -9,10 +10,6 @@ pub fn account_of(ours: Climb, nests: [Nest], pencil: Trail) -> Account {
   log = ours.record
   seconds = seconds_to(ours, :surfaced)
   finishes = nests.filter_map(nest => finish_by(nest, seconds))
-  naps = log.events.filter_map(event => {
-    if event.what is :woke(slept) { Size(slept / ticks_per_second) } else { none }
-  })
-
   Account {
     venue: ours.venue,
     seed: ours.seed,
@@ -23,9 +20,9 @@ pub fn account_of(ours: Climb, nests: [Nest], pencil: Trail) -> Account {
     is_place_shared: finishes.has(seconds),
     kicks: log.kicks().size,
     naps: log.count(:dozed_off),
-    best_kick: log.best_kick().map(kick => Size(kick.grains)),
-    widest_yawn: log.yawns().map(yawn => Size(yawn.degrees)).max(),
-    longest_nap: naps.filter(length => length > 0).max(),
+    best_kick: Contest.kick.feat_in(log),
+    widest_yawn: Contest.yawn.feat_in(log),
+    longest_nap: Contest.nap.feat_in(log),
     route: (pencil.marks + [ours.burrow.chick]).map(spot => Cell(spot.index())),
   }
 }
