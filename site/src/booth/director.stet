@@ -23,15 +23,16 @@ pub type Cue = say(Exchange) | replay(Category)
 
 data Item { news: News, tick: Int }
 
-// How much a piece of news matters, and for how many seconds it's still worth a mention.
+// How much a piece of news matters, and for how many seconds it's still worth a mention. A record
+// is sure of one over its highlight, so it waits for a lull, and leaves room for the chapters.
 table worth(news: News) -> (Int, Int) {
   :ours(:got_stuck)                     => (5, 20)
   :ours(:opened_seam)                   => (5, 6)
   :ours(:passed(_))                     => (4, 25)
-  :record(_)                            => (3, 90)
   :new_best(_) or :the_feet             => (3, 90)
   :ours(:tired) or :ours(:rain_began)   => (3, 15)
   :ours(:dozed_off) or :neighbor_out(_) => (2, 30)
+  :record(_)                            => (1, 90)
   _                                     => (1, 4)
 }
 
@@ -45,6 +46,7 @@ pub type Director {
   waiting: List<Item> = [],
   turns: Map<Happening, Int> = Map(),
   remarks: Int = 0,
+  reminiscences: Int = 0,
   tributes: Int = 0,
   records_called: Int = 0,
   kicks_seen: Int = 0,
@@ -91,6 +93,13 @@ pub fn Director.next(
   }
 
   if silence < 4.0 { return none }
+
+  // Quiet spells are scarce, so the first goes to an earlier chick, and then one in three.
+  if not earlier.is_empty() and 2 * @reminiscences <= @remarks {
+    @reminiscences += 1
+    return :say(memories.reminiscence(earlier, ours.seed + @reminiscences))
+  }
+
   @remarks += 1
   :say(analysis.remark(ours, nests, ours.seed + @remarks))
 }

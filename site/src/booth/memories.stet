@@ -4,7 +4,8 @@
 // Another tab may enter a chick at any moment, even between two lines. So only an exchange's first
 // line says how a record stands, and the rest are true for good.
 import ../notebook/page { Page, time }
-import ../notebook/records { Beaten }
+import ../notebook/records { Beaten, Contest }
+import ../rules/chance
 import ../rules/record { ticks_per_second }
 import ./captions { Exchange, Line, in_turn, sione, win }
 
@@ -138,4 +139,48 @@ pub fn naming(ours: Page) -> Exchange {
       win("Nobody has minded for forty-one years."),
     ],
   ])
+}
+
+// Something for a quiet spell.
+pub fn reminiscence(earlier: [Page], turn: Int) -> Exchange {
+  theirs = earlier[chance.below(earlier.size, turn, 0)]
+  (name, climb) = (theirs.name(), theirs.climb)
+  var memories: List<Exchange> = [
+    [
+      sione("Do you remember {name}? Out in {time(climb.seconds)}, and never looked back."),
+      win("They don’t. I try not to take it personally."),
+    ],
+    [
+      win(
+        "{name} got out of here in {climb.kicks.with_noun("kick", "kicks")}. I have it in front of me."
+      ),
+      sione("You don’t need it in front of you."),
+    ],
+    [sione("I wonder where {name} is now."), win("Somewhere warm, standing on those feet.")],
+  ]
+
+  if climb.best_kick is some(grains) {
+    memories.push([
+      sione(
+        "{name} once moved {Contest.kick.measure(grains)} with one kick. I felt it in the flask."
+      ),
+      win("The story grows, but I do check the figure."),
+    ])
+  }
+
+  if climb.widest_yawn is some(degrees) {
+    memories.push([
+      sione("I often think of {name}’s yawn. {Contest.yawn.measure(degrees)}."),
+      win("I know you do. I can hear your jaw."),
+    ])
+  }
+
+  if climb.longest_nap is some(seconds) {
+    memories.push([
+      win("{name} once slept for {Contest.nap.measure(seconds)}, on this very ground."),
+      sione("And we never said a word. One of our best talks."),
+    ])
+  }
+
+  in_turn(turn, memories)
 }

@@ -3,6 +3,7 @@ import ../notebook/helpers as notes { a_plod, first_chick, notebook_of }
 import ../notebook/notebook { Notebook }
 import ../notebook/page { Account }
 import ../notebook/records
+import ../rules/venue { Venue }
 import ./coverage { Coverage }
 import ./figures
 import ./helpers { begun_with, play_frame, watched_to_the_result }
@@ -103,4 +104,38 @@ test "each record that's broken is called with its holder, whether or not there 
   for theirs in ["10:00", "100 grains", "40°", " 1 second"] {
     expect calls.count(line => line.text.contains(theirs)) == 1
   }
+}
+
+// Four climbs on each ground, each after just the one earlier chick, if any.
+fn climbs_after(earlier: Account?, look: fn(Coverage)) {
+  for venue in Venue.all {
+    for seed in 20..24 {
+      var book = notebook_of(if earlier is some(climb) { [Account { ..climb, venue }] } else { [] })
+      var on_air = begun_with(book, venue, seed)
+      while not on_air.tape.live.is_out() { play_frame(edit on_air, edit book) }
+      look(on_air)
+    }
+  }
+}
+
+test "the chapters come about as often, even when every feat is a record" {
+  set_time_limit(300s)
+  var alone = 0, remembering = 0
+  climbs_after(none, on_air => alone += on_air.director.chapters_told)
+  climbs_after(a_plod(:warm_slope), on_air => remembering += on_air.director.chapters_told)
+  expect alone >= 12 and (remembering - alone).abs() <= 2
+}
+
+test "a climb by Just watch has a fair chance of a reminiscence" {
+  set_time_limit(180s)
+  openings = [
+    "Do you remember Pickle",
+    "Pickle got out of",
+    "where Pickle is",
+    "Pickle once",
+    "of Pickle’s yawn",
+  ]
+  var heard = 0
+  climbs_after(first_chick(), on_air => heard += openings.sum(it => lines_with(on_air, it).size))
+  expect heard >= 6
 }
