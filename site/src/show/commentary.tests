@@ -2,6 +2,11 @@
 import ../booth/analysis
 import ../booth/friendship
 import ../booth/helpers as booth { facts_in, stopwatch, words_of }
+import ../booth/memories
+import ../notebook/helpers as notes { a_plod }
+import ../notebook/notebook { Notebook }
+import ../notebook/page { Account, Page }
+import ../rules/chance
 import ../rules/climb { Climb }
 import ../rules/grid { Spot }
 import ../rules/helpers { lures_for }
@@ -10,6 +15,7 @@ import ../rules/record { Foot, Happening }
 import ../rules/reel { Highlight }
 import ../rules/venue { Venue }
 import ./coverage { Coverage }
+import ./helpers as show { begun_with }
 
 fn ash_in(ours: Climb) -> Int {
   spots =
@@ -150,6 +156,152 @@ test "however the chick is led, each line is true as it's begun, and so is any r
 
   // The transcript was never so full that a line went by unheard.
   expect 40 < heard < 300
+}
+
+// A chick's time, best kick, widest yawn and longest nap. The greater figure is always the better.
+fn marks_of(climb: Account) -> List<(Int, Text)?> {
+  [
+    (-climb.seconds, stopwatch(30 * climb.seconds)),
+    climb.best_kick.map(it => (Int(it), "{it} grains")),
+    climb.widest_yawn.map(it => (Int(it), "{it}°")),
+    climb.longest_nap.map(it => (Int(it), it.with_noun("second", "seconds"))),
+  ]
+}
+
+fn marks_so_far(ours: Climb) -> List<(Int, Text)?> {
+  naps = ours.record.events.filter_map(it => if it.what is :woke(slept) { slept } else { none })
+  marks_of(Account {
+    ..a_plod(ours.venue),
+    seconds: ours.record.tick_of(:surfaced).map(tick => tick / 30) else 99_999,
+    best_kick: ours.record.kicks().map(kick => Size(kick.grains)).max(),
+    widest_yawn: ours.record.yawns().map(yawn => Size(yawn.degrees)).max(),
+    longest_nap: naps.map(slept => Size(slept / 30)).max(),
+  })
+}
+
+fn holder_of(kind: Int, earlier: [Page]) -> Page? {
+  best = try earlier.filter_map(it => marks_of(it.climb)[kind]?.0).max()
+  earlier.first_where(it => marks_of(it.climb)[kind]?.0 == best)
+}
+
+// This one knows every chick that has been entered, in any tab, and in what order.
+type Historian { earlier: List<Page> = [], ours: Page? = none, split: (Int, Page?) = (0, none) }
+
+fn Historian.see(edit self, entered: Page, venue: Venue) {
+  if entered.climb.venue == venue and @ours is none { @earlier.push(entered) }
+}
+
+fn Historian.expect_true_of(self, named: Page, line: Str, ours: Climb) {
+  expect (line, @earlier.has(named)) == (line, true)
+  (facts, theirs) = (facts_in(line), named.climb)
+  if line.contains("record") {
+    kinds = [0, 1, 2, 3].filter(kind => {
+      (some(mine), some(was)) = (marks_so_far(ours)[kind], marks_of(theirs)[kind]) else return false
+      mine.0 > was.0
+        and holder_of(kind, @earlier) == named
+        and facts.sorted() == [mine.1, was.1].sorted()
+    })
+
+    expect (line, kinds.size) == (line, 1)
+  } else if says_any(line, ["ahead of", "behind", "level with"]) {
+    (cm, quickest) = @split
+    tick = ours.record.tick_of(:passed(cm)) else panic("it hasn't got that far")
+    gap = tick / 30 - if cm == 50 { theirs.first_split } else { theirs.second_split }
+    expect quickest == named and line.contains("level") == (gap == 0)
+    expect line.contains("ahead") == (gap < 0) and line.contains("behind") == (gap > 0)
+    expect facts == if gap == 0 { [] } else { [gap.abs().with_noun("second", "seconds")] }
+  } else {
+    truths = marks_of(theirs).filter_map(mark => mark?.1)
+      + ["{theirs.kicks} kicks", theirs.naps.with_noun("nap", "naps")]
+    expect (line, facts.filter(fact => not truths.has(fact))) == (line, [])
+    if line.contains(" came ") {
+      expect line.contains(["first", "second", "third", "fourth"][theirs.place - 1])
+    }
+  }
+}
+
+// The later chicks tend to be the better, so that the records keep changing hands.
+fn another_tabs_chick(seed: Int, number: Int) -> Account {
+  var dice = chance.Dice { seed: 100 * seed + number }
+  Account {
+    ..a_plod(Venue.all[dice.between(0, 2)]),
+    first_split: dice.between(45, 60),
+    second_split: dice.between(80, 130),
+    seconds: dice.between(230, 300) - 3 * number,
+    place: dice.between(1, 4),
+    kicks: dice.between(150, 400),
+    naps: dice.between(1, 9),
+    best_kick: dice.between(100, 200) + 8 * number,
+    widest_yawn: dice.between(30, 45) + number,
+    longest_nap: dice.between(1, 3) + number / 3,
+  }
+}
+
+test "what's said of the notebook is true as it's begun, while another tab keeps entering chicks" {
+  set_time_limit(120s)
+  (venue, seed) = (each(Venue.all), each(0..6))
+  lures = lures_for(List.filled_by(seed % 3, i => u16(100 * Int(venue) + 10 * seed + i)))
+  var book = Notebook(), historian = Historian {}
+  historian.see(book.enter(Account { ..another_tabs_chick(seed, 1), venue }).page, venue)
+  var on_air = begun_with(book, venue, seed), heard = 0, recalled = 0, frames = 0
+  while on_air.segment != :results {
+    tick = on_air.tape.live.tick
+    on_air.advance(0.25, if tick < lures.size { :coaxed(lures[tick]) } else { :by_instinct })
+    if on_air.chick_to_enter() is some(climb) {
+      on_air.take_entry(book.enter(climb))
+      historian.ours = book.pages.last()
+    }
+
+    ours = on_air.tape.live
+    for line in on_air.captions.said[heard..].map(it => it.text) {
+      for cm in [50, 100] {
+        if line.contains("Through {cm}") { historian.split = (cm, holder_of(0, historian.earlier)) }
+      }
+
+      named = book.pages.first_where(it => line.contains(it.name()))
+      if named is some(chick) and chick != historian.ours {
+        historian.expect_true_of(chick, line, ours)
+        recalled += 1
+      } else if on_air.replay is some(playing) {
+        expect facts_in(line).filter(it => not facts_of(playing.highlight).has(it)) == []
+      } else if not is_of_the_friendship(line) {
+        expect_true(line, ours, on_air.nests)
+      }
+
+      expect named is not none or not says_any(line, ["record", "beat"])
+    }
+
+    heard = on_air.captions.said.size
+    frames += 1
+
+    // The names don't come round, so each belongs to one chick.
+    if frames % 31 == 0 and book.pages.size < 35 {
+      historian.see(book.enter(another_tabs_chick(seed, book.pages.size + 1)).page, venue)
+      on_air.read_up(book)
+    }
+  }
+
+  expect recalled >= 3 and heard < 300
+}
+
+test "each reminiscence is true of the chick that it names, and tells of no feat that there wasn't" {
+  wakeful = Account { ..another_tabs_chick(0, 2), naps: 0, widest_yawn: none, longest_nap: none }
+  earlier = [
+    Page { number: 1, climb: another_tabs_chick(0, 1) },
+    Page { number: 2, climb: wakeful },
+  ]
+  (historian, ours) = (Historian { earlier }, Climb(:warm_slope, 0))
+  var wordings = Set<Text>()
+  for turn in 0..100 {
+    [opening, answer] = memories.reminiscence(earlier, turn) else panic("it's two lines")
+    named = earlier.first_where(it => opening.text.contains(it.name())) else panic("it has a name")
+    historian.expect_true_of(named, opening.text, ours)
+    expect facts_in(answer.text) == []
+    expect named.number == 1 or not says_any(opening.text, ["slept", "yawn"])
+    wordings.add(opening.text)
+  }
+
+  expect wordings.size == 6 + 4
 }
 
 test "at any frame rate, the chick is shaking and then flying by the time that they say so" {
