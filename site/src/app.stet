@@ -1,6 +1,7 @@
 // Live from Under the Ash: a megapode chick's climb to daylight, covered as a major sporting event.
 import icons { Icon }
 import widgets/dialog
+import widgets/toasts
 import ./broadcast { RandomSeeds, Seeds }
 import ./rules/climb { course_cm }
 import ./rules/record { clock }
@@ -44,6 +45,7 @@ view Page() {
     <Scoreboard/>
     <NotebookDialog/>
     <dialog.ConfirmDialog/>
+    <toasts.ToastList/>
   </main>
 }
 

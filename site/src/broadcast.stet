@@ -1,6 +1,7 @@
 // The page's state, and all the ways in which someone can change it.
 import storage
 import widgets/dialog
+import widgets/toasts
 import ./booth/captions { Line }
 import ./notebook/notebook { Notebook }
 import ./picture/geometry { Point, at }
@@ -23,8 +24,19 @@ pub RandomSeeds is Seeds {
 // The commentators pick up their conversation where they left it, on another day or in another tab.
 live chapters_told = storage.slot("chapters-told", u32(0))
 
-live saved_book = storage.slot("notebook", Notebook(), on.outside_change: read_up())
+live saved_book =
+  storage.slot("notebook", Notebook(), shows_notice: false, on.outside_change: read_up())
+
 pub live book = @saved_book.value
+pub live is_book_unsaved = @saved_book.has_failed
+
+// This stays true after a fresh notebook has taken its place.
+pub var was_book_unreadable = false
+
+pub const unreadable_notice = "Win’s notebook couldn’t be read, so earlier chicks may be missing."
+
+pub const unsaved_notice =
+  "Win’s notebook couldn’t be saved, so its new pages are only in this tab."
 
 pub var on_air = new_coverage(:warm_slope)
 pub var coaxing = Hand()
@@ -110,6 +122,17 @@ fn read_up() { @on_air.read_up(@book) }
 fn enter_if_due() {
   climb = @on_air.chick_to_enter() else return
   @on_air.take_entry(@saved_book.change(newest => newest.enter(climb)))
+  if @is_book_unsaved { toasts.show(unsaved_notice, kind: :error, duration: 12s) }
+}
+
+task tell_if_unreadable {
+  run while @saved_book.is_unreadable
+
+  @was_book_unreadable = true
+
+  // A hidden tab gets no frames, so this waits until there's someone to tell.
+  _ = await Window.next_frame()
+  toasts.show(unreadable_notice, kind: :error, duration: 12s)
 }
 
 // Another tab may just have got further.

@@ -40,6 +40,7 @@ h2 { margin: 0; color: var(--gold); font: 400 1.35rem var(--serif) }
 }
 
 .blank { padding-block: 2.5rem; font: italic 1.1rem / var(--line) var(--hand) }
+.trouble { color: var(--red); font: 700 1rem var(--serif) }
 
 .records { display: grid; gap: 0.75rem }
 .ground { border: 0; border-radius: 0; background: none }

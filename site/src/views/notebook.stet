@@ -40,6 +40,10 @@ pub view NotebookDialog() {
         tabindex="0"
         autofocus={@opened_at is none}
       >
+        if broadcast.was_book_unreadable {
+          <p class="paper trouble">{broadcast.unreadable_notice}</p>
+        }
+        if broadcast.is_book_unsaved { <p class="paper trouble">{broadcast.unsaved_notice}</p> }
         if broadcast.book.pages.is_empty() {
           <p class="paper blank">
             "The notebook is empty. The first chick to get out will have the first page. "

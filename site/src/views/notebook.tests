@@ -267,3 +267,48 @@ test "in any window, a welcome that recalls a long name is all in view" {
     expect not tab.overflows_horizontally(css("aside"))
   }
 }
+
+test "a notebook that can't be read is reported and set aside, and the climb plays as usual" {
+  set_time_limit(300s)
+  tab = opened()
+  damaged = json.encode(notebook_of([first_chick()])).replace(`"place":2`, `"place":5`)
+  tab.store(:local, "notebook", damaged)
+  tab.reload()
+  tab.set_frame_rate(4)
+  wait(1s)
+  notice = "Win’s notebook couldn’t be read, so earlier chicks may be missing."
+  expect tab.has_text(css(".toasts"), notice) and in_the_notebook(tab, ".trouble") == [notice]
+  for button in ["Just watch", "Begin coverage"] { tab.click(button) }
+  wait_for_the_highlights(tab)
+  expect headings(tab) == ["No. 1", "Pickle", "The Warm Slope"]
+  expect in_the_notebook(tab, ".trouble") == [notice]
+  expect tab.stored(:local, "notebook.unread") == damaged
+}
+
+test "anything that isn't a notebook is reported, and is left alone until a chick gets out" {
+  junk = each("", "\{}", "[]", "null", `{"pages":[{"number":0}]}`)
+  tab = opened()
+  wait(1s)
+  expect not tab.has_text(css("body"), "couldn’t be read")
+  tab.store(:local, "notebook", junk)
+  wait(1s)
+  expect tab.has_text(css(".toasts"), "couldn’t be read")
+  expect tab.stored(:local, "notebook") == junk
+}
+
+test "a notebook that can't be saved is reported, and the chick still has its name and its page" {
+  set_time_limit(300s)
+  tab = watching(book: notebook_of([a_plod(:fern_gully)]))
+  saved = tab.stored(:local, "notebook")
+  expect in_the_notebook(tab, ".trouble") == []
+  wait(150s)
+  tab.set_storage_full(true)
+  wait(6s)
+  notice = "Win’s notebook couldn’t be saved, so its new pages are only in this tab."
+  expect tab.has_text(css(".toasts"), notice)
+  wait_for_the_highlights(tab)
+  tab.click("Skip to the result")
+  expect honors(tab) == ["Ginger came second of the four nests."]
+  expect in_the_notebook(tab, "h3") == ["Ginger", "Pickle"]
+  expect in_the_notebook(tab, ".trouble") == [notice] and tab.stored(:local, "notebook") == saved
+}
