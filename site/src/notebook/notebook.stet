@@ -21,6 +21,11 @@ pub fn Notebook.pages_from(self, venue: Venue) -> List<Page> {
   @pages.filter(page => page.climb.venue == venue)
 }
 
+// Whether another chick has this one's number.
+pub fn Notebook.has_displaced(self, ours: Page) -> Bool {
+  @pages.any(page => page.number == ours.number and page != ours)
+}
+
 // A chick's new page, and its ground's pages as they were just before.
 pub data Entry { page: Page, earlier: List<Page> }
 

@@ -130,9 +130,13 @@ pub fn Coverage.earlier(self) -> [Page] {
   if @booking is :entered(entry) { entry.earlier } else { @in_the_book }
 }
 
-// Another tab has written in the notebook.
+// Another tab has written in the notebook. A browser has no lock on it, so if two chicks surface in
+// the same instant, one's page may be saved over the other's. That one is entered afresh, which is
+// long before Sione names it.
 pub fn Coverage.read_up(edit self, book: Notebook) {
   @in_the_book = book.pages_from(@tape.live.venue)
+  ours = copy (@entry()?.page else return)
+  if not @has_named_it and book.has_displaced(ours) { @booking = :due(ours.climb) }
 }
 
 pub fn Coverage.chick_to_enter(self) -> Account? {

@@ -312,3 +312,21 @@ test "a notebook that can't be saved is reported, and the chick still has its na
   expect in_the_notebook(tab, "h3") == ["Ginger", "Pickle"]
   expect in_the_notebook(tab, ".trouble") == [notice] and tab.stored(:local, "notebook") == saved
 }
+
+test "a chick is entered just once, though one tab's save is unheard and another's lands on its own" {
+  set_time_limit(300s)
+  tab = watching()
+  wait(153s)
+  tab.store(:local, "notebook", json.encode(notebook_of([a_plod(:black_beach)])), is_heard: false)
+  wait(2s)
+  expect headings(tab) == ["No. 2", "Ginger", "The Warm Slope", "No. 1", "Pickle", "Black Beach"]
+
+  // This tab had read the notebook before ours saved it.
+  raced = notebook_of([a_plod(:black_beach), a_plod(:fern_gully)])
+  tab.store(:local, "notebook", json.encode(raced))
+  wait_for_the_highlights(tab)
+  tab.click("Skip to the result")
+  expect honors(tab) == ["Parcel came second of the four nests."]
+  tab.reload()
+  expect in_the_notebook(tab, ".venue") == ["The Warm Slope", "Fern Gully", "Black Beach"]
+}
