@@ -3,6 +3,8 @@
 import ../rules/record { Record, ticks_per_second }
 import ./page { Account, Page }
 
+part proofs/ranking
+
 pub table Contest | title: Str {
   time            | "Quickest climb"
   kick            | "Best kick"
@@ -40,29 +42,52 @@ pub fn Contest.measure(self, figure: Size) -> Text {
   }
 }
 
-fn Contest.beats(self, figure: Size, other: Size) -> Bool {
-  if self == :time { figure < other } else { figure > other }
+// The lower rank is the better.
+fn Contest.rank(self, figure: Size) -> Int {
+  if self == :time { figure } else { -figure }
 }
 
 pub data Best { holder: Page, figure: Size }
 
 // `pages` are all from one ground.
 pub fn best_of(pages: [Page], contest: Contest) -> Best? {
-  var best: Best? = none
-  for page in pages {
-    figure = contest.figure_of(page.climb) else continue
-    if best is some(so_far) and not contest.beats(figure, so_far.figure) { continue }
-    best = Best { holder: page, figure }
+  claim if result is some(best) {
+    pages.has(best.holder)
+      and mark_of(best.holder.climb, contest) is some(mark)
+      and best.figure == mark.abs()
+      and every other in pages { is_as_good(best.holder, other, contest) }
+  } else {
+    every page in pages { mark_of(page.climb, contest) is none }
   }
 
-  best
+  holder = try pages.min_by(page => {
+    (
+      contest.figure_of(page.climb).map(figure => contest.rank(figure)) else Int.max_value(),
+      page.number,
+    )
+  })
+
+  Best { figure: try contest.figure_of(holder.climb), holder }
 }
 
 // A figure of ours, and the record that it has beaten.
 pub data Beaten { key contest: Contest, figure: Size, record: Best }
 
-// The first figure of a kind beats nothing, and nor does a tie.
 pub fn beaten_by(figure: Size, contest: Contest, earlier: [Page]) -> Beaten? {
+  spec ours = if contest == :time { -Int(figure) } else { Int(figure) }
+
+  // The first figure of a kind beats nothing, and nor does a tie.
+  claim (result is not none)
+    == ((any page in earlier { mark_of(page.climb, contest) is not none })
+      and every page in earlier {
+        if mark_of(page.climb, contest) is some(theirs) { ours > theirs }
+      })
+
+  claim if result is some(it) {
+    it.contest == contest and it.figure == figure and best_of(earlier, contest) == it.record
+  }
+
   record = try best_of(earlier, contest)
-  if contest.beats(figure, record.figure) { Beaten { contest, figure, record } } else { none }
+  if contest.rank(figure) >= contest.rank(record.figure) { return none }
+  Beaten { contest, figure, record }
 }

@@ -62,6 +62,12 @@ pub type Coverage {
   claim if @replay is some(playing) { @tape.has_filmed(playing.highlight.clip) }
   claim if @segment == :results { @has_shown_result }
   claim if @segment == :lobby { not @has_shown_result }
+  // A chick is due for the notebook from the very tick that it surfaces, and never before.
+  claim (@booking is :buried) == not @tape.live.is_out()
+  // Once it has been entered, only another tab's overwriting its page makes it due again.
+  claim every method except [read_up] {
+    if old @booking is :entered(_) { identical(@booking, old @booking) }
+  }
 
 // Once a climb has begun, its result is still to come until a call leaves it on the screen.
 spec fn minds_the_result(before: Coverage, after: Coverage) -> Bool {
@@ -134,6 +140,9 @@ pub fn Coverage.earlier(self) -> [Page] {
 // the same instant, one's page may be saved over the other's. That one is entered afresh, which is
 // long before Sione names it.
 pub fn Coverage.read_up(edit self, book: Notebook) {
+  claim identical(@booking, old @booking)
+    or (old @booking is :entered(was) and book.has_displaced(was.page))
+
   @in_the_book = book.pages_from(@tape.live.venue)
   ours = copy (@entry()?.page else return)
   if not @has_named_it and book.has_displaced(ours) { @booking = :due(ours.climb) }
@@ -148,6 +157,8 @@ pub fn Coverage.entry(self) -> read Entry? {
 }
 
 pub fn Coverage.take_entry(edit self, take entry: Entry) {
+  claim @chick_to_enter() is none
+
   if @booking is :due(_) { @booking = :entered(entry) }
 }
 
@@ -264,9 +275,9 @@ fn Coverage.tick(edit self, lead: Lead) {
 
   fresh: List<Event> = @tape.live.record.events[already_heard..]
   revise_hint(edit @hint, @guide, @tape.live, fresh)
+  take_notes(edit @booking, edit @pencil, @tape.live, @nests)
   improved = @reel.watch(@tape)
   @tick_neighbors()
-  @take_notes()
   for event in fresh { @cover(event) }
   for category in improved {
     if contest_for(category) is some(contest) { @director.hear(:record(contest), @tape.live.tick) }
@@ -293,21 +304,26 @@ fn revise_hint(edit hint: Hint?, ways: Guide, ours: Climb, fresh: [Event]) {
   }
 }
 
+// Win's pencil stops at daylight, and leaves out the hop to the perch.
+fn take_notes(edit booking: Booking, edit pencil: Trail, ours: Climb, nests: [Nest]) {
+  claim if old booking is :buried {
+    (booking is :buried) == not ours.is_out()
+      and pencil.been == old pencil.been + [ours.burrow.chick]
+  } else {
+    identical(booking, old booking)
+  }
+
+  if booking is not :buried { return }
+  pencil.follow(ours.burrow.chick)
+  if ours.is_out() { booking = :due(write_up.account_of(ours, nests, pencil)) }
+}
+
 fn Coverage.tick_neighbors(edit self) {
   for edit nest in @nests {
     nest.advance()
     if nest.climb.is_out() and nest.climb.activity_ticks() == 0 {
       @director.hear(:neighbor_out(nest.who), nest.climb.tick)
     }
-  }
-}
-
-// Win's pencil stops at daylight, and leaves out the hop to the perch.
-fn Coverage.take_notes(edit self) {
-  if @booking is not :buried { return }
-  @pencil.follow(@tape.live.burrow.chick)
-  if @tape.live.is_out() {
-    @booking = :due(write_up.account_of(@tape.live, @nests, @pencil))
   }
 }
 
