@@ -1,5 +1,7 @@
 import ../rules/chance
+import ../rules/grid { Spot }
 import ./helpers { a_plod, notebook_of }
+import ./trail { Trail }
 
 fn Notebook.numbers(self) -> List<Int> { @pages.map(page => Int(page.number)) }
 
@@ -86,4 +88,19 @@ test "a saved notebook whose numbers are out of order, or repeat, can't be read"
   expect json.try_decode<Notebook>(saved) is not none
   expect json.try_decode<Notebook>(saved.replace(`"number":1`, each(`"number":2`, `"number":3`)))
     is none
+}
+
+// A browser gives a site room for about five million characters.
+test "the fullest notebook of the longest climbs fits in the browser" {
+  set_time_limit(120s)
+  var pencil = Trail()
+  for _ in 0..3 {
+    for y in 100..=grid.egg.y by 6 {
+      for x in 30..=270 by 6 { pencil.follow(Spot { x, y }) }
+    }
+  }
+
+  expect pencil.marks.size == 3 * 41 * 76
+  climb = Account { ..a_plod(:warm_slope), route: pencil.marks.map(spot => spot.index()) }
+  expect (50 + 3 * 4) * json.encode(Page { number: 1, climb }).size < 4_000_000
 }
