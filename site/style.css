@@ -121,6 +121,9 @@ h1 em { color: var(--gold) }
   }
 
   .studio > aside { height: max-content }
+
+  /* At the foot of this window, a notice would cover the captions. */
+  .toasts { --toasts-inset: 0.25rem 0.5rem auto auto }
   .studio:not(:has(.inset)) > .booth { grid-row-start: replay; grid-column-end: replay }
 }
 

@@ -277,7 +277,10 @@ test "a notebook that can't be read is reported and set aside, and the climb pla
   tab.set_frame_rate(4)
   wait(1s)
   notice = "Win’s notebook couldn’t be read, so earlier chicks may be missing."
-  expect tab.has_text(css(".toasts"), notice) and in_the_notebook(tab, ".trouble") == [notice]
+  expect tab.has_text(css(".toasts"), notice)
+  expect not tab.bounding_box(css(".toast")).overlaps(tab.bounding_box(css(".booth")))
+  wait(12s)
+  expect in_the_notebook(tab, ".trouble") == [notice]
   for button in ["Just watch", "Begin coverage"] { tab.click(button) }
   wait_for_the_highlights(tab)
   expect headings(tab) == ["No. 1", "Pickle", "The Warm Slope"]
@@ -329,4 +332,15 @@ test "a chick is entered just once, though one tab's save is unheard and another
   expect honors(tab) == ["Parcel came second of the four nests."]
   tab.reload()
   expect in_the_notebook(tab, ".venue") == ["The Warm Slope", "Fern Gully", "Black Beach"]
+}
+
+test "during a replay at 1280 by 800, an earlier chick's row pushes no figure out of sight" {
+  set_time_limit(180s)
+  tab = watching(book: notebook_of([first_chick()]))
+  while tab.count(css(".inset")) == 0 { wait(1s) }
+  tab.resize(1280, 800)
+  expect earlier_row(tab) == ["Pickle", "0:53", "1:42", "2:34"]
+  expect is_inside(tab.bounding_box(css(".energy")), tab.bounding_box(css("aside")))
+  heights = tab.bounding_boxes(css(".nests small"))
+  expect heights.count(box => is_inside(box, tab.bounding_box(css(".nests")))) == 4
 }

@@ -35,6 +35,7 @@ h2 { margin: 0; font: 400 1.2rem var(--serif) }
 /* The shafts give up the room that a replay takes, so that the figures stay in sight. */
 @media (width > 56rem) and (height > 32rem) {
   :global(.inset) + aside .nests { flex-basis: 6rem }
+  :global(.inset) + aside:has(:global(tr:nth-child(5))) .nests { flex-basis: 4rem }
 }
 
 .nests.raining { --sky: repeating-linear-gradient(105deg, #66788f 0 9px, #b9d3ee 9px 10px) }
