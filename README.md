@@ -48,14 +48,15 @@ then a page for each chick, newest first. The result has a button for its own ch
 - **An earlier chick** is one that was entered before ours on the same ground, even if that was in
   another tab during this climb. The welcome recalls the latest that has a page, the splits are set
   against the quickest, and quiet spells bring reminiscences. A kick, yawn or nap that beats the
-  record is called live if there's a chance, and over its highlight. A record time is called at the
+  record is called live if there's a lull, and over its highlight. A record time is called at the
   finish. What a chick broke is settled as it's entered.
 - **It keeps** the latest 50 pages, and an older one while that holds a record. It survives a reload,
   and all tabs share it.
-- **If it can't be read,** you're told, and the next chick starts a fresh one. The old text is set
-  aside in the browser's storage, under `notebook.unread`.
+- **If it can't be read,** you're told, and the next chick is entered without it, so the numbers may
+  begin again. The old text is then set aside in the browser's storage, under `notebook.unread`.
 - **If it can't be saved,** you're told, and the new pages stay in that tab. They're saved with its
   next chick if there's room by then, unless another tab has written in the notebook meanwhile.
+  Then this tab keeps its own until it's reloaded, and never overwrites the other's.
 
 ## The rules that it keeps
 
@@ -130,7 +131,8 @@ heights are given in figures alone. That's tested in the same windows, and at 25
 **The picture and the current caption are in view together,** whole and without scrolling, and so
 are the replay and the buttons that begin, skip and go on. That's tested in the same windows. In a
 small one the scoreboard is below, and the page's title, the lobby's headline, the portraits and the
-line before may be left out.
+line before may be left out. A notice that the notebook can't be read or saved lies over the top of a
+small window for 12 seconds, or until it's dismissed.
 
 **Win's chalk bears her out.** When she says that she has underlined a figure, it's underlined, and
 her writing stays in shot wherever the chick is. Both are only tested.
@@ -142,7 +144,34 @@ only tested, by a fact checker who hears 18 broadcasts (show/commentary.tests), 
 each review and each line about a seam. Every figure is checked, but other words are only checked
 against lists of phrases, so a new line needs a reader too.
 
-**No chapter is skipped.** A chapter counts once its last line has been shown. That's only tested.
+**No chapter is skipped.** A chapter counts once its last line has been shown. That's only tested, and
+so is that they come about as often when there's a notebook to talk about.
+
+**Every chick that gets out is entered exactly once, as it really climbed, and its page never
+changes.** It's proved that a chick is due to be entered from the tick that it surfaces, and never
+before (`Coverage`). Once entered, it's only due again if the saved notebook has another chick under
+its number (`Coverage.read_up`), which takes two tabs saving in the same instant. It's proved that
+entering a chick adds one page with the next number, and changes no other (`Notebook.enter`). That
+the page enters each chick that's due, and saves it, is only tested. So are the page's figures and
+place, against an onlooker and the scoreboard, and that no two chicks share a name.
+
+**A record is the best that any entered chick has done on that ground, even after old pages have
+gone.** That's proved of a notebook that began empty, with a tie going to the earlier chick
+(notebook/proofs/keeping.stet). It's also proved that a page stays just if it's among the latest 50
+or holds a record (`Notebook.enter`), and that a figure only beats the record if there was one, and
+it's better than every earlier page's (`beaten_by`). What the notebook and the result then show is
+only tested.
+
+**The sketch shows everywhere that the chick went and nowhere else, to within 3 cm.** It's proved that
+Win has a mark within 2.4 cm of each spot that she's given, that each mark is one of those spots, and
+that no 2 cm square gets more than three marks, however long the climb (`Trail`). That she's given
+the chick's spot at every tick is only tested. So are the lines that join the marks, the roots and
+stones, and that the fullest notebook fits in the browser's storage.
+
+**What Win and Sione say of an earlier chick or a record is true as they begin to say it.** Another tab
+may enter a chick between two lines, so only the first line of an exchange says how a record stands.
+An earlier chick's figure is always in the same line as its name. This is only tested, by the fact
+checker, who hears 18 more broadcasts while another tab enters a chick every eight seconds.
 
 ## The code
 
@@ -153,12 +182,13 @@ It's all in site/src.
 | rules/ | The ground, the chick and the tape, with most of the claims. Start at burrow.stet and climb.stet |
 | rules/way_up.stet, rules/settling.stet | Claims about many ticks. The page doesn't run these |
 | rules/proofs/ | What the longer claims mean, and their lemmas |
-| booth/ | What Win and Sione say, and when. Their story is in friendship.stet |
+| notebook/ | Win's pages, records, names and trail, with their claims. Its pages are a saved type |
+| booth/ | What Win and Sione say, and when. Their story is in friendship.stet, and the earlier chicks are in memories.stet |
 | picture/ | The painting. The feet have a file to themselves |
 | show/ | Joins those into one broadcast, still without any vars |
 | broadcast.stet | The page's state |
 | app.stet, views/ | Its markup |
 
-The page uses Stet's look, icons, dialogs and data table. It leaves out widgets/shortcuts, which runs
+The page uses Stet's look, icons, dialogs, toasts and data table. It leaves out widgets/shortcuts, which runs
 a command at a press, since the only keys here are arrows that are held. It also leaves out
 widgets/tabs for the choice of ground, since that lays out a new climb and has no panel to show.
