@@ -132,7 +132,7 @@ heights are given in figures alone. That's tested in the same windows, and at 25
 are the replay and the buttons that begin, skip and go on. That's tested in the same windows. In a
 small one the scoreboard is below, and the page's title, the lobby's headline, the portraits and the
 line before may be left out. A notice that the notebook can't be read or saved lies over the top of a
-small window for 12 seconds, or until it's dismissed.
+small window's picture for 12 seconds, or until it's dismissed.
 
 **Win's chalk bears her out.** When she says that she has underlined a figure, it's underlined, and
 her writing stays in shot wherever the chick is. Both are only tested.

@@ -121,9 +121,6 @@ h1 em { color: var(--gold) }
   }
 
   .studio > aside { height: max-content }
-
-  /* At the foot of this window, a notice would cover the captions. */
-  .toasts { --toasts-inset: 0.25rem 0.5rem auto auto }
   .studio:not(:has(.inset)) > .booth { grid-row-start: replay; grid-column-end: replay }
 }
 
@@ -136,6 +133,15 @@ h1 em { color: var(--gold) }
       "stage  booth" minmax(0, 4fr)
       "scores scores" 0 / minmax(0, 1fr) clamp(11.5rem, 32vw, 20rem);
   }
+}
+
+/* At the foot of a small window a notice would cover the captions, so it goes under the buttons. */
+@media (max-width: 56rem) {
+  .toasts { --toasts-inset: 4.5rem auto auto 0.5rem }
+}
+
+@media (max-height: 32rem) {
+  .toasts { --toasts-inset: 2.5rem auto auto 0.5rem }
 }
 
 /* The title would need a row of its own here, so it's left to screen readers. */

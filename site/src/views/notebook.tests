@@ -344,3 +344,18 @@ test "during a replay at 1280 by 800, an earlier chick's row pushes no figure ou
   heights = tab.bounding_boxes(css(".nests small"))
   expect heights.count(box => is_inside(box, tab.bounding_box(css(".nests")))) == 4
 }
+
+test "in any window, a notice leaves the buttons and the current caption clear" {
+  set_time_limit(180s)
+  tab = opened()
+  tab.store(:local, "notebook", "junk")
+  wait(1s)
+  for (width, height) in windows {
+    tab.resize(width, height)
+    notice = tab.bounding_box(css(".toast"))
+    expect is_inside(notice, window_of(width, height))
+    for part in [".controls", ".captions .caption:last-child span"] {
+      expect (width, height, notice.overlaps(tab.bounding_box(css(part)))) == (width, height, false)
+    }
+  }
+}
