@@ -50,13 +50,22 @@ then a page for each chick, newest first. The result has a button for its own ch
   against the quickest, and quiet spells bring reminiscences. A kick, yawn or nap that beats the
   record is called live if there's a lull, and over its highlight. A record time is called at the
   finish. What a chick broke is settled as it's entered.
-- **It keeps** the latest 50 pages, and an older one while that holds a record. It survives a reload,
-  and all tabs share it.
+- **It keeps** the latest 50 of the pages that are left, and an older one while that holds a record.
+  It survives a reload, and all tabs share it.
+- **Tear out** takes a page out for good, in every tab. It asks first, and a climb goes on behind the
+  question. The notebook stays open at the page below, or else the one above, or else the records. A
+  yes does nothing if the page has gone by then. No later welcome or reminiscence is about that
+  chick, though one that has begun gets its answer, and its result no longer offers the page.
+- **Tearing out a page doesn't undo the climb.** The chick's number and name aren't given again. A
+  record that it holds stands in its name until it's beaten, so it may still be in the splits, and
+  in a call of a split or a record.
 - **If it can't be read,** you're told, and the next chick is entered without it, so the numbers may
   begin again. The old text is then set aside in the browser's storage, under `notebook.unread`.
 - **If it can't be saved,** you're told, and the new pages stay in that tab. They're saved with its
   next chick if there's room by then, unless another tab has written in the notebook meanwhile.
   Then this tab keeps its own until it's reloaded, and never overwrites the other's.
+- **If a tear can't be saved,** you're told that it holds only in that tab. It's saved with that tab's
+  next chick or tear, if there's room by then.
 
 ## The rules that it keeps
 
