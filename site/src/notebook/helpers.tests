@@ -1,7 +1,8 @@
 import ../rules/grid { Spot }
 import ../rules/venue { Venue }
 import ./notebook { Notebook }
-import ./page { Account }
+import ./page { Account, Page }
+import ./stubs { Stubs, stub_of }
 
 // Each stroke is within `cells` of somewhere that the chick has been, all the way along, and
 // there's a stroke within `cells` of everywhere that it has been.
@@ -84,4 +85,10 @@ pub fn notebook_of(climbs: [Account]) -> Notebook {
   var book = Notebook()
   for climb in climbs { _ = book.enter(climb) }
   book
+}
+
+pub fn stubs_of(pages: [Page]) -> Stubs {
+  var torn = Stubs()
+  for page in pages { torn.add(stub_of(page)) }
+  torn
 }

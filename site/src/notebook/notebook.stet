@@ -1,14 +1,17 @@
 // Win's notebook, which has a page for each chick that has got out.
 import json { Json }
 import ../rules/venue { Venue }
-import ./page { Account, Page }
+import ./page { Account, Number, Page }
 import ./records { Beaten, Contest, holds, is_as_good, mark_of }
+import ./stubs { Stubs }
 
 part proofs/keeping
 
 const latest_kept = 50
 
-// The pages are oldest first. The newest is always kept, so the numbers go on from it.
+// The pages are oldest first. The newest is always kept, so the numbers go on from it. That goes
+// for one that has been torn out too, as it does for a record's holder, so show only those that
+// `Stubs.pages_left` gives.
 pub type Notebook { pub readonly pages: List<Page> }
   // allow(slow-guard): it never has more than 62 pages
   claim every later in 0..@pages.size {
@@ -37,18 +40,22 @@ pub fn Entry.broke(self, contest: Contest) -> Beaten? {
 
 pub fn Entry.broken(self) -> List<Beaten> { Contest.all.filter_map(contest => @broke(contest)) }
 
-pub fn Notebook.enter(edit self, climb: Account) -> Entry {
+pub fn Notebook.enter(edit self, climb: Account, torn: Stubs = Stubs()) -> Entry {
   spec all = old @pages + [result.page]
+  spec next = (old @pages.last()?.number else 0) + 1
 
-  // The chick gets the next number, and just one page, which is the newest.
-  claim result.page.climb == climb and result.page.number == (old @pages.last()?.number else 0) + 1
+  // The chick gets the next number that no stub would hide, and just one page, which is the newest.
+  claim result.page.climb == climb and result.page.number >= next and not torn.has(result.page)
+  claim every number in next..result.page.number { torn.has(Page { number, climb }) }
   claim @pages.last() == result.page and result.earlier == old @pages_from(climb.venue)
 
-  // No page is changed, and one stays just if it's among the latest 50 or holds a record.
+  // No page is changed, and one stays just if it's among the latest 50 that are left, or holds a
+  // record.
   claim every page in @pages { all.has(page) }
   claim every page in all {
     @pages.has(page)
-      == (result.page.number - page.number < 50
+      == ((not torn.has(page)
+          and all.count(later => later.number > page.number and not torn.has(later)) < 50)
         or any contest: Contest { holds(page, contest, all) })
   }
 
@@ -58,11 +65,15 @@ pub fn Notebook.enter(edit self, climb: Account) -> Entry {
   }
 
   spec before = self
-  newest = Page { number: (@pages.last()?.number else 0) + 1, climb }
+  var free: Number = (@pages.last()?.number else 0) + 1
+
+  // The numbers may have begun again, and the seed may have come round too.
+  while torn.has(Page { number: free, climb: copy climb }) { free += 1 }
+  newest = Page { number: free, climb }
   entry = Entry { page: newest, earlier: @pages_from(climb.venue) }
   @pages.push(newest)
   whole = copy self
-  @pages.retain(page => page.number > newest.number - latest_kept or whole.has_a_record_by(page))
+  @pages.retain(page => whole.is_among_the_latest(page, torn) or whole.has_a_record_by(page))
   prove every page in whole.pages { @does_justice_to(page) } by {
     prove every contest: Contest {
       mark_of(page.climb, contest) is none or any kept in @pages {
@@ -74,12 +85,17 @@ pub fn Notebook.enter(edit self, climb: Account) -> Entry {
   }
 
   prove every ever: List<Page> {
-    if before.stands_for(ever) { @stands_for(ever + [newest]) }
+    if before.stands_for(ever) { @stands_for(ever + [entry.page]) }
   } by {
-    if before.stands_for(ever) { stays_complete(before, self, ever, newest) }
+    if before.stands_for(ever) { stays_complete(before, self, ever, entry.page) }
   }
 
   entry
+}
+
+fn Notebook.is_among_the_latest(self, page: Page, torn: Stubs) -> Bool {
+  not torn.has(page)
+    and @pages.count(later => later.number > page.number and not torn.has(later)) < latest_kept
 }
 
 fn Notebook.has_a_record_by(self, page: Page) -> Bool {

@@ -1,6 +1,7 @@
 import ../rules/chance
 import ../rules/grid { Spot }
-import ./helpers { a_plod, notebook_of }
+import ./helpers { a_plod, notebook_of, stubs_of }
+import ./stubs { stub_of }
 import ./trail { Trail }
 
 fn Notebook.numbers(self) -> List<Int> { @pages.map(page => Int(page.number)) }
@@ -24,6 +25,42 @@ test "after 52 chicks the pages are 1 and 3 to 52, and a wider yawn leaves 4 to 
   expect book.records_on(:warm_slope) == [(4, 150), (4, 400), (1, 70), (4, 14)]
   expect book.enter(Account { ..plod, widest_yawn: 71 }).page.name() == "Mitten II"
   expect book.numbers() == from_to(4, 53)
+}
+
+fn Notebook.numbers_left(self, torn: Stubs) -> List<Int> {
+  torn.pages_left(@pages).map(page => Int(page.number))
+}
+
+test "tearing out page 20 of 52 makes room for chick 53, and doesn't bring page 2 back" {
+  plod = a_plod(:warm_slope)
+  var book = notebook_of(List.filled(52, plod))
+  expect book.numbers() == [1] + from_to(3, 52)
+  torn = stubs_of(book.pages.filter(page => page.number == 20))
+  expect book.numbers_left(torn) == [1] + from_to(3, 19) + from_to(21, 52)
+  expect book.enter(plod, torn: torn).broken() == []
+  expect book.numbers_left(torn) == [1] + from_to(3, 19) + from_to(21, 53)
+  expect book.enter(plod, torn: torn).broken() == []
+  expect book.numbers_left(torn) == [1] + from_to(4, 19) + from_to(21, 54)
+}
+
+test "a torn-out chick's number isn't given again, and its record stands until it's beaten" {
+  plod = a_plod(:warm_slope)
+  var book = notebook_of([plod, Account { ..plod, best_kick: 400 }, plod])
+  torn = stubs_of(book.pages[1..])
+  entry = book.enter(Account { ..plod, best_kick: 300 }, torn: torn)
+  expect entry.page.name() == "Biscuit" and entry.broken() == []
+  expect book.numbers_left(torn) == [1, 4] and book.records_on(:warm_slope)[1] == (2, 400)
+  broken = book.enter(Account { ..plod, best_kick: 401 }, torn: torn).broken()
+  expect broken.map(it => it.record.holder.name()) == ["Ginger"] and book.numbers() == [1, 4, 5]
+}
+
+test "when the numbers begin again, an old stub hides no new page" {
+  plod = a_plod(:warm_slope)
+  torn = stubs_of(notebook_of([plod, plod]).pages)
+  (climb, number) = each((a_plod(:fern_gully), 1), (Account { ..plod, seed: 2 }, 1), (plod, 3))
+  var book = Notebook()
+  _ = book.enter(climb, torn: torn)
+  expect book.numbers_left(torn) == [number]
 }
 
 test "the first nap on a ground sets its record, and breaks none" {
@@ -54,6 +91,8 @@ fn account_of(venue: Venue, figures: [Int]) -> Account {
 test "the notebook agrees with a clerk who keeps a board of records, and every page" (seed: u16) {
   set_time_limit(120s)
   var book = Notebook(), ever = List<Page>(), board = Map<(Venue, Int), (Int, Int)>()
+  var torn = Stubs(), left = List<Page>()
+  tears = each(0, 25)
   for number in 1..=90 {
     (venue, figures) = (Venue.all[chance.below(3, number, seed)], figures_for(seed, number))
     var broken = List<(Int, Int, Int)>()
@@ -69,15 +108,25 @@ test "the notebook agrees with a clerk who keeps a board of records, and every p
     }
 
     ever.push(Page { number, climb: account_of(venue, figures) })
-    entry = book.enter(account_of(venue, figures))
+    entry = book.enter(account_of(venue, figures), torn: torn)
     expect entry.broken().map(it => {
       (Int(it.contest), Int(it.record.holder.number), Int(it.record.figure))
     }) == broken
 
     expect book.records_on(venue) == List.filled_by(4, i => board.get((venue, i)))
-    expect book.pages == ever.filter(page => {
-      number - page.number < 50 or board.any((_, best) => best.0 == page.number)
-    })
+    if tears == 0 {
+      expect book.pages == ever.filter(page => {
+        number - page.number < 50 or board.any((_, best) => best.0 == page.number)
+      })
+    }
+
+    left.push(ever[number - 1])
+    left = left[..max(left.size - 50, 0)].filter(it => board.any((_, best) => best.0 == it.number))
+      + left[max(left.size - 50, 0)..]
+    expect torn.pages_left(book.pages) == left and book.pages.size <= 62
+    if chance.below(100, seed, 1000 + number) < tears {
+      torn.add(stub_of(left.remove(chance.below(left.size, seed, 2000 + number))))
+    }
   }
 
   expect json.try_decode<Notebook>(json.encode(book)) == book
