@@ -2,6 +2,7 @@
 // and let a thing go by if its moment has passed.
 import ../notebook/page { Page }
 import ../notebook/records { Contest }
+import ../notebook/stubs { Stubs }
 import ../rules/climb { Climb, course_cm }
 import ../rules/neighbors { Neighbor, Nest }
 import ../rules/record { Happening, ticks_per_second }
@@ -74,13 +75,14 @@ pub fn Director.skip_to_chapter(edit self, number: Int) {
 }
 
 // `silence` is how many seconds it has been since anyone spoke, and `earlier` has the pages of this
-// ground's earlier chicks.
+// ground's earlier chicks. One that's been torn out may still hold a record, but isn't remembered.
 pub fn Director.next(
   edit self,
   ours: Climb,
   nests: [Nest],
   silence: F64,
   earlier: [Page] = [],
+  torn: Stubs = Stubs(),
 ) -> Cue? {
   // They hold their breath for the last few centimeters.
   if ours.risen_cm() > course_cm - 16 and ours.activity is :kicking(_) { return none }
@@ -95,9 +97,10 @@ pub fn Director.next(
   if silence < 4.0 { return none }
 
   // Quiet spells are scarce, so the first goes to an earlier chick, and then one in three.
-  if not earlier.is_empty() and 2 * @reminiscences <= @remarks {
+  remembered = torn.pages_left(earlier)
+  if not remembered.is_empty() and 2 * @reminiscences <= @remarks {
     @reminiscences += 1
-    return :say(memories.reminiscence(earlier, ours.seed + @reminiscences))
+    return :say(memories.reminiscence(remembered, ours.seed + @reminiscences))
   }
 
   @remarks += 1

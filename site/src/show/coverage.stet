@@ -7,6 +7,7 @@ import ../booth/reviews
 import ../notebook/notebook { Entry, Notebook }
 import ../notebook/page { Account, Page }
 import ../notebook/records { Contest }
+import ../notebook/stubs { Stubs }
 import ../notebook/trail { Trail }
 import ../picture/shot { Lens, Shot }
 import ../rules/climb { Climb }
@@ -48,6 +49,7 @@ pub type Coverage {
   pub readonly hint: Hint? = none,
   pub readonly booking: Booking = :buried,
   in_the_book: List<Page>,
+  torn: Stubs,
   pencil: Trail = Trail(),
   playlist: List<Category> = [],
   has_named_it: Bool = false,
@@ -102,17 +104,19 @@ pub fn Coverage.new(
   seed: Int,
   chapters_told: Int,
   book: Notebook = Notebook(),
+  torn: Stubs = Stubs(),
 ) -> Coverage {
   claim result.segment == :lobby
 
   ours = Climb(venue, seed)
   in_the_book = book.pages_from(venue)
   var welcome = Captions()
-  welcome.say(calls.welcome(venue, in_the_book, seed))
+  welcome.say(calls.welcome(venue, torn.pages_left(in_the_book), seed))
   Coverage {
     captions: welcome,
     director: Director(chapters_told),
     in_the_book,
+    torn,
     nests: neighbors.nests_around(venue, seed),
     guide: Guide(ours.burrow.course),
     shot: Shot(ours, :medium),
@@ -136,16 +140,17 @@ pub fn Coverage.earlier(self) -> [Page] {
   if @booking is :entered(entry) { entry.earlier } else { @in_the_book }
 }
 
-// Another tab has written in the notebook. A browser has no lock on it, so if two chicks surface in
-// the same instant, one's page may be saved over the other's. That one is entered afresh, which is
-// long before Sione names it.
-pub fn Coverage.read_up(edit self, book: Notebook) {
+// A page has been torn out, or another tab has written in the notebook. A browser has no lock on
+// it, so if two chicks surface in the same instant, one's page may be saved over the other's. That
+// one is entered afresh, which is long before Sione names it.
+pub fn Coverage.read_up(edit self, book: Notebook, torn: Stubs = Stubs()) {
   claim identical(@booking, old @booking)
-    or (old @booking is :entered(was) and book.has_displaced(was.page))
+    or (old @booking is :entered(was) and book.has_displaced(was.page) and not torn.has(was.page))
 
   @in_the_book = book.pages_from(@tape.live.venue)
+  @torn = torn
   ours = copy (@entry()?.page else return)
-  if not @has_named_it and book.has_displaced(ours) { @booking = :due(ours.climb) }
+  if not @has_named_it and book.has_displaced(ours) and not torn.has(ours) { @booking = :due(ours.climb) }
 }
 
 pub fn Coverage.chick_to_enter(self) -> Account? {
@@ -188,8 +193,9 @@ fn Coverage.fill_silence(edit self) {
     (:results, _) => if @director.news_from_next_door() is some(cue) { @take_up(cue) }
     (_, :hatching) => return
     (_, :out(_)) => @see_it_off()
-    else => if @director.next(@tape.live, @nests, silence, earlier: @in_the_book) is some(cue) {
-      @take_up(cue)
+    else => {
+      next = @director.next(@tape.live, @nests, silence, earlier: @in_the_book, torn: @torn)
+      if next is some(cue) { @take_up(cue) }
     }
   }
 }

@@ -1,5 +1,5 @@
 // Whole broadcasts, one after another, with the same notebook.
-import ../notebook/helpers as notes { a_plod, first_chick, notebook_of }
+import ../notebook/helpers as notes { a_plod, first_chick, notebook_of, stubs_of }
 import ../notebook/notebook { Notebook }
 import ../notebook/page { Account }
 import ../notebook/records
@@ -73,6 +73,62 @@ test "the welcome recalls this ground's latest page, even if the coverage begins
   book = notebook_of([oldest, first_chick(), oldest] + List.filled(50, a_plod(:fern_gully)))
   expect begun_with(book, :warm_slope, seed).captions.said.map(line => line.text)
     == ["Good morning, very quietly, from The Warm Slope, {recalled}"]
+}
+
+test "the welcome passes over a torn-out page, even one that holds a record" {
+  book = notebook_of([a_plod(:warm_slope), first_chick()])
+  (first_torn, ending) = each((1, ", where Pickle took 1 nap."), (0, ". I’m Winifred Aldous."))
+  on_air = Coverage(:warm_slope, 7, 0, book: book, torn: stubs_of(book.pages[first_torn..]))
+  expect on_air.captions.said[0].text == "Good morning, very quietly, from The Warm Slope{ending}"
+}
+
+// What's said while the chick is left alone for so many seconds.
+fn heard_in_a_doze(edit on_air: Coverage, seconds: Int) -> Text {
+  heard = on_air.captions.said.size
+  for _ in 0..4 * seconds { on_air.advance(0.25, :coaxed(none)) }
+  expect on_air.captions.said.size < 300
+  on_air.captions.said[heard..].map(line => line.text).join("\n")
+}
+
+test "once a page is torn out during a climb, they reminisce about just the others, if any" {
+  set_time_limit(120s)
+  book = notebook_of(List.filled(3, first_chick()))
+  var on_air = begun_with(book, :warm_slope, 7)
+  _ = heard_in_a_doze(edit on_air, 60)
+  (torn, remembered) = each(
+    ([], ["Pickle", "Ginger", "Parcel"]),
+    ([3], ["Pickle", "Ginger"]),
+    ([1], ["Ginger", "Parcel"]),
+    ([1, 2, 3], []),
+  )
+
+  on_air.read_up(book, torn: stubs_of(book.pages.filter(page => torn.has(page.number))))
+  words = heard_in_a_doze(edit on_air, 540)
+  expect ["Pickle", "Ginger", "Parcel"].filter(name => words.contains(name)) == remembered
+  expect on_air.captions.said[0].text.contains("Parcel")
+}
+
+test "a torn-out chick's records are still the ones to beat" {
+  var book = notebook_of([first_chick(), a_plod(:warm_slope)])
+  torn = stubs_of(book.pages[..1])
+  var on_air = Coverage(:warm_slope, 11, 0, book: book, torn: torn)
+  on_air.begin()
+  while on_air.segment != :results { play_frame(edit on_air, edit book, torn: torn) }
+  expect earlier_row(on_air) == ["Pickle", "0:53", "1:42", "2:34"]
+  expect broken(on_air) == ["Quickest climb", "Best kick"]
+  calls = lines_with(on_air, "record")
+  expect calls.size >= 2 and calls.all(line => line.contains("Pickle"))
+  expect lines_with(on_air, "Pickle").size
+    == calls.size + lines_with(on_air, "2 seconds ahead of Pickle").size
+}
+
+test "a chick whose page was torn out isn't entered afresh when another takes its number" {
+  var book = Notebook(), on_air = begun_with(book, :black_beach, 9)
+  while book.pages.is_empty() { play_frame(edit on_air, edit book) }
+  is_torn = each(false, true)
+  torn = stubs_of(book.pages.filter(_ => is_torn))
+  on_air.read_up(notebook_of([a_plod(:fern_gully)]), torn: torn)
+  expect (on_air.chick_to_enter() is none) == is_torn
 }
 
 test "Sione names the chick once it has flown, and before the highlights" {
