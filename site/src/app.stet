@@ -21,6 +21,9 @@ claim before broadcast.go_to(_) {
   dialog.confirm returned true or Coverage.has_result_to_come returned false
 }
 
+// No handler tears out a page without a yes.
+claim before broadcast.tear_out(_) { dialog.confirm returned true }
+
 view Page() {
   <main
     class="studio dark"

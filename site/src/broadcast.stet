@@ -1,9 +1,12 @@
 // The page's state, and all the ways in which someone can change it.
+import json
 import storage
 import widgets/dialog
 import widgets/toasts
 import ./booth/captions { Line }
 import ./notebook/notebook { Notebook }
+import ./notebook/page { Page }
+import ./notebook/stubs { Stub, Stubs, stub_of }
 import ./picture/geometry { Point, at }
 import ./rules/reel { Category }
 import ./rules/venue { Venue }
@@ -27,7 +30,15 @@ live chapters_told = storage.slot("chapters-told", u32(0))
 live saved_book =
   storage.slot("notebook", Notebook(), shows_notice: false, on.outside_change: read_up())
 
+// Each stub is a key of its own, which is never removed. A browser has no lock on its storage, but
+// this way no tab's save can undo a tear, and no tear can undo a save.
+const stub_prefix = "torn-out/"
+
+pub var torn = saved_stubs()
+live other_tabs = storage.watch(stub_prefix, on.outside_change: read_up())
+
 pub live book = @saved_book.value
+pub live pages_left = @torn.pages_left(@book.pages)
 pub live is_book_unsaved = @saved_book.has_failed
 
 // This stays true after a fresh notebook has taken its place.
@@ -47,7 +58,7 @@ pub live segment = @on_air.segment
 pub live can_coax = @segment == :climbing and not @is_just_watching and not @is_paused
 
 fn new_coverage(venue: Venue) -> Coverage {
-  Coverage(venue, Seeds.pick(), @chapters_told.value, book: @book)
+  Coverage(venue, Seeds.pick(), @chapters_told.value, book: @book, torn: @torn)
 }
 
 fn go_to(venue: Venue) {
@@ -116,12 +127,36 @@ pub fn advance(seconds: F64, size: Point) {
   if @on_air.director.chapters_told != told { save_place(@on_air.director.chapters_told) }
 }
 
-fn read_up() { @on_air.read_up(@book) }
+fn saved_stubs() -> Stubs {
+  var saved = Stubs()
+  for key in Storage.keys(:local) {
+    saved.add(json.try_decode<Stub>(key.strip_prefix(stub_prefix) else continue) else continue)
+  }
+
+  saved
+}
+
+fn read_up() {
+  for stub in saved_stubs().all { @torn.add(stub) }
+  @on_air.read_up(@book, torn: @torn)
+}
+
+// Returns false if the page had already gone.
+pub fn tear_out(its: Page) -> Bool {
+  read_up()
+  if not @pages_left.has(its) { return false }
+  _ = Storage.set(:local, stub_prefix + json.encode(stub_of(its)), "")
+  @torn.add(stub_of(its))
+  @on_air.read_up(@book, torn: @torn)
+  true
+}
 
 // The number and the broken records come from the newest notebook, which any tab may have saved.
 fn enter_if_due() {
   climb = @on_air.chick_to_enter() else return
-  @on_air.take_entry(@saved_book.change(newest => newest.enter(climb)))
+  read_up()
+  stubs = copy @torn
+  @on_air.take_entry(@saved_book.change(newest => newest.enter(climb, torn: stubs)))
   if @is_book_unsaved { toasts.show(unsaved_notice, kind: :error, duration: 12s) }
 }
 

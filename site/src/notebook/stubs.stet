@@ -14,7 +14,9 @@ pub fn stub_of(page: Page) -> Stub {
 
 pub type Stubs { pub readonly all: Set<Stub> }
   // There's no undo.
-  claim every method { every stub in old @all { @all.has(stub) } }
+  claim every method {
+    every stub in old @all { @all.has(stub) }
+  }
 
 pub fn Stubs.new() -> Stubs { Stubs { all: Set() } }
 

@@ -150,7 +150,9 @@ pub fn Coverage.read_up(edit self, book: Notebook, torn: Stubs = Stubs()) {
   @in_the_book = book.pages_from(@tape.live.venue)
   @torn = torn
   ours = copy (@entry()?.page else return)
-  if not @has_named_it and book.has_displaced(ours) and not torn.has(ours) { @booking = :due(ours.climb) }
+  if not @has_named_it and book.has_displaced(ours) and not torn.has(ours) {
+    @booking = :due(ours.climb)
+  }
 }
 
 pub fn Coverage.chick_to_enter(self) -> Account? {

@@ -10,7 +10,12 @@ pub fn begun_with(book: Notebook, venue: Venue, seed: Int) -> Coverage {
 }
 
 // A quarter of a second, as the page plays it.
-pub fn play_frame(edit on_air: Coverage, edit book: Notebook, lead: Lead = :by_instinct, torn: Stubs = Stubs()) {
+pub fn play_frame(
+  edit on_air: Coverage,
+  edit book: Notebook,
+  lead: Lead = :by_instinct,
+  torn: Stubs = Stubs(),
+) {
   on_air.advance(0.25, lead)
   if on_air.chick_to_enter() is some(climb) { on_air.take_entry(book.enter(climb, torn: torn)) }
 }

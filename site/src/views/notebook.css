@@ -50,8 +50,8 @@ h2 { margin: 0; color: var(--gold); font: 400 1.35rem var(--serif) }
 .ground :global(td) { color: var(--ink); font: italic 0.95rem var(--hand) }
 .ground :global(td:first-child) { color: var(--pencil); font: 0.9rem var(--serif) }
 
-article { display: grid; grid-template: auto auto 1fr / minmax(0, 2fr) minmax(0, 3fr); gap: 0.75rem 1.5rem }
-article > :global(.sketch) { grid-row: span 3 }
+article { display: grid; grid-template: auto auto 1fr auto / minmax(0, 2fr) minmax(0, 3fr); gap: 0.75rem 1.5rem }
+article > :global(.sketch) { grid-row: span 4 }
 
 article:focus { outline: none }
 
@@ -68,6 +68,9 @@ dd { margin: 0; color: var(--ink); font: italic 1.05rem / var(--line) var(--hand
 .jotting { align-self: end; margin: 0 0 0.5rem; color: var(--pencil); font: italic 1rem / 1.4 var(--hand); rotate: -1.2deg }
 .jotting::after { content: " W.A."; white-space: nowrap }
 
+.tear { justify-self: end; border: 1px dashed #b9a98a; color: var(--pencil); font: 0.85rem var(--serif) }
+.tear:is(:hover, :focus-visible) { color: var(--red) }
+
 /* Sione's cup has been on every page. */
 article::after { content: ""; position: absolute; right: 1.5rem; top: 0.75rem; width: 4.5rem; height: 4.5rem; border: solid rgb(160 105 40 / 0.16); border-width: 4px 2px 1px 3px; border-radius: 50%; pointer-events: none }
 
@@ -75,6 +78,6 @@ article::after { content: ""; position: absolute; right: 1.5rem; top: 0.75rem; w
   .paper { --line: 1.5rem; padding: 0.75rem 0.5rem 0.75rem 1.5rem; background-position: 0 0.5rem, 1.15rem 0, 0 0; background-size: 1.1rem 3.5rem, 1px 100%, auto }
   article { grid-template-columns: minmax(0, 1fr) minmax(min-content, 1fr); gap: 0.5rem }
   article > :global(.sketch) { grid-row: span 2 }
-  .jotting { grid-column: span 2; margin: 0 }
+  .jotting, .tear { grid-column: span 2; margin: 0 }
   dt, dd, .jotting, .ground :global(:is(th, td, td:first-child)) { font-size: 0.8125rem }
 }

@@ -19,6 +19,25 @@ pub fn open(number: Number?) {
   if number is some(chick) { Window.scroll_to("chick-{chick}") }
 }
 
+// The notebook stays open at the page below, or else the one above, or else the records.
+action ask_to_tear_out(its: Page) {
+  skip if running
+
+  is_sure = await dialog.confirm(
+    "Tear out {its.name()}’s page?",
+    detail: "It can’t be put back. Any record that {its.name()} holds will stand.",
+    accept: "Tear out",
+    decline: "Keep",
+    is_destructive: true,
+  )
+  if not is_sure or not broadcast.tear_out(its) { return }
+  left = broadcast.pages_left.map(page => page.number)
+  next = left.last_where(number => number < its.number) else left.first()
+  id = next.map(number => "chick-{number}") else "leaves"
+  Window.focus(id)
+  Window.scroll_to(id)
+}
+
 pub view NotebookButton() {
   <button class="ghost small" on.click={open(none)}>
     <Icon name={icons.notebook_pen}/>"Notebook"
@@ -34,6 +53,7 @@ pub view NotebookDialog() {
         <button class="small" on.click={@is_open = false}>"Close"</button>
       </header>
       <div
+        id="leaves"
         class="leaves"
         role="region"
         aria-label="Records and pages"
@@ -53,7 +73,10 @@ pub view NotebookDialog() {
           <section class="paper records" aria-label="Records">
             for venue in Venue.all { <Records venue={venue}/> }
           </section>
-          for its in broadcast.book.pages.reversed() { <Leaf its={its}/> }
+          for its in broadcast.pages_left.reversed() { <Leaf its={its}/> }
+          if broadcast.pages_left.is_empty() {
+            <p class="paper blank">"There are no pages left. Win has kept the records."</p>
+          }
         }
       </div>
     </dialog.Dialog>
@@ -92,5 +115,12 @@ view Leaf(its: Page) {
       }
     </dl>
     <p class="jotting">{fair_copy.jotting_on(its)}</p>
+    <button
+      class="tear ghost small"
+      aria-label="Tear out {its.name()}’s page"
+      on.click={ask_to_tear_out(its)}
+    >
+      "Tear out"
+    </button>
   </article>
 }

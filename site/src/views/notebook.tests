@@ -1,5 +1,5 @@
 import json
-import test_tabs { BrowserTab, becomes_true, css, open_blank_tab, role, wait }
+import test_tabs { BrowserTab, becomes_true, css, role, wait }
 import ../broadcast { Seeds }
 import ../notebook/helpers as notes {
   a_plod, expect_a_true_sketch, first_chick, notebook_of, strokes_in,
@@ -9,51 +9,11 @@ import ../notebook/page { Account }
 import ../rules/grid { Spot }
 import ../show/coverage { Coverage }
 import ../helpers { is_inside, window_of, windows }
-
-// Each new egg, in any tab, has the next of these seeds, and then they come round again.
-type InTurn { seeds: List<Int>, picked: Int = 0 }
-
-InTurn is Seeds {
-  fn pick(edit self) -> Int {
-    @picked += 1
-    @seeds[(@picked - 1) % @seeds.size]
-  }
+import ./helpers as reader {
+  InTurn, headings, in_the_notebook, opened, records_on, wait_for_the_highlights, watching,
 }
 
 with test_tabs, Seeds = InTurn { seeds: [1] }
-
-fn opened(book: Notebook? = none) -> BrowserTab {
-  tab = open_blank_tab()
-  tab.resize(360, 700)
-  if book is some(saved) { tab.store(:local, "notebook", json.encode(saved)) }
-  tab.visit("/")
-  tab.set_frame_rate(4)
-  tab
-}
-
-fn watching(book: Notebook? = none) -> BrowserTab {
-  tab = opened(book: book)
-  for button in ["Just watch", "Begin coverage"] { tab.click(button) }
-  tab
-}
-
-fn wait_for_the_highlights(tab: BrowserTab) {
-  while not tab.is_visible("Skip to the result") { wait(2s) }
-}
-
-fn in_the_notebook(tab: BrowserTab, selector: Str) -> List<Text> {
-  tab.click("Notebook")
-  texts = tab.texts(css(selector))
-  tab.click("Close")
-  texts
-}
-
-fn headings(tab: BrowserTab) -> List<Text> { in_the_notebook(tab, "article hgroup > *") }
-
-// Each record's figure and holder.
-fn records_on(tab: BrowserTab, venue: Venue) -> List<Text> {
-  in_the_notebook(tab, ".ground:nth-child({Int(venue) + 1}) td:not(:first-child)")
-}
 
 fn honors(tab: BrowserTab) -> List<Text> { tab.texts(css(".results :is(.placing, .broken p)")) }
 

@@ -1,0 +1,245 @@
+import json
+import test_tabs { BrowserTab, becomes_true, css, role, wait }
+import ../broadcast { Seeds }
+import ../notebook/helpers as notes { a_plod, notebook_of }
+import ../notebook/notebook { Notebook }
+import ../notebook/page { Account }
+import ../helpers { is_inside, window_of, windows }
+import ./helpers as reader { InTurn, in_the_notebook, opened, records_on, wait_for_the_highlights }
+
+with test_tabs, Seeds = InTurn { seeds: [7] }
+
+// Pickle, Ginger, Parcel and Biscuit, as they were saved before a page could be torn out. Only the
+// ends of each route are given.
+const four_chicks = `{"pages":[`
+  + `{"number":1,"climb":{"venue":"warm_slope","seed":1,"first_split":53,"second_split":102,`
+  + `"seconds":154,"place":2,"is_place_shared":false,"kicks":197,"naps":3,"best_kick":461,`
+  + `"widest_yawn":79,"longest_nap":14,"route":[165150,30106]}},`
+  + `{"number":2,"climb":{"venue":"warm_slope","seed":11,"first_split":51,"second_split":100,`
+  + `"seconds":151,"place":2,"is_place_shared":false,"kicks":193,"naps":3,"best_kick":564,`
+  + `"widest_yawn":69,"longest_nap":14,"route":[165150,30121]}},`
+  + `{"number":3,"climb":{"venue":"warm_slope","seed":13,"first_split":55,"second_split":101,`
+  + `"seconds":151,"place":2,"is_place_shared":false,"kicks":193,"naps":3,"best_kick":484,`
+  + `"widest_yawn":64,"longest_nap":14,"route":[165150,30176]}},`
+  + `{"number":4,"climb":{"venue":"black_beach","seed":9,"first_split":51,"second_split":79,`
+  + `"seconds":125,"place":1,"is_place_shared":true,"kicks":176,"naps":2,"best_kick":498,`
+  + `"widest_yawn":51,"longest_nap":14,"route":[165150,30158]}}]}`
+
+const yes = css(".confirm button", text: "Tear out")
+
+fn with_four_chicks() -> BrowserTab {
+  tab = opened()
+  tab.store(:local, "notebook", four_chicks)
+  tab.reload()
+  tab.set_frame_rate(4)
+  tab
+}
+
+fn button_for(name: Str) -> Text { role(:button, "Tear out {name}’s page") }
+
+fn ask_about(tab: BrowserTab, name: Str) {
+  for button in ["Notebook", button_for(name)] { tab.click(button) }
+}
+
+fn tear_out(tab: BrowserTab, name: Str) {
+  ask_about(tab, name)
+  for button in [yes, "Close"] { tab.click(button) }
+}
+
+fn numbers_showing(tab: BrowserTab) -> List<Int> {
+  tab.texts(css(".serial")).filter_map(it => (try it.strip_prefix("No. ")).to_int())
+}
+
+fn numbers(tab: BrowserTab) -> List<Int> {
+  tab.click("Notebook")
+  showing = numbers_showing(tab)
+  tab.click("Close")
+  showing
+}
+
+fn transcript(tab: BrowserTab) -> List<Text> {
+  tab.click("Transcript")
+  lines = tab.texts(css(".transcript .caption span"))
+  tab.click("Close")
+  lines
+}
+
+fn let_it_out(tab: BrowserTab) {
+  tab.click("Just watch")
+  wait_for_the_highlights(tab)
+  tab.click("Skip to the result")
+}
+
+test "Keep and Escape change nothing, and a yes takes out just that page, for good" {
+  set_time_limit(120s)
+  tab = with_four_chicks()
+  pages = in_the_notebook(tab, "article")
+  ask_about(tab, "Parcel")
+  expect tab.is_visible("Tear out Parcel’s page?")
+  expect tab.texts(css(".confirm button")).sorted() == ["Keep", "Tear out"]
+  tab.click("Keep")
+  expect numbers_showing(tab) == [4, 3, 2, 1]
+  tab.click(button_for("Parcel"))
+  tab.press("escape")
+  expect tab.count(role(:dialog)) == 1 and tab.texts(css("article")) == pages
+  expect tab.stored_keys(:local) == ["notebook"] and tab.stored(:local, "notebook") == four_chicks
+
+  for button in [button_for("Parcel"), yes] { tab.click(button) }
+  expect tab.texts(css("article")) == [pages[0], pages[2], pages[3]]
+  tab.reload()
+  expect in_the_notebook(tab, "article") == [pages[0], pages[2], pages[3]]
+}
+
+test "in the smallest window, a page is torn out by keyboard alone, and the keys still scroll" {
+  set_time_limit(120s)
+  tab = with_four_chicks()
+  tab.resize(360, 360)
+  tab.press_in("Notebook", "enter")
+  for _ in 0..8 {
+    if not tab.is_focused(button_for("Parcel")) { tab.press("tab") }
+  }
+
+  for answer in ["escape", "enter"] {
+    tab.press("enter")
+    expect tab.is_focused("Keep")
+    tab.press(answer)
+    expect numbers_showing(tab) == [4, 3, 2, 1] and tab.is_focused(button_for("Parcel"))
+  }
+
+  for key in ["enter", "tab", "enter"] { tab.press(key) }
+  expect numbers_showing(tab) == [4, 2, 1] and tab.is_focused(css("#chick-2"))
+  heading = css("#chick-2 hgroup")
+  expect is_inside(tab.bounding_box(heading), tab.bounding_box(css(".leaves")))
+  top = tab.bounding_box(heading).y
+  for _ in 0..3 { tab.press("down") }
+  expect becomes_true(5s, () => tab.bounding_box(heading).y < top)
+}
+
+test "in any window, the button is clear of the rest of its page, and the question is in view" {
+  set_time_limit(300s)
+  long_named = four_chicks.replace(`"number":4`, `"number":985`)
+  tab = opened(book: json.decode<Notebook>(long_named))
+  tab.click("Notebook")
+  for (width, height) in windows {
+    tab.resize(width, height)
+    button = tab.bounding_box(css("#chick-985 button"))
+    expect is_inside(button, tab.bounding_box(css("#chick-985"))) and button.width < 100.0
+    rest = tab.bounding_boxes(css("#chick-985 > :not(button)"))
+    expect rest.size == 4 and not rest.any(box => box.overlaps(button))
+    tab.click(button_for("Marmalade XXVIII"))
+    for part in [css(".confirm *", text: "Tear out Marmalade XXVIII’s page?"), yes, "Keep"] {
+      expect is_inside(tab.bounding_box(part), tab.bounding_box(css(".confirm")))
+    }
+
+    expect is_inside(tab.bounding_box(css(".confirm")), window_of(width, height))
+    tab.click("Keep")
+  }
+}
+
+test "the notebook stays open at the page below, or else above, or else at the records" {
+  set_time_limit(120s)
+  tab = with_four_chicks()
+  tab.resize(360, 360)
+  records = records_on(tab, :warm_slope)
+  tab.click("Notebook")
+  for (name, next) in [("Parcel", "#chick-2"), ("Pickle", "#chick-2"), ("Ginger", "#chick-4")] {
+    for button in [button_for(name), yes] { tab.click(button) }
+    expect tab.is_focused(css(next))
+    expect is_inside(tab.bounding_box(css("{next} hgroup")), tab.bounding_box(css(".leaves")))
+  }
+
+  expect tab.count(css(".blank")) == 0
+  for button in [button_for("Biscuit"), yes] { tab.click(button) }
+  expect tab.is_focused(css(".leaves"))
+  expect tab.texts(css(".blank")) == ["There are no pages left. Win has kept the records."]
+  tab.reload()
+  expect numbers(tab) == [] and records_on(tab, :warm_slope) == records
+  expect records[..2] == ["2:31", "Ginger, No. 2"]
+}
+
+test "the next welcome recalls the page before, and the climb is as it would have been" {
+  set_time_limit(300s)
+  tab = with_four_chicks()
+  expect transcript(tab)[0].contains("where Parcel took")
+  tear_out(tab, "Parcel")
+  for button in ["The Warm Slope", "Begin coverage"] { tab.click(button) }
+  expect transcript(tab)[0].contains("where Ginger took")
+  let_it_out(tab)
+  expect numbers(tab) == [5, 4, 2, 1]
+  figures = in_the_notebook(tab, "#chick-5 dd")
+  expect (figures[2], figures[4]) == ("2:34", "197")
+}
+
+test "a climb goes on behind the question" {
+  set_time_limit(120s)
+  tab = with_four_chicks()
+  tab.click("Begin coverage")
+  ask_about(tab, "Parcel")
+  wait(10500ms)
+  expect tab.texts(css("#clock")) == ["0:10"] and tab.is_visible("Tear out Parcel’s page?")
+}
+
+test "once another tab has torn out a page, a dozing chick's commentators never bring it up" {
+  set_time_limit(900s)
+  tab = with_four_chicks()
+  tab.click("Begin coverage")
+  wait(60s)
+  other = opened()
+  tear_out(other, "Parcel")
+  other.hide()
+  before = transcript(tab)
+  wait(9m)
+  lines = transcript(tab)
+  expect lines[..before.size] == before and lines[0].contains("Parcel")
+  since = lines[before.size..].join(" ")
+  expect ["Pickle", "Ginger", "Parcel"].map(name => since.contains(name)) == [true, true, false]
+  let_it_out(tab)
+  other.show()
+  expect numbers(tab) == [5, 4, 2, 1] and numbers(other) == [5, 4, 2, 1]
+}
+
+test "a yes in two tabs tears out one page, and the second's keys still scroll" {
+  set_time_limit(120s)
+  (first, second) = (with_four_chicks(), opened())
+  for tab in [first, second] { ask_about(tab, "Parcel") }
+  for tab in [first, second] { tab.click(yes) }
+  expect numbers_showing(first) == [4, 2, 1] and numbers_showing(second) == [4, 2, 1]
+  top = second.bounding_box(css("#chick-4")).y
+  second.press("up")
+  expect becomes_true(5s, () => second.bounding_box(css("#chick-4")).y > top)
+}
+
+test "a yes does nothing if another chick has that number by then" {
+  set_time_limit(120s)
+  tab = with_four_chicks()
+  ask_about(tab, "Parcel")
+  begun_again = notebook_of(List.filled(3, Account { ..a_plod(:warm_slope), seed: 13 }))
+  tab.store(:local, "notebook", json.encode(begun_again))
+  tab.click(yes)
+  expect numbers_showing(tab) == [3, 2, 1] and tab.stored_keys(:local) == ["notebook"]
+}
+
+test "a tab that saves a chick in the same instant neither loses it nor brings the page back" {
+  set_time_limit(120s)
+  tab = with_four_chicks()
+  var raced = json.decode<Notebook>(four_chicks)
+  _ = raced.enter(a_plod(:fern_gully))
+  is_first = each(true, false)
+  if is_first {
+    tab.store(:local, "notebook", json.encode(raced), is_heard: false)
+  }
+
+  tear_out(tab, "Parcel")
+  if not is_first { tab.store(:local, "notebook", json.encode(raced)) }
+  tab.reload()
+  expect numbers(tab) == [5, 4, 2, 1]
+}
+
+test "a tear makes room for the next chick, even in a tab that didn't hear of it" {
+  set_time_limit(400s)
+  tab = opened(book: notebook_of(List.filled(52, a_plod(:fern_gully))))
+  tab.click("Begin coverage")
+  tab.store(:local, `torn-out/{"number":20,"venue":"fern_gully","seed":1}`, "", is_heard: false)
+  let_it_out(tab)
+  expect numbers(tab) == List.filled_by(53, i => 53 - i).filter(it => it != 20 and it != 2)
+}
