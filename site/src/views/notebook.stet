@@ -19,6 +19,13 @@ pub fn open(number: Number?) {
   if number is some(chick) { Window.scroll_to("chick-{chick}") }
 }
 
+// The focus can't go back to the result's button if that has gone with its page.
+fn close() {
+  @is_open = false
+  chick = @opened_at else return
+  if not broadcast.pages_left.any(page => page.number == chick) { Window.focus("result") }
+}
+
 // The notebook stays open at the page below, or else the one above, or else the records.
 action ask_to_tear_out(its: Page) {
   skip if running
@@ -47,10 +54,10 @@ pub view NotebookButton() {
 // Unlike the transcript, this keeps up with what's entered while it's open.
 pub view NotebookDialog() {
   if @is_open {
-    <dialog.Dialog class="notebook light" aria-label="Notebook" on.close={@is_open = false}>
+    <dialog.Dialog class="notebook light" aria-label="Notebook" on.close={close()}>
       <header>
         <h2>"Win’s notebook"</h2>
-        <button class="small" on.click={@is_open = false}>"Close"</button>
+        <button class="small" on.click={close()}>"Close"</button>
       </header>
       <div
         id="leaves"

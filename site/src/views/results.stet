@@ -24,7 +24,7 @@ pub view Results() {
   }
 
   <div class="results">
-    <h2 tabindex="-1" autofocus>"Out and away in {@time}"</h2>
+    <h2 id="result" tabindex="-1" autofocus>"Out and away in {@time}"</h2>
     <div class="details">
       if @entry is some(entry) { <Honors entry={entry}/> }
       <p class="again">"A lifetime best. Watch any moment again:"</p>
@@ -44,7 +44,7 @@ pub view Results() {
       <button class="primary" disabled={not @can_go_on} on.click={broadcast.new_egg(@next)}>
         "On to {@next.title}"
       </button>
-      if @entry is some(entry) {
+      if @entry is some(entry) and not broadcast.torn.has(entry.page) {
         <button on.click={pages.open(entry.page.number)}>
           <Icon name={icons.notebook_pen}/>"Open its page"
         </button>

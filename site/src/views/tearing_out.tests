@@ -243,3 +243,18 @@ test "a tear makes room for the next chick, even in a tab that didn't hear of it
   let_it_out(tab)
   expect numbers(tab) == List.filled_by(53, i => 53 - i).filter(it => it != 20 and it != 2)
 }
+
+test "a result stops offering a page that's torn out, and the keys can still go on from it" {
+  set_time_limit(400s)
+  tab = with_four_chicks()
+  tab.click("Begin coverage")
+  let_it_out(tab)
+  tear_out(tab, "Parcel")
+  tab.press_in("Open its page", "enter")
+  for key in ["tab", "enter", "tab", "enter"] { tab.press(key) }
+  expect numbers_showing(tab) == [4, 2, 1] and tab.is_focused(css("#chick-4"))
+  tab.press("escape")
+  expect tab.texts(css(".onward button")) == ["On to Black Beach"]
+  expect tab.texts(css(".placing")) == ["Yam came second of the four nests."]
+  expect tab.is_focused(css(".results h2"))
+}
