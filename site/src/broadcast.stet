@@ -35,11 +35,13 @@ live saved_book =
 const stub_prefix = "torn-out/"
 
 pub var torn = saved_stubs()
+var unsaved_stubs = List<Stub>()
 live other_tabs = storage.watch(stub_prefix, on.outside_change: read_up())
 
 pub live book = @saved_book.value
 pub live pages_left = @torn.pages_left(@book.pages)
 pub live is_book_unsaved = @saved_book.has_failed
+pub live is_tear_unsaved = not @unsaved_stubs.is_empty()
 
 // This stays true after a fresh notebook has taken its place.
 pub var was_book_unreadable = false
@@ -48,6 +50,9 @@ pub const unreadable_notice = "Win’s notebook couldn’t be read, so earlier c
 
 pub const unsaved_notice =
   "Win’s notebook couldn’t be saved, so its new pages are only in this tab."
+
+pub const unsaved_tear_notice =
+  "Win’s notebook couldn’t be saved, so the tearing out holds only in this tab."
 
 pub var on_air = new_coverage(:warm_slope)
 pub var coaxing = Hand()
@@ -137,7 +142,9 @@ fn saved_stubs() -> Stubs {
 }
 
 fn read_up() {
-  for stub in saved_stubs().all { @torn.add(stub) }
+  saved = saved_stubs()
+  for stub in saved.all { @torn.add(stub) }
+  @unsaved_stubs.retain(stub => not saved.all.has(stub))
   @on_air.read_up(@book, torn: @torn)
 }
 
@@ -145,10 +152,17 @@ fn read_up() {
 pub fn tear_out(its: Page) -> Bool {
   read_up()
   if not @pages_left.has(its) { return false }
-  _ = Storage.set(:local, stub_prefix + json.encode(stub_of(its)), "")
   @torn.add(stub_of(its))
-  @on_air.read_up(@book, torn: @torn)
+  @unsaved_stubs.push(stub_of(its))
+  save_stubs()
+  if @is_tear_unsaved { toasts.show(unsaved_tear_notice, kind: :error, duration: 12s) }
   true
+}
+
+// A stub counts as saved once it has been read back.
+fn save_stubs() {
+  for stub in @unsaved_stubs { _ = Storage.set(:local, stub_prefix + json.encode(stub), "") }
+  read_up()
 }
 
 // The number and the broken records come from the newest notebook, which any tab may have saved.
@@ -157,6 +171,7 @@ fn enter_if_due() {
   read_up()
   stubs = copy @torn
   @on_air.take_entry(@saved_book.change(newest => newest.enter(climb, torn: stubs)))
+  save_stubs()
   if @is_book_unsaved { toasts.show(unsaved_notice, kind: :error, duration: 12s) }
 }
 

@@ -71,6 +71,9 @@ pub view NotebookDialog() {
           <p class="paper trouble">{broadcast.unreadable_notice}</p>
         }
         if broadcast.is_book_unsaved { <p class="paper trouble">{broadcast.unsaved_notice}</p> }
+        if broadcast.is_tear_unsaved {
+          <p class="paper trouble">{broadcast.unsaved_tear_notice}</p>
+        }
         if broadcast.book.pages.is_empty() {
           <p class="paper blank">
             "The notebook is empty. The first chick to get out will have the first page. "

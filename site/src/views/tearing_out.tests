@@ -258,3 +258,68 @@ test "a result stops offering a page that's torn out, and the keys can still go 
   expect tab.texts(css(".placing")) == ["Yam came second of the four nests."]
   expect tab.is_focused(css(".results h2"))
 }
+
+const unsaved = "Win’s notebook couldn’t be saved, so the tearing out holds only in this tab."
+
+test "a tear that can't be saved is reported, and holds only in that tab until it's reloaded" {
+  set_time_limit(120s)
+  (tab, other) = (with_four_chicks(), opened())
+  tab.resize(360, 360)
+  tab.set_storage_full(true)
+  ask_about(tab, "Parcel")
+  tab.click(yes)
+  wait(1s)
+  expect tab.has_text(css(".toasts"), unsaved) and tab.texts(css(".trouble")) == [unsaved]
+  expect is_inside(tab.bounding_box(css(".toast")), window_of(360, 360))
+  expect numbers_showing(tab) == [4, 2, 1] and tab.is_focused(css("#chick-2"))
+  for button in ["Close", "Dismiss", "The Warm Slope"] { tab.click(button) }
+  expect transcript(tab)[0].contains("where Ginger took") and numbers(other) == [4, 3, 2, 1]
+  tab.reload()
+  expect numbers(tab) == [4, 3, 2, 1] and in_the_notebook(tab, ".trouble") == []
+}
+
+test "a tab with an unsaved tear still hears of others, and saves it with its next" {
+  set_time_limit(120s)
+  (tab, other) = (with_four_chicks(), opened())
+  tab.set_storage_full(true)
+  tear_out(tab, "Parcel")
+  tab.set_storage_full(false)
+  wait(13s)
+  tear_out(other, "Ginger")
+  expect numbers(tab) == [4, 1] and in_the_notebook(tab, ".trouble") == [unsaved]
+  tear_out(tab, "Biscuit")
+  expect numbers(other) == [1] and in_the_notebook(tab, ".trouble") == []
+  expect not tab.has_text(css("body"), unsaved)
+}
+
+test "an unsaved tear is saved with the next chick, who doesn't get the torn-out number" {
+  set_time_limit(400s)
+  tab = with_four_chicks()
+  tab.set_storage_full(true)
+  for name in ["Biscuit", "Ginger"] { tear_out(tab, name) }
+  tab.set_storage_full(false)
+  wait(13s)
+  tab.click("Begin coverage")
+  let_it_out(tab)
+  expect in_the_notebook(tab, ".trouble") == []
+  tab.reload()
+  expect numbers(tab) == [5, 3, 1]
+  expect records_on(tab, :warm_slope)[2..4] == ["564 grains", "Ginger, No. 2"]
+}
+
+test "a tab that's keeping an unsaved chick loses a page that's torn out elsewhere, and only that" {
+  set_time_limit(400s)
+  tab = with_four_chicks()
+  tab.click("Begin coverage")
+  tab.set_storage_full(true)
+  let_it_out(tab)
+  tab.set_storage_full(false)
+  var elsewhere = json.decode<Notebook>(four_chicks)
+  _ = elsewhere.enter(a_plod(:warm_slope))
+  other = opened(book: elsewhere)
+  for name in ["Yam", "Parcel"] { tear_out(other, name) }
+  expect numbers(tab) == [5, 4, 2, 1] and numbers(other) == [4, 2, 1]
+  tear_out(tab, "Pickle")
+  tab.reload()
+  expect numbers(tab) == [4, 2] and numbers(other) == [4, 2]
+}
