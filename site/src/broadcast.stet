@@ -148,6 +148,14 @@ fn read_up() {
   @on_air.read_up(@book, torn: @torn)
 }
 
+// A hidden tab may be frozen, and then it hears nothing.
+task read_up_on_waking {
+  loop {
+    await Window.wait_for(["visibilitychange"])
+    read_up()
+  }
+}
+
 // Returns false if the page had already gone.
 pub fn tear_out(its: Page) -> Bool {
   read_up()

@@ -140,7 +140,7 @@ test "a saved notebook whose numbers are out of order, or repeat, can't be read"
 }
 
 // A browser gives a site room for about five million characters.
-test "the fullest notebook of the longest climbs fits in the browser" {
+test "the fullest notebook of the longest climbs fits in the browser, with 10,000 stubs" {
   set_time_limit(120s)
   var pencil = Trail()
   for _ in 0..3 {
@@ -152,4 +152,6 @@ test "the fullest notebook of the longest climbs fits in the browser" {
   expect pencil.marks.size == 3 * 41 * 76
   climb = Account { ..a_plod(:warm_slope), route: pencil.marks.map(spot => spot.index()) }
   expect (50 + 3 * 4) * json.encode(Page { number: 1, climb }).size < 4_000_000
+  stub = stub_of(Page { number: 99_999, climb: Account { ..a_plod(:black_beach), seed: 999_999 } })
+  expect 10_000 * "torn-out/{json.encode(stub)}".size < 1_000_000
 }

@@ -244,6 +244,16 @@ test "a tear makes room for the next chick, even in a tab that didn't hear of it
   expect numbers(tab) == List.filled_by(53, i => 53 - i).filter(it => it != 20 and it != 2)
 }
 
+test "a tab that was frozen while a page was torn out catches up as it's shown" {
+  set_time_limit(120s)
+  tab = with_four_chicks()
+  tab.hide()
+  tab.store(:local, `torn-out/{"number":3,"venue":"warm_slope","seed":13}`, "", is_heard: false)
+  tab.show()
+  tab.click("The Warm Slope")
+  expect numbers(tab) == [4, 2, 1] and transcript(tab)[0].contains("where Ginger took")
+}
+
 test "a result stops offering a page that's torn out, and the keys can still go on from it" {
   set_time_limit(400s)
   tab = with_four_chicks()
