@@ -51,9 +51,6 @@ pub const unreadable_notice = "Win’s notebook couldn’t be read, so earlier c
 pub const unsaved_notice =
   "Win’s notebook couldn’t be saved, so its new pages are only in this tab."
 
-pub const unsaved_tear_notice =
-  "Win’s notebook couldn’t be saved, so the tearing out holds only in this tab."
-
 pub var on_air = new_coverage(:warm_slope)
 pub var coaxing = Hand()
 pub var is_paused = false
@@ -163,7 +160,6 @@ pub fn tear_out(its: Page) -> Bool {
   @torn.add(stub_of(its))
   @unsaved_stubs.push(stub_of(its))
   save_stubs()
-  if @is_tear_unsaved { toasts.show(unsaved_tear_notice, kind: :error, duration: 12s) }
   true
 }
 

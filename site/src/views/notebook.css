@@ -42,6 +42,9 @@ h2 { margin: 0; color: var(--gold); font: 400 1.35rem var(--serif) }
 .blank { padding-block: 2.5rem; font: italic 1.1rem / var(--line) var(--hand) }
 .trouble { color: var(--red); font: 700 1rem var(--serif) }
 
+/* This stays in view at whichever page is open. */
+.pinned { flex: none; margin: 0 0.75rem 0.5rem; padding: 0.35rem 0.6rem; border-radius: 0.3rem; background: var(--paper); font-size: 0.875rem }
+
 .records { display: grid; gap: 0.75rem }
 .ground { border: 0; border-radius: 0; background: none }
 .ground :global(table) { table-layout: fixed }

@@ -59,6 +59,11 @@ pub view NotebookDialog() {
         <h2>"Win’s notebook"</h2>
         <button class="small" on.click={close()}>"Close"</button>
       </header>
+      if broadcast.is_tear_unsaved {
+        <p class="trouble pinned" role="alert">
+          "Win’s notebook couldn’t be saved, so the tearing out holds only in this tab."
+        </p>
+      }
       <div
         id="leaves"
         class="leaves"
@@ -71,9 +76,6 @@ pub view NotebookDialog() {
           <p class="paper trouble">{broadcast.unreadable_notice}</p>
         }
         if broadcast.is_book_unsaved { <p class="paper trouble">{broadcast.unsaved_notice}</p> }
-        if broadcast.is_tear_unsaved {
-          <p class="paper trouble">{broadcast.unsaved_tear_notice}</p>
-        }
         if broadcast.book.pages.is_empty() {
           <p class="paper blank">
             "The notebook is empty. The first chick to get out will have the first page. "

@@ -278,11 +278,11 @@ test "a tear that can't be saved is reported, and holds only in that tab until i
   tab.set_storage_full(true)
   ask_about(tab, "Parcel")
   tab.click(yes)
-  wait(1s)
-  expect tab.has_text(css(".toasts"), unsaved) and tab.texts(css(".trouble")) == [unsaved]
-  expect is_inside(tab.bounding_box(css(".toast")), window_of(360, 360))
+  expect tab.texts(css(".notebook [role=alert]")) == [unsaved]
+  expect is_inside(tab.bounding_box(css(".trouble")), window_of(360, 360))
+  expect is_inside(tab.bounding_box(css("#chick-2 hgroup")), tab.bounding_box(css(".leaves")))
   expect numbers_showing(tab) == [4, 2, 1] and tab.is_focused(css("#chick-2"))
-  for button in ["Close", "Dismiss", "The Warm Slope"] { tab.click(button) }
+  for button in ["Close", "The Warm Slope"] { tab.click(button) }
   expect transcript(tab)[0].contains("where Ginger took") and numbers(other) == [4, 3, 2, 1]
   tab.reload()
   expect numbers(tab) == [4, 3, 2, 1] and in_the_notebook(tab, ".trouble") == []
@@ -294,12 +294,10 @@ test "a tab with an unsaved tear still hears of others, and saves it with its ne
   tab.set_storage_full(true)
   tear_out(tab, "Parcel")
   tab.set_storage_full(false)
-  wait(13s)
   tear_out(other, "Ginger")
   expect numbers(tab) == [4, 1] and in_the_notebook(tab, ".trouble") == [unsaved]
   tear_out(tab, "Biscuit")
   expect numbers(other) == [1] and in_the_notebook(tab, ".trouble") == []
-  expect not tab.has_text(css("body"), unsaved)
 }
 
 test "an unsaved tear is saved with the next chick, who doesn't get the torn-out number" {
@@ -308,7 +306,6 @@ test "an unsaved tear is saved with the next chick, who doesn't get the torn-out
   tab.set_storage_full(true)
   for name in ["Biscuit", "Ginger"] { tear_out(tab, name) }
   tab.set_storage_full(false)
-  wait(13s)
   tab.click("Begin coverage")
   let_it_out(tab)
   expect in_the_notebook(tab, ".trouble") == []
