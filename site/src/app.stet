@@ -8,7 +8,7 @@ import ./rules/record { clock }
 import ./show/coverage { Coverage }
 import ./views/commentators { Booth, Transcript }
 import ./views/lobby { Lobby }
-import ./views/notebook { NotebookButton, NotebookDialog }
+import ./views/notebook { NotebookButton, NotebookDialog, question_about }
 import ./views/replays { Highlights, Inset }
 import ./views/results { Results }
 import ./views/scoreboard { Scoreboard }
@@ -21,8 +21,8 @@ claim before broadcast.go_to(_) {
   dialog.confirm returned true or Coverage.has_result_to_come returned false
 }
 
-// No handler tears out a page without a yes.
-claim before broadcast.tear_out(_) { dialog.confirm returned true }
+// No handler tears out a page without a yes to a question that names that page's chick.
+claim before broadcast.tear_out(its) { dialog.confirm(title: question_about(its)) returned true }
 
 view Page() {
   <main

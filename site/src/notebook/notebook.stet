@@ -3,9 +3,10 @@ import json { Json }
 import ../rules/venue { Venue }
 import ./page { Account, Number, Page }
 import ./records { Beaten, Contest, holds, is_as_good, mark_of }
-import ./stubs { Stubs }
+import ./stubs { Stub, Stubs, stub_of }
 
 part proofs/keeping
+part proofs/tearing
 
 const latest_kept = 50
 
@@ -57,6 +58,11 @@ pub fn Notebook.enter(edit self, climb: Account, torn: Stubs = Stubs()) -> Entry
       == ((not torn.has(page)
           and all.count(later => later.number > page.number and not torn.has(later)) < 50)
         or any contest: Contest { holds(page, contest, all) })
+  }
+
+  // While there's room, no page that's left is pushed out, however many chicks there have been.
+  claim if old @pages.count(page => not torn.has(page)) < 50 {
+    every page in old @pages { torn.has(page) or @pages.has(page) }
   }
 
   // No record is lost with the pages that go.

@@ -20,7 +20,11 @@ pub type Stubs { pub readonly all: Set<Stub> }
 
 pub fn Stubs.new() -> Stubs { Stubs { all: Set() } }
 
-pub fn Stubs.add(edit self, stub: Stub) { @all.add(stub) }
+pub fn Stubs.add(edit self, stub: Stub) {
+  claim every other: Stub { @all.has(other) == (old @all.has(other) or other == stub) }
+
+  @all.add(stub)
+}
 
 pub fn Stubs.has(self, page: Page) -> Bool { @all.has(stub_of(page)) }
 

@@ -26,12 +26,14 @@ fn close() {
   if not broadcast.pages_left.any(page => page.number == chick) { Window.focus("result") }
 }
 
+pub fn question_about(its: Page) -> Text { "Tear out {its.name()}’s page?" }
+
 // The notebook stays open at the page below, or else the one above, or else the records.
 action ask_to_tear_out(its: Page) {
   skip if running
 
   is_sure = await dialog.confirm(
-    "Tear out {its.name()}’s page?",
+    question_about(its),
     detail: "It can’t be put back. Any record that {its.name()} holds will stand.",
     accept: "Tear out",
     decline: "Keep",
