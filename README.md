@@ -66,6 +66,10 @@ then a page for each chick, newest first. The result has a button for its own ch
   Then this tab keeps its own until it's reloaded, and never overwrites the other's.
 - **If a tear can't be saved,** you're told that it holds only in that tab. It's saved with that tab's
   next chick or tear, if there's room by then.
+- **A tear is saved as a stub,** which is a key under `torn-out/` in the browser's storage. Stubs are
+  never removed, and there's room for 10,000 beside the fullest notebook. The page itself is hidden
+  at once, and is dropped from storage by the first chick that finds it holding no record. A version
+  of this page from before Tear out ignores the stubs, and shows what hasn't been dropped.
 
 ## The rules that it keeps
 
@@ -141,7 +145,8 @@ heights are given in figures alone. That's tested in the same windows, and at 25
 are the replay and the buttons that begin, skip and go on. That's tested in the same windows. In a
 small one the scoreboard is below, and the page's title, the lobby's headline, the portraits and the
 line before may be left out. A notice that the notebook can't be read or saved lies over the top of a
-small window's picture for 12 seconds, or until it's dismissed.
+small window's picture for 12 seconds, or until it's dismissed. The one about a tear stays at the top
+of the notebook instead, since a toast would cover the page.
 
 **Win's chalk bears her out.** When she says that she has underlined a figure, it's underlined, and
 her writing stays in shot wherever the chick is. Both are only tested.
@@ -159,17 +164,31 @@ so is that they come about as often when there's a notebook to talk about.
 **Every chick that gets out is entered exactly once, as it really climbed, and its page never
 changes.** It's proved that a chick is due to be entered from the tick that it surfaces, and never
 before (`Coverage`). Once entered, it's only due again if the saved notebook has another chick under
-its number (`Coverage.read_up`), which takes two tabs saving in the same instant. It's proved that
-entering a chick adds one page with the next number, and changes no other (`Notebook.enter`). That
-the page enters each chick that's due, and saves it, is only tested. So are the page's figures and
-place, against an onlooker and the scoreboard, and that no two chicks share a name.
+its number (`Coverage.read_up`), which takes two tabs saving in the same instant, and never once
+its page has been torn out. It's proved that entering a chick adds one page with the next number,
+and changes no other (`Notebook.enter`). If the numbers have begun again, it passes over one that an
+old stub would hide. That the page enters each chick that's due, and saves it, is only tested. So are
+the page's figures and place, against an onlooker and the scoreboard, and that no two chicks share a
+name.
 
 **A record is the best that any entered chick has done on that ground, even after old pages have
-gone.** That's proved of a notebook that began empty, with a tie going to the earlier chick
-(notebook/proofs/keeping.stet). It's also proved that a page stays just if it's among the latest 50
-or holds a record (`Notebook.enter`), and that a figure only beats the record if there was one, and
-it's better than every earlier page's (`beaten_by`). What the notebook and the result then show is
-only tested.
+gone.** That's proved of a notebook that began empty, whatever has been torn out, with a tie going to
+the earlier chick (notebook/proofs/keeping.stet). It's also proved that a page is kept just if it's
+among the latest 50 that are left or holds a record (`Notebook.enter`), and that a figure only beats
+the record if there was one, and it's better than every earlier page's (`beaten_by`). What the
+notebook and the result then show is only tested.
+
+**No page is torn out without a yes, and then only the one that was chosen.** It's proved that
+`tear_out` is only called after a yes to the question about that page's chick (app.stet), and that
+a page's stub hides no other in its notebook (notebook/proofs/tearing.stet). That `tear_out` is the
+only way to make a stub isn't proved. That it makes the right one, and none for a page that has
+gone, is only tested. So are the question's words, the focus, and the layout in the 22 windows.
+
+**Once the change is saved, no tab ever brings a torn-out page back.** It's proved that a tab's stubs
+only grow as more are added (`Stubs`), and that a stub hides its page in any notebook at all, however
+stale (notebook/proofs/tearing.stet). That each tab saves and reads the stubs, and shows and recalls
+only the pages that are left, is only tested. Those tests have a tab that's frozen, one that
+couldn't save, and one that saves a chick in the same instant.
 
 **The sketch shows everywhere that the chick went and nowhere else, to within 3 cm.** It's proved that
 Win has a mark within 2.4 cm of each spot that she's given, that each mark is one of those spots, and
@@ -191,7 +210,7 @@ It's all in site/src.
 | rules/ | The ground, the chick and the tape, with most of the claims. Start at burrow.stet and climb.stet |
 | rules/way_up.stet, rules/settling.stet | Claims about many ticks. The page doesn't run these |
 | rules/proofs/ | What the longer claims mean, and their lemmas |
-| notebook/ | Win's pages, records, names and trail, with their claims. Its pages are a saved type |
+| notebook/ | Win's pages, stubs, records, names and trail, with their claims. Pages and stubs are saved types |
 | booth/ | What Win and Sione say, and when. Their story is in friendship.stet, and the earlier chicks are in memories.stet |
 | picture/ | The painting. The feet have a file to themselves |
 | show/ | Joins those into one broadcast, still without any vars |
