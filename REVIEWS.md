@@ -1,0 +1,67 @@
+# Reviews
+
+## 2027-01-08, of 9f510dc
+
+Two bugs, both small. Neither loses a page or a figure.
+
+### Bugs
+
+The four chicks are those of TICKET.md's cases.
+
+**1. When the browser can't save, a second notice hides the caption or the buttons until it's dismissed.**
+
+- **Input:** Fill the site's storage, or block site data. Begin the coverage in a window of 360 by
+  360, and wait until the first chapter of the friendship ends, at about 0:41.
+- **Right answer:** The current caption stays whole and in view, and so do the buttons that skip and
+  go on. README.md promises that in every window. The only notices that it allows lie over the top of
+  the picture for 12 seconds, or at the top of the notebook.
+- **What it did:** "Your changes couldn't be saved on this device." came up at the foot of the window,
+  though the viewer had changed nothing. It was still there 45 seconds later, and went only when it
+  was dismissed. At 360 by 360 it hid all of the current caption, and at 360 by 640 most of it. At
+  844 by 390 it hid Next and Skip to the result, and then Open its page and half of On to Black
+  Beach. It lay over the open notebook too.
+
+**2. Sione has his thumb on a page that has been torn out.**
+
+- **Input:** With the four chicks, tear out Ginger's page. Lay a new egg on The Warm Slope, seed 7,
+  and Just watch.
+- **Right answer:** The split may name Ginger, whose record stands, but it can't speak of a page that
+  has gone. README.md has it that what's said of an earlier chick is true as it's begun.
+- **What it did:** At 50 cm, Sione said "Which makes it 4 seconds behind Ginger. I’ve got my thumb on
+  the page." The notebook's pages were 4, 3 and 1.
+
+### For the owner to decide
+
+README.md names each of these. I tried them, and they could hurt someone.
+
+- **Should a tab that once failed to save go on losing its chicks?** Tab A couldn't save chick 5, and
+  then tab B saved one. A's next chick wasn't saved either, though there was room by then, and a
+  reload lost both. A does say that its new pages are only in that tab.
+- **Should a tab from before Tear out be stopped from writing?** With 50 pages and No. 20 torn out,
+  that version showed No. 20 again. Its next chick pushed out No. 1 for good, which is the page that
+  the tear was to save, and this version keeps. Nobody is told.
+- **Should there be a way back from a notebook that can't be read?** With its last five characters
+  cut off, all four pages and the records went, and the next chick was No. 1. The old text is kept in
+  storage, but nothing on the page offers it.
+- **Should a torn-out chick keep its records?** After Ginger's page had gone, the records still said
+  "Ginger, No. 2", and Ginger was on the scoreboard and in both split calls of the next climb. That
+  lasts until the record is beaten. The question does warn of it.
+
+One more isn't in README.md. A result still offers Open its page once other tabs' chicks have pushed
+that page out, and the button then opens the notebook at its records. That takes 50 more chicks.
+
+### What else I tried
+
+All of this was right. It was in Chromium, except for the 180 broadcasts.
+
+- **The question:** a double click and a double tap, with the yes right under the page's button. Also
+  a double click on each answer, a held Enter, Escape twice, a click outside, and arrows behind it.
+- **Tearing out:** in the lobby, our own chick before it's named, and a page that another tab was
+  asking about or had the focus on.
+- **Tabs:** a frozen one, one that came back by the Back button, and three that were made to save a
+  chick in the same instant.
+- **Storage:** blocked, full, and unreadable twice over.
+- **Size:** with 50 pages of 3,000 marks and 10,000 stubs, loading, opening the notebook and tearing
+  out each took under a second.
+- **180 whole broadcasts** on new seeds, steered at random and heard by the project's fact checker.
+  Each got to its result without a panic, and with as much ash as at the egg.
