@@ -73,133 +73,169 @@ then a page for each chick, newest first. The result has a button for its own ch
 
 ## The rules that it keeps
 
-The proofs are about calls that return. That the code doesn't panic or hang is only tested. No proof
-covers the canvas or the commentators' words.
+Each rule says which part of it is proved, if any. These are only tested, for all of them:
 
-**No ash is ever created or lost.** It's proved that each tick of a climb leaves just as much ash,
-sand, rock and air as it found (`Climb.advance`). It's also proved that, in the part of the ground
-that's to be painted, each grain gets either a solid pixel or a dot, and air gets neither
-(`sort_grains`). Choosing that part and putting the paint on the canvas are only tested, by reading
-it back around the crater and down a very tall window. The specks that fall through the pocket trace
-grains that have just been moved, and the eggshell is only paint.
+- that the code doesn't panic or hang
+- that the page passes the right things to the proved code, and draws and shows its answers
+- saving and reading the browser's storage, and sharing it between tabs
+- the commentators' words, and those of a question
 
-**The pocket never crushes the chick.** It's proved that no grain is ever within 6 cm of the chick's
-middle (`Burrow`). The drawing isn't covered, and the feet reach past that circle to scratch.
+### The climb
 
-**A loose grain falls until it rests.** It's proved that the ground comes to rest if the chick is
-left alone below the last 7 cm, or has reached its perch, and that no loose grain then has air right
-under it, unless that air is within the chick's 6 cm (`hold_still`). The proof allows far longer than
-it really takes, so that it's soon is only tested. So are the hop to the perch, and the clear sky at
-the finish, where those 6 cm stay at the perch: grains roll off the chick in the open air, whatever
-it scratches out is loose, even if it's damp, and rain sets a grain only once it has landed. Packed
-ash can roof a hollow. A scrap of it that the chick cuts off falls in the top 13 cm, and stays put
-below that. Both are only tested.
+**No ash is ever created or lost.**
 
-**There is always a way up, with no time limit.** It's proved that on any ground, and after any
-coaxing at all, pointing along the guide's route gets the chick out (`rescued_after`). Each step
-comes within six seconds, however tired it is or long it has slept (`wait_for_step`). The last 7 cm
-have no root or stone, and it does them by itself (`see_out`). Only daylight ends a climb
-(`Climb.advance`). That the keys and the pointer can ask for those steps is only tested. So are
-following a pointer at other angles, sliding along an obstacle, and that **Just watch** and the
-neighbors wake from their naps and finish.
+- Proved: each tick leaves just as much ash, sand, rock and air as it found (`Climb.advance`). In the
+  part of the ground that's to be painted, each grain gets either a solid pixel or a dot, and air
+  gets neither (`sort_grains`).
+- Only tested: that the right part is painted. The specks that fall through the pocket trace grains
+  that have just been moved, and the eggshell is only paint.
 
-**A stuck chick is shown the way.** It's proved that for as long as the chick is marked as stuck,
-Win has a route that it fits through, from where it is to 21 cm higher or to daylight (`Coverage`).
-It's also proved that each tick leaves that route as it was, or draws it afresh, until the chick is
-as high as it goes or in the last 7 cm (`Coverage.tick`). That the chick is marked whenever a root or
-a stone stops it, the arrow that Win draws, and that it's rubbed out at the end are only tested.
+**The pocket never crushes the chick.**
 
-**Every replay comes from what really happened on this climb.** It's proved that whatever is being
-replayed goes through the very states that the live climb was in, in order and down to the last grain
-(`Clip`, `Tape` and `Coverage`). It's proved that each highlight is a feat in the climb's record, and
-that no other of its kind there is better, with a tie going to the earlier (`Reel` and `Coverage`).
-Naps are compared in whole seconds, and a nap of under a second, or a kick that moves nothing, isn't
-a highlight. It's proved that a clip takes in its feat's ticks, such as the half second before a kick
-is recorded (`span_of` lists them), and that a hatch, kick, yawn or nap is only recorded of a chick
-that was doing it (`Climb.advance`). That the whole feat can be seen in those ticks, with as many
-grains as are said, is only tested, by playing the clips of random climbs. So are which highlight is
-rolled when, and the pose that's drawn.
+- Proved: no grain is ever within 6 cm of the chick's middle (`Burrow`). The feet are drawn reaching
+  past that circle, to scratch.
 
-**So does every statistic.** They're worked out from the record, which is proved to be in order and
-never rewritten. That they're right is only tested, by scorers who never see the record and watch
-chicks that are steered at random and left to doze. A seam counts once, even if a root or a stone
-has cut it in pieces. A root or a stone is bumped again only after 20 steps without a push against
-it. The three neighbors dig through grounds of their own by the same rules, so their splits are real
-too.
+**A loose grain falls until it rests.**
 
-**New egg never discards an unseen result without asking.** It's proved that `go_to` only lays a new
-egg after a yes, or after finding that there's no result still to come (app.stet). It's also proved
-that a result is to come from the start of the coverage until the broadcast first goes to it
-(`minds_the_result`). That `go_to` is the only way to replace a climb isn't proved. The question's
-words, that it's not asked after the result, and that the result is really drawn are only tested.
+- Proved: the ground comes to rest in the end, if the chick is left alone below the last 7 cm, or has
+  reached its perch. No loose grain then has air right under it, except for the chick's own 6 cm
+  (`hold_still`).
+- Only tested: that it rests soon, that the chick gets to its perch, and that the sky is clear at the
+  finish. Grains roll off the chick in the open air, whatever it scratches out is loose even if it's
+  damp, and rain sets a grain only once it has landed. Packed ash can roof a hollow. A scrap of it
+  that the chick cuts off falls in the top 13 cm, and stays put below that.
+
+**There is always a way up, with no time limit.**
+
+- Proved: on any ground, and after any coaxing at all, there's a route along which the chick can be
+  led out (`rescued_after`). Each step comes within six seconds, however tired it is or long it has
+  slept (`wait_for_step`). The last 7 cm have no root or stone, and it does them by itself
+  (`see_out`). Only daylight ends a climb (`Climb.advance`).
+- Only tested: that the keys and the pointer can ask for those steps, that the chick follows a
+  pointer at other angles and slides along an obstacle, and that **Just watch** and the neighbors
+  wake from their naps and finish.
+
+**A stuck chick is shown the way.**
+
+- Proved: while the chick is marked as stuck, Win has a route that it fits through, from where it is
+  to 21 cm higher or to daylight (`Coverage`). She keeps that route, or draws a fresh one, until the
+  chick is level with its top or in the last 7 cm (`Coverage.tick`).
+- Only tested: that the chick is marked as stuck whenever a root or a stone stops it, and that the
+  chalk is rubbed out at the end.
+
+### The broadcast
+
+The *log* is the list of what has happened on a climb (`Record` in the code).
+
+**Every replay comes from what really happened on this climb.**
+
+- Proved: a replay goes through the very states that the live climb was in, in order and down to the
+  last grain (`Clip`, `Tape` and `Coverage`). Each highlight is the best of its kind in the log, with
+  a tie going to the earlier, and its clip covers the time when it happened (`Reel` and `span_of`).
+  Naps are compared in whole seconds, and a nap of under a second, or a kick that moves nothing,
+  isn't a highlight.
+- Only tested: that the whole feat can be seen in its clip, with as many grains as are said, and which
+  highlight is rolled when.
+
+**So does every statistic.**
+
+- Proved: the log is in order and never rewritten, and a hatch, kick, yawn or nap is only logged of a
+  chick that was doing it (`Climb.advance`).
+- Only tested: that the log misses nothing, and that the figures worked out from it are right. A seam
+  counts once, even if a root or a stone has cut it in pieces. A root or a stone is bumped again only
+  after 20 steps without a push against it. The three neighbors dig through grounds of their own by
+  the same rules, so their splits are real too.
+
+**New egg never discards an unseen result without asking.**
+
+- Proved: `go_to`, which lays a new egg, is only called after a yes, or when there's no result still
+  to come (app.stet). Playing or skipping through a broadcast counts its result as seen only on
+  reaching it (`minds_the_result`).
+- Not proved: that nothing but `go_to` replaces a climb. That it stops asking after the result is
+  only tested.
+
+The rest of the broadcast's rules are only tested. Those about the layout are tested in 22 windows,
+from 360 by 360 up.
 
 **A replay never hides the live chick or the way that Win has chalked.** It plays outside the live
 picture, which doesn't move for it: above the scoreboard in a large window, and next to the captions
-in a small one. This is only tested, in 22 windows from 360 by 360 up.
+in a small one.
 
 **The nests show who leads.** Wherever there are shafts, each marker is as far up its own as the chick
 is, and 25 cm moves it by more than half of its size. Where a replay leaves no room for that, the
-heights are given in figures alone. That's tested in the same windows, and at 25 more heights.
+heights are given in figures alone.
 
 **The picture and the current caption are in view together,** whole and without scrolling, and so
-are the replay and the buttons that begin, skip and go on. That's tested in the same windows. In a
-small one the scoreboard is below, and the page's title, the lobby's headline, the portraits and the
-line before may be left out. A notice that the notebook can't be read or saved lies over the top of a
-small window's picture for 12 seconds, or until it's dismissed. The one about a tear stays at the top
-of the notebook instead, since a toast would cover the page.
+are the replay and the buttons that begin, skip and go on. In a small window the scoreboard is below,
+and the page's title, the lobby's headline, the portraits and the line before may be left out. A
+notice that the notebook can't be read or saved lies over the top of a small window's picture for 12
+seconds, or until it's dismissed. The one about a tear stays at the top of the notebook instead,
+since a toast would cover the page.
 
 **Win's chalk bears her out.** When she says that she has underlined a figure, it's underlined, and
-her writing stays in shot wherever the chick is. Both are only tested.
+her writing stays in shot wherever the chick is.
 
 **What Win and Sione say of this climb or the neighbors is true as they begin to say it.** The chick is
 only called asleep, tired or stuck, and the weather wet or dry, if it still is. What's said over a
-replay is true of that replay, and a split is compared with the neighbors' at the same mark. This is
-only tested, by a fact checker who hears 18 broadcasts (show/commentary.tests), and by going through
-each review and each line about a seam. Every figure is checked, but other words are only checked
-against lists of phrases, so a new line needs a reader too.
+replay is true of that replay, and a split is compared with the neighbors' at the same mark.
 
-**No chapter is skipped.** A chapter counts once its last line has been shown. That's only tested, and
-so is that they come about as often when there's a notebook to talk about.
+**So is what they say of an earlier chick or a record.** Another tab may enter a chick between two
+lines, so only the first line of an exchange says how a record stands. An earlier chick's figure is
+always in the same line as its name.
+
+For those two rules, a fact checker hears 36 broadcasts (show/commentary.tests). It checks every
+figure, but checks other words only against lists of phrases, so a new line needs a reader too.
+
+**No chapter is skipped.** A chapter counts once its last line has been shown. They come about as
+often when there's a notebook to talk about.
+
+### The notebook
+
+These proofs are about one copy of the notebook. None says that it's saved, or that one tab's save
+never undoes another's.
 
 **Every chick that gets out is entered exactly once, as it really climbed, and its page never
-changes.** It's proved that a chick is due to be entered from the tick that it surfaces, and never
-before (`Coverage`). Once entered, it's only due again if the saved notebook has another chick under
-its number (`Coverage.read_up`), which takes two tabs saving in the same instant, and never once
-its page has been torn out. It's proved that entering a chick adds one page with the next number,
-and changes no other (`Notebook.enter`). If the numbers have begun again, it passes over one that an
-old stub would hide. That the page enters each chick that's due, and saves it, is only tested. So are
-the page's figures and place, against an onlooker and the scoreboard, and that no two chicks share a
-name.
+changes.**
+
+- Proved: a chick is ready to be entered as soon as it surfaces, and never before (`Coverage`).
+  Entering it adds one page and alters no other, though an old one may go. It gets the next number,
+  passing over any that an old stub would hide (`Notebook.enter`). Once entered, it's only made ready
+  again if a check finds another chick under its number, and never once its page has been torn out
+  (`Coverage.read_up`).
+- Only tested: that it's then entered, and just once. That includes the check, and entering it afresh
+  when two tabs save in the same instant. The page's figures and place are only tested too, and so is
+  that no two chicks share a name.
 
 **A record is the best that any entered chick has done on that ground, even after old pages have
-gone.** That's proved of a notebook that began empty, whatever has been torn out, with a tie going to
-the earlier chick (notebook/proofs/keeping.stet). It's also proved that a page is kept just if it's
-among the latest 50 that are left or holds a record (`Notebook.enter`), and that a figure only beats
-the record if there was one, and it's better than every earlier page's (`beaten_by`). What the
-notebook and the result then show is only tested.
+gone.**
 
-**No page is torn out without a yes, and then only the one that was chosen.** It's proved that
-`tear_out` is only called after a yes to the question about that page's chick (app.stet), and that
-a page's stub hides no other in its notebook (notebook/proofs/tearing.stet). That `tear_out` is the
-only way to make a stub isn't proved. That it makes the right one, and none for a page that has
-gone, is only tested. So are the question's words, the focus, and the layout in the 22 windows.
+- Proved: that holds whatever has been torn out, with a tie going to the earlier chick
+  (notebook/proofs/keeping.stet). It counts from when the notebook was last empty, so the records
+  begin again if it can't be read. Entering a chick keeps the latest 50 pages that are left and the
+  record holders, and no others (`Notebook.enter`). A figure beats the record just if there was one,
+  and it's better than every earlier page's (`beaten_by`).
 
-**Once the change is saved, no tab ever brings a torn-out page back.** It's proved that a tab's stubs
-only grow as more are added (`Stubs`), and that a stub hides its page in any notebook at all, however
-stale (notebook/proofs/tearing.stet). That each tab saves and reads the stubs, and shows and recalls
-only the pages that are left, is only tested. Those tests have a tab that's frozen, one that
-couldn't save, and one that saves a chick in the same instant.
+**No page is torn out without a yes, and then only the one that was chosen.**
 
-**The sketch shows everywhere that the chick went and nowhere else, to within 3 cm.** It's proved that
-Win has a mark within 2.4 cm of each spot that she's given, that each mark is one of those spots, and
-that no 2 cm square gets more than three marks, however long the climb (`Trail`). That she's given
-the chick's spot at every tick is only tested. So are the lines that join the marks, the roots and
-stones, and that the fullest notebook fits in the browser's storage.
+- Proved: `tear_out` is only called after a yes to the question about that page's chick (app.stet). A
+  page's stub hides no other page in its notebook (notebook/proofs/tearing.stet).
+- Not proved: that nothing but `tear_out` makes a stub. That it makes the right one, and none for a
+  page that has gone, is only tested.
 
-**What Win and Sione say of an earlier chick or a record is true as they begin to say it.** Another tab
-may enter a chick between two lines, so only the first line of an exchange says how a record stands.
-An earlier chick's figure is always in the same line as its name. This is only tested, by the fact
-checker, who hears 18 more broadcasts while another tab enters a chick every eight seconds.
+**Once the change is saved, no tab ever brings a torn-out page back.**
+
+- Proved: a stub hides its page in any copy of the notebook, however stale
+  (notebook/proofs/tearing.stet). Adding a stub never removes another (`Stubs`).
+- Only tested: that every tab gets the stub and keeps it, and shows and recalls only the pages that
+  are left. A tab that's running a version from before Tear out doesn't keep this rule.
+
+**The sketch shows everywhere that the chick went and nowhere else, to within 3 cm.**
+
+- Proved: Win has a mark within 2.4 cm of each spot that she's given, and each mark is one of those
+  spots. No 2 cm square gets more than three marks, however long the climb (`Trail`).
+- Only tested: that she's given the chick's spot at every tick, that all of her marks get onto its
+  page and are joined up rightly, the roots and stones, and that the fullest notebook fits in the
+  browser's storage.
 
 ## The code
 
