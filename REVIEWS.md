@@ -65,3 +65,67 @@ All of this was right. It was in Chromium, except for the 180 broadcasts.
   out each took under a second.
 - **180 whole broadcasts** on new seeds, steered at random and heard by the project's fact checker.
   Each got to its result without a panic, and with as much ash as at the egg.
+
+## 2027-01-08, of d30a55f
+
+The review above was mostly of the notebook, so this one is of the climb, the broadcast, the controls
+and the layout. The code is the same, so its findings stand. There are two more bugs, both small.
+Neither loses a page or a figure.
+
+### Bugs
+
+**1. With a larger font set in the browser, a narrow window cuts off the caption beside a replay.**
+
+- **Input:** Set Chromium's default font size to 24 px (Very large), in a window of 390 by 844. Just
+  watch until the first replay, at about 0:25.
+- **Right answer:** The current caption is whole. README.md promises that from 360 by 360 up, and
+  makes no exception for the font. The captions are the only way to follow the commentary.
+- **What it did:** Of Sione's "Slow it right down. Look at the reach on that right foot.", only "Look
+  at the reach on that right foot." was in view, in a column 54 px wide. Just watch and Transcript
+  were also printed over each other, in every width up to 476. At 20 px (Large) and 360 by 640, that
+  line lost its speaker's name, and the two labels overlapped in widths up to 396. With desktop
+  scrollbars, the longest replay lines lost more than half of their height at that size.
+
+**2. A tab that's resumed can skip a chapter of the friendship.** It's rare, since the other tab has
+to have told exactly 14 chapters.
+
+- **Input:** With empty storage, begin in tab A, and pause it a second after "Forty-one, then." Begin
+  in tab B, and let its chick doze until "Tell me the one about your hip again.", at 8:38. Pause B,
+  and resume A.
+- **Right answer:** The next chapter is the first again, which that line has just asked for. README.md
+  says that no chapter is skipped, and that one counts once its last line has been shown.
+- **What it did:** The saved count went from 15 to 16 within a second, with no chapter told. A's next
+  chapter was the second, "Tea? It’s the ginger one."
+
+### For the owner to decide
+
+- **Should a chapter count when the notebook hides it?** At 360 by 640 the notebook covers the
+  captions. With it open for five minutes over a dozing chick, eight of the fifteen chapters were
+  counted as told. They're in the transcript only until the next egg.
+- **Should a reload warn that it loses the climb?** README.md says that it doesn't. A reload at 10 cm
+  from daylight lost the chick, and one during the highlights kept its page but lost its result. New
+  egg asks in both cases.
+- **Should a split in the same second always be level?** On Black Beach, seed 0, by Just watch, Win
+  said "Through 50 centimeters in 0:32, ahead of every nest on the hill." The board had 0:32 for
+  Cinder too. It's true by a fraction of a second, but a chick that's behind by a fraction is called
+  level, and a finish in the same second is shared.
+- **Should a second finger end a press and hold?** With one finger held above the chick, a brief touch
+  elsewhere sent it to that spot, where it dozed. Moving the first finger then led it only as far as a
+  tap would, though that finger had never been lifted.
+- **May the chick shake itself in midair?** After a trench was dug just under the surface, it perched
+  about 3 to 6 cm above the ash in 2 of 336 climbs, both on Black Beach. I measured that by
+  `stet eval`, and didn't get a picture of it.
+
+### What else I tried
+
+All of this was right, in the built page in Chromium.
+
+- **Layout:** 615 window sizes at the usual font, with a mouse and with a touch screen. Each had the
+  longest captions put into the lobby, the climb, a replay, the highlights and the result.
+- **A two-hour climb** of 13,737 kicks, mostly in circles. Frames got no slower, memory didn't grow,
+  and it got its result, its page and its sketch.
+- **Steering:** a mouse and a pen released outside the picture, arrows after a click on the splits, and
+  arrows behind the transcript and New egg's question.
+- **Saved work:** clearing the site's data under an open tab, and then restoring a copy of it from
+  another. The pages came back, the torn-out one didn't, and the numbers went on from there.
+- **About 3,400 random steps** of clicks, keys, resizes and uneven frames, with no error.
