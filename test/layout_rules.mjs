@@ -28,18 +28,49 @@ export function brokenRules() {
     }
   }
 
-  const caption = ".captions .caption:last-child > *", controls = ".controls > *"
+  const caption = ".captions .caption:last-child > *", controls = ".controls > :not(dialog)"
   if (shown(`#picture, ${caption}, ${controls}`).length != 8) broken.push("something is missing")
-  expectInView(`#picture, .inset, ${controls}`)
+  expectInView(`#picture, .inset, ${controls}, .toast, dialog, dialog :is(header, footer) button`)
   expectInView(caption, ".captions, .booth")
-  expectInView(".lobby button, .skip button, .onward button", ".stage, .results")
+  expectInView(".lobby button, .skip button, .onward button, .placing", ".stage, .results")
+  expectInView(".stage .bug > *, .tip, .billing > *", ".stage")
+  expectInView(".inset .bug > *", ".inset")
   expectApart(".inset", "#picture, .studio > header, .booth, aside")
-  expectApart(controls, controls)
-  for (const element of shown(`html, ${controls}`)) {
+  expectApart(".toast", `${caption}, ${controls}, .skip button, .onward button`)
+  expectApart(".billing > *", ".lobby > *")
+  for (const group of [controls, ".lobby button, .skip button, .onward button", ".results li button"]) {
+    expectApart(group, group)
+  }
+
+  for (const element of shown(`html, ${controls}, button, aside, .leaves, .ground, article dl`)) {
     if (element.scrollWidth > element.clientWidth) broken.push(`${name(element)} spills sideways`)
   }
 
+  // At this size, Win's writing is nearly 10 pixels high.
+  if (shown(".inset canvas").map(box).some(it => it.width < 179.5 || it.height < 135.5)) {
+    broken.push("the replay is too small to read")
+  }
+
+  const [nests, marker] = [shown(".nests")[0], shown(".bubble")[0]]
+  if (shown(".nests small").filter(it => isInside(box(it), box(nests))).length != 4) {
+    broken.push("a nest's height is cut off")
+  }
+
+  if (marker ? box(shown(".shaft")[0]).height / 6 <= 0.6 * box(marker).height : !shown(".inset")[0]) {
+    broken.push("the nests don't show who leads")
+  }
+
   return broken
+}
+
+// The size of each piece of text that's showing, by its place in the page.
+export function textSizes() {
+  const hasText = element => [...element.childNodes].some(node => node.data?.trim())
+  return Object.fromEntries([...document.body.querySelectorAll("*")].flatMap((element, place) => {
+    if (!hasText(element) || !element.checkVisibility()) return []
+    const size = parseFloat(getComputedStyle(element).fontSize)
+    return [[`${place} ${element.textContent.slice(0, 30)}`, size]]
+  }))
 }
 
 export function captionSize() {
