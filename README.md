@@ -9,7 +9,7 @@ Chromium. It has no sound.
 
     stet run --watch    # serves it at http://127.0.0.1:8080, and needs Node 22.15 or later
     stet prove          # proves the claims
-    stet test           # runs the tests, some of them in Chromium
+    stet test           # runs the tests, some of them in Chromium. --scripts adds those in test/
 
 ## How to play
 
@@ -155,7 +155,12 @@ The *log* is the list of what has happened on a climb (`Record` in the code).
   only tested.
 
 The rest of the broadcast's rules are only tested. Those about the layout are tested in 22 windows,
-from 360 by 360 up.
+from 360 by 360 up, and in some hundreds more with larger fonts (test/any_font.mjs).
+
+**The layout's rules hold with any default font from 16 to 24 px,** and no two controls overlap.
+Nothing is promised above 24 px. The text follows the browser's font if the window is 22.5 times that
+size each way, which is 540 by 540 at 24 px. In a smaller window it's as large as fits, and it's never
+smaller than it is there at 16 px. Writing that's part of a picture goes by the picture's size.
 
 **A replay never hides the live chick or the way that Win has chalked.** It plays outside the live
 picture, which doesn't move for it: above the scoreboard in a large window, and next to the captions

@@ -13,6 +13,17 @@
   --serif: "Iowan Old Style", "Palatino Linotype", Palatino, Georgia, serif;
 }
 
+/* Everything is laid out in rems, and needs 22.5 of them each way. So the browser's font is used if
+   the window has room for that, and otherwise the largest that fits, down to 16px. */
+:root { font-size: min(1rem, max(16px, 100svmin / 22.5)) }
+
+/* A larger font leaves fewer rems, and so can bring on a layout that has smaller print. That print
+   is held up by --floor, which is 16px if the font is larger than that, and otherwise nothing. It's
+   also nothing in a window that has the smaller print with any font. */
+:root { --floor: clamp(0px, (1rem - 16px) * 1000, 16px) }
+
+@media (max-height: 400px) { .stage > :not(.billing, .lobby) { --floor: 0px } }
+
 body { background: var(--night); color: var(--cream) }
 
 /* A replay has a place of its own, so it never covers the picture or moves it. Between replays,
@@ -95,9 +106,9 @@ h1 em { color: var(--gold) }
 }
 
 @container (max-height: 22rem) {
-  .stage .bug { top: 0.375rem; left: 0.375rem; font-size: 0.6875rem }
+  .stage .bug { top: 0.375rem; left: 0.375rem; font-size: max(0.6875rem, 0.875 * var(--floor)) }
   .stage .bug > * { padding: 0.05rem 0.4rem }
-  .tip { inset: auto 0.375rem 0.375rem; padding: 0.25rem; font-size: 0.75rem; line-height: 1.2 }
+  .tip { inset: auto 0.375rem 0.375rem; padding: 0.25rem; font-size: max(0.75rem, 0.875 * var(--floor)); line-height: 1.2 }
 }
 
 @container (max-height: 15rem) {
@@ -124,8 +135,9 @@ h1 em { color: var(--gold) }
   .studio:not(:has(.inset)) > .booth { grid-row-start: replay; grid-column-end: replay }
 }
 
-/* A phone that's held sideways has the commentators next to the picture. */
-@media (min-width: 34rem) and (max-height: 32rem) {
+/* A phone that's held sideways has the commentators next to the picture. That takes 34 rems, but a
+   media query's rem is always the browser's font, so the pixels stand in for one that's been cut. */
+@media (max-height: 32rem) and ((min-width: 34rem) or ((min-width: 544px) and (min-aspect-ratio: 34 / 22.5))) {
   .studio {
     grid-template:
       "header header" auto
@@ -145,7 +157,7 @@ h1 em { color: var(--gold) }
 }
 
 /* The title would need a row of its own here, so it's left to screen readers. */
-@media (max-width: 44rem) and (max-height: 32rem) {
+@media (max-width: 52rem) and (max-height: 32rem) {
   h1 { position: absolute; clip-path: inset(50%) }
 }
 
@@ -155,7 +167,17 @@ h1 em { color: var(--gold) }
   .controls > button svg { display: none }
 }
 
-@media (max-width: 25rem) {
-  .controls > :is(button, label) { padding-inline: 0.15rem; font-size: 0.75rem }
+@media (max-width: 27rem) {
+  .controls > button { padding-inline: 0.15rem }
   .controls > label { gap: 0.25rem; padding: 0 }
+}
+
+@media (max-width: 25rem) {
+  .controls > :is(button, label) { font-size: 0.75rem }
+}
+
+/* With a 16px font these would be full size. */
+@media (400px < width <= 25rem) {
+  .controls > button { font-size: max(0.75rem, 14px) }
+  .controls > label { font-size: max(0.75rem, min(1em, 16px)) }
 }

@@ -16,7 +16,7 @@ function drawLength(changes, font, most) {
 
 function drawSetting() {
   const font = 17 + below(8)
-  const width = drawLength([22.5, 25, 34, 36, 40, 44, 56, 66], font, 2560)
+  const width = drawLength([22.5, 25, 27, 34, 36, 40, 52, 56, 66], font, 2560)
   return [width, drawLength([22.5, 25, 32, 35], font, 1400), font]
 }
 

@@ -14,7 +14,7 @@
   text-align: center;
 }
 
-h2 { margin: 0; color: var(--gold); font: 400 clamp(1.5rem, 4cqw, 2.25rem) / 1.1 var(--serif) }
+h2 { --least: min(max(4vw, 24px), 2.25 * var(--floor)); margin: 0; color: var(--gold); font: 400 clamp(1.5rem, max(4cqw, var(--least)), 2.25rem) / 1.1 var(--serif) }
 h2:focus { outline: none }
 p { margin: 0; color: var(--faint); font-size: 0.9rem }
 
@@ -27,7 +27,7 @@ p { margin: 0; color: var(--faint); font-size: 0.9rem }
 .broken p { color: var(--cream); line-height: 1.7 }
 .broken b { padding: 0.05rem 0.35rem; border-radius: 0.25rem; background: var(--gold); color: var(--night); font-size: 0.75em; letter-spacing: 0.08em; text-transform: uppercase }
 
-ul { display: grid; grid-template-columns: repeat(auto-fit, minmax(12.5rem, 1fr)); gap: 0.375rem; margin: 0; padding: 0.25rem; list-style: none }
+ul { display: grid; grid-template-columns: repeat(auto-fit, minmax(14.25em, 1fr)); gap: 0.375rem; margin: 0; padding: 0.25rem; list-style: none }
 li { margin: 0 }
 li button { justify-content: start; width: 100% }
 small { margin-left: auto; color: var(--gold) }
@@ -35,12 +35,12 @@ small { margin-left: auto; color: var(--gold) }
 
 @container (max-height: 22rem) {
   .results { inset: auto 0.25rem 0.25rem; gap: 0.15rem; max-height: calc(100cqh - 0.5rem); padding: 0.375rem }
-  h2 { font-size: 1.2rem }
-  ul { grid-template-columns: repeat(auto-fit, minmax(9.5rem, 1fr)); gap: 0.25rem }
-  li button { gap: 0.25rem; padding-inline: 0.375rem; font-size: 0.75rem }
+  h2 { font-size: max(1.2rem, var(--least)) }
+  ul { grid-template-columns: repeat(auto-fit, minmax(max(9.5rem, 12.5 * var(--floor)), 1fr)); gap: 0.25rem }
+  li button { gap: 0.25rem; padding-inline: 0.375rem; font-size: max(0.75rem, min(1em, var(--floor))) }
   button :global(svg) { display: none }
-  .placing { font-size: 1rem }
-  .broken p { font-size: 0.75rem; line-height: 1.35 }
+  .placing { font-size: max(1rem, 1.15 * var(--floor)) }
+  .broken p { font-size: max(0.75rem, 0.9 * var(--floor)); line-height: 1.35 }
 }
 
 @container (max-height: 12rem) {

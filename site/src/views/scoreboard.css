@@ -70,6 +70,11 @@ li:first-child .bubble { background: var(--gold); box-shadow: 0 0 0.75rem var(--
   .nests small { color: inherit; font-size: 1.1rem; font-weight: 600 }
 }
 
+/* With a 16px font, this window might give the heights in those larger figures. */
+@media (width > 896px) and (height > 512px) and ((max-width: 56rem) or (max-height: 32rem)) {
+  .nests small { font-size: max(1em, 1.1 * var(--floor)) }
+}
+
 .splits { flex: none; border: 0; background: none }
 .splits :global(:is(th, td)) { height: auto; padding: 0.3rem 0.4rem; background: none; font-size: 0.8125rem }
 .splits :global(tbody tr:first-child) { color: var(--gold) }
