@@ -5,35 +5,14 @@ import ../notebook/helpers as notes { a_plod, notebook_of }
 import ../notebook/notebook { Notebook }
 import ../notebook/page { Account }
 import ../helpers { is_inside, window_of, windows }
-import ./helpers as reader { InTurn, in_the_notebook, opened, records_on, wait_for_the_highlights }
+import ./helpers as reader {
+  InTurn, four_chicks, in_the_notebook, opened, records_on, transcript, wait_for_the_highlights,
+  with_four_chicks,
+}
 
 with test_tabs, Seeds = InTurn { seeds: [7] }
 
-// Pickle, Ginger, Parcel and Biscuit, as they were saved before a page could be torn out. Only the
-// ends of each route are given.
-const four_chicks = `{"pages":[`
-  + `{"number":1,"climb":{"venue":"warm_slope","seed":1,"first_split":53,"second_split":102,`
-  + `"seconds":154,"place":2,"is_place_shared":false,"kicks":197,"naps":3,"best_kick":461,`
-  + `"widest_yawn":79,"longest_nap":14,"route":[165150,30106]}},`
-  + `{"number":2,"climb":{"venue":"warm_slope","seed":11,"first_split":51,"second_split":100,`
-  + `"seconds":151,"place":2,"is_place_shared":false,"kicks":193,"naps":3,"best_kick":564,`
-  + `"widest_yawn":69,"longest_nap":14,"route":[165150,30121]}},`
-  + `{"number":3,"climb":{"venue":"warm_slope","seed":13,"first_split":55,"second_split":101,`
-  + `"seconds":151,"place":2,"is_place_shared":false,"kicks":193,"naps":3,"best_kick":484,`
-  + `"widest_yawn":64,"longest_nap":14,"route":[165150,30176]}},`
-  + `{"number":4,"climb":{"venue":"black_beach","seed":9,"first_split":51,"second_split":79,`
-  + `"seconds":125,"place":1,"is_place_shared":true,"kicks":176,"naps":2,"best_kick":498,`
-  + `"widest_yawn":51,"longest_nap":14,"route":[165150,30158]}}]}`
-
 const yes = css(".confirm button", text: "Tear out")
-
-fn with_four_chicks() -> BrowserTab {
-  tab = opened()
-  tab.store(:local, "notebook", four_chicks)
-  tab.reload()
-  tab.set_frame_rate(4)
-  tab
-}
 
 fn button_for(name: Str) -> Text { role(:button, "Tear out {name}’s page") }
 
@@ -55,13 +34,6 @@ fn numbers(tab: BrowserTab) -> List<Int> {
   showing = numbers_showing(tab)
   tab.click("Close")
   showing
-}
-
-fn transcript(tab: BrowserTab) -> List<Text> {
-  tab.click("Transcript")
-  lines = tab.texts(css(".transcript .caption span"))
-  tab.click("Close")
-  lines
 }
 
 fn let_it_out(tab: BrowserTab) {

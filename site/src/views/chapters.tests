@@ -1,0 +1,77 @@
+// The friendship, as a viewer gets to see it.
+import test_tabs { BrowserTab, becomes_true, css, wait }
+import ../booth/friendship
+import ../broadcast { Seeds }
+import ./helpers { InTurn, opened, transcript, with_four_chicks }
+
+with test_tabs, Seeds = InTurn { seeds: [7] }
+
+fn caption(tab: BrowserTab) -> Text { tab.texts(css(".captions .caption:last-child span"))[0] }
+
+fn wait_for_line(tab: BrowserTab, line: Str) {
+  expect becomes_true(60s, () => caption(tab) == line)
+}
+
+// The chapter that has this line, if any, and how far into it the line is.
+fn place_of(line: Str) -> (Int, Int)? {
+  for number in 0..15 {
+    if friendship.chapter(number).find_where(it => it.text == line) is some(at) {
+      return (number, at)
+    }
+  }
+
+  none
+}
+
+fn next_chapters_opening(tab: BrowserTab) -> Text {
+  expect becomes_true(60s, () => place_of(caption(tab))?.1 == 0)
+  caption(tab)
+}
+
+fn saved_place(tab: BrowserTab) -> Text { tab.stored(:local, "chapters-told") else "0" }
+
+const first_opening = "Forty-one seasons we’ve shared this hide, Win."
+
+test "no chapter goes by in five minutes behind the notebook, and the first comes soon after" {
+  set_time_limit(400s)
+  tab = with_four_chicks()
+  tab.resize(360, 640)
+  for button in ["Begin coverage", "Notebook"] { tab.click(button) }
+  wait(300500ms)
+  tab.click("Close")
+  expect tab.texts(css("#clock")) == ["5:00"] and saved_place(tab) == "0"
+  wait(2s)
+  lines = transcript(tab)
+  expect lines.size > 40 and lines.filter(line => place_of(line) is not none) == []
+  wait_for_line(tab, first_opening)
+}
+
+test "a chapter that the transcript was opened over is begun again, even after a reload" {
+  set_time_limit(240s)
+  tab = opened()
+  tab.click("Begin coverage")
+  wait_for_line(tab, "Forty. You missed one for your hip.")
+  tab.click("Transcript")
+  wait(30s)
+  if each(false, true) {
+    tab.reload()
+    tab.set_frame_rate(4)
+    tab.click("Begin coverage")
+  } else {
+    tab.click("Close")
+  }
+
+  expect next_chapters_opening(tab) == first_opening
+  wait_for_line(tab, "Forty-one, then.")
+  expect next_chapters_opening(tab) == "Tea? It’s the ginger one."
+}
+
+test "a tab skips no chapter when another has come round to the one that it has just told" {
+  set_time_limit(120s)
+  tab = opened()
+  tab.click("Begin coverage")
+  wait_for_line(tab, "Forty-one, then.")
+  tab.store(:local, "chapters-told", "15")
+  wait(1s)
+  expect saved_place(tab) == "15" and next_chapters_opening(tab) == first_opening
+}
