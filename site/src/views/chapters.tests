@@ -1,7 +1,8 @@
 // The friendship, as a viewer gets to see it.
-import test_tabs { BrowserTab, becomes_true, css, wait }
+import test_tabs { BrowserTab, becomes_true, css, role, wait }
 import ../booth/friendship
 import ../broadcast { Seeds }
+import ../rules/chance
 import ./helpers { InTurn, opened, transcript, with_four_chicks }
 
 with test_tabs, Seeds = InTurn { seeds: [7] }
@@ -74,4 +75,63 @@ test "a tab skips no chapter when another has come round to the one that it has 
   tab.store(:local, "chapters-told", "15")
   wait(1s)
   expect saved_place(tab) == "15" and next_chapters_opening(tab) == first_opening
+}
+
+// Someone who goes only by what's on the screen. `seen` is how many lines of the next chapter
+// they've seen running, with nothing open.
+type Viewer { heard_out: Int = 0, seen: Int = 0, line: Text = "" }
+
+fn Viewer.look(edit self, tab: BrowserTab) {
+  (line, is_open) = (caption(tab), tab.count(role(:dialog)) > 0)
+  if line != @line {
+    place = place_of(line)
+    if place is some((number, 0)) {
+      expect (number, is_open) == (@heard_out, false)
+      @seen = 0
+    }
+
+    @seen = if place == (@heard_out, @seen) { @seen + 1 } else { 0 }
+    @line = line
+  }
+
+  if is_open { @seen = 0 }
+  if @seen == friendship.chapter(@heard_out).size { (@heard_out, @seen) = (@heard_out + 1, 0) }
+  expect saved_place(tab) == "{@heard_out}"
+}
+
+fn Viewer.watch(edit self, tab: BrowserTab, frames: Int) {
+  for _ in 0..frames {
+    wait(250ms)
+    @look(tab)
+  }
+}
+
+test "whatever is opened, whenever and however briefly, just the chapters seen whole are counted" {
+  set_time_limit(400s)
+  var dice = chance.Dice { seed: each(0..3) }, viewer = Viewer {}
+  tab = with_four_chicks()
+  tab.resize(360, 360)
+  tab.click("Begin coverage")
+  tear = role(:button, "Tear out Parcel’s page")
+  visits: List<List<Text>> = [
+    ["Notebook", "Close"],
+    ["Transcript", "Close"],
+    ["New egg", "Stay"],
+    ["Notebook", tear, "Keep", "Close"],
+  ]
+
+  for round, visit in visits {
+    while viewer.seen == 0 { viewer.watch(tab, 1) }
+    viewer.watch(tab, dice.between(0, 60))
+    manner = (round + dice.seed) % 3
+    for button in if manner == 0 { ["Pause"] + visit + ["Resume"] } else { visit } {
+      tab.click(button)
+      viewer.look(tab)
+      if manner == 1 and tab.count(role(:dialog)) == 1 { viewer.watch(tab, dice.between(1, 160)) }
+    }
+  }
+
+  so_far = viewer.heard_out
+  viewer.watch(tab, 4 * 60)
+  expect viewer.heard_out > so_far
 }
