@@ -29,7 +29,11 @@ Choose one of three grounds, and begin the coverage.
 A best kick or a widest yawn is replayed beside the picture while play goes on. At the surface the
 chick shakes itself and flies, and the highlights roll. The commentators' friendship has fifteen
 chapters, and the browser remembers which comes next, in every tab. One that's cut short is begun
-again. A climb isn't saved, so a reload starts a new egg, without a warning. The button for the next
+again. None begins while the notebook, the transcript or a question is open, or for three seconds
+after. If one of those is opened before a chapter's last line, the chapter runs on but doesn't count,
+and it's begun again when the next is due.
+
+A climb isn't saved, so a reload starts a new egg, without a warning. The button for the next
 ground waits a second, so that a press that was meant for the highlights doesn't lose the result.
 
 ## Win's notebook

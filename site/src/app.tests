@@ -174,10 +174,10 @@ fn wait_for_line(tab: BrowserTab, words: Str) {
 test "the commentators talk through a nap, and take up where they left off on the next visit" {
   set_time_limit(120s)
   tab = hatched()
-  wait(28s)
+  expect becomes_true(28s, () => tab.has_text(css(".captions"), "Forty-one seasons"))
+  wait_for_line(tab, "Forty-one, then.")
   expect transcript(tab)[0].starts_with("Good morning, very quietly, from The Warm Slope.")
   expect transcript(tab).has("Forty-one seasons we’ve shared this hide, Win.")
-  wait_for_line(tab, "Forty-one, then.")
 
   tab.reload()
   tab.set_frame_rate(4)

@@ -3,7 +3,6 @@ import json
 import storage
 import widgets/dialog
 import widgets/toasts
-import ./booth/captions { Line }
 import ./notebook/notebook { Notebook }
 import ./notebook/page { Page }
 import ./notebook/stubs { Stub, Stubs, stub_of }
@@ -75,8 +74,8 @@ pub fn begin() { @on_air.begin() }
 pub action new_egg(venue: Venue) {
   skip if running
 
-  drop_lure()
   if @on_air.has_result_to_come() {
+    cover()
     loss = if @segment == :climbing { "highlights" } else { "result" }
     is_sure = await dialog.confirm(
       "Leave this nest?",
@@ -84,6 +83,7 @@ pub action new_egg(venue: Venue) {
       accept: "Leave",
       decline: "Stay",
     )
+    uncover()
     if not is_sure { return }
   }
 
@@ -194,13 +194,16 @@ fn save_place(told: Int) {
   @chapters_told.change(saved => saved = max(saved, u32.wrap(told)))
 }
 
-// The dialog will take the keys and the pointer, so the chick mustn't be left following them.
-pub fn open_transcript() -> List<Line> {
+// Call this as a dialog opens. It will take the keys and the pointer, so the chick mustn't be left
+// following them, and it may hide the captions, so the friendship has to wait for `uncover`.
+pub fn cover() {
   drop_lure()
-  @on_air.captions.said
+  @on_air.set_covered(true)
 }
 
-pub fn drop_lure() { @coaxing = Hand() }
+pub fn uncover() { @on_air.set_covered(false) }
+
+fn drop_lure() { @coaxing = Hand() }
 
 pub fn move_pointer(event: PointerEvent) {
   if @can_coax { @coaxing.point_at(at(event.x, event.y)) }

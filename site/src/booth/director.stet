@@ -42,8 +42,16 @@ const ticks_between_chapters = 50 * ticks_per_second
 const kicks_between_tributes = 100
 const ticks_between_replays = 24 * ticks_per_second
 
+// Someone who has just closed one thing may be on their way to open another.
+const ticks_to_settle_back = 3 * ticks_per_second
+
 pub type Director {
   pub readonly chapters_told: Int,
+
+  // The next chapter has been begun, and nothing has been open over it since.
+  is_telling: Bool = false,
+  is_covered: Bool = false,
+  last_covered_tick: Int = 0,
   waiting: List<Item> = [],
   turns: Map<Happening, Int> = Map(),
   remarks: Int = 0,
@@ -54,6 +62,12 @@ pub type Director {
   last_chapter_tick: Int = -ticks_between_chapters / 2,
   last_replay_tick: Int = -ticks_between_replays / 2,
 }
+  // A chapter only counts if it was begun with nothing open, and nothing has been opened since.
+  claim not (@is_telling and @is_covered)
+  claim every method except [next] {
+    if @is_telling { old @is_telling }
+  }
+  claim every method except [listen_to, skip_to_chapter] { @chapters_told == old @chapters_told }
 
 pub fn Director.new(chapters_told: Int) -> Director { Director { chapters_told } }
 
@@ -67,11 +81,31 @@ pub fn Director.hear(edit self, news: News, tick: Int) {
 
 // A chapter has been told once its last line is on the screen. One that's cut short is begun again.
 pub fn Director.listen_to(edit self, booth: Captions) {
-  if booth.said.last() == friendship.chapter(@chapters_told).last() { @chapters_told += 1 }
+  claim @chapters_told == old @chapters_told
+    or (@chapters_told == old @chapters_told + 1 and old @is_telling and not @is_telling)
+
+  if not @is_telling or booth.said.last() != friendship.chapter(@chapters_told).last() { return }
+  @chapters_told += 1
+  @is_telling = false
 }
 
 pub fn Director.skip_to_chapter(edit self, number: Int) {
-  @chapters_told = max(@chapters_told, number)
+  claim @chapters_told == max(old @chapters_told, number)
+  claim if @is_telling { @chapters_told == old @chapters_told }
+
+  if number <= @chapters_told { return }
+  @chapters_told = number
+  @is_telling = false
+}
+
+// Something has been opened over the broadcast, or closed. A chapter that was under way runs on,
+// but it won't count.
+pub fn Director.set_covered(edit self, is_covered: Bool, tick: Int) {
+  claim @is_covered == is_covered
+
+  @is_covered = is_covered
+  @last_covered_tick = tick
+  @is_telling = false
 }
 
 // `silence` is how many seconds it has been since anyone spoke, and `earlier` has the pages of this
@@ -84,6 +118,10 @@ pub fn Director.next(
   earlier: [Page] = [],
   torn: Stubs = Stubs(),
 ) -> Cue? {
+  claim if @is_telling and not old @is_telling {
+    result is some(:say(lines)) and lines == friendship.chapter(@chapters_told)
+  }
+
   // They hold their breath for the last few centimeters.
   if ours.risen_cm() > course_cm - 16 and ours.activity is :kicking(_) { return none }
   is_due = @is_chapter_due(ours)
@@ -91,6 +129,7 @@ pub fn Director.next(
   if silence < 1.5 { return none }
   if is_due {
     @last_chapter_tick = ours.tick
+    @is_telling = true
     return :say(friendship.chapter(@chapters_told))
   }
 
@@ -118,6 +157,7 @@ pub fn Director.news_from_next_door(edit self) -> Cue? {
 
 // A chapter isn't begun so near the surface that the finish would cut it short.
 fn Director.is_chapter_due(self, ours: Climb) -> Bool {
+  if @is_covered or ours.tick - @last_covered_tick < ticks_to_settle_back { return false }
   waited = ours.tick - @last_chapter_tick
   is_deep = ours.risen_cm() < course_cm - 40
   if ours.activity != :dozing { return is_deep and waited > ticks_between_chapters }

@@ -134,6 +134,10 @@ pub fn Coverage.has_result_to_come(self) -> Bool { @segment != :lobby and not @h
 
 pub fn Coverage.skip_to_chapter(edit self, number: Int) { @director.skip_to_chapter(number) }
 
+pub fn Coverage.set_covered(edit self, is_covered: Bool) {
+  @director.set_covered(is_covered, @tape.live.tick)
+}
+
 // The pages of the chicks that were entered before ours, on this ground. They're settled once ours
 // has been entered, even if that has pushed one of them out of the notebook.
 pub fn Coverage.earlier(self) -> [Page] {

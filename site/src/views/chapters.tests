@@ -99,15 +99,16 @@ fn Viewer.look(edit self, tab: BrowserTab) {
   expect saved_place(tab) == "{@heard_out}"
 }
 
-fn Viewer.watch(edit self, tab: BrowserTab, frames: Int) {
-  for _ in 0..frames {
-    wait(250ms)
+// Every line stays up for more than a second.
+fn Viewer.watch(edit self, tab: BrowserTab, seconds: Int) {
+  for _ in 0..seconds {
+    wait(1s)
     @look(tab)
   }
 }
 
 test "whatever is opened, whenever and however briefly, just the chapters seen whole are counted" {
-  set_time_limit(400s)
+  set_time_limit(600s)
   var dice = chance.Dice { seed: each(0..3) }, viewer = Viewer {}
   tab = with_four_chicks()
   tab.resize(360, 360)
@@ -122,16 +123,16 @@ test "whatever is opened, whenever and however briefly, just the chapters seen w
 
   for round, visit in visits {
     while viewer.seen == 0 { viewer.watch(tab, 1) }
-    viewer.watch(tab, dice.between(0, 60))
+    viewer.watch(tab, dice.between(0, 15))
     manner = (round + dice.seed) % 3
     for button in if manner == 0 { ["Pause"] + visit + ["Resume"] } else { visit } {
       tab.click(button)
       viewer.look(tab)
-      if manner == 1 and tab.count(role(:dialog)) == 1 { viewer.watch(tab, dice.between(1, 160)) }
+      if manner == 1 and tab.count(role(:dialog)) == 1 { viewer.watch(tab, dice.between(1, 40)) }
     }
   }
 
   so_far = viewer.heard_out
-  viewer.watch(tab, 4 * 60)
+  viewer.watch(tab, 60)
   expect viewer.heard_out > so_far
 }

@@ -30,18 +30,28 @@ view Caption(line: Line) {
 pub view Transcript() {
   var lines: List<Line>? = none
 
-  <button class="ghost small" on.click={@lines = broadcast.open_transcript()}>
+  fn open() {
+    broadcast.cover()
+    @lines = broadcast.on_air.captions.said
+  }
+
+  fn close() {
+    broadcast.uncover()
+    @lines = none
+  }
+
+  <button class="ghost small" on.click={open()}>
     <Icon name={icons.captions}/>"Transcript"
   </button>
   if @lines is some(lines) {
-    <dialog.Dialog aria-label="Transcript" on.close={@lines = none}>
+    <dialog.Dialog aria-label="Transcript" on.close={close()}>
       <h2>"From the hide"</h2>
       <div class="transcript" tabindex="0">
         <div>
           for i, line in lines key i { <Caption line={line}/> }
         </div>
       </div>
-      <footer><button on.click={@lines = none}>"Close"</button></footer>
+      <footer><button on.click={close()}>"Close"</button></footer>
     </dialog.Dialog>
   }
 }

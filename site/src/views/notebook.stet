@@ -13,7 +13,7 @@ var opened_at: Number? = none
 
 // Opens it at a chick's page, or else at the records.
 pub fn open(number: Number?) {
-  broadcast.drop_lure()
+  broadcast.cover()
   @opened_at = number
   @is_open = true
   if number is some(chick) { Window.scroll_to("chick-{chick}") }
@@ -21,6 +21,7 @@ pub fn open(number: Number?) {
 
 // The focus can't go back to the result's button if that has gone with its page.
 fn close() {
+  broadcast.uncover()
   @is_open = false
   chick = @opened_at else return
   if not broadcast.pages_left.any(page => page.number == chick) { Window.focus("result") }
