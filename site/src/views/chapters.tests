@@ -136,3 +136,21 @@ test "whatever is opened, whenever and however briefly, just the chapters seen w
   viewer.watch(tab, 60)
   expect viewer.heard_out > so_far
 }
+
+test "with storage full, the chapters come in order with no notice, and go on after a new egg" {
+  set_time_limit(400s)
+  tab = opened()
+  tab.resize(360, 360)
+  tab.set_storage_full(true)
+  tab.click("Begin coverage")
+  for number in 0..5 {
+    if number == 4 {
+      for button in ["New egg", "Leave", "Begin coverage"] { tab.click(button) }
+    }
+
+    expect next_chapters_opening(tab) == friendship.chapter(number)[0].text
+    wait_for_line(tab, friendship.chapter(number).last()?.text else panic("it has lines"))
+    wait(1s)
+    expect not tab.has_text(css("body"), "be saved")
+  }
+}

@@ -276,6 +276,29 @@ test "a notebook that can't be saved is reported, and the chick still has its na
   expect in_the_notebook(tab, ".trouble") == [notice] and tab.stored(:local, "notebook") == saved
 }
 
+test "with storage full all along, the one notice is the notebook's, and it covers no button"
+    with Seeds = InTurn { seeds: [7] } {
+  set_time_limit(400s)
+  tab = watching()
+  tab.resize(844, 390)
+  tab.set_storage_full(true)
+  wait(153s)
+  expect not tab.has_text(css("body"), "be saved")
+  wait(2s)
+  notice = tab.bounding_box(css(".toast", showing: "Win’s notebook couldn’t be saved"))
+  wait_for_the_highlights(tab)
+  for button in ["Next", "Skip to the result"] {
+    expect not notice.overlaps(tab.bounding_box(button))
+  }
+
+  tab.click("Skip to the result")
+  for button in ["Open its page", "On to Black Beach"] {
+    expect not notice.overlaps(tab.bounding_box(button))
+  }
+
+  expect not tab.has_text(css("body"), "be saved")
+}
+
 test "a chick is entered just once, though one tab's save is unheard and another's lands on its own" {
   set_time_limit(300s)
   tab = watching()
