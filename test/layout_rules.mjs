@@ -28,6 +28,15 @@ export function brokenRules() {
     }
   }
 
+  // This finds whatever is on top, even if it's not ours.
+  function expectUncovered(selector) {
+    for (const element of shown(selector)) {
+      const tops = [...element.getClientRects()].flatMap(({ x, y, width, height }) =>
+        [0.1, 0.5, 0.9].map(part => document.elementFromPoint(x + part * width, y + height / 2)))
+      if (!tops.every(top => element.contains(top))) broken.push(`${name(element)} is covered`)
+    }
+  }
+
   const caption = ".captions .caption:last-child > *", controls = ".controls > :not(dialog)"
   if (shown(`#picture, ${caption}, ${controls}`).length != 8) broken.push("something is missing")
   expectInView(`#picture, .inset, ${controls}, .toast, dialog, dialog :is(header, footer) button`)
@@ -35,6 +44,7 @@ export function brokenRules() {
   expectInView(".lobby button, .skip button, .onward button, .placing", ".stage, .results")
   expectInView(".stage .bug > *, .tip, .billing > *", ".stage")
   expectInView(".inset .bug > *", ".inset")
+  if (!shown("dialog")[0]) expectUncovered(`${caption}, ${controls}, .skip button, .onward button`)
   expectApart(".inset", "#picture, .studio > header, .booth, aside")
   expectApart(".toast", `${caption}, ${controls}, .skip button, .onward button`)
   expectApart(".billing > *", ".lobby > *")
