@@ -31,7 +31,8 @@ chick shakes itself and flies, and the highlights roll. The commentators' friend
 chapters, and the browser remembers which comes next, in every tab. One that's cut short is begun
 again. None begins while the notebook, the transcript or a question is open, or for three seconds
 after. If one of those is opened before a chapter's last line, the chapter runs on but doesn't count,
-and it's begun again when the next is due.
+and it's begun again when the next is due. If the place can't be saved, they go on in order in that
+tab, with no notice.
 
 A climb isn't saved, so a reload starts a new egg, without a warning. The button for the next
 ground waits a second, so that a press that was meant for the highlights doesn't lose the result.

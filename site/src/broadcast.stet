@@ -24,7 +24,8 @@ pub RandomSeeds is Seeds {
 }
 
 // The commentators pick up their conversation where they left it, on another day or in another tab.
-live chapters_told = storage.slot("chapters-told", u32(0))
+// If that can't be saved, the slot still keeps this tab's place, and the loss isn't worth a notice.
+live chapters_told = storage.slot("chapters-told", u32(0), shows_notice: false)
 
 live saved_book =
   storage.slot("notebook", Notebook(), shows_notice: false, on.outside_change: read_up())
