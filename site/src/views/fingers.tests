@@ -2,6 +2,7 @@
 import test_tabs { BrowserTab, css, wait }
 import ../broadcast { Seeds }
 import ../helpers as phones { on_a_phone }
+import ../rules/chance
 import ./helpers { InTurn }
 
 with test_tabs, Seeds = InTurn { seeds: [7] }
@@ -77,4 +78,45 @@ test "a finger that's left down doesn't take over, and the next tap steers" {
   // It has gone up and dozed, and then the tap has woken it to kick some more.
   kicks = alone.map(figures => figures.split_text(", ").list()[1])
   expect not alone[19].starts_with("150") and kicks[15] == kicks[19] and kicks[19] != kicks[23]
+}
+
+// The first finger holds, slides and is lifted, while `others` do as they please. They may be on
+// the picture or beside it, and those that are down when the first is lifted are left to wander.
+fn course_among(others: Int, seed: Int) -> List<Text> {
+  var dice = chance.Dice { seed }, down = Set<Int>(), figures = List<Text>()
+  tab = hatched()
+  hold_above(tab)
+  for second in 0..14 {
+    if second == 4 { tab.finger_move(picture, 260.0, 120.0) }
+    if second == 9 { tab.finger_up() }
+    for finger in 2..2 + others {
+      (x, y) = (F64(dice.between(10, 330)), F64(dice.between(60, 130)))
+      if not down.has(finger) {
+        if second >= 9 { continue }
+        tab.finger_down(
+          if dice.between(0, 3) == 0 { css(".booth") } else { picture },
+          x,
+          y,
+          finger: finger,
+        )
+        down.add(finger)
+      } else if dice.between(0, 2) == 0 {
+        tab.finger_up(finger: finger)
+        _ = down.swap_remove(finger)
+      } else {
+        tab.finger_move(picture, x, 3.0 * y, finger: finger)
+      }
+    }
+
+    figures += course(tab, 1)
+  }
+
+  tab.close()
+  figures
+}
+
+test "whatever other fingers do, the chick goes just where the first alone would lead it" {
+  set_time_limit(400s)
+  alone = course_among(0, 0)
+  for seed in 0..4 { expect course_among(1 + seed % 3, seed) == alone }
 }
