@@ -17,6 +17,9 @@ Choose one of three grounds, and begin the coverage.
 
 - **Point** or tap, and the chick digs to that spot. **Press and hold,** or hold the **arrow keys,**
   and it keeps going.
+- **Only the first finger on the picture steers,** until it's lifted or its touch is canceled. One
+  that's still down then doesn't take over, and the next new touch steers as usual. A mouse or a pen
+  that's held down isn't interrupted either.
 - **Hold still,** and it yawns and dozes. A nap puts the spring back in its legs.
 - Go around roots and pumice. The claws may reach around a thin root, but the chick never passes
   through one. If it gets stuck, Win chalks a way out.

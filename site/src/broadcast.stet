@@ -10,7 +10,7 @@ import ./picture/geometry { Point, at }
 import ./rules/reel { Category }
 import ./rules/venue { Venue }
 import ./show/coverage { Coverage }
-import ./show/hand { Hand, arrow_for }
+import ./show/hand { Hand, Pointer, arrow_for }
 
 // Each climb's seed comes through a port, so that a test can run the same climb beside the page.
 pub port Seeds {
@@ -206,22 +206,26 @@ pub fn uncover() { @on_air.set_covered(false) }
 
 fn drop_lure() { @coaxing = Hand() }
 
+fn pointer_of(event: PointerEvent) -> Pointer {
+  Pointer { id: event.id, can_hover: not event.touch }
+}
+
 pub fn move_pointer(event: PointerEvent) {
-  if @can_coax { @coaxing.point_at(at(event.x, event.y)) }
+  if @can_coax { @coaxing.point_at(pointer_of(event), at(event.x, event.y)) }
 }
 
 pub fn press_pointer(event: PointerEvent) {
-  if @can_coax and event.button == 0 { @coaxing.press(at(event.x, event.y)) }
+  if @can_coax and event.button == 0 { @coaxing.press(pointer_of(event), at(event.x, event.y)) }
 }
 
-pub fn release_pointer() { @coaxing.release() }
+pub fn release_pointer(event: PointerEvent) { @coaxing.release(pointer_of(event)) }
 
 // A finger leaves the picture whenever it's lifted, and a tap should still leave its lure behind.
 pub fn lose_pointer(event: PointerEvent) {
-  if not event.touch and not event.pen { cancel_pointer() }
+  if not event.touch and not event.pen { cancel_pointer(event) }
 }
 
-pub fn cancel_pointer() { @coaxing.lose_pointer() }
+pub fn cancel_pointer(event: PointerEvent) { @coaxing.lose_pointer(pointer_of(event)) }
 
 pub fn press_key(event: KeyEvent) {
   arrow = arrow_for(event.key) else return

@@ -18,27 +18,66 @@ pub table arrow_for(key: Str) -> Arrow? {
   else         => none
 }
 
+// A mouse, a pen or a finger. The first two can point without being pressed.
+pub data Pointer { id: Int, can_hover: Bool }
+
 // A pointer that moves leaves the lure at a place in the ground. So if it then holds still, the
 // chick catches up with the lure and dozes. A pointer that's held down carries the lure along.
 pub type Hand {
   pub readonly lure: Spot? = none,
   pointer: Point? = none,
-  is_pressed: Bool = false,
+  pressed: Pointer? = none,
   arrows: List<Arrow> = [],
 }
+  claim every method except [press, release, lose_pointer] { @pressed == old @pressed }
 
 pub fn Hand.new() -> Hand { Hand {} }
 
-pub fn Hand.point_at(edit self, pixel: Point) { @pointer = pixel }
-
-pub fn Hand.press(edit self, pixel: Point) {
-  @pointer = pixel
-  @is_pressed = true
+// While one pointer is held down, no other counts. A finger only ever counts while it's that one.
+fn Hand.heeds(self, who: Pointer) -> Bool {
+  if @pressed is some(first) { who == first } else { who.can_hover }
 }
 
-pub fn Hand.release(edit self) { @is_pressed = false }
+spec fn is_held_by_another(hand: Hand, who: Pointer) -> Bool {
+  hand.pressed is not none and hand.pressed != who
+}
 
-pub fn Hand.lose_pointer(edit self) { self = Hand { arrows: @arrows } }
+spec fn is_a_bystander(hand: Hand, who: Pointer) -> Bool {
+  is_held_by_another(hand, who) or (hand.pressed is none and not who.can_hover)
+}
+
+pub fn Hand.point_at(edit self, who: Pointer, pixel: Point) {
+  claim if is_a_bystander(old self, who) {
+    identical(self, old self)
+  } else {
+    identical(self, Hand { ..old self, pointer: pixel })
+  }
+
+  if @heeds(who) { @pointer = pixel }
+}
+
+pub fn Hand.press(edit self, who: Pointer, pixel: Point) {
+  claim if is_held_by_another(old self, who) {
+    identical(self, old self)
+  } else {
+    identical(self, Hand { ..old self, pointer: pixel, pressed: who })
+  }
+
+  if @pressed is none { @pressed = who }
+  @point_at(who, pixel)
+}
+
+pub fn Hand.release(edit self, who: Pointer) {
+  claim if old @pressed == who { @pressed is none } else { identical(self, old self) }
+
+  if @heeds(who) { @pressed = none }
+}
+
+pub fn Hand.lose_pointer(edit self, who: Pointer) {
+  claim if is_a_bystander(old self, who) { identical(self, old self) } else { @pressed is none }
+
+  if @heeds(who) { self = Hand { arrows: @arrows } }
+}
 
 pub fn Hand.hold(edit self, arrow: Arrow) {
   if not @arrows.has(arrow) { @arrows.push(arrow) }
@@ -55,7 +94,7 @@ pub fn Hand.aim(edit self, camera: Camera, chick: Spot) {
     @lure = spot_of(camera.to_ground(pixel.max(Point.zero()).min(camera.size)))
   }
 
-  if not @is_pressed { @pointer = none }
+  if @pressed is none { @pointer = none }
   if @arrows.is_empty() { return }
   @lure = chick.moved(36 * @arrows.sum(arrow => arrow.x), 36 * @arrows.sum(arrow => arrow.y))
 }

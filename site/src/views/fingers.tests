@@ -120,3 +120,19 @@ test "whatever other fingers do, the chick goes just where the first alone would
   alone = course_among(0, 0)
   for seed in 0..4 { expect course_among(1 + seed % 3, seed) == alone }
 }
+
+test "once the first finger's touch is canceled the chick stops, and the next touch steers" {
+  set_time_limit(120s)
+  tab = hatched()
+  hold_above(tab)
+  tab.finger_down(picture, 40.0, 276.0, finger: 2)
+  wait(2s)
+  tab.cancel_touch()
+  wait(1s)
+  stopped_at = tab.texts(css("#to-go"))
+  wait(2s)
+  expect tab.texts(css("#to-go")) == stopped_at
+  hold_above(tab)
+  wait(3s)
+  expect tab.texts(css("#to-go")) != stopped_at
+}

@@ -17,8 +17,8 @@ pub view MainScreen() {
     on.mount={await run_main_screen(element)}
     on.pointermove={broadcast.move_pointer(event)}
     on.pointerdown={broadcast.press_pointer(event)}
-    on.pointerup={broadcast.release_pointer()}
-    on.pointercancel={broadcast.cancel_pointer()}
+    on.pointerup={broadcast.release_pointer(event)}
+    on.pointercancel={broadcast.cancel_pointer(event)}
     on.pointerleave={broadcast.lose_pointer(event)}
   ></canvas>
 }
