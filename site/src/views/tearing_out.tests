@@ -302,3 +302,23 @@ test "a tab that's keeping an unsaved chick loses a page that's torn out elsewhe
   tab.reload()
   expect numbers(tab) == [4, 2] and numbers(other) == [4, 2]
 }
+
+test "a torn-out chick is still in the splits, but nobody has a thumb on its page" {
+  set_time_limit(400s)
+  (tab, is_torn_elsewhere) = (with_four_chicks(), each(false, true))
+  if not is_torn_elsewhere { tear_out(tab, "Ginger") }
+  for button in ["Just watch", "Begin coverage"] { tab.click(button) }
+  wait(30s)
+  if is_torn_elsewhere {
+    other = opened()
+    tear_out(other, "Ginger")
+    other.close()
+  }
+
+  wait_for_the_highlights(tab)
+  splits = transcript(tab).filter(line => line.contains("behind Ginger"))
+  expect splits.size == 2 and splits.filter(line => line.contains("page")) == []
+  expect splits[0].contains("4 seconds behind") and splits[1].contains("5 seconds behind")
+  figures = in_the_notebook(tab, "#chick-5 dd")
+  expect (figures[2], figures[4]) == ("2:34", "197")
+}
