@@ -4,7 +4,7 @@ import ../notebook/notebook { Notebook }
 import ../notebook/page { Account }
 import ../notebook/records
 import ../rules/venue { Venue }
-import ./coverage { Coverage }
+import ./coverage { Coverage, Lead }
 import ./figures
 import ./helpers { begun_with, play_frame, watched_to_the_result }
 
@@ -106,6 +106,47 @@ test "once a page is torn out during a climb, they reminisce about just the othe
   words = heard_in_a_doze(edit on_air, 540)
   expect ["Pickle", "Ginger", "Parcel"].filter(name => words.contains(name)) == remembered
   expect on_air.captions.said[0].text.contains("Parcel")
+}
+
+const talk_of_a_page: List<Text> = [
+  "page", "in front of me", "in front of you", "name for the book", "In ink",
+]
+
+fn talk_of_a_page_since(on_air: Coverage, heard: Int) -> List<Text> {
+  talk_of_a_page.filter(words => on_air.captions.said[heard..].any(it => it.text.contains(words)))
+}
+
+// Every page is torn out, including our own chick's if it has one, and two more lines are heard.
+fn expect_no_talk_after_a_tear(take on_air: Coverage, take book: Notebook, lead: Lead) {
+  (heard, torn) = (on_air.captions.said.size, stubs_of(book.pages))
+  on_air.read_up(book, torn: torn)
+  while on_air.captions.said.size < heard + 2 {
+    play_frame(edit on_air, edit book, lead: lead, torn: torn)
+  }
+
+  expect talk_of_a_page_since(on_air, heard) == []
+}
+
+test "after whichever line a page is torn out, no later one speaks of it as if it were there" {
+  set_time_limit(600s)
+
+  // Between them, these have every wording of a split, a reminiscence and a naming.
+  var spoken = Set<Text>()
+  for seed in 0..6 {
+    var book = notebook_of(List.filled(1 + seed, Account { ..first_chick(), venue: :black_beach }))
+    var on_air = begun_with(book, :black_beach, seed), heard = 0
+    while on_air.segment == :climbing {
+      lead: Lead = if on_air.tape.live.tick < 30 * 60 { :coaxed(none) } else { :by_instinct }
+      play_frame(edit on_air, edit book, lead: lead)
+      if on_air.captions.said.size > heard { expect_no_talk_after_a_tear(on_air, book, lead) }
+      heard = on_air.captions.said.size
+    }
+
+    for words in talk_of_a_page_since(on_air, 0) { spoken.add(words) }
+  }
+
+  // While the pages are there, they do speak of them.
+  expect spoken == Set.of(talk_of_a_page)
 }
 
 test "a torn-out chick's records are still the ones to beat" {
