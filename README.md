@@ -66,7 +66,8 @@ then a page for each chick, newest first. The result has a button for its own ch
   chick, though one that has begun gets its answer, and its result no longer offers the page.
 - **Tearing out a page doesn't undo the climb.** The chick's number and name aren't given again. A
   record that it holds stands in its name until it's beaten, so it may still be in the splits, and
-  in a call of a split or a record.
+  in a call of a split or a record. Nobody speaks of the page as if it were still there, even in
+  answer to a line from before the tear.
 - **If it can't be read,** you're told, and the next chick is entered without it, so the numbers may
   begin again. The old text is then set aside in the browser's storage, under `notebook.unread`.
 - **If it can't be saved,** you're told, and the new pages stay in that tab. They're saved with its

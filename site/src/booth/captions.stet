@@ -1,11 +1,18 @@
 // What the two commentators are saying, a line at a time.
+import ../notebook/page { Page }
+import ../notebook/stubs { Stub, Stubs, stub_of }
 
 pub table Speaker | first_name: Str {
   win             | "Win"
   sione           | "Sione"
 }
 
-pub data Line { speaker: Speaker, text: Text }
+pub data Line { speaker: Speaker, text: Text, if_torn: (Stub, Text)? = none }
+
+// A line that speaks of a page needs other words ready, since that may be torn out at any moment.
+pub fn Line.or_if_torn(take self, its: Page, instead: Str) -> Line {
+  Line { ..self, if_torn: (stub_of(its), instead) }
+}
 
 pub type Exchange = List<Line>
 
@@ -23,6 +30,7 @@ const most_lines_kept = 300
 
 pub type Captions {
   pub readonly said: List<Line> = [],
+  pub readonly torn: Stubs = Stubs(),
   to_say: List<Line> = [],
 
   // This goes below zero in a silence.
@@ -30,6 +38,8 @@ pub type Captions {
 }
 
 pub fn Captions.new() -> Captions { Captions {} }
+
+pub fn Captions.hear_of(edit self, torn: Stubs) { @torn = torn }
 
 // Begins an exchange at once, and drops whatever was still to be said.
 pub fn Captions.say(edit self, take exchange: Exchange) {
@@ -41,7 +51,8 @@ pub fn Captions.say(edit self, take exchange: Exchange) {
 pub fn Captions.advance(edit self, seconds: F64) {
   @seconds_left -= seconds
   if @seconds_left > 0.0 or @to_say.is_empty() { return }
-  line = @to_say.remove(0)
+  var line = @to_say.remove(0)
+  if line.if_torn.take() is some((stub, instead)) and @torn.all.has(stub) { line.text = instead }
   @seconds_left = 1.3 + 0.045 * F64(line.text.char_count())
   @said.push(line)
   if @said.size > most_lines_kept { _ = @said.remove(0) }

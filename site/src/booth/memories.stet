@@ -2,7 +2,8 @@
 // line as its name.
 //
 // Another tab may enter a chick at any moment, even between two lines. So only an exchange's first
-// line says how a record stands, and the rest are true for good.
+// line says how a record stands, and the rest are true for good. A page may be torn
+// out between two lines too, so a line that speaks of one has other words for that.
 import ../notebook/page { Page, time }
 import ../notebook/records { Beaten, Contest }
 import ../rules/chance
@@ -48,13 +49,14 @@ pub fn on_split(cm: Int, tick: Int, earlier: [Page], turn: Int) -> Line? {
 
   standing = "{side} {quickest.name()}"
   wordings = [
-    "And {standing}. Not that I’d ever compare them.",
-    "Which makes it {standing}. I’ve got my thumb on the page.",
-    "It’s {standing} at this mark. I love them both the same.",
-    "I make that {standing}. Don’t tell either of them.",
+    sione("And {standing}. Not that I’d ever compare them."),
+    sione("Which makes it {standing}. I’ve got my thumb on the page.")
+      .or_if_torn(quickest, "Which makes it {standing}. I know that climb by heart."),
+    sione("It’s {standing} at this mark. I love them both the same."),
+    sione("I make that {standing}. Don’t tell either of them."),
   ]
 
-  sione(wordings[turn % wordings.size])
+  wordings[turn % wordings.size]
 }
 
 // Our figure, the holder's name and the holder's figure.
@@ -123,9 +125,9 @@ pub fn naming(ours: Page) -> Exchange {
   name = ours.name()
   in_turn(ours.number - 1, [
     [
-      win("It needs a name for the book, Sione."),
+      win("It needs a name for the book, Sione.").or_if_torn(ours, "It needs a name, Sione."),
       sione("{name}. I knew as soon as I saw the feet."),
-      win("{name}. There. In ink."),
+      win("{name}. There. In ink.").or_if_torn(ours, "{name}. I shan’t forget."),
     ],
     [sione("I name that chick {name}."), win("It can’t hear you."), sione("It knows.")],
     [
@@ -154,7 +156,7 @@ pub fn reminiscence(earlier: [Page], turn: Int) -> Exchange {
       win(
         "{name} got out of here in {climb.kicks.with_noun("kick", "kicks")}. I have it in front of me."
       ),
-      sione("You don’t need it in front of you."),
+      sione("You don’t need it in front of you.").or_if_torn(theirs, "You’d know it in your sleep."),
     ],
     [sione("I wonder where {name} is now."), win("Somewhere warm, standing on those feet.")],
   ]

@@ -49,7 +49,6 @@ pub type Coverage {
   pub readonly hint: Hint? = none,
   pub readonly booking: Booking = :buried,
   in_the_book: List<Page>,
-  torn: Stubs,
   pencil: Trail = Trail(),
   playlist: List<Category> = [],
   has_named_it: Bool = false,
@@ -111,12 +110,12 @@ pub fn Coverage.new(
   ours = Climb(venue, seed)
   in_the_book = book.pages_from(venue)
   var welcome = Captions()
+  welcome.hear_of(torn)
   welcome.say(calls.welcome(venue, torn.pages_left(in_the_book), seed))
   Coverage {
     captions: welcome,
     director: Director(chapters_told),
     in_the_book,
-    torn,
     nests: neighbors.nests_around(venue, seed),
     guide: Guide(ours.burrow.course),
     shot: Shot(ours, :medium),
@@ -152,7 +151,7 @@ pub fn Coverage.read_up(edit self, book: Notebook, torn: Stubs = Stubs()) {
     or (old @booking is :entered(was) and book.has_displaced(was.page) and not torn.has(was.page))
 
   @in_the_book = book.pages_from(@tape.live.venue)
-  @torn = torn
+  @captions.hear_of(torn)
   ours = copy (@entry()?.page else return)
   if not @has_named_it and book.has_displaced(ours) and not torn.has(ours) {
     @booking = :due(ours.climb)
@@ -200,7 +199,7 @@ fn Coverage.fill_silence(edit self) {
     (_, :hatching) => return
     (_, :out(_)) => @see_it_off()
     else => {
-      next = @director.next(@tape.live, @nests, silence, earlier: @in_the_book, torn: @torn)
+      next = @director.next(@tape.live, @nests, silence, earlier: @in_the_book, torn: @captions.torn)
       if next is some(cue) { @take_up(cue) }
     }
   }
