@@ -118,6 +118,7 @@ pub fn Director.next(
   earlier: [Page] = [],
   torn: Stubs = Stubs(),
 ) -> Cue? {
+  claim if old @is_covered { friendship.chapter never called }
   claim if @is_telling and not old @is_telling {
     result is some(:say(lines)) and lines == friendship.chapter(@chapters_told)
   }

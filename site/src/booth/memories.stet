@@ -156,7 +156,8 @@ pub fn reminiscence(earlier: [Page], turn: Int) -> Exchange {
       win(
         "{name} got out of here in {climb.kicks.with_noun("kick", "kicks")}. I have it in front of me."
       ),
-      sione("You don’t need it in front of you.").or_if_torn(theirs, "You’d know it in your sleep."),
+      sione("You don’t need it in front of you.")
+        .or_if_torn(theirs, "You’d know it in your sleep."),
     ],
     [sione("I wonder where {name} is now."), win("Somewhere warm, standing on those feet.")],
   ]

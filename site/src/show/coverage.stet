@@ -199,7 +199,8 @@ fn Coverage.fill_silence(edit self) {
     (_, :hatching) => return
     (_, :out(_)) => @see_it_off()
     else => {
-      next = @director.next(@tape.live, @nests, silence, earlier: @in_the_book, torn: @captions.torn)
+      next =
+        @director.next(@tape.live, @nests, silence, earlier: @in_the_book, torn: @captions.torn)
       if next is some(cue) { @take_up(cue) }
     }
   }

@@ -20,7 +20,10 @@ test "the arrow keys can ask for each of the eight steps" {
 test "the pointer can ask for each of the eight steps" {
   (right, down) = each(grid.steps)
   var hand = Hand()
-  hand.point_at(Pointer { id: 1, can_hover: true }, at(F64(240 + 144 * right), F64(312 + 144 * down)))
+  hand.point_at(
+    Pointer { id: 1, can_hover: true },
+    at(F64(240 + 144 * right), F64(312 + 144 * down)),
+  )
   hand.aim(view_of_chick, chick)
   expect hand.lure == steering.lure_toward(chick, chick.moved(right, down))
 }
