@@ -30,15 +30,15 @@ Choose one of three grounds, and begin the coverage.
   A climb goes on behind the question, but its highlights wait for the answer.
 
 A best kick or a widest yawn is replayed beside the picture while play goes on. At the surface the
-chick shakes itself and flies, and the highlights roll. The commentators' friendship has fifteen
-chapters, and the browser remembers which comes next, in every tab. One that's cut short is begun
-again. None begins while the notebook, the transcript or a question is open, or for three seconds
-after. If one of those is opened before a chapter's last line, the chapter runs on but doesn't count,
-and it's begun again when the next is due. If the place can't be saved, they go on in order in that
-tab, with no notice.
+chick shakes itself and flies, and the highlights roll. A climb isn't saved, so a reload starts a new
+egg, without a warning. The button for the next ground waits a second, so that a press that was meant
+for the highlights doesn't lose the result.
 
-A climb isn't saved, so a reload starts a new egg, without a warning. The button for the next
-ground waits a second, so that a press that was meant for the highlights doesn't lose the result.
+The commentators' friendship has fifteen chapters, and the browser remembers which comes next, in
+every tab. If it can't save that, they go on in order in that tab, with no notice. One that's cut
+short is begun again. None begins while the notebook, the transcript or a question is open, or for
+three seconds after. If one of those is opened before a chapter's last line, even during a pause, the
+chapter runs on but doesn't count, and it's begun again when the next is due.
 
 ## Win's notebook
 
@@ -124,6 +124,13 @@ Each rule says which part of it is proved, if any. These are only tested, for al
   pointer at other angles and slides along an obstacle, and that **Just watch** and the neighbors
   wake from their naps and finish.
 
+**A held finger keeps steering, whatever other fingers do.**
+
+- Proved: the first pointer to be pressed takes hold, and until it's lifted or canceled, no other's
+  press, move, lift or cancellation changes anything. Nor does a finger that's left down (`Hand`).
+- Only tested: that the chick goes where that pointer leads. A pause, a dialog, Just watch or leaving
+  the window lets go of it, and a finger then has to touch afresh.
+
 **A stuck chick is shown the way.**
 
 - Proved: while the chick is marked as stuck, Win has a route that it fits through, from where it is
@@ -163,6 +170,14 @@ The *log* is the list of what has happened on a climb (`Record` in the code).
 - Not proved: that nothing but `go_to` replaces a climb. That it stops asking after the result is
   only tested.
 
+**A chapter counts only when all of it has been shown with nothing open over it, and none is skipped.**
+
+- Proved: while the broadcast is marked as covered, no chapter is begun (`Director.next`). The count
+  goes up by one at a time, and only for a chapter that was begun in this tab and hasn't been covered
+  since. Its only other change is to catch up with a higher count that it's given (`Director`).
+- Only tested: that each dialog and question marks it as covered, that a chapter counts at its last
+  line, and that the chapters do come, about as often when there's a notebook to talk about.
+
 The rest of the broadcast's rules are only tested. Those about the layout are tested in 22 windows,
 from 360 by 360 up, and in some hundreds more with larger fonts (test/any_font.mjs).
 
@@ -179,12 +194,12 @@ in a small one.
 is, and 25 cm moves it by more than half of its size. Where a replay leaves no room for that, the
 heights are given in figures alone.
 
-**The picture and the current caption are in view together,** whole and without scrolling, and so
-are the replay and the buttons that begin, skip and go on. In a small window the scoreboard is below,
-and the page's title, the lobby's headline, the portraits and the line before may be left out. A
-notice that the notebook can't be read or saved lies over the top of a small window's picture for 12
-seconds, or until it's dismissed. The one about a tear stays at the top of the notebook instead,
-since a toast would cover the page.
+**The picture and the current caption are in view together,** whole and without scrolling, whether or
+not anything can be saved. So are the replay and the buttons that begin, skip and go on. In a small
+window the scoreboard is below, and the page's title, the lobby's headline, the portraits and the line
+before may be left out. A notice that the notebook can't be read or saved lies over the top of a small
+window's picture for 12 seconds, or until it's dismissed. The one about a tear stays at the top of the
+notebook instead, since a toast would cover the page.
 
 **Win's chalk bears her out.** When she says that she has underlined a figure, it's underlined, and
 her writing stays in shot wherever the chick is.
@@ -195,13 +210,11 @@ replay is true of that replay, and a split is compared with the neighbors' at th
 
 **So is what they say of an earlier chick or a record.** Another tab may enter a chick between two
 lines, so only the first line of an exchange says how a record stands. An earlier chick's figure is
-always in the same line as its name.
+always in the same line as its name. A line that speaks of a page has other words ready, in case
+that has been torn out by then.
 
 For those two rules, a fact checker hears 36 broadcasts (show/commentary.tests). It checks every
 figure, but checks other words only against lists of phrases, so a new line needs a reader too.
-
-**No chapter is skipped.** A chapter counts once its last line has been shown. They come about as
-often when there's a notebook to talk about.
 
 ### The notebook
 
@@ -253,7 +266,8 @@ gone.**
 
 ## The code
 
-It's all in site/src.
+It's all in site/src. The scripts in test/ drive the built site in Chromium, for what a page test
+can't set: the default font, and blocked storage.
 
 | | |
 |-|-|
