@@ -2,8 +2,8 @@
 // line as its name.
 //
 // Another tab may enter a chick at any moment, even between two lines. So only an exchange's first
-// line says how a record stands, and the rest are true for good. A page may be torn
-// out between two lines too, so a line that speaks of one has other words for that.
+// line says how a record stands, and the rest are true for good. A page may be torn out between two
+// lines too, so a line that speaks of one has other words for that.
 import ../notebook/page { Page, time }
 import ../notebook/records { Beaten, Contest }
 import ../rules/chance
