@@ -32,7 +32,10 @@ Choose one of three grounds, and begin the coverage.
 A best kick or a widest yawn is replayed beside the picture while play goes on. At the surface the
 chick shakes itself and flies, and the highlights roll. A climb isn't saved, so a reload starts a new
 egg, without a warning. The button for the next ground waits a second, so that a press that was meant
-for the highlights doesn't lose the result.
+for the highlights doesn't lose the result. After a shallow trench, a chick may shake itself a few
+centimeters above the ash.
+
+A split that leads by a fraction of a second is called ahead, though the board shows the same second.
 
 The commentators' friendship has fifteen chapters, and the browser remembers which comes next, in
 every tab. If it can't save that, they go on in order in that tab, with no notice. One that's cut
@@ -43,7 +46,8 @@ chapter runs on but doesn't count, and it's begun again when the next is due.
 ## Win's notebook
 
 **Notebook** opens it at any time, and a climb goes on behind it. It has each ground's records, and
-then a page for each chick, newest first. The result has a button for its own chick's page.
+then a page for each chick, newest first. The result has a button for its own chick's page. It still
+offers that after later chicks have pushed the page out, and the notebook then opens at its records.
 
 - **A chick is entered as it surfaces,** and never if it's left underground. Chicks are numbered from
   1 across all grounds. Sione has 36 names, which come round with II, III and so on.
