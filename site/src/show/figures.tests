@@ -7,7 +7,9 @@ import ../rules/guide { Guide }
 import ../rules/helpers { Errands, coaxed_or_guided, kind_at, lures_for }
 import ../rules/neighbors
 import ../rules/record { Foot }
+import ../rules/reel { Reel }
 import ../rules/steering
+import ../rules/tape { Tape }
 import ../rules/venue { Venue }
 
 // A second scorer, who never sees the record, and counts only what the chick is seen to do.
@@ -261,4 +263,15 @@ test "a chick that's tired isn't marked or called asleep, and its yawn is counte
 
   // Each kick takes 8 of its 1,000, and it's tired below 250.
   expect remarks.has("That’s 94 kicks and 1 yawn.") and figure(ours, "Naps") == "0"
+}
+
+test "a kick that moves nothing is on the board as a 0, but it's no highlight and sets no record" {
+  var film = Tape(Climb(:warm_slope, 1)), reel = Reel()
+  while film.live.record.kicks().is_empty() {
+    film.advance(if film.live.activity == :resting { grid.egg.moved(0, -50) } else { none })
+    _ = reel.watch(film)
+  }
+
+  expect figure(film.live, "Kicks") == "1" and figure(film.live, "Best kick") == "0"
+  expect reel.best(:kick) is none and records.Contest.kick.feat_in(film.live.record) is none
 }

@@ -154,3 +154,14 @@ test "with storage full, the chapters come in order with no notice, and go on af
     expect not tab.has_text(css("body"), "be saved")
   }
 }
+
+test "the first chapter comes three seconds after a minute behind any dialog, closed by Escape" {
+  set_time_limit(120s)
+  (tab, opener) = (opened(), each("Transcript", "Notebook", "New egg"))
+  for button in ["Begin coverage", opener] { tab.click(button) }
+  wait(60s)
+  if opener == "Transcript" { expect tab.count(css(".transcript .caption")) == 1 }
+  tab.press("escape")
+  wait_for_line(tab, first_opening)
+  expect tab.texts(css("#clock")) == ["1:03"]
+}

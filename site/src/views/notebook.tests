@@ -11,6 +11,7 @@ import ../show/coverage { Coverage }
 import ../helpers { is_inside, window_of, windows }
 import ./helpers as reader {
   InTurn, headings, in_the_notebook, opened, records_on, wait_for_the_highlights, watching,
+  with_four_chicks,
 }
 
 with test_tabs, Seeds = InTurn { seeds: [1] }
@@ -341,4 +342,18 @@ test "in any window, a notice leaves the buttons and the current caption clear" 
       expect (width, height, notice.overlaps(tab.bounding_box(css(part)))) == (width, height, false)
     }
   }
+}
+
+test "a page's jotting goes by its number, unless its chick never napped or came fourth" {
+  expect in_the_notebook(with_four_chicks(), "#chick-1 .jotting, #chick-4 .jotting") == [
+    "Ten for the shake. Smudge is ash, not sentiment.",
+    "Remarkable feet. S. cried. (The ring is his tea.)",
+  ]
+
+  fourth = a_plod(:warm_slope)
+  tab = opened(book: notebook_of([fourth, Account { ..fourth, naps: 0, longest_nap: none }]))
+  expect in_the_notebook(tab, ".jotting") == [
+    "Not one nap. S. had a lie-down on its behalf.",
+    "Last out, and quite right. It was nice and warm.",
+  ]
 }

@@ -322,3 +322,34 @@ test "a torn-out chick is still in the splits, but nobody has a thumb on its pag
   figures = in_the_notebook(tab, "#chick-5 dd")
   expect (figures[2], figures[4]) == ("2:34", "197")
 }
+
+test "a chick whose page is torn out as it surfaces is named without it, and still has its place" {
+  set_time_limit(300s)
+  tab = opened()
+  for button in ["Just watch", "Begin coverage"] { tab.click(button) }
+  while not tab.is_visible("Daylight!") { wait(1s) }
+  tear_out(tab, "Pickle")
+  wait_for_the_highlights(tab)
+  expect transcript(tab).filter(line => line.contains("a name") or line.contains("Pickle")) == [
+    "It needs a name, Sione.",
+    "Pickle. I knew as soon as I saw the feet.",
+    "Pickle. I shan’t forget.",
+  ]
+
+  tab.click("Skip to the result")
+  expect tab.texts(css(".placing")) == ["Pickle came second of the four nests."]
+  expect tab.texts(css(".onward button")) == ["On to Black Beach"]
+}
+
+test "a result still offers a page that later chicks have pushed out, and opens the records" {
+  set_time_limit(300s)
+  tab = with_four_chicks()
+  tab.click("Begin coverage")
+  let_it_out(tab)
+  var book = json.decode<Notebook>(tab.stored(:local, "notebook") else "")
+  for _ in 0..50 { _ = book.enter(a_plod(:fern_gully)) }
+  tab.store(:local, "notebook", json.encode(book))
+  tab.click("Open its page")
+  expect tab.count(css("#chick-5")) == 0 and tab.count(css("#chick-6")) == 1
+  expect is_inside(tab.bounding_box(css(".records")), tab.bounding_box(css(".leaves")))
+}
