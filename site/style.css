@@ -1,4 +1,5 @@
 @import "stet/look";
+@import "./font.css";
 
 @palette { color: #f2902b; gray: warm }
 
@@ -12,17 +13,6 @@
   --orange: #f2902b;
   --serif: "Iowan Old Style", "Palatino Linotype", Palatino, Georgia, serif;
 }
-
-/* Everything is laid out in rems, and needs 22.5 of them each way. So the browser's font is used if
-   the window has room for that, and otherwise the largest that fits, down to 16px. */
-:root { font-size: min(1rem, max(16px, 100svmin / 22.5)) }
-
-/* A larger font leaves fewer rems, and so can bring on a layout that has smaller print. That print
-   is held up by --floor, which is 16px if the font is larger than that, and otherwise nothing. It's
-   also nothing in a window that has the smaller print with any font. */
-:root { --floor: clamp(0px, (1rem - 16px) * 1000, 16px) }
-
-@media (max-height: 400px) { .stage > :not(.billing, .lobby) { --floor: 0px } }
 
 body { background: var(--night); color: var(--cream) }
 
@@ -106,9 +96,9 @@ h1 em { color: var(--gold) }
 }
 
 @container (max-height: 22rem) {
-  .stage .bug { top: 0.375rem; left: 0.375rem; font-size: max(0.6875rem, 0.875 * var(--floor)) }
+  .stage .bug { top: 0.375rem; left: 0.375rem; font-size: max(0.6875rem, var(--floor-badge, 0px)) }
   .stage .bug > * { padding: 0.05rem 0.4rem }
-  .tip { inset: auto 0.375rem 0.375rem; padding: 0.25rem; font-size: max(0.75rem, 0.875 * var(--floor)); line-height: 1.2 }
+  .tip { inset: auto 0.375rem 0.375rem; padding: 0.25rem; font-size: max(0.75rem, var(--floor-tip, 0px)); line-height: 1.2 }
 }
 
 @container (max-height: 15rem) {
@@ -135,9 +125,9 @@ h1 em { color: var(--gold) }
   .studio:not(:has(.inset)) > .booth { grid-row-start: replay; grid-column-end: replay }
 }
 
-/* A phone that's held sideways has the commentators next to the picture. That takes 34 rems, but a
-   media query's rem is always the browser's font, so the pixels stand in for one that's been cut. */
-@media (max-height: 32rem) and ((min-width: 34rem) or ((min-width: 544px) and (min-aspect-ratio: 34 / 22.5))) {
+/* A phone that's held sideways has the commentators next to the picture. That takes 34 rems,
+   either of the browser's font or of one that has been cut to fit (font.css). */
+@media (max-height: 32rem) and ((min-width: 34rem) or ((min-width: calc(34 * 16px)) and (min-aspect-ratio: 34 / 22.5))) {
   .studio {
     grid-template:
       "header header" auto
@@ -145,6 +135,9 @@ h1 em { color: var(--gold) }
       "stage  booth" minmax(0, 4fr)
       "scores scores" 0 / minmax(0, 1fr) clamp(11.5rem, 32vw, 20rem);
   }
+
+  .studio > .booth { display: grid; grid-template: auto minmax(0, 1fr) / 1fr 1fr; justify-items: center; padding: 0.75rem }
+  .booth > .captions { grid-area: 2 / span 2; justify-self: stretch; max-height: 100% }
 }
 
 /* At the foot of a small window a notice would cover the captions, so it goes under the buttons. */
@@ -173,11 +166,6 @@ h1 em { color: var(--gold) }
 }
 
 @media (max-width: 25rem) {
-  .controls > :is(button, label) { font-size: 0.75rem }
-}
-
-/* With a 16px font these would be full size. */
-@media (400px < width <= 25rem) {
-  .controls > button { font-size: max(0.75rem, 14px) }
-  .controls > label { font-size: max(0.75rem, min(1em, 16px)) }
+  .controls > button { font-size: max(0.75rem, var(--floor-button, 0px)) }
+  .controls > label { font-size: max(0.75rem, var(--floor-switch, 0px)) }
 }

@@ -27,26 +27,15 @@
 .transcript { display: flex; flex-direction: column-reverse; max-height: 60dvh; overflow-y: auto }
 .transcript > div { display: grid; gap: 0.6rem }
 
-/* A larger font mustn't take a caption below the size that a 16px font gives it in this window. */
-.caption { --least: 16px }
-.caption:last-child { --least: 21.6px }
-@media (max-width: 1056px) { .caption:last-child { --least: 17.6px } }
-@media (max-width: 640px), (max-height: 512px) { .captions .caption { --least: 0px } }
-
 @media (max-width: 66rem) {
-  .captions .caption:last-child { font-size: max(1.1rem, var(--least)) }
+  .captions .caption:last-child { font-size: max(1.1rem, var(--floor-caption, 0px)) }
 }
 
 @media (max-width: 40rem), (max-height: 32rem) {
   .booth { gap: 0.5rem; padding: 0 0.5rem }
   .booth > :global(figure) { width: 3rem }
-  .captions .caption { display: block; font-size: max(0.8125rem, var(--least)) }
-  .captions .caption:last-child { font-size: max(1rem, var(--least)) }
-}
-
-@media (max-height: 32rem) and ((min-width: 34rem) or ((min-width: 544px) and (min-aspect-ratio: 34 / 22.5))) {
-  .booth { display: grid; grid-template: auto minmax(0, 1fr) / 1fr 1fr; justify-items: center; padding: 0.75rem }
-  .captions { grid-area: 2 / span 2; justify-self: stretch; max-height: 100% }
+  .captions .caption { display: block; font-size: max(0.8125rem, var(--floor-caption-before, 0px)) }
+  .captions .caption:last-child { font-size: max(1rem, var(--floor-caption, 0px)) }
 }
 
 /* Beside a replay, a phone has room for just the line that's being spoken. */

@@ -61,7 +61,7 @@ article:focus { outline: none }
 hgroup { display: block }
 hgroup p { margin: 0; color: var(--pencil); font: 0.95rem var(--serif) }
 hgroup .serial { color: var(--red); font-weight: 700 }
-h3 { margin: 0; color: var(--ink); font: italic 600 clamp(1.4rem, max(5.5cqw, min(5.5vw, 2.25 * var(--floor))), 2.25rem) / 1.2 var(--hand) }
+h3 { margin: 0; color: var(--ink); font: italic 600 clamp(1.4rem, max(5.5cqw, var(--floor-name, 0px)), 2.25rem) / 1.2 var(--hand) }
 
 dl { display: block; margin: 0 }
 dl > div { display: flex; align-items: baseline; justify-content: space-between; gap: 0.25rem; padding: 0; border: 0; border-bottom: 1px solid #c5d2de; white-space: nowrap }
@@ -82,7 +82,5 @@ article::after { content: ""; position: absolute; right: 1.5rem; top: 0.75rem; w
   article { grid-template-columns: minmax(0, 1fr) minmax(min-content, 1fr); gap: 0.5rem }
   article > :global(.sketch) { grid-row: span 2 }
   .jotting, .tear { grid-column: span 2; margin: 0 }
-  dt, dd, .jotting, .ground :global(:is(th, td, td:first-child)) { font-size: max(0.8125rem, 1.05 * var(--floor)) }
+  dt, dd, .jotting, .ground :global(:is(th, td, td:first-child)) { font-size: max(0.8125rem, var(--floor-writing, 0px)) }
 }
-
-@media (max-width: 520px) { dl, .jotting, .ground { --floor: 0px } }

@@ -14,7 +14,7 @@
   text-align: center;
 }
 
-h2 { --least: min(max(4vw, 24px), 2.25 * var(--floor)); margin: 0; color: var(--gold); font: 400 clamp(1.5rem, max(4cqw, var(--least)), 2.25rem) / 1.1 var(--serif) }
+h2 { margin: 0; color: var(--gold); font: 400 clamp(1.5rem, max(4cqw, var(--floor-result, 0px)), 2.25rem) / 1.1 var(--serif) }
 h2:focus { outline: none }
 p { margin: 0; color: var(--faint); font-size: 0.9rem }
 
@@ -35,12 +35,12 @@ small { margin-left: auto; color: var(--gold) }
 
 @container (max-height: 22rem) {
   .results { inset: auto 0.25rem 0.25rem; gap: 0.15rem; max-height: calc(100cqh - 0.5rem); padding: 0.375rem }
-  h2 { font-size: max(1.2rem, var(--least)) }
-  ul { grid-template-columns: repeat(auto-fit, minmax(max(9.5rem, 12.5 * var(--floor)), 1fr)); gap: 0.25rem }
-  li button { gap: 0.25rem; padding-inline: 0.375rem; font-size: max(0.75rem, min(1em, var(--floor))) }
+  h2 { font-size: max(1.2rem, var(--floor-result, 0px)) }
+  ul { grid-template-columns: repeat(auto-fit, minmax(max(9.5rem, var(--floor-highlight-width, 0px)), 1fr)); gap: 0.25rem }
+  li button { gap: 0.25rem; padding-inline: 0.375rem; font-size: max(0.75rem, var(--floor-highlight, 0px)) }
   button :global(svg) { display: none }
-  .placing { font-size: max(1rem, 1.15 * var(--floor)) }
-  .broken p { font-size: max(0.75rem, 0.9 * var(--floor)); line-height: 1.35 }
+  .placing { font-size: max(1rem, var(--floor-placing, 0px)) }
+  .broken p { font-size: max(0.75rem, var(--floor-record, 0px)); line-height: 1.35 }
 }
 
 @container (max-height: 12rem) {

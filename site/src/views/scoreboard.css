@@ -40,7 +40,7 @@ h2 { margin: 0; font: 400 1.2rem var(--serif) }
 
 .nests.raining { --sky: repeating-linear-gradient(105deg, #66788f 0 9px, #b9d3ee 9px 10px) }
 .nests li { display: grid; flex: 1; grid-template-rows: 1fr auto auto; padding: 1.75rem 0 0.375rem; font-size: 0.75rem; line-height: 1.25; text-align: center }
-.nests small { color: var(--faint); font-size: inherit }
+.nests small { color: var(--faint); font-size: max(1em, var(--floor-height, 0px)) }
 .nests li:first-child b { color: var(--gold) }
 
 .shaft { position: relative; margin-bottom: 1rem }
@@ -68,11 +68,6 @@ li:first-child .bubble { background: var(--gold); box-shadow: 0 0 0.75rem var(--
   .nests::before, .shaft { display: none }
   .nests li { grid-template-rows: none; align-content: center; gap: 0.25rem; padding: 0 }
   .nests small { color: inherit; font-size: 1.1rem; font-weight: 600 }
-}
-
-/* With a 16px font, this window might give the heights in those larger figures. */
-@media (width > 896px) and (height > 512px) and ((max-width: 56rem) or (max-height: 32rem)) {
-  .nests small { font-size: max(1em, 1.1 * var(--floor)) }
 }
 
 .splits { flex: none; border: 0; background: none }
