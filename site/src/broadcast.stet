@@ -3,6 +3,7 @@ import json
 import storage
 import widgets/dialog
 import widgets/toasts
+import ./notebook/binder { Binder }
 import ./notebook/notebook { Notebook }
 import ./notebook/page { Page }
 import ./notebook/stubs { Stub, Stubs, stub_of }
@@ -34,12 +35,12 @@ live saved_book =
 // this way no tab's save can undo a tear, and no tear can undo a save.
 const stub_prefix = "torn-out/"
 
-pub var torn = saved_stubs()
+var torn = saved_stubs()
 var unsaved_stubs = List<Stub>()
 live other_tabs = storage.watch(stub_prefix, on.outside_change: read_up())
 
-pub live book = @saved_book.value
-pub live pages_left = @torn.pages_left(@book.pages)
+pub live binder = Binder { book: @saved_book.value, torn: @torn }
+pub live pages_left = @binder.pages_left()
 pub live is_book_unsaved = @saved_book.has_failed
 pub live is_tear_unsaved = not @unsaved_stubs.is_empty()
 
@@ -60,7 +61,7 @@ pub live segment = @on_air.segment
 pub live can_coax = @segment == :climbing and not @is_just_watching and not @is_paused
 
 fn new_coverage(venue: Venue) -> Coverage {
-  Coverage(venue, Seeds.pick(), @chapters_told.value, book: @book, torn: @torn)
+  Coverage(venue, Seeds.pick(), @chapters_told.value, @binder)
 }
 
 fn go_to(venue: Venue) {
@@ -143,7 +144,7 @@ fn read_up() {
   saved = saved_stubs()
   for stub in saved.all { @torn.add(stub) }
   @unsaved_stubs.retain(stub => not saved.all.has(stub))
-  @on_air.read_up(@book, torn: @torn)
+  @on_air.read_up(@binder)
 }
 
 // A hidden tab may be frozen, and then it hears nothing.
@@ -175,7 +176,7 @@ fn enter_if_due() {
   climb = @on_air.chick_to_enter() else return
   read_up()
   stubs = copy @torn
-  @on_air.take_entry(@saved_book.change(newest => newest.enter(climb, torn: stubs)))
+  @on_air.take_entry(@saved_book.change(newest => newest.enter(climb, stubs)))
   save_stubs()
   if @is_book_unsaved { toasts.show(unsaved_notice, kind: :error, duration: 12s) }
 }

@@ -7,9 +7,9 @@ import ./captions { Exchange, centimeters, in_turn, sione, win }
 import ./memories
 
 // The hatch may cut this short, so an earlier chick is recalled in the very first line.
-pub fn welcome(venue: Venue, earlier: [Page], turn: Int) -> Exchange {
+pub fn welcome(venue: Venue, pages_left: [Page], turn: Int) -> Exchange {
   greeting = "Good morning, very quietly, from {venue.title}"
-  opening: Exchange = if earlier.last() is some(latest) {
+  opening: Exchange = if pages_left.last() is some(latest) {
     memories.recall(greeting, latest, turn) + [win("Quite. I’m Winifred Aldous.")]
   } else {
     [win("{greeting}. I’m Winifred Aldous.")]

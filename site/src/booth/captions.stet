@@ -30,7 +30,6 @@ const most_lines_kept = 300
 
 pub type Captions {
   pub readonly said: List<Line> = [],
-  pub readonly torn: Stubs = Stubs(),
   to_say: List<Line> = [],
 
   // This goes below zero in a silence.
@@ -39,20 +38,19 @@ pub type Captions {
 
 pub fn Captions.new() -> Captions { Captions {} }
 
-pub fn Captions.hear_of(edit self, torn: Stubs) { @torn = torn }
-
 // Begins an exchange at once, and drops whatever was still to be said.
-pub fn Captions.say(edit self, take exchange: Exchange) {
+pub fn Captions.say(edit self, take exchange: Exchange, torn: Stubs) {
   @to_say = exchange
   @seconds_left = 0.0
-  @advance(0.0)
+  @advance(0.0, torn)
 }
 
-pub fn Captions.advance(edit self, seconds: F64) {
+// A line's words are settled as it's begun, by what has been torn out by then.
+pub fn Captions.advance(edit self, seconds: F64, torn: Stubs) {
   @seconds_left -= seconds
   if @seconds_left > 0.0 or @to_say.is_empty() { return }
   var line = @to_say.remove(0)
-  if line.if_torn.take() is some((stub, instead)) and @torn.all.has(stub) { line.text = instead }
+  if line.if_torn.take() is some((stub, instead)) and torn.all.has(stub) { line.text = instead }
   @seconds_left = 1.3 + 0.045 * F64(line.text.char_count())
   @said.push(line)
   if @said.size > most_lines_kept { _ = @said.remove(0) }
@@ -66,11 +64,11 @@ pub fn Captions.speaker(self) -> Speaker? {
 
 test "each line stays up long enough to read, and then there's a silence" {
   var captions = Captions()
-  captions.say([sione("Would you like tea?!"), win("Yes.")])
-  captions.advance(2.1)
+  captions.say([sione("Would you like tea?!"), win("Yes.")], Stubs())
+  captions.advance(2.1, Stubs())
   expect captions.said.size == 1
-  captions.advance(0.2)
+  captions.advance(0.2, Stubs())
   expect captions.speaker() == :win and captions.seconds_of_silence() == 0.0
-  captions.advance(2.48)
+  captions.advance(2.48, Stubs())
   expect captions.speaker() is none and captions.seconds_of_silence().is_near(1.0, 0.001)
 }

@@ -1,8 +1,7 @@
 // Decides what the commentators take up next. They finish one exchange before they begin another,
 // and let a thing go by if its moment has passed.
-import ../notebook/page { Page }
+import ../notebook/binder { History }
 import ../notebook/records { Contest }
-import ../notebook/stubs { Stubs }
 import ../rules/climb { Climb, course_cm }
 import ../rules/neighbors { Neighbor, Nest }
 import ../rules/record { Happening, ticks_per_second }
@@ -108,15 +107,13 @@ pub fn Director.set_covered(edit self, is_covered: Bool, tick: Int) {
   @is_telling = false
 }
 
-// `silence` is how many seconds it has been since anyone spoke, and `earlier` has the pages of this
-// ground's earlier chicks. One that's been torn out may still hold a record, but isn't remembered.
+// `silence` is how many seconds it has been since anyone spoke.
 pub fn Director.next(
   edit self,
   ours: Climb,
   nests: [Nest],
   silence: F64,
-  earlier: [Page] = [],
-  torn: Stubs = Stubs(),
+  history: History,
 ) -> Cue? {
   claim if old @is_covered { friendship.chapter never called }
   claim if @is_telling and not old @is_telling {
@@ -126,7 +123,7 @@ pub fn Director.next(
   // They hold their breath for the last few centimeters.
   if ours.risen_cm() > course_cm - 16 and ours.activity is :kicking(_) { return none }
   is_due = @is_chapter_due(ours)
-  if @take_news(ours, nests, earlier, if is_due { 2 } else { 1 }) is some(cue) { return cue }
+  if @take_news(ours, nests, history, if is_due { 2 } else { 1 }) is some(cue) { return cue }
   if silence < 1.5 { return none }
   if is_due {
     @last_chapter_tick = ours.tick
@@ -137,10 +134,10 @@ pub fn Director.next(
   if silence < 4.0 { return none }
 
   // Quiet spells are scarce, so the first goes to an earlier chick, and then one in three.
-  remembered = torn.pages_left(earlier)
-  if not remembered.is_empty() and 2 * @reminiscences <= @remarks {
+  pages_left = history.pages_left()
+  if not pages_left.is_empty() and 2 * @reminiscences <= @remarks {
     @reminiscences += 1
-    return :say(memories.reminiscence(remembered, ours.seed + @reminiscences))
+    return :say(memories.reminiscence(pages_left, ours.seed + @reminiscences))
   }
 
   @remarks += 1
@@ -167,11 +164,11 @@ fn Director.is_chapter_due(self, ours: Climb) -> Bool {
 }
 
 // Takes up the news that matters most, so long as it matters by at least `least`.
-fn Director.take_news(edit self, ours: Climb, nests: [Nest], earlier: [Page], least: Int) -> Cue? {
+fn Director.take_news(edit self, ours: Climb, nests: [Nest], history: History, least: Int) -> Cue? {
   @waiting.retain(item => ours.tick - item.tick <= worth(item.news).1 * ticks_per_second)
   for item in @waiting.sorted_by(item => -worth(item.news).0) {
     if worth(item.news).0 < least { break }
-    cue = @cue_for(item, ours, nests, earlier) else continue
+    cue = @cue_for(item, ours, nests, history) else continue
     @waiting.retain(other => other.news != item.news)
     return cue
   }
@@ -179,11 +176,11 @@ fn Director.take_news(edit self, ours: Climb, nests: [Nest], earlier: [Page], le
   none
 }
 
-fn Director.cue_for(edit self, item: Item, ours: Climb, nests: [Nest], earlier: [Page]) -> Cue? {
+fn Director.cue_for(edit self, item: Item, ours: Climb, nests: [Nest], history: History) -> Cue? {
   match item.news {
     :neighbor_out(who) => :say(analysis.neighbor_out(who, item.tick))
     :ours(:passed(cm)) => {
-      answer = memories.on_split(cm, item.tick, earlier, ours.seed + cm)
+      answer = memories.on_split(cm, item.tick, history.all_earlier, ours.seed + cm)
       :say(analysis.split(cm, item.tick, nests, answer: answer))
     }
     :ours(what) => :say(try @call(what, ours))
@@ -192,7 +189,7 @@ fn Director.cue_for(edit self, item: Item, ours: Climb, nests: [Nest], earlier: 
       :say(analysis.on_the_feet(ours.seed + @tributes))
     }
     :record(contest) => {
-      beaten = try records.beaten_by(try contest.feat_in(ours.record), contest, earlier)
+      beaten = try records.beaten_by(try contest.feat_in(ours.record), contest, history.all_earlier)
       @records_called += 1
       :say(memories.record_beaten(beaten, ours.seed + @records_called))
     }

@@ -1,3 +1,4 @@
+import ../notebook/stubs { Stubs }
 import ../rules/chance
 import ../rules/climb { full_energy }
 import ../rules/grid { Spot }
@@ -15,6 +16,8 @@ fn dozing() -> Climb {
   ours
 }
 
+fn no_history() -> History { History { all_earlier: [], torn: Stubs() } }
+
 fn opening_of(cue: Cue?) -> Text {
   if cue is some(:say(lines)) { lines[0].text } else { "" }
 }
@@ -24,15 +27,15 @@ test "the bigger news comes first, and stale news is let go" {
   director.hear(:ours(:opened_seam), 600)
   director.hear(:ours(:dozed_off), 890)
   director.hear(:ours(:rain_began), 880)
-  expect opening_of(director.next(dozing(), [], 0.5)).starts_with("Rain on the roof")
-  expect opening_of(director.next(dozing(), [], 0.5)) == "Nap number 1 is under way."
-  expect director.next(dozing(), [], 0.5) is none
+  expect opening_of(director.next(dozing(), [], 0.5, no_history())).starts_with("Rain on the roof")
+  expect opening_of(director.next(dozing(), [], 0.5, no_history())) == "Nap number 1 is under way."
+  expect director.next(dozing(), [], 0.5, no_history()) is none
 }
 
 test "nobody says that a chick is stuck once it's free" {
   var director = Director(0)
   director.hear(:ours(:got_stuck), 899)
-  expect director.next(dozing(), [], 0.5) is none
+  expect director.next(dozing(), [], 0.5, no_history()) is none
 }
 
 test "nobody says that a chick is tired once it has slept that off" {
@@ -42,7 +45,7 @@ test "nobody says that a chick is tired once it has slept that off" {
   director.hear(:ours(:tired), ours.tick)
   while ours.energy < full_energy { ours.advance(none) }
   ours.advance(coaxed_or_guided(ours, [], ways))
-  expect opening_of(director.next(ours, [], 0.5)) == ""
+  expect opening_of(director.next(ours, [], 0.5, no_history())) == ""
 }
 
 // Some calls speak of how things stand, and the rest of something that has happened.
@@ -65,7 +68,7 @@ fn advance_and_check_calls(edit ours: Climb, lure: Spot?) {
   for event in ours.record.events.filter(it => not is_fair_to_call(it.what, ours)) {
     var director = Director(0)
     director.hear(:ours(event.what), event.tick)
-    expect opening_of(director.next(ours, [], 0.5)) == ""
+    expect opening_of(director.next(ours, [], 0.5, no_history())) == ""
   }
 }
 
@@ -89,7 +92,7 @@ test "however long news has had to wait, it's only called while it's still true"
 
 test "a nap is time for the next chapter of the friendship" {
   var director = Director(1)
-  expect opening_of(director.next(dozing(), [], 2.0)) == "Tea? It’s the ginger one."
+  expect opening_of(director.next(dozing(), [], 2.0, no_history())) == "Tea? It’s the ginger one."
   expect director.chapters_told == 1
 }
 

@@ -34,8 +34,8 @@ pub fn recall(greeting: Str, latest: Page, turn: Int) -> Exchange {
 }
 
 // Sione's answer to a split, which sets it against the quickest earlier chick's.
-pub fn on_split(cm: Int, tick: Int, earlier: [Page], turn: Int) -> Line? {
-  quickest = (try records.best_of(earlier, :time)).holder
+pub fn on_split(cm: Int, tick: Int, all_earlier: [Page], turn: Int) -> Line? {
+  quickest = (try records.best_of(all_earlier, :time)).holder
   theirs = if cm == 50 { quickest.climb.first_split } else { quickest.climb.second_split }
   gap = tick / ticks_per_second - theirs
   margin = gap.abs().with_noun("second", "seconds")
@@ -144,8 +144,8 @@ pub fn naming(ours: Page) -> Exchange {
 }
 
 // Something for a quiet spell.
-pub fn reminiscence(earlier: [Page], turn: Int) -> Exchange {
-  theirs = earlier[chance.below(earlier.size, turn, 0)]
+pub fn reminiscence(pages_left: [Page], turn: Int) -> Exchange {
+  theirs = pages_left[chance.below(pages_left.size, turn, 0)]
   (name, climb) = (theirs.name(), theirs.climb)
   var memories: List<Exchange> = [
     [

@@ -1,5 +1,6 @@
 import ../rules/grid { Spot }
 import ../rules/venue { Venue }
+import ./binder { Binder }
 import ./notebook { Notebook }
 import ./page { Account, Page }
 import ./stubs { Stubs, stub_of }
@@ -83,8 +84,13 @@ pub fn first_chick() -> Account {
 
 pub fn notebook_of(climbs: [Account]) -> Notebook {
   var book = Notebook()
-  for climb in climbs { _ = book.enter(climb) }
+  for climb in climbs { _ = book.enter(climb, Stubs()) }
   book
+}
+
+// A binder from which nothing has been torn out.
+pub fn binder_of(climbs: [Account]) -> Binder {
+  Binder { book: notebook_of(climbs), torn: Stubs() }
 }
 
 pub fn stubs_of(pages: [Page]) -> Stubs {

@@ -12,7 +12,7 @@ const latest_kept = 50
 
 // The pages are oldest first. The newest is always kept, so the numbers go on from it. That goes
 // for one that has been torn out too, as it does for a record's holder, so show only those that
-// `Stubs.pages_left` gives.
+// `Binder.pages_left` gives.
 pub type Notebook { pub readonly pages: List<Page> }
   // allow(slow-guard): it never has more than 62 pages
   claim every later in 0..@pages.size {
@@ -33,22 +33,22 @@ pub fn Notebook.has_displaced(self, ours: Page) -> Bool {
 }
 
 // A chick's new page, and its ground's pages as they were just before.
-pub data Entry { page: Page, earlier: List<Page> }
+pub data Entry { page: Page, all_earlier: List<Page> }
 
 pub fn Entry.broke(self, contest: Contest) -> Beaten? {
-  records.beaten_by(try contest.figure_of(@page.climb), contest, @earlier)
+  records.beaten_by(try contest.figure_of(@page.climb), contest, @all_earlier)
 }
 
 pub fn Entry.broken(self) -> List<Beaten> { Contest.all.filter_map(contest => @broke(contest)) }
 
-pub fn Notebook.enter(edit self, climb: Account, torn: Stubs = Stubs()) -> Entry {
+pub fn Notebook.enter(edit self, climb: Account, torn: Stubs) -> Entry {
   spec all = old @pages + [result.page]
   spec next = (old @pages.last()?.number else 0) + 1
 
   // The chick gets the next number that no stub would hide, and just one page, which is the newest.
   claim result.page.climb == climb and result.page.number >= next and not torn.has(result.page)
   claim every number in next..result.page.number { torn.has(Page { number, climb }) }
-  claim @pages.last() == result.page and result.earlier == old @pages_from(climb.venue)
+  claim @pages.last() == result.page and result.all_earlier == old @pages_from(climb.venue)
 
   // No page is changed, and one stays just if it's among the latest 50 that are left, or holds a
   // record.
@@ -76,7 +76,7 @@ pub fn Notebook.enter(edit self, climb: Account, torn: Stubs = Stubs()) -> Entry
   // The numbers may have begun again, and the seed may have come round too.
   while torn.has(Page { number: free, climb: copy climb }) { free += 1 }
   newest = Page { number: free, climb }
-  entry = Entry { page: newest, earlier: @pages_from(climb.venue) }
+  entry = Entry { page: newest, all_earlier: @pages_from(climb.venue) }
   @pages.push(newest)
   whole = copy self
   @pages.retain(page => whole.is_among_the_latest(page, torn) or whole.has_a_record_by(page))

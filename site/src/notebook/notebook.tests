@@ -18,12 +18,12 @@ fn Notebook.records_on(self, venue: Venue) -> List<(Int, Int)?> {
 test "after 52 chicks the pages are 1 and 3 to 52, and a wider yawn leaves 4 to 53" {
   plod = a_plod(:warm_slope)
   var book = notebook_of([Account { ..plod, widest_yawn: 70 }, plod, plod])
-  _ = book.enter(Account { ..plod, seconds: 150, best_kick: 400, longest_nap: 14 })
+  _ = book.enter(Account { ..plod, seconds: 150, best_kick: 400, longest_nap: 14 }, Stubs())
   venue = each(Venue.warm_slope, :fern_gully)
-  for _ in 5..=52 { _ = book.enter(a_plod(venue)) }
+  for _ in 5..=52 { _ = book.enter(a_plod(venue), Stubs()) }
   expect book.numbers() == [1] + from_to(3, 52)
   expect book.records_on(:warm_slope) == [(4, 150), (4, 400), (1, 70), (4, 14)]
-  expect book.enter(Account { ..plod, widest_yawn: 71 }).page.name() == "Mitten II"
+  expect book.enter(Account { ..plod, widest_yawn: 71 }, Stubs()).page.name() == "Mitten II"
   expect book.numbers() == from_to(4, 53)
 }
 
@@ -37,9 +37,9 @@ test "tearing out page 20 of 52 makes room for chick 53, and doesn't bring page 
   expect book.numbers() == [1] + from_to(3, 52)
   torn = stubs_of(book.pages.filter(page => page.number == 20))
   expect book.numbers_left(torn) == [1] + from_to(3, 19) + from_to(21, 52)
-  expect book.enter(plod, torn: torn).broken() == []
+  expect book.enter(plod, torn).broken() == []
   expect book.numbers_left(torn) == [1] + from_to(3, 19) + from_to(21, 53)
-  expect book.enter(plod, torn: torn).broken() == []
+  expect book.enter(plod, torn).broken() == []
   expect book.numbers_left(torn) == [1] + from_to(4, 19) + from_to(21, 54)
 }
 
@@ -47,10 +47,10 @@ test "a torn-out chick's number isn't given again, and its record stands until i
   plod = a_plod(:warm_slope)
   var book = notebook_of([plod, Account { ..plod, best_kick: 400 }, plod])
   torn = stubs_of(book.pages[1..])
-  entry = book.enter(Account { ..plod, best_kick: 300 }, torn: torn)
+  entry = book.enter(Account { ..plod, best_kick: 300 }, torn)
   expect entry.page.name() == "Biscuit" and entry.broken() == []
   expect book.numbers_left(torn) == [1, 4] and book.records_on(:warm_slope)[1] == (2, 400)
-  broken = book.enter(Account { ..plod, best_kick: 401 }, torn: torn).broken()
+  broken = book.enter(Account { ..plod, best_kick: 401 }, torn).broken()
   expect broken.map(it => it.record.holder.name()) == ["Ginger"] and book.numbers() == [1, 4, 5]
 }
 
@@ -59,14 +59,14 @@ test "when the numbers begin again, an old stub hides no new page" {
   torn = stubs_of(notebook_of([plod, plod]).pages)
   (climb, number) = each((a_plod(:fern_gully), 1), (Account { ..plod, seed: 2 }, 1), (plod, 3))
   var book = Notebook()
-  _ = book.enter(climb, torn: torn)
+  _ = book.enter(climb, torn)
   expect book.numbers_left(torn) == [number]
 }
 
 test "the first nap on a ground sets its record, and breaks none" {
   var book = notebook_of([Account { ..a_plod(:fern_gully), naps: 0, longest_nap: none }])
   expect book.records_on(:fern_gully) == [(1, 600), (1, 100), (1, 40), none]
-  expect book.enter(a_plod(:fern_gully)).broken() == []
+  expect book.enter(a_plod(:fern_gully), Stubs()).broken() == []
   expect book.records_on(:fern_gully) == [(1, 600), (1, 100), (1, 40), (2, 1)]
   expect book.records_on(:black_beach) == [none, none, none, none]
 }
@@ -108,7 +108,7 @@ test "the notebook agrees with a clerk who keeps a board of records, and every p
     }
 
     ever.push(Page { number, climb: account_of(venue, figures) })
-    entry = book.enter(account_of(venue, figures), torn: torn)
+    entry = book.enter(account_of(venue, figures), torn)
     expect entry.broken().map(it => {
       (Int(it.contest), Int(it.record.holder.number), Int(it.record.figure))
     }) == broken

@@ -73,21 +73,21 @@ pub fn best_of(pages: [Page], contest: Contest) -> Best? {
 // A figure of ours, and the record that it has beaten.
 pub data Beaten { key contest: Contest, figure: Size, record: Best }
 
-pub fn beaten_by(figure: Size, contest: Contest, earlier: [Page]) -> Beaten? {
+pub fn beaten_by(figure: Size, contest: Contest, all_earlier: [Page]) -> Beaten? {
   spec ours = if contest == :time { -Int(figure) } else { Int(figure) }
 
   // The first figure of a kind beats nothing, and nor does a tie.
   claim (result is not none)
-    == ((any page in earlier { mark_of(page.climb, contest) is not none })
-      and every page in earlier {
+    == ((any page in all_earlier { mark_of(page.climb, contest) is not none })
+      and every page in all_earlier {
         if mark_of(page.climb, contest) is some(theirs) { ours > theirs }
       })
 
   claim if result is some(it) {
-    it.contest == contest and it.figure == figure and best_of(earlier, contest) == it.record
+    it.contest == contest and it.figure == figure and best_of(all_earlier, contest) == it.record
   }
 
-  record = try best_of(earlier, contest)
+  record = try best_of(all_earlier, contest)
   if contest.rank(figure) >= contest.rank(record.figure) { return none }
   Beaten { contest, figure, record }
 }

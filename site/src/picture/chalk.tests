@@ -4,6 +4,7 @@ import ../rules/reel { Reel }
 import ../rules/tape { Tape }
 import ../rules/venue { Venue }
 import ../show/coverage { Coverage }
+import ../show/helpers as show { begun }
 import ../show/replay { Replay }
 
 // The smallest screen that a replay gets, whose title covers its last 18 rows.
@@ -70,8 +71,7 @@ fn has_underline(marks: [Mark]) -> Bool {
 }
 
 test "a best kick that's watched again is underlined when Win says so, and only then" {
-  var on_air = Coverage(:black_beach, 2006, 0), times_said = 0
-  on_air.begin()
+  var on_air = begun(:black_beach, 2006), times_said = 0
   while on_air.segment != :results { on_air.advance(0.25, :by_instinct) }
   for _ in 0..3 {
     var is_said = false, is_drawn = false
@@ -93,8 +93,7 @@ test "whatever the kick, the underline is on the screen for as long as Win's wor
   set_time_limit(120s)
   (right, down) = each(grid.steps)
   frame = each(0.25, 1.0 / 60.0)
-  var on_air = Coverage(:warm_slope, 1, 0), frames_said = 0
-  on_air.begin()
+  var on_air = begun(:warm_slope, 1), frames_said = 0
   while on_air.tape.live.tick < 2400 {
     ours = on_air.tape.live
     lure = if ours.tick < 130 {
@@ -129,8 +128,7 @@ fn expect_a_way_out(on_air: Coverage) {
 }
 
 test "a chick that's stuck on a root just under the surface still has its way chalked" {
-  var on_air = Coverage(:warm_slope, 136, 0)
-  on_air.begin()
+  var on_air = begun(:warm_slope, 136)
   while on_air.tape.live.burrow.chick.y > 124 { on_air.advance(1.0 / 30.0, :by_instinct) }
   for _ in 0..240 { on_air.advance(0.25, :coaxed(Spot { x: 174, y: 138 })) }
   expect on_air.tape.live.is_stuck and on_air.tape.live.burrow.chick.y < 130
@@ -144,8 +142,7 @@ test "wherever the chick gets stuck, the chalk shows a way out" (
   errands: Errands,
 ) {
   set_time_limit(120s)
-  var on_air = Coverage(venue, seed, 0)
-  on_air.begin()
+  var on_air = begun(venue, seed)
   for errand in errands {
     for _ in 0..30 {
       on_air.advance(1.0, :coaxed(place_of(errand)))

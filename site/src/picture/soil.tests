@@ -1,6 +1,7 @@
 import test_tabs { BrowserTab, TestColor, css, open_tab, wait }
 import ../broadcast { Seeds }
 import ../show/coverage { Coverage }
+import ../show/helpers { begun }
 
 test "each grain is painted exactly once, and air never is" {
   var ours = Climb(:black_beach, 2)
@@ -50,8 +51,7 @@ test "around the crater, each grain is painted in its own place and color"
   tab.click("Skip to the result")
   wait(1s)
 
-  var twin = Coverage(:black_beach, 7, 0), grains = 0
-  twin.begin()
+  var twin = begun(:black_beach, 7), grains = 0
   while twin.segment != :results { twin.advance(0.25, :by_instinct) }
   (ours, lens) = (twin.tape.live, camera_for(tab, twin))
   for i in 0..60 * 30 {
@@ -84,8 +84,7 @@ test "in a very tall window, the ground is painted all the way down"
   wait(15s)
   tab.resize(360, 2560)
   wait(500ms)
-  var twin = Coverage(:warm_slope, 7, 0), hollows = 0
-  twin.begin()
+  var twin = begun(:warm_slope, 7), hollows = 0
   twin.advance(15.0, :coaxed(none))
   (burrow, lens) = (twin.tape.live.burrow, camera_for(tab, twin))
   lumps = burrow.course.obstacles.flat_map(obstacle => obstacle.lumps)

@@ -3,8 +3,7 @@ import ../booth/analysis
 import ../booth/friendship
 import ../booth/helpers as booth { facts_in, stopwatch, words_of }
 import ../booth/memories
-import ../notebook/helpers as notes { a_plod }
-import ../notebook/notebook { Notebook }
+import ../notebook/helpers as notes { a_plod, binder_of }
 import ../notebook/page { Account, Page }
 import ../rules/chance
 import ../rules/climb { Climb }
@@ -15,7 +14,7 @@ import ../rules/record { Foot, Happening }
 import ../rules/reel { Highlight }
 import ../rules/venue { Venue }
 import ./coverage { Coverage }
-import ./helpers as show { begun_with }
+import ./helpers as show { begun }
 
 fn ash_in(ours: Climb) -> Int {
   spots =
@@ -131,8 +130,7 @@ test "however the chick is led, each line is true as it's begun, and so is any r
   set_time_limit(120s)
   (venue, seed) = (each(Venue.all), each(0..6))
   lures = lures_for(List.filled_by(seed, i => u16(100 * Int(venue) + 10 * seed + i)))
-  var on_air = Coverage(venue, seed, 0), heard = 1, frames = 0
-  on_air.begin()
+  var on_air = begun(venue, seed), heard = 1, frames = 0
   while on_air.segment != :results or on_air.captions.seconds_of_silence() < 30.0 {
     tick = on_air.tape.live.tick
     on_air.advance(0.25, if tick < lures.size { :coaxed(lures[tick]) } else { :by_instinct })
@@ -241,15 +239,15 @@ test "what's said of the notebook is true as it's begun, while another tab keeps
   set_time_limit(120s)
   (venue, seed) = (each(Venue.all), each(0..6))
   lures = lures_for(List.filled_by(seed % 3, i => u16(100 * Int(venue) + 10 * seed + i)))
-  var book = Notebook(), historian = Historian {}
-  historian.see(book.enter(Account { ..another_tabs_chick(seed, 1), venue }).page, venue)
-  var on_air = begun_with(book, venue, seed), heard = 0, recalled = 0, frames = 0
+  var binder = binder_of([Account { ..another_tabs_chick(seed, 1), venue }])
+  var historian = Historian { earlier: binder.book.pages }
+  var on_air = begun(venue, seed, binder: binder), heard = 0, recalled = 0, frames = 0
   while on_air.segment != :results {
     tick = on_air.tape.live.tick
     on_air.advance(0.25, if tick < lures.size { :coaxed(lures[tick]) } else { :by_instinct })
     if on_air.chick_to_enter() is some(climb) {
-      on_air.take_entry(book.enter(climb))
-      historian.ours = book.pages.last()
+      on_air.take_entry(binder.book.enter(climb, binder.torn))
+      historian.ours = binder.book.pages.last()
     }
 
     ours = on_air.tape.live
@@ -258,7 +256,7 @@ test "what's said of the notebook is true as it's begun, while another tab keeps
         if line.contains("Through {cm}") { historian.split = (cm, holder_of(0, historian.earlier)) }
       }
 
-      named = book.pages.first_where(it => line.contains(it.name()))
+      named = binder.book.pages.first_where(it => line.contains(it.name()))
       if named is some(chick) and chick != historian.ours {
         historian.expect_true_of(chick, line, ours)
         recalled += 1
@@ -275,9 +273,10 @@ test "what's said of the notebook is true as it's begun, while another tab keeps
     frames += 1
 
     // The names don't come round, so each belongs to one chick.
-    if frames % 31 == 0 and book.pages.size < 35 {
-      historian.see(book.enter(another_tabs_chick(seed, book.pages.size + 1)).page, venue)
-      on_air.read_up(book)
+    if frames % 31 == 0 and binder.book.pages.size < 35 {
+      climb = another_tabs_chick(seed, binder.book.pages.size + 1)
+      historian.see(binder.book.enter(climb, binder.torn).page, venue)
+      on_air.read_up(binder)
     }
   }
 
@@ -306,8 +305,7 @@ test "each reminiscence is true of the chick that it names, and tells of no feat
 
 test "at any frame rate, the chick is shaking and then flying by the time that they say so" {
   frame = each(0.25, 0.1, 1.0 / 60.0, 1.0 / 144.0)
-  var on_air = Coverage(:black_beach, 21, 0)
-  on_air.begin()
+  var on_air = begun(:black_beach, 21)
   while on_air.tape.live.risen_cm() < 145 { on_air.advance(0.25, :by_instinct) }
   for words in ["A good shake", "It flies"] {
     while on_air.captions.said.last()?.text.contains(words) != true {

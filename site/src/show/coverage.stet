@@ -4,10 +4,10 @@ import ../booth/captions { Captions, Exchange }
 import ../booth/director { Cue, Director }
 import ../booth/memories
 import ../booth/reviews
-import ../notebook/notebook { Entry, Notebook }
+import ../notebook/binder { Binder, History }
+import ../notebook/notebook { Entry }
 import ../notebook/page { Account, Page }
 import ../notebook/records { Contest }
-import ../notebook/stubs { Stubs }
 import ../notebook/trail { Trail }
 import ../picture/shot { Lens, Shot }
 import ../rules/climb { Climb }
@@ -48,7 +48,7 @@ pub type Coverage {
   pub readonly replay: Replay? = none,
   pub readonly hint: Hint? = none,
   pub readonly booking: Booking = :buried,
-  in_the_book: List<Page>,
+  history: History,
   pencil: Trail = Trail(),
   playlist: List<Category> = [],
   has_named_it: Bool = false,
@@ -98,24 +98,17 @@ spec fn keeps_the_chalk(before: Hint?, ours: Climb, after: Hint?) -> Bool {
   }
 }
 
-pub fn Coverage.new(
-  venue: Venue,
-  seed: Int,
-  chapters_told: Int,
-  book: Notebook = Notebook(),
-  torn: Stubs = Stubs(),
-) -> Coverage {
+pub fn Coverage.new(venue: Venue, seed: Int, chapters_told: Int, binder: Binder) -> Coverage {
   claim result.segment == :lobby
 
   ours = Climb(venue, seed)
-  in_the_book = book.pages_from(venue)
+  history = binder.history_of(venue)
   var welcome = Captions()
-  welcome.hear_of(torn)
-  welcome.say(calls.welcome(venue, torn.pages_left(in_the_book), seed))
+  welcome.say(calls.welcome(venue, history.pages_left(), seed), history.torn)
   Coverage {
     captions: welcome,
     director: Director(chapters_told),
-    in_the_book,
+    history,
     nests: neighbors.nests_around(venue, seed),
     guide: Guide(ours.burrow.course),
     shot: Shot(ours, :medium),
@@ -139,21 +132,22 @@ pub fn Coverage.set_covered(edit self, is_covered: Bool) {
 
 // The pages of the chicks that were entered before ours, on this ground. They're settled once ours
 // has been entered, even if that has pushed one of them out of the notebook.
-pub fn Coverage.earlier(self) -> [Page] {
-  if @booking is :entered(entry) { entry.earlier } else { @in_the_book }
+pub fn Coverage.all_earlier(self) -> [Page] {
+  if @booking is :entered(entry) { entry.all_earlier } else { @history.all_earlier }
 }
 
 // A page has been torn out, or another tab has written in the notebook. A browser has no lock on
 // it, so if two chicks surface in the same instant, one's page may be saved over the other's. That
 // one is entered afresh, which is long before Sione names it.
-pub fn Coverage.read_up(edit self, book: Notebook, torn: Stubs = Stubs()) {
+pub fn Coverage.read_up(edit self, binder: Binder) {
   claim identical(@booking, old @booking)
-    or (old @booking is :entered(was) and book.has_displaced(was.page) and not torn.has(was.page))
+    or (old @booking is :entered(was)
+      and binder.book.has_displaced(was.page)
+      and not binder.torn.has(was.page))
 
-  @in_the_book = book.pages_from(@tape.live.venue)
-  @captions.hear_of(torn)
+  @history = binder.history_of(@tape.live.venue)
   ours = copy (@entry()?.page else return)
-  if not @has_named_it and book.has_displaced(ours) and not torn.has(ours) {
+  if not @has_named_it and binder.book.has_displaced(ours) and not binder.torn.has(ours) {
     @booking = :due(ours.climb)
   }
 }
@@ -183,7 +177,7 @@ pub fn Coverage.advance(edit self, seconds: F64, lead: Lead) {
   }
 
   @shot.follow(@tape.live, @lens(), @part_of_tick, seconds)
-  @captions.advance(seconds)
+  @captions.advance(seconds, @history.torn)
   @director.listen_to(@captions)
   if edit @replay is some(playing) { playing.advance(seconds) }
   @fill_silence()
@@ -198,11 +192,7 @@ fn Coverage.fill_silence(edit self) {
     (:results, _) => if @director.news_from_next_door() is some(cue) { @take_up(cue) }
     (_, :hatching) => return
     (_, :out(_)) => @see_it_off()
-    else => {
-      next =
-        @director.next(@tape.live, @nests, silence, earlier: @in_the_book, torn: @captions.torn)
-      if next is some(cue) { @take_up(cue) }
-    }
+    else => if @director.next(@tape.live, @nests, silence, @history) is some(cue) { @take_up(cue) }
   }
 }
 
@@ -211,7 +201,7 @@ fn Coverage.see_it_off(edit self) {
   if @booking is :entered(entry) and not @has_named_it {
     @has_named_it = true
     news = entry.broke(:time).map(beaten => memories.record_time(beaten, @tape.live.seed)) else []
-    return @captions.say(news + memories.naming(entry.page))
+    return @say(news + memories.naming(entry.page))
   }
 
   @play(@reel.highlights.map(highlight => category_of(highlight.feat)))
@@ -239,13 +229,15 @@ pub fn Coverage.show_results(edit self) {
   if @segment != :highlights { return }
   @segment = :results
   @replay = none
-  @captions.say(if @has_shown_result { [] } else { reviews.sign_off(@tape.live) })
-  @has_shown_result = true
+  is_again = replace(edit @has_shown_result, true)
+  @say(if is_again { [] } else { reviews.sign_off(@tape.live) })
 }
+
+fn Coverage.say(edit self, take exchange: Exchange) { @captions.say(exchange, @history.torn) }
 
 fn Coverage.take_up(edit self, cue: Cue) {
   match cue {
-    :say(exchange) => @captions.say(exchange)
+    :say(exchange) => @say(exchange)
     :replay(category) => @roll(category)
   }
 }
@@ -256,7 +248,7 @@ fn Coverage.roll(edit self, category: Category) {
   @times_shown[category] = showing
   words = reviews.review(highlight, @tape.live.seed + showing)
   @replay = Replay(highlight, is_underlined: reviews.calls_for_underline(words))
-  @captions.say(words + (@on_its_record(category, @tape.live.seed + showing) else []))
+  @say(words + (@on_its_record(category, @tape.live.seed + showing) else []))
 }
 
 // Until the chick has been entered, a record is left to the director.
@@ -342,12 +334,12 @@ fn Coverage.tick_neighbors(edit self) {
 // Only the start and the finish are worth interrupting someone for.
 fn Coverage.cover(edit self, event: Event) {
   match event.what {
-    :hatched => @captions.say(calls.start(@tape.live))
+    :hatched => @say(calls.start(@tape.live))
     :broke_through => {
       @replay = none
-      @captions.say(calls.breakthrough)
+      @say(calls.breakthrough)
     }
-    :surfaced => @captions.say(calls.finish(@tape.live))
+    :surfaced => @say(calls.finish(@tape.live))
     else => @director.hear(:ours(event.what), event.tick)
   }
 }

@@ -1,14 +1,10 @@
 import ../booth/friendship
 import ../booth/helpers as booth { facts_in }
+import ../notebook/helpers as notes { binder_of }
 import ../rules/grid
 import ../rules/helpers { in_the_sky, loose_over_air }
 import ../rules/record { clock }
-
-fn begun(venue: Venue, seed: Int) -> Coverage {
-  var coverage = Coverage(venue, seed, 0)
-  coverage.begin()
-  coverage
-}
+import ./helpers as show { begun }
 
 fn Coverage.run(edit self, seconds: Int, lead: Lead) {
   for _ in 0..seconds * 4 { @advance(0.25, lead) }
@@ -58,7 +54,7 @@ fn Coverage.first_unheard(self, first: Int) -> Int {
 
 test "whenever a viewer leaves, the chapter that comes next is the first they haven't heard out" {
   first = each(0..15)
-  var coverage = Coverage(Venue.all[first % 3], first, first), is_woken = false
+  var coverage = Coverage(Venue.all[first % 3], first, first, binder_of([])), is_woken = false
   coverage.begin()
 
   // The chick naps just under the surface, and is woken in time to break into a chapter.

@@ -31,8 +31,8 @@ pub fn standings(ours: Climb, nests: [Nest]) -> List<Standing> {
 }
 
 // The row that goes below the four nests, if there has been an earlier chick.
-pub fn quickest_of(earlier: [Page]) -> List<Standing> {
-  quickest = records.best_of(earlier, :time)?.holder else return []
+pub fn quickest_of(all_earlier: [Page]) -> List<Standing> {
+  quickest = records.best_of(all_earlier, :time)?.holder else return []
   [
     Standing {
       nest: quickest.name(),

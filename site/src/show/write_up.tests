@@ -1,5 +1,4 @@
-import ../notebook/helpers as notes { expect_a_true_sketch, first_chick }
-import ../notebook/notebook { Notebook }
+import ../notebook/helpers as notes { binder_of, expect_a_true_sketch, first_chick }
 import ../rules/grid { Spot }
 import ../rules/helpers as rules { lures_for }
 import ../rules/neighbors
@@ -7,29 +6,29 @@ import ../rules/steering
 import ../rules/venue { Venue }
 import ./coverage { Coverage, Lead }
 import ./figures
-import ./helpers { begun_with, play_frame, watched_to_the_result }
+import ./helpers { begun, play_frame, watched_to_the_result }
 
 test "a chick is entered once, as it surfaces, and watching it again changes nothing" {
-  var book = Notebook(), on_air = begun_with(book, :warm_slope, 1)
+  var binder = binder_of([]), on_air = begun(:warm_slope, 1, binder: binder)
   while not on_air.tape.live.is_out() {
-    expect book.pages == []
-    play_frame(edit on_air, edit book)
+    expect binder.book.pages == []
+    play_frame(edit on_air, edit binder)
   }
 
-  [first] = copy book.pages else panic("it has just been entered")
+  [first] = copy binder.book.pages else panic("it has just been entered")
   expect first.number == 1 and first.climb == Account { ..first_chick(), route: first.climb.route }
   for _ in 0..2 {
-    while on_air.segment != :results { play_frame(edit on_air, edit book) }
+    while on_air.segment != :results { play_frame(edit on_air, edit binder) }
     on_air.play([:shake])
   }
 
-  expect book.pages == [first]
+  expect binder.book.pages == [first]
 }
 
 test "a neighbor that's out in the same second shares the place" {
-  var book = Notebook()
-  on_air = watched_to_the_result(edit book, :black_beach, 9)
-  climb = book.pages[0].climb
+  var binder = binder_of([])
+  on_air = watched_to_the_result(edit binder, :black_beach, 9)
+  climb = binder.book.pages[0].climb
   expect on_air.nests[0].climb.time() / 30 == 125 and climb.seconds == 125
   expect (climb.place, climb.is_place_shared) == (1, true)
   expect (climb.best_kick, climb.widest_yawn) == (498, 51)
@@ -77,7 +76,7 @@ test "however the chick is led, its page agrees with an onlooker, and with the s
   set_time_limit(120s)
   (venue, seed) = (each(Venue.all), each(0, 2, 5))
   lures = lures_for(List.filled_by(seed, i => u16(100 * Int(venue) + 10 * seed + i)))
-  var on_air = begun_with(Notebook(), venue, seed), seen = Onlooker {}
+  var on_air = begun(venue, seed), seen = Onlooker {}
   climb = seen.see_it_out(edit on_air, ours => {
     if ours.tick < lures.size { :coaxed(lures[ours.tick]) } else { :by_instinct }
   })
@@ -101,7 +100,7 @@ test "however the chick is led, its page agrees with an onlooker, and with the s
 // Leads the chick 20 cm to the left and back, and then up the lane without a rest. With
 // `nap_ticks`, it first has one nap of that length.
 fn detour(nap_ticks: Int) -> (Account, Set<Spot>) {
-  var on_air = begun_with(Notebook(), :fern_gully, 4), seen = Onlooker {}
+  var on_air = begun(:fern_gully, 4), seen = Onlooker {}
   var legs = 0, has_napped = nap_ticks == 0
   ways = copy on_air.guide
   climb = seen.see_it_out(edit on_air, ours => {

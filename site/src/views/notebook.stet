@@ -79,7 +79,7 @@ pub view NotebookDialog() {
           <p class="paper trouble">{broadcast.unreadable_notice}</p>
         }
         if broadcast.is_book_unsaved { <p class="paper trouble">{broadcast.unsaved_notice}</p> }
-        if broadcast.book.pages.is_empty() {
+        if broadcast.binder.book.pages.is_empty() {
           <p class="paper blank">
             "The notebook is empty. The first chick to get out will have the first page. "
             "Win has sharpened a pencil."
@@ -104,7 +104,7 @@ view Records(venue: Venue) {
     data_table.column("figure", "Record", sortable: false),
     data_table.column("holder", "Held by", sortable: false),
   ]
-  live rows = fair_copy.records_on(broadcast.book, venue)
+  live rows = fair_copy.records_on(broadcast.binder.book, venue)
   live held = data_table.table(@rows, row => row.contest, @columns)
 
   <data_table.Table table={@held} label="Records at {venue.title}" cards={false} class="ground"/>

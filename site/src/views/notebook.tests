@@ -7,7 +7,7 @@ import ../notebook/helpers as notes {
 import ../notebook/notebook { Notebook }
 import ../notebook/page { Account }
 import ../rules/grid { Spot }
-import ../show/coverage { Coverage }
+import ../show/helpers as show { begun }
 import ../helpers { is_inside, window_of, windows }
 import ./helpers as reader {
   InTurn, headings, in_the_notebook, opened, records_on, wait_for_the_highlights, watching,
@@ -22,8 +22,7 @@ fn earlier_row(tab: BrowserTab) -> List<Text> { tab.texts(css(".splits tr:nth-ch
 
 // Everywhere that the chick goes on The Warm Slope, by Just watch.
 fn real_route(seed: Int) -> Set<Spot> {
-  var twin = Coverage(:warm_slope, seed, 0), been = Set<Spot>()
-  twin.begin()
+  var twin = begun(:warm_slope, seed), been = Set<Spot>()
   while not twin.tape.live.is_out() {
     twin.advance(1.0 / 32.0, :by_instinct)
     been.add(twin.tape.live.burrow.chick)

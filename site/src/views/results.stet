@@ -44,7 +44,7 @@ pub view Results() {
       <button class="primary" disabled={not @can_go_on} on.click={broadcast.new_egg(@next)}>
         "On to {@next.title}"
       </button>
-      if @entry is some(entry) and not broadcast.torn.has(entry.page) {
+      if @entry is some(entry) and not broadcast.binder.torn.has(entry.page) {
         <button on.click={pages.open(entry.page.number)}>
           <Icon name={icons.notebook_pen}/>"Open its page"
         </button>

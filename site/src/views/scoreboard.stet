@@ -61,7 +61,7 @@ view Splits() {
     data_table.column("finish", "Out", sortable: false, numeric: true),
   ]
   live rows = figures.standings(broadcast.on_air.tape.live, broadcast.on_air.nests)
-    + figures.quickest_of(broadcast.on_air.earlier())
+    + figures.quickest_of(broadcast.on_air.all_earlier())
   live splits = data_table.table(@rows, row => row.nest, @columns)
 
   <data_table.Table table={@splits} label="Split times" cards={false} class="splits"/>

@@ -4,6 +4,7 @@ import ../broadcast { Seeds }
 import ../notebook/helpers as notes { a_plod, notebook_of }
 import ../notebook/notebook { Notebook }
 import ../notebook/page { Account }
+import ../notebook/stubs { Stubs }
 import ../helpers { is_inside, window_of, windows }
 import ./helpers as reader {
   InTurn, four_chicks, in_the_notebook, opened, records_on, transcript, wait_for_the_highlights,
@@ -195,7 +196,7 @@ test "a tab that saves a chick in the same instant neither loses it nor brings t
   set_time_limit(120s)
   tab = with_four_chicks()
   var raced = json.decode<Notebook>(four_chicks)
-  _ = raced.enter(a_plod(:fern_gully))
+  _ = raced.enter(a_plod(:fern_gully), Stubs())
   is_first = each(true, false)
   if is_first {
     tab.store(:local, "notebook", json.encode(raced), is_heard: false)
@@ -294,7 +295,7 @@ test "a tab that's keeping an unsaved chick loses a page that's torn out elsewhe
   let_it_out(tab)
   tab.set_storage_full(false)
   var elsewhere = json.decode<Notebook>(four_chicks)
-  _ = elsewhere.enter(a_plod(:warm_slope))
+  _ = elsewhere.enter(a_plod(:warm_slope), Stubs())
   other = opened(book: elsewhere)
   for name in ["Yam", "Parcel"] { tear_out(other, name) }
   expect numbers(tab) == [5, 4, 2, 1] and numbers(other) == [4, 2, 1]
@@ -347,7 +348,7 @@ test "a result still offers a page that later chicks have pushed out, and opens 
   tab.click("Begin coverage")
   let_it_out(tab)
   var book = json.decode<Notebook>(tab.stored(:local, "notebook") else "")
-  for _ in 0..50 { _ = book.enter(a_plod(:fern_gully)) }
+  for _ in 0..50 { _ = book.enter(a_plod(:fern_gully), Stubs()) }
   tab.store(:local, "notebook", json.encode(book))
   tab.click("Open its page")
   expect tab.count(css("#chick-5")) == 0 and tab.count(css("#chick-6")) == 1
