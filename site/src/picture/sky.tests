@@ -1,13 +1,11 @@
-import test_tabs { css, open_tab, wait }
+import test_tabs { css, wait }
+import ../page_tests/helpers { open_page, picture }
 
 with test_tabs
 
-const picture = css("#picture")
-
 test "however tall the window is, the sky is the same all the way up, in sun or in rain" {
   set_time_limit(120s)
-  tab = open_tab("/")
-  tab.set_frame_rate(4)
+  tab = open_page()
   tab.click("Fern Gully")
   tab.click("Begin coverage")
   for weather in ["Fine", "Raining"] {

@@ -1,5 +1,6 @@
-import test_tabs { BrowserTab, TestColor, css, open_tab, wait }
+import test_tabs { BrowserTab, TestColor, wait }
 import ../broadcast { Seeds }
+import ../page_tests/helpers as pages { InTurn, open_page, picture, wait_for_the_highlights }
 import ../show/coverage { Coverage }
 import ../show/helpers { begun }
 
@@ -15,21 +16,6 @@ test "each grain is painted exactly once, and air never is" {
   }
 }
 
-type AlwaysSeven {}
-
-AlwaysSeven is Seeds {
-  fn pick(self) -> Int { 7 }
-}
-
-const picture = css("#picture")
-
-fn open_page() -> BrowserTab {
-  tab = open_tab("/")
-  tab.resize(920, 600)
-  tab.set_frame_rate(4)
-  tab
-}
-
 fn camera_for(tab: BrowserTab, twin: Coverage) -> Camera {
   box = tab.bounding_box(picture)
   twin.shot.camera(at(box.width.round(), box.height.round()))
@@ -41,13 +27,13 @@ fn color_of(tab: BrowserTab, lens: Camera, spot: Spot) -> TestColor {
 }
 
 test "around the crater, each grain is painted in its own place and color"
-    with test_tabs, Seeds = AlwaysSeven {} {
+    with test_tabs, Seeds = InTurn { seeds: [7] } {
   set_time_limit(300s)
-  tab = open_page()
+  tab = open_page(on: :laptop)
   tab.click("Black Beach")
   tab.click("Just watch")
   tab.click("Begin coverage")
-  while not tab.is_visible("Skip to the result") { wait(5s) }
+  wait_for_the_highlights(tab)
   tab.click("Skip to the result")
   wait(1s)
 
@@ -77,9 +63,9 @@ test "around the crater, each grain is painted in its own place and color"
 }
 
 test "in a very tall window, the ground is painted all the way down"
-    with test_tabs, Seeds = AlwaysSeven {} {
+    with test_tabs, Seeds = InTurn { seeds: [7] } {
   set_time_limit(120s)
-  tab = open_page()
+  tab = open_page(on: :laptop)
   tab.click("Begin coverage")
   wait(15s)
   tab.resize(360, 2560)

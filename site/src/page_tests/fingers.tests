@@ -1,20 +1,18 @@
-// Steering on a touch screen, with more than one finger.
-import test_tabs { BrowserTab, css, wait }
+// Leading the chick on a touch screen.
+import test_tabs { BrowserTab, TestColor, css, wait }
 import ../broadcast { Seeds }
-import ../helpers as phones { on_a_phone }
 import ../rules/chance
-import ./helpers { InTurn }
+import ./helpers { InTurn, hatched, open_page, picture, risen_cm, to_go, wait_for_the_highlights }
 
 with test_tabs, Seeds = InTurn { seeds: [7] }
 
-const picture = css("#picture")
-
-// The picture is 344 by 452, and the chick is at about (172, 276).
-fn hatched() -> BrowserTab {
-  tab = on_a_phone()
-  tab.tap("Begin coverage")
-  wait(3s)
-  tab
+test "on a phone, the page fits and one tap leads the chick" {
+  tab = hatched(:phone)
+  tab.finger_down(picture, 172.0, 90.0)
+  tab.finger_up()
+  wait(4s)
+  expect to_go(tab) < 147
+  expect not tab.overflows_horizontally(css("html"))
 }
 
 // The height, the kicks, the grains moved and the other figures, once a second.
@@ -26,13 +24,14 @@ fn course(tab: BrowserTab, seconds: Int) -> List<Text> {
 }
 
 fn course_after(steps: fn(BrowserTab), seconds: Int) -> List<Text> {
-  tab = hatched()
+  tab = hatched(:phone)
   steps(tab)
   figures = course(tab, seconds)
   tab.close()
   figures
 }
 
+// The picture is 344 by 452, and the chick is at about (172, 276).
 fn hold_above(tab: BrowserTab) { tab.finger_down(picture, 172.0, 90.0) }
 
 test "a held finger leads the chick just as far when a second brushes the picture" {
@@ -67,7 +66,7 @@ fn hold_and_lift_and_tap(tab: BrowserTab, has_second: Bool) -> List<Text> {
 test "a finger that's left down doesn't take over, and the next tap steers" {
   set_time_limit(240s)
   [alone, with_second] = [false, true].map(has_second => {
-    tab = hatched()
+    tab = hatched(:phone)
     figures = hold_and_lift_and_tap(tab, has_second)
     tab.close()
     figures
@@ -84,7 +83,7 @@ test "a finger that's left down doesn't take over, and the next tap steers" {
 // the picture or beside it, and those that are down when the first is lifted are left to wander.
 fn course_among(others: Int, seed: Int) -> List<Text> {
   var dice = chance.Dice { seed }, down = Set<Int>(), figures = List<Text>()
-  tab = hatched()
+  tab = hatched(:phone)
   hold_above(tab)
   for second in 0..14 {
     if second == 4 { tab.finger_move(picture, 260.0, 120.0) }
@@ -123,7 +122,7 @@ test "whatever other fingers do, the chick goes just where the first alone would
 
 test "once the first finger's touch is canceled the chick stops, and the next touch steers" {
   set_time_limit(120s)
-  tab = hatched()
+  tab = hatched(:phone)
   hold_above(tab)
   tab.finger_down(picture, 40.0, 276.0, finger: 2)
   wait(2s)
@@ -135,4 +134,26 @@ test "once the first finger's touch is canceled the chick stops, and the next to
   hold_above(tab)
   wait(3s)
   expect tab.texts(css("#to-go")) != stopped_at
+}
+
+fn over_the_egg(tab: BrowserTab) -> List<TestColor> {
+  wait(500ms)
+  List.filled_by(24 * 12, i => tab.color_at(picture, F64(148 + i % 24 * 2), F64(40 + i / 24 * 2)))
+}
+
+test "the last tap of one climb leaves no mark over the next egg"
+    with Seeds = InTurn { seeds: [1] } {
+  set_time_limit(300s)
+  tab = open_page(on: :phone)
+  tab.tap("Fern Gully")
+  untouched = over_the_egg(tab)
+  for button in ["Black Beach", "Just watch", "Begin coverage"] { tab.tap(button) }
+  while risen_cm(tab) < 144 { wait(1s) }
+  tab.tap("Just watch")
+  tab.tap(picture)
+  wait_for_the_highlights(tab)
+  tab.tap("Skip to the result")
+  wait(1s)
+  tab.tap("On to Fern Gully")
+  expect over_the_egg(tab) == untouched
 }

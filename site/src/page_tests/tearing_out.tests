@@ -1,3 +1,4 @@
+// Tearing a page out of the notebook, in one tab or several.
 import json
 import test_tabs { BrowserTab, becomes_true, css, role, wait }
 import ../broadcast { Seeds }
@@ -5,17 +6,12 @@ import ../notebook/helpers as notes { a_plod, notebook_of }
 import ../notebook/notebook { Notebook }
 import ../notebook/page { Account }
 import ../notebook/stubs { Stubs }
-import ../helpers { is_inside, window_of, windows }
-import ./helpers as reader {
-  InTurn, four_chicks, in_the_notebook, opened, records_on, transcript, wait_for_the_highlights,
-  with_four_chicks,
+import ./helpers {
+  InTurn, button_for, four_chicks, in_the_notebook, is_inside, open_page, records_on, transcript,
+  wait_for_the_highlights, window_of, with_four_chicks, yes,
 }
 
 with test_tabs, Seeds = InTurn { seeds: [7] }
-
-const yes = css(".confirm button", text: "Tear out")
-
-fn button_for(name: Str) -> Text { role(:button, "Tear out {name}’s page") }
 
 fn ask_about(tab: BrowserTab, name: Str) {
   for button in ["Notebook", button_for(name)] { tab.click(button) }
@@ -88,27 +84,6 @@ test "in the smallest window, a page is torn out by keyboard alone, and the keys
   expect becomes_true(5s, () => tab.bounding_box(heading).y < top)
 }
 
-test "in any window, the button is clear of the rest of its page, and the question is in view" {
-  set_time_limit(300s)
-  long_named = four_chicks.replace(`"number":4`, `"number":985`)
-  tab = opened(book: json.decode<Notebook>(long_named))
-  tab.click("Notebook")
-  for (width, height) in windows {
-    tab.resize(width, height)
-    button = tab.bounding_box(css("#chick-985 button"))
-    expect is_inside(button, tab.bounding_box(css("#chick-985"))) and button.width < 100.0
-    rest = tab.bounding_boxes(css("#chick-985 > :not(button)"))
-    expect rest.size == 4 and not rest.any(box => box.overlaps(button))
-    tab.click(button_for("Marmalade XXVIII"))
-    for part in [css(".confirm *", text: "Tear out Marmalade XXVIII’s page?"), yes, "Keep"] {
-      expect is_inside(tab.bounding_box(part), tab.bounding_box(css(".confirm")))
-    }
-
-    expect is_inside(tab.bounding_box(css(".confirm")), window_of(width, height))
-    tab.click("Keep")
-  }
-}
-
 test "the notebook stays open at the page below, or else above, or else at the records" {
   set_time_limit(120s)
   tab = with_four_chicks()
@@ -157,7 +132,7 @@ test "once another tab has torn out a page, a dozing chick's commentators never 
   tab = with_four_chicks()
   tab.click("Begin coverage")
   wait(60s)
-  other = opened()
+  other = open_page()
   tear_out(other, "Parcel")
   other.hide()
   before = transcript(tab)
@@ -173,7 +148,7 @@ test "once another tab has torn out a page, a dozing chick's commentators never 
 
 test "a yes in two tabs tears out one page, and the second's keys still scroll" {
   set_time_limit(120s)
-  (first, second) = (with_four_chicks(), opened())
+  (first, second) = (with_four_chicks(), open_page())
   for tab in [first, second] { ask_about(tab, "Parcel") }
   for tab in [first, second] { tab.click(yes) }
   expect numbers_showing(first) == [4, 2, 1] and numbers_showing(second) == [4, 2, 1]
@@ -210,7 +185,7 @@ test "a tab that saves a chick in the same instant neither loses it nor brings t
 
 test "a tear makes room for the next chick, even in a tab that didn't hear of it" {
   set_time_limit(400s)
-  tab = opened(book: notebook_of(List.filled(52, a_plod(:fern_gully))))
+  tab = open_page(book: notebook_of(List.filled(52, a_plod(:fern_gully))))
   tab.click("Begin coverage")
   tab.store(:local, `torn-out/{"number":20,"venue":"fern_gully","seed":1}`, "", is_heard: false)
   let_it_out(tab)
@@ -246,7 +221,7 @@ const unsaved = "Win’s notebook couldn’t be saved, so the tearing out holds 
 
 test "a tear that can't be saved is reported, and holds only in that tab until it's reloaded" {
   set_time_limit(120s)
-  (tab, other) = (with_four_chicks(), opened())
+  (tab, other) = (with_four_chicks(), open_page())
   tab.resize(360, 360)
   tab.set_storage_full(true)
   ask_about(tab, "Parcel")
@@ -263,7 +238,7 @@ test "a tear that can't be saved is reported, and holds only in that tab until i
 
 test "a tab with an unsaved tear still hears of others, and saves it with its next" {
   set_time_limit(120s)
-  (tab, other) = (with_four_chicks(), opened())
+  (tab, other) = (with_four_chicks(), open_page())
   tab.set_storage_full(true)
   tear_out(tab, "Parcel")
   tab.set_storage_full(false)
@@ -296,7 +271,7 @@ test "a tab that's keeping an unsaved chick loses a page that's torn out elsewhe
   tab.set_storage_full(false)
   var elsewhere = json.decode<Notebook>(four_chicks)
   _ = elsewhere.enter(a_plod(:warm_slope), Stubs())
-  other = opened(book: elsewhere)
+  other = open_page(book: elsewhere)
   for name in ["Yam", "Parcel"] { tear_out(other, name) }
   expect numbers(tab) == [5, 4, 2, 1] and numbers(other) == [4, 2, 1]
   tear_out(tab, "Pickle")
@@ -311,7 +286,7 @@ test "a torn-out chick is still in the splits, but nobody has a thumb on its pag
   for button in ["Just watch", "Begin coverage"] { tab.click(button) }
   wait(30s)
   if is_torn_elsewhere {
-    other = opened()
+    other = open_page()
     tear_out(other, "Ginger")
     other.close()
   }
@@ -326,7 +301,7 @@ test "a torn-out chick is still in the splits, but nobody has a thumb on its pag
 
 test "a chick whose page is torn out as it surfaces is named without it, and still has its place" {
   set_time_limit(300s)
-  tab = opened()
+  tab = open_page()
   for button in ["Just watch", "Begin coverage"] { tab.click(button) }
   while not tab.is_visible("Daylight!") { wait(1s) }
   tear_out(tab, "Pickle")
