@@ -2,10 +2,12 @@
 import icons { Icon }
 import widgets/dialog
 import widgets/toasts
-import ./broadcast { RandomSeeds, Seeds }
 import ./rules/climb { course_cm }
 import ./rules/record { clock }
 import ./show/coverage { Coverage }
+import ./state/broadcast { RandomSeeds, Seeds }
+import ./state/coaxing
+import ./state/saved_notebook
 import ./views/commentators { Booth, Transcript }
 import ./views/lobby { Lobby }
 import ./views/notebook { NotebookButton, NotebookDialog, question_about }
@@ -22,13 +24,15 @@ claim before broadcast.go_to(_) {
 }
 
 // No handler tears out a page without a yes to a question that names that page's chick.
-claim before broadcast.tear_out(its) { dialog.confirm(title: question_about(its)) returned true }
+claim before saved_notebook.tear_out(its) {
+  dialog.confirm(title: question_about(its)) returned true
+}
 
 view Page() {
   <main
     class="studio dark"
-    on.keydown={broadcast.press_key(event)}
-    on.keyup={broadcast.release_key(event)}
+    on.keydown={coaxing.press_key(event)}
+    on.keyup={coaxing.release_key(event)}
   >
     <header>
       <h1>"Live from " <em>"Under the Ash"</em></h1>

@@ -1,8 +1,8 @@
 // The friendship, as a viewer gets to see it.
 import test_tabs { BrowserTab, becomes_true, css, role, wait }
 import ../booth/friendship
-import ../broadcast { Seeds }
 import ../rules/chance
+import ../state/broadcast { Seeds }
 import ./helpers { InTurn, hatched, open_page, reload, transcript, with_four_chicks }
 
 with test_tabs, Seeds = InTurn { seeds: [7] }

@@ -1,7 +1,7 @@
 // Leading the chick on a touch screen.
 import test_tabs { BrowserTab, TestColor, css, wait }
-import ../broadcast { Seeds }
 import ../rules/chance
+import ../state/broadcast { Seeds }
 import ./helpers { InTurn, hatched, open_page, picture, risen_cm, to_go, wait_for_the_highlights }
 
 with test_tabs, Seeds = InTurn { seeds: [7] }

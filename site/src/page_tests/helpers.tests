@@ -1,9 +1,9 @@
 // What the page tests share.
 import json
 import test_tabs { BoundingBox, BrowserTab, TestColor, css, open_blank_tab, role, wait }
-import ../broadcast { Seeds }
 import ../notebook/notebook { Notebook }
 import ../rules/venue { Venue }
+import ../state/broadcast { Seeds }
 
 // Each new egg, in any tab, has the next of these seeds, and then they come round again.
 pub data InTurn { seeds: List<Int>, picked: Int = 0 }

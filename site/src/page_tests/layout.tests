@@ -1,10 +1,10 @@
 // The layout's rules, at the usual font. The scripts in test/ try larger ones.
 import json
 import test_tabs { BoundingBox, BrowserTab, becomes_true, css, wait }
-import ../broadcast { Seeds }
 import ../notebook/helpers as notes { a_plod, first_chick, notebook_of }
 import ../notebook/notebook { Notebook }
 import ../notebook/page { Account }
+import ../state/broadcast { Seeds }
 import ./helpers {
   InTurn, button_for, earlier_row, four_chicks, hatched, holding_up, honors, inset, is_chalk,
   is_inside, number_in, open_page, picture, to_go, wait_for_the_highlights, watching, window_of,

@@ -1,6 +1,6 @@
 // Leaving one climb for the next.
 import test_tabs { BrowserTab, becomes_true, css, role, wait }
-import ../broadcast { Seeds }
+import ../state/broadcast { Seeds }
 import ./helpers { InTurn, hatched, open_page, our_finish, risen_cm, wait_for_the_highlights }
 
 with test_tabs, Seeds = InTurn { seeds: [1] }

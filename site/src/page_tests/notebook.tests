@@ -1,12 +1,12 @@
 // What's entered in the notebook, and how it's read.
 import test_tabs { becomes_true, css, role, wait }
-import ../broadcast { Seeds }
 import ../notebook/helpers as notes {
   a_plod, expect_a_true_sketch, first_chick, notebook_of, strokes_in,
 }
 import ../notebook/page { Account }
 import ../rules/grid { Spot }
 import ../show/helpers as show { begun }
+import ../state/broadcast { Seeds }
 import ./helpers {
   InTurn, headings, honors, in_the_notebook, is_inside, open_page, records_on,
   wait_for_the_highlights, watching, window_of, with_four_chicks,

@@ -1,6 +1,6 @@
 // What's painted on the canvases. picture/soil.tests checks the ground grain by grain.
 import test_tabs { becomes_true, css, wait }
-import ../broadcast { Seeds }
+import ../state/broadcast { Seeds }
 import ./helpers { InTurn, hatched, holding_up, is_chalk, picture, to_go }
 
 with test_tabs

@@ -1,8 +1,8 @@
 // Sharing the notebook between tabs, and what happens when it can't be read or saved.
 import json
 import test_tabs { css, wait }
-import ../broadcast { Seeds }
 import ../notebook/helpers as notes { a_plod, first_chick, notebook_of }
+import ../state/broadcast { Seeds }
 import ./helpers {
   InTurn, earlier_row, headings, honors, in_the_notebook, open_page, reload,
   wait_for_the_highlights, watching,

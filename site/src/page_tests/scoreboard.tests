@@ -1,6 +1,6 @@
 // The clock, the figures, the splits and the weather.
 import test_tabs { BrowserTab, becomes_true, css, wait }
-import ../broadcast { Seeds }
+import ../state/broadcast { Seeds }
 import ./helpers { InTurn, figure, hatched, number_in, open_page, to_go }
 
 with test_tabs

@@ -1,6 +1,6 @@
 // Leading the chick with the mouse and the keys.
 import test_tabs { BrowserTab, becomes_true, css, wait }
-import ../broadcast { Seeds }
+import ../state/broadcast { Seeds }
 import ./helpers { InTurn, hatched, open_page, picture, to_go }
 
 with test_tabs

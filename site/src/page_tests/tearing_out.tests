@@ -1,11 +1,11 @@
 // Tearing a page out of the notebook, in one tab or several.
 import json
 import test_tabs { BrowserTab, becomes_true, css, role, wait }
-import ../broadcast { Seeds }
 import ../notebook/helpers as notes { a_plod, notebook_of }
 import ../notebook/notebook { Notebook }
 import ../notebook/page { Account }
 import ../notebook/stubs { Stubs }
+import ../state/broadcast { Seeds }
 import ./helpers {
   InTurn, button_for, four_chicks, in_the_notebook, is_inside, open_page, records_on, transcript,
   wait_for_the_highlights, window_of, with_four_chicks, yes,

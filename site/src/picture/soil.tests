@@ -1,8 +1,8 @@
 import test_tabs { BrowserTab, TestColor, wait }
-import ../broadcast { Seeds }
 import ../page_tests/helpers as pages { InTurn, open_page, picture, wait_for_the_highlights }
 import ../show/coverage { Coverage }
 import ../show/helpers { begun }
+import ../state/broadcast { Seeds }
 
 test "each grain is painted exactly once, and air never is" {
   var ours = Climb(:black_beach, 2)

@@ -2,7 +2,7 @@
 import icons { Icon }
 import widgets/dialog
 import ../booth/captions { Line }
-import ../broadcast
+import ../state/broadcast
 import ./portraits { Sione, Win }
 
 pub view Booth() {

@@ -1,6 +1,6 @@
 // The opening screen, where a ground is chosen.
-import ../broadcast
 import ../rules/venue { Venue, blurb }
+import ../state/broadcast
 
 pub view Lobby() {
   live chosen = broadcast.on_air.tape.live.venue

@@ -2,10 +2,11 @@
 import icons { Icon }
 import extra/data_table
 import widgets/dialog
-import ../broadcast
 import ../notebook/page { Number, Page }
 import ../rules/venue { Venue }
 import ../show/fair_copy
+import ../state/broadcast
+import ../state/saved_notebook
 import ./sketch { RouteSketch }
 
 var is_open = false
@@ -24,7 +25,7 @@ fn close() {
   broadcast.uncover()
   @is_open = false
   chick = @opened_at else return
-  if not broadcast.pages_left.any(page => page.number == chick) { Window.focus("result") }
+  if not saved_notebook.pages_left.any(page => page.number == chick) { Window.focus("result") }
 }
 
 pub fn question_about(its: Page) -> Text { "Tear out {its.name()}’s page?" }
@@ -40,8 +41,8 @@ action ask_to_tear_out(its: Page) {
     decline: "Keep",
     is_destructive: true,
   )
-  if not is_sure or not broadcast.tear_out(its) { return }
-  left = broadcast.pages_left.map(page => page.number)
+  if not is_sure or not saved_notebook.tear_out(its) { return }
+  left = saved_notebook.pages_left.map(page => page.number)
   next = left.last_where(number => number < its.number) else left.first()
   id = next.map(number => "chick-{number}") else "leaves"
   Window.focus(id)
@@ -62,7 +63,7 @@ pub view NotebookDialog() {
         <h2>"Win’s notebook"</h2>
         <button class="small" on.click={close()}>"Close"</button>
       </header>
-      if broadcast.is_tear_unsaved {
+      if saved_notebook.is_tear_unsaved {
         <p class="trouble pinned" role="alert">
           "Win’s notebook couldn’t be saved, so the tearing out holds only in this tab."
         </p>
@@ -75,11 +76,13 @@ pub view NotebookDialog() {
         tabindex="0"
         autofocus={@opened_at is none}
       >
-        if broadcast.was_book_unreadable {
-          <p class="paper trouble">{broadcast.unreadable_notice}</p>
+        if saved_notebook.was_book_unreadable {
+          <p class="paper trouble">{saved_notebook.unreadable_notice}</p>
         }
-        if broadcast.is_book_unsaved { <p class="paper trouble">{broadcast.unsaved_notice}</p> }
-        if broadcast.binder.book.pages.is_empty() {
+        if saved_notebook.is_book_unsaved {
+          <p class="paper trouble">{saved_notebook.unsaved_notice}</p>
+        }
+        if saved_notebook.binder.book.pages.is_empty() {
           <p class="paper blank">
             "The notebook is empty. The first chick to get out will have the first page. "
             "Win has sharpened a pencil."
@@ -88,8 +91,8 @@ pub view NotebookDialog() {
           <section class="paper records" aria-label="Records">
             for venue in Venue.all { <Records venue={venue}/> }
           </section>
-          for its in broadcast.pages_left.reversed() { <Leaf its={its}/> }
-          if broadcast.pages_left.is_empty() {
+          for its in saved_notebook.pages_left.reversed() { <Leaf its={its}/> }
+          if saved_notebook.pages_left.is_empty() {
             <p class="paper blank">"There are no pages left. Win has kept the records."</p>
           }
         }
@@ -104,7 +107,7 @@ view Records(venue: Venue) {
     data_table.column("figure", "Record", sortable: false),
     data_table.column("holder", "Held by", sortable: false),
   ]
-  live rows = fair_copy.records_on(broadcast.binder.book, venue)
+  live rows = fair_copy.records_on(saved_notebook.binder.book, venue)
   live held = data_table.table(@rows, row => row.contest, @columns)
 
   <data_table.Table table={@held} label="Records at {venue.title}" cards={false} class="ground"/>

@@ -1,7 +1,7 @@
 // The frames and the titles around a replay.
-import ../broadcast
 import ../rules/record { clock }
 import ../rules/reel { category_of }
+import ../state/broadcast
 import ./screens { ReplayScreen }
 
 // During the climb, a replay goes beside the live picture, so that the chick can still be steered.

@@ -1,11 +1,12 @@
 // The closing screen, from which any highlight can be seen again.
 import icons { Icon }
-import ../broadcast
 import ../notebook/notebook { Entry }
 import ../rules/record { clock }
 import ../rules/reel { category_of }
 import ../rules/venue { Venue }
 import ../show/fair_copy
+import ../state/broadcast
+import ../state/saved_notebook
 import ./notebook as pages
 
 pub view Results() {
@@ -44,7 +45,7 @@ pub view Results() {
       <button class="primary" disabled={not @can_go_on} on.click={broadcast.new_egg(@next)}>
         "On to {@next.title}"
       </button>
-      if @entry is some(entry) and not broadcast.binder.torn.has(entry.page) {
+      if @entry is some(entry) and not saved_notebook.binder.torn.has(entry.page) {
         <button on.click={pages.open(entry.page.number)}>
           <Icon name={icons.notebook_pen}/>"Open its page"
         </button>

@@ -1,9 +1,9 @@
 // The panel beside the picture: how far each nest has got, the split times and our chick's figures.
 import icons { Icon }
 import extra/data_table
-import ../broadcast
 import ../rules/climb { course_cm, full_energy }
 import ../show/figures { Marker }
+import ../state/broadcast
 
 pub view Scoreboard() {
   <aside aria-label="Scoreboard">

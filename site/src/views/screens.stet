@@ -1,10 +1,11 @@
 // The canvases, and the loops that paint them.
 import browser
-import ../broadcast
 import ../picture/chalk
 import ../picture/cues
 import ../picture/easel
 import ../picture/scene
+import ../state/broadcast
+import ../state/coaxing
 
 // A hidden tab gets no frames, so a long gap counts as a short one.
 const longest_frame_ms = 250.0
@@ -15,11 +16,11 @@ pub view MainScreen() {
     role="img"
     aria-label="A cutaway of the ash, with the chick in its pocket of air"
     on.mount={await run_main_screen(element)}
-    on.pointermove={broadcast.move_pointer(event)}
-    on.pointerdown={broadcast.press_pointer(event)}
-    on.pointerup={broadcast.release_pointer(event)}
-    on.pointercancel={broadcast.cancel_pointer(event)}
-    on.pointerleave={broadcast.lose_pointer(event)}
+    on.pointermove={coaxing.move_pointer(event)}
+    on.pointerdown={coaxing.press_pointer(event)}
+    on.pointerup={coaxing.release_pointer(event)}
+    on.pointercancel={coaxing.cancel_pointer(event)}
+    on.pointerleave={coaxing.lose_pointer(event)}
   ></canvas>
 }
 
@@ -66,7 +67,7 @@ fn paint_live(canvas: HTMLCanvasElement, sheet: OffscreenCanvas) {
     chalk.draw_route(pen, hint.route, F64(ours.tick - hint.tick) / 30.0, on_air.shot.puppet)
   }
 
-  if broadcast.coaxing.lure is some(lure) and not ours.is_out() {
+  if coaxing.lure is some(lure) and not ours.is_out() {
     cues.draw_lure(pen, lure, on_air.shot.puppet)
   }
 }
