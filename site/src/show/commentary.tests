@@ -245,7 +245,7 @@ test "what's said of the notebook is true as it's begun, while another tab keeps
   while on_air.segment != :results {
     tick = on_air.tape.live.tick
     on_air.advance(0.25, if tick < lures.size { :coaxed(lures[tick]) } else { :by_instinct })
-    if on_air.chick_to_enter() is some(climb) {
+    if on_air.booking.chick_to_enter() is some(climb) {
       on_air.take_entry(binder.book.enter(climb, binder.torn))
       historian.ours = binder.book.pages.last()
     }

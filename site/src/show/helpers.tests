@@ -12,7 +12,7 @@ pub fn begun(venue: Venue, seed: Int, binder: Binder = binder_of([])) -> Coverag
 // A quarter of a second, as the page plays it.
 pub fn play_frame(edit on_air: Coverage, edit binder: Binder, lead: Lead = :by_instinct) {
   on_air.advance(0.25, lead)
-  climb = on_air.chick_to_enter() else return
+  climb = on_air.booking.chick_to_enter() else return
   on_air.take_entry(binder.book.enter(climb, binder.torn))
 }
 

@@ -18,7 +18,8 @@ fn earlier_row(on_air: Coverage) -> List<Text> {
 }
 
 fn broken(on_air: Coverage) -> List<Text> {
-  (on_air.entry() else panic("it has been entered")).broken().map(it => Text(it.contest.title))
+  (on_air.booking.entry() else panic("it has been entered")).broken()
+    .map(it => Text(it.contest.title))
 }
 
 test "the first chick on a ground has nobody to be compared with" {
@@ -169,7 +170,7 @@ test "a chick whose page was torn out isn't entered afresh when another takes it
   is_torn = each(false, true)
   torn = stubs_of(binder.book.pages.filter(_ => is_torn))
   on_air.read_up(Binder { book: notebook_of([a_plod(:fern_gully)]), torn })
-  expect (on_air.chick_to_enter() is none) == is_torn
+  expect (on_air.booking.chick_to_enter() is none) == is_torn
 }
 
 test "Sione names the chick once it has flown, and before the highlights" {

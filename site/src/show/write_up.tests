@@ -69,7 +69,7 @@ fn Onlooker.see_it_out(edit self, edit on_air: Coverage, lead_for: fn(Climb) -> 
 
   // The chick hops to its perch before the page gets to it.
   on_air.advance(0.25, :by_instinct)
-  on_air.chick_to_enter() else panic("it's out")
+  on_air.booking.chick_to_enter() else panic("it's out")
 }
 
 test "however the chick is led, its page agrees with an onlooker, and with the scoreboard" {

@@ -93,7 +93,10 @@ pub fn advance(seconds: F64, size: Point) {
   @on_air.skip_to_chapter(saved_place.chapters_told)
   told = @on_air.director.chapters_told
   @on_air.advance(seconds, if @is_just_watching { :by_instinct } else { :coaxed(coaxing.lure) })
-  if @on_air.chick_to_enter() is some(climb) { @on_air.take_entry(saved_notebook.enter(climb)) }
+  if @on_air.booking.chick_to_enter() is some(climb) {
+    @on_air.take_entry(saved_notebook.enter(climb))
+  }
+
   if @on_air.director.chapters_told != told {
     saved_place.move_on_to(@on_air.director.chapters_told)
   }

@@ -12,7 +12,7 @@ import ./notebook as pages
 pub view Results() {
   live time = clock(broadcast.on_air.tape.live.time())
   live feats = broadcast.on_air.reel.highlights.map(highlight => highlight.feat)
-  live entry = broadcast.on_air.entry()
+  live entry = broadcast.on_air.booking.entry()
   live next = Venue.all[(Int(broadcast.on_air.tape.live.venue) + 1) % Venue.all.size]
 
   // Going on can't be undone, so a press that was meant for the highlights mustn't do it. That's
