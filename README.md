@@ -145,7 +145,7 @@ Each rule says which part of it is proved, if any. These are only tested, for al
 
 ### The broadcast
 
-The *log* is the list of what has happened on a climb (`Record` in the code).
+The *log* is the list of what has happened on a climb.
 
 **Every replay comes from what really happened on this climb.**
 

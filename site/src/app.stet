@@ -3,7 +3,7 @@ import icons { Icon }
 import widgets/dialog
 import widgets/toasts
 import ./rules/climb { course_cm }
-import ./rules/record { clock }
+import ./rules/climb_log { clock }
 import ./show/coverage { Coverage }
 import ./state/broadcast { RandomSeeds, Seeds }
 import ./state/coaxing

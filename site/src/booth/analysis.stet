@@ -1,7 +1,7 @@
 // What's said about the figures, the neighbors and the feet.
 import ../rules/climb { Climb }
+import ../rules/climb_log { clock, ticks_per_second }
 import ../rules/neighbors { Neighbor, Nest }
-import ../rules/record { clock, ticks_per_second }
 import ./captions { Exchange, Line, centimeters, in_turn, sione, win }
 
 // Compares our chick's split with the quickest neighbor's, in the whole seconds that the board
@@ -9,7 +9,7 @@ import ./captions { Exchange, Line, centimeters, in_turn, sione, win }
 pub fn split(cm: Int, tick: Int, nests: [Nest], answer: Line? = none) -> Exchange {
   opening = "Through {cm} centimeters in {clock(tick)}"
   earlier = nests
-    .filter_map(nest => nest.climb.record.tick_of(:passed(cm)).map(theirs => (theirs, nest.who)))
+    .filter_map(nest => nest.climb.log.tick_of(:passed(cm)).map(theirs => (theirs, nest.who)))
     .filter(it => it.0 <= tick)
   (best, leader) = earlier.min_by(it => it.0) else return [
     win("{opening}, ahead of every nest on the hill."),
@@ -79,7 +79,7 @@ fn check_on(nest: Nest) -> Exchange {
 }
 
 fn figures(ours: Climb) -> List<Exchange> {
-  (left, right) = (ours.record.grains_by(:left), ours.record.grains_by(:right))
+  (left, right) = (ours.log.grains_by(:left), ours.log.grains_by(:right))
   [
     [
       win("Grains so far: left foot {left.with_commas()}, right foot {right.with_commas()}."),
@@ -93,7 +93,7 @@ fn figures(ours: Climb) -> List<Exchange> {
     ],
     [
       win(
-        "That’s {ours.record.kicks().size.with_noun("kick", "kicks")} and {ours.record.yawns().size.with_noun("yawn", "yawns")}."
+        "That’s {ours.log.kicks().size.with_noun("kick", "kicks")} and {ours.log.yawns().size.with_noun("yawn", "yawns")}."
       ),
       sione("You can’t argue with a ratio like that."),
     ],

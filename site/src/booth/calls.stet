@@ -1,7 +1,7 @@
-// What's said about things as they happen. Every figure in here is read from a climb's record.
+// What's said about things as they happen. Every figure in here is read from a climb's log.
 import ../notebook/page { Page }
 import ../rules/climb { Climb, course_cm }
-import ../rules/record { Happening, clock, ticks_per_second }
+import ../rules/climb_log { Happening, clock, ticks_per_second }
 import ../rules/venue { Venue }
 import ./captions { Exchange, centimeters, in_turn, sione, win }
 import ./memories
@@ -65,7 +65,7 @@ fn hatchings() -> List<Exchange> {
 fn naps(ours: Climb) -> List<Exchange> {
   [
     [
-      win("Nap number {ours.record.count(:dozed_off)} is under way."),
+      win("Nap number {ours.log.count(:dozed_off)} is under way."),
       sione("Superb. Total commitment."),
     ],
     [

@@ -3,8 +3,8 @@
 import ../notebook/binder { History }
 import ../notebook/records { Contest }
 import ../rules/climb { Climb, course_cm }
+import ../rules/climb_log { Happening, ticks_per_second }
 import ../rules/neighbors { Neighbor, Nest }
-import ../rules/record { Happening, ticks_per_second }
 import ../rules/reel { Category }
 import ./analysis
 import ./calls
@@ -189,7 +189,7 @@ fn Director.cue_for(edit self, item: Item, ours: Climb, nests: [Nest], history: 
       :say(analysis.on_the_feet(ours.seed + @tributes))
     }
     :record(contest) => {
-      beaten = try records.beaten_by(try contest.feat_in(ours.record), contest, history.all_earlier)
+      beaten = try records.beaten_by(try contest.feat_in(ours.log), contest, history.all_earlier)
       @records_called += 1
       :say(memories.record_beaten(beaten, ours.seed + @records_called))
     }

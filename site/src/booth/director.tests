@@ -1,11 +1,11 @@
 import ../notebook/stubs { Stubs }
 import ../rules/chance
 import ../rules/climb { full_energy }
+import ../rules/climb_log { clock }
 import ../rules/grid { Spot }
 import ../rules/guide { Guide }
 import ../rules/helpers { Errands, coaxed_or_guided, lures_for }
 import ../rules/neighbors
-import ../rules/record { clock }
 import ../rules/venue { Venue }
 import ./helpers as booth { highlight_of, words_of }
 import ./reviews
@@ -41,7 +41,7 @@ test "nobody says that a chick is stuck once it's free" {
 test "nobody says that a chick is tired once it has slept that off" {
   var ours = Climb(:warm_slope, 0), director = Director(0)
   ways = Guide(ours.burrow.course)
-  while ours.record.count(:tired) == 0 { ours.advance(coaxed_or_guided(ours, [], ways)) }
+  while ours.log.count(:tired) == 0 { ours.advance(coaxed_or_guided(ours, [], ways)) }
   director.hear(:ours(:tired), ours.tick)
   while ours.energy < full_energy { ours.advance(none) }
   ours.advance(coaxed_or_guided(ours, [], ways))
@@ -65,7 +65,7 @@ fn is_fair_to_call(what: Happening, ours: Climb) -> Bool {
 fn advance_and_check_calls(edit ours: Climb, lure: Spot?) {
   ours.advance(lure)
   if ours.tick % 10 != 0 { return }
-  for event in ours.record.events.filter(it => not is_fair_to_call(it.what, ours)) {
+  for event in ours.log.events.filter(it => not is_fair_to_call(it.what, ours)) {
     var director = Director(0)
     director.hear(:ours(event.what), event.tick)
     expect opening_of(director.next(ours, [], 0.5, no_history())) == ""
@@ -126,12 +126,12 @@ test "at either mark, a split is compared with the quickest neighbor's real one 
 
 test "a nap's length is given in seconds, and each foot is credited with its own grains" {
   var ours = dozing()
-  while ours.record.kicks().is_empty() { ours.advance(ours.burrow.chick.moved(0, -50)) }
+  while ours.log.kicks().is_empty() { ours.advance(ours.burrow.chick.moved(0, -50)) }
   waking = calls.call(:woke(95), ours, each(0..3)) else panic("the chick is awake")
   expect waking.any(line => line.text.contains("3 seconds"))
 
   // The first kick is always the left foot's.
-  grains = ours.record.grains_moved()
+  grains = ours.log.grains_moved()
   expect grains > 0
   expect analysis.remark(ours, [], 1)[0].text == "Grains so far: left foot {grains}, right foot 0."
 }

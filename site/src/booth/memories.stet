@@ -7,7 +7,7 @@
 import ../notebook/page { Page, time }
 import ../notebook/records { Beaten, Contest }
 import ../rules/chance
-import ../rules/record { ticks_per_second }
+import ../rules/climb_log { ticks_per_second }
 import ./captions { Exchange, Line, in_turn, sione, win }
 
 // A later chick may have lost its page, so nobody says that this one was the last.

@@ -1,6 +1,6 @@
 // What's said over a replay, and at the end of the broadcast.
 import ../rules/climb { Climb }
-import ../rules/record { Kick, clock }
+import ../rules/climb_log { Kick, clock }
 import ../rules/reel { Highlight }
 import ./captions { Exchange, in_turn, sione, win }
 
@@ -90,8 +90,8 @@ fn yawns(measure: Str) -> List<Exchange> {
 }
 
 pub fn sign_off(ours: Climb) -> Exchange {
-  kick_count = ours.record.kicks().size.with_noun("kick", "kicks")
-  nap_count = ours.record.count(:dozed_off).with_noun("nap", "naps")
+  kick_count = ours.log.kicks().size.with_noun("kick", "kicks")
+  nap_count = ours.log.count(:dozed_off).with_noun("nap", "naps")
   [win("{kick_count}, {nap_count}, one bird. That’s all from {ours.venue.title}.")]
     + in_turn(ours.seed, [
       [

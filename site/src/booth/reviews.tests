@@ -1,4 +1,4 @@
-import ../rules/record { Foot, Yawn }
+import ../rules/climb_log { Foot, Yawn }
 import ../rules/reel { Feat, Reel }
 import ../rules/tape { Tape }
 import ./helpers { facts_in, highlight_of, stopwatch, words_of }

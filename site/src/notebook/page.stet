@@ -1,7 +1,7 @@
 // A page of Win's notebook. These types are saved in the browser.
 import json { Json }
+import ../rules/climb_log { clock, ticks_per_second }
 import ../rules/grid { Spot }
-import ../rules/record { clock, ticks_per_second }
 import ../rules/venue { Venue }
 import ./names
 

@@ -1,6 +1,6 @@
 // A ground's four records. They're worked out from its pages each time they're asked for, so
 // there's no second copy to drift from those.
-import ../rules/record { Record, ticks_per_second }
+import ../rules/climb_log { ClimbLog, ticks_per_second }
 import ./page { Account, Page }
 
 part proofs/ranking
@@ -22,7 +22,7 @@ pub fn Contest.figure_of(self, climb: Account) -> Size? {
 }
 
 // A climb's best kick, yawn or nap so far. A nap of under a second is no feat.
-pub fn Contest.feat_in(self, log: Record) -> Size? {
+pub fn Contest.feat_in(self, log: ClimbLog) -> Size? {
   figures = log.events.filter_map(event => match (self, event.what) {
     (:kick, :kicked(kick)) => Size(kick.grains)
     (:yawn, :yawned(yawn)) => Size(yawn.degrees)

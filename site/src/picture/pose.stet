@@ -1,7 +1,7 @@
 // How the chick holds itself. Everything here is measured from the middle of its pocket, for a
 // chick that faces right. Poses are vectors, so any two can be blended.
 import math { pi, tau }
-import ../rules/record { Foot, Yawn }
+import ../rules/climb_log { Foot, Yawn }
 import ./geometry { Point, at, mix, progress, smooth, toward }
 
 // The middle toe leaves the `ankle` at the angle `pitch`. The others fan out from it by `spread`,

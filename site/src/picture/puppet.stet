@@ -3,8 +3,8 @@
 import browser
 import math { pi }
 import ../rules/climb { Climb, hatching_ticks, kick_ticks }
+import ../rules/climb_log { ticks_per_second }
 import ../rules/course { daylight_row }
-import ../rules/record { ticks_per_second }
 import ./brush { Pen }
 import ./geometry { Point, at, easing, mix, point_of, progress }
 import ./pose { Pose }

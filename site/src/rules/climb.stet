@@ -2,11 +2,11 @@
 // which is what lets a replay be the real thing.
 import ./burrow { Burrow, Toss }
 import ./chance
+import ./climb_log { ClimbLog, Foot, Happening, Kick, Yawn }
 import ./course { breakthrough_row, chick_radius }
 import ./grid { Spot }
 import ./ground { Grain, holds_the_same }
 import ./rain { Rain }
-import ./record { Foot, Happening, Kick, Record, Yawn }
 import ./scraps
 import ./scratching
 import ./steering
@@ -41,7 +41,7 @@ pub type Climb {
   pub readonly venue: Venue,
   pub readonly seed: Int,
   pub readonly burrow: Burrow,
-  pub readonly record: Record = Record(),
+  pub readonly log: ClimbLog = ClimbLog(),
   pub readonly rain: Rain = Rain(),
   pub readonly sprays: List<Spray> = [],
   pub readonly tick: Int = 0,
@@ -61,9 +61,9 @@ pub type Climb {
 }
   // Once the ground has come to rest, no loose grain hangs over empty air.
   claim @trickle.overlooks_nothing(@burrow)
-  claim @record.is_in_order(@tick)
+  claim @log.is_in_order(@tick)
   // A yawn is short enough to fit in a clip.
-  claim every event in @record.events {
+  claim every event in @log.events {
     if event.what is :yawned(yawn) { yawn.ticks <= longest_yawn }
   }
   // These two put a limit on how long a step can take.
@@ -72,7 +72,7 @@ pub type Climb {
 
 pub fn Climb.new(venue: Venue, seed: Int) -> Climb {
   claim result.burrow.chick == grid.egg and not result.is_stuck
-  claim result.tick == 0 and result.record.events.is_empty()
+  claim result.tick == 0 and result.log.events.is_empty()
 
   Climb { venue, seed, burrow: terrain.burrow_for(venue, seed) }
 }
@@ -122,13 +122,13 @@ pub fn Climb.advance(edit self, lure: Spot?) {
 fn Climb.note(edit self, what: Happening) {
   proved require if what is :yawned(yawn) { @activity == :yawning(yawn) }
 
-  @record.add(@tick, what)
+  @log.add(@tick, what)
 }
 
 fn Climb.note_once(edit self, what: Happening) {
   proved require what is not :yawned(_)
 
-  if @record.count(what) == 0 { @note(what) }
+  if @log.count(what) == 0 { @note(what) }
 }
 
 fn Climb.begin(edit self, activity: Activity) {

@@ -21,7 +21,7 @@ test "left alone, the chick yawns once and sleeps for as long as you like" {
   var climb = hatched_in(:ash)
   climb.run(200_000, none)
   expect climb.activity == :dozing and climb.burrow.chick == grid.egg
-  expect climb.record.yawns().size == 1 and climb.record.count(:dozed_off) == 1
+  expect climb.log.yawns().size == 1 and climb.log.count(:dozed_off) == 1
   climb.run(60, overhead)
   expect climb.risen_cm() > 0
 }
@@ -29,8 +29,8 @@ test "left alone, the chick yawns once and sleeps for as long as you like" {
 test "straight up through plain ash, each of the first rows is 37 grains, and the feet take turns" {
   var climb = hatched_in(:ash)
   climb.run(1000, grid.egg.moved(0, -76))
-  expect climb.risen_cm() == 20 and climb.record.grains_moved() == 60 * 37
-  for i, kick in climb.record.kicks() { expect (kick.foot == :left) == (i % 2 == 0) }
+  expect climb.risen_cm() == 20 and climb.log.grains_moved() == 60 * 37
+  for i, kick in climb.log.kicks() { expect (kick.foot == :left) == (i % 2 == 0) }
 }
 
 test "damp ash is slow going, and sand is quick" {
@@ -47,8 +47,8 @@ test "a chick that never naps gets tired, and still gets out" {
   var climb = hatched_in(:damp)
   climb.run(10_000, overhead)
   expect climb.is_out() and climb.risen_cm() == 150
-  expect climb.record.count(:tired) == 1 and climb.record.count(:met_damp) == 1
-  expect climb.time() == climb.record.tick_of(:surfaced)
+  expect climb.log.count(:tired) == 1 and climb.log.count(:met_damp) == 1
+  expect climb.time() == climb.log.tick_of(:surfaced)
 }
 
 test "a nap restores its legs" {
@@ -65,14 +65,14 @@ test "a split is timed when it's first reached, and only then" {
   reached = climb.tick
   climb.run(100, grid.egg)
   climb.run(200, overhead)
-  expect climb.record.count(:passed(50)) == 1 and climb.record.tick_of(:passed(50)) == reached
+  expect climb.log.count(:passed(50)) == 1 and climb.log.tick_of(:passed(50)) == reached
 }
 
 test "pushing at one stone is one bump, and the chick is stuck only until it's led away" {
   var climb = hatched_in(:ash, obstacles: [pumice_at(grid.egg.x + 40, grid.egg.y, 10)])
   climb.run(600, grid.egg.moved(100, 0))
   expect climb.is_stuck
-  expect climb.record.count(:bumped(:pumice)) == 1 and climb.record.count(:got_stuck) == 1
+  expect climb.log.count(:bumped(:pumice)) == 1 and climb.log.count(:got_stuck) == 1
   climb.run(30, overhead)
   expect not climb.is_stuck
 }
@@ -83,7 +83,7 @@ test "a chick that's wedged between a stone and the edge of the ground is stuck"
   expect climb.burrow.chick.x == 30 and not climb.is_stuck
   for _ in 0..600 { climb.advance(climb.burrow.chick.moved(-36, -36)) }
   expect climb.activity == :dozing and climb.burrow.chick.y > 500
-  expect climb.is_stuck and climb.record.count(:got_stuck) == 1
+  expect climb.is_stuck and climb.log.count(:got_stuck) == 1
 }
 
 test "a chick that gives up because a root or a stone is in its way is always marked as stuck" (

@@ -1,9 +1,9 @@
 // The chicks in the neighboring nests. Each really digs through a ground of its own, by the same
 // rules as ours, so their split times aren't made up.
 import ./climb { Climb, full_energy }
+import ./climb_log { ticks_per_second }
 import ./course
 import ./grid { Spot }
-import ./record { ticks_per_second }
 import ./steering
 import ./venue { Venue }
 

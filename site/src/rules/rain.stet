@@ -1,9 +1,9 @@
 // Passing showers. Each drop seeps down until it's used up, and leaves a thread of damp ash.
 import ./burrow { Burrow }
 import ./chance
+import ./climb_log { ticks_per_second }
 import ./grid { Spot }
 import ./ground { Ground, holds_the_same }
-import ./record { ticks_per_second }
 import ./trickle { hangs }
 import ./venue { Venue }
 

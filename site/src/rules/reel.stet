@@ -1,7 +1,7 @@
 // The highlights of a climb. The reel keeps just the best of each kind, so that it stays small
 // however long the climb takes.
 import ./climb { Climb, kick_ticks }
-import ./record { Event, Happening, Kick, Yawn, ticks_per_second }
+import ./climb_log { Event, Happening, Kick, Yawn, ticks_per_second }
 import ./tape { Clip, Tape, longest_clip }
 
 part proofs/judging
@@ -73,11 +73,11 @@ pub fn Reel.best(self, category: Category) -> read Highlight? {
 
 // This is called after each tick. It returns the categories in which there's a new best.
 pub fn Reel.watch(edit self, film: Tape) -> List<Category> {
-  proved require @is_cut_from(film) and @has_the_best(film.live.record.events, film.live.tick - 1)
-  claim @is_cut_from(film) and @has_the_best(film.live.record.events, film.live.tick)
+  proved require @is_cut_from(film) and @has_the_best(film.live.log.events, film.live.tick - 1)
+  claim @is_cut_from(film) and @has_the_best(film.live.log.events, film.live.tick)
 
   var improved = List<Category>()
-  events = film.live.record.events
+  events = film.live.log.events
   for done, event in reverse events {
     invariant @is_cut_from(film) and @has_the_best(events, film.live.tick - 1)
     invariant every i in done..events.size { @does_justice_to(events[i], film.live.tick) }

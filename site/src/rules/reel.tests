@@ -20,7 +20,7 @@ fn filmed(seed: Int) -> (Tape, Reel) {
 
 test "the best kick's clip shows that foot moving that many grains" {
   (film, reel) = filmed(each(0..4))
-  best = film.live.record.best_kick() else panic("it never kicked")
+  best = film.live.log.best_kick() else panic("it never kicked")
   var highlight = copy reel.best(:kick) else panic("no kick was kept")
   expect highlight.feat == :kick(best)
 
@@ -39,10 +39,9 @@ test "the best kick's clip shows that foot moving that many grains" {
 
 test "the reel keeps the widest yawn and the longest nap, and nothing that didn't happen" {
   (film, reel) = filmed(each(0..4))
-  widest = film.live.record.yawns().map(yawn => yawn.degrees).max() else 0
+  widest = film.live.log.yawns().map(yawn => yawn.degrees).max() else 0
   expect reel.best(:yawn)?.feat.score() == widest
-  naps =
-    film.live.record.events.map(event => if event.what is :woke(slept) { slept / 30 } else { 0 })
+  naps = film.live.log.events.map(event => if event.what is :woke(slept) { slept / 30 } else { 0 })
   expect reel.best(:nap)?.feat.score() == naps.max()
   expect reel.best(:shake) is none
   expect reel.highlights.count(it => it.feat is :kick(_)) == 1
@@ -73,7 +72,7 @@ fn tossed_in(frame: Climb) -> List<Toss> {
   frame.sprays.filter(it => it.tick == frame.tick).flat_map(it => it.tosses)
 }
 
-// This never looks at the record.
+// This never looks at the log.
 fn expect_to_see(highlight: Highlight) {
   frames = frames_of(highlight.clip)
   (first, ending, last) = (frames[0], frames[frames.size - 2], frames[frames.size - 1])
@@ -110,6 +109,6 @@ test "however the chick is led, each highlight can be seen in its own clip" (
   (film, reel) = filmed_to_the_end(venue, seed, errands)
   for highlight in reel.highlights { expect_to_see(highlight) }
   expect [Category.hatch, :kick, :seam, :shake].all(it => reel.best(it) is not none)
-  expect reel.best(:kick)?.feat.score() == film.live.record.best_kick()?.grains
-  expect reel.best(:seam)?.tick == film.live.record.tick_of(:opened_seam)
+  expect reel.best(:kick)?.feat.score() == film.live.log.best_kick()?.grains
+  expect reel.best(:seam)?.tick == film.live.log.tick_of(:opened_seam)
 }

@@ -2,7 +2,7 @@ import ./helpers { loose_over_air }
 
 test "a seam that has just been opened has run its course within a minute" {
   var climb = Climb(:black_beach, each(0..4))
-  while climb.record.count(:opened_seam) == 0 {
+  while climb.log.count(:opened_seam) == 0 {
     climb.advance(climb.burrow.course.lane[climb.burrow.chick.y - 120])
   }
 

@@ -1,6 +1,6 @@
 fn looks_like(a: Climb, b: Climb) -> Bool {
   (a.tick, a.activity, a.burrow.chick) == (b.tick, b.activity, b.burrow.chick)
-    and a.record == b.record
+    and a.log == b.log
     and a.burrow.ground == b.burrow.ground
 }
 

@@ -1,10 +1,10 @@
 // There's always a way up. A claim can't run a climb, so these functions play the part of a patient
 // viewer, and their claims say what comes of it. The page never calls them.
 import ./climb { Climb }
+import ./climb_log { ticks_per_second }
 import ./course { breakthrough_row, daylight_row, is_way_up }
 import ./grid { Spot }
 import ./guide { Guide }
-import ./record { ticks_per_second }
 import ./steering
 import ./venue { Venue }
 

@@ -5,7 +5,7 @@ test "a chick that has slept through the rain is led out along its lane, without
   for _ in 0..6000 { climb.advance(none) }
   lead_out(edit climb, copy climb.burrow.course.lane)
   expect climb.is_out() and climb.risen_cm() == 150
-  expect climb.record.count(:dozed_off) == 1 and climb.record.count(:tired) == 1
+  expect climb.log.count(:dozed_off) == 1 and climb.log.count(:tired) == 1
 }
 
 // The claims are only about calls that return, and this shows that they do.
@@ -15,5 +15,5 @@ test "on any ground, a chick that's led astray is rescued" (
   errands: Errands,
 ) {
   set_time_limit(120s)
-  expect rescued_after(venue, seed, lures_for(errands)).record.count(:surfaced) == 1
+  expect rescued_after(venue, seed, lures_for(errands)).log.count(:surfaced) == 1
 }

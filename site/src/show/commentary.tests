@@ -7,10 +7,10 @@ import ../notebook/helpers as notes { a_plod, binder_of }
 import ../notebook/page { Account, Page }
 import ../rules/chance
 import ../rules/climb { Climb }
+import ../rules/climb_log { Foot, Happening }
 import ../rules/grid { Spot }
 import ../rules/helpers { lures_for }
 import ../rules/neighbors { Nest }
-import ../rules/record { Foot, Happening }
 import ../rules/reel { Highlight }
 import ../rules/venue { Venue }
 import ./coverage { Coverage }
@@ -27,16 +27,15 @@ fn height_of(its: Climb) -> Text {
 }
 
 fn grains_of(ours: Climb, foot: Foot) -> Text {
-  ours.record.kicks().sum(kick => if kick.foot == foot { kick.grains } else { 0 }).with_commas()
+  ours.log.kicks().sum(kick => if kick.foot == foot { kick.grains } else { 0 }).with_commas()
 }
 
 fn finish_of(its: Climb) -> Text {
-  stopwatch(its.record.tick_of(:surfaced) else panic("that chick isn't out"))
+  stopwatch(its.log.tick_of(:surfaced) else panic("that chick isn't out"))
 }
 
 fn last_nap(ours: Climb) -> Text {
-  naps =
-    ours.record.events.filter_map(it => if it.what is :woke(slept) { slept / 30 } else { none })
+  naps = ours.log.events.filter_map(it => if it.what is :woke(slept) { slept / 30 } else { none })
   seconds = naps.last_where(it => it > 0) else panic("it hasn't woken from a nap")
   seconds.with_noun("second", "seconds")
 }
@@ -46,12 +45,12 @@ fn named_in(line: Str, nests: [Nest]) -> read Climb {
 }
 
 fn split_facts(cm: Int, line: Str, ours: Climb, nests: [Nest]) -> List<Text> {
-  tick = ours.record.tick_of(:passed(cm)) else panic("it hasn't got that far")
+  tick = ours.log.tick_of(:passed(cm)) else panic("it hasn't got that far")
   var facts: List<Text> = ["{cm} centimeters", stopwatch(tick)]
-  quickest = nests.filter_map(nest => nest.climb.record.tick_of(:passed(cm))).min() else (tick + 1)
+  quickest = nests.filter_map(nest => nest.climb.log.tick_of(:passed(cm))).min() else (tick + 1)
   expect line.contains("ahead of every nest") == (tick < quickest)
   if tick < quickest { return facts }
-  expect named_in(line, nests).record.tick_of(:passed(cm)) == quickest
+  expect named_in(line, nests).log.tick_of(:passed(cm)) == quickest
   gap = tick / 30 - quickest / 30
   if gap > 0 { facts.push(gap.with_noun("second", "seconds")) }
   facts
@@ -59,8 +58,8 @@ fn split_facts(cm: Int, line: Str, ours: Climb, nests: [Nest]) -> List<Text> {
 
 // The figures that a live line has to give. A line that isn't known here may give none.
 fn facts_for(line: Str, ours: Climb, nests: [Nest]) -> List<Text> {
-  kicks = ours.record.kicks().size.with_noun("kick", "kicks")
-  (yawns, naps) = (ours.record.yawns().size, ours.record.count(:dozed_off))
+  kicks = ours.log.kicks().size.with_noun("kick", "kicks")
+  (yawns, naps) = (ours.log.yawns().size, ours.log.count(:dozed_off))
   if line.contains("of ash to go") { return ["150 centimeters"] }
   if line.contains("Nap number") { return ["{naps}"] }
   if line.contains("gone for the nap") { return [height_of(ours)] }
@@ -87,7 +86,7 @@ fn says_any(line: Str, phrases: [Str]) -> Bool { phrases.any(phrase => line.cont
 
 // News may wait a few seconds, and then be in the second line of its exchange.
 fn has_just(ours: Climb, what: Happening) -> Bool {
-  ours.record.events.any(event => event.what == what and ours.tick - event.tick < 12 * 30)
+  ours.log.events.any(event => event.what == what and ours.tick - event.tick < 12 * 30)
 }
 
 fn expect_true(line: Str, ours: Climb, nests: [Nest]) {
@@ -167,12 +166,12 @@ fn marks_of(climb: Account) -> List<(Int, Text)?> {
 }
 
 fn marks_so_far(ours: Climb) -> List<(Int, Text)?> {
-  naps = ours.record.events.filter_map(it => if it.what is :woke(slept) { slept } else { none })
+  naps = ours.log.events.filter_map(it => if it.what is :woke(slept) { slept } else { none })
   marks_of(Account {
     ..a_plod(ours.venue),
-    seconds: ours.record.tick_of(:surfaced).map(tick => tick / 30) else 99_999,
-    best_kick: ours.record.kicks().map(kick => Size(kick.grains)).max(),
-    widest_yawn: ours.record.yawns().map(yawn => Size(yawn.degrees)).max(),
+    seconds: ours.log.tick_of(:surfaced).map(tick => tick / 30) else 99_999,
+    best_kick: ours.log.kicks().map(kick => Size(kick.grains)).max(),
+    widest_yawn: ours.log.yawns().map(yawn => Size(yawn.degrees)).max(),
     longest_nap: naps.map(slept => Size(slept / 30)).max(),
   })
 }
@@ -203,7 +202,7 @@ fn Historian.expect_true_of(self, named: Page, line: Str, ours: Climb) {
     expect (line, kinds.size) == (line, 1)
   } else if says_any(line, ["ahead of", "behind", "level with"]) {
     (cm, quickest) = @split
-    tick = ours.record.tick_of(:passed(cm)) else panic("it hasn't got that far")
+    tick = ours.log.tick_of(:passed(cm)) else panic("it hasn't got that far")
     gap = tick / 30 - if cm == 50 { theirs.first_split } else { theirs.second_split }
     expect quickest == named and line.contains("level") == (gap == 0)
     expect line.contains("ahead") == (gap < 0) and line.contains("behind") == (gap > 0)

@@ -10,10 +10,10 @@ import ../notebook/page { Page }
 import ../notebook/records { Contest }
 import ../picture/shot { Lens, Shot }
 import ../rules/climb { Climb }
+import ../rules/climb_log { Event, ticks_per_second }
 import ../rules/grid { Spot }
 import ../rules/guide { Guide }
 import ../rules/neighbors { Nest }
-import ../rules/record { Event, ticks_per_second }
 import ../rules/reel { Category, Reel, category_of }
 import ../rules/steering
 import ../rules/tape { Tape }
@@ -51,8 +51,8 @@ pub type Coverage {
 }
   claim @tape.live.is_buried_or_out() and identical(@guide.laid_out, @tape.live.burrow.course)
   claim is_shown_the_way(@tape.live, @hint)
-  // Every highlight and replay is from this climb, and no feat in its record beats the highlight.
-  claim @reel.is_cut_from(@tape) and @reel.has_the_best(@tape.live.record.events, @tape.live.tick)
+  // Every highlight and replay is from this climb, and no feat in its log beats the highlight.
+  claim @reel.is_cut_from(@tape) and @reel.has_the_best(@tape.live.log.events, @tape.live.tick)
   claim if @replay is some(playing) { @tape.has_filmed(playing.highlight.clip) }
   claim if @segment == :results { @has_shown_result }
   claim if @segment == :lobby { not @has_shown_result }
@@ -136,18 +136,18 @@ pub fn Coverage.advance(edit self, seconds: F64, lead: Lead) {
 fn Coverage.tick(edit self, lead: Lead) {
   claim keeps_the_chalk(old @hint, @tape.live, @hint)
 
-  already_heard = @tape.live.record.events.size
+  already_heard = @tape.live.log.events.size
   @tape.advance(match lead {
     :coaxed(lure) => lure
     :by_instinct => @instinct()
   })
 
-  fresh: List<Event> = @tape.live.record.events[already_heard..]
+  fresh: List<Event> = @tape.live.log.events[already_heard..]
   revise_hint(edit @hint, @guide, @tape.live, fresh)
   @booking.take_notes(@tape.live, @nests)
   improved = @reel.watch(@tape)
   @tick_neighbors()
-  for event in fresh { @cover(event) }
+  for event in fresh { @comment_on(event) }
   for category in improved {
     if contest_for(category) is some(contest) { @director.hear(:record(contest), @tape.live.tick) }
     if category is :kick | :yawn { @director.hear(:new_best(category), @tape.live.tick) }
@@ -174,7 +174,7 @@ fn Coverage.lens(self) -> Lens {
 }
 
 // Only the start and the finish are worth interrupting someone for.
-fn Coverage.cover(edit self, event: Event) {
+fn Coverage.comment_on(edit self, event: Event) {
   match event.what {
     :hatched => @say(calls.start(@tape.live))
     :broke_through => {

@@ -1,9 +1,9 @@
 import ../booth/friendship
 import ../booth/helpers as booth { facts_in }
 import ../notebook/helpers as notes { binder_of }
+import ../rules/climb_log { clock }
 import ../rules/grid
 import ../rules/helpers { in_the_sky, loose_over_air }
-import ../rules/record { clock }
 import ./helpers as show { begun }
 
 fn Coverage.run(edit self, seconds: Int, lead: Lead) {
@@ -24,7 +24,7 @@ test "a broadcast runs from the egg through each highlight to the sign-off, with
 
   expect coverage.segment == :results
   expect shown.size == 6 and shown.first() == :hatch and shown.last() == :shake
-  log = coverage.tape.live.record
+  log = coverage.tape.live.log
   expect coverage.has_said("In {clock(log.tick_of(:surfaced) else 0)}.")
   expect coverage.has_said("{log.kicks().size} kicks, {log.count(:dozed_off)} naps, one bird.")
   expect coverage.has_said("{log.best_kick()?.grains else 0} grains")
@@ -104,7 +104,7 @@ test "the frame rate makes no difference to the climb" {
   var slow = begun(:black_beach, 1), quick = begun(:black_beach, 1)
   slow.run(20, :by_instinct)
   for _ in 0..20 * 128 { quick.advance(1.0 / 128.0, :by_instinct) }
-  expect slow.tape.live.record == quick.tape.live.record
+  expect slow.tape.live.log == quick.tape.live.log
 }
 
 test "no ash hangs in the sky behind the result, and there's as much as at the egg" {
@@ -139,7 +139,7 @@ test "a seam that has been dammed is called and replayed, but nobody says that i
 
   // The first seam lies within 130 rows of the egg.
   expect coverage.packed_sand(130) == still_packed
-  expect coverage.tape.live.record.count(:opened_seam) == opened and coverage.has_said(summary)
+  expect coverage.tape.live.log.count(:opened_seam) == opened and coverage.has_said(summary)
   expect coverage.has_said("Fine sand") and coverage.has_said("At 0:15")
   expect not coverage.has_said("end to end") and not coverage.has_said("whole seam")
   if venue == :black_beach { expect coverage.has_said("168 kicks, 2 naps") }
@@ -164,6 +164,6 @@ test "however often they're watched, a left-footed kick stays left and a seam st
 
 test "the second split is set against Cinder's second, and not its first" {
   coverage = just_watched(:warm_slope, 1)
-  expect coverage.nests[0].climb.record.tick_of(:passed(100)).map(clock) == "1:24"
+  expect coverage.nests[0].climb.log.tick_of(:passed(100)).map(clock) == "1:24"
   expect coverage.has_said("Through 100 centimeters in 1:42. That’s 18 seconds behind Cinder.")
 }

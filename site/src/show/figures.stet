@@ -1,10 +1,10 @@
-// The scoreboard's figures, all read from the climbs' own records or from an earlier chick's page.
+// The scoreboard's figures, all read from the climbs' own logs or from an earlier chick's page.
 import fields { Fields }
 import ../notebook/page { Page, time }
 import ../notebook/records
 import ../rules/climb { Climb }
+import ../rules/climb_log { Happening, clock }
 import ../rules/neighbors { Nest }
-import ../rules/record { Happening, clock }
 
 pub const our_name = "Our chick"
 
@@ -43,7 +43,7 @@ pub fn quickest_of(all_earlier: [Page]) -> List<Standing> {
   ]
 }
 
-fn time_of(its: Climb, what: Happening) -> Text { its.record.tick_of(what).map(clock) else "–" }
+fn time_of(its: Climb, what: Happening) -> Text { its.log.tick_of(what).map(clock) else "–" }
 
 pub fn markers(ours: Climb, nests: [Nest]) -> List<Marker> {
   for_each_nest(ours, nests, (name, its) => {
@@ -52,7 +52,7 @@ pub fn markers(ours: Climb, nests: [Nest]) -> List<Marker> {
 }
 
 pub fn statistics(ours: Climb) -> List<Figure> {
-  log = ours.record
+  log = ours.log
   [
     Figure { label: "Kicks", value: log.kicks().size.with_commas() },
     Figure { label: "Grains moved", value: log.grains_moved().with_commas() },

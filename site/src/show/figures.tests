@@ -1,18 +1,18 @@
 import ../booth/analysis
 import ../rules/climb { Activity }
+import ../rules/climb_log { Foot }
 import ../rules/course { Kind }
 import ../rules/grid { Spot }
 import ../rules/ground { Ground }
 import ../rules/guide { Guide }
 import ../rules/helpers { Errands, coaxed_or_guided, kind_at, lures_for }
 import ../rules/neighbors
-import ../rules/record { Foot }
 import ../rules/reel { Reel }
 import ../rules/steering
 import ../rules/tape { Tape }
 import ../rules/venue { Venue }
 
-// A second scorer, who never sees the record, and counts only what the chick is seen to do.
+// A second scorer, who never sees the log, and counts only what the chick is seen to do.
 type Scorer {
   grains_by_kick: List<Int> = [],
   feet: List<Foot> = [],
@@ -110,7 +110,7 @@ fn Scorer.expect_to_agree(self, ours: Climb) {
   // These are only heard from the commentators.
   by_the_left =
     List.filled_by(@feet.size, i => if @feet[i] == :left { @grains_by_kick[i] } else { 0 }).sum()
-  expect ours.record.grains_by(:left) == by_the_left and ours.record.yawns().size == @yawns
+  expect ours.log.grains_by(:left) == by_the_left and ours.log.yawns().size == @yawns
 }
 
 test "however the chick is led or left to doze, the scorer agrees all the way up" (
@@ -210,7 +210,7 @@ fn expect_true_seams(venue: Venue, seed: Int, errands: [u16]) {
   var ours = Climb(venue, seed), judge = SeamJudge(ours.burrow.ground)
   watch_climb(edit ours, errands, (now, _) => {
     judge.watch(now)
-    expect now.record.count(:opened_seam) == judge.opened.size
+    expect now.log.count(:opened_seam) == judge.opened.size
   })
 
   // Each seam runs right across the ground, so there's no way around one.
@@ -267,11 +267,11 @@ test "a chick that's tired isn't marked or called asleep, and its yawn is counte
 
 test "a kick that moves nothing is on the board as a 0, but it's no highlight and sets no record" {
   var film = Tape(Climb(:warm_slope, 1)), reel = Reel()
-  while film.live.record.kicks().is_empty() {
+  while film.live.log.kicks().is_empty() {
     film.advance(if film.live.activity == :resting { grid.egg.moved(0, -50) } else { none })
     _ = reel.watch(film)
   }
 
   expect figure(film.live, "Kicks") == "1" and figure(film.live, "Best kick") == "0"
-  expect reel.best(:kick) is none and records.Contest.kick.feat_in(film.live.record) is none
+  expect reel.best(:kick) is none and records.Contest.kick.feat_in(film.live.log) is none
 }

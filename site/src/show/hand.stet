@@ -29,7 +29,7 @@ pub type Hand {
   pressed: Pointer? = none,
   arrows: List<Arrow> = [],
 }
-  claim every method except [press, release, lose_pointer] { @pressed == old @pressed }
+  claim every method except [press, release, cancel] { @pressed == old @pressed }
 
 pub fn Hand.new() -> Hand { Hand {} }
 
@@ -73,7 +73,7 @@ pub fn Hand.release(edit self, who: Pointer) {
   if @heeds(who) { @pressed = none }
 }
 
-pub fn Hand.lose_pointer(edit self, who: Pointer) {
+pub fn Hand.cancel(edit self, who: Pointer) {
   claim if is_a_bystander(old self, who) { identical(self, old self) } else { @pressed is none }
 
   if @heeds(who) { self = Hand { arrows: @arrows } }

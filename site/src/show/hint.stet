@@ -1,9 +1,9 @@
 // The way around an obstacle, which Win chalks up when the chick gets stuck.
 import ../rules/climb { Climb }
+import ../rules/climb_log { Event }
 import ../rules/course { breakthrough_row }
 import ../rules/grid { Spot }
 import ../rules/guide { Guide, leads_up }
-import ../rules/record { Event }
 
 pub data Hint { route: List<Spot>, tick: Int }
 

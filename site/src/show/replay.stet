@@ -2,7 +2,7 @@
 import ../picture/geometry { progress }
 import ../picture/shot { Lens, Shot }
 import ../rules/climb { kick_ticks }
-import ../rules/record { ticks_per_second }
+import ../rules/climb_log { ticks_per_second }
 import ../rules/reel { Feat, Highlight }
 
 const chalking_seconds = 2.6

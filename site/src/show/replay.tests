@@ -8,7 +8,7 @@ test "at any frame rate, a yawn is held for the chalk with the beak at the angle
   var replay = Replay(reel.best(:yawn) else panic("it has just yawned"))
   frame = each(0.25, 1.0 / 60.0, 1.0 / 144.0)
   while replay.chalked() < 1.0 { replay.advance(frame) }
-  degrees = film.live.record.yawns()[0].degrees
+  degrees = film.live.log.yawns()[0].degrees
   expect replay.shot.puppet.pose.gape.to_degrees().is_near(F64(degrees), 0.5)
   expect replay.highlight.feat.measure() == "{degrees}°"
   while not replay.is_over() { replay.advance(frame) }

@@ -3,11 +3,11 @@ import ../notebook/page { Account, Cell }
 import ../notebook/records { Contest }
 import ../notebook/trail { Trail }
 import ../rules/climb { Climb }
+import ../rules/climb_log { Happening, ticks_per_second }
 import ../rules/neighbors { Nest }
-import ../rules/record { Happening, ticks_per_second }
 
 pub fn account_of(ours: Climb, nests: [Nest], pencil: Trail) -> Account {
-  log = ours.record
+  log = ours.log
   seconds = seconds_to(ours, :surfaced)
   finishes = nests.filter_map(nest => finish_by(nest, seconds))
   Account {
@@ -28,7 +28,7 @@ pub fn account_of(ours: Climb, nests: [Nest], pencil: Trail) -> Account {
 }
 
 fn seconds_to(its: Climb, what: Happening) -> Size {
-  (its.record.tick_of(what) else panic("a chick that's out has got that far")) / ticks_per_second
+  (its.log.tick_of(what) else panic("a chick that's out has got that far")) / ticks_per_second
 }
 
 // A page never changes, and a neighbor may yet surface within the same second as ours. Nothing that

@@ -47,7 +47,7 @@ test "a place is shared to the last tick of the second, though the neighbor isn'
   expect (climb.place, climb.is_place_shared) == (1, true)
 }
 
-// A scorer who never sees the record, and looks after each tick.
+// A scorer who never sees the log, and looks after each tick.
 type Onlooker {
   been: Set<Spot> = Set.of([grid.egg]),
   seconds_to: Map<Int, Int> = Map(),
@@ -92,7 +92,7 @@ test "however the chick is led, its page agrees with an onlooker, and with the s
   expect board.get("Widest yawn") == "{climb.widest_yawn else 0}°"
 
   on_air.advance(2.0, :by_instinct)
-  others = on_air.nests.filter_map(nest => nest.climb.record.tick_of(:surfaced)).map(it => it / 30)
+  others = on_air.nests.filter_map(nest => nest.climb.log.tick_of(:surfaced)).map(it => it / 30)
   expect climb.place == 1 + others.count(theirs => theirs < climb.seconds)
   expect climb.is_place_shared == others.has(climb.seconds)
 }

@@ -29,11 +29,11 @@ pub fn press_pointer(event: PointerEvent) {
 pub fn release_pointer(event: PointerEvent) { @hand.release(pointer_of(event)) }
 
 // A finger leaves the picture whenever it's lifted, and a tap should still leave its lure behind.
-pub fn lose_pointer(event: PointerEvent) {
+pub fn leave_picture(event: PointerEvent) {
   if not event.touch and not event.pen { cancel_pointer(event) }
 }
 
-pub fn cancel_pointer(event: PointerEvent) { @hand.lose_pointer(pointer_of(event)) }
+pub fn cancel_pointer(event: PointerEvent) { @hand.cancel(pointer_of(event)) }
 
 pub fn press_key(event: KeyEvent) {
   arrow = arrow_for(event.key) else return

@@ -1,5 +1,5 @@
 // The frames and the titles around a replay.
-import ../rules/record { clock }
+import ../rules/climb_log { clock }
 import ../rules/reel { category_of }
 import ../state/broadcast
 import ./screens { ReplayScreen }

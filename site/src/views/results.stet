@@ -1,7 +1,7 @@
 // The closing screen, from which any highlight can be seen again.
 import icons { Icon }
 import ../notebook/notebook { Entry }
-import ../rules/record { clock }
+import ../rules/climb_log { clock }
 import ../rules/reel { category_of }
 import ../rules/venue { Venue }
 import ../show/fair_copy

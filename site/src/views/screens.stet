@@ -20,7 +20,7 @@ pub view MainScreen() {
     on.pointerdown={coaxing.press_pointer(event)}
     on.pointerup={coaxing.release_pointer(event)}
     on.pointercancel={coaxing.cancel_pointer(event)}
-    on.pointerleave={coaxing.lose_pointer(event)}
+    on.pointerleave={coaxing.leave_picture(event)}
   ></canvas>
 }
 

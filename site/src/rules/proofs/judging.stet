@@ -12,7 +12,7 @@ spec fn happening_of(feat: Feat) -> Happening {
   }
 }
 
-// The first and last ticks that a viewer has to see, counted from the feat's entry in the record.
+// The first and last ticks that a viewer has to see, counted from the feat's entry in the log.
 // They take in the shell's bursting, all of a kick or a yawn, a nap's last second, a seam's first
 // two, and the shake from its first tenth of a second on.
 spec fn span_of(feat: Feat) -> (Int, Int) {
@@ -28,7 +28,7 @@ spec fn span_of(feat: Feat) -> (Int, Int) {
 
 spec fn Highlight.shows_its_feat(self) -> Bool {
   (span, ending) = (span_of(@feat), @clip.last_frame())
-  (any event in ending.record.events { event.tick == @tick and event.what == happening_of(@feat) })
+  (any event in ending.log.events { event.tick == @tick and event.what == happening_of(@feat) })
     and @clip.frame.tick <= max(@tick + span.0, 0)
     and ending.tick >= @tick + span.1
 }

@@ -1,14 +1,14 @@
-// What a tick may put in the record, and what it has to.
+// What a tick may put in the log, and what it has to.
 part of climb
 
 spec fn reports_truly(before: Climb, after: Climb) -> Bool {
-  after.record.carries_on(before.record, after.tick)
-    and every i in before.record.events.size..after.record.events.size {
-      is_true_to(after.record.events[i].what, before.activity, after.tick - before.activity_began)
+  after.log.carries_on(before.log, after.tick)
+    and every i in before.log.events.size..after.log.events.size {
+      is_true_to(after.log.events[i].what, before.activity, after.tick - before.activity_began)
     }
 }
 
-// A feat is only recorded of a chick that has been doing that very thing, for `ticks` ticks.
+// A feat is only logged of a chick that has been doing that very thing, for `ticks` ticks.
 spec fn is_true_to(what: Happening, doing: Activity, ticks: Int) -> Bool {
   match what {
     :hatched => doing == :hatching
@@ -23,8 +23,8 @@ spec fn is_true_to(what: Happening, doing: Activity, ticks: Int) -> Bool {
 spec fn reports_if_stuck(before: Climb, after: Climb) -> Bool {
   if after.is_stuck and not after.is_out() {
     (before.is_stuck and after.burrow.chick == before.burrow.chick)
-      or any i in before.record.events.size..after.record.events.size {
-        after.record.events[i].what == :got_stuck
+      or any i in before.log.events.size..after.log.events.size {
+        after.log.events[i].what == :got_stuck
       }
   }
 }

@@ -27,54 +27,54 @@ pub type Happening =
 
 pub data Event { tick: Int, what: Happening }
 
-pub type Record { pub readonly events: List<Event> = [] }
+pub type ClimbLog { pub readonly events: List<Event> = [] }
 
-pub fn Record.new() -> Record { Record {} }
+pub fn ClimbLog.new() -> ClimbLog { ClimbLog {} }
 
-// This is the only way to change a record, so the past is never rewritten.
-pub fn Record.add(edit self, tick: Int, what: Happening) {
+// This is the only way to change a log, so the past is never rewritten.
+pub fn ClimbLog.add(edit self, tick: Int, what: Happening) {
   claim @events == old @events + [Event { tick, what }]
 
   @events.push(Event { tick, what })
 }
 
-pub spec fn Record.is_in_order(self, now: Int) -> Bool {
+pub spec fn ClimbLog.is_in_order(self, now: Int) -> Bool {
   every later in 0..@events.size {
     @events[later].tick <= now and every i in 0..later { @events[i].tick <= @events[later].tick }
   }
 }
 
 // Nothing has changed since `before`, except that some events have been added at the tick `now`.
-pub spec fn Record.carries_on(self, before: Record, now: Int) -> Bool {
+pub spec fn ClimbLog.carries_on(self, before: ClimbLog, now: Int) -> Bool {
   before.events.size <= @events.size and every i in 0..@events.size {
     if i < before.events.size { @events[i] == before.events[i] } else { @events[i].tick == now }
   }
 }
 
-pub fn Record.count(self, what: Happening) -> Int { @events.count(event => event.what == what) }
+pub fn ClimbLog.count(self, what: Happening) -> Int { @events.count(event => event.what == what) }
 
-pub fn Record.tick_of(self, what: Happening) -> Int? {
+pub fn ClimbLog.tick_of(self, what: Happening) -> Int? {
   @events.first_where(event => event.what == what)?.tick
 }
 
-pub fn Record.kicks(self) -> List<Kick> {
+pub fn ClimbLog.kicks(self) -> List<Kick> {
   @events.filter_map(event => if event.what is :kicked(kick) { kick } else { none })
 }
 
-pub fn Record.yawns(self) -> List<Yawn> {
+pub fn ClimbLog.yawns(self) -> List<Yawn> {
   @events.filter_map(event => if event.what is :yawned(yawn) { yawn } else { none })
 }
 
-pub fn Record.grains_moved(self) -> Int { @kicks().sum(kick => kick.grains) }
+pub fn ClimbLog.grains_moved(self) -> Int { @kicks().sum(kick => kick.grains) }
 
-pub fn Record.grains_by(self, foot: Foot) -> Int {
+pub fn ClimbLog.grains_by(self, foot: Foot) -> Int {
   @kicks().filter(kick => kick.foot == foot).sum(kick => kick.grains)
 }
 
-pub fn Record.best_kick(self) -> Kick? { @kicks().max_by(kick => kick.grains) }
+pub fn ClimbLog.best_kick(self) -> Kick? { @kicks().max_by(kick => kick.grains) }
 
 // This includes a nap that's still going on at the tick `now`.
-pub fn Record.ticks_asleep(self, now: Int) -> Int {
+pub fn ClimbLog.ticks_asleep(self, now: Int) -> Int {
   var total = 0
   for event in @events {
     if event.what == :dozed_off { total += now - event.tick }
