@@ -1,11 +1,12 @@
 // Decides what the commentators take up next. They finish one exchange before they begin another,
 // and let a thing go by if its moment has passed.
 import ../notebook/binder { History }
-import ../notebook/records { Contest }
+import ../notebook/records { contest_in }
 import ../rules/climb { Climb, course_cm }
 import ../rules/climb_log { Happening, ticks_per_second }
 import ../rules/neighbors { Neighbor, Nest }
 import ../rules/reel { Category }
+import ../rules/skill { Skill }
 import ./analysis
 import ./calls
 import ./captions { Captions, Exchange }
@@ -16,7 +17,7 @@ pub type News =
   | ours(Happening)
   | neighbor_out(Neighbor)
   | new_best(Category)
-  | record(Contest)
+  | record(Skill)
   | the_feet
 
 pub type Cue = say(Exchange) | replay(Category)
@@ -188,8 +189,9 @@ fn Director.cue_for(edit self, item: Item, ours: Climb, nests: [Nest], history: 
       @tributes += 1
       :say(analysis.on_the_feet(ours.seed + @tributes))
     }
-    :record(contest) => {
-      beaten = try records.beaten_by(try contest.feat_in(ours.log), contest, history.all_earlier)
+    :record(skill) => {
+      figure = try skill.feat_in(ours.log)
+      beaten = try records.beaten_by(figure, contest_in(skill), history.all_earlier)
       @records_called += 1
       :say(memories.record_beaten(beaten, ours.seed + @records_called))
     }

@@ -5,9 +5,10 @@
 // line says how a record stands, and the rest are true for good. A page may be torn out between two
 // lines too, so a line that speaks of one has other words for that.
 import ../notebook/page { Page, time }
-import ../notebook/records { Beaten, Contest }
+import ../notebook/records { Beaten }
 import ../rules/chance
 import ../rules/climb_log { ticks_per_second }
+import ../rules/skill { Skill }
 import ./captions { Exchange, Line, in_turn, sione, win }
 
 // A later chick may have lost its page, so nobody says that this one was the last.
@@ -165,7 +166,7 @@ pub fn reminiscence(pages_left: [Page], turn: Int) -> Exchange {
   if climb.best_kick is some(grains) {
     memories.push([
       sione(
-        "{name} once moved {Contest.kick.measure(grains)} with one kick. I felt it in the flask."
+        "{name} once moved {Skill.kick.measure(grains)} with one kick. I felt it in the flask."
       ),
       win("The story grows, but I do check the figure."),
     ])
@@ -173,14 +174,14 @@ pub fn reminiscence(pages_left: [Page], turn: Int) -> Exchange {
 
   if climb.widest_yawn is some(degrees) {
     memories.push([
-      sione("I often think of {name}’s yawn. {Contest.yawn.measure(degrees)}."),
+      sione("I often think of {name}’s yawn. {Skill.yawn.measure(degrees)}."),
       win("I know you do. I can hear your jaw."),
     ])
   }
 
   if climb.longest_nap is some(seconds) {
     memories.push([
-      win("{name} once slept for {Contest.nap.measure(seconds)}, on this very ground."),
+      win("{name} once slept for {Skill.nap.measure(seconds)}, on this very ground."),
       sione("And we never said a word. One of our best talks."),
     ])
   }

@@ -1,15 +1,21 @@
 // A ground's four records. They're worked out from its pages each time they're asked for, so
 // there's no second copy to drift from those.
-import ../rules/climb_log { ClimbLog, ticks_per_second }
+import ../rules/skill { Skill }
 import ./page { Account, Page }
 
 part proofs/ranking
 
-pub table Contest | title: Str {
-  time            | "Quickest climb"
-  kick            | "Best kick"
-  yawn            | "Widest yawn"
-  nap             | "Longest nap"
+pub table Contest | title: Str       | skill: Skill? {
+  time            | "Quickest climb" | none
+  kick            | Skill.kick.title | :kick
+  yawn            | Skill.yawn.title | :yawn
+  nap             | Skill.nap.title  | :nap
+}
+
+pub table contest_in(skill: Skill) -> Contest {
+  :kick => :kick
+  :yawn => :yawn
+  :nap  => :nap
 }
 
 pub fn Contest.figure_of(self, climb: Account) -> Size? {
@@ -21,25 +27,8 @@ pub fn Contest.figure_of(self, climb: Account) -> Size? {
   }
 }
 
-// A climb's best kick, yawn or nap so far. A nap of under a second is no feat.
-pub fn Contest.feat_in(self, log: ClimbLog) -> Size? {
-  figures = log.events.filter_map(event => match (self, event.what) {
-    (:kick, :kicked(kick)) => Size(kick.grains)
-    (:yawn, :yawned(yawn)) => Size(yawn.degrees)
-    (:nap, :woke(slept)) => Size(slept / ticks_per_second)
-    else => none
-  })
-
-  figures.filter(figure => figure > 0).max()
-}
-
 pub fn Contest.measure(self, figure: Size) -> Text {
-  match self {
-    :time => page.time(figure)
-    :kick => figure.with_noun("grain", "grains")
-    :yawn => "{figure}°"
-    :nap => figure.with_noun("second", "seconds")
-  }
+  if @skill is some(scored) { scored.measure(figure) } else { page.time(figure) }
 }
 
 // The lower rank is the better.

@@ -71,8 +71,6 @@ pub fn ClimbLog.grains_by(self, foot: Foot) -> Int {
   @kicks().filter(kick => kick.foot == foot).sum(kick => kick.grains)
 }
 
-pub fn ClimbLog.best_kick(self) -> Kick? { @kicks().max_by(kick => kick.grains) }
-
 // This includes a nap that's still going on at the tick `now`.
 pub fn ClimbLog.ticks_asleep(self, now: Int) -> Int {
   var total = 0

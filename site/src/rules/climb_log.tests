@@ -1,13 +1,13 @@
 test "the figures add up the kicks" {
   var log = ClimbLog()
-  expect log.best_kick() is none and log.grains_moved() == 0
+  expect log.kicks() == [] and log.grains_moved() == 0
   log.add(10, :kicked(Kick { foot: :left, grains: 100 }))
   log.add(20, :kicked(Kick { foot: :right, grains: 250 }))
   log.add(25, :opened_seam)
   log.add(30, :kicked(Kick { foot: :left, grains: 7 }))
   expect log.kicks().size == 3 and log.grains_moved() == 357
   expect log.grains_by(:left) == 107
-  expect log.best_kick() == Kick { foot: :right, grains: 250 }
+  expect log.kicks()[1] == Kick { foot: :right, grains: 250 }
 }
 
 test "time asleep includes the nap in progress" {

@@ -2,17 +2,18 @@
 // however long the climb takes.
 import ./climb { Climb, kick_ticks }
 import ./climb_log { Event, Happening, Kick, Yawn, ticks_per_second }
+import ./skill { Skill }
 import ./tape { Clip, Tape, longest_clip }
 
 part proofs/judging
 
-pub table Category | title: Str {
-  hatch            | "The hatch"
-  kick             | "Best kick"
-  yawn             | "Widest yawn"
-  nap              | "Longest nap"
-  seam             | "First seam"
-  shake            | "The shake"
+pub table Category | title: Str       | skill: Skill? {
+  hatch            | "The hatch"      | none
+  kick             | Skill.kick.title | :kick
+  yawn             | Skill.yawn.title | :yawn
+  nap              | Skill.nap.title  | :nap
+  seam             | "First seam"     | none
+  shake            | "The shake"      | none
 }
 
 pub type Feat = hatch | kick(Kick) | yawn(Yawn) | nap(ticks: Int) | seam | shake
@@ -39,14 +40,7 @@ fn Feat.score(self) -> Int {
   }
 }
 
-pub fn Feat.measure(self) -> Text? {
-  match self {
-    :kick(_) => @score().with_noun("grain", "grains")
-    :yawn(_) => "{@score()}°"
-    :nap(_) => @score().with_noun("second", "seconds")
-    else => none
-  }
-}
+pub fn Feat.measure(self) -> Text? { (try category_of(self).skill).measure(@score()) }
 
 pub data Highlight { feat: Feat, tick: Int, clip: Clip }
 

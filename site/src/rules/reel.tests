@@ -18,9 +18,11 @@ fn filmed(seed: Int) -> (Tape, Reel) {
   (film, reel)
 }
 
+fn best_kick_in(film: Tape) -> Kick? { film.live.log.kicks().max_by(kick => kick.grains) }
+
 test "the best kick's clip shows that foot moving that many grains" {
   (film, reel) = filmed(each(0..4))
-  best = film.live.log.best_kick() else panic("it never kicked")
+  best = best_kick_in(film) else panic("it never kicked")
   var highlight = copy reel.best(:kick) else panic("no kick was kept")
   expect highlight.feat == :kick(best)
 
@@ -109,6 +111,6 @@ test "however the chick is led, each highlight can be seen in its own clip" (
   (film, reel) = filmed_to_the_end(venue, seed, errands)
   for highlight in reel.highlights { expect_to_see(highlight) }
   expect [Category.hatch, :kick, :seam, :shake].all(it => reel.best(it) is not none)
-  expect reel.best(:kick)?.feat.score() == film.live.log.best_kick()?.grains
+  expect reel.best(:kick)?.feat.score() == best_kick_in(film)?.grains
   expect reel.best(:seam)?.tick == film.live.log.tick_of(:opened_seam)
 }

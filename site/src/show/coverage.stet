@@ -7,7 +7,7 @@ import ../booth/reviews
 import ../notebook/binder { Binder, History }
 import ../notebook/notebook { Entry }
 import ../notebook/page { Page }
-import ../notebook/records { Contest }
+import ../notebook/records { contest_in }
 import ../picture/shot { Lens, Shot }
 import ../rules/climb { Climb }
 import ../rules/climb_log { Event, ticks_per_second }
@@ -149,7 +149,7 @@ fn Coverage.tick(edit self, lead: Lead) {
   @tick_neighbors()
   for event in fresh { @comment_on(event) }
   for category in improved {
-    if contest_for(category) is some(contest) { @director.hear(:record(contest), @tape.live.tick) }
+    if category.skill is some(skill) { @director.hear(:record(skill), @tape.live.tick) }
     if category is :kick | :yawn { @director.hear(:new_best(category), @tape.live.tick) }
   }
 }

@@ -27,7 +27,7 @@ test "a broadcast runs from the egg through each highlight to the sign-off, with
   log = coverage.tape.live.log
   expect coverage.has_said("In {clock(log.tick_of(:surfaced) else 0)}.")
   expect coverage.has_said("{log.kicks().size} kicks, {log.count(:dozed_off)} naps, one bird.")
-  expect coverage.has_said("{log.best_kick()?.grains else 0} grains")
+  expect coverage.has_said("{log.kicks().map(kick => kick.grains).max() else 0} grains")
   for nest in coverage.nests {
     expect coverage.has_said("{nest.who.title} has surfaced, in {clock(nest.climb.time())}.")
   }

@@ -5,6 +5,7 @@ import ../notebook/records
 import ../rules/climb { Climb }
 import ../rules/climb_log { Happening, clock }
 import ../rules/neighbors { Nest }
+import ../rules/skill { Skill }
 
 pub const our_name = "Our chick"
 
@@ -53,15 +54,16 @@ pub fn markers(ours: Climb, nests: [Nest]) -> List<Marker> {
 
 pub fn statistics(ours: Climb) -> List<Figure> {
   log = ours.log
+  (kick, yawn) = (Skill.kick.best_in(log), Skill.yawn.best_in(log))
   [
     Figure { label: "Kicks", value: log.kicks().size.with_commas() },
     Figure { label: "Grains moved", value: log.grains_moved().with_commas() },
-    Figure { label: "Best kick", value: log.best_kick().map(kick => "{kick.grains}") else "–" },
+    Figure { label: Skill.kick.title, value: kick.map(grains => "{grains}") else "–" },
     Figure { label: "Naps", value: "{log.count(:dozed_off)}" },
     Figure { label: "Time asleep", value: clock(log.ticks_asleep(ours.tick)) },
     Figure {
-      label: "Widest yawn",
-      value: log.yawns().max_by(yawn => yawn.degrees).map(yawn => "{yawn.degrees}°") else "–",
+      label: Skill.yawn.title,
+      value: yawn.map(degrees => Skill.yawn.measure(degrees)) else "–",
     },
     Figure { label: "Seams opened", value: "{log.count(:opened_seam)}" },
     Figure { label: "Root bumps", value: "{log.count(:bumped(:root))}" },

@@ -273,5 +273,5 @@ test "a kick that moves nothing is on the board as a 0, but it's no highlight an
   }
 
   expect figure(film.live, "Kicks") == "1" and figure(film.live, "Best kick") == "0"
-  expect reel.best(:kick) is none and records.Contest.kick.feat_in(film.live.log) is none
+  expect reel.best(:kick) is none and Skill.kick.feat_in(film.live.log) is none
 }

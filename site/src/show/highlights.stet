@@ -53,13 +53,6 @@ fn Coverage.roll(edit self, category: Category) {
 
 // Until the chick has been entered, a record is left to the director.
 fn Coverage.on_its_record(self, category: Category, turn: Int) -> Exchange? {
-  beaten = try (try @booking.entry()).broke(try contest_for(category))
+  beaten = try (try @booking.entry()).broke(contest_in(try category.skill))
   memories.record_broken(beaten, turn + Int(category))
-}
-
-table contest_for(category: Category) -> Contest? {
-  :kick => :kick
-  :yawn => :yawn
-  :nap  => :nap
-  else  => none
 }

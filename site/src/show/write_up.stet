@@ -1,10 +1,10 @@
 // Writes a climb up for the notebook, at the tick when the chick surfaces.
 import ../notebook/page { Account, Cell }
-import ../notebook/records { Contest }
 import ../notebook/trail { Trail }
 import ../rules/climb { Climb }
 import ../rules/climb_log { Happening, ticks_per_second }
 import ../rules/neighbors { Nest }
+import ../rules/skill { Skill }
 
 pub fn account_of(ours: Climb, nests: [Nest], pencil: Trail) -> Account {
   log = ours.log
@@ -20,9 +20,9 @@ pub fn account_of(ours: Climb, nests: [Nest], pencil: Trail) -> Account {
     is_place_shared: finishes.has(seconds),
     kicks: log.kicks().size,
     naps: log.count(:dozed_off),
-    best_kick: Contest.kick.feat_in(log),
-    widest_yawn: Contest.yawn.feat_in(log),
-    longest_nap: Contest.nap.feat_in(log),
+    best_kick: Skill.kick.feat_in(log),
+    widest_yawn: Skill.yawn.feat_in(log),
+    longest_nap: Skill.nap.feat_in(log),
     route: (pencil.marks + [ours.burrow.chick]).map(spot => Cell(spot.index())),
   }
 }
