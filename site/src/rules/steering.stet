@@ -5,11 +5,14 @@ import ./grid { Spot }
 // The chick has arrived once its feet can touch the lure.
 const near_enough = 16
 
+// A lure that asks for a step is held this many cells away, which is well out of their reach.
+const lure_distance = 36
+
 pub fn has_arrived(chick: Spot, lure: Spot) -> Bool { chick.is_within(near_enough, lure) }
 
 // A lure that asks for exactly the step from `chick` to `next`.
 pub fn lure_toward(chick: Spot, next: Spot) -> Spot {
-  chick.moved(36 * (next.x - chick.x), 36 * (next.y - chick.y))
+  chick.moved(lure_distance * (next.x - chick.x), lure_distance * (next.y - chick.y))
 }
 
 // The step that the chick would take if nothing were in its way. It mixes straight and diagonal

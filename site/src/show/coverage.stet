@@ -29,6 +29,10 @@ pub type Segment = lobby | climbing | highlights | results
 // The chick either follows a lure, if there is one, or finds its own way.
 pub type Lead = coaxed(Spot?) | by_instinct
 
+// By instinct, it lies down when its energy has fallen this far, and sleeps for this long.
+const naps_at = 520
+const nap_seconds = 14
+
 pub type Coverage {
   pub readonly segment: Segment = :lobby,
   pub readonly tape: Tape,
@@ -155,7 +159,7 @@ fn Coverage.tick(edit self, lead: Lead) {
 }
 
 fn Coverage.instinct(self) -> Spot? {
-  if neighbors.is_sleepy(@tape.live, 520, 14) { return none }
+  if neighbors.is_sleepy(@tape.live, naps_at, nap_seconds) { return none }
   chick = @tape.live.burrow.chick
   steering.lure_toward(chick, try @guide.next_step(chick))
 }

@@ -2,6 +2,7 @@
 import ../picture/camera { Camera }
 import ../picture/geometry { Point, spot_of }
 import ../rules/grid { Spot }
+import ../rules/steering
 
 pub table Arrow | x: Int | y: Int {
   up            | 0      | -1
@@ -96,5 +97,6 @@ pub fn Hand.aim(edit self, camera: Camera, chick: Spot) {
 
   if @pressed is none { @pointer = none }
   if @arrows.is_empty() { return }
-  @lure = chick.moved(36 * @arrows.sum(arrow => arrow.x), 36 * @arrows.sum(arrow => arrow.y))
+  step = chick.moved(@arrows.sum(arrow => arrow.x), @arrows.sum(arrow => arrow.y))
+  @lure = steering.lure_toward(chick, step)
 }

@@ -1,5 +1,4 @@
 import ../picture/geometry { at }
-import ../rules/steering
 
 // The way up is proved for the lures that `lure_toward` gives, so a viewer has to be able to offer
 // those.

@@ -4,11 +4,14 @@ import ../picture/chalk
 import ../picture/cues
 import ../picture/easel
 import ../picture/scene
+import ../rules/climb_log { ticks_per_second }
 import ../state/broadcast
 import ../state/coaxing
 
 // A hidden tab gets no frames, so a long gap counts as a short one.
 const longest_frame_ms = 250.0
+
+const ticks_to_chalk_a_route = ticks_per_second
 
 pub view MainScreen() {
   <canvas
@@ -64,7 +67,8 @@ fn paint_live(canvas: HTMLCanvasElement, sheet: OffscreenCanvas) {
   scene.draw(pen, sheet, ours, on_air.shot, camera, has_ruler: on_air.segment == :climbing)
   if ours.activity == :dozing { cues.draw_snores(pen, on_air.shot.puppet) }
   if on_air.hint is some(hint) {
-    chalk.draw_route(pen, hint.route, F64(ours.tick - hint.tick) / 30.0, on_air.shot.puppet)
+    part_drawn = F64(ours.tick - hint.tick) / F64(ticks_to_chalk_a_route)
+    chalk.draw_route(pen, hint.route, part_drawn, on_air.shot.puppet)
   }
 
   if coaxing.lure is some(lure) and not ours.is_out() {
