@@ -16,7 +16,8 @@
    To add small print, give it a floor here. If you change its full size, change its floor too. A
    length that's written as `calc(40 * 16px)` is where another sheet's `40rem` falls at 16px, so
    move the two together. test/font_floors.mjs fails if they part, and test/any_font.mjs fails if
-   any text shrinks. */
+   any text shrinks. That script and page_tests/layout.tests each list the changes of layout that
+   they try. */
 
 :root { font-size: min(1rem, max(16px, 100svmin / 22.5)) }
 
